@@ -1,0 +1,80 @@
+import random
+import ./signals { encode }
+
+// The plain version. It starts from the samples, so it checks the unpacking of their bytes too.
+fn plain_sums(left: [Int], right: [Int], max_delay: Int) -> Sums {
+  var products = List<i128>()
+  for delay in -max_delay..=max_delay { products.push(plain_product(left, right, delay)) }
+  Sums {
+    frames: left.size,
+    left: TrackSums { total: left.sum(), energy: plain_product(left, left, 0) },
+    right: TrackSums { total: right.sum(), energy: plain_product(right, right, 0) },
+    products,
+  }
+}
+
+fn plain_product(a: [Int], b: [Int], delay: Int) -> i128 {
+  var sum: i128 = 0
+  for i in 0..a.size {
+    if 0 <= i + delay < b.size { sum += a[i] * b[i + delay] }
+  }
+
+  sum
+}
+
+fn expect_plain_sums(left: [Int], right: [Int], depth: Depth, max_delay: MaxDelay) {
+  expect sum_window(encode(left, right, depth), depth, max_delay)
+    == plain_sums(left, right, max_delay)
+}
+
+fn any_samples(frames: Size, depth: Depth, seed: u64) -> List<Int> {
+  var rng = random.new(seed)
+  peak = 1 << (depth.bits - 1)
+  List.filled_by(frames, _ => rng.between(-peak, peak - 1))
+}
+
+test "a window that was summed by hand" {
+  expect sum_window(encode([1, 2, -3], [40, -500, 6000]), :bits16, 1) == Sums {
+    frames: 3,
+    left: TrackSums { total: 0, energy: 14 },
+    right: TrackSums { total: 5540, energy: 36_251_600 },
+    products: [1580, -18_960, 11_500],
+  }
+}
+
+test "short windows match the plain version" (
+  frames: u8,
+  depth: Depth,
+  max_delay: MaxDelay,
+  seed: u32,
+) {
+  left = any_samples(frames, depth, seed)
+  expect_plain_sums(left, any_samples(frames, depth, u64(seed) + 1), depth, max_delay)
+}
+
+test "windows that end near a tile's edge match the plain version" {
+  depth = each(Depth.all)
+  frames = each(1, 2) * tile_frames + each(-33, -1, 0, 1, 5, 6, 32)
+  expect_plain_sums(any_samples(frames, depth, 1), any_samples(frames, depth, 2), depth, 5)
+}
+
+test "the longest delay reaches across tiles" {
+  depth = each(Depth.all)
+  frames = tile_frames + 200
+  expect_plain_sums(any_samples(frames, depth, 1), any_samples(frames, depth, 2), depth, 128)
+}
+
+// These samples have the largest high and low parts, of each sign.
+test "the most extreme samples don't overflow a lane" {
+  depth = each(Depth.all)
+  peak = 1 << (depth.bits - 1)
+  left = List.filled(2 * tile_frames, each(-peak, peak - 1, -1))
+  right = List.filled(2 * tile_frames, each(-peak, peak - 1, -1))
+  expect_plain_sums(left, right, depth, 1)
+}
+
+test "sums may pass 64 bits" {
+  loudest = List.filled(140_000, -(1 << 23))
+  expect plain_product(loudest, loudest, 0) > Int.max_value()
+  expect_plain_sums(loudest, loudest, :bits24, 0)
+}
