@@ -5,3 +5,16 @@ pub table Depth | bits: Int | frame_bytes: Size {
   bits16        | 16        | 4
   bits24        | 24        | 6
 }
+
+// The mean square of a signal, in its samples' units, that is this many decibels from full scale.
+pub fn Depth.power_at(self, decibels: Int) -> Size {
+  require decibels <= 0
+
+  full_scale = F64(1 << (2 * @bits - 2))
+  power = full_scale * F64(10).pow(F64(decibels) / 10.0)
+  power.to_int(0, 1 << 46) else panic("a level below full scale is a power in range")
+}
+
+expect Depth.bits16.power_at(0) == 32_768 * 32_768
+expect Depth.bits16.power_at(-50) == 10_737
+expect Depth.bits24.power_at(-50) == 703_687_441

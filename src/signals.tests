@@ -1,4 +1,6 @@
 // Made-up sound, for the tests.
+import math { tau }
+import random
 import ./pcm { Depth }
 
 // Lays out two tracks of the same length as raw frames.
@@ -11,4 +13,29 @@ pub fn encode(left: [Int], right: [Int], depth: Depth = :bits16) -> List<u8> {
   }
 
   bytes
+}
+
+// White noise. Noises with different seeds are unrelated.
+pub fn noise(frames: Size, peak: Int, seed: u64) -> List<Int> {
+  var rng = random.new(seed)
+  List.filled_by(frames, _ => rng.between(-peak, peak))
+}
+
+pub fn tone(frames: Size, peak: Int, period: Int) -> List<Int> {
+  List.filled_by(frames, i => {
+    sample = F64(peak) * (tau * F64(i) / F64(period)).sin()
+    sample.round().to_int() else panic("a sine is finite")
+  })
+}
+
+pub fn level(frames: Size, sample: Int) -> List<Int> { List.filled(frames, sample) }
+
+pub fn mixed(a: [Int], b: [Int]) -> List<Int> { List.filled_by(a.size, i => a[i] + b[i]) }
+
+pub fn scaled(samples: [Int], percent: Int) -> List<Int> {
+  samples.map(sample => sample * percent / 100)
+}
+
+pub fn delayed(samples: [Int], delay: Int) -> List<Int> {
+  List.filled_by(samples.size, i => samples.get(i - delay) else 0)
 }

@@ -1,0 +1,114 @@
+// What one window's sums say about the two channels.
+import ./sums { Sums, TrackSums }
+
+pub type Side = left | right
+pub type Polarity = normal | reversed
+
+// How the right channel lies against the left. It's `delay` frames late, or early if that's
+// negative.
+pub data Alignment { polarity: Polarity, delay: Int }
+
+// Correlations are kept in millionths.
+pub const perfect = 1_000_000
+pub type Correlation = Int where -perfect <= it <= perfect
+
+pub const related_correlation = 300_000
+const mono_correlation = 970_000
+
+// A track has to have this many times the other's power, 20 dB, to suggest that the other is dead.
+const dead_ratio = 100
+
+pub type Likeness =
+  | same     // one sound on both tracks
+  | close    // they differ by no more than silence, which could be hiss or quiet stereo
+  | similar  // they share some sound, and differ audibly
+
+// `correlations` has one item for each delay, in the order of `Sums.products`.
+pub data Relation { likeness: Likeness, polarity: Polarity, correlations: List<Correlation> }
+
+pub type Evidence =
+  | silent
+  | faint(Side)      // only this track sounds, but too softly to tell anything about the other
+  | one_sided(Side)  // this track sounds, and the other has at most a weak copy of it
+  | unrelated
+  | related(Relation)
+
+// How well the channels agree once they're lined up this way. A delay that wasn't measured has no
+// agreement.
+pub fn Relation.agreement(self, alignment: Alignment) -> Correlation {
+  correlation = @correlations.get(@correlations.size / 2 + alignment.delay) else return 0
+  if alignment.polarity is :normal { correlation } else { -correlation }
+}
+
+pub fn Relation.best_agreement(self) -> Correlation { strongest(@correlations).abs() }
+
+fn strongest(correlations: [Correlation]) -> Correlation {
+  correlations.max_by(correlation => correlation.abs()) else panic("delay 0 is always measured")
+}
+
+// A track's variance, times the square of the number of frames so that it's a whole number. Unlike
+// the energy, it leaves out the constant offset that a converter may add.
+fn spread(track: TrackSums, frames: Size) -> i128 {
+  track.energy * frames - track.total * track.total
+}
+
+fn correlations(sums: Sums) -> List<Correlation> {
+  frames = sums.frames
+  scale = (F64(spread(sums.left, frames)) * F64(spread(sums.right, frames))).sqrt()
+  offsets = F64(sums.left.total) * F64(sums.right.total) / F64(frames)
+  List.filled_by(sums.products.size, i => {
+    pairs = max(frames - (i - sums.products.size / 2).abs(), 0)
+    covariance = F64(sums.products[i] * frames) - offsets * F64(pairs)
+
+    // The offsets are those of the whole window and not of just these pairs, so this may pass 1.
+    (covariance / scale * F64(perfect)).to_int_clamped(-perfect, perfect)
+  })
+}
+
+// A sound with one strong pitch also matches itself upside down half a cycle later. So the polarity
+// is only reversed if the channels oppose each other as they stand, too.
+fn polarity(correlations: [Correlation]) -> Polarity {
+  is_opposed = correlations[correlations.size / 2] < 0
+  if is_opposed and strongest(correlations) < 0 { :reversed } else { :normal }
+}
+
+// Whether a track is silent once the best copy of the other track is taken from it.
+fn is_only_a_copy(track_spread: i128, agreement: Correlation, silent_spread: i128) -> Bool {
+  track_spread * (perfect * perfect - agreement * agreement) <= silent_spread * (perfect * perfect)
+}
+
+// A track is silent if its variance is at most `silent_power`.
+pub fn judge(sums: Sums, silent_power: Size) -> Evidence {
+  left = spread(sums.left, sums.frames)
+  right = spread(sums.right, sums.frames)
+  silent_spread = i128(silent_power) * sums.frames * sums.frames
+  (louder_side, louder, softer) = if left >= right {
+    (Side.left, left, right)
+  } else {
+    (Side.right, right, left)
+  }
+
+  if louder <= silent_spread { return :silent }
+  is_far_louder = louder >= softer * dead_ratio
+  if softer <= silent_spread {
+    return if is_far_louder { :one_sided(louder_side) } else { :faint(louder_side) }
+  }
+
+  measured = correlations(sums)
+  agreement = strongest(measured).abs()
+  if agreement < related_correlation { return :unrelated }
+
+  // Sound leaks between a head's tracks, so even a dead one can have a weak copy of its neighbor.
+  is_copy = is_only_a_copy(softer, agreement, silent_spread)
+  if is_copy and is_far_louder { return :one_sided(louder_side) }
+
+  likeness: Likeness = if agreement >= mono_correlation {
+    :same
+  } else if is_copy {
+    :close
+  } else {
+    :similar
+  }
+
+  :related(Relation { likeness, polarity: polarity(measured), correlations: measured })
+}

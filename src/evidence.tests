@@ -1,0 +1,83 @@
+import ./signals { delayed, encode, level, mixed, noise, scaled, tone }
+import ./sums { sum_window }
+
+const frames = 2000
+const silent_power = 10_000  // that of a noise that peaks at 173
+
+fn judged(left: [Int], right: [Int]) -> Evidence {
+  judge(sum_window(encode(left, right), :bits16, 4), silent_power)
+}
+
+fn relation(left: [Int], right: [Int]) -> Relation {
+  :related(found) = judged(left, right) else panic("the channels should be related")
+  found
+}
+
+fn program(seed: u64) -> List<Int> { noise(frames, 10_000, seed) }
+fn hiss(seed: u64) -> List<Int> { noise(frames, 150, seed) }
+
+test "zeros, hiss and a constant offset are silent, in any pairing" {
+  quiet = [level(frames, 0), hiss(1), hiss(2), level(frames, -32_768)]
+  expect judged(quiet[each(0..4)], quiet[each(0..4)]) == :silent
+}
+
+test "a track at exactly the level of silence is silent" {
+  square = List.filled_by(frames, i => if i % 2 == 0 { 1 } else { -1 })
+  expect judged(scaled(square, 10_000), level(frames, 0)) == :silent
+  expect judged(scaled(square, 10_100), level(frames, 0)) == :one_sided(:left)
+}
+
+test "sound beside hiss is one-sided only if it's much louder" {
+  expect judged(program(1), hiss(2)) == :one_sided(:left)
+  expect judged(hiss(2), program(1)) == :one_sided(:right)
+  expect judged(hiss(2), noise(frames, 400, 1)) == :faint(:right)
+}
+
+test "leakage isn't a track's own sound, but a soft program is" {
+  leakage = scaled(program(1), 5)
+  expect judged(program(1), mixed(leakage, hiss(2))) == :one_sided(:left)
+  expect judged(program(1), scaled(program(2), 3)) == :unrelated
+  expect relation(program(1), mixed(leakage, scaled(program(2), 3))).likeness == :similar
+}
+
+test "a shared offset doesn't relate two programs" {
+  offset = level(frames, each(0, 20_000))
+  expect judged(mixed(program(1), offset), mixed(program(2), offset)) == :unrelated
+}
+
+test "one sound is found at each delay, polarity and balance" {
+  delay = each(-4..=4)
+  percent = each(100, 30, -100)
+  right = mixed(scaled(delayed(program(1), delay), percent), level(frames, 5000))
+  found = relation(mixed(program(1), level(frames, -9000)), right)
+  alignment = Alignment { polarity: if percent > 0 { :normal } else { :reversed }, delay }
+  expect found.likeness == :same
+  expect found.agreement(alignment) == found.best_agreement()
+  expect found.agreement(Alignment { ..alignment, delay: 5 }) == 0
+}
+
+test "stereo is similar, in either polarity" {
+  left = mixed(program(1), program(2))
+  right = mixed(program(1), program(3))
+  expect relation(left, right) is Relation { likeness: :similar, polarity: :normal, .. }
+  expect relation(left, scaled(right, -100))
+    is Relation { likeness: :similar, polarity: :reversed, .. }
+}
+
+test "soft mono under hiss isn't taken for stereo" {
+  soft = noise(frames, 300, 1)
+  expect relation(mixed(soft, noise(frames, 100, 2)), mixed(soft, noise(frames, 100, 3))).likeness
+    == :close
+}
+
+test "a high tone that's a little late isn't reversed" {
+  high = tone(frames, 10_000, 7)
+  late = mixed(delayed(high, 1), scaled(delayed(high, 0), 100))
+  expect relation(high, late).polarity == :normal
+}
+
+test "any samples can be judged" (pairs: List<(i16, i16)>, quiet: u8) {
+  bytes = encode(pairs.map(pair => Int(pair.0)), pairs.map(pair => Int(pair.1)))
+  evidence = judge(sum_window(bytes, :bits16, 4), quiet)
+  if pairs.size < 2 { expect evidence == :silent }
+}
