@@ -1,0 +1,32 @@
+import ./windows { Window }
+
+fn best_for(window: Window) -> Arrangement? {
+  found = window.evidence()
+  candidates(1)
+    .filter(one => one.permits(found) and one.is_shown_by(found))
+    .min_by(one => one.cost(found))
+}
+
+test "each kind of window is best explained by its own arrangement" {
+  expect best_for(:mono) == :mono(Alignment { polarity: :normal, delay: 0 })
+  expect best_for(:late_mono) == :mono(Alignment { polarity: :normal, delay: 1 })
+  expect best_for(:reversed_mono) == :mono(Alignment { polarity: :reversed, delay: 0 })
+  expect best_for(:stereo) == :stereo(:normal)
+  expect best_for(:reversed_stereo) == :stereo(:reversed)
+  expect best_for(:programs) == :unrelated
+  expect best_for(:left_only) == :dead(:right)
+  expect best_for(:right_only) == :dead(:left)
+  expect best_for(:faint_left) == :unclear
+  expect best_for(:silence) is none
+}
+
+test "mono never takes a window that mixing would spoil" {
+  mono = Arrangement.mono(Alignment { polarity: :normal, delay: 0 })
+  expect not mono.permits(each(Window.programs, :reversed_mono, :reversed_stereo).evidence())
+}
+
+test "a track that sounds isn't dead" {
+  expect Arrangement.dead(:left).permits(each(Window.silence, :faint_right, :right_only).evidence())
+  expect not Arrangement.dead(:left)
+    .permits(each(Window.faint_left, :left_only, :programs, :mono).evidence())
+}

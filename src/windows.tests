@@ -1,0 +1,41 @@
+// Made-up evidence, for the tests. Its delays run from -1 to 1.
+import ./evidence { Evidence, Likeness, Relation }
+
+pub type Window =
+  | silence
+  | faint_left
+  | faint_right
+  | left_only
+  | right_only
+  | programs
+  | mono
+  | hissy_mono
+  | late_mono
+  | reversed_mono
+  | stereo
+  | reversed_stereo
+
+pub fn Window.evidence(self) -> Evidence {
+  match self {
+    :silence => :silent
+    :faint_left => :faint(:left)
+    :faint_right => :faint(:right)
+    :left_only => :one_sided(:left)
+    :right_only => :one_sided(:right)
+    :programs => :unrelated
+    :mono => related(:same, [900, 999, 900])
+    :hissy_mono => related(:close, [700, 800, 700])
+    :late_mono => related(:same, [700, 900, 999])
+    :reversed_mono => related(:same, [-900, -999, -900])
+    :stereo => related(:similar, [200, 600, 500])
+    :reversed_stereo => related(:similar, [-200, -600, -500])
+  }
+}
+
+fn related(likeness: Likeness, thousandths: [Int]) -> Evidence {
+  :related(Relation {
+    likeness,
+    polarity: if thousandths[1] < 0 { :reversed } else { :normal },
+    correlations: List.filled_by(3, i => thousandths[i] * 1000),
+  })
+}
