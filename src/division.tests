@@ -1,0 +1,89 @@
+import ./evidence { Alignment }
+import ./windows { Window }
+
+const in_line = Arrangement.mono(Alignment { polarity: :normal, delay: 0 })
+const late = Arrangement.mono(Alignment { polarity: :normal, delay: 1 })
+const flipped = Arrangement.mono(Alignment { polarity: :reversed, delay: 0 })
+
+fn repeated(passages: [(Window, Int)]) -> List<Window> {
+  passages.flat_map(((window, count)) => List.filled(count, window))
+}
+
+fn runs_of(windows: [Window]) -> List<Run> { divide(windows.map(window => window.evidence()), 1) }
+
+// Takes each kind of window with its count, and gives each run's arrangement with its length.
+fn divided(passages: [(Window, Int)]) -> List<(Arrangement, Int)> {
+  runs_of(repeated(passages)).map(run => (run.arrangement, run.end - run.first))
+}
+
+test "a reel of one window is what that window shows" {
+  expect divided([(:silence, 1)]) == [(:silent, 1)]
+  expect divided([(:faint_left, 1)]) == [(:unclear, 1)]
+  expect divided([(:late_mono, 1)]) == [(late, 1)]
+  expect divided([(:left_only, 1)]) == [(:dead(:right), 1)]
+}
+
+test "each long passage is a run" {
+  expect divided([(:mono, 40), (:stereo, 40), (:programs, 40), (:late_mono, 40), (:mono, 40)])
+    == [(in_line, 40), (:stereo(:normal), 40), (:unrelated, 40), (late, 40), (in_line, 40)]
+}
+
+test "silence and faint sound join the run before them, or at the start, the first run" {
+  pause = each(Window.silence, :faint_left)
+  expect divided([(pause, 500), (:mono, 20), (pause, 500), (:programs, 20), (pause, 500)])
+    == [(in_line, 1020), (:unrelated, 520)]
+}
+
+test "a brief change doesn't split a run" {
+  expect divided([(:mono, 20), (each(Window.stereo, :left_only, :late_mono), 2), (:mono, 20)])
+    == [(in_line, 42)]
+  expect divided([(:stereo, 20), (each(Window.mono, :programs, :left_only), 8), (:stereo, 20)])
+    == [(:stereo(:normal), 48)]
+}
+
+test "even one window that would be spoiled is left alone" {
+  expect divided([(:mono, 99), (each(Window.programs, :reversed_mono), 1), (:mono, 99)])
+    == [(in_line, 99), (:unclear, 1), (in_line, 99)]
+  expect divided([(:left_only, 99), (each(Window.faint_right, :programs), 1), (:left_only, 99)])
+    == [(:dead(:right), 99), (:unclear, 1), (:dead(:right), 99)]
+}
+
+test "a window that straddles a change isn't mixed" {
+  expect divided([(:mono, 20), (:stereo, 1), (:programs, 20), (:stereo, 1), (:mono, 20)])
+    == [(in_line, 20), (:unrelated, 22), (in_line, 20)]
+  expect divided([(:mono, 20), (:programs, 1), (:reversed_mono, 20)])
+    == [(in_line, 20), (:unclear, 1), (flipped, 20)]
+}
+
+test "one of two programs may pause for 30 seconds, but half of mono for only 3" {
+  expect divided([(:programs, 20), (:left_only, 59), (:programs, 20)]) == [(:unrelated, 99)]
+  expect divided([(:programs, 20), (:left_only, 61), (:programs, 20)])
+    == [(:unrelated, 20), (:dead(:right), 61), (:unrelated, 20)]
+  expect divided([(:mono, 20), (:right_only, 5), (:mono, 20)]) == [(in_line, 45)]
+  expect divided([(:mono, 20), (:right_only, 7), (:mono, 20)])
+    == [(in_line, 20), (:dead(:left), 7), (in_line, 20)]
+}
+
+test "silence on both tracks adds nothing to the case for a dead track" {
+  expect divided([(:programs, 20), (:left_only, 5), (:silence, 5000), (:programs, 20)])
+    == [(:unrelated, 5045)]
+}
+
+type Count = Int where 1 <= it <= 40
+
+test "silence never changes how the sound is divided" (passages: List<(Window, Count, Bool)>) {
+  var sound = List<Window>(), with_pauses = List<Window>(), positions = List<Int>()
+  for (window, count, has_pauses) in passages {
+    for _ in 0..count {
+      if has_pauses or window is :silence { with_pauses.push(:silence) }
+      if window is :silence { continue }
+      sound.push(window)
+      positions.push(with_pauses.size)
+      with_pauses.push(window)
+    }
+  }
+
+  if sound.is_empty() { return }
+  expect runs_of(with_pauses).map(run => (run.arrangement, Int(run.first))) == runs_of(sound)
+    .map(run => (run.arrangement, if run.first == 0 { 0 } else { positions[run.first] }))
+}
