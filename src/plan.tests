@@ -1,0 +1,51 @@
+import ./windows { Window }
+
+// Each window has 10 frames, and the last has 3 more.
+fn planned(windows: [Window]) -> List<Stretch> {
+  evidence = windows.map(window => window.evidence())
+  plan_reel(Survey { frames: windows.size * 10 + 3, window_frames: 10, windows: evidence }, 1)
+}
+
+fn plan_of(window: Window) -> Plan { planned([window])[0].plan }
+
+test "each kind of reel has its plan" {
+  expect plan_of(:silence) == Plan { output: :keep }
+  expect plan_of(:faint_left) == Plan { output: :keep }
+  expect plan_of(:stereo) == Plan { output: :keep }
+  expect plan_of(:reversed_stereo) == Plan { flip: true, output: :keep }
+  expect plan_of(:mono) == Plan { output: :combine }
+  expect plan_of(:late_mono) == Plan { advance: 1, output: :combine }
+  expect plan_of(:reversed_mono) == Plan { flip: true, output: :combine }
+  expect plan_of(:programs) == Plan { output: :separate }
+  expect plan_of(:left_only) == Plan { output: :keep_only(:left) }
+  expect plan_of(:right_only) == Plan { output: :keep_only(:right) }
+}
+
+type Count = Int where 1 <= it <= 40
+
+test "stretches cover the reel, and their plans spoil no window" (
+  passages: List<(Window, Count)>,
+  last: Window,
+) {
+  windows = passages.flat_map(((window, count)) => List.filled(count, window)) + [last]
+  var covered = 0
+  for stretch in planned(windows) {
+    expect stretch.start == covered and stretch.end > covered
+    covered = stretch.end
+    inside = windows[stretch.start / 10..stretch.end / 10]
+    if stretch.start > 0 { expect inside[0] != :silence }
+    spoiled: List<Window> = match (stretch.plan.output, stretch.plan.flip) {
+      (:combine, false) => [:programs, :reversed_mono, :reversed_stereo]
+      (:combine, true) => [:programs, :mono, :hissy_mono, :late_mono, :stereo]
+      (:keep_only(:left), _) =>
+        Window.all.filter(w => w is not (:silence | :faint_left | :left_only))
+      (:keep_only(:right), _) =>
+        Window.all.filter(w => w is not (:silence | :faint_right | :right_only))
+      (:keep | :separate, _) => []
+    }
+
+    expect not inside.any(window => spoiled.has(window))
+  }
+
+  expect covered == windows.size * 10 + 3
+}
