@@ -1,4 +1,5 @@
 import cli
+import cores
 import io
 import system
 import ./pcm { Depth }
@@ -7,20 +8,21 @@ import ./reel { Method, Rate }
 import ./report
 import ./sums { MaxDelay }
 
+type Reels = List<cli.FileOrDash> where it.size > 0
 type Bits = Int where it == 16 or it == 24, "has to be 16 or 24"
 type Decibels = Int where -144 <= it <= 0
 
 // Compares the two channels of digitized tapes, and prints a plan for listening copies as CSV.
 // A reel is raw samples: signed, little-endian, left then right. Write - for standard input.
 data Options {
-  reel: cli.FileOrDash,
+  reels: Reels,
   rate: Rate = 48_000,      // frames a second
   bits: Bits = 16,          // bits in a sample, 16 or 24
   max_delay: MaxDelay?,     // the longest delay to try, in frames (default: 1/6000 of a second)
   silence: Decibels = -50,  // a track at or below this level, in dBFS, is silent
-}
+} where reels.count(file => file.file() is none) <= 1, "standard input can only be read once"
 
-Options is cli.Cli { reel as "REEL", silence as "--silence DB" }
+Options is cli.Cli { reels as "REEL", silence as "--silence DB" }
 
 fn Options.method(self) -> Method {
   depth: Depth = if @bits == 16 { :bits16 } else { :bits24 }
@@ -42,14 +44,20 @@ fn check_reel(file: cli.FileOrDash, method: Method) -> Outcome {
   :planned(report.rows(file.text(), plan_reel(survey, method.max_delay), method.rate))
 }
 
+// Checks the reels on all cores, and prints their plans in the order that they were named.
 fn run(options: Options) -> u8 {
+  method = options.method()
   io.write_stdout(report.header)
-  match check_reel(options.reel, options.method()) {
-    :planned(rows) => io.write_stdout(rows)
-    :refused(message) => return io.report(1, "tapecheck: {system.unquoted_line(message)}")
-  }
-
-  0
+  cores.fold(
+    options.reels,
+    :in_order,
+    u8(0),
+    file => check_reel(file, method),
+    (edit exit_code, take outcome) => match outcome {
+      :planned(rows) => io.write_stdout(rows)
+      :refused(message) => exit_code = io.report(1, "tapecheck: {system.unquoted_line(message)}")
+    },
+  )
 }
 
 fn main() -> u8 {

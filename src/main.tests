@@ -81,8 +81,23 @@ test "a reel that can't be read whole gets no plan" with scenarios {
   })
 }
 
+test "reels are planned in order, and a bad one doesn't stop the rest" with scenarios {
+  with_tool(() => {
+    write_file("long", encode(program(1) + program(2), program(3) + program(4)))
+    write_file("short", encode([0], [0]))
+    plans = planned([
+      "long,0,16000,0:00:00.0,0:00:08.0,unrelated,separate",
+      "-,0,8000,0:00:00.0,0:00:04.0,mono,combine",
+      "short,0,1,0:00:00.0,0:00:00.0,silent,keep both",
+    ])
+
+    expect run_command("{options} long x - short", encode(program(1), program(1)))
+      == CommandResult { ..plans, exit_code: 1, stderr: "tapecheck: x: no such file or folder\n" }
+  })
+}
+
 test "a wrong command line exits with 2" with scenarios {
-  arguments = each("", "--bits 8 x", "--rate 0 x", "--max-delay 129 x", "--silence 1 x")
+  arguments = each("", "- -", "--bits 8 x", "--rate 0 x", "--max-delay 129 x", "--silence 1 x")
   with_tool(() => {
     expect run_command(arguments) is CommandResult { exit_code: 2, stdout: "", .. }
   })
