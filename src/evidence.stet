@@ -77,8 +77,22 @@ fn is_only_a_copy(track_spread: i128, agreement: Correlation, silent_spread: i12
   track_spread * (perfect * perfect - agreement * agreement) <= silent_spread * (perfect * perfect)
 }
 
-// A track is silent if its variance is at most `silent_power`.
+// Whether a track's variance is above `silent_power`.
+spec fn sounds(track: TrackSums, frames: Int, silent_power: Int) -> Bool {
+  frames * track.energy - track.total * track.total > silent_power * frames * frames
+}
+
 pub fn judge(sums: Sums, silent_power: Size) -> Evidence {
+  spec left_sounds = sounds(sums.left, sums.frames, silent_power)
+  spec right_sounds = sounds(sums.right, sums.frames, silent_power)
+  claim (result is :silent) == not (left_sounds or right_sounds)
+
+  // It takes sound on one track to suggest that the other is dead.
+  claim if result is :one_sided(:left) { left_sounds }
+  claim if result is :one_sided(:right) { right_sounds }
+  claim if result is :faint(:left) { not right_sounds }
+  claim if result is :faint(:right) { not left_sounds }
+
   left = spread(sums.left, sums.frames)
   right = spread(sums.right, sums.frames)
   silent_spread = i128(silent_power) * sums.frames * sums.frames

@@ -42,7 +42,58 @@ fn Survey.boundary(self, window: Size) -> Size {
 // The frames from `start` up to but not including `end`.
 pub data Stretch { start: Size, end: Size, arrangement: Arrangement, plan: Plan }
 
+// Whether any frame of a window lies in a stretch.
+spec fn overlaps(stretch: Stretch, survey: Survey, window: Int) -> Bool {
+  start = window * survey.window_frames
+  end = if window + 1 < survey.windows.size { start + survey.window_frames } else { survey.frames }
+  start < stretch.end and stretch.start < end
+}
+
+// Whether following a plan would lose or garble a window's sound.
+spec fn spoils(plan: Plan, window: Evidence) -> Bool {
+  match (plan.output, window) {
+    (:keep | :separate, _) | (_, :silent) => false
+    (:keep_only(kept), :faint(live) | :one_sided(live)) => kept != live
+    (:keep_only(_), :unrelated | :related(_)) => true
+    (:combine, :unrelated) => true
+    (:combine, :faint(_) | :one_sided(_)) => false
+    (:combine, :related(relation)) => {
+      at = relation.correlations.size / 2 + plan.advance
+      correlation = relation.correlations.get(at) else return true
+      if plan.flip { correlation >= 0 } else { correlation <= 0 }
+    }
+  }
+}
+
 pub fn plan_reel(survey: Survey, max_delay: MaxDelay) -> List<Stretch> {
+  // Every frame is in exactly one stretch.
+  claim result.size > 0 and result[0].start == 0 and result[result.size - 1].end == survey.frames
+  claim every i in 1..result.size { result[i - 1].end == result[i].start }
+  claim every stretch in result { stretch.start < stretch.end }
+
+  // Unrelated channels aren't mixed, sound isn't canceled, and a track that sounds isn't dropped.
+  claim every stretch in result {
+    every i in 0..survey.windows.size {
+      if overlaps(stretch, survey, i) { not spoils(stretch.plan, survey.windows[i]) }
+    }
+  }
+
+  // Each stretch after the first starts at a window with sound.
+  claim every stretch in result {
+    stretch.start == 0 or any i in 0..survey.windows.size {
+      stretch.start == i * survey.window_frames and survey.windows[i] is not :silent
+    }
+  }
+
+  // A track is only called dead in a stretch where the other was heard without it.
+  claim every stretch in result {
+    if stretch.arrangement is :dead(side) {
+      any i in 0..survey.windows.size {
+        overlaps(stretch, survey, i) and survey.windows[i] is :one_sided(live) and live != side
+      }
+    }
+  }
+
   divide(survey.windows, max_delay).map(run => Stretch {
     start: survey.boundary(run.first),
     end: survey.boundary(run.end),
