@@ -144,7 +144,7 @@ pub fn divide(windows: [Evidence], max_delay: MaxDelay) -> List<Run> {
 
 fn trace_back(last: Run, run_before: [Run?]) -> List<Run> {
   proved require every i in 0..run_before.size {
-    if run_before[i] is some(run) { run.end == i }
+    if run_before[i] is some(run) { run.first < run.end and run.end == i }
   }
 
   claim covers(result, last.end)
@@ -155,6 +155,7 @@ fn trace_back(last: Run, run_before: [Run?]) -> List<Run> {
     invariant runs.size > 0 and runs[0] == last and runs[runs.size - 1].first == first
     invariant every i in 1..runs.size { runs[i].end == runs[i - 1].first }
     invariant every one in runs { one == last or run_before.has(one) }
+    decreases first
 
     run = run_before[first] else panic("a run only starts where another has closed")
     runs.push(run)

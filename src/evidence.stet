@@ -1,12 +1,12 @@
 // What one window's sums say about the two channels.
-import ./sums { Sums, TrackSums }
+import ./sums { Delay, Sums, TrackSums }
 
 pub type Side = left | right
 pub type Polarity = normal | reversed
 
 // How the right channel lies against the left. It's `delay` frames late, or early if that's
 // negative.
-pub data Alignment { polarity: Polarity, delay: Int }
+pub data Alignment { polarity: Polarity, delay: Delay }
 
 // Correlations are kept in millionths.
 pub const perfect = 1_000_000
@@ -77,19 +77,22 @@ fn is_only_a_copy(track_spread: i128, agreement: Correlation, silent_spread: i12
   track_spread * (perfect * perfect - agreement * agreement) <= silent_spread * (perfect * perfect)
 }
 
-// Whether a track's variance is above `silent_power`.
-spec fn sounds(track: TrackSums, frames: Int, silent_power: Int) -> Bool {
-  frames * track.energy - track.total * track.total > silent_power * frames * frames
+// What the claims mean by a track's loudness. It's kept apart from `spread`, which it checks.
+spec fn loudness(track: TrackSums, frames: Int) -> Int {
+  frames * track.energy - track.total * track.total
 }
 
+// A track is silent if its variance is at most `silent_power`.
 pub fn judge(sums: Sums, silent_power: Size) -> Evidence {
-  spec left_sounds = sounds(sums.left, sums.frames, silent_power)
-  spec right_sounds = sounds(sums.right, sums.frames, silent_power)
+  spec left_loudness = loudness(sums.left, sums.frames)
+  spec right_loudness = loudness(sums.right, sums.frames)
+  spec left_sounds = left_loudness > silent_power * sums.frames * sums.frames
+  spec right_sounds = right_loudness > silent_power * sums.frames * sums.frames
   claim (result is :silent) == not (left_sounds or right_sounds)
 
-  // It takes sound on one track to suggest that the other is dead.
-  claim if result is :one_sided(:left) { left_sounds }
-  claim if result is :one_sided(:right) { right_sounds }
+  // It takes sound on one track, 20 dB above the other, to suggest that the other is dead.
+  claim if result is :one_sided(:left) { left_sounds and left_loudness >= 100 * right_loudness }
+  claim if result is :one_sided(:right) { right_sounds and right_loudness >= 100 * left_loudness }
   claim if result is :faint(:left) { not right_sounds }
   claim if result is :faint(:right) { not left_sounds }
 

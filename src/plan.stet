@@ -78,6 +78,17 @@ pub fn plan_reel(survey: Survey, max_delay: MaxDelay) -> List<Stretch> {
     }
   }
 
+  // A stretch that's called unrelated is separated, and only a track that's called dead is dropped.
+  claim every stretch in result {
+    (stretch.arrangement is :unrelated) == (stretch.plan.output is :separate)
+  }
+
+  claim every stretch in result {
+    if stretch.plan.output is :keep_only(kept) {
+      stretch.arrangement is :dead(side) and side != kept
+    }
+  }
+
   // Each stretch after the first starts at a window with sound.
   claim every stretch in result {
     stretch.start == 0 or any i in 0..survey.windows.size {

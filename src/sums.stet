@@ -5,8 +5,11 @@
 // products are below 2^24, and the lanes are emptied after each tile of frames.
 import ./pcm { Depth }
 
+const delay_limit = 128
+
 // How many frames one track may be ahead of the other.
-pub type MaxDelay = Int where 0 <= it <= 128
+pub type MaxDelay = Int where 0 <= it <= delay_limit
+pub type Delay = Int where -delay_limit <= it <= delay_limit
 
 pub data TrackSums { total: i128 = 0, energy: i128 = 0 }
 
