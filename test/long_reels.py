@@ -1,0 +1,74 @@
+#!/usr/bin/env python3
+# Pipes full-size reels through the built program, $PROGRAM, and compares their whole plans.
+# It takes seconds with an optimized build, and minutes with a development one.
+import os
+import random
+import subprocess
+
+
+def noise(frames, peak, seed):
+    rng = random.Random(seed)
+    return [rng.randint(-peak, peak) for _ in range(frames)]
+
+
+def encode(left, right, bits):
+    return b"".join(
+        sample.to_bytes(bits // 8, "little", signed=True)
+        for frame in zip(left, right)
+        for sample in frame
+    )
+
+
+def expect_plan(options, pieces, rows):
+    command = [os.environ["PROGRAM"], *options.split(), "-"]
+    with subprocess.Popen(command, stdin=subprocess.PIPE, stdout=subprocess.PIPE) as program:
+        for piece in pieces:
+            program.stdin.write(piece)
+        printed = program.communicate()[0].decode()
+    assert program.returncode == 0, f"{options}: exit code {program.returncode}"
+    assert printed.splitlines()[1:] == rows, f"{options}: the plan was\n{printed}"
+
+
+def check_an_hour(rate, bits):
+    """Six passages of ten minutes, each of which ends with a minute of hiss."""
+    peak = 1 << (bits - 2)
+    a, b, c = (noise(rate, peak, seed) for seed in (1, 2, 3))
+    hiss_left, hiss_right = (noise(rate, peak // 500, seed) for seed in (4, 5))
+    passages = [
+        (a, a, "mono,combine"),
+        (a, b, "unrelated,separate"),
+        (a, [-sample for sample in a], "reversed mono,flip right; combine"),
+        (a, hiss_right, "dead right,keep left"),
+        (a, a[-7:] + a[:-7], "mono,realign right 7 earlier; combine"),
+        ([(x + y) // 2 for x, y in zip(a, b)], [(x + y) // 2 for x, y in zip(a, c)],
+         "stereo,keep both"),
+    ]
+
+    pause = encode(hiss_left, hiss_right, bits)
+    seconds, rows = [], []
+    for i, (left, right, verdict) in enumerate(passages):
+        seconds += [encode(left, right, bits)] * 540 + [pause] * 60
+        frames = f"{i * 600 * rate},{(i + 1) * 600 * rate}"
+        times = ",".join(f"{n // 6}:{n % 6}0:00.0" for n in (i, i + 1))
+        rows.append(f"-,{frames},{times},{verdict}")
+
+    expect_plan(f"--rate {rate} --bits {bits}", seconds, rows)
+
+
+def check_the_largest_sums():
+    """The longest window that the options allow, with the loudest samples and the most delays."""
+    frames = 767_999
+    rng = random.Random(6)
+    left = [rng.choice((-(1 << 23), (1 << 23) - 1)) for _ in range(frames)]
+    right = [~sample for sample in left[128:] + left[:128]]
+    verdict = "reversed mono,flip right; realign right 128 later; combine"
+    expect_plan(
+        "--rate 768000 --bits 24 --max-delay 128 --silence -1",
+        [encode(left, right, 24)],
+        [f"-,0,{frames},0:00:00.0,0:00:00.9,{verdict}"],
+    )
+
+
+check_an_hour(48_000, 16)
+check_an_hour(96_000, 24)
+check_the_largest_sums()
