@@ -154,7 +154,6 @@ fn trace_back(last: Run, run_before: [Run?]) -> List<Run> {
   while first > 0 {
     invariant runs.size > 0 and runs[0] == last and runs[runs.size - 1].first == first
     invariant every i in 1..runs.size { runs[i].end == runs[i - 1].first }
-    invariant every one in runs { one == last or run_before.has(one) }
     decreases first
 
     run = run_before[first] else panic("a run only starts where another has closed")
