@@ -26,7 +26,7 @@ and 24 bits, in under 20 MB of memory.
 | `--silence DB` | -50 | a track at or below this level, in dBFS, is silent |
 
 Set `--silence` a little above the tapes' hiss and hum. Louder hiss counts as sound, and makes
-pauses and dead tracks look like unrelated programs. A wrong `--bits` makes a whole reel look so.
+pauses and dead tracks look like unrelated programs. A wrong `--bits` can do that to a reel.
 
 It exits with 1 if a reel couldn't be read, after planning the others, with 2 for a wrong command
 line, and with 3 if the plan couldn't be written.
@@ -51,7 +51,7 @@ Vector code sums each half-second *window* (src/sums.stet), and the sums are jud
 (src/division.stet), so that one odd window seldom splits a stretch.
 
 ## What's proved
-For any reel's length and any judgments of its windows:
+For any length of reel, and any sums of its windows:
 - Every frame is in exactly one stretch.
 - A window that was judged unrelated is never combined, and both its tracks are kept. A stretch
   that's called unrelated is always separated.
