@@ -27,7 +27,13 @@ Options is cli.Cli { reels as "REEL", silence as "--silence DB" }
 fn Options.method(self) -> Method {
   depth: Depth = if @bits == 16 { :bits16 } else { :bits24 }
   max_delay = @max_delay else @rate.ceil_div(6000)
-  Method { rate: @rate, depth, max_delay, silent_power: depth.power_at(@silence) }
+  Method {
+    rate: @rate,
+    depth,
+    max_delay,
+    silent_power: depth.power_at(@silence),
+    width: Chip.vector_width(),
+  }
 }
 
 // A reel has either all of its rows or none.

@@ -18,3 +18,10 @@ pub fn Depth.power_at(self, decibels: Int) -> Size {
 expect Depth.bits16.power_at(0) == 32_768 * 32_768
 expect Depth.bits16.power_at(-50) == 10_737
 expect Depth.bits24.power_at(-50) == 703_687_441
+
+// Copies the bytes from position `from` on, as if they had zeros before and after them.
+pub fn copy_padded(bytes: [u8], from: Int, edit into: [u8]) {
+  into.fill(0)
+  (start, end) = (max(from, 0), min(from + into.size, bytes.size))
+  if start < end { into[start - from..end - from].copy_from(bytes[start..end]) }
+}

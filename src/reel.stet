@@ -1,4 +1,5 @@
 // Reads a reel, a window at a time, and gathers the evidence.
+import chip { VectorWidth }
 import io
 import ./evidence { Evidence, judge }
 import ./pcm { Depth }
@@ -8,7 +9,13 @@ import ./sums { MaxDelay, sum_window }
 // Frames a second.
 pub type Rate = Int where 1000 <= it <= 768_000
 
-pub data Method { rate: Rate, depth: Depth, max_delay: MaxDelay, silent_power: Size }
+pub data Method {
+  rate: Rate,
+  depth: Depth,
+  max_delay: MaxDelay,
+  silent_power: Size,
+  width: VectorWidth,
+}
 
 pub table Flaw | message: Str {
   empty        | "there are no samples"
@@ -34,7 +41,7 @@ pub fn survey(take input: io.Reader, method: Method) -> Survey {
     size = if available >= 2 * window_bytes { window_bytes } else { available }
     if size % method.depth.frame_bytes != 0 { fail Flaw.cut_short }
 
-    sums = sum_window(input.buffered()[..size], method.depth, method.max_delay)
+    sums = sum_window(input.buffered()[..size], method.depth, method.max_delay, method.width)
     windows.push(judge(sums, method.silent_power))
     frames += sums.frames
     input.skip(size)

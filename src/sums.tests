@@ -1,4 +1,5 @@
 import random
+import ./narrow { tile_frames }
 import ./signals { encode }
 
 // The plain version. It starts from the samples, so it checks the unpacking of their bytes too.
@@ -23,8 +24,11 @@ fn plain_product(a: [Int], b: [Int], delay: Int) -> i128 {
 }
 
 fn expect_plain_sums(left: [Int], right: [Int], depth: Depth, max_delay: MaxDelay) {
-  expect sum_window(encode(left, right, depth), depth, max_delay)
-    == plain_sums(left, right, max_delay)
+  bytes = encode(left, right, depth)
+  plain = plain_sums(left, right, max_delay)
+  for width in [VectorWidth.bytes32, :bytes64] {
+    expect sum_window(bytes, depth, max_delay, width) == plain
+  }
 }
 
 fn any_samples(frames: Size, depth: Depth, seed: u64) -> List<Int> {
@@ -34,12 +38,13 @@ fn any_samples(frames: Size, depth: Depth, seed: u64) -> List<Int> {
 }
 
 test "a window that was summed by hand" {
-  expect sum_window(encode([1, 2, -3], [40, -500, 6000]), :bits16, 1) == Sums {
-    frames: 3,
-    left: TrackSums { total: 0, energy: 14 },
-    right: TrackSums { total: 5540, energy: 36_251_600 },
-    products: [1580, -18_960, 11_500],
-  }
+  expect sum_window(encode([1, 2, -3], [40, -500, 6000]), :bits16, 1, each(VectorWidth.all))
+    == Sums {
+      frames: 3,
+      left: TrackSums { total: 0, energy: 14 },
+      right: TrackSums { total: 5540, energy: 36_251_600 },
+      products: [1580, -18_960, 11_500],
+    }
 }
 
 test "short windows match the plain version" (
@@ -77,4 +82,18 @@ test "sums may pass 64 bits" {
   loudest = List.filled(140_000, -(1 << 23))
   expect plain_product(loudest, loudest, 0) > Int.max_value()
   expect_plain_sums(loudest, loudest, :bits24, 0)
+}
+
+test "each number of delay groups matches the plain version" {
+  depth = each(Depth.all)
+  max_delay = each(0, 1, 7, 8, 9, 16, 17, 32, 33, 64, 65, 127)
+  expect_plain_sums(any_samples(1100, depth, 1), any_samples(1100, depth, 2), depth, max_delay)
+}
+
+// The wide code empties its lanes every 131,072 frames.
+test "the fullest lanes are emptied in time" {
+  set_time_limit(120s)
+  depth = each(Depth.all)
+  loudest = List.filled(140_000, (1 << (depth.bits - 1)) - 1)
+  expect_plain_sums(loudest, loudest, depth, 1)
 }

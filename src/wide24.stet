@@ -1,0 +1,352 @@
+// A window's sums at 24 bits, for processors with AVX-512.
+//
+// One instruction adds eight 52-bit products, so samples are multiplied whole. They have to be
+// unsigned, so each has `bias` added, and its effect is taken off at the end.
+//
+// A *block* is four frames. Two blocks have 16 products, at 7 different delays, and two levels of
+// Karatsuba's method get those 7 sums from 9 products. Their factors are the block's four samples
+// and five sums of them, which make nine *streams* for each track. Each left stream is multiplied
+// by the same right stream at each *lag*, which is a delay in whole blocks. The rest of the method
+// only adds and subtracts, so it waits until the products have been summed.
+//
+// The window is cut into four *quarters*, which go side by side: a *row* has one block of each
+// quarter, and then the next block of each. So every lag is a whole number of half rows.
+import arrays
+import cpu/simd512
+import ./pcm { copy_padded }
+import ./sums { MaxDelay, Sums, TrackSums }
+
+type Row = [u64; 8]
+
+const zeros = [u64(0); 8]
+const bias = 1 << 23
+const row_frames = 32
+
+// A row takes 48 bytes from each quarter, and its loads read 16 more.
+const row_bytes = 48
+const overread = 16
+
+// The streams are made a tile at a time, so that they stay in the L1 cache.
+const tile_rows = 16
+type TileRows = Int where 0 <= it <= tile_rows
+
+// A product is below 2^52, so a 64-bit lane can add this many before it has to be emptied. That's
+// why no `+%` here ever wraps. A plain `+` would cost a guard in each lane.
+const section_rows = 4096
+
+// A *group* is the nine lags that are summed in one pass. Its last lag is the next one's first.
+// Each group reaches 16 frames further both ways, and needs four more rows from before a tile.
+const group_frames = 16
+const group_rows = 4
+
+// The rows of one group's sums, by stream and lag.
+type GroupLanes = [[Row; 9]; 9]
+
+// A track's sums, for the samples with their bias. The energy is in two halves, so that one
+// instruction doesn't wait for the last.
+type TrackLanes { total: Row = zeros, energy: [Row; 2] = [zeros; 2] }
+
+inline fn row_at(words: [u64], at: Size) -> Row {
+  require at + 8 <= words.size
+
+  var row = zeros
+  for k in 0..8 { row[k] = words[at + k] }
+  row
+}
+
+inline fn put_row(edit words: [u64], at: Size, row: Row) {
+  require at + 8 <= words.size
+
+  for k in 0..8 { words[at + k] = row[k] }
+}
+
+inline fn plus(a: Row, b: Row) -> Row {
+  var row = zeros
+  for k in 0..8 { row[k] = a[k] +% b[k] }
+  row
+}
+
+inline fn words_at(bytes: [u8], at: Size) -> Row {
+  require at + 64 <= bytes.size
+
+  var row = zeros
+  for k in 0..8 { row[k] = bytes.load_le64(at + 8 * k) }
+  row
+}
+
+inline fn flipped(words: Row, bits: u64) -> Row {
+  var row = zeros
+  for k in 0..8 { row[k] = words[k] ^ bits }
+  row
+}
+
+// A block is three 64-bit words. Takes two blocks of each quarter, and returns a row for each of
+// those words. Flipping the samples' sign bits adds the bias.
+inline fn transposed(a: Row, b: Row, c: Row, d: Row) -> (Row, Row, Row) {
+  ab = simd512.permute2_u64x8(a, b, [0, 8, 3, 11, 1, 9, 4, 12])
+  cd = simd512.permute2_u64x8(c, d, [0, 8, 3, 11, 1, 9, 4, 12])
+  ab_last = simd512.permute2_u64x8(a, b, [2, 10, 5, 13, 2, 10, 5, 13])
+  cd_last = simd512.permute2_u64x8(c, d, [2, 10, 5, 13, 2, 10, 5, 13])
+  first = simd512.permute2_u64x8(ab, cd, [0, 1, 8, 9, 2, 3, 10, 11])
+  second = simd512.permute2_u64x8(ab, cd, [4, 5, 12, 13, 6, 7, 14, 15])
+  third = simd512.permute2_u64x8(ab_last, cd_last, [0, 1, 8, 9, 2, 3, 10, 11])
+  (
+    flipped(first, 0x0000_8000_0080_0000),
+    flipped(second, 0x0080_0000_8000_0080),
+    flipped(third, 0x8000_0080_0000_8000),
+  )
+}
+
+inline fn sample_at(words: Row, bit: Int) -> Row {
+  require 0 <= bit <= 40
+
+  var row = zeros
+  for k in 0..8 { row[k] = (words[k] >> bit) & 0xff_ffff }
+  row
+}
+
+inline fn sample_across(low: Row, high: Row, bit: Int) -> Row {
+  require 40 < bit < 64
+
+  var row = zeros
+  for k in 0..8 {
+    row[k] = ((low[k] >> bit) | (high[k] <<% (64 - bit))) & 0xff_ffff
+  }
+
+  row
+}
+
+// Puts a row in each of one track's streams, and adds its samples to the track's sums.
+inline fn put_samples<size>(
+  edit streams: [[u64; size]; 9],
+  at: Size,
+  samples: [Row; 4],
+  edit total: Row,
+  edit energy: [Row; 2],
+) {
+  require at + 8 <= size
+
+  (low, high) = (plus(samples[0], samples[1]), plus(samples[2], samples[3]))
+  for i in 0..4 { put_row(edit streams[i], at, samples[i]) }
+  put_row(edit streams[4], at, low)
+  put_row(edit streams[5], at, high)
+  put_row(edit streams[6], at, plus(samples[0], samples[2]))
+  put_row(edit streams[7], at, plus(samples[1], samples[3]))
+  put_row(edit streams[8], at, plus(low, high))
+  total = plus(total, plus(low, high))
+  for i in 0..4 {
+    energy[i % 2] = simd512.mul52_add_low_u64x8(energy[i % 2], samples[i], samples[i])
+  }
+}
+
+// Both tracks' streams, for a tile and the rows before it. This has to be a local of a `simd fn`,
+// since a List's rows would each straddle two cache lines.
+type Streams<size> { left: [[u64; size]; 9], right: [[u64; size]; 9] }
+
+// Makes `rows` rows of the streams, from row `to` on. The quarters are `gap` bytes apart.
+simd fn unpack<size>(
+  edit streams: Streams<size>,
+  to: Size,
+  rows: TileRows,
+  bytes: [u8],
+  gap: Size,
+  edit tracks: [TrackLanes; 2],
+) {
+  require 8 * (to + rows) <= size, 3 * gap + rows * row_bytes + overread <= bytes.size
+
+  span = rows * row_bytes + overread
+  (a, b) = (bytes[..span], bytes[gap..gap + span])
+  (c, d) = (bytes[2 * gap..2 * gap + span], bytes[3 * gap..3 * gap + span])
+  var left_total = tracks[0].total, left_energy = [tracks[0].energy[0], tracks[0].energy[1]]
+  var right_total = tracks[1].total, right_energy = [tracks[1].energy[0], tracks[1].energy[1]]
+  for row in 0..rows {
+    at = row * row_bytes
+    (x, y, z) = transposed(words_at(a, at), words_at(b, at), words_at(c, at), words_at(d, at))
+
+    // Karatsuba's method multiplies polynomials. With one side backward, a power is a delay.
+    left = [sample_at(z, 16), sample_at(y, 32), sample_across(x, y, 48), sample_at(x, 0)]
+    right = [sample_at(x, 24), sample_at(y, 8), sample_across(y, z, 56), sample_at(z, 40)]
+    put_samples(edit streams.left, 8 * (to + row), left, edit left_total, edit left_energy)
+    put_samples(edit streams.right, 8 * (to + row), right, edit right_total, edit right_energy)
+  }
+
+  tracks[0] = TrackLanes { total: left_total, energy: [left_energy[0], left_energy[1]] }
+  tracks[1] = TrackLanes { total: right_total, energy: [right_energy[0], right_energy[1]] }
+}
+
+// Like `unpack`, from any position `from` in the window, which has zeros all around it.
+inline fn unpack_padded<size>(
+  edit streams: Streams<size>,
+  to: Size,
+  rows: TileRows,
+  bytes: [u8],
+  from: Int,
+  gap: Size,
+  edit tracks: [TrackLanes; 2],
+) {
+  span = rows * row_bytes + overread
+  if 0 <= from and from + 3 * gap + span <= bytes.size {
+    unpack(edit streams, to, rows, bytes[from..], gap, edit tracks)
+  } else {
+    var padded = [u8(0); 4 * (tile_rows * row_bytes + overread)]
+    for i in 0..4 {
+      copy_padded(bytes, from + i * gap, edit padded[i * span..(i + 1) * span])
+    }
+
+    unpack(edit streams, to, rows, padded, span, edit tracks)
+  }
+}
+
+// Adds one stream's products at nine lags, four rows at a time. For the odd lags, it's the left
+// stream that moves by half a row, since that takes one unaligned load and not four.
+inline fn multiply(left: [u64], right: [u64], rows: TileRows, edit lanes: [Row; 9]) {
+  require left.size == 8 * (tile_rows + 1), right.size == 8 * (tile_rows + group_rows)
+
+  var sums = [[u64(0); 8]; 9]
+  for four in 0..rows / 4 {
+    for i in 0..4 {
+      at = 8 * (4 * four + i)
+      (even, odd) = (row_at(left, at), row_at(left, at + 4))
+      for lag in 0..9 {
+        factors = if lag % 2 == 0 { even } else { odd }
+        later = row_at(right, at + 8 * ((lag + 1) / 2))
+        sums[lag] = simd512.mul52_add_low_u64x8(sums[lag], factors, later)
+      }
+    }
+  }
+
+  for lag in 0..9 {
+    for k in 0..8 { lanes[lag][k] = lanes[lag][k] +% sums[lag][k] }
+  }
+}
+
+// Multiplies a tile's streams, and moves the rows that the next tile needs to their start.
+simd fn multiply_tile<size>(
+  edit streams: Streams<size>,
+  rows: TileRows,
+  edit groups: [GroupLanes],
+) {
+  require groups.size <= 8, 8 * (group_rows * groups.size + tile_rows + 1) <= size
+
+  history = group_rows * groups.size
+  for stream in 0..9 {
+    edit left = streams.left[stream]
+    edit right = streams.right[stream]
+    middle = 8 * (history / 2)
+    for group in 0..groups.size {
+      first = 8 * group_rows * group
+      multiply(
+        left[middle..middle + 8 * (tile_rows + 1)],
+        right[first..first + 8 * (tile_rows + group_rows)],
+        rows,
+        edit groups[group][stream],
+      )
+    }
+
+    for row in history / 2..history { put_row(edit left, 8 * row, row_at(left, 8 * (row + rows))) }
+    for row in 0..history {
+      put_row(edit right, 8 * row, row_at(right, 8 * (row + rows)))
+    }
+  }
+}
+
+fn lane_sum(row: Row) -> i128 {
+  var sum: i128 = 0
+  for lane in row { sum += lane }
+  sum
+}
+
+fn TrackLanes.add_to(self, edit sums: TrackSums) {
+  sums.total += lane_sum(@total)
+  sums.energy += lane_sum(@energy[0]) + lane_sum(@energy[1])
+}
+
+// One level of Karatsuba's method: the terms of (a + bx)(c + dx), from ac, bd and (a + b)(c + d).
+fn terms(low: i128, high: i128, both: i128) -> [i128; 3] { [low, both - low - high, high] }
+
+// Turns the nine streams' sums at one lag into products at the seven delays around it.
+fn products_at(group: GroupLanes, lag: Size) -> [i128; 7] {
+  sums = arrays.map(group, stream => lane_sum(stream[lag]))
+  low = terms(sums[0], sums[1], sums[4])
+  high = terms(sums[2], sums[3], sums[5])
+  both = terms(sums[6], sums[7], sums[8])
+  var products = [i128(0); 7]
+  for i in 0..3 {
+    for j, term in terms(low[i], high[i], both[i]) { products[i + 2 * j] += term }
+  }
+
+  products
+}
+
+fn add_products(groups: [GroupLanes], edit products: [i128]) {
+  for index, group in groups {
+    for lag in min(index, 1)..9 {
+      first = products.size / 2 + 4 * (8 * index + lag) - group_frames * groups.size - 3
+      for i, product in products_at(group, lag) {
+        if 0 <= first + i < products.size { products[first + i] += product }
+      }
+    }
+  }
+}
+
+// Each sum had `count` terms, which took in all of both tracks, and zeros for the rest.
+fn remove_bias(edit sums: Sums, count: Size) {
+  (left, right) = (sums.left.total, sums.right.total)
+  squares = i128(count) * bias * bias
+  for edit product in sums.products { product += squares - (left + right) * bias }
+  sums.left = TrackSums {
+    total: left - count * bias,
+    energy: sums.left.energy + squares - 2 * left * bias,
+  }
+
+  sums.right = TrackSums {
+    total: right - count * bias,
+    energy: sums.right.energy + squares - 2 * right * bias,
+  }
+}
+
+// Has room for `most_groups`, and streams of `size` words, all of which has to be zeroed first.
+simd fn sum_groups<most_groups, size>(bytes: [u8], max_delay: MaxDelay) -> Sums {
+  simd512.enable()
+  groups = if most_groups == 1 { 1 } else { max_delay.ceil_div(group_frames) }
+  history = group_rows * groups
+  frames = bytes.size / 6
+  rows = (frames + 2 * group_frames * groups).ceil_div(row_frames).round_up(4)
+  gap = rows * row_bytes
+
+  var streams = Streams<size> { left: [[u64(0); size]; 9], right: [[u64(0); size]; 9] }
+  var uncounted = [TrackLanes {}; 2]
+  for row in 0..history by group_rows {
+    from = (row - history) * row_bytes
+    unpack_padded(edit streams, row, group_rows, bytes, from, gap, edit uncounted)
+  }
+
+  products = List.filled(2 * max_delay + 1, i128(0))
+  var sums = Sums { frames, left: TrackSums {}, right: TrackSums {}, products }
+  for section in 0..rows by section_rows {
+    var tracks = [TrackLanes {}; 2], lanes = [[[zeros; 9]; 9]; most_groups]
+    for row in section..min(section + section_rows, rows) by tile_rows {
+      count = min(rows - row, tile_rows)
+      unpack_padded(edit streams, history, count, bytes, row * row_bytes, gap, edit tracks)
+      multiply_tile(edit streams, count, edit lanes[..groups])
+    }
+
+    tracks[0].add_to(edit sums.left)
+    tracks[1].add_to(edit sums.right)
+    add_products(lanes[..groups], edit sums.products)
+  }
+
+  remove_bias(edit sums, rows * row_frames)
+  sums
+}
+
+const one_group_size = 8 * (group_rows + tile_rows + 1)
+const eight_groups_size = 8 * (8 * group_rows + tile_rows + 1)
+
+pub fn sum_window(bytes: [u8], max_delay: MaxDelay) -> Sums {
+  if max_delay <= group_frames {
+    sum_groups<1, one_group_size>(bytes, max_delay)
+  } else {
+    sum_groups<8, eight_groups_size>(bytes, max_delay)
+  }
+}
