@@ -2,6 +2,7 @@
 import chip { VectorWidth }
 import ./narrow
 import ./pcm { Depth }
+import ./wide16
 import ./wide24
 
 const delay_limit = 128
@@ -21,6 +22,7 @@ pub fn sum_window(bytes: [u8], depth: Depth, max_delay: MaxDelay, width: VectorW
   require bytes.size % depth.frame_bytes == 0
 
   match (width, depth) {
+    (:bytes64, :bits16) => wide16.sum_window(bytes, max_delay)
     (:bytes64, :bits24) => wide24.sum_window(bytes, max_delay)
     else => narrow.sum_window(bytes, depth, max_delay)
   }

@@ -90,7 +90,7 @@ test "each number of delay groups matches the plain version" {
   expect_plain_sums(any_samples(1100, depth, 1), any_samples(1100, depth, 2), depth, max_delay)
 }
 
-// The wide code empties its lanes every 131,072 frames.
+// The wide code empties its lanes every 131,072 frames at 24 bits, and every 122,880 at 16.
 test "the fullest lanes are emptied in time" {
   set_time_limit(120s)
   depth = each(Depth.all)

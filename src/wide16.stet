@@ -1,0 +1,328 @@
+// A window's sums at 16 bits, for processors with AVX-512.
+//
+// One instruction adds 64 products of an unsigned byte and a signed one. So each track is split
+// into two *planes*, of its high and its low bytes, and a product of samples takes four products of
+// planes. A sample's low byte is unsigned and its high byte is signed. Flipping the top bit of one
+// or the other makes them alike, and adds a bias whose effect is taken off at the end.
+import arrays
+import cpu/simd512
+import ./pcm { copy_padded }
+import ./sums { MaxDelay, Sums, TrackSums }
+
+type Lanes = [i32; 16]
+
+const zeros = [i32(0); 16]
+const left_bias = 32_768
+const right_bias = -128
+
+// A *row* is 64 frames of a plane, and is made from 256 bytes of the window.
+const row_frames = 64
+const row_bytes = 256
+
+// The planes are made a tile at a time, so that they stay in the L1 cache.
+const tile_rows = 48
+type TileRows = Int where 0 <= it <= tile_rows
+
+// The longest delay reaches two rows each way.
+const plane_frames = row_frames * (tile_rows + 4)
+
+// A row adds less than 2^18 to a 32-bit lane, so it can add this many before it has to be emptied.
+// That's why no `+%` here ever wraps. A plain `+` would cost a guard in each lane.
+const section_rows = 40 * tile_rows
+
+// A *group* is the eight delays that are summed in one pass. Half of the groups are below 0, and
+// half are above it. Delay 0 itself is summed as the planes are made.
+const group_frames = 8
+
+// The parts of a sum of products, from two low bytes, one of each kind, and two high bytes.
+type ProductLanes = [Lanes; 3]
+type GroupLanes = [ProductLanes; group_frames]
+
+// The sums of the low and of the high bytes, and then the parts of the energy.
+type TrackLanes = [Lanes; 5]
+
+// What's summed as the planes are made.
+type UndelayedLanes { left: TrackLanes, right: TrackLanes, product: ProductLanes }
+
+// The planes of a tile and of the rows before it, with their biases. This has to be a local of a
+// `simd fn`, since a List's rows would each straddle two cache lines.
+type Planes {
+  left_low: [u8; plane_frames],
+  left_high: [u8; plane_frames],
+  right_low: [i8; plane_frames],
+  right_high: [i8; plane_frames],
+}
+
+inline fn row_at<T: Plain>(plane: [T], at: Size) -> [T; 64] {
+  require at + 64 <= plane.size
+
+  var row = [plane[at]; 64]
+  for k in 0..64 { row[k] = plane[at + k] }
+  row
+}
+
+inline fn put_row<T: Plain>(edit plane: [T], at: Size, row: [T; 64]) {
+  require at + 64 <= plane.size
+
+  for k in 0..64 { plane[at + k] = row[k] }
+}
+
+const by_plane: [u8; 64] = arrays.filled_by(i => u8(i % 16 * 4 + i / 16))
+
+// Sorts the bytes of 16 frames by their plane.
+inline fn sorted_at(bytes: [u8], at: Size) -> [u64; 8] {
+  require at + 64 <= bytes.size
+
+  sorted = simd512.permute_u8x64(row_at(bytes, at), by_plane)
+  var words = [u64(0); 8]
+  for k in 0..8 { words[k] = sorted.load_le64(8 * k) }
+  words
+}
+
+// Joins the first or the second halves of two rows.
+inline fn joined(a: [u64; 8], b: [u64; 8], by: [u64; 8]) -> [u8; 64] {
+  words = simd512.permute2_u64x8(a, b, by)
+  var row = [u8(0); 64]
+  for k in 0..8 { row.store_le64(8 * k, words[k]) }
+  row
+}
+
+inline fn flipped(bytes: [u8; 64]) -> [u8; 64] {
+  var row = [u8(0); 64]
+  for k in 0..64 { row[k] = bytes[k] ^ 0x80 }
+  row
+}
+
+inline fn signed(bytes: [u8; 64]) -> [i8; 64] {
+  var row = [i8(0); 64]
+  for k in 0..64 { row[k] = i8.wrap(bytes[k]) }
+  row
+}
+
+// Returns a row of each plane, in the order of a frame's bytes, with no bias.
+inline fn planes_at(bytes: [u8], at: Size) -> ([u8; 64], [u8; 64], [u8; 64], [u8; 64]) {
+  require at + row_bytes <= bytes.size
+
+  (a, b) = (sorted_at(bytes, at), sorted_at(bytes, at + 64))
+  (c, d) = (sorted_at(bytes, at + 128), sorted_at(bytes, at + 192))
+  left_ab = simd512.permute2_u64x8(a, b, [0, 1, 8, 9, 2, 3, 10, 11])
+  left_cd = simd512.permute2_u64x8(c, d, [0, 1, 8, 9, 2, 3, 10, 11])
+  right_ab = simd512.permute2_u64x8(a, b, [4, 5, 12, 13, 6, 7, 14, 15])
+  right_cd = simd512.permute2_u64x8(c, d, [4, 5, 12, 13, 6, 7, 14, 15])
+  (
+    joined(left_ab, left_cd, [0, 1, 2, 3, 8, 9, 10, 11]),
+    joined(left_ab, left_cd, [4, 5, 6, 7, 12, 13, 14, 15]),
+    joined(right_ab, right_cd, [0, 1, 2, 3, 8, 9, 10, 11]),
+    joined(right_ab, right_cd, [4, 5, 6, 7, 12, 13, 14, 15]),
+  )
+}
+
+inline fn add_lanes<n>(edit sums: [Lanes; n], more: [Lanes; n]) {
+  for i in 0..n {
+    for k in 0..16 { sums[i][k] = sums[i][k] +% more[i][k] }
+  }
+}
+
+// One side of each square is flipped, which `add_track` corrects for.
+inline fn add_samples(edit sums: TrackLanes, low: [u8; 64], high: [u8; 64]) {
+  sums[0] = simd512.dot4_add_u8x64(sums[0], low, [1; 64])
+  sums[1] = simd512.dot4_add_u8x64(sums[1], [1; 64], signed(high))
+  sums[2] = simd512.dot4_add_u8x64(sums[2], low, signed(flipped(low)))
+  sums[3] = simd512.dot4_add_u8x64(sums[3], low, signed(high))
+  sums[4] = simd512.dot4_add_u8x64(sums[4], flipped(high), signed(high))
+}
+
+inline fn add_product(
+  edit sums: ProductLanes,
+  left_low: [u8; 64],
+  left_high: [u8; 64],
+  right_low: [i8; 64],
+  right_high: [i8; 64],
+) {
+  sums[0] = simd512.dot4_add_u8x64(sums[0], left_low, right_low)
+  sums[1] = simd512.dot4_add_u8x64(sums[1], left_low, right_high)
+  sums[2] = simd512.dot4_add_u8x64(sums[2], left_high, right_high)
+  sums[1] = simd512.dot4_add_u8x64(sums[1], left_high, right_low)
+}
+
+// Makes `rows` rows of the planes, from row `to` on.
+simd fn unpack(
+  edit planes: Planes,
+  to: Size,
+  rows: TileRows,
+  bytes: [u8],
+  edit lanes: UndelayedLanes,
+) {
+  require row_frames * (to + rows) <= plane_frames, rows * row_bytes <= bytes.size
+
+  var left = [[i32(0); 16]; 5], right = [[i32(0); 16]; 5], product = [[i32(0); 16]; 3]
+  for row in 0..rows {
+    (left_low, left_high, right_low, right_high) = planes_at(bytes, row * row_bytes)
+    add_samples(edit left, left_low, left_high)
+    add_samples(edit right, right_low, right_high)
+
+    biased_left = flipped(left_high)
+    biased_right = signed(flipped(right_low))
+    add_product(edit product, left_low, biased_left, biased_right, signed(right_high))
+
+    at = row_frames * (to + row)
+    put_row(edit planes.left_low, at, left_low)
+    put_row(edit planes.left_high, at, biased_left)
+    put_row(edit planes.right_low, at, biased_right)
+    put_row(edit planes.right_high, at, signed(right_high))
+  }
+
+  add_lanes(edit lanes.left, left)
+  add_lanes(edit lanes.right, right)
+  add_lanes(edit lanes.product, product)
+}
+
+// Like `unpack`, from row `from` of the window, which has zeros after it.
+inline fn unpack_padded(
+  edit planes: Planes,
+  to: Size,
+  rows: TileRows,
+  bytes: [u8],
+  from: Size,
+  edit lanes: UndelayedLanes,
+) {
+  whole = (bytes.size / row_bytes - from).clamp(0, rows)
+  if whole > 0 {
+    unpack(edit planes, to, whole, bytes[from * row_bytes..], edit lanes)
+  }
+
+  for row in whole..rows {
+    var padded = [u8(0); row_bytes]
+    copy_padded(bytes, (from + row) * row_bytes, edit padded)
+    unpack(edit planes, to + row, 1, padded, edit lanes)
+  }
+}
+
+// Adds the products of `rows` rows of the left track from frame `left_at` of the planes, at eight
+// delays from `first_delay` on. Unaligned loads are slow, so rather than move one track to eight
+// places, it moves the left to two and the right to four.
+simd fn multiply(
+  planes: Planes,
+  left_at: Size,
+  first_delay: Int,
+  rows: TileRows,
+  edit lanes: GroupLanes,
+) {
+  right_at = left_at + first_delay + 1
+  (left_end, right_end) = (left_at + row_frames * rows + 1, right_at + row_frames * rows + 6)
+  (left_low, left_high) = (planes.left_low[left_at..left_end], planes.left_high[left_at..left_end])
+  right_low = planes.right_low[right_at..right_end]
+  right_high = planes.right_high[right_at..right_end]
+
+  var lows = [[i32(0); 16]; 8], mixed = [[i32(0); 16]; 8], highs = [[i32(0); 16]; 8]
+  for row in 0..rows {
+    at = row_frames * row
+    for delay in 0..group_frames {
+      (i, j) = (at + 1 - delay % 2, at + delay - delay % 2)
+      lows[delay] = simd512.dot4_add_u8x64(lows[delay], row_at(left_low, i), row_at(right_low, j))
+      mixed[delay] =
+        simd512.dot4_add_u8x64(mixed[delay], row_at(left_low, i), row_at(right_high, j))
+      highs[delay] =
+        simd512.dot4_add_u8x64(highs[delay], row_at(left_high, i), row_at(right_high, j))
+      mixed[delay] =
+        simd512.dot4_add_u8x64(mixed[delay], row_at(left_high, i), row_at(right_low, j))
+    }
+  }
+
+  for delay in 0..group_frames {
+    for k in 0..16 { lanes[delay][0][k] = lanes[delay][0][k] +% lows[delay][k] }
+    for k in 0..16 { lanes[delay][1][k] = lanes[delay][1][k] +% mixed[delay][k] }
+    for k in 0..16 { lanes[delay][2][k] = lanes[delay][2][k] +% highs[delay][k] }
+  }
+}
+
+// Moves the rows that the next tile needs to the start of the planes.
+inline fn Planes.carry(edit self, from: Size, rows: Size) {
+  for row in 0..rows {
+    (to, at) = (row_frames * row, row_frames * (from + row))
+    put_row(edit @left_low, to, row_at(@left_low, at))
+    put_row(edit @left_high, to, row_at(@left_high, at))
+    put_row(edit @right_low, to, row_at(@right_low, at))
+    put_row(edit @right_high, to, row_at(@right_high, at))
+  }
+}
+
+inline fn lane_sum(lanes: Lanes) -> Int {
+  var sum = 0
+  for k in 0..16 { sum += lanes[k] }
+  sum
+}
+
+inline fn product_of(lanes: ProductLanes) -> Int {
+  lane_sum(lanes[0]) + (lane_sum(lanes[1]) << 8) + (lane_sum(lanes[2]) << 16)
+}
+
+inline fn add_track(edit sums: TrackSums, lanes: TrackLanes) {
+  (low, high) = (lane_sum(lanes[0]), lane_sum(lanes[1]))
+  low_squares = lane_sum(lanes[2]) + 128 * low
+  high_squares = lane_sum(lanes[4]) - 128 * high
+  sums.total += low + (high << 8)
+  sums.energy += low_squares + (lane_sum(lanes[3]) << 9) + (high_squares << 16)
+}
+
+inline fn first_delay(group: Size, groups: Size) -> Int {
+  group_frames * (group - groups / 2) + Int(group >= groups / 2)
+}
+
+// Has room for `most_groups`, all of which has to be zeroed first.
+simd fn sum_groups<most_groups>(bytes: [u8], max_delay: MaxDelay) -> Sums {
+  simd512.enable()
+  groups = 2 * max_delay.ceil_div(group_frames)
+  reach_rows = max_delay.ceil_div(row_frames)
+  frames = bytes.size / 4
+  rows = frames.ceil_div(row_frames) + 2 * reach_rows
+
+  // These are the planes of the zeros before the window.
+  var planes = Planes {
+    left_low: [0; plane_frames],
+    left_high: [0x80; plane_frames],
+    right_low: [-0x80; plane_frames],
+    right_high: [0; plane_frames],
+  }
+
+  products = List.filled(2 * max_delay + 1, i128(0))
+  var sums = Sums { frames, left: TrackSums {}, right: TrackSums {}, products }
+  for section in 0..rows by section_rows {
+    var undelayed = UndelayedLanes { left: [zeros; 5], right: [zeros; 5], product: [zeros; 3] }
+    var delayed = [[[[i32(0); 16]; 3]; group_frames]; most_groups]
+    for row in section..min(section + section_rows, rows) by tile_rows {
+      count = min(rows - row, tile_rows)
+      unpack_padded(edit planes, 2 * reach_rows, count, bytes, row, edit undelayed)
+      for group in 0..groups {
+        delay = first_delay(group, groups)
+        multiply(planes, row_frames * reach_rows, delay, count, edit delayed[group])
+      }
+
+      planes.carry(count, 2 * reach_rows)
+    }
+
+    add_track(edit sums.left, undelayed.left)
+    add_track(edit sums.right, undelayed.right)
+    sums.products[max_delay] += product_of(undelayed.product)
+    for group in 0..groups {
+      for i, lanes in delayed[group] {
+        delay = first_delay(group, groups) + i
+        if delay.abs() <= max_delay { sums.products[max_delay + delay] += product_of(lanes) }
+      }
+    }
+  }
+
+  // Each sum of products took in all of both tracks, and zeros for the rest of its terms.
+  biases = i128(rows * row_frames) * left_bias * right_bias
+  excess = biases + sums.left.total * right_bias + sums.right.total * left_bias
+  for edit product in sums.products { product -= excess }
+  sums
+}
+
+pub fn sum_window(bytes: [u8], max_delay: MaxDelay) -> Sums {
+  if max_delay <= group_frames {
+    sum_groups<2>(bytes, max_delay)
+  } else {
+    sum_groups<32>(bytes, max_delay)
+  }
+}
