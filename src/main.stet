@@ -1,11 +1,8 @@
 import cli
-import cores
 import io
-import system
+import ./batch
 import ./pcm { Depth }
-import ./plan { plan_reel }
 import ./reel { Method, Rate }
-import ./report
 import ./sums { MaxDelay }
 
 type Reels = List<cli.FileOrDash> where it.size > 0
@@ -36,39 +33,9 @@ fn Options.method(self) -> Method {
   }
 }
 
-// A reel has either all of its rows or none.
-type Outcome = planned(rows: Text) | refused(message: Text)
-
-fn check_reel(file: cli.FileOrDash, method: Method) -> Outcome {
-  survey = reel.survey(io.reader_or_stdin(file.path()), method) catch e {
-    return match e {
-      reel.Flaw(flaw) => :refused("{file.text()}: {flaw.message}")
-      io.Error(error) => :refused("{error.unquoted()}")
-    }
-  }
-
-  :planned(report.rows(file.text(), plan_reel(survey, method.max_delay), method.rate))
-}
-
-// Checks the reels on all cores, and prints their plans in the order that they were named.
-fn run(options: Options) -> u8 {
-  method = options.method()
-  io.write_stdout(report.header)
-  cores.fold(
-    options.reels,
-    :in_order,
-    u8(0),
-    file => check_reel(file, method),
-    (edit exit_code, take outcome) => match outcome {
-      :planned(rows) => io.write_stdout(rows)
-      :refused(message) => exit_code = io.report(1, "tapecheck: {system.unquoted_line(message)}")
-    },
-  )
-}
-
 fn main() -> u8 {
   options = cli.read<Options>("tapecheck") catch e { return cli.report(e) }
-  run(options) catch e {
+  batch.check(options.reels, options.method()) catch e {
     return io.report(3, "tapecheck: the plan is incomplete: {e}")
   }
 }

@@ -1,5 +1,6 @@
 // These tests run the real main on a simulated machine, at a low rate to keep the reels small.
 import server/scenarios { CommandResult, run_command, start_command, write_file }
+import ./report
 import ./signals { delayed, encode, level, mixed, noise, scaled }
 
 const second = 2000
@@ -109,5 +110,55 @@ test "lost output exits with 3" with scenarios {
     process = start_command("reel")
     process.close_output()
     expect process.wait_for_exit(1m) == 3
+  })
+}
+
+// At this rate a window has 500 frames, so a part has 16,000.
+const slow_options = "--rate 1000 --max-delay 1"
+
+test "a file that's read in parts gets the same plan as a stream" with scenarios {
+  frames = each(999, 1000, 15_999, 16_000, 16_499, 16_500, 33_001)
+  (left, other) = (noise(frames, 8000, 1), noise(frames, 8000, 2))
+  right = List.filled_by(frames, i => if i < 9000 or i > 16_200 { left[i] } else { other[i] })
+  depth = each(Depth.all)
+  percent = 100 << (depth.bits - 16)
+  input = encode(scaled(left, percent), scaled(right, percent), depth)
+  with_tool(() => {
+    write_file("x", input)
+    streamed = run_command("{slow_options} --bits {depth.bits} -", input).stdout
+    expect streamed.contains(",{frames},")
+    expect run_command("{slow_options} --bits {depth.bits} x")
+      == CommandResult { stdout: streamed.replace("\n-,", "\nx,") }
+  })
+}
+
+test "a long file with a flaw gets no plan" with scenarios {
+  sound = encode(program(1), program(1))
+  with_tool(() => {
+    write_file("x", sound + [0, 0])
+    expect run_command("{options} x")
+      == refused("x: the last frame is incomplete: check --bits, and that the file is whole")
+    write_file("x", concat(["RIFF1234WAVE", sound]))
+    expect run_command("{options} x")
+      == refused("x: this is a WAV file, and only raw samples can be read")
+  })
+}
+
+test "more files than are open at once are planned in order" with scenarios {
+  with_tool(() => {
+    var names = "", rows = List<Text>()
+    for i in 0..70 {
+      write_file("r{i}", List.filled(4 * (1000 + i), u8(0)))
+      names.add(" r{i}")
+      rows.push("r{i},0,{1000 + i},0:00:00.0,0:00:01.0,silent,keep both")
+    }
+
+    names.add(" x r0")
+    rows.push(rows[0])
+    expect run_command("{slow_options}{names}") == CommandResult {
+      exit_code: 1,
+      stdout: report.header + rows.join("\n") + "\n",
+      stderr: "tapecheck: x: no such file or folder\n",
+    }
   })
 }

@@ -17,35 +17,85 @@ pub data Method {
   width: VectorWidth,
 }
 
+pub fn Method.window_frames(self) -> Size { @rate / 2 }
+fn Method.window_bytes(self) -> Size { @window_frames() * @depth.frame_bytes }
+
+// The size of the next window, when `available` bytes of the reel are left. A few frames can look
+// like anything, so the last window takes whatever is left over.
+fn Method.next_window_bytes(self, available: Size) -> Size {
+  if available >= 2 * @window_bytes() { @window_bytes() } else { available }
+}
+
+fn Method.judge(self, window: [u8]) -> Evidence {
+  judge(sum_window(window, @depth, @max_delay, @width), @silent_power)
+}
+
 pub table Flaw | message: Str {
   empty        | "there are no samples"
   cut_short    | "the last frame is incomplete: check --bits, and that the file is whole"
   has_header   | "this is a WAV file, and only raw samples can be read"
 }
 
+const header_bytes = 12
+
 // A header would be read as sound, and could put every frame after it out of step.
 fn is_wav(start: [u8]) -> Bool {
   ["RIFF", "RF64", "BW64"].any(tag => start.starts_with(tag)) and start.slice(8, 12) == "WAVE".bytes
 }
 
+// Reads any reel, from start to end.
 pub fn survey(take input: io.Reader, method: Method) -> Survey {
-  if input.fill(12) == 0 { fail Flaw.empty }
+  if input.fill(header_bytes) == 0 { fail Flaw.empty }
   if is_wav(input.buffered()) { fail Flaw.has_header }
 
-  window_frames = method.rate / 2
-  window_bytes = window_frames * method.depth.frame_bytes
   var windows = List<Evidence>(), frames = 0
-  while input.fill(2 * window_bytes) > 0 {
-    // A few frames can look like anything, so the last window takes whatever is left over.
-    available = input.buffered().size
-    size = if available >= 2 * window_bytes { window_bytes } else { available }
+  while input.fill(2 * method.window_bytes()) > 0 {
+    size = method.next_window_bytes(input.buffered().size)
     if size % method.depth.frame_bytes != 0 { fail Flaw.cut_short }
 
-    sums = sum_window(input.buffered()[..size], method.depth, method.max_delay, method.width)
-    windows.push(judge(sums, method.silent_power))
-    frames += sums.frames
+    windows.push(method.judge(input.buffered()[..size]))
+    frames += size / method.depth.frame_bytes
     input.skip(size)
   }
 
-  Survey { frames, window_frames, windows }
+  Survey { frames, window_frames: method.window_frames(), windows }
+}
+
+// A reel in an ordinary file, whose windows can be read in any order and by any core.
+pub type ReelFile { file: io.File, size: Size, pub readonly windows: Size }
+
+// Returns none unless this is an ordinary file, with several windows and no flaw. Any other reel is
+// for `survey`, which also says what's wrong with it.
+pub fn open(path: Path, method: Method) -> ReelFile? {
+  {
+    // Opening a named pipe and closing it again would end its writer.
+    if (try io.stat(path)).kind is not :file { return none }
+    file = io.open(path)
+    size = file.size()
+    windows = size / method.window_bytes()
+    if windows < 2 or size % method.depth.frame_bytes != 0 { return none }
+    if is_wav(try file.read_exact(0, header_bytes)) { return none }
+    some(ReelFile { file, size, windows })
+  } catch _ {
+    none
+  }
+}
+
+// What was found in some of a reel's windows.
+pub data Findings { frames: Size, windows: List<Evidence> }
+
+// Reads the windows from `first` up to but not including `end`.
+pub fn ReelFile.read(self, first: Size, end: Size, method: Method) -> Findings {
+  var buffer = List<u8>(), findings = Findings { frames: 0, windows: [] }
+  for window in first..end {
+    at = window * method.window_bytes()
+    buffer.grow_to(method.next_window_bytes(@size - at), 0)
+
+    // A file that has become shorter is busy, as it is for a Reader.
+    if @file.read_at(at, edit buffer) < buffer.size { fail @file.error(:busy) }
+    findings.windows.push(method.judge(buffer))
+    findings.frames += buffer.size / method.depth.frame_bytes
+  }
+
+  findings
 }
