@@ -77,6 +77,12 @@ fn is_only_a_copy(track_spread: i128, agreement: Correlation, silent_spread: i12
   track_spread * (perfect * perfect - agreement * agreement) <= silent_spread * (perfect * perfect)
 }
 
+// Whether neither track is silent. Only then does `judge` look at the products.
+pub fn do_both_sound(sums: Sums, silent_power: Size) -> Bool {
+  softer = min(spread(sums.left, sums.frames), spread(sums.right, sums.frames))
+  softer > i128(silent_power) * sums.frames * sums.frames
+}
+
 // What the claims mean by a track's loudness. It's kept apart from `spread`, which it checks.
 spec fn loudness(track: TrackSums, frames: Int) -> Int {
   frames * track.energy - track.total * track.total

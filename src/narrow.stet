@@ -143,8 +143,7 @@ pub fn sum_window(bytes: [u8], depth: Depth, max_delay: MaxDelay) -> Sums {
   require bytes.size % depth.frame_bytes == 0
 
   frames = bytes.size / depth.frame_bytes
-  products = List.filled(2 * max_delay + 1, i128(0))
-  var sums = Sums { frames, left: TrackSums {}, right: TrackSums {}, products }
+  var sums = Sums(frames, max_delay)
   var left = Track(tile_frames + 2 * max_delay), right = Track(tile_frames + 2 * max_delay)
   for start in 0..frames by tile_frames {
     first = max(start - max_delay, 0)

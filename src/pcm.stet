@@ -19,6 +19,18 @@ expect Depth.bits16.power_at(0) == 32_768 * 32_768
 expect Depth.bits16.power_at(-50) == 10_737
 expect Depth.bits24.power_at(-50) == 703_687_441
 
+// Returns the left and the right sample of one frame.
+pub fn Depth.frame_at(self, bytes: [u8], frame: Size) -> (Int, Int) {
+  at = frame * @frame_bytes
+  match self {
+    :bits16 => (i16.wrap(bytes.load_le16(at)), i16.wrap(bytes.load_le16(at + 2)))
+    :bits24 => (i32.wrap(bytes.load_le32(at) <<% 8) >> 8, i32.wrap(bytes.load_le32(at + 2)) >> 8)
+  }
+}
+
+expect Depth.bits16.frame_at([0, 0, 0, 0, 1, 2, 0xfe, 0xff], 1) == (0x201, -2)
+expect Depth.bits24.frame_at([0xfe, 0xff, 0xff, 1, 2, 3], 0) == (-2, 0x3_0201)
+
 // Copies the bytes from position `from` on, as if they had zeros before and after them.
 pub fn copy_padded(bytes: [u8], from: Int, edit into: [u8]) {
   into.fill(0)

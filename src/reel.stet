@@ -1,10 +1,10 @@
 // Reads a reel, a window at a time, and gathers the evidence.
 import chip { VectorWidth }
 import io
-import ./evidence { Evidence, judge }
+import ./evidence { Evidence, do_both_sound, judge }
 import ./pcm { Depth }
 import ./plan { Survey }
-import ./sums { MaxDelay, sum_window }
+import ./sums { MaxDelay, glance, sum_window }
 
 // Frames a second.
 pub type Rate = Int where 1000 <= it <= 768_000
@@ -26,7 +26,14 @@ fn Method.next_window_bytes(self, available: Size) -> Size {
   if available >= 2 * @window_bytes() { @window_bytes() } else { available }
 }
 
+// The delayed products are most of the work, and a window with a silent track doesn't need them.
+// A glance only chooses which sums to try first, so a wrong guess costs nothing but time.
 fn Method.judge(self, window: [u8]) -> Evidence {
+  if not do_both_sound(glance(window, @depth), @silent_power) {
+    undelayed = sum_window(window, @depth, 0, @width)
+    if not do_both_sound(undelayed, @silent_power) { return judge(undelayed, @silent_power) }
+  }
+
   judge(sum_window(window, @depth, @max_delay, @width), @silent_power)
 }
 

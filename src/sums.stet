@@ -17,6 +17,37 @@ pub data TrackSums { total: i128 = 0, energy: i128 = 0 }
 // `-max_delay` to `max_delay`. Only pairs that lie wholly inside the window count.
 pub data Sums { frames: Size, left: TrackSums, right: TrackSums, products: List<i128> }
 
+// Sums that nothing has been added to yet.
+pub fn Sums.new(frames: Size, max_delay: MaxDelay) -> Sums {
+  products = List.filled(2 * max_delay + 1, i128(0))
+  Sums { frames, left: TrackSums {}, right: TrackSums {}, products }
+}
+
+const glance_frames = 32
+
+// The sums at delay 0 of just a few frames from all over a window, as a cheap guess at its levels.
+pub fn glance(bytes: [u8], depth: Depth) -> Sums {
+  require bytes.size >= depth.frame_bytes
+
+  frames = bytes.size / depth.frame_bytes
+  var left_total = 0, left_energy = 0, right_total = 0, right_energy = 0, product = 0
+  for i in 0..glance_frames {
+    (left, right) = depth.frame_at(bytes, i * frames / glance_frames)
+    left_total += left
+    left_energy += left * left
+    right_total += right
+    right_energy += right * right
+    product += left * right
+  }
+
+  Sums {
+    frames: glance_frames,
+    left: TrackSums { total: left_total, energy: left_energy },
+    right: TrackSums { total: right_total, energy: right_energy },
+    products: [product],
+  }
+}
+
 // The sums are the same at any `width`.
 pub fn sum_window(bytes: [u8], depth: Depth, max_delay: MaxDelay, width: VectorWidth) -> Sums {
   require bytes.size % depth.frame_bytes == 0

@@ -54,7 +54,9 @@ test "short windows match the plain version" (
   seed: u32,
 ) {
   left = any_samples(frames, depth, seed)
-  expect_plain_sums(left, any_samples(frames, depth, u64(seed) + 1), depth, max_delay)
+  right = any_samples(frames, depth, u64(seed) + 1)
+  expect_plain_sums(left, right, depth, max_delay)
+  expect_plain_sums(left, right, depth, 0)
 }
 
 test "windows that end near a tile's edge match the plain version" {
@@ -75,7 +77,7 @@ test "the most extreme samples don't overflow a lane" {
   peak = 1 << (depth.bits - 1)
   left = List.filled(2 * tile_frames, each(-peak, peak - 1, -1))
   right = List.filled(2 * tile_frames, each(-peak, peak - 1, -1))
-  expect_plain_sums(left, right, depth, 1)
+  expect_plain_sums(left, right, depth, each(0, 1))
 }
 
 test "sums may pass 64 bits" {

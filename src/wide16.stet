@@ -285,8 +285,7 @@ simd fn sum_groups<most_groups>(bytes: [u8], max_delay: MaxDelay) -> Sums {
     right_high: [0; plane_frames],
   }
 
-  products = List.filled(2 * max_delay + 1, i128(0))
-  var sums = Sums { frames, left: TrackSums {}, right: TrackSums {}, products }
+  var sums = Sums(frames, max_delay)
   for section in 0..rows by section_rows {
     var undelayed = UndelayedLanes { left: [zeros; 5], right: [zeros; 5], product: [zeros; 3] }
     var delayed = [[[[i32(0); 16]; 3]; group_frames]; most_groups]

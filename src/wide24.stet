@@ -321,8 +321,7 @@ simd fn sum_groups<most_groups, size>(bytes: [u8], max_delay: MaxDelay) -> Sums 
     unpack_padded(edit streams, row, group_rows, bytes, from, gap, edit uncounted)
   }
 
-  products = List.filled(2 * max_delay + 1, i128(0))
-  var sums = Sums { frames, left: TrackSums {}, right: TrackSums {}, products }
+  var sums = Sums(frames, max_delay)
   for section in 0..rows by section_rows {
     var tracks = [TrackLanes {}; 2], lanes = [[[zeros; 9]; 9]; most_groups]
     for row in section..min(section + section_rows, rows) by tile_rows {
@@ -340,11 +339,53 @@ simd fn sum_groups<most_groups, size>(bytes: [u8], max_delay: MaxDelay) -> Sums 
   sums
 }
 
+// Puts each of eight frames in a lane, with its left sample at the bottom and its right at the top.
+const by_frame: [u8; 64] = arrays.filled_by(i => u8(i / 8 * 6 + [0, 1, 2, 0, 0, 3, 4, 5][i % 8]))
+
+// Adds the sums at delay 0 alone, which need no streams, for a multiple of eight frames.
+simd fn add_undelayed(bytes: [u8], rows: Size, edit sums: Sums) {
+  require rows <= section_rows, rows * row_bytes + overread <= bytes.size
+
+  var left_total = zeros, left_energy = zeros, right_total = zeros, right_energy = zeros
+  var product = zeros
+  for row in 0..rows {
+    var raw = [u8(0); 64]
+    for k in 0..64 { raw[k] = bytes[row * row_bytes + k] }
+    frames = flipped(words_at(simd512.permute_u8x64(raw, by_frame), 0), 0x8000_0000_0080_0000)
+    (left, right) = (sample_at(frames, 0), sample_at(frames, 40))
+    left_total = plus(left_total, left)
+    right_total = plus(right_total, right)
+    left_energy = simd512.mul52_add_low_u64x8(left_energy, left, left)
+    right_energy = simd512.mul52_add_low_u64x8(right_energy, right, right)
+    product = simd512.mul52_add_low_u64x8(product, left, right)
+  }
+
+  TrackLanes { total: left_total, energy: [left_energy, zeros] }.add_to(edit sums.left)
+  TrackLanes { total: right_total, energy: [right_energy, zeros] }.add_to(edit sums.right)
+  sums.products[0] += lane_sum(product)
+}
+
+fn sum_undelayed(bytes: [u8]) -> Sums {
+  var sums = Sums(bytes.size / 6, 0)
+  rows = max(bytes.size - overread, 0) / row_bytes
+  for row in 0..rows by section_rows {
+    add_undelayed(bytes[row * row_bytes..], min(rows - row, section_rows), edit sums)
+  }
+
+  var rest = [u8(0); 2 * row_bytes + overread]
+  copy_padded(bytes, rows * row_bytes, edit rest)
+  add_undelayed(rest, 2, edit sums)
+  remove_bias(edit sums, 8 * (rows + 2))
+  sums
+}
+
 const one_group_size = 8 * (group_rows + tile_rows + 1)
 const eight_groups_size = 8 * (8 * group_rows + tile_rows + 1)
 
 pub fn sum_window(bytes: [u8], max_delay: MaxDelay) -> Sums {
-  if max_delay <= group_frames {
+  if max_delay == 0 {
+    sum_undelayed(bytes)
+  } else if max_delay <= group_frames {
     sum_groups<1, one_group_size>(bytes, max_delay)
   } else {
     sum_groups<8, eight_groups_size>(bytes, max_delay)
