@@ -81,7 +81,7 @@ pub fn Arrangement.cost(self, window: Evidence) -> Cost {
 // Low or noisy sound agrees almost as well at any small delay, and then says little about which is
 // right. So a worse alignment is measured against the disagreement that's left at the best one.
 fn mono_cost(alignment: Alignment, relation: Relation) -> Cost {
-  best = relation.best_agreement()
+  best = relation.best_agreement
   misalignment = 200 * (best - relation.agreement(alignment)) / (perfect - best + 1000)
   min(misalignment, 300) + match relation.likeness {
     :same => 0

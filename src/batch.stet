@@ -3,7 +3,7 @@ import cli { FileOrDash }
 import cores
 import io
 import system
-import ./evidence { Evidence }
+import ./division { Divider }
 import ./plan { Survey, plan_reel }
 import ./reel { Findings, Method, ReelFile }
 import ./report
@@ -39,7 +39,7 @@ type Outcome = found(Findings) | planned(rows: Text) | refused(message: Text)
 type Done { name: Text, outcome: Outcome, ends_reel: Bool }
 
 fn rows(name: Str, survey: Survey, method: Method) -> Text {
-  report.rows(name, plan_reel(survey, method.max_delay), method.rate)
+  report.rows(name, plan_reel(survey), method.rate)
 }
 
 fn Job.run(self, reels: [FileOrDash], files: [ReelFile], method: Method) -> Done {
@@ -61,12 +61,11 @@ fn Job.run(self, reels: [FileOrDash], files: [ReelFile], method: Method) -> Done
   Done { name, outcome, ends_reel }
 }
 
-// Takes the jobs' results in order. `frames` and `windows` are those of the current reel so far.
-type Printer {
-  frames: Size = 0,
-  windows: List<Evidence> = [],
-  is_refused: Bool = false,
-  exit_code: u8 = 0,
+// Takes the jobs' results in order. `frames` and `divider` have the current reel so far.
+type Printer { frames: Size = 0, divider: Divider, is_refused: Bool = false, exit_code: u8 }
+
+fn Printer.new(method: Method, exit_code: u8 = 0) -> Printer {
+  Printer { divider: Divider(method.max_delay), exit_code }
 }
 
 // A reel has either all of its rows or none.
@@ -75,12 +74,12 @@ fn Printer.add(edit self, take done: Done, method: Method) {
     _ if @is_refused => {}
     :found(findings) => {
       @frames += findings.frames
-      @windows.append(findings.windows)
+      for window in findings.windows { @divider.add(window) }
       if done.ends_reel {
         survey = Survey {
           frames: @frames,
           window_frames: method.window_frames(),
-          windows: replace(edit @windows, []),
+          divider: @divider,
         }
 
         io.write_stdout(rows(done.name, survey, method))
@@ -93,13 +92,13 @@ fn Printer.add(edit self, take done: Done, method: Method) {
     }
   }
 
-  if done.ends_reel { self = Printer { exit_code: @exit_code } }
+  if done.ends_reel { self = Printer(method, @exit_code) }
 }
 
 // Prints the reels' plans in the order that they were named, and returns the exit code.
 pub fn check(reels: [FileOrDash], method: Method) -> u8 {
   io.write_stdout(report.header)
-  var printer = Printer {}, next = 0
+  var printer = Printer(method), next = 0
   while next < reels.size {
     var batch = Batch {}
     while next < reels.size and batch.files.size < most_open_files {

@@ -15,7 +15,7 @@ test "a file that shrinks while it's open fails" {
 test "a reel with a part that failed gets no rows, and the next gets its own" {
   found = Outcome.found(Findings { frames: 500, windows: [:unrelated] })
   bad = each(0..3)
-  var printer = Printer {}
+  var printer = Printer(method)
   for i in 0..3 {
     outcome = if i == bad { :refused("a: it failed") } else { found }
     printer.add(Done { name: "a", outcome, ends_reel: i == 2 }, method)

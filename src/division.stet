@@ -38,9 +38,15 @@ pub spec fn covers(runs: [Run], size: Int) -> Bool {
     and every i in 1..runs.size { runs[i - 1].end == runs[i].first }
 }
 
-// The last run of a division, which may still grow. `cost` is that of the whole division.
+// The last run of a division, which may still grow, and the one before it.
+// `cost` is that of the whole division.
 // `is_shown` says whether any window of this run has been evidence for its arrangement.
-type OpenRun { run: Run, cost: Int, is_shown: Bool }
+type OpenRun { run: Run, before: Run?, cost: Int, is_shown: Bool }
+
+spec fn is_closed_at(slot: Run?, windows: [Evidence], done: Int) -> Bool {
+  run = slot else return true
+  run.end == done and is_justified(run, windows)
+}
 
 // What holds of an open run, if there is one, when `done` windows have been taken.
 spec fn is_open_at(slot: OpenRun?, windows: [Evidence], done: Int) -> Bool {
@@ -49,114 +55,159 @@ spec fn is_open_at(slot: OpenRun?, windows: [Evidence], done: Int) -> Bool {
     and permits_all(one.run, windows)
     and starts_at_sound(one.run, windows)
     and (not one.is_shown or has_evidence(one.run, windows))
+    and is_closed_at(one.before, windows, one.run.first)
 }
 
-spec fn is_closed_at(slot: Run?, windows: [Evidence], done: Int) -> Bool {
-  run = slot else return true
-  run.end == done and is_justified(run, windows)
+// More windows don't change what holds of the earlier ones.
+proof fn stays_justified(run: Run, windows: [Evidence], next: Evidence) {
+  claim if permits_all(run, windows) { permits_all(run, windows + [next]) }
+  claim if starts_at_sound(run, windows) { starts_at_sound(run, windows + [next]) }
+  claim if has_evidence(run, windows) { has_evidence(run, windows + [next]) }
 }
 
-fn OpenRun.new(arrangement: Arrangement, first: Size, cost: Int) -> OpenRun {
-  OpenRun { run: Run { first, end: first, arrangement }, cost, is_shown: false }
+proof fn stays_open(slot: OpenRun?, windows: [Evidence], next: Evidence, done: Int) {
+  require is_open_at(slot, windows, done)
+  claim is_open_at(slot, windows + [next], done)
+
+  if slot is some(one) {
+    stays_justified(one.run, windows, next)
+    if one.before is some(run) { stays_justified(run, windows, next) }
+  }
+}
+
+fn OpenRun.new(arrangement: Arrangement, before: Run?, cost: Int) -> OpenRun {
+  first = before?.end else 0
+  OpenRun { run: Run { first, end: first, arrangement }, before, cost, is_shown: false }
 }
 
 fn OpenRun.closing_cost(self) -> Int { @cost + @run.arrangement.edge_cost() }
 
-fn OpenRun.extended(self, window: Evidence) -> OpenRun {
-  OpenRun {
-    run: Run { ..@run, end: @run.end + 1 },
-    cost: @cost + @run.arrangement.cost(window),
-    is_shown: @is_shown or @run.arrangement.is_shown_by(window),
-  }
+fn OpenRun.extend(edit self, window: Evidence) {
+  @run.end += 1
+  @cost += @run.arrangement.cost(window)
+  @is_shown = @is_shown or @run.arrangement.is_shown_by(window)
 }
 
 // Finds the cheapest division that may end here. The reel's own end has no edge to pay for.
 fn cheapest(open: [OpenRun?], is_reel_end: Bool) -> OpenRun? {
   claim if result is some(one) { one.is_shown and open.has(result) }
 
-  var best: OpenRun? = none, best_cost = 0
-  for slot in open {
+  var best: Size? = none, best_cost = 0
+  for i, slot in open {
     if slot is some(one) and one.is_shown {
       cost = if is_reel_end { one.cost } else { one.closing_cost() }
-      if best is none or cost < best_cost { (best, best_cost) = (one, cost) }
+      if best is none or cost < best_cost { (best, best_cost) = (i, cost) }
     }
   }
 
-  best
+  open[try best]
 }
 
 // Takes one more window into an arrangement's run. If that's no dearer, it starts a new run after
 // `closed` instead, so a stretch lasts until there's evidence for the next.
-fn advance(
+inline fn advance(
+  edit slot: OpenRun?,
   arrangement: Arrangement,
-  current: OpenRun?,
   closed: OpenRun?,
-  windows: [Evidence],
-  at: Size,
-) -> OpenRun? {
-  require at < windows.size
-  proved require is_open_at(current, windows, at), is_closed_at(closed?.run, windows, at)
-  proved require if current is some(one) { one.run.arrangement == arrangement }
-  claim is_open_at(result, windows, at + 1)
-  claim if result is some(one) { one.run.arrangement == arrangement }
+  window: Evidence,
+  windows: ProofOnly<List<Evidence>>,
+) {
+  proved require windows.size > 0 and identical(windows[windows.size - 1], window)
+  proved require is_open_at(slot, windows, windows.size - 1)
+  proved require is_closed_at(closed?.run, windows, windows.size - 1)
+  proved require if slot is some(one) { one.run.arrangement == arrangement }
+  claim is_open_at(slot, windows, windows.size)
+  claim if slot is some(one) { one.run.arrangement == arrangement }
 
-  window = windows[at]
-  if not arrangement.permits(window) { return none }
-  if window is not :silent and closed is some(before) and before.run.arrangement != arrangement {
-    fresh = OpenRun(arrangement, before.run.end, before.closing_cost() + arrangement.edge_cost())
-    if current is not some(kept) or fresh.cost <= kept.cost { return fresh.extended(window) }
+  if not arrangement.permits(window) {
+    slot = none
+    return
   }
 
-  (try current).extended(window)
+  if window is not :silent and closed is some(before) and before.run.arrangement != arrangement {
+    cost = before.closing_cost() + arrangement.edge_cost()
+    if slot is not some(kept) or cost <= kept.cost { slot = OpenRun(arrangement, before.run, cost) }
+  }
+
+  if edit slot is some(one) { one.extend(window) }
 }
 
-pub fn divide(windows: [Evidence], max_delay: MaxDelay) -> List<Run> {
-  require not windows.is_empty()
-  claim covers(result, windows.size)
-  claim every run in result { is_justified(run, windows) }
-
-  if windows.all(window => window is :silent) {
-    return [Run { first: 0, end: windows.size, arrangement: :silent }]
+// Divides a reel as its windows are added, and keeps none of them. `ending_at` has the runs that a
+// division may have before its last two, by their ends.
+pub type Divider {
+  arrangements: List<Arrangement>,
+  open: List<OpenRun?>,
+  ending_at: Map<Size, Run> = Map(),
+  has_sound: Bool = false,
+  pub readonly count: Size = 0,
+  pub readonly windows: ProofOnly<List<Evidence>> = proof_only([]),
+}
+  claim @windows.size == @count and @open.size == @arrangements.size
+  claim @has_sound or every window in @windows { window is :silent }
+  claim every i in 0..@open.size { is_open_at(@open[i], @windows, @count) }
+  claim every i in 0..@open.size {
+    if @open[i] is some(one) { one.run.arrangement == @arrangements[i] }
   }
+
+  claim every end, run in @ending_at { is_closed_at(run, @windows, end) }
+
+pub fn Divider.new(max_delay: MaxDelay) -> Divider {
+  claim result.count == 0
 
   arrangements = candidates(max_delay)
-  var open = List.filled_by(arrangements.size, i => some(OpenRun(arrangements[i], 0, 0)))
-
-  // A run that starts at window `i` comes after `run_before[i]`.
-  var run_before = List<Run?>()
-  for at in 0..windows.size {
-    invariant open.size == arrangements.size and run_before.size == at
-    invariant every i in 0..open.size { is_open_at(open[i], windows, at) }
-    invariant every i in 0..open.size {
-      if open[i] is some(one) { one.run.arrangement == arrangements[i] }
-    }
-
-    invariant every i in 0..at { is_closed_at(run_before[i], windows, i) }
-
-    closed = cheapest(open, is_reel_end: false)
-    run_before.push(closed?.run)
-    open = List.filled_by(open.size, i => advance(arrangements[i], open[i], closed, windows, at))
-  }
-
-  last = cheapest(open, is_reel_end: true) else panic("any sound may be called unclear")
-  trace_back(last.run, run_before)
+  open = List.filled_by(arrangements.size, i => some(OpenRun(arrangements[i], none, 0)))
+  Divider { arrangements, open }
 }
 
-fn trace_back(last: Run, run_before: [Run?]) -> List<Run> {
-  proved require every i in 0..run_before.size {
-    if run_before[i] is some(run) { run.first < run.end and run.end == i }
+pub fn Divider.add(edit self, window: Evidence) {
+  claim @windows == old @windows + [window]
+
+  prove every i in 0..@open.size { is_open_at(@open[i], @windows + [window], @count) } by {
+    stays_open(@open[i], @windows, window, @count)
   }
 
-  claim covers(result, last.end)
-  claim every run in result { run == last or run_before.has(run) }
+  prove every end, run in @ending_at { is_closed_at(run, @windows + [window], end) } by {
+    stays_justified(run, @windows, window)
+  }
 
-  var runs: List<Run> = [last], first = last.first
+  @windows = proof_only(@windows + [window])
+  closed = cheapest(@open, is_reel_end: false)
+  if closed?.before is some(run) { @ending_at[run.end] = run }
+  for i in 0..@open.size {
+    invariant @open.size == @arrangements.size
+    invariant every j in 0..i { is_open_at(@open[j], @windows, @count + 1) }
+    invariant every j in i..@open.size { is_open_at(@open[j], @windows, @count) }
+    invariant every j in 0..@open.size {
+      if @open[j] is some(one) { one.run.arrangement == @arrangements[j] }
+    }
+
+    advance(edit @open[i], @arrangements[i], closed, window, @windows)
+  }
+
+  @has_sound = @has_sound or window is not :silent
+  @count += 1
+}
+
+pub fn Divider.runs(self) -> List<Run> {
+  require @count > 0
+  claim covers(result, @count)
+  claim every run in result { is_justified(run, @windows) }
+
+  if not @has_sound { return [Run { first: 0, end: @count, arrangement: :silent }] }
+  last = cheapest(@open, is_reel_end: true) else panic("any sound may be called unclear")
+  var runs: List<Run> = [last.run], first = last.run.first
+  if last.before is some(run) {
+    runs.push(run)
+    first = run.first
+  }
+
   while first > 0 {
-    invariant runs.size > 0 and runs[0] == last and runs[runs.size - 1].first == first
+    invariant runs.size > 0 and runs[0] == last.run and runs[runs.size - 1].first == first
     invariant every i in 1..runs.size { runs[i].end == runs[i - 1].first }
+    invariant every run in runs { is_justified(run, @windows) }
     decreases first
 
-    run = run_before[first] else panic("a run only starts where another has closed")
+    run = @ending_at.get(first) else panic("a run only starts where another has closed")
     runs.push(run)
     first = run.first
   }

@@ -1,5 +1,6 @@
 import ./evidence { Alignment }
-import ./windows { Window }
+import ./plain_division { plain_divide }
+import ./windows { Window, divider_of }
 
 const in_line = Arrangement.mono(Alignment { polarity: :normal, delay: 0 })
 const late = Arrangement.mono(Alignment { polarity: :normal, delay: 1 })
@@ -9,7 +10,7 @@ fn repeated(passages: [(Window, Int)]) -> List<Window> {
   passages.flat_map(((window, count)) => List.filled(count, window))
 }
 
-fn runs_of(windows: [Window]) -> List<Run> { divide(windows.map(window => window.evidence()), 1) }
+fn runs_of(windows: [Window]) -> List<Run> { divider_of(windows).runs() }
 
 // Takes each kind of window with its count, and gives each run's arrangement with its length.
 fn divided(passages: [(Window, Int)]) -> List<(Arrangement, Int)> {
@@ -86,4 +87,12 @@ test "silence never changes how the sound is divided" (passages: List<(Window, C
   if sound.is_empty() { return }
   expect runs_of(with_pauses).map(run => (run.arrangement, Int(run.first))) == runs_of(sound)
     .map(run => (run.arrangement, if run.first == 0 { 0 } else { positions[run.first] }))
+}
+
+// Short passages make many ties, and many runs that are the cheapest only for a while.
+test "the runs match the plain version's" (passages: List<(Window, Count)>, last: Window) {
+  for longest in [2, 8, 40] {
+    windows = repeated(passages.map(((window, count)) => (window, count % longest + 1))) + [last]
+    expect runs_of(windows) == plain_divide(windows.map(window => window.evidence()), 1)
+  }
 }

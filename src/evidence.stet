@@ -24,7 +24,13 @@ pub type Likeness =
   | similar  // they share some sound, and differ audibly
 
 // `correlations` has one item for each delay, in the order of `Sums.products`.
-pub data Relation { likeness: Likeness, polarity: Polarity, correlations: List<Correlation> }
+// `best_agreement` is the largest of them, of either sign.
+pub data Relation {
+  likeness: Likeness,
+  polarity: Polarity,
+  correlations: List<Correlation>,
+  best_agreement: Correlation,
+}
 
 pub type Evidence =
   | silent
@@ -39,8 +45,6 @@ pub fn Relation.agreement(self, alignment: Alignment) -> Correlation {
   correlation = @correlations.get(@correlations.size / 2 + alignment.delay) else return 0
   if alignment.polarity is :normal { correlation } else { -correlation }
 }
-
-pub fn Relation.best_agreement(self) -> Correlation { strongest(@correlations).abs() }
 
 fn strongest(correlations: [Correlation]) -> Correlation {
   correlations.max_by(correlation => correlation.abs()) else panic("delay 0 is always measured")
@@ -133,5 +137,10 @@ pub fn judge(sums: Sums, silent_power: Size) -> Evidence {
     :similar
   }
 
-  :related(Relation { likeness, polarity: polarity(measured), correlations: measured })
+  :related(Relation {
+    likeness,
+    polarity: polarity(measured),
+    correlations: measured,
+    best_agreement: agreement,
+  })
 }

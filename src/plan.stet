@@ -1,8 +1,7 @@
 // What to do with each stretch of a reel to make its listening copy.
 import ./arrangement { Arrangement }
-import ./division { divide }
+import ./division { Divider }
 import ./evidence { Evidence, Side }
-import ./sums { MaxDelay }
 
 pub type Output =
   | keep  // both channels, side by side
@@ -29,14 +28,14 @@ pub fn plan_for(arrangement: Arrangement) -> Plan {
   }
 }
 
-// The evidence of each window of a reel. A window has `window_frames` frames, apart from the last,
-// which runs to the reel's end.
-pub data Survey { frames: Size, window_frames: Size, windows: List<Evidence> }
-  where window_frames > 0, windows.size > 0, (windows.size - 1) * window_frames < frames
+// A reel whose windows have all been added to a divider. A window has `window_frames` frames, apart
+// from the last, which runs to the reel's end.
+pub data Survey { frames: Size, window_frames: Size, divider: Divider }
+  where window_frames > 0, divider.count > 0, (divider.count - 1) * window_frames < frames
 
 // The frame at which a window starts, or the reel's end for the one after the last.
 fn Survey.boundary(self, window: Size) -> Size {
-  if window < @windows.size { window * @window_frames } else { @frames }
+  if window < @divider.count { window * @window_frames } else { @frames }
 }
 
 // The frames from `start` up to but not including `end`.
@@ -45,7 +44,7 @@ pub data Stretch { start: Size, end: Size, arrangement: Arrangement, plan: Plan 
 // Whether any frame of a window lies in a stretch.
 spec fn overlaps(stretch: Stretch, survey: Survey, window: Int) -> Bool {
   start = window * survey.window_frames
-  end = if window + 1 < survey.windows.size { start + survey.window_frames } else { survey.frames }
+  end = if window + 1 < survey.divider.count { start + survey.window_frames } else { survey.frames }
   start < stretch.end and stretch.start < end
 }
 
@@ -65,7 +64,7 @@ spec fn spoils(plan: Plan, window: Evidence) -> Bool {
   }
 }
 
-pub fn plan_reel(survey: Survey, max_delay: MaxDelay) -> List<Stretch> {
+pub fn plan_reel(survey: Survey) -> List<Stretch> {
   // Every frame is in exactly one stretch.
   claim result.size > 0 and result[0].start == 0 and result[result.size - 1].end == survey.frames
   claim every i in 1..result.size { result[i - 1].end == result[i].start }
@@ -73,8 +72,8 @@ pub fn plan_reel(survey: Survey, max_delay: MaxDelay) -> List<Stretch> {
 
   // Unrelated channels aren't mixed, sound isn't canceled, and a track that sounds isn't dropped.
   claim every stretch in result {
-    every i in 0..survey.windows.size {
-      if overlaps(stretch, survey, i) { not spoils(stretch.plan, survey.windows[i]) }
+    every i in 0..survey.divider.count {
+      if overlaps(stretch, survey, i) { not spoils(stretch.plan, survey.divider.windows[i]) }
     }
   }
 
@@ -91,21 +90,23 @@ pub fn plan_reel(survey: Survey, max_delay: MaxDelay) -> List<Stretch> {
 
   // Each stretch after the first starts at a window with sound.
   claim every stretch in result {
-    stretch.start == 0 or any i in 0..survey.windows.size {
-      stretch.start == i * survey.window_frames and survey.windows[i] is not :silent
+    stretch.start == 0 or any i in 0..survey.divider.count {
+      stretch.start == i * survey.window_frames and survey.divider.windows[i] is not :silent
     }
   }
 
   // A track is only called dead in a stretch where the other was heard without it.
   claim every stretch in result {
     if stretch.arrangement is :dead(side) {
-      any i in 0..survey.windows.size {
-        overlaps(stretch, survey, i) and survey.windows[i] is :one_sided(live) and live != side
+      any i in 0..survey.divider.count {
+        overlaps(stretch, survey, i)
+          and survey.divider.windows[i] is :one_sided(live)
+          and live != side
       }
     }
   }
 
-  divide(survey.windows, max_delay).map(run => Stretch {
+  survey.divider.runs().map(run => Stretch {
     start: survey.boundary(run.first),
     end: survey.boundary(run.end),
     arrangement: run.arrangement,

@@ -1,9 +1,12 @@
-import ./windows { Window }
+import ./windows { Window, divider_of }
 
 // Each window has 10 frames, and the last has 3 more.
 fn planned(windows: [Window]) -> List<Stretch> {
-  evidence = windows.map(window => window.evidence())
-  plan_reel(Survey { frames: windows.size * 10 + 3, window_frames: 10, windows: evidence }, 1)
+  plan_reel(Survey {
+    frames: windows.size * 10 + 3,
+    window_frames: 10,
+    divider: divider_of(windows),
+  })
 }
 
 fn plan_of(window: Window) -> Plan { planned([window])[0].plan }

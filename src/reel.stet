@@ -1,6 +1,7 @@
 // Reads a reel, a window at a time, and gathers the evidence.
 import chip { VectorWidth }
 import io
+import ./division { Divider }
 import ./evidence { Evidence, do_both_sound, judge }
 import ./pcm { Depth }
 import ./plan { Survey }
@@ -55,17 +56,17 @@ pub fn survey(take input: io.Reader, method: Method) -> Survey {
   if input.fill(header_bytes) == 0 { fail Flaw.empty }
   if is_wav(input.buffered()) { fail Flaw.has_header }
 
-  var windows = List<Evidence>(), frames = 0
+  var divider = Divider(method.max_delay), frames = 0
   while input.fill(2 * method.window_bytes()) > 0 {
     size = method.next_window_bytes(input.buffered().size)
     if size % method.depth.frame_bytes != 0 { fail Flaw.cut_short }
 
-    windows.push(method.judge(input.buffered()[..size]))
+    divider.add(method.judge(input.buffered()[..size]))
     frames += size / method.depth.frame_bytes
     input.skip(size)
   }
 
-  Survey { frames, window_frames: method.window_frames(), windows }
+  Survey { frames, window_frames: method.window_frames(), divider }
 }
 
 // A reel in an ordinary file, whose windows can be read in any order and by any core.

@@ -1,4 +1,5 @@
 // Made-up evidence, for the tests. Its delays run from -1 to 1.
+import ./division { Divider }
 import ./evidence { Evidence, Likeness, Relation }
 
 pub type Window =
@@ -32,10 +33,17 @@ pub fn Window.evidence(self) -> Evidence {
   }
 }
 
+pub fn divider_of(windows: [Window]) -> Divider {
+  var divider = Divider(1)
+  for window in windows { divider.add(window.evidence()) }
+  divider
+}
+
 fn related(likeness: Likeness, thousandths: [Int]) -> Evidence {
   :related(Relation {
     likeness,
     polarity: if thousandths[1] < 0 { :reversed } else { :normal },
     correlations: List.filled_by(3, i => thousandths[i] * 1000),
+    best_agreement: 1000 * (thousandths.map(n => n.abs()).max() else 0),
   })
 }

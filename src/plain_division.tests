@@ -1,0 +1,85 @@
+// The plain version of the division, which keeps every window, and the run that closed at each.
+import ./arrangement { Arrangement, candidates }
+import ./division { Run }
+import ./evidence { Evidence }
+import ./sums { MaxDelay }
+
+type OpenRun { run: Run, cost: Int, is_shown: Bool }
+
+fn OpenRun.new(arrangement: Arrangement, first: Size, cost: Int) -> OpenRun {
+  OpenRun { run: Run { first, end: first, arrangement }, cost, is_shown: false }
+}
+
+fn OpenRun.closing_cost(self) -> Int { @cost + @run.arrangement.edge_cost() }
+
+fn OpenRun.extended(self, window: Evidence) -> OpenRun {
+  OpenRun {
+    run: Run { ..@run, end: @run.end + 1 },
+    cost: @cost + @run.arrangement.cost(window),
+    is_shown: @is_shown or @run.arrangement.is_shown_by(window),
+  }
+}
+
+fn cheapest(open: [OpenRun?], is_reel_end: Bool) -> OpenRun? {
+  var best: OpenRun? = none, best_cost = 0
+  for slot in open {
+    if slot is some(one) and one.is_shown {
+      cost = if is_reel_end { one.cost } else { one.closing_cost() }
+      if best is none or cost < best_cost { (best, best_cost) = (one, cost) }
+    }
+  }
+
+  best
+}
+
+fn advance(
+  arrangement: Arrangement,
+  current: OpenRun?,
+  closed: OpenRun?,
+  windows: [Evidence],
+  at: Size,
+) -> OpenRun? {
+  require at < windows.size
+
+  window = windows[at]
+  if not arrangement.permits(window) { return none }
+  if window is not :silent and closed is some(before) and before.run.arrangement != arrangement {
+    fresh = OpenRun(arrangement, before.run.end, before.closing_cost() + arrangement.edge_cost())
+    if current is not some(kept) or fresh.cost <= kept.cost { return fresh.extended(window) }
+  }
+
+  (try current).extended(window)
+}
+
+pub fn plain_divide(windows: [Evidence], max_delay: MaxDelay) -> List<Run> {
+  require not windows.is_empty()
+
+  if windows.all(window => window is :silent) {
+    return [Run { first: 0, end: windows.size, arrangement: :silent }]
+  }
+
+  arrangements = candidates(max_delay)
+  var open = List.filled_by(arrangements.size, i => some(OpenRun(arrangements[i], 0, 0)))
+
+  // A run that starts at window `i` comes after `run_before[i]`.
+  var run_before = List<Run?>()
+  for at in 0..windows.size {
+    closed = cheapest(open, is_reel_end: false)
+    run_before.push(closed?.run)
+    open = List.filled_by(open.size, i => advance(arrangements[i], open[i], closed, windows, at))
+  }
+
+  last = cheapest(open, is_reel_end: true) else panic("any sound may be called unclear")
+  trace_back(last.run, run_before)
+}
+
+fn trace_back(last: Run, run_before: [Run?]) -> List<Run> {
+  var runs: List<Run> = [last], first = last.first
+  while first > 0 {
+    run = run_before[first] else panic("a run only starts where another has closed")
+    runs.push(run)
+    first = run.first
+  }
+
+  runs.reversed()
+}
