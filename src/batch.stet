@@ -9,8 +9,8 @@ import ./reel { Findings, Method, ReelFile }
 import ./report
 
 // A part takes a core a millisecond or two, so little time is lost to dealing them out, or at the
-// end of a run.
-const part_windows = 32
+// end of a run. Its evidence waits in memory, which limits it when windows are short.
+fn part_windows(method: Method) -> Size { (1_500_000 / method.window_frames()).clamp(16, 128) }
 
 // Reels are taken in batches, so that thousands can be named without running out of descriptors.
 const most_open_files = 32
@@ -24,8 +24,9 @@ type Batch { files: List<ReelFile> = [], jobs: List<Job> = [] }
 
 fn Batch.add(edit self, reels: [FileOrDash], index: Size, method: Method) {
   if reels[index].path() is some(path) and reel.open(path, method) is some(file) {
-    for first in 0..file.windows by part_windows {
-      part = Part { file: @files.size, first, end: min(first + part_windows, file.windows) }
+    step = part_windows(method)
+    for first in 0..file.windows by step {
+      part = Part { file: @files.size, first, end: min(first + step, file.windows) }
       @jobs.push(Job { reel: index, part })
     }
 

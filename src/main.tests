@@ -113,13 +113,13 @@ test "lost output exits with 3" with scenarios {
   })
 }
 
-// At this rate a window has 500 frames, so a part has 16,000.
+// At this rate a window has 500 frames, so a part has 64,000.
 const slow_options = "--rate 1000 --max-delay 1"
 
 test "a file that's read in parts gets the same plan as a stream" with scenarios {
-  frames = each(999, 1000, 15_999, 16_000, 16_499, 16_500, 33_001)
+  frames = each(999, 1000, 16_501, 63_999, 64_000, 64_499, 64_500, 129_001)
   (left, other) = (noise(frames, 8000, 1), noise(frames, 8000, 2))
-  right = List.filled_by(frames, i => if i < 9000 or i > 16_200 { left[i] } else { other[i] })
+  right = List.filled_by(frames, i => if i < 9000 or i > 64_200 { left[i] } else { other[i] })
   depth = each(Depth.all)
   percent = 100 << (depth.bits - 16)
   input = encode(scaled(left, percent), scaled(right, percent), depth)

@@ -21,12 +21,6 @@ pub data Method {
 pub fn Method.window_frames(self) -> Size { @rate / 2 }
 fn Method.window_bytes(self) -> Size { @window_frames() * @depth.frame_bytes }
 
-// The size of the next window, when `available` bytes of the reel are left. A few frames can look
-// like anything, so the last window takes whatever is left over.
-fn Method.next_window_bytes(self, available: Size) -> Size {
-  if available >= 2 * @window_bytes() { @window_bytes() } else { available }
-}
-
 // The delayed products are most of the work, and a window with a silent track doesn't need them.
 // A glance only chooses which sums to try first, so a wrong guess costs nothing but time.
 fn Method.judge(self, window: [u8]) -> Evidence {
@@ -56,9 +50,12 @@ pub fn survey(take input: io.Reader, method: Method) -> Survey {
   if input.fill(header_bytes) == 0 { fail Flaw.empty }
   if is_wav(input.buffered()) { fail Flaw.has_header }
 
+  window_bytes = method.window_bytes()
   var divider = Divider(method.max_delay), frames = 0
-  while input.fill(2 * method.window_bytes()) > 0 {
-    size = method.next_window_bytes(input.buffered().size)
+  while input.fill(2 * window_bytes) > 0 {
+    // A few frames can look like anything, so the last window takes whatever is left over.
+    available = input.buffered().size
+    size = if available >= 2 * window_bytes { window_bytes } else { available }
     if size % method.depth.frame_bytes != 0 { fail Flaw.cut_short }
 
     divider.add(method.judge(input.buffered()[..size]))
@@ -77,7 +74,8 @@ pub type ReelFile { file: io.File, size: Size, pub readonly windows: Size }
 pub fn open(path: Path, method: Method) -> ReelFile? {
   {
     // Opening a named pipe and closing it again would end its writer.
-    if (try io.stat(path)).kind is not :file { return none }
+    stat = try io.stat(path)
+    if stat.kind is not :file or stat.size < 2 * method.window_bytes() { return none }
     file = io.open(path)
     size = file.size()
     windows = size / method.window_bytes()
@@ -92,18 +90,31 @@ pub fn open(path: Path, method: Method) -> ReelFile? {
 // What was found in some of a reel's windows.
 pub data Findings { frames: Size, windows: List<Evidence> }
 
+// Below this size, a read costs more in overhead than in copying.
+const least_read_bytes = 64 * 1024
+
 // Reads the windows from `first` up to but not including `end`.
 pub fn ReelFile.read(self, first: Size, end: Size, method: Method) -> Findings {
-  var buffer = List<u8>(), findings = Findings { frames: 0, windows: [] }
-  for window in first..end {
-    at = window * method.window_bytes()
-    buffer.grow_to(method.next_window_bytes(@size - at), 0)
+  step = least_read_bytes.ceil_div(method.window_bytes())
+  var buffer = List<u8>(), windows = List<Evidence>()
+  for from in first..end by step {
+    to = min(from + step, end)
+    at = @boundary(from, method)
+    size = @boundary(to, method) - at
+    buffer.grow_to(size, 0)
 
     // A file that has become shorter is busy, as it is for a Reader.
-    if @file.read_at(at, edit buffer) < buffer.size { fail @file.error(:busy) }
-    findings.windows.push(method.judge(buffer))
-    findings.frames += buffer.size / method.depth.frame_bytes
+    if @file.read_at(at, edit buffer[..size]) < size { fail @file.error(:busy) }
+    for i in from..to {
+      windows.push(method.judge(buffer[@boundary(i, method) - at..@boundary(i + 1, method) - at]))
+    }
   }
 
-  findings
+  bytes = @boundary(end, method) - @boundary(first, method)
+  Findings { frames: bytes / method.depth.frame_bytes, windows }
+}
+
+// The byte at which a window starts, or the file's end for the one after the last.
+fn ReelFile.boundary(self, window: Size, method: Method) -> Size {
+  if window < @windows { window * method.window_bytes() } else { @size }
 }
