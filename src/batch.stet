@@ -22,8 +22,8 @@ type Part { file: Size, first: Size, end: Size }
 type Job { reel: Size, part: Part? }
 type Batch { files: List<ReelFile> = [], jobs: List<Job> = [] }
 
-fn Batch.add(edit self, reels: [FileOrDash], index: Size, method: Method) {
-  if reels[index].path() is some(path) and reel.open(path, method) is some(file) {
+fn Batch.add(edit self, reels: [FileOrDash], index: Size, may_cut: Bool, method: Method) {
+  if may_cut and reels[index].path() is some(path) and reel.open(path, method) is some(file) {
     step = part_windows(method)
     for first in 0..file.windows by step {
       part = Part { file: @files.size, first, end: min(first + step, file.windows) }
@@ -96,14 +96,25 @@ fn Printer.add(edit self, take done: Done, method: Method) {
   if done.ends_reel { self = Printer(method, @exit_code) }
 }
 
+// A reel that can't be looked at will be refused as soon as it's read.
+fn is_stream(file: FileOrDash) -> Bool {
+  path = file.path() else return true
+  stat = io.stat(path) catch _ { none }
+  stat?.kind is some(:pipe | :socket | :char_device)
+}
+
 // Prints the reels' plans in the order that they were named, and returns the exit code.
 pub fn check(reels: [FileOrDash], method: Method) -> u8 {
   io.write_stdout(report.header)
+
+  // Only a few jobs can start ahead of the oldest. So a file's parts would wait behind a stream,
+  // and hold back any stream after them, whose writer may be the same.
+  may_cut = not reels.any(is_stream)
   var printer = Printer(method), next = 0
   while next < reels.size {
     var batch = Batch {}
     while next < reels.size and batch.files.size < most_open_files {
-      batch.add(reels, next, method)
+      batch.add(reels, next, may_cut, method)
       next += 1
     }
 

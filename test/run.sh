@@ -11,3 +11,16 @@ blank.raw,0,480000,0:00:00.0,0:00:10.0,silent,keep both
 reel,start,end,from,to,arrangement,plan
 -,0,320000,0:00:00.0,0:00:06.6,silent,keep both
 END
+
+# One writer feeds two named pipes, so both have to be read at once, whatever is named between them.
+head -c 8000000 /dev/zero > long.raw
+mkfifo first second
+timeout 100 tee first < blank.raw > second &
+STET_CORES=4 timeout 100 "$PROGRAM" --rate 1000 --max-delay 0 first long.raw second > plan.csv
+wait
+diff - plan.csv <<'END'
+reel,start,end,from,to,arrangement,plan
+first,0,480000,0:00:00.0,0:08:00.0,silent,keep both
+long.raw,0,2000000,0:00:00.0,0:33:20.0,silent,keep both
+second,0,480000,0:00:00.0,0:08:00.0,silent,keep both
+END
