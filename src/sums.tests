@@ -65,6 +65,13 @@ test "windows that end near a tile's edge match the plain version" {
   expect_plain_sums(any_samples(frames, depth, 1), any_samples(frames, depth, 2), depth, 5)
 }
 
+// With this delay, the wide code's first tile ends at 480 frames at 24 bits, and at 2,944 at 16.
+test "windows that end near a wide tile's edge match the plain version" {
+  (depth, edge) = each((Depth.bits24, 480), (Depth.bits16, 2944))
+  frames = edge + each(-1, 0, 1, 63, 64, 65, 127, 128, 129)
+  expect_plain_sums(any_samples(frames, depth, 1), any_samples(frames, depth, 2), depth, 8)
+}
+
 test "the longest delay reaches across tiles" {
   depth = each(Depth.all)
   frames = tile_frames + 200

@@ -1,5 +1,5 @@
 #!/usr/bin/env python3
-# Pipes full-size reels through the built program, $PROGRAM, and compares their whole plans.
+# Runs full-size reels through the built program, $PROGRAM, and compares their whole plans.
 # It takes seconds with an optimized build, and minutes with a development one.
 import os
 import random
@@ -29,7 +29,17 @@ def expect_plan(options, pieces, rows):
     assert printed.splitlines()[1:] == rows, f"{options}: the plan was\n{printed}"
 
 
-def check_an_hour(rate, bits):
+def expect_plan_of_file(options, pieces, rows):
+    """A file is cut into parts, which several cores read at once."""
+    with open("reel", "wb") as file:
+        file.writelines(pieces)
+    command = [os.environ["PROGRAM"], *options.split(), "reel", "reel"]
+    printed = subprocess.run(command, stdout=subprocess.PIPE, text=True, check=True).stdout
+    os.remove("reel")
+    assert printed.splitlines()[1:] == 2 * ["reel" + row[1:] for row in rows], printed
+
+
+def check_an_hour(rate, bits, expect=expect_plan):
     """Six passages of ten minutes, each of which ends with a minute of hiss."""
     peak = 1 << (bits - 2)
     a, b, c = (noise(rate, peak, seed) for seed in (1, 2, 3))
@@ -52,23 +62,25 @@ def check_an_hour(rate, bits):
         times = ",".join(f"{n // 6}:{n % 6}0:00.0" for n in (i, i + 1))
         rows.append(f"-,{frames},{times},{verdict}")
 
-    expect_plan(f"--rate {rate} --bits {bits}", seconds, rows)
+    expect(f"--rate {rate} --bits {bits}", seconds, rows)
 
 
-def check_the_largest_sums():
+def check_the_largest_sums(bits):
     """The longest window that the options allow, with the loudest samples and the most delays."""
     frames = 767_999
     rng = random.Random(6)
-    left = [rng.choice((-(1 << 23), (1 << 23) - 1)) for _ in range(frames)]
+    left = [rng.choice((-(1 << (bits - 1)), (1 << (bits - 1)) - 1)) for _ in range(frames)]
     right = [~sample for sample in left[128:] + left[:128]]
     verdict = "reversed mono,flip right; realign right 128 later; combine"
     expect_plan(
-        "--rate 768000 --bits 24 --max-delay 128 --silence -1",
-        [encode(left, right, 24)],
+        f"--rate 768000 --bits {bits} --max-delay 128 --silence -1",
+        [encode(left, right, bits)],
         [f"-,0,{frames},0:00:00.0,0:00:00.9,{verdict}"],
     )
 
 
 check_an_hour(48_000, 16)
 check_an_hour(96_000, 24)
-check_the_largest_sums()
+check_an_hour(44_100, 16, expect_plan_of_file)
+check_the_largest_sums(16)
+check_the_largest_sums(24)
