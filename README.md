@@ -14,9 +14,11 @@ little-endian, left then right. This makes a blank reel, and one with different 
     blank.raw,0,480000,0:00:00.0,0:00:10.0,silent,keep both
     noise.raw,0,480000,0:00:00.0,0:00:10.0,unrelated,separate
 
-Name as many reels as you like, or `-` for standard input. They're checked on all cores. On one core
-of a recent Xeon, an hour takes about half a second at 48 kHz and 16 bits, and two seconds at 96 kHz
-and 24 bits, in under 20 MB of memory.
+Name as many reels as you like, or `-` for standard input. Files are checked on all cores, even
+one at a time, unless a pipe or `-` is named too: then each reel gets one core. On four cores of a
+recent Xeon, an hour that's in the page cache takes about 0.06 seconds at 48 kHz and 16 bits, and a
+quarter of a second at 96 kHz and 24 bits, in under 5 MB of memory. Without AVX-512, the sums take
+several times as long.
 
 | Option | Default | Meaning |
 |-|-|-|
@@ -48,7 +50,11 @@ places as times. Do a plan's steps in order.
 ## How it works
 Vector code sums each half-second *window* (src/sums.stet), and the sums are judged
 (src/evidence.stet). A search then finds the division that best explains the whole reel
-(src/division.stet), so that one odd window seldom splits a stretch.
+(src/division.stet), so that one odd window seldom splits a stretch. It takes the windows as they
+come, and keeps none of them. src/batch.stet shares out the files' windows among the cores.
+
+With AVX-512, src/wide16.stet and src/wide24.stet do the sums, and otherwise src/narrow.stet does.
+A window with a silent track is judged without its delayed products, which couldn't change anything.
 
 ## What's proved
 For any length of reel, and any sums of its windows:
@@ -66,8 +72,11 @@ It's also proved, from the sums, that a window is judged silent exactly when nei
 the level of silence.
 
 ## What's only tested
-- The vector sums equal a plain version's, at both depths, for random and extreme samples.
+- The vector sums equal a plain version's, at both depths and both widths of vector, for random and
+  extreme samples. Skipping the delayed products doesn't change how a window is judged.
 - Measuring correlations, and so recognizing each arrangement, and telling leakage from a soft
   program of a track's own. All of the test sound is made up, and none is from a real tape.
-- Adding silent windows never changes how the rest is divided.
-- Reading reels and options, converting decibels, and printing the plan.
+- The search finds the same division as a plain version that keeps every window. Adding silent
+  windows never changes how the rest is divided.
+- Reading reels, and handing each window to the search once and in order.
+- Reading options, converting decibels, and printing the plan.
