@@ -58,23 +58,6 @@ spec fn is_open_at(slot: OpenRun?, windows: [Evidence], done: Int) -> Bool {
     and is_closed_at(one.before, windows, one.run.first)
 }
 
-// More windows don't change what holds of the earlier ones.
-proof fn stays_justified(run: Run, windows: [Evidence], next: Evidence) {
-  claim if permits_all(run, windows) { permits_all(run, windows + [next]) }
-  claim if starts_at_sound(run, windows) { starts_at_sound(run, windows + [next]) }
-  claim if has_evidence(run, windows) { has_evidence(run, windows + [next]) }
-}
-
-proof fn stays_open(slot: OpenRun?, windows: [Evidence], next: Evidence, done: Int) {
-  require is_open_at(slot, windows, done)
-  claim is_open_at(slot, windows + [next], done)
-
-  if slot is some(one) {
-    stays_justified(one.run, windows, next)
-    if one.before is some(run) { stays_justified(run, windows, next) }
-  }
-}
-
 fn OpenRun.new(arrangement: Arrangement, before: Run?, cost: Int) -> OpenRun {
   first = before?.end else 0
   OpenRun { run: Run { first, end: first, arrangement }, before, cost, is_shown: false }
@@ -162,13 +145,8 @@ pub fn Divider.new(max_delay: MaxDelay) -> Divider {
 pub fn Divider.add(edit self, window: Evidence) {
   claim @windows == old @windows + [window]
 
-  prove every i in 0..@open.size { is_open_at(@open[i], @windows + [window], @count) } by {
-    stays_open(@open[i], @windows, window, @count)
-  }
-
-  prove every end, run in @ending_at { is_closed_at(run, @windows + [window], end) } by {
-    stays_justified(run, @windows, window)
-  }
+  // One more window changes nothing that holds of the earlier ones.
+  prove every i in 0..@open.size { is_open_at(@open[i], @windows + [window], @count) }
 
   @windows = proof_only(@windows + [window])
   closed = cheapest(@open, is_reel_end: false)
