@@ -1,6 +1,6 @@
 import system { FakeDisk, FakeStdout }
 
-const method = Method { rate: 1000, depth: :bits16, max_delay: 1, silent_power: 0, width: :bytes64 }
+const method = Method { rate: 1000, depth: :bits16, max_delay: 1, silent_power: 0, width: :wide }
 
 with Fs, Disk, FileInfo, FileControl = FakeDisk.new(), Stdout = FakeStdout.new()
 

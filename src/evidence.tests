@@ -5,7 +5,7 @@ const frames = 2000
 const silent_power = 10_000  // that of a noise that peaks at 173
 
 fn judged(left: [Int], right: [Int]) -> Evidence {
-  judge(sum_window(encode(left, right), :bits16, 4, :bytes32), silent_power)
+  judge(sum_window(encode(left, right), :bits16, 4, :narrow), silent_power)
 }
 
 fn relation(left: [Int], right: [Int]) -> Relation {
@@ -78,6 +78,6 @@ test "a high tone that's a little late isn't reversed" {
 
 test "any samples can be judged" (pairs: List<(i16, i16)>, quiet: u8) {
   bytes = encode(pairs.map(pair => Int(pair.0)), pairs.map(pair => Int(pair.1)))
-  evidence = judge(sum_window(bytes, :bits16, 4, :bytes32), quiet)
+  evidence = judge(sum_window(bytes, :bits16, 4, :narrow), quiet)
   if pairs.size < 2 { expect evidence == :silent }
 }

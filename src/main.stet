@@ -29,7 +29,7 @@ fn Options.method(self) -> Method {
     depth,
     max_delay,
     silent_power: depth.power_at(@silence),
-    width: Chip.vector_width(),
+    width: if Chip.vector_width() is :bytes64 { :wide } else { :narrow },
   }
 }
 

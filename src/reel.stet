@@ -1,22 +1,15 @@
 // Reads a reel, a window at a time, and gathers the evidence.
-import chip { VectorWidth }
 import io
 import ./division { Divider }
 import ./evidence { Evidence, do_both_sound, judge }
 import ./pcm { Depth }
 import ./plan { Survey }
-import ./sums { MaxDelay, glance, sum_window }
+import ./sums { MaxDelay, Width, glance, sum_window }
 
 // Frames a second.
 pub type Rate = Int where 1000 <= it <= 768_000
 
-pub data Method {
-  rate: Rate,
-  depth: Depth,
-  max_delay: MaxDelay,
-  silent_power: Size,
-  width: VectorWidth,
-}
+pub data Method { rate: Rate, depth: Depth, max_delay: MaxDelay, silent_power: Size, width: Width }
 
 pub fn Method.window_frames(self) -> Size { @rate / 2 }
 fn Method.window_bytes(self) -> Size { @window_frames() * @depth.frame_bytes }

@@ -16,7 +16,7 @@ test "skipping the products never changes the evidence" (
   right_peak: u8,
   is_shared: Bool,
   depth: Depth,
-  width: VectorWidth,
+  width: Width,
 ) {
   method = Method { rate: 1000, depth, max_delay: 3, silent_power: depth.power_at(-50), width }
   percent = 100 << (depth.bits - 16)

@@ -1,9 +1,11 @@
 // Exact integer sums over a window of frames, by whichever vector code suits the processor.
-import chip { VectorWidth }
 import ./narrow
 import ./pcm { Depth }
 import ./wide16
 import ./wide24
+
+// Which vector code to run. The wide code is very slow on a processor without AVX-512.
+pub type Width = narrow | wide
 
 const delay_limit = 128
 
@@ -49,12 +51,12 @@ pub fn glance(bytes: [u8], depth: Depth) -> Sums {
 }
 
 // The sums are the same at any `width`.
-pub fn sum_window(bytes: [u8], depth: Depth, max_delay: MaxDelay, width: VectorWidth) -> Sums {
+pub fn sum_window(bytes: [u8], depth: Depth, max_delay: MaxDelay, width: Width) -> Sums {
   require bytes.size % depth.frame_bytes == 0
 
   match (width, depth) {
-    (:bytes64, :bits16) => wide16.sum_window(bytes, max_delay)
-    (:bytes64, :bits24) => wide24.sum_window(bytes, max_delay)
-    else => narrow.sum_window(bytes, depth, max_delay)
+    (:wide, :bits16) => wide16.sum_window(bytes, max_delay)
+    (:wide, :bits24) => wide24.sum_window(bytes, max_delay)
+    (:narrow, _) => narrow.sum_window(bytes, depth, max_delay)
   }
 }

@@ -26,9 +26,7 @@ fn plain_product(a: [Int], b: [Int], delay: Int) -> i128 {
 fn expect_plain_sums(left: [Int], right: [Int], depth: Depth, max_delay: MaxDelay) {
   bytes = encode(left, right, depth)
   plain = plain_sums(left, right, max_delay)
-  for width in [VectorWidth.bytes32, :bytes64] {
-    expect sum_window(bytes, depth, max_delay, width) == plain
-  }
+  for width in Width.all { expect sum_window(bytes, depth, max_delay, width) == plain }
 }
 
 fn any_samples(frames: Size, depth: Depth, seed: u64) -> List<Int> {
@@ -38,13 +36,12 @@ fn any_samples(frames: Size, depth: Depth, seed: u64) -> List<Int> {
 }
 
 test "a window that was summed by hand" {
-  expect sum_window(encode([1, 2, -3], [40, -500, 6000]), :bits16, 1, each(VectorWidth.all))
-    == Sums {
-      frames: 3,
-      left: TrackSums { total: 0, energy: 14 },
-      right: TrackSums { total: 5540, energy: 36_251_600 },
-      products: [1580, -18_960, 11_500],
-    }
+  expect sum_window(encode([1, 2, -3], [40, -500, 6000]), :bits16, 1, each(Width.all)) == Sums {
+    frames: 3,
+    left: TrackSums { total: 0, energy: 14 },
+    right: TrackSums { total: 5540, energy: 36_251_600 },
+    products: [1580, -18_960, 11_500],
+  }
 }
 
 test "short windows match the plain version" (

@@ -4,7 +4,6 @@
 // into two *planes*, of its high and its low bytes, and a product of samples takes four products of
 // planes. A sample's low byte is unsigned and its high byte is signed. Flipping the top bit of one
 // or the other makes them alike, and adds a bias whose effect is taken off at the end.
-import arrays
 import cpu/simd512
 import ./pcm { copy_padded }
 import ./sums { MaxDelay, Sums, TrackSums }
@@ -67,7 +66,13 @@ inline fn put_row<T: Plain>(edit plane: [T], at: Size, row: [T; 64]) {
   for k in 0..64 { plane[at + k] = row[k] }
 }
 
-const by_plane: [u8; 64] = arrays.filled_by(i => u8(i % 16 * 4 + i / 16))
+const by_plane = plane_order()
+
+fn plane_order() -> [u8; 64] {
+  var order = [u8(0); 64]
+  for i in 0..64 { order[i] = u8(i % 16 * 4 + i / 16) }
+  order
+}
 
 // Sorts the bytes of 16 frames by their plane.
 inline fn sorted_at(bytes: [u8], at: Size) -> [u64; 8] {
@@ -79,7 +84,7 @@ inline fn sorted_at(bytes: [u8], at: Size) -> [u64; 8] {
   words
 }
 
-// Joins the first or the second halves of two rows.
+// Returns the bytes of the words that `by` picks from two rows.
 inline fn joined(a: [u64; 8], b: [u64; 8], by: [u64; 8]) -> [u8; 64] {
   words = simd512.permute2_u64x8(a, b, by)
   var row = [u8(0); 64]

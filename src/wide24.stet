@@ -11,7 +11,6 @@
 //
 // The window is cut into four *quarters*, which go side by side: a *row* has one block of each
 // quarter, and then the next block of each. So every lag is a whole number of half rows.
-import arrays
 import cpu/simd512
 import ./pcm { copy_padded }
 import ./sums { MaxDelay, Sums, TrackSums }
@@ -266,7 +265,8 @@ fn terms(low: i128, high: i128, both: i128) -> [i128; 3] { [low, both - low - hi
 
 // Turns the nine streams' sums at one lag into products at the seven delays around it.
 fn products_at(group: GroupLanes, lag: Size) -> [i128; 7] {
-  sums = arrays.map(group, stream => lane_sum(stream[lag]))
+  var sums = [i128(0); 9]
+  for i, stream in group { sums[i] = lane_sum(stream[lag]) }
   low = terms(sums[0], sums[1], sums[4])
   high = terms(sums[2], sums[3], sums[5])
   both = terms(sums[6], sums[7], sums[8])
@@ -340,7 +340,13 @@ simd fn sum_groups<most_groups, size>(bytes: [u8], max_delay: MaxDelay) -> Sums 
 }
 
 // Puts each of eight frames in a lane, with its left sample at the bottom and its right at the top.
-const by_frame: [u8; 64] = arrays.filled_by(i => u8(i / 8 * 6 + [0, 1, 2, 0, 0, 3, 4, 5][i % 8]))
+const by_frame = frame_order()
+
+fn frame_order() -> [u8; 64] {
+  var order = [u8(0); 64]
+  for i in 0..64 { order[i] = u8(i / 8 * 6 + [0, 1, 2, 0, 0, 3, 4, 5][i % 8]) }
+  order
+}
 
 // Adds the sums at delay 0 alone, which need no streams, for a multiple of eight frames.
 simd fn add_undelayed(bytes: [u8], rows: Size, edit sums: Sums) {
