@@ -17,7 +17,7 @@ little-endian, left then right. This makes a blank reel, and one with different 
 Name as many reels as you like, or `-` for standard input. Files are checked on all cores, even
 one at a time, unless a pipe or `-` is named too: then each reel gets one core. On four cores of a
 recent Xeon, an hour that's in the page cache takes about 0.06 seconds at 48 kHz and 16 bits, and a
-quarter of a second at 96 kHz and 24 bits, in under 5 MB of memory. Without AVX-512, the sums take
+quarter of a second at 96 kHz and 24 bits, in about 5 MB of memory. Without AVX-512, the sums take
 several times as long.
 
 | Option | Default | Meaning |
