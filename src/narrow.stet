@@ -3,7 +3,7 @@
 // The quickest vector multiply takes 16-bit numbers and adds their products in 32-bit lanes, which
 // two whole samples could overflow. So each sample is split into a high and a low part, whose
 // products are below 2^24, and the lanes are emptied after each tile of frames.
-import ./lemmas { lane_total, padding_adds_nothing }
+import ./lemmas { are_track_sums_until, lane_total, padding_adds_nothing }
 import ./pcm { Depth }
 import ./plain { are_sums, are_sums_of, decoded, frame_count, products, sample, samples, total }
 import ./sums { MaxDelay, Sums, TrackSums }

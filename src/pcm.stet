@@ -33,6 +33,8 @@ expect Depth.bits24.frame_at([0xfe, 0xff, 0xff, 1, 2, 3], 0) == (-2, 0x3_0201)
 
 // Copies the bytes from position `from` on, as if they had zeros before and after them.
 pub fn copy_padded(bytes: [u8], from: Int, edit into: [u8]) {
+  claim every i in 0..into.size { into[i] == (bytes.get(from + i) else 0) }
+
   into.fill(0)
   (start, end) = (max(from, 0), min(from + into.size, bytes.size))
   if start < end { into[start - from..end - from].copy_from(bytes[start..end]) }

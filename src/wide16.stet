@@ -5,8 +5,12 @@
 // planes. A sample's low byte is unsigned and its high byte is signed. Flipping the top bit of one
 // or the other makes them alike, and adds a bias whose effect is taken off at the end.
 import cpu/simd512
+import ./lemmas { Place, are_track_sums_until, copy_has_frames, lane_total, padding_adds_nothing }
 import ./pcm { copy_padded }
+import ./plain { are_track_sums, decoded, products, sample, samples, signed_byte, total }
 import ./sums { MaxDelay, Sums, TrackSums }
+
+part proofs/wide16
 
 type Lanes = [i32; 16]
 
@@ -50,10 +54,12 @@ type Planes {
   left_high: [u8; plane_frames],
   right_low: [i8; plane_frames],
   right_high: [i8; plane_frames],
+  place: ProofOnly<Place>,  // that of their first frame
 }
 
 inline fn row_at<T: Plain>(plane: [T], at: Size) -> [T; 64] {
   require at + 64 <= plane.size
+  claim every k in 0..64 { identical(result[k], plane[at + k]) }
 
   var row = [plane[at]; 64]
   for k in 0..64 { row[k] = plane[at + k] }
@@ -62,6 +68,9 @@ inline fn row_at<T: Plain>(plane: [T], at: Size) -> [T; 64] {
 
 inline fn put_row<T: Plain>(edit plane: [T], at: Size, row: [T; 64]) {
   require at + 64 <= plane.size
+  claim every i in 0..plane.size {
+    identical(plane[i], if at <= i < at + 64 { row[i - at] } else { (old plane)[i] })
+  }
 
   for k in 0..64 { plane[at + k] = row[k] }
 }
@@ -77,6 +86,7 @@ fn plane_order() -> [u8; 64] {
 // Sorts the bytes of 16 frames by their plane.
 inline fn sorted_at(bytes: [u8], at: Size) -> [u64; 8] {
   require at + 64 <= bytes.size
+  claim every k in 0..8 { has_plane_bytes(result[k], bytes, at + unsorted(8 * k)) }
 
   sorted = simd512.permute_u8x64(row_at(bytes, at), by_plane)
   var words = [u64(0); 8]
@@ -86,6 +96,12 @@ inline fn sorted_at(bytes: [u8], at: Size) -> [u64; 8] {
 
 // Returns the bytes of the words that `by` picks from two rows.
 inline fn joined(a: [u64; 8], b: [u64; 8], by: [u64; 8]) -> [u8; 64] {
+  proved require every word in by { word < 16 }
+  claim every i in 0..64 {
+    word = Int(by[i / 8])
+    result[i] == byte_of(if word < 8 { a[word] } else { b[word - 8] }, i % 8)
+  }
+
   words = simd512.permute2_u64x8(a, b, by)
   var row = [u8(0); 64]
   for k in 0..8 { row.store_le64(8 * k, words[k]) }
@@ -93,12 +109,16 @@ inline fn joined(a: [u64; 8], b: [u64; 8], by: [u64; 8]) -> [u8; 64] {
 }
 
 inline fn flipped(bytes: [u8; 64]) -> [u8; 64] {
+  claim is_flipped(result, bytes)
+
   var row = [u8(0); 64]
   for k in 0..64 { row[k] = bytes[k] ^ 0x80 }
   row
 }
 
 inline fn signed(bytes: [u8; 64]) -> [i8; 64] {
+  claim every k in 0..64 { result[k] == signed_byte(bytes[k]) }
+
   var row = [i8(0); 64]
   for k in 0..64 { row[k] = i8.wrap(bytes[k]) }
   row
@@ -107,6 +127,8 @@ inline fn signed(bytes: [u8; 64]) -> [i8; 64] {
 // Returns a row of each plane, in the order of a frame's bytes, with no bias.
 inline fn planes_at(bytes: [u8], at: Size) -> ([u8; 64], [u8; 64], [u8; 64], [u8; 64]) {
   require at + row_bytes <= bytes.size
+  claim is_plane_row(result.0, bytes, at), is_plane_row(result.1, bytes, at + 1)
+  claim is_plane_row(result.2, bytes, at + 2), is_plane_row(result.3, bytes, at + 3)
 
   (a, b) = (sorted_at(bytes, at), sorted_at(bytes, at + 64))
   (c, d) = (sorted_at(bytes, at + 128), sorted_at(bytes, at + 192))
@@ -122,19 +144,49 @@ inline fn planes_at(bytes: [u8], at: Size) -> ([u8; 64], [u8; 64], [u8; 64], [u8
   )
 }
 
+// Adds 64 products, four to each lane, in one instruction.
+inline fn add_dot(sums: Lanes, a: [u8; 64], b: [i8; 64]) -> Lanes {
+  proved require is_within(sums, 2 * section_rows)
+  claim sum_of(result) == sum_of(sums) + dot(a, b, 64) and is_near(sums, result, 1)
+
+  added = simd512.dot4_add_u8x64(sums, a, b)
+  proof lanes_take_dot(sums, added, a, b)
+  added
+}
+
+inline fn add_row(edit sums: Lanes, more: Lanes) {
+  proved require is_within(sums, 2 * section_rows), is_within(more, 2 * tile_rows)
+  claim is_sum(sums, old sums, more)
+
+  for k in 0..16 { sums[k] = sums[k] +% more[k] }
+  proof lanes_add_up(old sums, more, sums)
+}
+
 inline fn add_lanes<n>(edit sums: [Lanes; n], more: [Lanes; n]) {
+  proved require are_within(sums, section_rows), are_within(more, tile_rows)
+  claim every i in 0..n { is_sum(sums[i], (old sums)[i], more[i]) }
+
   for i in 0..n {
-    for k in 0..16 { sums[i][k] = sums[i][k] +% more[i][k] }
+    invariant every j in 0..i { is_sum(sums[j], (old sums)[j], more[j]) }
+    invariant every j in i..n { sums[j] == (old sums)[j] }
+
+    add_row(edit sums[i], more[i])
   }
 }
 
 // One side of each square is flipped, which `add_track` corrects for.
 inline fn add_samples(edit sums: TrackLanes, low: [u8; 64], high: [u8; 64]) {
-  sums[0] = simd512.dot4_add_u8x64(sums[0], low, [1; 64])
-  sums[1] = simd512.dot4_add_u8x64(sums[1], [1; 64], signed(high))
-  sums[2] = simd512.dot4_add_u8x64(sums[2], low, signed(flipped(low)))
-  sums[3] = simd512.dot4_add_u8x64(sums[3], low, signed(high))
-  sums[4] = simd512.dot4_add_u8x64(sums[4], flipped(high), signed(high))
+  proved require are_within(sums, tile_rows)
+  claim are_near(old sums, sums, 1)
+  claim total_in(sums) == total_in(old sums) + row_total(low, high, 64)
+  claim energy_in(sums) == energy_in(old sums) + row_energy(low, high, 64)
+
+  proof dots_make_sums(low, high, signed(flipped(low)), signed(high), flipped(high), 64)
+  sums[0] = add_dot(sums[0], low, [1; 64])
+  sums[1] = add_dot(sums[1], [1; 64], signed(high))
+  sums[2] = add_dot(sums[2], low, signed(flipped(low)))
+  sums[3] = add_dot(sums[3], low, signed(high))
+  sums[4] = add_dot(sums[4], flipped(high), signed(high))
 }
 
 inline fn add_product(
@@ -144,10 +196,15 @@ inline fn add_product(
   right_low: [i8; 64],
   right_high: [i8; 64],
 ) {
-  sums[0] = simd512.dot4_add_u8x64(sums[0], left_low, right_low)
-  sums[1] = simd512.dot4_add_u8x64(sums[1], left_low, right_high)
-  sums[2] = simd512.dot4_add_u8x64(sums[2], left_high, right_high)
-  sums[1] = simd512.dot4_add_u8x64(sums[1], left_high, right_low)
+  proved require are_within(sums, tile_rows)
+  claim are_near(old sums, sums, 1)
+  claim products_in(sums)
+    == products_in(old sums) + dot_of_planes(left_low, left_high, right_low, right_high, 64)
+
+  sums[0] = add_dot(sums[0], left_low, right_low)
+  sums[1] = add_dot(sums[1], left_low, right_high)
+  sums[2] = add_dot(sums[2], left_high, right_high)
+  sums[1] = add_dot(sums[1], left_high, right_low)
 }
 
 // Makes `rows` rows of the planes, from row `to` on.
@@ -159,15 +216,31 @@ simd fn unpack(
   edit lanes: UndelayedLanes,
 ) {
   require row_frames * (to + rows) <= plane_frames, rows * row_bytes <= bytes.size
+  spec place = (old planes).place.after(row_frames * to)
+  proved require planes.hold(row_frames * to), lanes.have_room_for(rows)
+  proved require place.is_start_of(bytes, :bits16, row_frames * rows)
+  claim planes.hold(row_frames * (to + rows)) and planes.place == old planes.place
+  claim lanes.gained(old lanes, place, rows)
 
   var left = [[i32(0); 16]; 5], right = [[i32(0); 16]; 5], product = [[i32(0); 16]; 3]
   for row in 0..rows {
+    invariant planes.hold(row_frames * (to + row)) and planes.place == old planes.place
+    invariant track_gained([zeros; 5], left, place.left, place.frame, row)
+    invariant track_gained([zeros; 5], right, place.right, place.frame, row)
+    invariant product_gained([zeros; 3], product, place, 0, row)
+
+    spec here = place.after(row_frames * row)
     (left_low, left_high, right_low, right_high) = planes_at(bytes, row * row_bytes)
+    proof rows_are_samples(left_low, left_high, bytes, 0, row, place, rows)
+    proof rows_are_samples(right_low, right_high, bytes, 1, row, place, rows)
+    proof row_has_sums(left_low, left_high, here.left, here.frame, 64)
+    proof row_has_sums(right_low, right_high, here.right, here.frame, 64)
     add_samples(edit left, left_low, left_high)
     add_samples(edit right, right_low, right_high)
 
     biased_left = flipped(left_high)
     biased_right = signed(flipped(right_low))
+    proof rows_multiply(left_low, biased_left, biased_right, signed(right_high), here, 0, 64)
     add_product(edit product, left_low, biased_left, biased_right, signed(right_high))
 
     at = row_frames * (to + row)
@@ -191,14 +264,31 @@ inline fn unpack_padded(
   from: Size,
   edit lanes: UndelayedLanes,
 ) {
+  spec place = Place.start_of(bytes, :bits16).after(row_frames * from)
+  proved require bytes.size % 4 == 0, planes.place.after(row_frames * to) == place
+  proved require planes.hold(row_frames * to), lanes.have_room_for(rows)
+  claim planes.hold(row_frames * (to + rows)) and planes.place == old planes.place
+  claim lanes.gained(old lanes, place, rows)
+
   whole = (bytes.size / row_bytes - from).clamp(0, rows)
   if whole > 0 {
+    proof copy_has_frames(
+      bytes,
+      :bits16,
+      row_frames * from,
+      bytes[from * row_bytes..],
+      row_frames * whole,
+    )
     unpack(edit planes, to, whole, bytes[from * row_bytes..], edit lanes)
   }
 
   for row in whole..rows {
+    invariant planes.hold(row_frames * (to + row)) and planes.place == old planes.place
+    invariant lanes.gained(old lanes, place, row)
+
     var padded = [u8(0); row_bytes]
     copy_padded(bytes, (from + row) * row_bytes, edit padded)
+    proof copy_has_frames(bytes, :bits16, row_frames * (from + row), padded, row_frames)
     unpack(edit planes, to + row, 1, padded, edit lanes)
   }
 }
@@ -243,26 +333,48 @@ simd fn multiply(
 
 // Moves the rows that the next tile needs to the start of the planes.
 inline fn Planes.carry(edit self, from: Size, rows: Size) {
+  proved require @hold(row_frames * (from + rows))
+  claim @hold(row_frames * rows) and @place == (old self).place.after(row_frames * from)
+
   for row in 0..rows {
+    invariant is_carried(old @left_low, @left_low, from, row),
+      is_carried(old @left_high, @left_high, from, row)
+    invariant is_carried(old @right_low, @right_low, from, row),
+      is_carried(old @right_high, @right_high, from, row)
+
     (to, at) = (row_frames * row, row_frames * (from + row))
     put_row(edit @left_low, to, row_at(@left_low, at))
     put_row(edit @left_high, to, row_at(@left_high, at))
     put_row(edit @right_low, to, row_at(@right_low, at))
     put_row(edit @right_high, to, row_at(@right_high, at))
   }
+
+  @place = proof_only(@place.after(row_frames * from))
 }
 
 inline fn lane_sum(lanes: Lanes) -> Int {
+  claim result == sum_of(lanes)
+
   var sum = 0
-  for k in 0..16 { sum += lanes[k] }
+  for k in 0..16 {
+    invariant sum == lane_total(lanes, k)
+
+    sum += lanes[k]
+  }
+
   sum
 }
 
 inline fn product_of(lanes: ProductLanes) -> Int {
+  claim result == products_in(lanes)
+
   lane_sum(lanes[0]) + (lane_sum(lanes[1]) << 8) + (lane_sum(lanes[2]) << 16)
 }
 
 inline fn add_track(edit sums: TrackSums, lanes: TrackLanes) {
+  claim sums.total == old sums.total + total_in(lanes)
+  claim sums.energy == old sums.energy + energy_in(lanes)
+
   (low, high) = (lane_sum(lanes[0]), lane_sum(lanes[1]))
   low_squares = lane_sum(lanes[2]) + 128 * low
   high_squares = lane_sum(lanes[4]) - 128 * high
@@ -274,8 +386,80 @@ inline fn first_delay(group: Size, groups: Size) -> Int {
   group_frames * (group - groups / 2) + Int(group >= groups / 2)
 }
 
+// Adds a tile of `count` rows to the lanes, from row `row` of the window.
+inline fn add_tile(
+  edit planes: Planes,
+  bytes: [u8],
+  row: Size,
+  count: TileRows,
+  groups: Size,
+  reach_rows: Size,
+  edit undelayed: UndelayedLanes,
+  edit delayed: [GroupLanes],
+) {
+  spec start = Place.start_of(bytes, :bits16)
+  proved require bytes.size % 4 == 0,
+    planes.are_ready(start, row, reach_rows),
+    undelayed.have_room_for(count)
+  claim planes.are_ready(start, row + count, reach_rows)
+  claim undelayed.gained(old undelayed, start.after(row_frames * row), count)
+
+  unpack_padded(edit planes, 2 * reach_rows, count, bytes, row, edit undelayed)
+  for group in 0..groups {
+    delay = first_delay(group, groups)
+    multiply(planes, row_frames * reach_rows, delay, count, edit delayed[group])
+  }
+
+  planes.carry(count, 2 * reach_rows)
+}
+
+// Adds a *section*, the window's rows from `first` up to but not including `end`, to the sums.
+inline fn add_section<most_groups>(
+  edit planes: Planes,
+  bytes: [u8],
+  first: Size,
+  end: Size,
+  max_delay: MaxDelay,
+  groups: Size,
+  reach_rows: Size,
+  edit sums: Sums,
+) {
+  spec start = Place.start_of(bytes, :bits16)
+  proved require bytes.size % 4 == 0, first <= end <= first + section_rows
+  proved require planes.are_ready(start, first, reach_rows), has_rows(sums, start, first)
+  claim planes.are_ready(start, end, reach_rows), has_rows(sums, start, end)
+
+  var undelayed = UndelayedLanes { left: [zeros; 5], right: [zeros; 5], product: [zeros; 3] }
+  var delayed = [[[[i32(0); 16]; 3]; group_frames]; most_groups]
+  for row in first..end by tile_rows {
+    invariant planes.are_ready(start, min(row, end), reach_rows)
+    invariant undelayed.hold(start.after(row_frames * first), min(row, end) - first)
+
+    count = min(end - row, tile_rows)
+    spec undelayed_was = undelayed
+    proof undelayed_has_room(undelayed, start.after(row_frames * first), row - first, count)
+    add_tile(edit planes, bytes, row, count, groups, reach_rows, edit undelayed, edit delayed)
+    proof undelayed_adds_up(undelayed_was, undelayed, start, first, row, count)
+  }
+
+  add_track(edit sums.left, undelayed.left)
+  add_track(edit sums.right, undelayed.right)
+  sums.products[max_delay] += product_of(undelayed.product)
+  for group in 0..groups {
+    for i, lanes in delayed[group] {
+      delay = first_delay(group, groups) + i
+      if delay.abs() <= max_delay { sums.products[max_delay + delay] += product_of(lanes) }
+    }
+  }
+}
+
 // Has room for `most_groups`, all of which has to be zeroed first.
 simd fn sum_groups<most_groups>(bytes: [u8], max_delay: MaxDelay) -> Sums {
+  proved require bytes.size % 4 == 0
+  claim are_track_sums(result.left, samples(bytes, :bits16, 0))
+  claim are_track_sums(result.right, samples(bytes, :bits16, 1))
+
+  spec start = Place.start_of(bytes, :bits16)
   simd512.enable()
   groups = 2 * max_delay.ceil_div(group_frames)
   reach_rows = max_delay.ceil_div(row_frames)
@@ -288,33 +472,29 @@ simd fn sum_groups<most_groups>(bytes: [u8], max_delay: MaxDelay) -> Sums {
     left_high: [0x80; plane_frames],
     right_low: [-0x80; plane_frames],
     right_high: [0; plane_frames],
+    place: proof_only(Place.start_of(bytes, :bits16).after(-2 * row_frames * reach_rows)),
   }
 
   var sums = Sums(frames, max_delay)
   for section in 0..rows by section_rows {
-    var undelayed = UndelayedLanes { left: [zeros; 5], right: [zeros; 5], product: [zeros; 3] }
-    var delayed = [[[[i32(0); 16]; 3]; group_frames]; most_groups]
-    for row in section..min(section + section_rows, rows) by tile_rows {
-      count = min(rows - row, tile_rows)
-      unpack_padded(edit planes, 2 * reach_rows, count, bytes, row, edit undelayed)
-      for group in 0..groups {
-        delay = first_delay(group, groups)
-        multiply(planes, row_frames * reach_rows, delay, count, edit delayed[group])
-      }
+    invariant planes.are_ready(start, min(section, rows), reach_rows)
+    invariant has_rows(sums, start, min(section, rows))
 
-      planes.carry(count, 2 * reach_rows)
-    }
-
-    add_track(edit sums.left, undelayed.left)
-    add_track(edit sums.right, undelayed.right)
-    sums.products[max_delay] += product_of(undelayed.product)
-    for group in 0..groups {
-      for i, lanes in delayed[group] {
-        delay = first_delay(group, groups) + i
-        if delay.abs() <= max_delay { sums.products[max_delay + delay] += product_of(lanes) }
-      }
-    }
+    end = min(section + section_rows, rows)
+    add_section<most_groups>(
+      edit planes,
+      bytes,
+      section,
+      end,
+      max_delay,
+      groups,
+      reach_rows,
+      edit sums,
+    )
   }
+
+  proof padding_adds_nothing(start.left, start.left, 0, row_frames * rows)
+  proof padding_adds_nothing(start.right, start.right, 0, row_frames * rows)
 
   // Each sum of products took in all of both tracks, and zeros for the rest of its terms.
   biases = i128(rows * row_frames) * left_bias * right_bias
@@ -324,6 +504,8 @@ simd fn sum_groups<most_groups>(bytes: [u8], max_delay: MaxDelay) -> Sums {
 }
 
 pub fn sum_window(bytes: [u8], max_delay: MaxDelay) -> Sums {
+  proved require bytes.size % 4 == 0
+
   if max_delay <= group_frames {
     sum_groups<2>(bytes, max_delay)
   } else {

@@ -218,10 +218,8 @@ proof fn tiles_multiply(
 
 // Whether these are the sums of the frames before `end`.
 spec fn are_sums_until(sums: Sums, left: [Int], right: [Int], max_delay: Int, end: Int) -> Bool {
-  sums.left.total == total(left, end)
-    and sums.left.energy == products(left, left, 0, end)
-    and sums.right.total == total(right, end)
-    and sums.right.energy == products(right, right, 0, end)
+  are_track_sums_until(sums.left, left, end)
+    and are_track_sums_until(sums.right, right, end)
     and sums.products.size == 2 * max_delay + 1
     and every i in 0..sums.products.size {
       sums.products[i] == products(left, right, i - max_delay, end)
