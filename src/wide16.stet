@@ -7,7 +7,7 @@
 import cpu/simd512
 import ./lemmas { Place, are_track_sums_until, copy_has_frames, lane_total, padding_adds_nothing }
 import ./pcm { copy_padded }
-import ./plain { are_track_sums, decoded, products, sample, samples, signed_byte, total }
+import ./plain { are_sums_of, decoded, products, sample, signed_byte, total }
 import ./sums { MaxDelay, Sums, TrackSums }
 
 part proofs/wide16
@@ -30,7 +30,7 @@ type TileRows = Int where 0 <= it <= tile_rows
 const plane_frames = row_frames * (tile_rows + 4)
 
 // A row adds less than 2^18 to a 32-bit lane, so it can add this many before it has to be emptied.
-// That's why no `+%` here ever wraps. A plain `+` would cost a guard in each lane.
+// So it's proved that no lane ever wraps. A plain `+` would cost a guard in each lane.
 const section_rows = 40 * tile_rows
 
 // A *group* is the eight delays that are summed in one pass. Half of the groups are below 0, and
@@ -303,6 +303,11 @@ simd fn multiply(
   rows: TileRows,
   edit lanes: GroupLanes,
 ) {
+  spec place = planes.place.after(left_at)
+  proved require planes.hold(left_at + row_frames * rows + max(1, first_delay + 7))
+  proved require group_has_room(lanes, rows)
+  claim group_gained(old lanes, lanes, place, first_delay, rows)
+
   right_at = left_at + first_delay + 1
   (left_end, right_end) = (left_at + row_frames * rows + 1, right_at + row_frames * rows + 6)
   (left_low, left_high) = (planes.left_low[left_at..left_end], planes.left_high[left_at..left_end])
@@ -311,23 +316,44 @@ simd fn multiply(
 
   var lows = [[i32(0); 16]; 8], mixed = [[i32(0); 16]; 8], highs = [[i32(0); 16]; 8]
   for row in 0..rows {
+    invariant every d in 0..group_frames {
+      parts_hold(lows[d], mixed[d], highs[d], place.after(1 - d % 2), first_delay + d, row)
+    }
+
     at = row_frames * row
     for delay in 0..group_frames {
+      invariant every d in 0..group_frames {
+        done = if d < delay { row + 1 } else { row }
+        parts_hold(lows[d], mixed[d], highs[d], place.after(1 - d % 2), first_delay + d, done)
+      }
+
       (i, j) = (at + 1 - delay % 2, at + delay - delay % 2)
-      lows[delay] = simd512.dot4_add_u8x64(lows[delay], row_at(left_low, i), row_at(right_low, j))
-      mixed[delay] =
-        simd512.dot4_add_u8x64(mixed[delay], row_at(left_low, i), row_at(right_high, j))
-      highs[delay] =
-        simd512.dot4_add_u8x64(highs[delay], row_at(left_high, i), row_at(right_high, j))
-      mixed[delay] =
-        simd512.dot4_add_u8x64(mixed[delay], row_at(left_high, i), row_at(right_low, j))
+      proof rows_multiply(
+        row_at(left_low, i),
+        row_at(left_high, i),
+        row_at(right_low, j),
+        row_at(right_high, j),
+        place.after(i),
+        first_delay + delay,
+        64,
+      )
+      lows[delay] = add_dot(lows[delay], row_at(left_low, i), row_at(right_low, j))
+      mixed[delay] = add_dot(mixed[delay], row_at(left_low, i), row_at(right_high, j))
+      highs[delay] = add_dot(highs[delay], row_at(left_high, i), row_at(right_high, j))
+      mixed[delay] = add_dot(mixed[delay], row_at(left_high, i), row_at(right_low, j))
     }
   }
 
   for delay in 0..group_frames {
-    for k in 0..16 { lanes[delay][0][k] = lanes[delay][0][k] +% lows[delay][k] }
-    for k in 0..16 { lanes[delay][1][k] = lanes[delay][1][k] +% mixed[delay][k] }
-    for k in 0..16 { lanes[delay][2][k] = lanes[delay][2][k] +% highs[delay][k] }
+    invariant every d in 0..delay {
+      product_gained((old lanes)[d], lanes[d], place.after(1 - d % 2), first_delay + d, rows)
+    }
+
+    invariant every d in delay..group_frames { lanes[d] == (old lanes)[d] }
+
+    add_row(edit lanes[delay][0], lows[delay])
+    add_row(edit lanes[delay][1], mixed[delay])
+    add_row(edit lanes[delay][2], highs[delay])
   }
 }
 
@@ -383,6 +409,8 @@ inline fn add_track(edit sums: TrackSums, lanes: TrackLanes) {
 }
 
 inline fn first_delay(group: Size, groups: Size) -> Int {
+  claim result == first_delay_of(group, groups)
+
   group_frames * (group - groups / 2) + Int(group >= groups / 2)
 }
 
@@ -401,16 +429,47 @@ inline fn add_tile(
   proved require bytes.size % 4 == 0,
     planes.are_ready(start, row, reach_rows),
     undelayed.have_room_for(count)
+  spec behind = start.after(row_frames * (row - reach_rows))
+  proved require suit_delays(groups, reach_rows, 0), groups_have_room(delayed, groups, count)
   claim planes.are_ready(start, row + count, reach_rows)
   claim undelayed.gained(old undelayed, start.after(row_frames * row), count)
+  claim groups_gained(old delayed, delayed, groups, behind, count)
 
   unpack_padded(edit planes, 2 * reach_rows, count, bytes, row, edit undelayed)
   for group in 0..groups {
+    invariant every g in 0..group {
+      group_gained((old delayed)[g], delayed[g], behind, first_delay_of(g, groups), count)
+    }
+
+    invariant every g in group..groups { identical(delayed[g], (old delayed)[g]) }
+
     delay = first_delay(group, groups)
     multiply(planes, row_frames * reach_rows, delay, count, edit delayed[group])
   }
 
   planes.carry(count, 2 * reach_rows)
+}
+
+// Adds each delay's lanes to its sum. The groups may have more delays than are wanted.
+inline fn add_groups(groups: [GroupLanes], max_delay: MaxDelay, edit sums: [i128]) {
+  proved require sums.size == 2 * max_delay + 1,
+    groups.size % 2 == 0,
+    2 * max_delay <= group_frames * groups.size
+  claim every at in 0..sums.size {
+    sums[at] == (old sums)[at] + product_at(groups, at - max_delay)
+  }
+
+  for group in 0..groups.size {
+    invariant has_groups(old sums, sums, groups, first_delay_of(group, groups.size))
+
+    for i, lanes in groups[group] {
+      invariant has_groups(old sums, sums, groups, first_delay_of(group, groups.size) + i)
+
+      delay = first_delay(group, groups.size) + i
+      prove product_at(groups, delay) == products_in(lanes)
+      if delay.abs() <= max_delay { sums[max_delay + delay] += product_of(lanes) }
+    }
+  }
 }
 
 // Adds a *section*, the window's rows from `first` up to but not including `end`, to the sums.
@@ -426,38 +485,42 @@ inline fn add_section<most_groups>(
 ) {
   spec start = Place.start_of(bytes, :bits16)
   proved require bytes.size % 4 == 0, first <= end <= first + section_rows
-  proved require planes.are_ready(start, first, reach_rows), has_rows(sums, start, first)
-  claim planes.are_ready(start, end, reach_rows), has_rows(sums, start, end)
+  proved require suit_delays(groups, reach_rows, max_delay), groups <= most_groups
+  proved require planes.are_ready(start, first, reach_rows),
+    has_rows(sums, start, max_delay, reach_rows, first)
+  claim planes.are_ready(start, end, reach_rows), has_rows(sums, start, max_delay, reach_rows, end)
 
+  spec behind = start.after(row_frames * (first - reach_rows))
   var undelayed = UndelayedLanes { left: [zeros; 5], right: [zeros; 5], product: [zeros; 3] }
   var delayed = [[[[i32(0); 16]; 3]; group_frames]; most_groups]
   for row in first..end by tile_rows {
     invariant planes.are_ready(start, min(row, end), reach_rows)
     invariant undelayed.hold(start.after(row_frames * first), min(row, end) - first)
+    invariant groups_hold(delayed, groups, behind, min(row, end) - first)
 
     count = min(end - row, tile_rows)
-    spec undelayed_was = undelayed
+    spec (undelayed_was, delayed_was) = (undelayed, delayed)
+    proof held_groups_have_room(delayed, groups, behind, row - first, count)
     proof undelayed_has_room(undelayed, start.after(row_frames * first), row - first, count)
     add_tile(edit planes, bytes, row, count, groups, reach_rows, edit undelayed, edit delayed)
     proof undelayed_adds_up(undelayed_was, undelayed, start, first, row, count)
+    proof groups_add_up(delayed_was, delayed, groups, behind, row - first, count)
   }
 
   add_track(edit sums.left, undelayed.left)
   add_track(edit sums.right, undelayed.right)
   sums.products[max_delay] += product_of(undelayed.product)
-  for group in 0..groups {
-    for i, lanes in delayed[group] {
-      delay = first_delay(group, groups) + i
-      if delay.abs() <= max_delay { sums.products[max_delay + delay] += product_of(lanes) }
-    }
-  }
+  prove products_in(undelayed.product) == gain_at(start, 0, reach_rows, first, end)
+  proof groups_have_gains(delayed, groups, start, reach_rows, first, end)
+  add_groups(delayed[..groups], max_delay, edit sums.products)
 }
 
 // Has room for `most_groups`, all of which has to be zeroed first.
 simd fn sum_groups<most_groups>(bytes: [u8], max_delay: MaxDelay) -> Sums {
-  proved require bytes.size % 4 == 0
-  claim are_track_sums(result.left, samples(bytes, :bits16, 0))
-  claim are_track_sums(result.right, samples(bytes, :bits16, 1))
+  proved require bytes.size % 4 == 0,
+    2 * max_delay <= group_frames * most_groups,
+    most_groups % 2 == 0
+  claim are_sums_of(result, bytes, :bits16, max_delay)
 
   spec start = Place.start_of(bytes, :bits16)
   simd512.enable()
@@ -478,7 +541,7 @@ simd fn sum_groups<most_groups>(bytes: [u8], max_delay: MaxDelay) -> Sums {
   var sums = Sums(frames, max_delay)
   for section in 0..rows by section_rows {
     invariant planes.are_ready(start, min(section, rows), reach_rows)
-    invariant has_rows(sums, start, min(section, rows))
+    invariant has_rows(sums, start, max_delay, reach_rows, min(section, rows))
 
     end = min(section + section_rows, rows)
     add_section<most_groups>(
@@ -499,12 +562,19 @@ simd fn sum_groups<most_groups>(bytes: [u8], max_delay: MaxDelay) -> Sums {
   // Each sum of products took in all of both tracks, and zeros for the rest of its terms.
   biases = i128(rows * row_frames) * left_bias * right_bias
   excess = biases + sums.left.total * right_bias + sums.right.total * left_bias
+  prove every i in 0..sums.products.size {
+    sums.products[i] - excess == products(start.left, start.right, i - max_delay, frames)
+  } by {
+    biases_come_off(start, i - max_delay, reach_rows, rows)
+  }
+
   for edit product in sums.products { product -= excess }
   sums
 }
 
 pub fn sum_window(bytes: [u8], max_delay: MaxDelay) -> Sums {
   proved require bytes.size % 4 == 0
+  claim are_sums_of(result, bytes, :bits16, max_delay)
 
   if max_delay <= group_frames {
     sum_groups<2>(bytes, max_delay)

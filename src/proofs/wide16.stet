@@ -331,7 +331,176 @@ proof fn undelayed_adds_up(
 }
 
 // Whether these are the sums of the window's first rows.
-spec fn has_rows(sums: Sums, start: Place, rows: Int) -> Bool {
-  are_track_sums_until(sums.left, start.left, row_frames * rows)
+spec fn has_rows(sums: Sums, start: Place, max_delay: Int, reach_rows: Int, rows: Int) -> Bool {
+  sums.frames == start.left.size
+    and sums.products.size == 2 * max_delay + 1
+    and (every i in 0..sums.products.size {
+      sums.products[i] == gain_at(start, i - max_delay, reach_rows, 0, rows)
+    })
+    and are_track_sums_until(sums.left, start.left, row_frames * rows)
     and are_track_sums_until(sums.right, start.right, row_frames * rows)
+}
+
+// Whether a group's lanes have taken in `rows` more rows. `multiply` moves the left track by one
+// frame for every other delay.
+spec fn group_gained(
+  was: GroupLanes,
+  now: GroupLanes,
+  place: Place,
+  first: Int,
+  rows: Int,
+) -> Bool {
+  opaque
+
+  every i in 0..group_frames {
+    product_gained(was[i], now[i], place.after(1 - i % 2), first + i, rows)
+  }
+}
+
+spec fn group_has_room(lanes: GroupLanes, rows: Int) -> Bool {
+  opaque
+
+  every i in 0..group_frames { are_within(lanes[i], section_rows - rows) }
+}
+
+// Whether these parts have just these rows' products, since they were emptied.
+spec fn parts_hold(
+  lows: Lanes,
+  mixed: Lanes,
+  highs: Lanes,
+  place: Place,
+  delay: Int,
+  rows: Int,
+) -> Bool {
+  is_within(lows, 2 * rows)
+    and is_within(mixed, 2 * rows)
+    and is_within(highs, 2 * rows)
+    and product_in(lows, mixed, highs)
+      == biased_products(place, delay, row_frames * rows) - biased_products(place, delay, 0)
+}
+
+spec fn first_delay_of(group: Int, groups: Int) -> Int {
+  first = group_frames * (group - groups / 2)
+  if first < 0 { first } else { first + 1 }
+}
+
+spec fn groups_gained(
+  was: [GroupLanes],
+  now: [GroupLanes],
+  groups: Int,
+  place: Place,
+  rows: Int,
+) -> Bool {
+  groups <= min(was.size, now.size) and every group in 0..groups {
+    group_gained(was[group], now[group], place, first_delay_of(group, groups), rows)
+  }
+}
+
+spec fn groups_have_room(lanes: [GroupLanes], groups: Int, rows: Int) -> Bool {
+  groups <= lanes.size and every group in 0..groups { group_has_room(lanes[group], rows) }
+}
+
+// Whether the groups' lanes have just these rows, since they were emptied.
+spec fn groups_hold(lanes: [GroupLanes], groups: Int, place: Place, rows: Int) -> Bool {
+  groups <= lanes.size and every group in 0..groups {
+    group_gained(
+      [[zeros; 3]; group_frames],
+      lanes[group],
+      place,
+      first_delay_of(group, groups),
+      rows,
+    )
+  }
+}
+
+proof fn held_groups_have_room(
+  lanes: [GroupLanes],
+  groups: Int,
+  place: Place,
+  rows: Int,
+  more: Int,
+) {
+  require groups_hold(lanes, groups, place, rows), rows + more <= section_rows
+  claim groups_have_room(lanes, groups, more)
+}
+
+proof fn groups_add_up(
+  was: [GroupLanes],
+  now: [GroupLanes],
+  groups: Int,
+  place: Place,
+  rows: Int,
+  more: Int,
+) {
+  require groups_hold(was, groups, place, rows)
+  require groups_gained(was, now, groups, place.after(row_frames * rows), more)
+  claim groups_hold(now, groups, place, rows + more)
+}
+
+// Whether these groups have every delay up to the longest, and the planes reach all of theirs.
+spec fn suit_delays(groups: Int, reach_rows: Int, max_delay: Int) -> Bool {
+  groups % 2 == 0 and 2 * max_delay <= group_frames * groups <= 2 * row_frames * reach_rows
+}
+
+// What these rows add to the sum at one delay. The frames that they stand for depend on the delay,
+// but not on the section, so one section's frames end where the next one's start.
+spec fn gain_at(start: Place, delay: Int, reach_rows: Int, first: Int, end: Int) -> Int {
+  is_moved = if delay < 0 { delay % 2 == 0 } else { delay % 2 == 1 }
+  shift = if delay == 0 { 0 } else { Int(is_moved) - row_frames * reach_rows }
+  biased_products(start, delay, row_frames * end + shift)
+    - biased_products(start, delay, row_frames * first + shift)
+}
+
+// What the groups' lanes have for one delay.
+spec fn product_at(groups: [GroupLanes], delay: Int) -> Int {
+  opaque
+
+  at = group_frames * (groups.size / 2) + if delay < 0 { delay } else { delay - 1 }
+  if delay == 0 or at < 0 or at >= group_frames * groups.size { return 0 }
+  products_in(groups[at / group_frames][at % group_frames])
+}
+
+// Whether the sums have gained the groups' products at the delays below `end`.
+spec fn has_groups(was: [i128], now: [i128], groups: [GroupLanes], end: Int) -> Bool {
+  was.size == now.size and every at in 0..now.size {
+    delay = at - now.size / 2
+    now[at] == was[at] + if delay < end { product_at(groups, delay) } else { 0 }
+  }
+}
+
+proof fn groups_have_gains(
+  lanes: [GroupLanes],
+  groups: Int,
+  start: Place,
+  reach_rows: Int,
+  first: Int,
+  end: Int,
+) {
+  require 0 <= groups, groups % 2 == 0
+  require groups_hold(lanes, groups, start.after(row_frames * (first - reach_rows)), end - first)
+  claim product_at(lanes[..groups], 0) == 0
+  claim every delay in -4 * groups..=4 * groups {
+    delay == 0
+      or product_at(lanes[..groups], delay) == gain_at(start, delay, reach_rows, first, end)
+  }
+}
+
+// Every sum of products starts before both tracks and ends after them, so it has all of their
+// totals.
+proof fn biases_come_off(start: Place, delay: Int, reach_rows: Int, rows: Int) {
+  require start.frame == 0, start.left.size == start.right.size, 0 <= reach_rows
+  require -row_frames * reach_rows <= delay <= row_frames * reach_rows
+  require start.left.size <= row_frames * (rows - 2 * reach_rows)
+
+  spec size = start.left.size
+  claim gain_at(start, delay, reach_rows, 0, rows)
+    == products(start.left, start.right, delay, size)
+      + right_bias * total(start.left, size)
+      + left_bias * total(start.right, size)
+      + left_bias * right_bias * row_frames * rows
+
+  is_moved = if delay < 0 { delay % 2 == 0 } else { delay % 2 == 1 }
+  end = row_frames * rows + if delay == 0 { 0 } else { Int(is_moved) - row_frames * reach_rows }
+  padding_adds_nothing(start.left, start.right, delay, end)
+  padding_adds_nothing(start.right, start.right, 0, end + delay)
 }
