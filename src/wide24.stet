@@ -12,8 +12,12 @@
 // The window is cut into four *quarters*, which go side by side: a *row* has one block of each
 // quarter, and then the next block of each. So every lag is a whole number of half rows.
 import cpu/simd512
+import ./lemmas { Place, copy_has_frames, padding_adds_nothing }
 import ./pcm { copy_padded }
+import ./plain { are_sums_of, decoded, products, sample, signed_byte, total }
 import ./sums { MaxDelay, Sums, TrackSums }
+
+part proofs/wide24
 
 type Row = [u64; 8]
 
@@ -60,9 +64,24 @@ inline fn put_row(edit words: [u64], at: Size, row: Row) {
 }
 
 inline fn plus(a: Row, b: Row) -> Row {
+  claim every k in 0..8 {
+    if a[k] + b[k] < 1 << 64 { result[k] == a[k] + b[k] }
+  }
+
   var row = zeros
   for k in 0..8 { row[k] = a[k] +% b[k] }
   row
+}
+
+// Adds eight products, one to each lane, in one instruction.
+inline fn add_dot(sums: Row, a: Row, b: Row) -> Row {
+  proved require is_within(sums, section_rows - 1),
+    is_below(a, factor_limit),
+    is_below(b, factor_limit)
+  claim every k in 0..8 { result[k] == sums[k] + a[k] * b[k] }
+  claim sum_of(result) == sum_of(sums) + dot(a, b) and is_near(sums, result, 1)
+
+  simd512.mul52_add_low_u64x8(sums, a, b)
 }
 
 inline fn words_at(bytes: [u8], at: Size) -> Row {
@@ -250,6 +269,8 @@ simd fn multiply_tile<size>(
 }
 
 fn lane_sum(row: Row) -> i128 {
+  claim result == sum_of(row)
+
   var sum: i128 = 0
   for lane in row { sum += lane }
   sum
@@ -348,22 +369,40 @@ fn frame_order() -> [u8; 64] {
   order
 }
 
+// Returns the left and the right samples of eight frames, with their bias.
+inline fn frames_at(bytes: [u8], at: Size) -> (Row, Row) {
+  require at + 64 <= bytes.size
+  claim every k in 0..8 { result.0[k] == biased_at(bytes, at + 6 * k) }
+  claim every k in 0..8 { result.1[k] == biased_at(bytes, at + 6 * k + 3) }
+
+  var raw = [u8(0); 64]
+  for k in 0..64 { raw[k] = bytes[at + k] }
+  frames = flipped(words_at(simd512.permute_u8x64(raw, by_frame), 0), 0x8000_0000_0080_0000)
+  (sample_at(frames, 0), sample_at(frames, 40))
+}
+
 // Adds the sums at delay 0 alone, which need no streams, for a multiple of eight frames.
-simd fn add_undelayed(bytes: [u8], rows: Size, edit sums: Sums) {
+simd fn add_undelayed(bytes: [u8], rows: Size, edit sums: Sums, place: ProofOnly<Place>) {
   require rows <= section_rows, rows * row_bytes + overread <= bytes.size
+  proved require place.is_start_of(bytes, :bits24, 8 * rows), has_undelayed(sums, place)
+  claim has_undelayed(sums, place.after(8 * rows)) and sums.frames == old sums.frames
 
   var left_total = zeros, left_energy = zeros, right_total = zeros, right_energy = zeros
   var product = zeros
   for row in 0..rows {
-    var raw = [u8(0); 64]
-    for k in 0..64 { raw[k] = bytes[row * row_bytes + k] }
-    frames = flipped(words_at(simd512.permute_u8x64(raw, by_frame), 0), 0x8000_0000_0080_0000)
-    (left, right) = (sample_at(frames, 0), sample_at(frames, 40))
+    invariant has_total(left_total, place.left, place.frame, row)
+    invariant has_total(right_total, place.right, place.frame, row)
+    invariant has_products(left_energy, place.left, place.left, place.frame, row)
+    invariant has_products(right_energy, place.right, place.right, place.frame, row)
+    invariant has_products(product, place.left, place.right, place.frame, row)
+
+    (left, right) = frames_at(bytes, row * row_bytes)
+    proof rows_have_sums(left, right, bytes, place, row, rows)
     left_total = plus(left_total, left)
     right_total = plus(right_total, right)
-    left_energy = simd512.mul52_add_low_u64x8(left_energy, left, left)
-    right_energy = simd512.mul52_add_low_u64x8(right_energy, right, right)
-    product = simd512.mul52_add_low_u64x8(product, left, right)
+    left_energy = add_dot(left_energy, left, left)
+    right_energy = add_dot(right_energy, right, right)
+    product = add_dot(product, left, right)
   }
 
   TrackLanes { total: left_total, energy: [left_energy, zeros] }.add_to(edit sums.left)
@@ -372,15 +411,27 @@ simd fn add_undelayed(bytes: [u8], rows: Size, edit sums: Sums) {
 }
 
 fn sum_undelayed(bytes: [u8]) -> Sums {
+  proved require bytes.size % 6 == 0
+  claim are_sums_of(result, bytes, :bits24, 0)
+
+  spec start = Place.start_of(bytes, :bits24)
   var sums = Sums(bytes.size / 6, 0)
   rows = max(bytes.size - overread, 0) / row_bytes
   for row in 0..rows by section_rows {
-    add_undelayed(bytes[row * row_bytes..], min(rows - row, section_rows), edit sums)
+    invariant has_undelayed(sums, start.after(8 * min(row, rows))) and sums.frames == bytes.size / 6
+
+    count = min(rows - row, section_rows)
+    proof copy_has_frames(bytes, :bits24, 8 * row, bytes[row * row_bytes..], 8 * count)
+    add_undelayed(bytes[row * row_bytes..], count, edit sums, proof_only(start.after(8 * row)))
   }
 
   var rest = [u8(0); 2 * row_bytes + overread]
   copy_padded(bytes, rows * row_bytes, edit rest)
-  add_undelayed(rest, 2, edit sums)
+  proof copy_has_frames(bytes, :bits24, 8 * rows, rest, 16)
+  add_undelayed(rest, 2, edit sums, proof_only(start.after(8 * rows)))
+  proof biases_come_off(start.left, start.right, 0, 0, 8 * (rows + 2))
+  proof biases_come_off(start.left, start.left, 0, 0, 8 * (rows + 2))
+  proof biases_come_off(start.right, start.right, 0, 0, 8 * (rows + 2))
   remove_bias(edit sums, 8 * (rows + 2))
   sums
 }
@@ -389,6 +440,8 @@ const one_group_size = 8 * (group_rows + tile_rows + 1)
 const eight_groups_size = 8 * (8 * group_rows + tile_rows + 1)
 
 pub fn sum_window(bytes: [u8], max_delay: MaxDelay) -> Sums {
+  proved require bytes.size % 6 == 0
+
   if max_delay == 0 {
     sum_undelayed(bytes)
   } else if max_delay <= group_frames {
