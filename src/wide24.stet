@@ -14,10 +14,10 @@
 import cpu/simd512
 import ./lemmas { Place, copy_has_frames, padding_adds_nothing }
 import ./pcm { copy_padded }
-import ./plain { are_sums_of, decoded, products, sample, signed_byte, total }
+import ./plain { are_sums_of, are_track_sums, decoded, products, sample, signed_byte, total }
 import ./sums { MaxDelay, Sums, TrackSums }
 
-part proofs/wide24
+part proofs/wide24, proofs/wide24_streams
 
 type Row = [u64; 8]
 
@@ -51,6 +51,7 @@ type TrackLanes { total: Row = zeros, energy: [Row; 2] = [zeros; 2] }
 
 inline fn row_at(words: [u64], at: Size) -> Row {
   require at + 8 <= words.size
+  claim every k in 0..8 { result[k] == words[at + k] }
 
   var row = zeros
   for k in 0..8 { row[k] = words[at + k] }
@@ -59,6 +60,9 @@ inline fn row_at(words: [u64], at: Size) -> Row {
 
 inline fn put_row(edit words: [u64], at: Size, row: Row) {
   require at + 8 <= words.size
+  claim every i in 0..words.size {
+    words[i] == if at <= i < at + 8 { row[i - at] } else { (old words)[i] }
+  }
 
   for k in 0..8 { words[at + k] = row[k] }
 }
@@ -86,6 +90,7 @@ inline fn add_dot(sums: Row, a: Row, b: Row) -> Row {
 
 inline fn words_at(bytes: [u8], at: Size) -> Row {
   require at + 64 <= bytes.size
+  claim every k in 0..8 { result[k] == bytes.load_le64(at + 8 * k) }
 
   var row = zeros
   for k in 0..8 { row[k] = bytes.load_le64(at + 8 * k) }
@@ -101,6 +106,13 @@ inline fn flipped(words: Row, bits: u64) -> Row {
 // A block is three 64-bit words. Takes two blocks of each quarter, and returns a row for each of
 // those words. Flipping the samples' sign bits adds the bias.
 inline fn transposed(a: Row, b: Row, c: Row, d: Row) -> (Row, Row, Row) {
+  claim every k in 0..8 {
+    words = quarter_of(k, a, b, c, d)
+    result.0[k] == words[k / 4 * 3] ^ 0x0000_8000_0080_0000
+      and result.1[k] == words[k / 4 * 3 + 1] ^ 0x0080_0000_8000_0080
+      and result.2[k] == words[k / 4 * 3 + 2] ^ 0x8000_0080_0000_8000
+  }
+
   ab = simd512.permute2_u64x8(a, b, [0, 8, 3, 11, 1, 9, 4, 12])
   cd = simd512.permute2_u64x8(c, d, [0, 8, 3, 11, 1, 9, 4, 12])
   ab_last = simd512.permute2_u64x8(a, b, [2, 10, 5, 13, 2, 10, 5, 13])
@@ -117,6 +129,7 @@ inline fn transposed(a: Row, b: Row, c: Row, d: Row) -> (Row, Row, Row) {
 
 inline fn sample_at(words: Row, bit: Int) -> Row {
   require 0 <= bit <= 40
+  claim every k in 0..8 { result[k] == (words[k] >> bit) & 0xff_ffff }
 
   var row = zeros
   for k in 0..8 { row[k] = (words[k] >> bit) & 0xff_ffff }
@@ -125,6 +138,9 @@ inline fn sample_at(words: Row, bit: Int) -> Row {
 
 inline fn sample_across(low: Row, high: Row, bit: Int) -> Row {
   require 40 < bit < 64
+  claim every k in 0..8 {
+    result[k] == ((low[k] >> bit) | (high[k] <<% (64 - bit))) & 0xff_ffff
+  }
 
   var row = zeros
   for k in 0..8 {
@@ -132,6 +148,25 @@ inline fn sample_across(low: Row, high: Row, bit: Int) -> Row {
   }
 
   row
+}
+
+// Returns the left and the right samples of two blocks of each quarter, with their bias.
+// Karatsuba's method multiplies polynomials. With one side backward, a power is a delay.
+inline fn blocks_at(a: [u8], b: [u8], c: [u8], d: [u8], at: Size) -> ([Row; 4], [Row; 4]) {
+  claim every k in 0..8 {
+    has_block(result.0, result.1, k, quarter_of(k, a, b, c, d), at + k / 4 * 24)
+  }
+
+  (x, y, z) = transposed(words_at(a, at), words_at(b, at), words_at(c, at), words_at(d, at))
+  left = [sample_at(z, 16), sample_at(y, 32), sample_across(x, y, 48), sample_at(x, 0)]
+  right = [sample_at(x, 24), sample_at(y, 8), sample_across(y, z, 56), sample_at(z, 40)]
+  prove every k in 0..8 {
+    has_block(left, right, k, quarter_of(k, a, b, c, d), at + k / 4 * 24)
+  } by {
+    words_have_samples(x[k], y[k], z[k], quarter_of(k, a, b, c, d), at + k / 4 * 24)
+  }
+
+  (left, right)
 }
 
 // Puts a row in each of one track's streams, and adds its samples to the track's sums.
@@ -143,6 +178,15 @@ inline fn put_samples<size>(
   edit energy: [Row; 2],
 ) {
   require at + 8 <= size
+  spec was = TrackLanes { total: old total, energy: old energy }
+  proved require was.has_room_for(1), every row in samples { is_below(row, 1 << 24) }
+  claim every stream in 0..9 {
+    has_factors((old streams)[stream], streams[stream], stream, at, samples)
+  }
+
+  claim TrackLanes { total, energy }.is_near(was, 1)
+  claim sum_of(total) == sum_of(was.total) + total_of(samples)
+  claim TrackLanes { total, energy }.squares() == was.squares() + energy_of(samples)
 
   (low, high) = (plus(samples[0], samples[1]), plus(samples[2], samples[3]))
   for i in 0..4 { put_row(edit streams[i], at, samples[i]) }
@@ -153,13 +197,13 @@ inline fn put_samples<size>(
   put_row(edit streams[8], at, plus(low, high))
   total = plus(total, plus(low, high))
   for i in 0..4 {
-    energy[i % 2] = simd512.mul52_add_low_u64x8(energy[i % 2], samples[i], samples[i])
+    energy[i % 2] = add_dot(energy[i % 2], samples[i], samples[i])
   }
 }
 
 // Both tracks' streams, for a tile and the rows before it. This has to be a local of a `simd fn`,
 // since a List's rows would each straddle two cache lines.
-type Streams<size> { left: [[u64; size]; 9], right: [[u64; size]; 9] }
+type Streams<size> { left: [[u64; size]; 9], right: [[u64; size]; 9], view: ProofOnly<View> }
 
 // Makes `rows` rows of the streams, from row `to` on. The quarters are `gap` bytes apart.
 simd fn unpack<size>(
@@ -171,6 +215,12 @@ simd fn unpack<size>(
   edit tracks: [TrackLanes; 2],
 ) {
   require 8 * (to + rows) <= size, 3 * gap + rows * row_bytes + overread <= bytes.size
+  spec view = (old streams).view
+  spec word = 8 * (view.skipped + to)
+  proved require view.is_in(bytes, gap, to, rows)
+  proved require hold(streams, to), tracks[0].has_room_for(rows), tracks[1].has_room_for(rows)
+  claim hold(streams, to + rows) and streams.view == view
+  claim view.layout.tracks_gained(old tracks, tracks, word, rows)
 
   span = rows * row_bytes + overread
   (a, b) = (bytes[..span], bytes[gap..gap + span])
@@ -178,14 +228,24 @@ simd fn unpack<size>(
   var left_total = tracks[0].total, left_energy = [tracks[0].energy[0], tracks[0].energy[1]]
   var right_total = tracks[1].total, right_energy = [tracks[1].energy[0], tracks[1].energy[1]]
   for row in 0..rows {
-    at = row * row_bytes
-    (x, y, z) = transposed(words_at(a, at), words_at(b, at), words_at(c, at), words_at(d, at))
+    invariant hold(streams, to + row) and streams.view == view
+    invariant view.layout.tracks_gained(
+      tracks,
+      [
+        TrackLanes { total: left_total, energy: left_energy },
+        TrackLanes { total: right_total, energy: right_energy },
+      ],
+      word,
+      row,
+    )
 
-    // Karatsuba's method multiplies polynomials. With one side backward, a power is a delay.
-    left = [sample_at(z, 16), sample_at(y, 32), sample_across(x, y, 48), sample_at(x, 0)]
-    right = [sample_at(x, 24), sample_at(y, 8), sample_across(y, z, 56), sample_at(z, 40)]
+    spec was = streams
+    (left, right) = blocks_at(a, b, c, d, row * row_bytes)
+    proof rows_are_blocks(left, right, view, bytes, gap, to, row, rows)
+    proof blocks_have_sums(view.layout, left, right, word + 8 * row)
     put_samples(edit streams.left, 8 * (to + row), left, edit left_total, edit left_energy)
     put_samples(edit streams.right, 8 * (to + row), right, edit right_total, edit right_energy)
+    proof streams_take_row(was, streams, left, right, to + row)
   }
 
   tracks[0] = TrackLanes { total: left_total, energy: [left_energy[0], left_energy[1]] }
@@ -202,15 +262,28 @@ inline fn unpack_padded<size>(
   gap: Size,
   edit tracks: [TrackLanes; 2],
 ) {
+  spec view = (old streams).view
+  spec word = 8 * (view.skipped + to)
+  proved require bytes.size % 6 == 0, view.is_at(bytes, from, gap, to)
+  proved require hold(streams, to), tracks[0].has_room_for(rows), tracks[1].has_room_for(rows)
+  claim hold(streams, to + rows) and streams.view == view
+  claim view.layout.tracks_gained(old tracks, tracks, word, rows)
+
   span = rows * row_bytes + overread
   if 0 <= from and from + 3 * gap + span <= bytes.size {
+    proof copy_has_quarters(view, bytes, from, gap, to, rows, bytes[from..], gap)
     unpack(edit streams, to, rows, bytes[from..], gap, edit tracks)
   } else {
     var padded = [u8(0); 4 * (tile_rows * row_bytes + overread)]
     for i in 0..4 {
+      invariant every j in 0..i {
+        is_copy(padded, j * span, bytes, from + j * gap, rows * row_bytes)
+      }
+
       copy_padded(bytes, from + i * gap, edit padded[i * span..(i + 1) * span])
     }
 
+    proof copy_has_quarters(view, bytes, from, gap, to, rows, padded, span)
     unpack(edit streams, to, rows, padded, span, edit tracks)
   }
 }
@@ -238,6 +311,18 @@ inline fn multiply(left: [u64], right: [u64], rows: TileRows, edit lanes: [Row; 
   }
 }
 
+// Fills a stream's rows from `first` up to but not including `end` with those `by` rows later.
+inline fn carry(edit words: [u64], first: Size, end: Size, by: Size) {
+  proved require first <= end, 8 * (end + by) <= words.size
+  claim is_carried(old words, words, first, end, by)
+
+  for row in first..end {
+    invariant is_carried(old words, words, first, row, by)
+
+    put_row(edit words, 8 * row, row_at(words, 8 * (row + by)))
+  }
+}
+
 // Multiplies a tile's streams, and moves the rows that the next tile needs to their start.
 simd fn multiply_tile<size>(
   edit streams: Streams<size>,
@@ -245,9 +330,25 @@ simd fn multiply_tile<size>(
   edit groups: [GroupLanes],
 ) {
   require groups.size <= 8, 8 * (group_rows * groups.size + tile_rows + 1) <= size
+  spec view = (old streams).view
+  proved require view == view.layout.view(groups.size, view.skipped),
+    hold(streams, group_rows * groups.size + rows)
+  claim streams.view == view.layout.view(groups.size, view.skipped + rows),
+    hold(streams, group_rows * groups.size)
 
+  spec next = view.layout.view(groups.size, view.skipped + rows)
   history = group_rows * groups.size
   for stream in 0..9 {
+    invariant every s in 0..stream {
+      next.is_left(streams.left[s], s, 8 * history)
+        and next.is_right(streams.right[s], s, 8 * history)
+    }
+
+    invariant every s in stream..9 {
+      view.is_left(streams.left[s], s, 8 * (history + rows))
+        and view.is_right(streams.right[s], s, 8 * (history + rows))
+    }
+
     edit left = streams.left[stream]
     edit right = streams.right[stream]
     middle = 8 * (history / 2)
@@ -261,11 +362,11 @@ simd fn multiply_tile<size>(
       )
     }
 
-    for row in history / 2..history { put_row(edit left, 8 * row, row_at(left, 8 * (row + rows))) }
-    for row in 0..history {
-      put_row(edit right, 8 * row, row_at(right, 8 * (row + rows)))
-    }
+    carry(edit left, history / 2, history, rows)
+    carry(edit right, 0, history, rows)
   }
+
+  streams.view = proof_only(next)
 }
 
 fn lane_sum(row: Row) -> i128 {
@@ -326,8 +427,51 @@ fn remove_bias(edit sums: Sums, count: Size) {
   }
 }
 
+// Adds a *section*, the rows from `first` up to but not including `end`, to the sums.
+inline fn add_section<most_groups, size>(
+  edit streams: Streams<size>,
+  bytes: [u8],
+  first: Size,
+  end: Size,
+  gap: Size,
+  groups: Size,
+  edit sums: Sums,
+) {
+  spec layout = layout_of(bytes, groups, gap / row_bytes)
+  proved require bytes.size % 6 == 0,
+    gap % row_bytes == 0,
+    first <= end <= first + section_rows,
+    groups <= most_groups
+  proved require are_ready(streams, layout, groups, first), layout.has_rows(sums, groups, first)
+  claim are_ready(streams, layout, groups, end), layout.has_rows(sums, groups, end)
+
+  history = group_rows * groups
+  var tracks = [TrackLanes {}; 2], lanes = [[[zeros; 9]; 9]; most_groups]
+  for row in first..end by tile_rows {
+    invariant are_ready(streams, layout, groups, min(row, end))
+    invariant layout.tracks_gained(
+      [TrackLanes {}; 2],
+      tracks,
+      8 * (history + first),
+      min(row, end) - first,
+    )
+
+    count = min(end - row, tile_rows)
+    unpack_padded(edit streams, history, count, bytes, row * row_bytes, gap, edit tracks)
+    multiply_tile(edit streams, count, edit lanes[..groups])
+  }
+
+  tracks[0].add_to(edit sums.left)
+  tracks[1].add_to(edit sums.right)
+  add_products(lanes[..groups], edit sums.products)
+}
+
 // Has room for `most_groups`, and streams of `size` words, all of which has to be zeroed first.
 simd fn sum_groups<most_groups, size>(bytes: [u8], max_delay: MaxDelay) -> Sums {
+  proved require bytes.size % 6 == 0, 1 <= max_delay <= group_frames * most_groups
+  claim are_track_sums(result.left, plain.samples(bytes, :bits24, 0))
+  claim are_track_sums(result.right, plain.samples(bytes, :bits24, 1))
+
   simd512.enable()
   groups = if most_groups == 1 { 1 } else { max_delay.ceil_div(group_frames) }
   history = group_rows * groups
@@ -335,27 +479,35 @@ simd fn sum_groups<most_groups, size>(bytes: [u8], max_delay: MaxDelay) -> Sums 
   rows = (frames + 2 * group_frames * groups).ceil_div(row_frames).round_up(4)
   gap = rows * row_bytes
 
-  var streams = Streams<size> { left: [[u64(0); size]; 9], right: [[u64(0); size]; 9] }
+  spec layout = layout_of(bytes, groups, rows)
+  var streams = Streams<size> {
+    left: [[u64(0); size]; 9],
+    right: [[u64(0); size]; 9],
+    view: proof_only(layout.view(groups, 0)),
+  }
+
   var uncounted = [TrackLanes {}; 2]
   for row in 0..history by group_rows {
+    invariant streams.view == layout.view(groups, 0) and hold(streams, min(row, history))
+    invariant layout.tracks_gained([TrackLanes {}; 2], uncounted, 0, min(row, history))
+
     from = (row - history) * row_bytes
     unpack_padded(edit streams, row, group_rows, bytes, from, gap, edit uncounted)
   }
 
   var sums = Sums(frames, max_delay)
   for section in 0..rows by section_rows {
-    var tracks = [TrackLanes {}; 2], lanes = [[[zeros; 9]; 9]; most_groups]
-    for row in section..min(section + section_rows, rows) by tile_rows {
-      count = min(rows - row, tile_rows)
-      unpack_padded(edit streams, history, count, bytes, row * row_bytes, gap, edit tracks)
-      multiply_tile(edit streams, count, edit lanes[..groups])
-    }
+    invariant are_ready(streams, layout, groups, min(section, rows))
+    invariant layout.has_rows(sums, groups, min(section, rows))
 
-    tracks[0].add_to(edit sums.left)
-    tracks[1].add_to(edit sums.right)
-    add_products(lanes[..groups], edit sums.products)
+    end = min(section + section_rows, rows)
+    add_section<most_groups, size>(edit streams, bytes, section, end, gap, groups, edit sums)
   }
 
+  proof quarters_make_track(layout, sums.left, layout.place.left)
+  proof quarters_make_track(layout, sums.right, layout.place.right)
+  proof biases_come_off(layout.place.left, layout.place.left, 0, 0, rows * row_frames)
+  proof biases_come_off(layout.place.right, layout.place.right, 0, 0, rows * row_frames)
   remove_bias(edit sums, rows * row_frames)
   sums
 }
