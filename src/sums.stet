@@ -1,6 +1,7 @@
 // Exact integer sums over a window of frames, by whichever vector code suits the processor.
 import ./narrow
 import ./pcm { Depth }
+import ./plain { are_sums_of }
 import ./wide16
 import ./wide24
 
@@ -50,9 +51,11 @@ pub fn glance(bytes: [u8], depth: Depth) -> Sums {
   }
 }
 
-// The sums are the same at any `width`.
 pub fn sum_window(bytes: [u8], depth: Depth, max_delay: MaxDelay, width: Width) -> Sums {
   require bytes.size % depth.frame_bytes == 0
+
+  // The sums are exactly the plain version's, at any `width`.
+  claim are_sums_of(result, bytes, depth, max_delay)
 
   match (width, depth) {
     (:wide, :bits16) => wide16.sum_window(bytes, max_delay)

@@ -14,10 +14,10 @@
 import cpu/simd512
 import ./lemmas { Place, copy_has_frames, padding_adds_nothing }
 import ./pcm { copy_padded }
-import ./plain { are_sums_of, are_track_sums, decoded, products, sample, signed_byte, total }
+import ./plain { are_sums_of, decoded, products, sample, signed_byte, total }
 import ./sums { MaxDelay, Sums, TrackSums }
 
-part proofs/wide24, proofs/wide24_streams
+part proofs/wide24, proofs/wide24_streams, proofs/wide24_lags
 
 type Row = [u64; 8]
 
@@ -33,8 +33,8 @@ const overread = 16
 const tile_rows = 16
 type TileRows = Int where 0 <= it <= tile_rows
 
-// A product is below 2^52, so a 64-bit lane can add this many before it has to be emptied. That's
-// why no `+%` here ever wraps. A plain `+` would cost a guard in each lane.
+// A product is below 2^52, so a 64-bit lane can add this many before it has to be emptied. So
+// it's proved that no lane ever wraps. A plain `+` would cost a guard in each lane.
 const section_rows = 4096
 
 // A *group* is the nine lags that are summed in one pass. Its last lag is the next one's first.
@@ -75,6 +75,13 @@ inline fn plus(a: Row, b: Row) -> Row {
   var row = zeros
   for k in 0..8 { row[k] = a[k] +% b[k] }
   row
+}
+
+inline fn add_row(edit sums: Row, more: Row) {
+  proved require every k in 0..8 { sums[k] + more[k] < 1 << 64 }
+  claim every k in 0..8 { sums[k] == (old sums)[k] + more[k] }
+
+  for k in 0..8 { sums[k] = sums[k] +% more[k] }
 }
 
 // Adds eight products, one to each lane, in one instruction.
@@ -292,22 +299,37 @@ inline fn unpack_padded<size>(
 // stream that moves by half a row, since that takes one unaligned load and not four.
 inline fn multiply(left: [u64], right: [u64], rows: TileRows, edit lanes: [Row; 9]) {
   require left.size == 8 * (tile_rows + 1), right.size == 8 * (tile_rows + group_rows)
+  proved require rows % 4 == 0, lags_have_room(lanes, rows)
+  proved require are_factors(left, 8 * rows + 4), are_factors(right, 8 * (rows + group_rows))
+  claim took_dots(old lanes, lanes, left, right, rows)
 
   var sums = [[u64(0); 8]; 9]
   for four in 0..rows / 4 {
+    invariant every l in 0..9 { has_lag_dot(sums[l], left, right, l, 4 * four) }
+
     for i in 0..4 {
+      invariant every l in 0..9 { has_lag_dot(sums[l], left, right, l, 4 * four + i) }
+
       at = 8 * (4 * four + i)
       (even, odd) = (row_at(left, at), row_at(left, at + 4))
       for lag in 0..9 {
+        invariant every l in 0..9 {
+          has_lag_dot(sums[l], left, right, l, 4 * four + i + Int(l < lag))
+        }
+
         factors = if lag % 2 == 0 { even } else { odd }
         later = row_at(right, at + 8 * ((lag + 1) / 2))
-        sums[lag] = simd512.mul52_add_low_u64x8(sums[lag], factors, later)
+        proof rows_add_to_dot(left, right, lag, 4 * four + i, factors, later)
+        sums[lag] = add_dot(sums[lag], factors, later)
       }
     }
   }
 
   for lag in 0..9 {
-    for k in 0..8 { lanes[lag][k] = lanes[lag][k] +% sums[lag][k] }
+    invariant every l in 0..lag { took_dot((old lanes)[l], lanes[l], left, right, l, rows) }
+    invariant every l in lag..9 { identical(lanes[l], (old lanes)[l]) }
+
+    add_row(edit lanes[lag], sums[lag])
   }
 }
 
@@ -333,12 +355,22 @@ simd fn multiply_tile<size>(
   spec view = (old streams).view
   proved require view == view.layout.view(groups.size, view.skipped),
     hold(streams, group_rows * groups.size + rows)
+  proved require rows % 4 == 0, 0 <= view.skipped, groups_have_room(groups, rows)
+  claim view.layout.groups_gained(old groups, groups, view.skipped, view.skipped + rows)
   claim streams.view == view.layout.view(groups.size, view.skipped + rows),
     hold(streams, group_rows * groups.size)
 
   spec next = view.layout.view(groups.size, view.skipped + rows)
   history = group_rows * groups.size
   for stream in 0..9 {
+    invariant view.layout.gained_until(
+      old groups,
+      groups,
+      view.skipped,
+      view.skipped + rows,
+      stream,
+      0,
+    )
     invariant every s in 0..stream {
       next.is_left(streams.left[s], s, 8 * history)
         and next.is_right(streams.right[s], s, 8 * history)
@@ -353,12 +385,34 @@ simd fn multiply_tile<size>(
     edit right = streams.right[stream]
     middle = 8 * (history / 2)
     for group in 0..groups.size {
+      invariant view.layout.gained_until(
+        old groups,
+        groups,
+        view.skipped,
+        view.skipped + rows,
+        stream,
+        group,
+      )
+
+      spec was = groups[group][stream]
       first = 8 * group_rows * group
-      multiply(
-        left[middle..middle + 8 * (tile_rows + 1)],
-        right[first..first + 8 * (tile_rows + group_rows)],
+      left_part = left[middle..middle + 8 * (tile_rows + 1)]
+      right_part = right[first..first + 8 * (tile_rows + group_rows)]
+      prove view.layout.are_parts(
+        left_part, right_part, stream, group, groups.size, view.skipped, rows,
+      )
+      multiply(left_part, right_part, rows, edit groups[group][stream])
+      proof dots_are_lag_sums(
+        view.layout,
+        was,
+        groups[group][stream],
+        left_part,
+        right_part,
+        stream,
+        group,
+        groups.size,
+        view.skipped,
         rows,
-        edit groups[group][stream],
       )
     }
 
@@ -387,6 +441,9 @@ fn terms(low: i128, high: i128, both: i128) -> [i128; 3] { [low, both - low - hi
 
 // Turns the nine streams' sums at one lag into products at the seven delays around it.
 fn products_at(group: GroupLanes, lag: Size) -> [i128; 7] {
+  proved require lag < 9
+  claim every i in 0..7 { result[i] == group_term(group, lag, i) }
+
   var sums = [i128(0); 9]
   for i, stream in group { sums[i] = lane_sum(stream[lag]) }
   low = terms(sums[0], sums[1], sums[4])
@@ -400,12 +457,22 @@ fn products_at(group: GroupLanes, lag: Size) -> [i128; 7] {
   products
 }
 
-fn add_products(groups: [GroupLanes], edit products: [i128]) {
+fn add_products(groups: [GroupLanes], edit sums: [i128]) {
+  proved require groups.size >= 1, sums.size / 2 <= group_frames * groups.size
+  claim has_terms(old sums, sums, groups, 8 * groups.size + 1, 0)
+
   for index, group in groups {
+    invariant has_terms(old sums, sums, groups, 8 * index + min(index, 1), 0)
+
     for lag in min(index, 1)..9 {
-      first = products.size / 2 + 4 * (8 * index + lag) - group_frames * groups.size - 3
+      invariant has_terms(old sums, sums, groups, 8 * index + lag, 0)
+
+      first = sums.size / 2 + 4 * (8 * index + lag) - group_frames * groups.size - 3
       for i, product in products_at(group, lag) {
-        if 0 <= first + i < products.size { products[first + i] += product }
+        invariant has_terms(old sums, sums, groups, 8 * index + lag, i)
+
+        prove product == lanes_term(groups, 8 * index + lag, i)
+        if 0 <= first + i < sums.size { sums[first + i] += product }
       }
     }
   }
@@ -442,7 +509,9 @@ inline fn add_section<most_groups, size>(
     gap % row_bytes == 0,
     first <= end <= first + section_rows,
     groups <= most_groups
+  proved require groups >= 1, first % 4 == 0, end % 4 == 0
   proved require are_ready(streams, layout, groups, first), layout.has_rows(sums, groups, first)
+  claim sums.frames == old sums.frames and sums.products.size == old sums.products.size
   claim are_ready(streams, layout, groups, end), layout.has_rows(sums, groups, end)
 
   history = group_rows * groups
@@ -456,21 +525,26 @@ inline fn add_section<most_groups, size>(
       min(row, end) - first,
     )
 
+    invariant layout.groups_hold(lanes[..groups], first, min(row, end))
+
     count = min(end - row, tile_rows)
+    spec was = lanes[..groups]
+    proof held_groups_have_room(layout, was, first, row, count)
     unpack_padded(edit streams, history, count, bytes, row * row_bytes, gap, edit tracks)
     multiply_tile(edit streams, count, edit lanes[..groups])
+    proof groups_add_up(layout, was, lanes[..groups], first, row, row + count)
   }
 
   tracks[0].add_to(edit sums.left)
   tracks[1].add_to(edit sums.right)
   add_products(lanes[..groups], edit sums.products)
+  proof products_add_up(layout, old sums.products, sums.products, lanes[..groups], first, end)
 }
 
 // Has room for `most_groups`, and streams of `size` words, all of which has to be zeroed first.
 simd fn sum_groups<most_groups, size>(bytes: [u8], max_delay: MaxDelay) -> Sums {
   proved require bytes.size % 6 == 0, 1 <= max_delay <= group_frames * most_groups
-  claim are_track_sums(result.left, plain.samples(bytes, :bits24, 0))
-  claim are_track_sums(result.right, plain.samples(bytes, :bits24, 1))
+  claim are_sums_of(result, bytes, :bits24, max_delay)
 
   simd512.enable()
   groups = if most_groups == 1 { 1 } else { max_delay.ceil_div(group_frames) }
@@ -499,6 +573,7 @@ simd fn sum_groups<most_groups, size>(bytes: [u8], max_delay: MaxDelay) -> Sums 
   for section in 0..rows by section_rows {
     invariant are_ready(streams, layout, groups, min(section, rows))
     invariant layout.has_rows(sums, groups, min(section, rows))
+    invariant sums.frames == frames and sums.products.size == 2 * max_delay + 1
 
     end = min(section + section_rows, rows)
     add_section<most_groups, size>(edit streams, bytes, section, end, gap, groups, edit sums)
@@ -508,6 +583,12 @@ simd fn sum_groups<most_groups, size>(bytes: [u8], max_delay: MaxDelay) -> Sums 
   proof quarters_make_track(layout, sums.right, layout.place.right)
   proof biases_come_off(layout.place.left, layout.place.left, 0, 0, rows * row_frames)
   proof biases_come_off(layout.place.right, layout.place.right, 0, 0, rows * row_frames)
+  prove every i in 0..sums.products.size {
+    sums.products[i] == plain_with_bias(layout.place, i - max_delay, rows * row_frames)
+  } by {
+    product_is_plain(layout, groups, rows, i - max_delay)
+  }
+
   remove_bias(edit sums, rows * row_frames)
   sums
 }
@@ -593,6 +674,7 @@ const eight_groups_size = 8 * (8 * group_rows + tile_rows + 1)
 
 pub fn sum_window(bytes: [u8], max_delay: MaxDelay) -> Sums {
   proved require bytes.size % 6 == 0
+  claim are_sums_of(result, bytes, :bits24, max_delay)
 
   if max_delay == 0 {
     sum_undelayed(bytes)

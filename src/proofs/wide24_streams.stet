@@ -475,5 +475,7 @@ spec fn are_ready<size>(streams: Streams<size>, layout: Layout, groups: Int, don
 // Whether these are the sums of the first `done` rows.
 spec fn Layout.has_rows(self, sums: Sums, groups: Int, done: Int) -> Bool {
   word = 8 * (group_rows * groups + done)
-  @has_track(sums.left, @place.left, word) and @has_track(sums.right, @place.right, word)
+  @has_track(sums.left, @place.left, word)
+    and @has_track(sums.right, @place.right, word)
+    and @has_products(sums.products, groups, done)
 }
