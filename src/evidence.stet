@@ -1,4 +1,5 @@
 // What one window's sums say about the two channels.
+import ./pcm { Depth }
 import ./sums { Delay, Sums, TrackSums }
 
 pub type Side = left | right
@@ -56,17 +57,38 @@ fn spread(track: TrackSums, frames: Size) -> i128 {
   track.energy * frames - track.total * track.total
 }
 
-fn correlations(sums: Sums) -> List<Correlation> {
-  frames = sums.frames
-  scale = (F64(spread(sums.left, frames)) * F64(spread(sums.right, frames))).sqrt()
-  offsets = F64(sums.left.total) * F64(sums.right.total) / F64(frames)
-  List.filled_by(sums.products.size, i => {
-    pairs = max(frames - (i - sums.products.size / 2).abs(), 0)
-    covariance = F64(sums.products[i] * frames) - offsets * F64(pairs)
+// The sum of the products at one delay, with each track's offset taken off, times the square of the
+// number of frames. `unpaired` has each track's total over the frames that have no partner.
+fn covariance_at(sums: Sums, delay: Int, unpaired: (Int, Int)) -> i128 {
+  (frames, left, right) = (sums.frames, sums.left.total, sums.right.total)
+  product = sums.products[sums.products.size / 2 + delay]
+  offsets = left * (right - unpaired.1) + right * (left - unpaired.0)
+  (product * frames - offsets) * frames + left * right * (frames - delay.abs())
+}
 
-    // The offsets are those of the whole window and not of just these pairs, so this may pass 1.
-    (covariance / scale * F64(perfect)).to_int_clamped(-perfect, perfect)
-  })
+fn correlations(window: [u8], depth: Depth, sums: Sums) -> List<Correlation> {
+  (frames, max_delay) = (sums.frames, sums.products.size / 2)
+  scale = F64(frames) * (F64(spread(sums.left, frames)) * F64(spread(sums.right, frames))).sqrt()
+  var found = List.filled(sums.products.size, Correlation(0))
+
+  // Each track's total over as many of its first and last frames as the delay is long.
+  var left_first = 0, right_first = 0, left_last = 0, right_last = 0
+  for delay in 0..min(max_delay + 1, frames) {
+    late = covariance_at(sums, delay, (left_last, right_first))
+    early = covariance_at(sums, -delay, (left_first, right_last))
+    found[max_delay + delay] = correlation(late, scale)
+    found[max_delay - delay] = correlation(early, scale)
+
+    (first, last) = (depth.frame_at(window, delay), depth.frame_at(window, frames - 1 - delay))
+    (left_first, right_first) = (left_first + first.0, right_first + first.1)
+    (left_last, right_last) = (left_last + last.0, right_last + last.1)
+  }
+
+  found
+}
+
+fn correlation(covariance: i128, scale: F64) -> Correlation {
+  (F64(covariance) / scale * F64(perfect)).to_int_clamped(-perfect, perfect)
 }
 
 // A sound with one strong pitch also matches itself upside down half a cycle later. So the polarity
@@ -92,8 +114,8 @@ spec fn loudness(track: TrackSums, frames: Int) -> Int {
   frames * track.energy - track.total * track.total
 }
 
-// A track is silent if its variance is at most `silent_power`.
-pub fn judge(sums: Sums, silent_power: Size) -> Evidence {
+// Judges a window from its sums. A track is silent if its variance is at most `silent_power`.
+pub fn judge(window: [u8], depth: Depth, sums: Sums, silent_power: Size) -> Evidence {
   spec left_loudness = loudness(sums.left, sums.frames)
   spec right_loudness = loudness(sums.right, sums.frames)
   spec left_sounds = left_loudness > silent_power * sums.frames * sums.frames
@@ -121,7 +143,7 @@ pub fn judge(sums: Sums, silent_power: Size) -> Evidence {
     return if is_far_louder { :one_sided(louder_side) } else { :faint(louder_side) }
   }
 
-  measured = correlations(sums)
+  measured = correlations(window, depth, sums)
   agreement = strongest(measured).abs()
   if agreement < related_correlation { return :unrelated }
 

@@ -1,11 +1,19 @@
 import ./signals { delayed, encode, level, mixed, noise, scaled, tone }
-import ./sums { sum_window }
+import ./sums { MaxDelay, sum_window }
 
 const frames = 2000
 const silent_power = 10_000  // that of a noise that peaks at 173
 
-fn judged(left: [Int], right: [Int]) -> Evidence {
-  judge(sum_window(encode(left, right), :bits16, 4, :narrow), silent_power)
+fn judged(left: [Int], right: [Int]) -> Evidence { judged_within(left, right, 4) }
+
+fn judged_within(
+  left: [Int],
+  right: [Int],
+  max_delay: MaxDelay,
+  quiet: Size = silent_power,
+) -> Evidence {
+  window = encode(left, right)
+  judge(window, :bits16, sum_window(window, :bits16, max_delay, :narrow), quiet)
 }
 
 fn relation(left: [Int], right: [Int]) -> Relation {
@@ -45,6 +53,26 @@ test "a shared offset doesn't relate two programs" {
   expect judged(mixed(program(1), offset), mixed(program(2), offset)) == :unrelated
 }
 
+// These tones peak at the window's ends, where a delay leaves samples with no partner.
+test "an offset doesn't relate two tones, or make the softer one a copy" {
+  offset = level(frames, each(0, 1500, 3000, 20_000, -20_000))
+  left = delayed(tone(frames + 250, each(200, 8000), 1000), -250)[..frames]
+  right = delayed(tone(frames + 100, 200, 400), -100)[..frames]
+  expect judged_within(mixed(left, offset), mixed(right, offset), 128) == :unrelated
+}
+
+test "an offset never changes the evidence" (
+  pairs: List<(i8, i8)>,
+  offsets: (i16, i16),
+  max_delay: MaxDelay,
+) {
+  (left, right) = (pairs.map(pair => Int(pair.0)), pairs.map(pair => Int(pair.1)))
+  moved_left = mixed(left, level(pairs.size, offsets.0 / 2))
+  moved_right = mixed(right, level(pairs.size, offsets.1 / 2))
+  expect judged_within(moved_left, moved_right, max_delay, 4)
+    == judged_within(left, right, max_delay, 4)
+}
+
 test "one sound is found at each delay, polarity and balance" {
   delay = each(-4..=4)
   percent = each(100, 30, -100)
@@ -77,7 +105,6 @@ test "a high tone that's a little late isn't reversed" {
 }
 
 test "any samples can be judged" (pairs: List<(i16, i16)>, quiet: u8) {
-  bytes = encode(pairs.map(pair => Int(pair.0)), pairs.map(pair => Int(pair.1)))
-  evidence = judge(sum_window(bytes, :bits16, 4, :narrow), quiet)
+  evidence = judged_within(pairs.map(pair => Int(pair.0)), pairs.map(pair => Int(pair.1)), 4, quiet)
   if pairs.size < 2 { expect evidence == :silent }
 }

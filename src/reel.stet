@@ -19,10 +19,12 @@ fn Method.window_bytes(self) -> Size { @window_frames() * @depth.frame_bytes }
 fn Method.judge(self, window: [u8]) -> Evidence {
   if not do_both_sound(glance(window, @depth), @silent_power) {
     undelayed = sum_window(window, @depth, 0, @width)
-    if not do_both_sound(undelayed, @silent_power) { return judge(undelayed, @silent_power) }
+    if not do_both_sound(undelayed, @silent_power) {
+      return judge(window, @depth, undelayed, @silent_power)
+    }
   }
 
-  judge(sum_window(window, @depth, @max_delay, @width), @silent_power)
+  judge(window, @depth, sum_window(window, @depth, @max_delay, @width), @silent_power)
 }
 
 pub table Flaw | message: Str {

@@ -23,7 +23,8 @@ test "skipping the products never changes the evidence" (
   for left in tracks(Int(left_peak).pow(2) / 4, 1) {
     for right in tracks(Int(right_peak).pow(2) / 4, if is_shared { 1 } else { 2 }) {
       window = encode(scaled(left, percent), scaled(right, percent), depth)
-      expect method.judge(window) == judge(sum_window(window, depth, 3, width), method.silent_power)
+      expect method.judge(window)
+        == judge(window, depth, sum_window(window, depth, 3, width), method.silent_power)
     }
   }
 }
