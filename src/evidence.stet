@@ -1,6 +1,10 @@
 // What one window's sums say about the two channels.
 import ./pcm { Depth }
+import ./plain { are_sums, are_sums_of, total }
 import ./sums { Delay, Sums, TrackSums }
+import ./tracks { Tracks, covariance, covariance_from_sums, no_pairs_no_covariance }
+
+part proofs/evidence
 
 pub type Side = left | right
 pub type Polarity = normal | reversed
@@ -40,6 +44,16 @@ pub type Evidence =
   | unrelated
   | related(Relation)
 
+// Whether each correlation has the true one's sign and delay. It's never stronger than the true
+// one, and is hardly any weaker.
+pub spec fn are_correlations_of(measured: [Correlation], both: Tracks) -> Bool {
+  every i in 0..measured.size {
+    delay = i - measured.size / 2
+    both.correlate(delay, measured[i])
+      and not (both.are_measurable() and both.agree(delay, measured[i].abs() + 1000))
+  }
+}
+
 // How well the channels agree once they're lined up this way. A delay that wasn't measured has no
 // agreement.
 pub fn Relation.agreement(self, alignment: Alignment) -> Correlation {
@@ -66,16 +80,47 @@ fn covariance_at(sums: Sums, delay: Int, unpaired: (Int, Int)) -> i128 {
   (product * frames - offsets) * frames + left * right * (frames - delay.abs())
 }
 
+// The square root, rounded up. The float is only a first guess.
+fn root(n: i128) -> i128 {
+  require n > 0
+  claim is_root(result, n)
+
+  var guess: i128 = F64(n).sqrt().to_int_clamped(1)
+  while guess * guess < n { guess += 1 }
+  while (guess - 1) * (guess - 1) >= n { guess -= 1 }
+  guess
+}
+
+// These are in whole numbers and round toward 0, so that the claims can follow them exactly.
 fn correlations(window: [u8], depth: Depth, sums: Sums) -> List<Correlation> {
+  spec both = Tracks.of(window, depth)
+  proved require are_sums_of(sums, window, depth, sums.products.size / 2)
+  claim result.size == sums.products.size and are_correlations_of(result, both)
+
   (frames, max_delay) = (sums.frames, sums.products.size / 2)
-  scale = F64(frames) * (F64(spread(sums.left, frames)) * F64(spread(sums.right, frames))).sqrt()
+  proof spreads_are_loudness(sums, both)
+  left_root = root(spread(sums.left, frames) * frames)
+  right_root = root(spread(sums.right, frames) * frames)
+  scale = left_root * right_root
   var found = List.filled(sums.products.size, Correlation(0))
 
   // Each track's total over as many of its first and last frames as the delay is long.
   var left_first = 0, right_first = 0, left_last = 0, right_last = 0
   for delay in 0..min(max_delay + 1, frames) {
+    invariant are_ends(both.left, delay, left_first, left_last),
+      are_ends(both.right, delay, right_first, right_last)
+    invariant found.size == sums.products.size and are_found_within(found, delay, both, scale)
+
     late = covariance_at(sums, delay, (left_last, right_first))
     early = covariance_at(sums, -delay, (left_first, right_last))
+    prove late == covariance(both.left, both.right, delay) by {
+      covariance_from_sums(both.left, both.right, delay)
+    }
+
+    prove early == covariance(both.left, both.right, -delay) by {
+      covariance_from_sums(both.left, both.right, -delay)
+    }
+
     found[max_delay + delay] = correlation(late, scale)
     found[max_delay - delay] = correlation(early, scale)
 
@@ -84,11 +129,15 @@ fn correlations(window: [u8], depth: Depth, sums: Sums) -> List<Correlation> {
     (left_last, right_last) = (left_last + last.0, right_last + last.1)
   }
 
+  proof all_are_found(found, min(max_delay + 1, frames), both, left_root, right_root)
   found
 }
 
-fn correlation(covariance: i128, scale: F64) -> Correlation {
-  (F64(covariance) / scale * F64(perfect)).to_int_clamped(-perfect, perfect)
+fn correlation(shared: i128, scale: i128) -> Correlation {
+  require scale > 0
+  claim is_ratio(result, shared, scale)
+
+  Correlation(shared * perfect / scale)
 }
 
 // A sound with one strong pitch also matches itself upside down half a cycle later. So the polarity
@@ -116,6 +165,7 @@ spec fn loudness(track: TrackSums, frames: Int) -> Int {
 
 // Judges a window from its sums. A track is silent if its variance is at most `silent_power`.
 pub fn judge(window: [u8], depth: Depth, sums: Sums, silent_power: Size) -> Evidence {
+  proved require are_sums_of(sums, window, depth, sums.products.size / 2)
   spec left_loudness = loudness(sums.left, sums.frames)
   spec right_loudness = loudness(sums.right, sums.frames)
   spec left_sounds = left_loudness > silent_power * sums.frames * sums.frames
@@ -127,6 +177,9 @@ pub fn judge(window: [u8], depth: Depth, sums: Sums, silent_power: Size) -> Evid
   claim if result is :one_sided(:right) { right_sounds and right_loudness >= 100 * left_loudness }
   claim if result is :faint(:left) { not right_sounds }
   claim if result is :faint(:right) { not left_sounds }
+  claim if result is :related(relation) {
+    are_correlations_of(relation.correlations, Tracks.of(window, depth))
+  }
 
   left = spread(sums.left, sums.frames)
   right = spread(sums.right, sums.frames)

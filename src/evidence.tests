@@ -84,6 +84,33 @@ test "one sound is found at each delay, polarity and balance" {
   expect found.agreement(Alignment { ..alignment, delay: 5 }) == 0
 }
 
+// The plain version, which takes the offsets off first and works in floats.
+fn plain_correlation(left: [Int], right: [Int], delay: Int) -> F64 {
+  (a, b) = (without_offset(left), without_offset(right))
+  var shared = 0.0, a_energy = 0.0, b_energy = 0.0
+  for i in 0..a.size {
+    shared += a[i] * (b.get(i + delay) else 0.0)
+    a_energy += a[i] * a[i]
+    b_energy += b[i] * b[i]
+  }
+
+  shared / (a_energy * b_energy).sqrt()
+}
+
+fn without_offset(track: [Int]) -> List<F64> {
+  mean = F64(track.sum()) / F64(track.size)
+  track.map(value => F64(value) - mean)
+}
+
+test "correlations match the plain version's" (seed: u32, offset: i8, is_reversed: Bool) {
+  left = mixed(program(seed), level(frames, 100 * Int(offset)))
+  late = delayed(scaled(left, if is_reversed { -60 } else { 60 }), 2)
+  right = mixed(late, mixed(program(u64(seed) + 1), tone(frames, 3000, 900)))
+  for i, found in relation(left, right).correlations {
+    expect (F64(found) - 1e6 * plain_correlation(left, right, i - 4)).abs() <= 1.01
+  }
+}
+
 test "stereo is similar, in either polarity" {
   left = mixed(program(1), program(2))
   right = mixed(program(1), program(3))

@@ -1,5 +1,6 @@
 // The layout of raw samples: signed, little-endian, left then right, with no header.
 // A frame is one sample of each track.
+import ./plain { decoded }
 
 pub table Depth | bits: Int | frame_bytes: Size {
   bits16        | 16        | 4
@@ -21,6 +22,9 @@ expect Depth.bits24.power_at(-50) == 703_687_441
 
 // Returns the left and the right sample of one frame.
 pub fn Depth.frame_at(self, bytes: [u8], frame: Size) -> (Int, Int) {
+  require (frame + 1) * @frame_bytes <= bytes.size
+  claim result.0 == decoded(bytes, self, 0, frame), result.1 == decoded(bytes, self, 1, frame)
+
   at = frame * @frame_bytes
   match self {
     :bits16 => (i16.wrap(bytes.load_le16(at)), i16.wrap(bytes.load_le16(at + 2)))

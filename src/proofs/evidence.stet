@@ -1,0 +1,127 @@
+part of evidence
+
+spec fn is_root(root: Int, n: Int) -> Bool {
+  root >= 1 and (root - 1) * (root - 1) < n <= root * root
+}
+
+// Whether this is `shared / scale` in millionths, rounded toward 0.
+spec fn is_ratio(millionths: Int, shared: Int, scale: Int) -> Bool {
+  opaque
+
+  (millionths <= 0 or shared > 0)
+    and (millionths >= 0 or shared < 0)
+    and millionths.abs() * scale <= shared.abs() * perfect < (millionths.abs() + 1) * scale
+}
+
+// Whether these are a track's totals over its first and its last `count` frames.
+spec fn are_ends(track: [Int], count: Int, first: Int, last: Int) -> Bool {
+  first == total(track, count)
+    and last == total(track, track.size) - total(track, track.size - count)
+}
+
+// Whether the correlations are found at the delays shorter than `limit`, and are still 0 at the
+// rest.
+spec fn are_found_within(found: [Correlation], limit: Int, both: Tracks, scale: Int) -> Bool {
+  every i in 0..found.size {
+    delay = i - found.size / 2
+    if -limit < delay < limit {
+      is_ratio(found[i], covariance(both.left, both.right, delay), scale)
+    } else {
+      found[i] == 0
+    }
+  }
+}
+
+proof fn spreads_are_loudness(sums: Sums, both: Tracks) {
+  require are_sums(sums, both.left, both.right, sums.products.size / 2),
+    both.left.size == both.right.size
+  claim both.loudness(:left) == loudness(sums.left, sums.frames) * sums.frames
+  claim both.loudness(:right) == loudness(sums.right, sums.frames) * sums.frames
+
+  covariance_from_sums(both.left, both.left, 0)
+  covariance_from_sums(both.right, both.right, 0)
+}
+
+proof fn all_are_found(
+  found: [Correlation],
+  limit: Int,
+  both: Tracks,
+  left_root: Int,
+  right_root: Int,
+) {
+  require both.left.size == both.right.size, limit == min(found.size / 2 + 1, both.left.size)
+  require is_root(left_root, both.loudness(:left)), is_root(right_root, both.loudness(:right))
+  require are_found_within(found, limit, both, left_root * right_root)
+  claim are_correlations_of(found, both)
+
+  prove every i in 0..found.size {
+    delay = i - found.size / 2
+    both.correlate(delay, found[i])
+      and not (both.are_measurable() and both.agree(delay, found[i].abs() + 1000))
+  } by {
+    delay = i - found.size / 2
+    shared = covariance(both.left, both.right, delay)
+    if delay <= -limit or limit <= delay { no_pairs_no_covariance(both.left, both.right, delay) }
+    prove is_ratio(found[i], shared, left_root * right_root)
+    ratio_is_close(
+      found[i].abs(),
+      shared.abs() * perfect,
+      both.loudness(:left),
+      both.loudness(:right),
+      left_root,
+      right_root,
+    )
+  }
+}
+
+proof fn products_grow(a: Int, b: Int, larger_a: Int, larger_b: Int) {
+  require 0 <= a <= larger_a, 0 <= b <= larger_b
+  claim a * b <= larger_a * larger_b
+}
+
+// Dividing by two roots that were rounded up gives a little less than dividing by the true ones.
+proof fn ratio_is_close(
+  ratio: Int,
+  shared: Int,
+  left: Int,
+  right: Int,
+  left_root: Int,
+  right_root: Int,
+) {
+  spec scale = left_root * right_root
+
+  require is_root(left_root, left), is_root(right_root, right), 0 <= ratio <= perfect
+  require ratio * scale <= shared < (ratio + 1) * scale
+
+  claim ratio * ratio * left * right <= shared * shared
+  claim if min(left, right) >= 100_000_000 {
+    shared * shared < (ratio + 1000) * (ratio + 1000) * left * right
+  }
+
+  products_grow(left, right, left_root * left_root, right_root * right_root)
+  products_grow(ratio * ratio, left * right, ratio * ratio, scale * scale)
+  products_grow(ratio * scale, ratio * scale, shared, shared)
+  if min(left, right) >= 100_000_000 {
+    prove left_root >= 10_000 and right_root >= 10_000
+    least = (left_root - 1) * (right_root - 1)
+    prove 10_000 * scale <= 10_003 * least
+    prove (ratio + 1) * 10_003 <= (ratio + 1000) * 10_000
+    products_grow(ratio + 1, 10_000 * scale, ratio + 1, 10_003 * least)
+    products_grow((ratio + 1) * 10_003, least, (ratio + 1000) * 10_000, least)
+    most = (ratio + 1000) * least
+    prove shared < most
+    products_grow(shared + 1, shared + 1, most, most)
+    products_grow(
+      (left_root - 1) * (left_root - 1),
+      (right_root - 1) * (right_root - 1),
+      left,
+      right,
+    )
+    products_grow(
+      (ratio + 1000) * (ratio + 1000),
+      least * least,
+      (ratio + 1000) * (ratio + 1000),
+      left * right,
+    )
+  }
+}
