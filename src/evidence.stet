@@ -2,7 +2,7 @@
 import ./pcm { Depth }
 import ./plain { are_sums, are_sums_of, total }
 import ./sums { Delay, Sums, TrackSums }
-import ./tracks { Tracks, covariance, covariance_from_sums, no_pairs_no_covariance }
+import ./tracks { Tracks, covariance, covariance_from_sums, no_pairs_no_covariance, other }
 
 part proofs/evidence
 
@@ -54,11 +54,46 @@ pub spec fn are_correlations_of(measured: [Correlation], both: Tracks) -> Bool {
   }
 }
 
+// What each kind of evidence says about a window's samples. The numbers are those in NOTES.md.
+pub spec fn is_evidence_of(
+  found: Evidence,
+  both: Tracks,
+  max_delay: Int,
+  silent_power: Int,
+) -> Bool {
+  opaque
+
+  (left_sounds, right_sounds) =
+    (both.sounds(:left, silent_power), both.sounds(:right, silent_power))
+  match found {
+    :silent => not left_sounds and not right_sounds
+    :faint(live) => both.sounds(live, silent_power)
+      and not both.sounds(other(live), silent_power)
+      and not both.is_20_db_down(other(live))
+    :one_sided(live) => both.sounds(live, silent_power)
+      and both.is_20_db_down(other(live))
+      and both.lacks_own_sound(other(live), max_delay, silent_power)
+    :unrelated => left_sounds and right_sounds and every delay in -max_delay..=max_delay {
+      not (both.are_measurable() and both.agree(delay, 301_000))
+    }
+    :related(relation) => left_sounds
+      and right_sounds
+      and both.are_related(max_delay)
+      and relation.correlations.size == 2 * max_delay + 1
+      and are_correlations_of(relation.correlations, both)
+  }
+}
+
 // How well the channels agree once they're lined up this way. A delay that wasn't measured has no
 // agreement.
 pub fn Relation.agreement(self, alignment: Alignment) -> Correlation {
   correlation = @correlations.get(@correlations.size / 2 + alignment.delay) else return 0
   if alignment.polarity is :normal { correlation } else { -correlation }
+}
+
+spec fn is_strongest(agreement: Int, measured: [Correlation]) -> Bool {
+  (any one in measured { one.abs() == agreement })
+    and every one in measured { one.abs() <= agreement }
 }
 
 fn strongest(correlations: [Correlation]) -> Correlation {
@@ -154,6 +189,9 @@ fn is_only_a_copy(track_spread: i128, agreement: Correlation, silent_spread: i12
 
 // Whether neither track is silent. Only then does `judge` look at the products.
 pub fn do_both_sound(sums: Sums, silent_power: Size) -> Bool {
+  spec softest = min(loudness(sums.left, sums.frames), loudness(sums.right, sums.frames))
+  claim result == (softest > silent_power * sums.frames * sums.frames)
+
   softer = min(spread(sums.left, sums.frames), spread(sums.right, sums.frames))
   softer > i128(silent_power) * sums.frames * sums.frames
 }
@@ -166,6 +204,7 @@ spec fn loudness(track: TrackSums, frames: Int) -> Int {
 // Judges a window from its sums. A track is silent if its variance is at most `silent_power`.
 pub fn judge(window: [u8], depth: Depth, sums: Sums, silent_power: Size) -> Evidence {
   proved require are_sums_of(sums, window, depth, sums.products.size / 2)
+  spec both = Tracks.of(window, depth)
   spec left_loudness = loudness(sums.left, sums.frames)
   spec right_loudness = loudness(sums.right, sums.frames)
   spec left_sounds = left_loudness > silent_power * sums.frames * sums.frames
@@ -177,10 +216,19 @@ pub fn judge(window: [u8], depth: Depth, sums: Sums, silent_power: Size) -> Evid
   claim if result is :one_sided(:right) { right_sounds and right_loudness >= 100 * left_loudness }
   claim if result is :faint(:left) { not right_sounds }
   claim if result is :faint(:right) { not left_sounds }
+
+  // The evidence is true of the samples.
+  claim is_evidence_of(result, both, sums.products.size / 2, silent_power)
+
+  // Mono takes a correlation of 0.97, and reversed channels oppose each other as they stand.
   claim if result is :related(relation) {
-    are_correlations_of(relation.correlations, Tracks.of(window, depth))
+    measured = relation.correlations
+    is_strongest(relation.best_agreement, measured)
+      and (relation.likeness is :same) == (relation.best_agreement >= 970_000)
+      and (relation.polarity is :normal or covariance(both.left, both.right, 0) < 0)
   }
 
+  proof loudness_compares(sums, both, silent_power)
   left = spread(sums.left, sums.frames)
   right = spread(sums.right, sums.frames)
   silent_spread = i128(silent_power) * sums.frames * sums.frames
@@ -198,11 +246,15 @@ pub fn judge(window: [u8], depth: Depth, sums: Sums, silent_power: Size) -> Evid
 
   measured = correlations(window, depth, sums)
   agreement = strongest(measured).abs()
+  proof strongest_decides(measured, agreement, both)
   if agreement < related_correlation { return :unrelated }
 
   // Sound leaks between a head's tracks, so even a dead one can have a weak copy of its neighbor.
   is_copy = is_only_a_copy(softer, agreement, silent_spread)
-  if is_copy and is_far_louder { return :one_sided(louder_side) }
+  if is_copy and is_far_louder {
+    proof copy_lacks_own_sound(measured, agreement, both, other(louder_side), softer, silent_power)
+    return :one_sided(louder_side)
+  }
 
   likeness: Likeness = if agreement >= mono_correlation {
     :same

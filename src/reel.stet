@@ -1,10 +1,11 @@
 // Reads a reel, a window at a time, and gathers the evidence.
 import io
 import ./division { Divider }
-import ./evidence { Evidence, do_both_sound, judge }
+import ./evidence { Evidence, do_both_sound, is_evidence_of, judge }
 import ./pcm { Depth }
 import ./plan { Survey }
 import ./sums { MaxDelay, Width, glance, sum_window }
+import ./tracks { Tracks }
 
 // Frames a second.
 pub type Rate = Int where 1000 <= it <= 768_000
@@ -14,9 +15,20 @@ pub data Method { rate: Rate, depth: Depth, max_delay: MaxDelay, silent_power: S
 pub fn Method.window_frames(self) -> Size { @rate / 2 }
 fn Method.window_bytes(self) -> Size { @window_frames() * @depth.frame_bytes }
 
+pub spec fn Method.is_evidence(self, found: Evidence, window: [u8]) -> Bool {
+  is_evidence_of(found, Tracks.of(window, @depth), @max_delay, @silent_power)
+}
+
 // The delayed products are most of the work, and a window with a silent track doesn't need them.
 // A glance only chooses which sums to try first, so a wrong guess costs nothing but time.
 fn Method.judge(self, window: [u8]) -> Evidence {
+  claim @is_evidence(result, window)
+
+  // Skipping the delayed products never changes the evidence.
+  claim if sum_window(window, @depth, @max_delay, @width) returns all {
+    if judge(window, @depth, all, @silent_power) returns unskipped { result == unskipped }
+  }
+
   if not do_both_sound(glance(window, @depth), @silent_power) {
     undelayed = sum_window(window, @depth, 0, @width)
     if not do_both_sound(undelayed, @silent_power) {

@@ -78,6 +78,18 @@ pub spec fn Tracks.is_only_a_copy(self, side: Side, delay: Int, silent_power: In
   @loudness(side) * source - shared * shared <= @loudness_at(silent_power) * source
 }
 
+// Whether the correlation reaches 0.3 at any delay.
+pub spec fn Tracks.are_related(self, max_delay: Int) -> Bool {
+  any delay in -max_delay..=max_delay { @agree(delay, 300_000) }
+}
+
+// Whether a track is silent, or has only a copy of the other's sound.
+pub spec fn Tracks.lacks_own_sound(self, side: Side, max_delay: Int, silent_power: Int) -> Bool {
+  not @sounds(side, silent_power) or any delay in -max_delay..=max_delay {
+    @agree(delay, 300_000) and @is_only_a_copy(side, delay, silent_power)
+  }
+}
+
 // Rounding makes a correlation too small, but by less than 0.001 if this holds. It does for any two
 // tracks that have 500 frames, and a variance of at least 1.
 pub spec fn Tracks.are_measurable(self) -> Bool {

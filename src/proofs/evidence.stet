@@ -125,3 +125,104 @@ proof fn ratio_is_close(
     )
   }
 }
+
+// The spreads compare as the tracks' loudness does.
+proof fn loudness_compares(sums: Sums, both: Tracks, silent_power: Int) {
+  require are_sums(sums, both.left, both.right, sums.products.size / 2),
+    both.left.size == both.right.size
+
+  spec (left, right) = (loudness(sums.left, sums.frames), loudness(sums.right, sums.frames))
+  spec silent = silent_power * sums.frames * sums.frames
+  claim both.loudness(:left) == left * sums.frames, both.loudness(:right) == right * sums.frames
+  claim both.sounds(:left, silent_power) == (left > silent),
+    both.sounds(:right, silent_power) == (right > silent)
+  claim both.is_20_db_down(:left) == (right >= 100 * left),
+    both.is_20_db_down(:right) == (left >= 100 * right)
+
+  spreads_are_loudness(sums, both)
+}
+
+pub proof fn agreement_weakens(both: Tracks, delay: Int, weaker: Int, stronger: Int) {
+  require both.loudness(:left) >= 0, both.loudness(:right) >= 0, weaker.abs() <= stronger.abs()
+  claim if both.agree(delay, stronger) { both.agree(delay, weaker) }
+
+  loudness = both.loudness(:left) * both.loudness(:right)
+  products_grow(weaker.abs(), weaker.abs(), stronger.abs(), stronger.abs())
+  products_grow(weaker * weaker, loudness, stronger * stronger, loudness)
+}
+
+proof fn strongest_decides(measured: [Correlation], agreement: Int, both: Tracks) {
+  require are_correlations_of(measured, both),
+    is_strongest(agreement, measured),
+    measured.size % 2 == 1
+  require both.loudness(:left) >= 0, both.loudness(:right) >= 0
+
+  spec max_delay = measured.size / 2
+  claim if agreement >= 300_000 { both.are_related(max_delay) }
+  claim if agreement < 300_000 and both.are_measurable() {
+    every delay in -max_delay..=max_delay { not both.agree(delay, 301_000) }
+  }
+
+  if agreement < 300_000 {
+    prove every delay in -max_delay..=max_delay {
+      not (both.are_measurable() and both.agree(delay, 301_000))
+    } by {
+      agreement_weakens(both, delay, measured[max_delay + delay].abs() + 1000, 301_000)
+    }
+  } else if measured.find_where(one => one.abs() == agreement) is some(at) {
+    agreement_weakens(both, at - max_delay, 300_000, measured[at])
+  }
+}
+
+proof fn copy_lacks_own_sound(
+  measured: [Correlation],
+  agreement: Int,
+  both: Tracks,
+  side: Side,
+  own_spread: Int,
+  silent_power: Int,
+) {
+  spec frames = both.left.size
+
+  require are_correlations_of(measured, both),
+    is_strongest(agreement, measured),
+    measured.size % 2 == 1
+  require both.loudness(:left) >= 0, both.loudness(:right) >= 0, agreement >= 300_000
+  require both.loudness(side) == own_spread * frames
+  require own_spread * (perfect * perfect - agreement * agreement)
+    <= silent_power * frames * frames * (perfect * perfect)
+
+  claim both.lacks_own_sound(side, measured.size / 2, silent_power)
+
+  if measured.find_where(one => one.abs() == agreement) is some(at) {
+    delay = at - measured.size / 2
+    agreement_weakens(both, delay, 300_000, measured[at])
+    agreement_weakens(both, delay, agreement, measured[at])
+    shared = covariance(both.left, both.right, delay)
+    prove agreement * agreement * both.loudness(side) * both.loudness(other(side))
+      <= perfect * perfect * shared * shared
+    rest_is_silent(own_spread, frames, both.loudness(other(side)), shared, agreement, silent_power)
+    prove both.is_only_a_copy(side, delay, silent_power)
+  }
+}
+
+proof fn rest_is_silent(
+  own_spread: Int,
+  frames: Int,
+  source: Int,
+  shared: Int,
+  agreement: Int,
+  silent_power: Int,
+) {
+  spec slack = silent_power * frames * frames * (perfect * perfect)
+    - own_spread * (perfect * perfect - agreement * agreement)
+
+  require frames >= 0, source >= 0, slack >= 0
+  require agreement * agreement * own_spread * frames * source
+    <= perfect * perfect * shared * shared
+
+  claim own_spread * frames * source - shared * shared
+    <= silent_power * frames * frames * frames * source
+
+  products_grow(0, 0, slack, frames * source)
+}
