@@ -29,9 +29,9 @@ pub fn plan_for(arrangement: Arrangement) -> Plan {
 }
 
 // A reel whose windows have all been added to a divider. A window has `window_frames` frames, apart
-// from the last, which runs to the reel's end.
+// from the last, which also takes those that are left over.
 pub data Survey { frames: Size, window_frames: Size, divider: Divider }
-  where window_frames > 0, divider.count > 0, (divider.count - 1) * window_frames < frames
+  where window_frames > 0, frames > 0, divider.count == max(frames / window_frames, 1)
 
 // The frame at which a window starts, or the reel's end for the one after the last.
 fn Survey.boundary(self, window: Size) -> Size {

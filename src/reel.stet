@@ -1,5 +1,6 @@
 // Reads a reel, a window at a time, and gathers the evidence.
 import io
+import system
 import ./division { Divider }
 import ./evidence { Evidence, do_both_sound, is_evidence_of, judge }
 import ./pcm { Depth }
@@ -7,16 +8,55 @@ import ./plan { Survey }
 import ./sums { MaxDelay, Width, glance, sum_window }
 import ./tracks { Tracks }
 
+part proofs/reel
+
 // Frames a second.
 pub type Rate = Int where 1000 <= it <= 768_000
 
 pub data Method { rate: Rate, depth: Depth, max_delay: MaxDelay, silent_power: Size, width: Width }
 
 pub fn Method.window_frames(self) -> Size { @rate / 2 }
-fn Method.window_bytes(self) -> Size { @window_frames() * @depth.frame_bytes }
+
+fn Method.window_bytes(self) -> Size {
+  claim result == @window_size()
+
+  @window_frames() * @depth.frame_bytes
+}
 
 pub spec fn Method.is_evidence(self, found: Evidence, window: [u8]) -> Bool {
   is_evidence_of(found, Tracks.of(window, @depth), @max_delay, @silent_power)
+}
+
+// What the claims mean by a reel's windows. Each is half a second long, but the last also takes
+// the frames that are left over.
+pub spec fn Method.window_size(self) -> Int {
+  claim result >= 2000
+
+  @rate / 2 * if @depth is :bits16 { 4 } else { 6 }
+}
+
+pub spec fn Method.window_count(self, reel: [u8]) -> Int { max(reel.size / @window_size(), 1) }
+
+pub spec fn Method.window_of(self, reel: [u8], window: Int) -> [u8] {
+  opaque
+
+  start = window * @window_size()
+  end = if window + 1 < @window_count(reel) { start + @window_size() } else { reel.size }
+  if 0 <= start <= end <= reel.size { reel[start..end] } else { [] }
+}
+
+// Whether this is the evidence of a reel's windows from `first` on, each once and in order.
+pub spec fn Method.are_windows_of(self, found: [Evidence], reel: [u8], first: Int) -> Bool {
+  first + found.size <= @window_count(reel)
+    and every i in 0..found.size { @is_evidence(found[i], @window_of(reel, first + i)) }
+}
+
+// Whether a survey has all of a reel's frames and windows.
+pub spec fn Method.is_survey_of(self, survey: Survey, reel: [u8]) -> Bool {
+  survey.frames * (if @depth is :bits16 { 4 } else { 6 }) == reel.size
+    and survey.window_frames == @rate / 2
+    and survey.divider.count == @window_count(reel)
+    and @are_windows_of(survey.divider.windows, reel, 0)
 }
 
 // The delayed products are most of the work, and a window with a silent track doesn't need them.
@@ -54,18 +94,40 @@ fn is_wav(start: [u8]) -> Bool {
 
 // Reads any reel, from start to end.
 pub fn survey(take input: io.Reader, method: Method) -> Survey {
+  proved require input.position() == 0 and input.end == system.no_limit
+  claim never uses files except [files.read]
+  claim every reel: List<u8> {
+    if succeeds and io.holds((old input).name, reel) { method.is_survey_of(result, reel) }
+  }
+
   if input.fill(header_bytes) == 0 { fail Flaw.empty }
   if is_wav(input.buffered()) { fail Flaw.has_header }
 
   window_bytes = method.window_bytes()
   var divider = Divider(method.max_delay), frames = 0
   while input.fill(2 * window_bytes) > 0 {
+    invariant input.name == (old input).name and input.end == system.no_limit
+    invariant input.position() == frames * method.depth.frame_bytes
+    invariant every reel: List<u8> {
+      if io.holds(input.name, reel) { method.has_read(divider, reel, input.position()) }
+    }
+
     // A few frames can look like anything, so the last window takes whatever is left over.
     available = input.buffered().size
     size = if available >= 2 * window_bytes { window_bytes } else { available }
     if size % method.depth.frame_bytes != 0 { fail Flaw.cut_short }
 
-    divider.add(method.judge(input.buffered()[..size]))
+    window = input.buffered()[..size]
+    found = method.judge(window)
+    prove every reel: List<u8> {
+      if io.holds(input.name, reel) {
+        method.is_next(window, reel, divider.count, input.position())
+      }
+    } by {
+      window_is_next(method, window, reel, divider, input.position())
+    }
+
+    divider.add(found)
     frames += size / method.depth.frame_bytes
     input.skip(size)
   }
