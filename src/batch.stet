@@ -22,10 +22,39 @@ type Part { file: Size, first: Size, end: Size }
 type Job { reel: Size, part: Part? }
 type Batch { files: List<ReelFile> = [], jobs: List<Job> = [] }
 
+// Whether these jobs' parts have each of a file's windows once, and in order.
+spec fn are_parts_of(jobs: [Job], file: Int, windows: Int) -> Bool {
+  jobs.size > 0 and every i in 0..jobs.size {
+    jobs[i].part is some(part)
+      and part.file == file
+      and part.first < part.end <= windows
+      and part.first == (if i == 0 { 0 } else { jobs[i - 1].part?.end else -1 })
+      and (part.end == windows) == (i == jobs.size - 1)
+  }
+}
+
 fn Batch.add(edit self, reels: [FileOrDash], index: Size, may_cut: Bool, method: Method) {
+  // The reel gets one job for all of it, or else parts that cover its file.
+  claim (old @jobs).is_prefix_of(@jobs)
+  claim every job in @jobs[old @jobs.size..] { job.reel == index }
+  claim if @files.size == old @files.size {
+    @jobs[old @jobs.size..] == [Job { reel: index, part: none }]
+  } else {
+    @files.size == old @files.size + 1
+      and are_parts_of(@jobs[old @jobs.size..], old @files.size, @files[old @files.size].windows)
+  }
+
   if may_cut and reels[index].path() is some(path) and reel.open(path, method) is some(file) {
     step = part_windows(method)
     for first in 0..file.windows by step {
+      invariant (old @jobs).is_prefix_of(@jobs) and @files.size == old @files.size
+      invariant every job in @jobs[old @jobs.size..] { job.reel == index }
+      invariant if first == 0 {
+        @jobs.size == old @jobs.size
+      } else {
+        are_parts_of(@jobs[old @jobs.size..], @files.size, min(first, file.windows))
+      }
+
       part = Part { file: @files.size, first, end: min(first + step, file.windows) }
       @jobs.push(Job { reel: index, part })
     }
@@ -44,6 +73,27 @@ fn rows(name: Str, survey: Survey, method: Method) -> Text {
 }
 
 fn Job.run(self, reels: [FileOrDash], files: [ReelFile], method: Method) -> Done {
+  // A whole reel is planned from what was read of it.
+  claim before rows(_, survey, _) {
+    any reel.survey(_, _) returned read { identical(read, survey) }
+  }
+
+  // A part's findings are those of its windows, and only a file's last part ends its reel.
+  claim if @part is some(part) {
+    file = files[part.file]
+    result.ends_reel == (part.end == file.windows) and match result.outcome {
+      :found(findings) => findings.first == part.first
+        and findings.windows.size == part.end - part.first
+        and every bytes: List<u8> {
+          if io.holds(file.name(), bytes) and file.fits(bytes, method) {
+            findings.are_of(bytes, method)
+          }
+        }
+      :planned(_) => false
+      :refused(_) => true
+    }
+  }
+
   name = reels[@reel].text()
   outcome: Outcome = match @part {
     some(part) => :found(files[part.file].read(part.first, part.end, method))
@@ -62,23 +112,44 @@ fn Job.run(self, reels: [FileOrDash], files: [ReelFile], method: Method) -> Done
   Done { name, outcome, ends_reel }
 }
 
-// Takes the jobs' results in order. `frames` and `divider` have the current reel so far.
-type Printer { frames: Size = 0, divider: Divider, is_refused: Bool = false, exit_code: u8 }
+// Takes the jobs' results in order. `divider` has the current reel so far.
+type Printer { divider: Divider, is_refused: Bool = false, exit_code: u8 }
 
 fn Printer.new(method: Method, exit_code: u8 = 0) -> Printer {
   Printer { divider: Divider(method.max_delay), exit_code }
 }
 
+// Whether the windows so far, and those that this job found, are all of one reel.
+spec fn Printer.is_reading(self, bytes: [u8], done: Done, method: Method) -> Bool {
+  method.are_windows_of(@divider.windows, bytes, 0)
+    and done.outcome is :found(findings)
+    and findings.are_of(bytes, method)
+}
+
 // A reel has either all of its rows or none.
 fn Printer.add(edit self, take done: Done, method: Method) {
+  // If every part is of one reel, then what's planned is all of that reel.
+  claim before rows(_, survey, _) {
+    every bytes: List<u8> {
+      if (old self).is_reading(bytes, old done, method) { method.is_survey_of(survey, bytes) }
+    }
+  }
+
+  claim every bytes: List<u8> {
+    if succeeds and (old self).is_reading(bytes, old done, method) {
+      method.are_windows_of(@divider.windows, bytes, 0)
+    }
+  }
+
+  claim if succeeds and (old done).ends_reel { @divider.count == 0 and not @is_refused }
+
   match take done.outcome {
     _ if @is_refused => {}
     :found(findings) => {
-      @frames += findings.frames
-      for window in findings.windows { @divider.add(window) }
+      findings.add_to(edit @divider)
       if done.ends_reel {
         survey = Survey {
-          frames: @frames,
+          frames: findings.reel_frames,
           window_frames: method.window_frames(),
           divider: @divider,
         }

@@ -138,9 +138,24 @@ pub fn survey(take input: io.Reader, method: Method) -> Survey {
 // A reel in an ordinary file, whose windows can be read in any order and by any core.
 pub type ReelFile { file: io.File, size: Size, pub readonly windows: Size }
 
+pub spec fn ReelFile.name(self) -> Str { @file.name }
+
+// Whether this was opened for a reel of this size.
+pub spec fn ReelFile.fits(self, reel: [u8], method: Method) -> Bool {
+  @size == reel.size
+    and @size % method.depth.frame_bytes == 0
+    and @windows == method.window_count(reel)
+}
+
 // Returns none unless this is an ordinary file, with several windows and no flaw. Any other reel is
 // for `survey`, which also says what's wrong with it.
 pub fn open(path: Path, method: Method) -> ReelFile? {
+  claim never uses files except [files.read]
+  claim if result is some(file) { file.name() == path.display() and file.windows >= 2 }
+  claim every reel: List<u8> {
+    if result is some(file) and io.holds(path.display(), reel) { file.fits(reel, method) }
+  }
+
   {
     // Opening a named pipe and closing it again would end its writer.
     stat = try io.stat(path)
@@ -156,17 +171,48 @@ pub fn open(path: Path, method: Method) -> ReelFile? {
   }
 }
 
-// What was found in some of a reel's windows.
-pub data Findings { frames: Size, windows: List<Evidence> }
+// What was found in a reel's windows from `first` on. `reel_frames` counts those of the whole reel.
+pub data Findings { reel_frames: Size, first: Size, windows: List<Evidence> }
+
+pub spec fn Findings.are_of(self, reel: [u8], method: Method) -> Bool {
+  @reel_frames * method.depth.frame_bytes == reel.size
+    and method.are_windows_of(@windows, reel, @first)
+}
+
+// A reel's parts have to be added each once, and in order.
+pub fn Findings.add_to(self, edit divider: Divider) {
+  require @first == divider.count
+  claim divider.windows == old divider.windows + @windows
+
+  for i, window in @windows {
+    invariant divider.windows == old divider.windows + @windows[..i]
+
+    divider.add(window)
+  }
+}
 
 // Below this size, a read costs more in overhead than in copying.
 const least_read_bytes = 64 * 1024
 
 // Reads the windows from `first` up to but not including `end`.
 pub fn ReelFile.read(self, first: Size, end: Size, method: Method) -> Findings {
+  require first <= end <= @windows
+  claim never uses files except [files.read]
+  claim if succeeds { result.first == first and result.windows.size == end - first }
+  claim every reel: List<u8> {
+    if succeeds and io.holds(@name(), reel) and @fits(reel, method) { result.are_of(reel, method) }
+  }
+
   step = least_read_bytes.ceil_div(method.window_bytes())
   var buffer = List<u8>(), windows = List<Evidence>()
   for from in first..end by step {
+    invariant windows.size == min(from, end) - first
+    invariant every reel: List<u8> {
+      if io.holds(@name(), reel) and @fits(reel, method) {
+        method.are_windows_of(windows, reel, first)
+      }
+    }
+
     to = min(from + step, end)
     at = @boundary(from, method)
     size = @boundary(to, method) - at
@@ -175,12 +221,23 @@ pub fn ReelFile.read(self, first: Size, end: Size, method: Method) -> Findings {
     // A file that has become shorter is busy, as it is for a Reader.
     if @file.read_at(at, edit buffer[..size]) < size { fail @file.error(:busy) }
     for i in from..to {
-      windows.push(method.judge(buffer[@boundary(i, method) - at..@boundary(i + 1, method) - at]))
+      invariant windows.size == i - first
+      invariant every reel: List<u8> {
+        if io.holds(@name(), reel) and @fits(reel, method) {
+          method.are_windows_of(windows, reel, first)
+        }
+      }
+
+      window = buffer[@boundary(i, method) - at..@boundary(i + 1, method) - at]
+      prove every reel: List<u8> {
+        if io.holds(@name(), reel) and @fits(reel, method) { window == method.window_of(reel, i) }
+      }
+
+      windows.push(method.judge(window))
     }
   }
 
-  bytes = @boundary(end, method) - @boundary(first, method)
-  Findings { frames: bytes / method.depth.frame_bytes, windows }
+  Findings { reel_frames: @size / method.depth.frame_bytes, first, windows }
 }
 
 // The byte at which a window starts, or the file's end for the one after the last.
