@@ -7,6 +7,7 @@ import ./division { Divider }
 import ./plan { Survey, plan_reel }
 import ./reel { Findings, Method, ReelFile }
 import ./report
+import ./rules
 
 // A part takes a core a millisecond or two, so little time is lost to dealing them out, or at the
 // end of a run. Its evidence waits in memory, which limits it when windows are short.
@@ -69,13 +70,27 @@ type Outcome = found(Findings) | planned(rows: Text) | refused(message: Text)
 type Done { name: Text, outcome: Outcome, ends_reel: Bool }
 
 fn rows(name: Str, survey: Survey, method: Method) -> Text {
-  report.rows(name, plan_reel(survey), method.rate)
+  // The stretches that are printed keep the rules, for the reel that was surveyed.
+  claim before report.rows(_, printed, _) {
+    every bytes: List<u8> {
+      if method.is_survey_of(survey, bytes) { rules.are_kept(printed, survey, bytes, method) }
+    }
+  }
+
+  stretches = plan_reel(survey)
+  prove every bytes: List<u8> {
+    if method.is_survey_of(survey, bytes) { rules.are_kept(stretches, survey, bytes, method) }
+  } by {
+    rules.plans_keep_them(survey, bytes, method)
+  }
+
+  report.rows(name, stretches, method.rate)
 }
 
 fn Job.run(self, reels: [FileOrDash], files: [ReelFile], method: Method) -> Done {
   // A whole reel is planned from what was read of it.
-  claim before rows(_, survey, _) {
-    any reel.survey(_, _) returned read { identical(read, survey) }
+  claim before rows(_, survey, planned_by) {
+    any reel.survey(_, read_by) returned read { identical(read, survey) and read_by == planned_by }
   }
 
   // A part's findings are those of its windows, and only a file's last part ends its reel.
@@ -129,9 +144,9 @@ spec fn Printer.is_reading(self, bytes: [u8], done: Done, method: Method) -> Boo
 // A reel has either all of its rows or none.
 fn Printer.add(edit self, take done: Done, method: Method) {
   // If every part is of one reel, then what's planned is all of that reel.
-  claim before rows(_, survey, _) {
+  claim before rows(_, survey, planned_by) {
     every bytes: List<u8> {
-      if (old self).is_reading(bytes, old done, method) { method.is_survey_of(survey, bytes) }
+      if (old self).is_reading(bytes, old done, method) { planned_by.is_survey_of(survey, bytes) }
     }
   }
 
@@ -176,6 +191,9 @@ fn is_stream(file: FileOrDash) -> Bool {
 
 // Prints the reels' plans in the order that they were named, and returns the exit code.
 pub fn check(reels: [FileOrDash], method: Method) -> u8 {
+  claim never uses report.rows except [rows]
+  claim never uses files except [files.read]
+
   io.write_stdout(report.header)
 
   // Only a few jobs can start ahead of the oldest. So a file's parts would wait behind a stream,

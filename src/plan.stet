@@ -42,14 +42,14 @@ fn Survey.boundary(self, window: Size) -> Size {
 pub data Stretch { start: Size, end: Size, arrangement: Arrangement, plan: Plan }
 
 // Whether any frame of a window lies in a stretch.
-spec fn overlaps(stretch: Stretch, survey: Survey, window: Int) -> Bool {
+pub spec fn overlaps(stretch: Stretch, survey: Survey, window: Int) -> Bool {
   start = window * survey.window_frames
   end = if window + 1 < survey.divider.count { start + survey.window_frames } else { survey.frames }
   start < stretch.end and stretch.start < end
 }
 
 // Whether following a plan would lose or garble a window's sound.
-spec fn spoils(plan: Plan, window: Evidence) -> Bool {
+pub spec fn spoils(plan: Plan, window: Evidence) -> Bool {
   match (plan.output, window) {
     (:keep | :separate, _) | (_, :silent) => false
     (:keep_only(kept), :faint(live) | :one_sided(live)) => kept != live
@@ -59,7 +59,7 @@ spec fn spoils(plan: Plan, window: Evidence) -> Bool {
     (:combine, :related(relation)) => {
       at = relation.correlations.size / 2 + plan.advance
       correlation = relation.correlations.get(at) else return true
-      if plan.flip { correlation >= 0 } else { correlation <= 0 }
+      if plan.flip { correlation > -300_000 } else { correlation < 300_000 }
     }
   }
 }

@@ -1,0 +1,24 @@
+part of rules
+
+proof fn unspoiled_windows_are_unharmed(survey: Survey, reel: [u8], method: Method) {
+  require method.is_survey_of(survey, reel)
+  claim every plan: Plan {
+    every i in 0..survey.divider.count {
+      spoils(plan, survey.divider.windows[i])
+        or harms_nothing(plan, tracks_at(method, reel, i), method)
+    }
+  } by {
+    unspoiled_is_unharmed(plan, survey.divider.windows[i], tracks_at(method, reel, i), method)
+  }
+}
+
+proof fn unspoiled_is_unharmed(plan: Plan, found: Evidence, both: Tracks, method: Method) {
+  require is_evidence_of(found, both, method.max_delay, method.silent_power)
+  claim spoils(plan, found) or harms_nothing(plan, both, method)
+
+  if found is :related(relation) and plan.output is :combine and not spoils(plan, found) {
+    measured = relation.correlations[method.max_delay + plan.advance]
+    prove both.loudness_at(method.silent_power) >= 0
+    agreement_weakens(both, plan.advance, if plan.flip { -300_000 } else { 300_000 }, measured)
+  }
+}

@@ -1,0 +1,94 @@
+// The rules in NOTES.md about plans, stated from a reel's bytes. batch.stet claims them of the
+// stretches that it prints. Rule 1 is in sums.stet.
+import ./evidence { Evidence, agreement_weakens, is_evidence_of }
+import ./plan { Plan, Stretch, Survey, overlaps, plan_reel, spoils }
+import ./reel { Method }
+import ./tracks { Tracks, other }
+
+part proofs/rules
+
+spec fn tracks_at(method: Method, reel: [u8], window: Int) -> Tracks {
+  Tracks.of(method.window_of(reel, window), method.depth)
+}
+
+// 3. Where both tracks sound and are unrelated at every delay, both are kept, and aren't mixed.
+spec fn keeps_unrelated_apart(plan: Plan, both: Tracks, method: Method) -> Bool {
+  plan.output is :keep | :separate
+    or not do_both_sound(both, method)
+    or both.are_related(method.max_delay)
+}
+
+// 6. A track that's dropped is silent, or has only a copy of the other, at least 20 dB down.
+spec fn drops_no_sound(plan: Plan, both: Tracks, method: Method) -> Bool {
+  :keep_only(kept) = plan.output else return true
+  dropped = other(kept)
+  both.lacks_own_sound(dropped, method.max_delay, method.silent_power)
+    and (not both.sounds(dropped, method.silent_power) or both.is_20_db_down(dropped))
+}
+
+// 7. Two tracks that sound are only combined if one is at least 20 dB down, or if they correlate by
+// 0.3 or more once the right one has been flipped and moved as the plan says.
+spec fn cancels_no_sound(plan: Plan, both: Tracks, method: Method) -> Bool {
+  plan.output is not :combine
+    or not do_both_sound(both, method)
+    or both.is_20_db_down(:left)
+    or both.is_20_db_down(:right)
+    or both.correlate(plan.advance, if plan.flip { -300_000 } else { 300_000 })
+}
+
+spec fn do_both_sound(both: Tracks, method: Method) -> Bool {
+  both.sounds(:left, method.silent_power) and both.sounds(:right, method.silent_power)
+}
+
+spec fn harms_nothing(plan: Plan, both: Tracks, method: Method) -> Bool {
+  keeps_unrelated_apart(plan, both, method)
+    and drops_no_sound(plan, both, method)
+    and cancels_no_sound(plan, both, method)
+}
+
+// 2. The stretches run from the reel's first byte to its last, with no gap or overlap.
+spec fn cover(stretches: [Stretch], reel: [u8], method: Method) -> Bool {
+  stretches.size > 0
+    and stretches[0].start == 0
+    and stretches[stretches.size - 1].end * method.depth.frame_bytes == reel.size
+    and (every stretch in stretches { stretch.start < stretch.end })
+    and every i in 1..stretches.size { stretches[i - 1].end == stretches[i].start }
+}
+
+// 4. A stretch starts at the reel's start, or at a window in which a track sounds.
+spec fn starts_at_sound(stretch: Stretch, reel: [u8], method: Method) -> Bool {
+  stretch.start == 0 or any i in 0..method.window_count(reel) {
+    both = tracks_at(method, reel, i)
+    stretch.start == i * (method.rate / 2)
+      and (both.sounds(:left, method.silent_power) or both.sounds(:right, method.silent_power))
+  }
+}
+
+// 5. A track is only called dead in a stretch where the other sounds, at least 20 dB above it.
+spec fn is_dead_beside_sound(stretch: Stretch, survey: Survey, reel: [u8], method: Method) -> Bool {
+  :dead(side) = stretch.arrangement else return true
+  any i in 0..method.window_count(reel) {
+    both = tracks_at(method, reel, i)
+    overlaps(stretch, survey, i)
+      and both.sounds(other(side), method.silent_power)
+      and both.is_20_db_down(side)
+  }
+}
+
+pub spec fn are_kept(stretches: [Stretch], survey: Survey, reel: [u8], method: Method) -> Bool {
+  cover(stretches, reel, method) and every stretch in stretches {
+    starts_at_sound(stretch, reel, method)
+      and is_dead_beside_sound(stretch, survey, reel, method)
+      and every i in 0..method.window_count(reel) {
+        not overlaps(stretch, survey, i)
+          or harms_nothing(stretch.plan, tracks_at(method, reel, i), method)
+      }
+  }
+}
+
+pub proof fn plans_keep_them(survey: Survey, reel: [u8], method: Method) {
+  require method.is_survey_of(survey, reel)
+  claim if plan_reel(survey) returns stretches { are_kept(stretches, survey, reel, method) }
+
+  unspoiled_windows_are_unharmed(survey, reel, method)
+}
