@@ -162,3 +162,94 @@ test "more files than are open at once are planned in order" with scenarios {
     }
   })
 }
+
+type SlowRate = Int where 1000 <= it <= 1100
+type Windows = Int where 0 <= it <= 70
+
+test "a change is found at its window, at any rate and length, in a file or a stream" (
+  rate: SlowRate,
+  before: Windows,
+  left_over: u8,
+) with scenarios {
+  // At these rates a read takes about 32 windows.
+  change = (8 + before) * (rate / 2)
+  frames = change + 8 * (rate / 2) + left_over
+  (left, other) = (noise(frames, 8000, 1), noise(frames, 8000, 2))
+  input = encode(left, left[..change] + other[change..])
+  with_tool(() => {
+    write_file("x", input)
+    for name in ["x", "-"] {
+      rows = run_command("--rate {rate} {name}", input).stdout.lines()
+      expect rows.size == 3
+      expect rows[1].starts_with("{name},0,{change},") and rows[1].ends_with(",mono,combine")
+      expect rows[2].starts_with("{name},{change},{frames},") and rows[2].ends_with(",separate")
+    }
+  })
+}
+
+test "half a second of another program is left out of a mix" with scenarios {
+  left = program(1) + noise(1000, 8000, 2) + program(1)
+  right = program(1) + noise(1000, 8000, 3) + program(1)
+  with_tool(() => {
+    expect run_command("{options} -", encode(left, right)) == planned([
+      "-,0,8000,0:00:00.0,0:00:04.0,mono,combine",
+      "-,8000,9000,0:00:04.0,0:00:04.5,unclear,keep both",
+      "-,9000,17000,0:00:04.5,0:00:08.5,mono,combine",
+    ])
+  })
+}
+
+test "by default, delays are tried up to 1/6000 of a second, rounded up" with scenarios {
+  (rate, delay, verdict) = each(
+    (6000, 1, "mono,realign right 1 earlier; combine"),
+    (6000, 2, "unrelated,separate"),
+    (6001, 2, "mono,realign right 2 earlier; combine"),
+  )
+
+  with_tool(() => {
+    result = run_command("--rate {rate} -", encode(program(1), delayed(program(1), delay)))
+    expect result.stdout.lines().size == 2 and result.stdout.ends_with(",{verdict}\n")
+  })
+}
+
+test "by default, silence ends at -50 dBFS, at each depth" with scenarios {
+  (depth, loudest_silence) = each((Depth.bits16, 103), (Depth.bits24, 26_527))
+  (peak, verdict) =
+    each((loudest_silence, "silent,keep both"), (loudest_silence + 1, "mono,combine"))
+  square = List.filled_by(1000, i => if i % 20 < 10 { peak } else { -peak })
+  with_tool(() => {
+    expect run_command("{options} --bits {depth.bits} -", encode(square, square, depth))
+      == planned(["-,0,1000,0:00:00.0,0:00:00.5,{verdict}"])
+  })
+}
+
+const killed = 137  // the exit code when the simulation kills the program
+
+// The first reel has two parts, and they and the other reels are read at the same time.
+test "whatever fails, and in any order, a reel gets its own whole plan or none" with scenarios {
+  set_time_limit(120s)
+  burst = noise(500, 8000, 1)
+  quiet = List.filled(4 * 64_000, u8(0))
+  plans = [
+    "a,0,64500,0:00:00.0,0:01:04.5,mono,combine\n",
+    "b,0,1000,0:00:00.0,0:00:01.0,unrelated,separate\n",
+    "c,0,500,0:00:00.0,0:00:00.5,dead right,keep left\n",
+  ]
+
+  with_tool(() => {
+    write_file("a", quiet + encode(burst, burst))
+    write_file("b", encode(noise(1000, 8000, 1), noise(1000, 8000, 2)))
+    write_file("c", encode(burst, level(500, 0)))
+    result = simulate(() => run_command("--rate 1000 --max-delay 0 a b c"))
+    read = plans.filter(plan => not result.stderr.contains("tapecheck: {plan[..1]}: "))
+    whole = report.header + read.join("")
+    if result.exit_code == killed {
+      expect whole.starts_with(result.stdout)
+    } else if result.stderr.contains(`the plan is incomplete: "standard output"`) {
+      expect result.exit_code == 3 and whole.starts_with(result.stdout)
+    } else {
+      expect result.stdout == whole
+      expect result.exit_code == if read.size == plans.size { 0 } else { 1 }
+    }
+  })
+}
