@@ -48,8 +48,6 @@ fn Batch.add(edit self, reels: [FileOrDash], index: Size, may_cut: Bool, method:
   if may_cut and reels[index].path() is some(path) and reel.open(path, method) is some(file) {
     step = part_windows(method)
     for first in 0..file.windows by step {
-      invariant (old @jobs).is_prefix_of(@jobs) and @files.size == old @files.size
-      invariant every job in @jobs[old @jobs.size..] { job.reel == index }
       invariant if first == 0 {
         @jobs.size == old @jobs.size
       } else {

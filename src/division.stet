@@ -152,6 +152,7 @@ pub fn Divider.add(edit self, window: Evidence) {
   closed = cheapest(@open, is_reel_end: false)
   if closed?.before is some(run) { @ending_at[run.end] = run }
   for i in 0..@open.size {
+    // The runs before `i` have taken the new window, and the rest haven't yet.
     invariant @open.size == @arrangements.size
     invariant every j in 0..i { is_open_at(@open[j], @windows, @count + 1) }
     invariant every j in i..@open.size { is_open_at(@open[j], @windows, @count) }

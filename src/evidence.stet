@@ -144,6 +144,8 @@ fn correlations(window: [u8], depth: Depth, sums: Sums) -> List<Correlation> {
   for delay in 0..min(max_delay + 1, frames) {
     invariant are_ends(both.left, delay, left_first, left_last),
       are_ends(both.right, delay, right_first, right_last)
+
+    // The correlations are filled in from delay 0 outward.
     invariant found.size == sums.products.size and are_found_within(found, delay, both, scale)
 
     late = covariance_at(sums, delay, (left_last, right_first))

@@ -51,7 +51,5 @@ pub proof fn copy_has_frames(bytes: [u8], depth: Depth, frame: Int, copied: [u8]
     copied[i] == if 0 <= at < bytes.size { bytes[at] } else { 0 }
   }
 
-  claim Place.start_of(bytes, depth).after(frame).is_start_of(copied, depth, count) by {
-    cases depth
-  }
+  claim Place.start_of(bytes, depth).after(frame).is_start_of(copied, depth, count)
 }

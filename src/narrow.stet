@@ -124,6 +124,8 @@ simd fn dot_both(factors: [i16], high: [i16], low: [i16]) -> (Int, Int) {
   var high_lanes = [i32(0); lanes], low_lanes = [i32(0); lanes], at: Size = 0
   while at + step_frames <= factors.size {
     invariant at % step_frames == 0 and at <= factors.size
+
+    // No lane has more than its share of the products so far, so none can wrap.
     invariant lanes_hold(high_lanes, factors, high, at), lanes_hold(low_lanes, factors, low, at)
 
     spec (high_was, low_was) = (high_lanes, low_lanes)
@@ -201,8 +203,6 @@ pub fn sum_window(bytes: [u8], depth: Depth, max_delay: MaxDelay) -> Sums {
   var left = Track(tile_frames + 2 * max_delay), right = Track(tile_frames + 2 * max_delay)
   for start in 0..frames by tile_frames {
     invariant done == start or (frames <= done and frames <= start)
-    invariant left.has_size(tile_frames + 2 * max_delay),
-      right.has_size(tile_frames + 2 * max_delay)
     invariant sums.frames == frames and are_sums_until(sums, xs, ys, max_delay, done)
 
     first = max(start - max_delay, 0)
@@ -210,6 +210,8 @@ pub fn sum_window(bytes: [u8], depth: Depth, max_delay: MaxDelay) -> Sums {
     tile = bytes[first * depth.frame_bytes..end * depth.frame_bytes]
     left.load(tile, depth, 0, first + max_delay - start)
     right.load(tile, depth, 1, first + max_delay - start)
+
+    // A tile is only padded with zeros where the window is.
     proof tile_is_in_window(left, bytes, depth, 0, start - max_delay, first, end)
     proof tile_is_in_window(right, bytes, depth, 1, start - max_delay, first, end)
 
@@ -220,7 +222,6 @@ pub fn sum_window(bytes: [u8], depth: Depth, max_delay: MaxDelay) -> Sums {
     left.add_to(edit sums.left, max_delay, size, depth)
     right.add_to(edit sums.right, max_delay, size, depth)
     for shift in 0..sums.products.size {
-      invariant sums.products.size == 2 * max_delay + 1
       invariant every i in 0..sums.products.size {
         sums.products[i]
           == products(xs, ys, i - max_delay, if i < shift { start + size } else { start })

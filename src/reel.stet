@@ -184,11 +184,7 @@ pub fn Findings.add_to(self, edit divider: Divider) {
   require @first == divider.count
   claim divider.windows == old divider.windows + @windows
 
-  for i, window in @windows {
-    invariant divider.windows == old divider.windows + @windows[..i]
-
-    divider.add(window)
-  }
+  for window in @windows { divider.add(window) }
 }
 
 // Below this size, a read costs more in overhead than in copying.

@@ -149,9 +149,7 @@ inline fn add_dot(sums: Lanes, a: [u8; 64], b: [i8; 64]) -> Lanes {
   proved require is_within(sums, 2 * section_rows)
   claim sum_of(result) == sum_of(sums) + dot(a, b, 64) and is_near(sums, result, 1)
 
-  added = simd512.dot4_add_u8x64(sums, a, b)
-  proof lanes_take_dot(sums, added, a, b)
-  added
+  simd512.dot4_add_u8x64(sums, a, b)
 }
 
 inline fn add_row(edit sums: Lanes, more: Lanes) {
@@ -159,19 +157,13 @@ inline fn add_row(edit sums: Lanes, more: Lanes) {
   claim is_sum(sums, old sums, more)
 
   for k in 0..16 { sums[k] = sums[k] +% more[k] }
-  proof lanes_add_up(old sums, more, sums)
 }
 
 inline fn add_lanes<n>(edit sums: [Lanes; n], more: [Lanes; n]) {
   proved require are_within(sums, section_rows), are_within(more, tile_rows)
   claim every i in 0..n { is_sum(sums[i], (old sums)[i], more[i]) }
 
-  for i in 0..n {
-    invariant every j in 0..i { is_sum(sums[j], (old sums)[j], more[j]) }
-    invariant every j in i..n { sums[j] == (old sums)[j] }
-
-    add_row(edit sums[i], more[i])
-  }
+  for i in 0..n { add_row(edit sums[i], more[i]) }
 }
 
 // One side of each square is flipped, which `add_track` corrects for.
@@ -231,8 +223,6 @@ simd fn unpack(
 
     spec here = place.after(row_frames * row)
     (left_low, left_high, right_low, right_high) = planes_at(bytes, row * row_bytes)
-    proof rows_are_samples(left_low, left_high, bytes, 0, row, place, rows)
-    proof rows_are_samples(right_low, right_high, bytes, 1, row, place, rows)
     proof row_has_sums(left_low, left_high, here.left, here.frame, 64)
     proof row_has_sums(right_low, right_high, here.right, here.frame, 64)
     add_samples(edit left, left_low, left_high)
@@ -272,13 +262,6 @@ inline fn unpack_padded(
 
   whole = (bytes.size / row_bytes - from).clamp(0, rows)
   if whole > 0 {
-    proof copy_has_frames(
-      bytes,
-      :bits16,
-      row_frames * from,
-      bytes[from * row_bytes..],
-      row_frames * whole,
-    )
     unpack(edit planes, to, whole, bytes[from * row_bytes..], edit lanes)
   }
 
@@ -345,6 +328,7 @@ simd fn multiply(
   }
 
   for delay in 0..group_frames {
+    // The delays before this one have their products, and the rest are as they were.
     invariant every d in 0..delay {
       product_gained((old lanes)[d], lanes[d], place.after(1 - d % 2), first_delay + d, rows)
     }
@@ -382,12 +366,7 @@ inline fn lane_sum(lanes: Lanes) -> Int {
   claim result == sum_of(lanes)
 
   var sum = 0
-  for k in 0..16 {
-    invariant sum == lane_total(lanes, k)
-
-    sum += lanes[k]
-  }
-
+  for k in 0..16 { sum += lanes[k] }
   sum
 }
 
@@ -437,6 +416,7 @@ inline fn add_tile(
 
   unpack_padded(edit planes, 2 * reach_rows, count, bytes, row, edit undelayed)
   for group in 0..groups {
+    // The groups before this one have the tile, and the rest are as they were.
     invariant every g in 0..group {
       group_gained((old delayed)[g], delayed[g], behind, first_delay_of(g, groups), count)
     }
@@ -460,13 +440,10 @@ inline fn add_groups(groups: [GroupLanes], max_delay: MaxDelay, edit sums: [i128
   }
 
   for group in 0..groups.size {
-    invariant has_groups(old sums, sums, groups, first_delay_of(group, groups.size))
-
     for i, lanes in groups[group] {
       invariant has_groups(old sums, sums, groups, first_delay_of(group, groups.size) + i)
 
       delay = first_delay(group, groups.size) + i
-      prove product_at(groups, delay) == products_in(lanes)
       if delay.abs() <= max_delay { sums[max_delay + delay] += product_of(lanes) }
     }
   }
@@ -540,8 +517,9 @@ simd fn sum_groups<most_groups>(bytes: [u8], max_delay: MaxDelay) -> Sums {
 
   var sums = Sums(frames, max_delay)
   for section in 0..rows by section_rows {
-    invariant planes.are_ready(start, min(section, rows), reach_rows)
+    // The sums have every row before this section, and the planes have the last few of those.
     invariant has_rows(sums, start, max_delay, reach_rows, min(section, rows))
+    invariant planes.are_ready(start, min(section, rows), reach_rows)
 
     end = min(section + section_rows, rows)
     add_section<most_groups>(

@@ -235,6 +235,7 @@ simd fn unpack<size>(
   var left_total = tracks[0].total, left_energy = [tracks[0].energy[0], tracks[0].energy[1]]
   var right_total = tracks[1].total, right_energy = [tracks[1].energy[0], tracks[1].energy[1]]
   for row in 0..rows {
+    // The streams and the tracks' lanes both have the rows so far.
     invariant hold(streams, to + row) and streams.view == view
     invariant view.layout.tracks_gained(
       tracks,
@@ -278,15 +279,10 @@ inline fn unpack_padded<size>(
 
   span = rows * row_bytes + overread
   if 0 <= from and from + 3 * gap + span <= bytes.size {
-    proof copy_has_quarters(view, bytes, from, gap, to, rows, bytes[from..], gap)
     unpack(edit streams, to, rows, bytes[from..], gap, edit tracks)
   } else {
     var padded = [u8(0); 4 * (tile_rows * row_bytes + overread)]
     for i in 0..4 {
-      invariant every j in 0..i {
-        is_copy(padded, j * span, bytes, from + j * gap, rows * row_bytes)
-      }
-
       copy_padded(bytes, from + i * gap, edit padded[i * span..(i + 1) * span])
     }
 
@@ -305,11 +301,7 @@ inline fn multiply(left: [u64], right: [u64], rows: TileRows, edit lanes: [Row; 
 
   var sums = [[u64(0); 8]; 9]
   for four in 0..rows / 4 {
-    invariant every l in 0..9 { has_lag_dot(sums[l], left, right, l, 4 * four) }
-
     for i in 0..4 {
-      invariant every l in 0..9 { has_lag_dot(sums[l], left, right, l, 4 * four + i) }
-
       at = 8 * (4 * four + i)
       (even, odd) = (row_at(left, at), row_at(left, at + 4))
       for lag in 0..9 {
@@ -325,12 +317,7 @@ inline fn multiply(left: [u64], right: [u64], rows: TileRows, edit lanes: [Row; 
     }
   }
 
-  for lag in 0..9 {
-    invariant every l in 0..lag { took_dot((old lanes)[l], lanes[l], left, right, l, rows) }
-    invariant every l in lag..9 { identical(lanes[l], (old lanes)[l]) }
-
-    add_row(edit lanes[lag], sums[lag])
-  }
+  for lag in 0..9 { add_row(edit lanes[lag], sums[lag]) }
 }
 
 // Fills a stream's rows from `first` up to but not including `end` with those `by` rows later.
@@ -338,11 +325,7 @@ inline fn carry(edit words: [u64], first: Size, end: Size, by: Size) {
   proved require first <= end, 8 * (end + by) <= words.size
   claim is_carried(old words, words, first, end, by)
 
-  for row in first..end {
-    invariant is_carried(old words, words, first, row, by)
-
-    put_row(edit words, 8 * row, row_at(words, 8 * (row + by)))
-  }
+  for row in first..end { put_row(edit words, 8 * row, row_at(words, 8 * (row + by))) }
 }
 
 // Multiplies a tile's streams, and moves the rows that the next tile needs to their start.
@@ -363,24 +346,6 @@ simd fn multiply_tile<size>(
   spec next = view.layout.view(groups.size, view.skipped + rows)
   history = group_rows * groups.size
   for stream in 0..9 {
-    invariant view.layout.gained_until(
-      old groups,
-      groups,
-      view.skipped,
-      view.skipped + rows,
-      stream,
-      0,
-    )
-    invariant every s in 0..stream {
-      next.is_left(streams.left[s], s, 8 * history)
-        and next.is_right(streams.right[s], s, 8 * history)
-    }
-
-    invariant every s in stream..9 {
-      view.is_left(streams.left[s], s, 8 * (history + rows))
-        and view.is_right(streams.right[s], s, 8 * (history + rows))
-    }
-
     edit left = streams.left[stream]
     edit right = streams.right[stream]
     middle = 8 * (history / 2)
@@ -398,9 +363,6 @@ simd fn multiply_tile<size>(
       first = 8 * group_rows * group
       left_part = left[middle..middle + 8 * (tile_rows + 1)]
       right_part = right[first..first + 8 * (tile_rows + group_rows)]
-      prove view.layout.are_parts(
-        left_part, right_part, stream, group, groups.size, view.skipped, rows,
-      )
       multiply(left_part, right_part, rows, edit groups[group][stream])
       proof dots_are_lag_sums(
         view.layout,
@@ -462,8 +424,6 @@ fn add_products(groups: [GroupLanes], edit sums: [i128]) {
   claim has_terms(old sums, sums, groups, 8 * groups.size + 1, 0)
 
   for index, group in groups {
-    invariant has_terms(old sums, sums, groups, 8 * index + min(index, 1), 0)
-
     for lag in min(index, 1)..9 {
       invariant has_terms(old sums, sums, groups, 8 * index + lag, 0)
 
@@ -471,7 +431,6 @@ fn add_products(groups: [GroupLanes], edit sums: [i128]) {
       for i, product in products_at(group, lag) {
         invariant has_terms(old sums, sums, groups, 8 * index + lag, i)
 
-        prove product == lanes_term(groups, 8 * index + lag, i)
         if 0 <= first + i < sums.size { sums[first + i] += product }
       }
     }
@@ -525,6 +484,7 @@ inline fn add_section<most_groups, size>(
       min(row, end) - first,
     )
 
+    // The groups' lanes have the section's rows so far.
     invariant layout.groups_hold(lanes[..groups], first, min(row, end))
 
     count = min(end - row, tile_rows)
@@ -562,7 +522,6 @@ simd fn sum_groups<most_groups, size>(bytes: [u8], max_delay: MaxDelay) -> Sums 
 
   var uncounted = [TrackLanes {}; 2]
   for row in 0..history by group_rows {
-    invariant streams.view == layout.view(groups, 0) and hold(streams, min(row, history))
     invariant layout.tracks_gained([TrackLanes {}; 2], uncounted, 0, min(row, history))
 
     from = (row - history) * row_bytes
@@ -573,7 +532,6 @@ simd fn sum_groups<most_groups, size>(bytes: [u8], max_delay: MaxDelay) -> Sums 
   for section in 0..rows by section_rows {
     invariant are_ready(streams, layout, groups, min(section, rows))
     invariant layout.has_rows(sums, groups, min(section, rows))
-    invariant sums.frames == frames and sums.products.size == 2 * max_delay + 1
 
     end = min(section + section_rows, rows)
     add_section<most_groups, size>(edit streams, bytes, section, end, gap, groups, edit sums)
@@ -651,16 +609,12 @@ fn sum_undelayed(bytes: [u8]) -> Sums {
   var sums = Sums(bytes.size / 6, 0)
   rows = max(bytes.size - overread, 0) / row_bytes
   for row in 0..rows by section_rows {
-    invariant has_undelayed(sums, start.after(8 * min(row, rows))) and sums.frames == bytes.size / 6
-
     count = min(rows - row, section_rows)
-    proof copy_has_frames(bytes, :bits24, 8 * row, bytes[row * row_bytes..], 8 * count)
     add_undelayed(bytes[row * row_bytes..], count, edit sums, proof_only(start.after(8 * row)))
   }
 
   var rest = [u8(0); 2 * row_bytes + overread]
   copy_padded(bytes, rows * row_bytes, edit rest)
-  proof copy_has_frames(bytes, :bits24, 8 * rows, rest, 16)
   add_undelayed(rest, 2, edit sums, proof_only(start.after(8 * rows)))
   proof biases_come_off(start.left, start.right, 0, 0, 8 * (rows + 2))
   proof biases_come_off(start.left, start.left, 0, 0, 8 * (rows + 2))

@@ -62,7 +62,6 @@ proof fn all_are_found(
     delay = i - found.size / 2
     shared = covariance(both.left, both.right, delay)
     if delay <= -limit or limit <= delay { no_pairs_no_covariance(both.left, both.right, delay) }
-    prove is_ratio(found[i], shared, left_root * right_root)
     ratio_is_close(
       found[i].abs(),
       shared.abs() * perfect,
@@ -99,29 +98,17 @@ proof fn ratio_is_close(
   }
 
   products_grow(left, right, left_root * left_root, right_root * right_root)
-  products_grow(ratio * ratio, left * right, ratio * ratio, scale * scale)
   products_grow(ratio * scale, ratio * scale, shared, shared)
   if min(left, right) >= 100_000_000 {
     prove left_root >= 10_000 and right_root >= 10_000
     least = (left_root - 1) * (right_root - 1)
-    prove 10_000 * scale <= 10_003 * least
-    prove (ratio + 1) * 10_003 <= (ratio + 1000) * 10_000
-    products_grow(ratio + 1, 10_000 * scale, ratio + 1, 10_003 * least)
-    products_grow((ratio + 1) * 10_003, least, (ratio + 1000) * 10_000, least)
     most = (ratio + 1000) * least
-    prove shared < most
     products_grow(shared + 1, shared + 1, most, most)
     products_grow(
       (left_root - 1) * (left_root - 1),
       (right_root - 1) * (right_root - 1),
       left,
       right,
-    )
-    products_grow(
-      (ratio + 1000) * (ratio + 1000),
-      least * least,
-      (ratio + 1000) * (ratio + 1000),
-      left * right,
     )
   }
 }
@@ -145,10 +132,6 @@ proof fn loudness_compares(sums: Sums, both: Tracks, silent_power: Int) {
 pub proof fn agreement_weakens(both: Tracks, delay: Int, weaker: Int, stronger: Int) {
   require both.loudness(:left) >= 0, both.loudness(:right) >= 0, weaker.abs() <= stronger.abs()
   claim if both.agree(delay, stronger) { both.agree(delay, weaker) }
-
-  loudness = both.loudness(:left) * both.loudness(:right)
-  products_grow(weaker.abs(), weaker.abs(), stronger.abs(), stronger.abs())
-  products_grow(weaker * weaker, loudness, stronger * stronger, loudness)
 }
 
 proof fn strongest_decides(measured: [Correlation], agreement: Int, both: Tracks) {
@@ -169,8 +152,6 @@ proof fn strongest_decides(measured: [Correlation], agreement: Int, both: Tracks
     } by {
       agreement_weakens(both, delay, measured[max_delay + delay].abs() + 1000, 301_000)
     }
-  } else if measured.find_where(one => one.abs() == agreement) is some(at) {
-    agreement_weakens(both, at - max_delay, 300_000, measured[at])
   }
 }
 
@@ -197,32 +178,6 @@ proof fn copy_lacks_own_sound(
   if measured.find_where(one => one.abs() == agreement) is some(at) {
     delay = at - measured.size / 2
     agreement_weakens(both, delay, 300_000, measured[at])
-    agreement_weakens(both, delay, agreement, measured[at])
-    shared = covariance(both.left, both.right, delay)
-    prove agreement * agreement * both.loudness(side) * both.loudness(other(side))
-      <= perfect * perfect * shared * shared
-    rest_is_silent(own_spread, frames, both.loudness(other(side)), shared, agreement, silent_power)
     prove both.is_only_a_copy(side, delay, silent_power)
   }
-}
-
-proof fn rest_is_silent(
-  own_spread: Int,
-  frames: Int,
-  source: Int,
-  shared: Int,
-  agreement: Int,
-  silent_power: Int,
-) {
-  spec slack = silent_power * frames * frames * (perfect * perfect)
-    - own_spread * (perfect * perfect - agreement * agreement)
-
-  require frames >= 0, source >= 0, slack >= 0
-  require agreement * agreement * own_spread * frames * source
-    <= perfect * perfect * shared * shared
-
-  claim own_spread * frames * source - shared * shared
-    <= silent_power * frames * frames * frames * source
-
-  products_grow(0, 0, slack, frames * source)
 }

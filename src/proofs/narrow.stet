@@ -140,9 +140,7 @@ proof fn parts_multiply(
 
   if count > 0 {
     parts_multiply(a, a_at, b, b_at, size, count - 1, depth, a_track, b_track, origin)
-    i = a_at + count - 1
     j = b_at + count - 1
-    prove sample(a_track, origin + i) == joined(a.high[i], a.low[i], depth)
     prove sample(b_track, origin + j) == joined(b.high[j], b.low[j], depth)
   }
 }
@@ -164,14 +162,6 @@ proof fn tile_is_in_window(
     depth,
   )
   claim parts.holds(samples(bytes, depth, track), origin, depth) and parts.has_parts(depth)
-
-  tile = bytes[first * depth.frame_bytes..end * depth.frame_bytes]
-  prove every i in 0..parts.high.size {
-    sample(samples(tile, depth, track), origin - first + i)
-      == sample(samples(bytes, depth, track), origin + i)
-  } by {
-    cases depth
-  }
 }
 
 proof fn tile_adds_to_track(
@@ -233,9 +223,4 @@ proof fn sums_are_finished(sums: Sums, left: [Int], right: [Int], max_delay: Int
 
   padding_adds_nothing(left, left, 0, end)
   padding_adds_nothing(right, right, 0, end)
-  prove every i in 0..sums.products.size {
-    sums.products[i] == products(left, right, i - max_delay, left.size)
-  } by {
-    padding_adds_nothing(left, right, i - max_delay, end)
-  }
 }

@@ -34,11 +34,4 @@ proof fn window_is_next(method: Method, window: [u8], reel: [u8], divider: Divid
   require window.size == if rest >= 2 * method.window_size() { method.window_size() } else { rest }
 
   claim method.is_next(window, reel, divider.count, position)
-
-  whole_windows(reel.size, method.window_size(), divider.count + 2)
-}
-
-proof fn whole_windows(size: Int, window_size: Int, count: Int) {
-  require size >= 0, window_size > 0
-  claim (count <= size / window_size) == (count * window_size <= size)
 }

@@ -18,7 +18,6 @@ proof fn unspoiled_is_unharmed(plan: Plan, found: Evidence, both: Tracks, method
 
   if found is :related(relation) and plan.output is :combine and not spoils(plan, found) {
     measured = relation.correlations[method.max_delay + plan.advance]
-    prove both.loudness_at(method.silent_power) >= 0
     agreement_weakens(both, plan.advance, if plan.flip { -300_000 } else { 300_000 }, measured)
   }
 }

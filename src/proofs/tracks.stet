@@ -18,7 +18,6 @@ proof fn covariance_until(a: [Int], b: [Int], delay: Int, end: Int) {
   if end > first {
     covariance_until(a, b, delay, end - 1)
     prove sample(centered(a), end - 1) == size * a[end - 1] - total(a, size)
-    prove sample(centered(b), end - 1 + delay) == size * b[end - 1 + delay] - total(b, size)
   } else {
     unpaired_frames_add_nothing(a, b, delay, 0, end)
     unpaired_frames_add_nothing(centered(a), centered(b), delay, 0, end)
@@ -53,6 +52,4 @@ pub proof fn covariance_from_sums(a: [Int], b: [Int], delay: Int) {
 pub proof fn no_pairs_no_covariance(a: [Int], b: [Int], delay: Int) {
   require b.size == a.size, delay <= -a.size or a.size <= delay
   claim covariance(a, b, delay) == 0
-
-  unpaired_frames_add_nothing(centered(a), centered(b), delay, 0, a.size)
 }

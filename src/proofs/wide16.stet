@@ -45,26 +45,8 @@ spec fn are_within<n>(lanes: [Lanes; n], rows: Int) -> Bool {
   every i in 0..n { is_within(lanes[i], 2 * rows) }
 }
 
-proof fn lanes_take_dot(was: Lanes, now: Lanes, a: [u8; 64], b: [i8; 64]) {
-  require every k in 0..16 {
-    i = 4 * k
-    now[k] == was[k] + a[i] * b[i] + a[i + 1] * b[i + 1] + a[i + 2] * b[i + 2] + a[i + 3] * b[i + 3]
-  }
-
-  claim sum_of(now) == sum_of(was) + dot(a, b, 64) and is_near(was, now, 1)
-
-  prove every k in 0..=16 { lane_total(now, k) == lane_total(was, k) + dot(a, b, 4 * k) }
-}
-
 spec fn is_sum(both: Lanes, a: Lanes, b: Lanes) -> Bool {
   sum_of(both) == sum_of(a) + sum_of(b) and every k in 0..16 { both[k] == a[k] + b[k] }
-}
-
-proof fn lanes_add_up(a: Lanes, b: Lanes, both: Lanes) {
-  require every k in 0..16 { both[k] == a[k] + b[k] }
-  claim sum_of(both) == sum_of(a) + sum_of(b)
-
-  prove every k in 0..=16 { lane_total(both, k) == lane_total(a, k) + lane_total(b, k) }
 }
 
 // What the lanes stand for.
@@ -148,9 +130,6 @@ proof fn rows_multiply(
     i = count - 1
     rows_multiply(left_low, left_high, right_low, right_high, place, delay, i)
     biased_products_step(place, delay, i)
-    prove sample(place.left, place.frame + i) + left_bias == left_low[i] + 256 * left_high[i]
-    prove sample(place.right, place.frame + i + delay) + right_bias
-      == right_low[i] + 256 * right_high[i]
   }
 }
 
@@ -172,35 +151,7 @@ proof fn row_has_sums(low: [u8; 64], high: [u8; 64], track: [Int], frame: Int, c
   claim row_energy(low, high, count)
     == products(track, track, 0, frame + count) - products(track, track, 0, frame)
 
-  if count > 0 {
-    row_has_sums(low, high, track, frame, count - 1)
-    prove sample(track, frame + count - 1) == low[count - 1] + 256 * signed_byte(high[count - 1])
-  }
-}
-
-proof fn rows_are_samples(
-  low: [u8; 64],
-  high: [u8; 64],
-  bytes: [u8],
-  track: Int,
-  row: Int,
-  place: Place,
-  rows: Int,
-) {
-  require 0 <= track <= 1, 0 <= row < rows, rows * row_bytes <= bytes.size
-  require place.is_start_of(bytes, :bits16, row_frames * rows)
-  require is_plane_row(low, bytes, row * row_bytes + 2 * track)
-  require is_plane_row(high, bytes, row * row_bytes + 2 * track + 1)
-  claim are_sample_rows(
-    low,
-    high,
-    if track == 0 { place.left } else { place.right },
-    place.frame + row_frames * row,
-  )
-
-  prove every k in 0..64 {
-    low[k] + 256 * signed_byte(high[k]) == decoded(bytes, :bits16, track, row_frames * row + k)
-  }
+  if count > 0 { row_has_sums(low, high, track, frame, count - 1) }
 }
 
 proof fn dots_make_sums(
@@ -502,5 +453,4 @@ proof fn biases_come_off(start: Place, delay: Int, reach_rows: Int, rows: Int) {
   is_moved = if delay < 0 { delay % 2 == 0 } else { delay % 2 == 1 }
   end = row_frames * rows + if delay == 0 { 0 } else { Int(is_moved) - row_frames * reach_rows }
   padding_adds_nothing(start.left, start.right, delay, end)
-  padding_adds_nothing(start.right, start.right, 0, end + delay)
 }

@@ -61,9 +61,6 @@ proof fn biases_come_off(a: [Int], b: [Int], delay: Int, from: Int, end: Int) {
     == products(a, b, delay, a.size)
       + bias * (total(a, a.size) + total(b, b.size))
       + bias * bias * (end - from)
-
-  padding_adds_nothing(a, b, delay, end)
-  padding_adds_nothing(b, b, 0, end + delay)
 }
 
 // The sample whose first byte is at `at`, with its bias.
@@ -107,6 +104,7 @@ proof fn rows_multiply(x: Row, y: Row, a: [Int], b: [Int], frame: Int) {
   claim sum_of(x) == biased_total(a, frame + 8) - biased_total(a, frame)
   claim dot(x, y) == biased_products(a, b, 0, frame + 8) - biased_products(a, b, 0, frame)
 
+  // Each lane adds one frame.
   biased_step(a, b, 0, frame)
   biased_step(a, b, 0, frame + 1)
   biased_step(a, b, 0, frame + 2)
@@ -130,11 +128,6 @@ proof fn rows_have_sums(left: Row, right: Row, bytes: [u8], place: Place, row: I
   claim is_dot_of(dot(left, left), place.left, place.left, frame)
   claim is_dot_of(dot(right, right), place.right, place.right, frame)
   claim is_dot_of(dot(left, right), place.left, place.right, frame)
-
-  prove every k in 0..8 {
-    left[k] == decoded(bytes, :bits24, 0, 8 * row + k) + bias
-      and right[k] == decoded(bytes, :bits24, 1, 8 * row + k) + bias
-  }
 
   rows_multiply(left, left, place.left, place.left, frame)
   rows_multiply(right, right, place.right, place.right, frame)

@@ -359,9 +359,7 @@ proof fn karatsuba_multiplies(place: Place, frame: Int, later: Int, i: Int) {
   claim karatsuba(
     for_streams(s => left_factor(place.left, s, frame) * right_factor(place.right, s, later)),
     i,
-  ) == block_term(place, frame, later - frame + i - 3, i) by {
-    cases i
-  }
+  ) == block_term(place, frame, later - frame + i - 3, i)
 }
 
 // The first frame of the left blocks that are multiplied at this lag.
@@ -384,8 +382,6 @@ proof fn term_takes_word(layout: Layout, groups: Int, lag: Int, i: Int, block: I
       + block_term(layout.place, frame, delay_of(groups, lag, i), i)
 
   later = frame + 4 * lag - group_frames * groups
-  prove layout.frame_at(16 * groups + 4 * (lag % 2) + 4 * block + lane) == frame
-  prove layout.frame_at(8 * ((lag + 1) / 2) + 4 * block + lane) == later
   prove every s in 0..9 {
     layout.lag_sum(s, groups, lag, 4 * block + lane + 1)
       == layout.lag_sum(s, groups, lag, 4 * block + lane)
@@ -442,20 +438,12 @@ proof fn term_has_window(layout: Layout, groups: Int, rows: Int, lag: Int, i: In
     == blocks_term(place, -group_frames * groups, delay, i, 8 * rows)
 
   start = -group_frames * groups
-  if i == 7 {
-    prove every count in 0..=8 * rows { blocks_term(place, start, delay, i, count) == 0 }
-  } else {
+  if i < 7 {
     term_has_quarters(layout, groups, lag, i, 2 * rows)
     blocks_join(place, first_block(groups, lag), delay, i, 2 * rows, 2 * rows)
     blocks_join(place, first_block(groups, lag), delay, i, 4 * rows, 2 * rows)
     blocks_join(place, first_block(groups, lag), delay, i, 6 * rows, 2 * rows)
-    if lag % 2 == 1 {
-      blocks_join(place, start, delay, i, 1, 8 * rows)
-      prove block_term(place, start, delay, i)
-          == block_term(place, start + row_frames * rows, delay, i) by {
-        cases i
-      }
-    }
+    if lag % 2 == 1 { blocks_join(place, start, delay, i, 1, 8 * rows) }
   }
 }
 
@@ -469,6 +457,8 @@ proof fn terms_have_frames(place: Place, frame: Int, delay: Int, i: Int, count: 
 
   if count > 0 {
     terms_have_frames(place, frame, delay, i, count - 1)
+
+    // The last block adds its four frames.
     biased_step(place.left, place.right, delay, frame + 4 * count - 4)
     biased_step(place.left, place.right, delay, frame + 4 * count - 3)
     biased_step(place.left, place.right, delay, frame + 4 * count - 2)

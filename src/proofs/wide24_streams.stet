@@ -141,18 +141,6 @@ proof fn copy_has_quarters(
 
   prove every i in 0..4 {
     has_quarter(copied, i * copied_gap, view.quarter_at(i, to), rows)
-  } by {
-    copy_has_quarter(bytes, from / 6 + i * view.layout.quarter, copied, i * copied_gap, rows)
-  }
-}
-
-proof fn copy_has_quarter(bytes: [u8], frame: Int, copied: [u8], at: Int, rows: Int) {
-  require bytes.size % 6 == 0, 0 <= rows, is_copy(copied, at, bytes, 6 * frame, rows * row_bytes)
-  claim has_quarter(copied, at, Place.start_of(bytes, :bits24).after(frame), rows)
-
-  prove every i in 0..8 * rows {
-    biased_at(copied, at + 6 * i) == decoded(bytes, :bits24, 0, frame + i) + bias
-      and biased_at(copied, at + 6 * i + 3) == decoded(bytes, :bits24, 1, frame + i) + bias
   }
 }
 
@@ -218,24 +206,8 @@ proof fn rows_are_blocks(
 
   word = 8 * (view.skipped + to + row)
   prove every k in 0..8 { view.layout.is_block(left, right, word, k) } by {
-    place = view.quarter_at(k % 4, to)
-    first = 8 * row + k / 4 * 4
     prove (word + k).floor_mod(4) == k % 4
-    prove view.layout.frame_at(word + k) == place.frame + first
-    prove every j in 0..4 {
-      left[j][k] == biased(place.left, place.frame + first + 3 - j)
-        and right[j][k] == biased(place.right, place.frame + first + j)
-    } by {
-      frame_is_in_quarter(bytes, k % 4 * gap, place, rows, first + j)
-      frame_is_in_quarter(bytes, k % 4 * gap, place, rows, first + 3 - j)
-    }
   }
-}
-
-proof fn frame_is_in_quarter(bytes: [u8], at: Int, place: Place, rows: Int, i: Int) {
-  require has_quarter(bytes, at, place, rows), 0 <= i < 8 * rows
-  claim biased_at(bytes, at + 6 * i) == biased(place.left, place.frame + i)
-  claim biased_at(bytes, at + 6 * i + 3) == biased(place.right, place.frame + i)
 }
 
 // Whether a stream has a new row of factors at `at`, and is otherwise as it was.
@@ -277,25 +249,8 @@ proof fn streams_take_row<size>(
       word = 8 * (was.view.skipped + row) + k
       now.left[stream][8 * row + k] == was.view.layout.left_word(stream, word)
         and now.right[stream][8 * row + k] == was.view.layout.right_word(stream, word)
-    } by {
-      blocks_have_factors(was.view.layout, left, right, 8 * (was.view.skipped + row), stream, k)
     }
   }
-}
-
-proof fn blocks_have_factors(
-  layout: Layout,
-  left: [Row; 4],
-  right: [Row; 4],
-  word: Int,
-  stream: Int,
-  k: Int,
-) {
-  require layout.are_blocks(left, right, word), 0 <= k < 8
-  claim layout.left_word(stream, word + k)
-    == factor(stream, left[0][k], left[1][k], left[2][k], left[3][k])
-  claim layout.right_word(stream, word + k)
-    == factor(stream, right[0][k], right[1][k], right[2][k], right[3][k])
 }
 
 // A track's sums over the four quarters, as far as this word of the streams.
@@ -338,6 +293,7 @@ proof fn block_has_sums(track: [Int], frame: Int) {
   claim biased_products(track, track, 0, frame + 4)
     == biased_products(track, track, 0, frame) + a * a + b * b + c * c + d * d
 
+  // A block adds its four frames.
   biased_step(track, track, 0, frame)
   biased_step(track, track, 0, frame + 1)
   biased_step(track, track, 0, frame + 2)
@@ -357,6 +313,7 @@ proof fn blocks_have_sums(layout: Layout, left: [Row; 4], right: [Row; 4], word:
     block_has_sums(layout.place.right, layout.frame_at(word + k))
   }
 
+  // The left rows are in the opposite order, which doesn't change their sums.
   rows_have_block_sums(layout, left, layout.place.left, word)
   rows_have_block_sums(layout, right, layout.place.right, word)
 }
@@ -379,19 +336,6 @@ proof fn rows_have_block_sums(layout: Layout, samples: [Row; 4], track: [Int], w
   require word % 8 == 0, 0 <= word
   require every k in 0..8 { has_block_sums(samples, k, track, layout.frame_at(word + k)) }
   claim layout.are_sums_of(samples, track, word)
-
-  at = layout.place.frame + word
-  prove every k in 0..8 {
-    has_block_sums(samples, k, track, at + k % 4 * layout.quarter + k / 4 * 4)
-  }
-
-  prove has_block_sums(samples, 0, track, at) and has_block_sums(samples, 4, track, at + 4)
-  prove has_block_sums(samples, 1, track, at + layout.quarter)
-    and has_block_sums(samples, 5, track, at + layout.quarter + 4)
-  prove has_block_sums(samples, 2, track, at + 2 * layout.quarter)
-    and has_block_sums(samples, 6, track, at + 2 * layout.quarter + 4)
-  prove has_block_sums(samples, 3, track, at + 3 * layout.quarter)
-    and has_block_sums(samples, 7, track, at + 3 * layout.quarter + 4)
 }
 
 // Whether no lane of a track has gained more than this many rows could add.
