@@ -11,6 +11,10 @@
 - **Where does hiss end and sound begin?** We use one level for a whole run, -50 dBFS unless
   `--silence` says otherwise. Hiss above it counts as sound, so there a pause can start a stretch.
   The level and the other thresholds need trying on the archive's own reels.
+- **May a silent track be mixed with a faint one?** We take a track at or below the level of silence
+  to have no sound, so a mono stretch is combined through its fades without comparing the tracks
+  there. If such a track opposed one that's only a few dB above that level, it would cancel it, and
+  rule 7 wouldn't hold of that faint sound. A lower `--silence` has those windows compared too.
 
 ## Rules that must always hold
 1. The fast sums are exactly the plain version's.
@@ -24,7 +28,7 @@
 ## Other rules
 - Stretches meet at multiples of half a second. The last window also takes the frames left over.
 - A pause belongs to the stretch before it, or at the reel's start, to the first one.
-- A constant offset from the converter isn't sound.
+- A constant offset from the converter isn't sound, and never changes how a window is judged.
 - Channels are related from a correlation of 0.3 at their best delay, and mono from 0.97, or if they
   differ by no more than silence.
 - A track that has only a copy of the other, 20 dB or more down, is dead: that's leakage.

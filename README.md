@@ -56,27 +56,56 @@ come, and keeps none of them. src/batch.stet shares out the files' windows among
 With AVX-512, src/wide16.stet and src/wide24.stet do the sums, and otherwise src/narrow.stet does.
 A window with a silent track is judged without its delayed products, which couldn't change anything.
 
+Some files are only for the claims, and add nothing to the program. src/plain.stet defines the sums,
+src/tracks.stet loudness and correlation, and src/rules.stet the rules about plans. The lemmas are
+in src/lemmas.stet and src/proofs/.
+
 ## What's proved
-For any length of reel, and any sums of its windows:
+The proofs are about runs that give an answer. Below, a track *sounds* in a window if it's above the
+level of silence there, and loudness and correlation are those of the samples, less their mean.
+
+**The sums.** For any window and any `--max-delay`, all three versions give exactly the plain sums
+of its bytes. This takes each vector instruction to do what Stet's library says that it does.
+
+**Judging a window,** for any samples:
+- It's judged silent exactly when neither track sounds.
+- It's judged unrelated if both tracks sound, and their correlation is weaker than 0.3 at every
+  delay that's tried.
+- No measured correlation has the wrong sign, or is stronger than the true one at its delay. If
+  each track has 500 frames and a variance of at least 1, it's also less than 0.001 weaker, and a
+  window is only judged unrelated if its correlations are all weaker than 0.301.
+- Skipping the delayed products never changes how it's judged.
+
+**Reading a reel** that doesn't change meanwhile:
+- If it's read whole, each of its windows is judged once and in order, and every frame is counted.
+- If it's cut into parts, they cover the file, and each is judged from its own windows' bytes. Parts
+  of one reel that are added in order make up all of that reel.
+
+**The stretches,** for a reel that was read in either way:
 - Every frame is in exactly one stretch.
 - A window that was judged unrelated is never combined, and both its tracks are kept. A stretch
   that's called unrelated is always separated.
-- A window whose channels were judged related is only combined if their measured correlation is
-  positive after the plan's flip and realignment.
-- No stretch but the first starts at a silent window.
+- No stretch but the first starts at a window where neither track sounds.
 - A track is only dropped where it's called dead. That takes a window in which the other track
-  sounds, at least 20 dB above it. In each window of that stretch, the dropped track is silent or
-  at least 20 dB down.
+  sounds, at least 20 dB above it.
+- In each window of that stretch, the dropped track is silent, or else it's at least 20 dB down and
+  only a copy: it would be silent with a multiple of the other track, at one delay, taken from it.
+- Where both tracks sound and neither is 20 dB down, they're only combined if their correlation is
+  at least +0.3 after the plan's flip and realignment. This doesn't cover a silent track, which can
+  cancel sound that's barely louder (see NOTES.md).
 
-It's also proved, from the sums, that a window is judged silent exactly when neither track is above
-the level of silence.
+## What's checked as it runs
+A file's parts have to come back from the cores each once and in order, and a reel has to have as
+many windows as its frames make. Otherwise the program stops before it prints that reel's plan.
 
 ## What's only tested
-- The vector sums equal a plain version's, at both depths and both widths of vector, for random and
-  extreme samples. Skipping the delayed products doesn't change how a window is judged.
-- Measuring correlations, and so recognizing each arrangement, and telling leakage from a soft
-  program of a track's own. All of the test sound is made up, and none is from a real tape.
+- That the program doesn't panic, and that it accepts a good reel and refuses a flawed one.
+- Passing each open file to its parts, and their results to the right reel, also when reads fail.
+- Choosing the best arrangement among the safe ones. A plan to keep both tracks of every reel would
+  meet the rules above. All of the test sound is made up, and none is from a real tape.
 - The search finds the same division as a plain version that keeps every window. Adding silent
   windows never changes how the rest is divided.
-- Reading reels, and handing each window to the search once and in order.
-- Reading options, converting decibels, and printing the plan.
+- A converter's offset never changes how a window is judged.
+- Reading options, converting decibels to the level of silence, and writing the stretches as CSV.
+- The machine code. The scripts in test/ only run the sums that suit the processor, so
+  `stet test --optimized src/sums.tests` is the way to try all three.
