@@ -44,6 +44,17 @@ test "each arrangement is recognized, at each depth" with scenarios {
   })
 }
 
+// The tracks correlate by about 0.94, and all that differs between them is silent.
+test "soft mono under hiss is mono" with scenarios {
+  soft = noise(4 * second, 400, 1)
+  left = mixed(soft, noise(4 * second, 100, 2))
+  right = mixed(delayed(soft, 2), noise(4 * second, 100, 3))
+  with_tool(() => {
+    expect run_command("{options} -", encode(left, right))
+      == planned(["-,0,8000,0:00:00.0,0:00:04.0,mono,realign right 2 earlier; combine"])
+  })
+}
+
 test "a reel that changes has a row for each stretch" with scenarios {
   left = hiss(1) + program(1) + hiss(2) + program(2) + [7]
   right = hiss(3) + program(1) + hiss(4) + program(3) + [7]
