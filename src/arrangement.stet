@@ -78,6 +78,22 @@ pub fn Arrangement.cost(self, window: Evidence) -> Cost {
   }
 }
 
+// Mono at the best alignment explains related tracks better than any other kind of arrangement,
+// unless they differ audibly. Then stereo explains them better than mono does.
+proof fn likeness_decides(relation: Relation, best: Alignment, rival: Arrangement) {
+  spec window = Evidence.related(relation)
+  spec mono = Arrangement.mono(best)
+
+  require relation.agreement(best) == relation.best_agreement
+  require rival.permits(window), rival is not :mono(_)
+
+  claim if relation.likeness is :similar {
+    Arrangement.stereo(relation.polarity).cost(window) < mono.cost(window)
+  } else {
+    mono.cost(window) < rival.cost(window)
+  }
+}
+
 // Low or noisy sound agrees almost as well at any small delay, and then says little about which is
 // right. So a worse alignment is measured against the disagreement that's left at the best one.
 fn mono_cost(alignment: Alignment, relation: Relation) -> Cost {

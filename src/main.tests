@@ -55,6 +55,31 @@ test "soft mono under hiss is mono" with scenarios {
   })
 }
 
+type SmallDelay = Int where -3 <= it <= 3
+
+test "one sound on both tracks is mono at any level, with or without hiss" (
+  seed: u32,
+  delay: SmallDelay,
+  is_reversed: Bool,
+) with scenarios {
+  label = if is_reversed { "reversed mono,flip right; " } else { "mono," }
+  direction = if delay > 0 { "earlier" } else { "later" }
+  realign = if delay == 0 { "" } else { "realign right {delay.abs()} {direction}; " }
+  with_tool(() => {
+    // Each sound is above the level of silence, and the difference between two hisses is below it.
+    for peak in [250, 400, 700, 8000] {
+      sound = noise(second, peak, seed)
+      late = delayed(scaled(sound, if is_reversed { -100 } else { 100 }), delay)
+      for hiss_peak in [0, 50, 100] {
+        left = mixed(sound, noise(second, hiss_peak, u64(seed) + 1))
+        right = mixed(late, noise(second, hiss_peak, u64(seed) + 2))
+        expect run_command("{options} -", encode(left, right))
+          == planned(["-,0,2000,0:00:00.0,0:00:01.0,{label}{realign}combine"])
+      }
+    }
+  })
+}
+
 test "a reel that changes has a row for each stretch" with scenarios {
   left = hiss(1) + program(1) + hiss(2) + program(2) + [7]
   right = hiss(3) + program(1) + hiss(4) + program(3) + [7]
