@@ -30,7 +30,8 @@
 - A pause belongs to the stretch before it, or at the reel's start, to the first one.
 - A constant offset from the converter isn't sound, and never changes how a window is judged.
 - Channels are related from a correlation of 0.3 at their best delay, and mono from 0.97, or if they
-  differ by no more than silence.
+  differ by no more than silence. That may also be quiet stereo, so within stereo it has to last two
+  minutes, or one at a reel's start or end.
 - A track that has only a copy of the other, 20 dB or more down, is dead: that's leakage.
 - A brief change stays in the stretch around it. But a window that this stretch's plan would spoil
   is always split off, as unclear if it's too short to name.

@@ -67,8 +67,11 @@ pub fn Arrangement.cost(self, window: Evidence) -> Cost {
     (:unclear, _) => 400
     (:mono(alignment), :related(relation)) => mono_cost(alignment, relation)
     (:mono(_), :one_sided(_) | :unrelated) => 400
-    (:stereo(polarity), :related(relation)) => {
-      if polarity != relation.polarity { 600 } else if relation.likeness is :same { 100 } else { 0 }
+    (:stereo(polarity), :related(relation)) if polarity != relation.polarity => 600
+    (:stereo(_), :related(relation)) => match relation.likeness {
+      :same => 100
+      :close => 10  // It takes two minutes to split this off, since it may be quiet stereo.
+      :similar => 0
     }
     (:stereo(_), :one_sided(_)) => 80
     (:stereo(_), :unrelated) => 200
@@ -80,7 +83,7 @@ pub fn Arrangement.cost(self, window: Evidence) -> Cost {
 
 // Mono at the best alignment explains related tracks better than any other kind of arrangement,
 // unless they differ audibly. Then stereo explains them better than mono does.
-proof fn likeness_decides(relation: Relation, best: Alignment, rival: Arrangement) {
+pub proof fn likeness_decides(relation: Relation, best: Alignment, rival: Arrangement) {
   spec window = Evidence.related(relation)
   spec mono = Arrangement.mono(best)
 
@@ -99,9 +102,5 @@ proof fn likeness_decides(relation: Relation, best: Alignment, rival: Arrangemen
 fn mono_cost(alignment: Alignment, relation: Relation) -> Cost {
   best = relation.best_agreement
   misalignment = 200 * (best - relation.agreement(alignment)) / (perfect - best + 1000)
-  min(misalignment, 300) + match relation.likeness {
-    :same => 0
-    :close => 10
-    :similar => 500
-  }
+  min(misalignment, 300) + if relation.likeness is :similar { 500 } else { 0 }
 }

@@ -42,6 +42,13 @@ test "a brief change doesn't split a run" {
     == [(:stereo(:normal), 48)]
 }
 
+test "sound that's too soft to differ stays in stereo for two minutes, and in mono for good" {
+  expect divided([(:stereo, 20), (:hissy_mono, 239), (:stereo, 20)]) == [(:stereo(:normal), 279)]
+  expect divided([(:stereo, 20), (:hissy_mono, 241), (:stereo, 20)])
+    == [(:stereo(:normal), 20), (in_line, 241), (:stereo(:normal), 20)]
+  expect divided([(:mono, 20), (:hissy_mono, 1000), (:mono, 20)]) == [(in_line, 1040)]
+}
+
 test "even one window that would be spoiled is left alone" {
   expect divided([(:mono, 99), (each(Window.programs, :reversed_mono), 1), (:mono, 99)])
     == [(in_line, 99), (:unclear, 1), (in_line, 99)]
