@@ -80,6 +80,16 @@ test "one sound on both tracks is mono at any level, with or without hiss" (
   })
 }
 
+// As they stand, these tracks only correlate by chance.
+test "reversed stereo with one track late is reversed throughout" with scenarios {
+  (a, b, c) =
+    (noise(30 * second, 8000, 1), noise(30 * second, 8000, 2), noise(30 * second, 8000, 3))
+  with_tool(() => {
+    expect run_command("{options} -", encode(mixed(a, b), delayed(scaled(mixed(a, c), -100), 2)))
+      == planned(["-,0,60000,0:00:00.0,0:00:30.0,reversed stereo,flip right; keep both"])
+  })
+}
+
 test "a reel that changes has a row for each stretch" with scenarios {
   left = hiss(1) + program(1) + hiss(2) + program(2) + [7]
   right = hiss(3) + program(1) + hiss(4) + program(3) + [7]
