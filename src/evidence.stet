@@ -230,6 +230,13 @@ pub fn judge(window: [u8], depth: Depth, sums: Sums, silent_power: Size) -> Evid
       and (relation.polarity is :normal or covariance(both.left, both.right, 0) < 0)
   }
 
+  // In the polarity that's found, the tracks agree at some delay at least half as well as they can.
+  claim if result is :related(relation) {
+    any one in relation.correlations {
+      2 * (if relation.polarity is :normal { one } else { -one }) >= relation.best_agreement
+    }
+  }
+
   proof loudness_compares(sums, both, silent_power)
   left = spread(sums.left, sums.frames)
   right = spread(sums.right, sums.frames)

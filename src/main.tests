@@ -90,6 +90,23 @@ test "reversed stereo with one track late is reversed throughout" with scenarios
   })
 }
 
+test "stereo has its own polarity, whichever track is late" (seed: u32, delay: SmallDelay)
+    with scenarios {
+  with_tool(() => {
+    // Each reel is one window, so none can be outvoted by its neighbors.
+    for i in 0..4 {
+      first = u64(seed) + u64(3 * i)
+      common = noise(1000, 8000, first)
+      left = mixed(common, noise(1000, 8000, first + 1))
+      right = delayed(mixed(common, noise(1000, 8000, first + 2)), delay)
+      expect run_command("{options} -", encode(left, right))
+        == planned(["-,0,1000,0:00:00.0,0:00:00.5,stereo,keep both"])
+      expect run_command("{options} -", encode(left, scaled(right, -100)))
+        == planned(["-,0,1000,0:00:00.0,0:00:00.5,reversed stereo,flip right; keep both"])
+    }
+  })
+}
+
 test "a reel that changes has a row for each stretch" with scenarios {
   left = hiss(1) + program(1) + hiss(2) + program(2) + [7]
   right = hiss(3) + program(1) + hiss(4) + program(3) + [7]
