@@ -32,6 +32,8 @@
 - Channels are related from a correlation of 0.3 at their best delay, and mono from 0.97, or if they
   differ by no more than silence. That may also be quiet stereo, so within stereo it has to last two
   minutes, or one at a reel's start or end.
+- Stereo is reversed if its best correlation is negative, and either the tracks also oppose each
+  other as they stand, or no positive correlation is half as strong.
 - A track that has only a copy of the other, 20 dB or more down, is dead: that's leakage.
 - A brief change stays in the stretch around it. But a window that this stretch's plan would spoil
   is always split off, as unclear if it's too short to name.

@@ -178,10 +178,13 @@ fn correlation(shared: i128, scale: i128) -> Correlation {
 }
 
 // A sound with one strong pitch also matches itself upside down half a cycle later. So the polarity
-// is only reversed if the channels oppose each other as they stand, too.
+// is only reversed if the channels oppose each other as they stand, too, or if they agree less than
+// half as well at every delay.
 fn polarity(correlations: [Correlation]) -> Polarity {
+  best = strongest(correlations)
   is_opposed = correlations[correlations.size / 2] < 0
-  if is_opposed and strongest(correlations) < 0 { :reversed } else { :normal }
+  is_unrivaled = correlations.all(correlation => 2 * correlation < -best)
+  if best < 0 and (is_opposed or is_unrivaled) { :reversed } else { :normal }
 }
 
 // Whether a track is silent once the best copy of the other track is taken from it.
@@ -222,12 +225,17 @@ pub fn judge(window: [u8], depth: Depth, sums: Sums, silent_power: Size) -> Evid
   // The evidence is true of the samples.
   claim is_evidence_of(result, both, sums.products.size / 2, silent_power)
 
-  // Mono takes a correlation of 0.97, and reversed channels oppose each other as they stand.
+  // Mono takes a correlation of 0.97.
   claim if result is :related(relation) {
     measured = relation.correlations
     is_strongest(relation.best_agreement, measured)
       and (relation.likeness is :same) == (relation.best_agreement >= 970_000)
-      and (relation.polarity is :normal or covariance(both.left, both.right, 0) < 0)
+  }
+
+  // Reversed channels oppose each other as they stand, or agree less than half as well unflipped.
+  claim if result is :related(relation) and relation.polarity is :reversed {
+    covariance(both.left, both.right, 0) < 0
+      or every one in relation.correlations { 2 * one < relation.best_agreement }
   }
 
   // In the polarity that's found, the tracks agree at some delay at least half as well as they can.

@@ -131,6 +131,16 @@ test "a high tone that's a little late isn't reversed" {
   expect relation(high, late).polarity == :normal
 }
 
+test "a tone that's less than a quarter of a cycle late isn't reversed, at any pitch" {
+  period = each(30, 32, 40, 48, 55, 64, 80, 160, 400)  // in tenths of a frame
+  late = each(-24, -10, 0, 10, 24)                     // in hundredths of a cycle
+  fine = tone(10 * frames + period, 10_000, period)
+  shift = (period * late / 100).floor_mod(period)
+  left = List.filled_by(frames, i => fine[10 * i])
+  right = List.filled_by(frames, i => fine[10 * i + shift])
+  expect relation(left, right).polarity == :normal
+}
+
 test "any samples can be judged" (pairs: List<(i16, i16)>, quiet: u8) {
   evidence = judged_within(pairs.map(pair => Int(pair.0)), pairs.map(pair => Int(pair.1)), 4, quiet)
   if pairs.size < 2 { expect evidence == :silent }
