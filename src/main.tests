@@ -262,6 +262,20 @@ test "half a second of another program is left out of a mix" with scenarios {
   })
 }
 
+// The left track is at about -49 dBFS there and the right at -51, so their average is at -70.
+test "faint sound isn't combined with a silent track that opposes it" with scenarios {
+  faint = noise(4 * second, 205, 2)
+  left = program(1) + faint + program(1)
+  right = program(1) + scaled(faint, -80) + program(1)
+  with_tool(() => {
+    expect run_command("{options} -", encode(left, right)) == planned([
+      "-,0,8000,0:00:00.0,0:00:04.0,mono,combine",
+      "-,8000,16000,0:00:04.0,0:00:08.0,unclear,keep both",
+      "-,16000,24000,0:00:08.0,0:00:12.0,mono,combine",
+    ])
+  })
+}
+
 test "by default, delays are tried up to 1/6000 of a second, rounded up" with scenarios {
   (rate, delay, verdict) = each(
     (6000, 1, "mono,realign right 1 earlier; combine"),
