@@ -36,6 +36,17 @@ spec fn cancels_no_sound(plan: Plan, both: Tracks, method: Method) -> Bool {
     or both.correlate(plan.advance, if plan.flip { -300_000 } else { 300_000 })
 }
 
+// 7. Nor is a track that sounds combined with one that opposes it, even a silent one, unless that's
+// at least 20 dB down.
+spec fn is_never_opposed(plan: Plan, both: Tracks, method: Method) -> Bool {
+  plan.output is not :combine
+    or not (both.sounds(:left, method.silent_power) or both.sounds(:right, method.silent_power))
+    or both.is_20_db_down(:left)
+    or both.is_20_db_down(:right)
+    or not both.are_measurable()
+    or not both.correlate(plan.advance, if plan.flip { 301_000 } else { -301_000 })
+}
+
 spec fn do_both_sound(both: Tracks, method: Method) -> Bool {
   both.sounds(:left, method.silent_power) and both.sounds(:right, method.silent_power)
 }
@@ -44,6 +55,7 @@ spec fn harms_nothing(plan: Plan, both: Tracks, method: Method) -> Bool {
   keeps_unrelated_apart(plan, both, method)
     and drops_no_sound(plan, both, method)
     and cancels_no_sound(plan, both, method)
+    and is_never_opposed(plan, both, method)
 }
 
 // 2. The stretches run from the reel's first byte to its last, with no gap or overlap.
