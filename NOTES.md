@@ -11,10 +11,6 @@
 - **Where does hiss end and sound begin?** We use one level for a whole run, -50 dBFS unless
   `--silence` says otherwise. Hiss above it counts as sound, so there a pause can start a stretch.
   The level and the other thresholds need trying on the archive's own reels.
-- **May a silent track be mixed with a faint one?** We take a track at or below the level of silence
-  to have no sound, so a mono stretch is combined through its fades without comparing the tracks
-  there. If such a track opposed one that's only a few dB above that level, it would cancel it, and
-  rule 7 wouldn't hold of that faint sound. A lower `--silence` has those windows compared too.
 
 ## Rules that must always hold
 1. The fast sums are exactly the plain version's.
@@ -35,6 +31,8 @@
 - Stereo is reversed if its best correlation is negative, and either the tracks also oppose each
   other as they stand, or no positive correlation is half as strong.
 - A track that has only a copy of the other, 20 dB or more down, is dead: that's leakage.
+- Sound that's less than 20 dB above a silent track is too faint to name, and joins a stretch beside
+  it. But it's never combined where the tracks' correlation would be -0.3 or below.
 - A brief change stays in the stretch around it. But a window that this stretch's plan would spoil
   is always split off, as unclear if it's too short to name.
 - It's always the right channel that's flipped or moved, since the samples can't say which is wrong.

@@ -54,7 +54,8 @@ Vector code sums each half-second *window* (src/sums.stet), and the sums are jud
 come, and keeps none of them. src/batch.stet shares out the files' windows among the cores.
 
 With AVX-512, src/wide16.stet and src/wide24.stet do the sums, and otherwise src/narrow.stet does.
-A window with a silent track is judged without its delayed products, which couldn't change anything.
+A window that's silent, or has a silent track at least 20 dB down, is judged without its delayed
+products, which couldn't change anything.
 
 Some files are only for the claims, and add nothing to the program. src/plain.stet defines the sums,
 src/tracks.stet loudness and correlation, and src/rules.stet the rules about plans. The lemmas are
@@ -91,8 +92,9 @@ of its bytes. This takes each vector instruction to do what Stet's library says 
 - In each window of that stretch, the dropped track is silent, or else it's at least 20 dB down and
   only a copy: it would be silent with a multiple of the other track, at one delay, taken from it.
 - Where both tracks sound and neither is 20 dB down, they're only combined if their correlation is
-  at least +0.3 after the plan's flip and realignment. This doesn't cover a silent track, which can
-  cancel sound that's barely louder (see NOTES.md).
+  at least +0.3 after the plan's flip and realignment.
+- Where only one track sounds and the other is less than 20 dB down, they're only combined if that
+  correlation is above -0.301. This too takes 500 frames and a variance of at least 1 in each track.
 
 ## What's checked as it runs
 A file's parts have to come back from the cores each once and in order, and a reel has to have as

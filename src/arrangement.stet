@@ -32,8 +32,11 @@ pub fn Arrangement.permits(self, window: Evidence) -> Bool {
     (:unclear | :stereo(_) | :unrelated, _) => true
     (:mono(_), :unrelated) => false
     (:mono(alignment), :related(relation)) => relation.agreement(alignment) >= related_correlation
-    (:mono(_), :faint(_) | :one_sided(_)) => true
-    (:dead(side), :faint(live) | :one_sided(live)) => side != live
+    (:mono(alignment), :faint(_, measured)) => {
+      alignment.agreement(measured) is some(agreement) and agreement > -related_correlation
+    }
+    (:mono(_), :one_sided(_)) => true
+    (:dead(side), :faint(live, _) | :one_sided(live)) => side != live
     (:dead(_), :unrelated | :related(_)) => false
   }
 }
@@ -63,7 +66,7 @@ pub fn Arrangement.edge_cost(self) -> Cost {
 // of 400 splits off a passage of 3 seconds, 100 one of 12, and 40 one of 30.
 pub fn Arrangement.cost(self, window: Evidence) -> Cost {
   match (self, window) {
-    (_, :silent | :faint(_)) | (:silent | :dead(_), _) => 0
+    (_, :silent | :faint(_, _)) | (:silent | :dead(_), _) => 0
     (:unclear, _) => 400
     (:mono(alignment), :related(relation)) => mono_cost(alignment, relation)
     (:mono(_), :one_sided(_) | :unrelated) => 400

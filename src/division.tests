@@ -35,6 +35,11 @@ test "silence and faint sound join the run before them, or at the start, the fir
     == [(in_line, 1020), (:unrelated, 520)]
 }
 
+test "a reversed passage that fades in starts at its first faint window" {
+  expect divided([(:mono, 20), (:silence, 5), (:faint_reversed, 3), (:reversed_mono, 20)])
+    == [(in_line, 25), (flipped, 23)]
+}
+
 test "a brief change doesn't split a run" {
   expect divided([(:mono, 20), (each(Window.stereo, :left_only, :late_mono), 2), (:mono, 20)])
     == [(in_line, 42)]

@@ -39,7 +39,7 @@ pub data Relation {
 
 pub type Evidence =
   | silent
-  | faint(Side)      // only this track sounds, but too softly to tell anything about the other
+  | faint(Side, List<Correlation>)  // only this track sounds, and too softly to call the other dead
   | one_sided(Side)  // this track sounds, and the other has at most a weak copy of it
   | unrelated
   | related(Relation)
@@ -67,9 +67,11 @@ pub spec fn is_evidence_of(
     (both.sounds(:left, silent_power), both.sounds(:right, silent_power))
   match found {
     :silent => not left_sounds and not right_sounds
-    :faint(live) => both.sounds(live, silent_power)
+    :faint(live, measured) => both.sounds(live, silent_power)
       and not both.sounds(other(live), silent_power)
       and not both.is_20_db_down(other(live))
+      and measured.size == 2 * max_delay + 1
+      and are_correlations_of(measured, both)
     :one_sided(live) => both.sounds(live, silent_power)
       and both.is_20_db_down(other(live))
       and both.lacks_own_sound(other(live), max_delay, silent_power)
@@ -84,11 +86,15 @@ pub spec fn is_evidence_of(
   }
 }
 
-// How well the channels agree once they're lined up this way. A delay that wasn't measured has no
-// agreement.
+// How well the channels agree once they're lined up this way, if that delay was measured.
+pub fn Alignment.agreement(self, correlations: [Correlation]) -> Correlation? {
+  correlation = try correlations.get(correlations.size / 2 + @delay)
+  if @polarity is :normal { correlation } else { -correlation }
+}
+
+// A delay that wasn't measured has no agreement.
 pub fn Relation.agreement(self, alignment: Alignment) -> Correlation {
-  correlation = @correlations.get(@correlations.size / 2 + alignment.delay) else return 0
-  if alignment.polarity is :normal { correlation } else { -correlation }
+  alignment.agreement(@correlations) else 0
 }
 
 spec fn is_strongest(agreement: Int, measured: [Correlation]) -> Bool {
@@ -192,13 +198,13 @@ fn is_only_a_copy(track_spread: i128, agreement: Correlation, silent_spread: i12
   track_spread * (perfect * perfect - agreement * agreement) <= silent_spread * (perfect * perfect)
 }
 
-// Whether neither track is silent. Only then does `judge` look at the products.
-pub fn do_both_sound(sums: Sums, silent_power: Size) -> Bool {
-  spec softest = min(loudness(sums.left, sums.frames), loudness(sums.right, sums.frames))
-  claim result == (softest > silent_power * sums.frames * sums.frames)
-
-  softer = min(spread(sums.left, sums.frames), spread(sums.right, sums.frames))
-  softer > i128(silent_power) * sums.frames * sums.frames
+// Whether `judge` looks at the products. It doesn't if both tracks are silent, or if one is silent
+// and far softer than the other.
+pub fn needs_products(sums: Sums, silent_power: Size) -> Bool {
+  (left, right) = (spread(sums.left, sums.frames), spread(sums.right, sums.frames))
+  (louder, softer) = (max(left, right), min(left, right))
+  silent_spread = i128(silent_power) * sums.frames * sums.frames
+  softer > silent_spread or silent_spread < louder < softer * dead_ratio
 }
 
 // What the claims mean by a track's loudness. It's kept apart from `spread`, which it checks.
@@ -219,8 +225,8 @@ pub fn judge(window: [u8], depth: Depth, sums: Sums, silent_power: Size) -> Evid
   // It takes sound on one track, 20 dB above the other, to suggest that the other is dead.
   claim if result is :one_sided(:left) { left_sounds and left_loudness >= 100 * right_loudness }
   claim if result is :one_sided(:right) { right_sounds and right_loudness >= 100 * left_loudness }
-  claim if result is :faint(:left) { not right_sounds }
-  claim if result is :faint(:right) { not left_sounds }
+  claim if result is :faint(:left, _) { not right_sounds }
+  claim if result is :faint(:right, _) { not left_sounds }
 
   // The evidence is true of the samples.
   claim is_evidence_of(result, both, sums.products.size / 2, silent_power)
@@ -257,11 +263,10 @@ pub fn judge(window: [u8], depth: Depth, sums: Sums, silent_power: Size) -> Evid
 
   if louder <= silent_spread { return :silent }
   is_far_louder = louder >= softer * dead_ratio
-  if softer <= silent_spread {
-    return if is_far_louder { :one_sided(louder_side) } else { :faint(louder_side) }
-  }
+  if softer <= silent_spread and is_far_louder { return :one_sided(louder_side) }
 
   measured = correlations(window, depth, sums)
+  if softer <= silent_spread { return :faint(louder_side, measured) }
   agreement = strongest(measured).abs()
   proof strongest_decides(measured, agreement, both)
   if agreement < related_correlation { return :unrelated }

@@ -38,7 +38,7 @@ test "a track at exactly the level of silence is silent" {
 test "sound beside hiss is one-sided only if it's much louder" {
   expect judged(program(1), hiss(2)) == :one_sided(:left)
   expect judged(hiss(2), program(1)) == :one_sided(:right)
-  expect judged(hiss(2), noise(frames, 400, 1)) == :faint(:right)
+  expect judged(hiss(2), noise(frames, 400, 1)) is :faint(:right, _)
 }
 
 test "leakage isn't a track's own sound, but a soft program is" {

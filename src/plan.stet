@@ -52,10 +52,14 @@ pub spec fn overlaps(stretch: Stretch, survey: Survey, window: Int) -> Bool {
 pub spec fn spoils(plan: Plan, window: Evidence) -> Bool {
   match (plan.output, window) {
     (:keep | :separate, _) | (_, :silent) => false
-    (:keep_only(kept), :faint(live) | :one_sided(live)) => kept != live
+    (:keep_only(kept), :faint(live, _) | :one_sided(live)) => kept != live
     (:keep_only(_), :unrelated | :related(_)) => true
     (:combine, :unrelated) => true
-    (:combine, :faint(_) | :one_sided(_)) => false
+    (:combine, :one_sided(_)) => false
+    (:combine, :faint(_, measured)) => {
+      correlation = measured.get(measured.size / 2 + plan.advance) else return true
+      if plan.flip { correlation >= 300_000 } else { correlation <= -300_000 }
+    }
     (:combine, :related(relation)) => {
       at = relation.correlations.size / 2 + plan.advance
       correlation = relation.correlations.get(at) else return true

@@ -38,10 +38,10 @@ test "stretches cover the reel, and their plans spoil no window" (
     inside = windows[stretch.start / 10..stretch.end / 10]
     if stretch.start > 0 { expect inside[0] != :silence }
     spoiled: List<Window> = match (stretch.plan.output, stretch.plan.flip) {
-      (:combine, false) => [:programs, :reversed_mono, :reversed_stereo]
+      (:combine, false) => [:programs, :reversed_mono, :reversed_stereo, :faint_reversed]
       (:combine, true) => [:programs, :mono, :hissy_mono, :late_mono, :stereo]
       (:keep_only(:left), _) =>
-        Window.all.filter(w => w is not (:silence | :faint_left | :left_only))
+        Window.all.filter(w => w is not (:silence | :faint_left | :faint_reversed | :left_only))
       (:keep_only(:right), _) =>
         Window.all.filter(w => w is not (:silence | :faint_right | :right_only))
       (:keep | :separate, _) => []

@@ -2,7 +2,7 @@
 import io
 import system
 import ./division { Divider }
-import ./evidence { Evidence, do_both_sound, is_evidence_of, judge }
+import ./evidence { Evidence, is_evidence_of, judge, needs_products }
 import ./pcm { Depth }
 import ./plan { Survey }
 import ./sums { MaxDelay, Width, glance, sum_window }
@@ -59,7 +59,7 @@ pub spec fn Method.is_survey_of(self, survey: Survey, reel: [u8]) -> Bool {
     and @are_windows_of(survey.divider.windows, reel, 0)
 }
 
-// The delayed products are most of the work, and a window with a silent track doesn't need them.
+// The delayed products are most of the work, and a pause or a dead track seldom needs them.
 // A glance only chooses which sums to try first, so a wrong guess costs nothing but time.
 fn Method.judge(self, window: [u8]) -> Evidence {
   claim @is_evidence(result, window)
@@ -69,9 +69,9 @@ fn Method.judge(self, window: [u8]) -> Evidence {
     if judge(window, @depth, all, @silent_power) returns unskipped { result == unskipped }
   }
 
-  if not do_both_sound(glance(window, @depth), @silent_power) {
+  if not needs_products(glance(window, @depth), @silent_power) {
     undelayed = sum_window(window, @depth, 0, @width)
-    if not do_both_sound(undelayed, @silent_power) {
+    if not needs_products(undelayed, @silent_power) {
       return judge(window, @depth, undelayed, @silent_power)
     }
   }

@@ -6,6 +6,7 @@ pub type Window =
   | silence
   | faint_left
   | faint_right
+  | faint_reversed  // Only the left track sounds.
   | left_only
   | right_only
   | programs
@@ -19,8 +20,9 @@ pub type Window =
 pub fn Window.evidence(self) -> Evidence {
   match self {
     :silence => :silent
-    :faint_left => :faint(:left)
-    :faint_right => :faint(:right)
+    :faint_left => :faint(:left, [0, 0, 0])
+    :faint_right => :faint(:right, [0, 0, 0])
+    :faint_reversed => :faint(:left, [-900_000, -999_000, -900_000])
     :left_only => :one_sided(:left)
     :right_only => :one_sided(:right)
     :programs => :unrelated
