@@ -207,6 +207,16 @@ test "a long file with a flaw gets no plan" with scenarios {
   })
 }
 
+test "a big-endian WAV file and a Wave64 file are refused" with scenarios {
+  wave64 = concat(["riff", [0x2e, 0x91, 0xcf, 0x11, 0xa5, 0xd6, 0x28, 0xdb, 0x04, 0xc1, 0, 0]])
+  header = each(concat(["RIFX1234WAVE"]), wave64)
+  with_tool(() => {
+    write_file("x", header + encode(program(1), program(1)))
+    expect run_command("{options} x")
+      == refused("x: this is a WAV file, and only raw samples can be read")
+  })
+}
+
 test "more files than are open at once are planned in order" with scenarios {
   with_tool(() => {
     var names = "", rows = List<Text>()
