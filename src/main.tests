@@ -217,6 +217,34 @@ test "a big-endian WAV file and a Wave64 file are refused" with scenarios {
   })
 }
 
+// The first bytes of each form of WAV file.
+fn wav_starts(size: u32) -> List<List<u8>> {
+  guid = concat(["riff", [0x2e, 0x91, 0xcf, 0x11, 0xa5, 0xd6, 0x28, 0xdb, 0x04, 0xc1, 0, 0]])
+  ["RIFF", "RIFX", "RF64", "BW64"].map(tag => concat([tag, size.le_bytes(), "WAVE"]))
+    + [concat([guid, size.le_bytes(), [0, 0, 0, 0], "wave"])]
+}
+
+test "every form of WAV is refused, but samples that only begin like one aren't" (
+  size: u32,
+  is_long: Bool,
+  depth: Depth,
+) with scenarios {
+  samples = List.filled(if is_long { 12_000 } else { 12 }, u8(0))
+  with_tool(() => {
+    for start in wav_starts(size) {
+      for name in ["x", "-"] {
+        command = "{slow_options} --bits {depth.bits} {name}"
+        (wav, raw) = (start + samples, concat([start[..4], samples[4..]]))
+        write_file("x", wav)
+        expect run_command(command, wav)
+          == refused("{name}: this is a WAV file, and only raw samples can be read")
+        write_file("x", raw)
+        expect run_command(command, raw) is CommandResult { exit_code: 0, stderr: "", .. }
+      }
+    }
+  })
+}
+
 test "more files than are open at once are planned in order" with scenarios {
   with_tool(() => {
     var names = "", rows = List<Text>()
