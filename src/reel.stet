@@ -87,9 +87,13 @@ pub table Flaw | message: Str {
 
 const header_bytes = 12
 
+// Wave64 starts with a GUID, where the other forms of WAV have a tag and a size.
+const wave64_start: [u8] = ['r', 'i', 'f', 'f', 0x2e, 0x91, 0xcf, 0x11, 0xa5, 0xd6, 0x28, 0xdb]
+
 // A header would be read as sound, and could put every frame after it out of step.
 fn is_wav(start: [u8]) -> Bool {
-  ["RIFF", "RF64", "BW64"].any(tag => start.starts_with(tag)) and start.slice(8, 12) == "WAVE".bytes
+  has_tag = ["RIFF", "RIFX", "RF64", "BW64"].any(tag => start.starts_with(tag))
+  (has_tag and start.slice(8, 12) == "WAVE".bytes) or start.starts_with(wave64_start)
 }
 
 // Reads any reel, from start to end.
