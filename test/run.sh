@@ -24,3 +24,16 @@ first,0,480000,0:00:00.0,0:08:00.0,silent,keep both
 long.raw,0,2000000,0:00:00.0,0:33:20.0,silent,keep both
 second,0,480000,0:00:00.0,0:08:00.0,silent,keep both
 END
+
+# The plan has a reel's name byte for byte, even if that's Latin-1 and not UTF-8. The first file is
+# cut into parts, and the second is too short for that.
+long=$(printf 'l\352er.raw')
+short=$(printf 're\353n.raw')
+cp blank.raw "$long"
+head -c 4 blank.raw > "$short"
+"$PROGRAM" "$long" "$short" > plan.csv
+diff - plan.csv <<END
+reel,start,end,from,to,arrangement,plan
+$long,0,480000,0:00:00.0,0:00:10.0,silent,keep both
+$short,0,1,0:00:00.0,0:00:00.0,silent,keep both
+END
