@@ -39,4 +39,4 @@
 - Stereo is never realigned, since its delay may be the spacing of the microphones.
 - Mono whose delay is beyond `--max-delay` is misread, often as stereo or reversed stereo.
 - A reel that's empty, ends inside a frame or has a WAV header is refused, and gets no rows.
-- Reels are printed in the order that they were named.
+- Reels are printed in the order that they were named, and their names byte for byte.

@@ -64,10 +64,10 @@ fn Batch.add(edit self, reels: [FileOrDash], index: Size, may_cut: Bool, method:
   }
 }
 
-type Outcome = found(Findings) | planned(rows: Text) | refused(message: Text)
+type Outcome = found(Findings) | planned(rows: List<u8>) | refused(message: Text)
 type Done { name: Text, outcome: Outcome, ends_reel: Bool }
 
-fn rows(name: Str, survey: Survey, method: Method) -> Text {
+fn rows(name: Str, survey: Survey, method: Method) -> List<u8> {
   // The stretches that are printed keep the rules, for the reel that was surveyed.
   claim before report.rows(_, printed, _) {
     every bytes: List<u8> {
@@ -82,7 +82,8 @@ fn rows(name: Str, survey: Survey, method: Method) -> Text {
     rules.plans_keep_them(survey, bytes, method)
   }
 
-  report.rows(name, stretches, method.rate)
+  // A name that isn't UTF-8 gets its own bytes back, so that it still names the file.
+  system.raw_name_bytes(report.rows(name, stretches, method.rate))
 }
 
 fn Job.run(self, reels: [FileOrDash], files: [ReelFile], method: Method) -> Done {
@@ -170,7 +171,7 @@ fn Printer.add(edit self, take done: Done, method: Method) {
         io.write_stdout(rows(done.name, survey, method))
       }
     }
-    :planned(text) => io.write_stdout(text)
+    :planned(lines) => io.write_stdout(lines)
     :refused(message) => {
       @exit_code = io.report(1, "tapecheck: {system.unquoted_line(message)}")
       @is_refused = true
