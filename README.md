@@ -27,8 +27,9 @@ several times as long.
 | `--max-delay N` | 1/6000 of a second | the longest delay between the tracks to try, up to 128 frames |
 | `--silence DB` | -50 | a track at or below this level, in dBFS, is silent |
 
-Set `--silence` a little above the tapes' hiss and hum. Louder hiss counts as sound, and makes
-pauses and dead tracks look like unrelated programs. A wrong `--bits` can do that to a reel.
+Set `--silence` about 5 dB above the tapes' hiss and hum. Hiss within 3 dB of it makes soft mono
+look like stereo. Louder hiss counts as sound, and makes pauses and dead tracks look like unrelated
+programs. A wrong `--bits` can do that to a reel.
 
 It exits with 1 if a reel couldn't be read, after planning the others, with 2 for a wrong command
 line, and with 3 if the plan couldn't be written.
@@ -64,6 +65,8 @@ in src/lemmas.stet and src/proofs/.
 ## What's proved
 The proofs are about runs that give an answer. Below, a track *sounds* in a window if it's above the
 level of silence there, and loudness and correlation are those of the samples, less their mean.
+Both are taken over the whole window. So the rules don't protect a sound that's too brief or too
+soft to show in that, and a window that's silent on both tracks may get any plan.
 
 **The sums.** For any window and any `--max-delay`, all three versions give exactly the plain sums
 of its bytes. This takes each vector instruction to do what Stet's library says that it does.
