@@ -52,6 +52,8 @@ spec fn do_both_sound(both: Tracks, method: Method) -> Bool {
 }
 
 spec fn harms_nothing(plan: Plan, both: Tracks, method: Method) -> Bool {
+  opaque
+
   keeps_unrelated_apart(plan, both, method)
     and drops_no_sound(plan, both, method)
     and cancels_no_sound(plan, both, method)
@@ -103,4 +105,7 @@ pub proof fn plans_keep_them(survey: Survey, reel: [u8], method: Method) {
   claim if plan_reel(survey) returns stretches { are_kept(stretches, survey, reel, method) }
 
   unspoiled_windows_are_unharmed(survey, reel, method)
+
+  // Without this, the proof needs a long search.
+  windows_show_their_sound(survey, reel, method)
 }

@@ -1,5 +1,24 @@
 part of rules
 
+// What rules 4 and 5 need from each window's evidence.
+proof fn windows_show_their_sound(survey: Survey, reel: [u8], method: Method) {
+  spec (windows, quiet) = (survey.divider.windows, method.silent_power)
+
+  require method.is_survey_of(survey, reel)
+
+  claim every i in 0..survey.divider.count {
+    both = tracks_at(method, reel, i)
+    windows[i] is :silent or both.sounds(:left, quiet) or both.sounds(:right, quiet)
+  }
+
+  claim every i in 0..survey.divider.count {
+    both = tracks_at(method, reel, i)
+    if windows[i] is :one_sided(live) {
+      both.sounds(live, quiet) and both.is_20_db_down(other(live))
+    }
+  }
+}
+
 proof fn unspoiled_windows_are_unharmed(survey: Survey, reel: [u8], method: Method) {
   require method.is_survey_of(survey, reel)
   claim every plan: Plan {
