@@ -29,7 +29,11 @@ several times as long.
 
 Set `--silence` about 5 dB above the tapes' hiss and hum. Hiss within 3 dB of it makes soft mono
 look like stereo. Louder hiss counts as sound, and makes pauses and dead tracks look like unrelated
-programs. A wrong `--bits` can do that to a reel.
+programs.
+
+Check only finished transfers: a file that's still growing is planned as far as it was read, with no
+warning. Never name one pipe twice, as in `- /dev/stdin`: it's shared out between the two, and both
+plans are wrong.
 
 It exits with 1 if a reel couldn't be read, after planning the others, with 2 for a wrong command
 line, and with 3 if the plan couldn't be written.
@@ -47,6 +51,16 @@ places as times. Do a plan's steps in order.
 | dead left, dead right | `keep right` or `keep left` |
 | unrelated | `separate`: make a copy of each channel |
 | unclear (too short or too faint to tell), silent (a whole reel) | `keep both` |
+
+## Limits
+- A wrong `--bits` can get a wrong plan with no warning, often "unrelated".
+- Each half second is judged as a whole. So 40 ms at -41 dBFS on a dead track is dropped, and 0.15
+  seconds of reversed sound within mono is combined. So are two seconds of two programs that happen
+  to correlate by 0.35.
+- A second program below `--silence` may be mixed in or dropped, and a dead track is only found once
+  the other is 20 dB above its hiss. Leakage that's much brighter than its source can pass for a
+  second program.
+- The level of silence and the other thresholds haven't been tried on the archive's own reels.
 
 ## How it works
 Vector code sums each half-second *window* (src/sums.stet), and the sums are judged
