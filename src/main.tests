@@ -217,6 +217,25 @@ test "a big-endian WAV file and a Wave64 file are refused" with scenarios {
   })
 }
 
+const aiff_message = "this is an AIFF file, and only raw samples can be read"
+const flac_message = "this is a FLAC file, and only raw samples can be read"
+
+test "AIFF and FLAC files are refused, and the other reels are planned" with scenarios {
+  sound = encode(program(1), program(1))
+  with_tool(() => {
+    write_file("a.aiff", concat(["FORM0000AIFF", sound]))
+    write_file("b.aifc", concat(["FORM0000AIFC", sound]))
+    write_file("form.raw", concat(["FORM", sound[4..]]))
+    expect run_command("{options} a.aiff b.aifc form.raw") == CommandResult {
+      ..planned(["form.raw,0,8000,0:00:00.0,0:00:04.0,mono,combine"]),
+      exit_code: 1,
+      stderr: "tapecheck: a.aiff: {aiff_message}\ntapecheck: b.aifc: {aiff_message}\n",
+    }
+
+    expect run_command("{options} -", concat(["fLaC", sound])) == refused("-: {flac_message}")
+  })
+}
+
 // The first bytes of each form of WAV file.
 fn wav_starts(size: u32) -> List<List<u8>> {
   guid = concat(["riff", [0x2e, 0x91, 0xcf, 0x11, 0xa5, 0xd6, 0x28, 0xdb, 0x04, 0xc1, 0, 0]])
