@@ -264,6 +264,39 @@ test "every form of WAV is refused, but samples that only begin like one aren't"
   })
 }
 
+test "an AIFF or FLAC header is refused at any length, but samples one byte from it aren't" (
+  size: u32,
+  tail: List<u8>,
+  depth: Depth,
+) with scenarios {
+  headers = [
+    (concat(["FORM", size.be_bytes(), "AIFF"]), aiff_message),
+    (concat(["FORM", size.be_bytes(), "AIFC"]), aiff_message),
+    (concat(["fLaC"]), flac_message),
+  ]
+
+  with_tool(() => {
+    for (header, message) in headers {
+      // The last of these has whole frames, and as a file it's long enough to be cut into parts.
+      long = header + List.filled(6000 - header.size, u8(0))
+      for name in ["x", "-"] {
+        command = "{slow_options} --bits {depth.bits} {name}"
+        for bytes in [header, header + tail, long] {
+          write_file("x", bytes)
+          expect run_command(command, bytes) == refused("{name}: {message}")
+        }
+
+        // Any four bytes may follow FORM.
+        for at in [0, 1, 2, 3, 8, 9, 10, 11].filter(at => at < header.size) {
+          raw = concat([long[..at], [long[at] ^ 0x20], long[at + 1..]])
+          write_file("x", raw)
+          expect run_command(command, raw) is CommandResult { exit_code: 0, stderr: "", .. }
+        }
+      }
+    }
+  })
+}
+
 test "more files than are open at once are planned in order" with scenarios {
   with_tool(() => {
     var names = "", rows = List<Text>()
