@@ -13,6 +13,7 @@
 5. Silence alone is never evidence of a dead track.
 6. A track is never dropped where it has sound of its own.
 7. Channels are never combined in a way that cancels their sound.
+8. A reel with a WAV, AIFF or FLAC header never gets a row.
 
 The half second is the unit. The rules about mixing, dropping and cancelling speak of sound that
 shows over a whole half second.
@@ -42,6 +43,8 @@ shows over a whole half second.
 - Stereo is never realigned, since its delay may be the spacing of the microphones.
 - Mono whose delay is beyond `--max-delay` is misread as stereo, reversed stereo or unrelated.
   Such stereo can be misread too.
-- A reel that's empty, ends inside a frame or has a WAV header is refused, and gets no rows.
+- A reel that's empty or ends inside a frame is refused, and gets no rows.
+- AIFF starts with `FORM`, any four bytes, then `AIFF` or `AIFC`, and FLAC starts with `fLaC`. A reel
+  that only resembles a header is raw samples.
 - A file that shrinks while it's read is refused. One that grows is planned as far as it was read.
 - Reels are printed in the order that they were named, and their names byte for byte.

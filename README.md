@@ -53,7 +53,8 @@ places as times. Do a plan's steps in order.
 | unclear (too short or too faint to tell), silent (a whole reel) | `keep both` |
 
 ## Limits
-- A wrong `--bits` can get a wrong plan with no warning, often "unrelated".
+- WAV, AIFF and FLAC files are refused. Any other format, or a wrong `--bits`, can get a wrong plan
+  with no warning, often "unrelated".
 - Each half second is judged as a whole. So 40 ms at -41 dBFS on a dead track is dropped, and 0.15
   seconds of reversed sound within mono is combined. So are two seconds of two programs that happen
   to correlate by 0.35.
@@ -98,6 +99,8 @@ of its bytes. This takes each vector instruction to do what Stet's library says 
 - If it's read whole, each of its windows is judged once and in order, and every frame is counted.
 - If it's cut into parts, they cover the file, and each is judged from its own windows' bytes. Parts
   of one reel that are added in order make up all of that reel.
+- Neither way accepts a reel that starts with a header that the program knows. That it knows those
+  of WAV, AIFF and FLAC is only tested.
 
 **The stretches,** for a reel that was read in either way:
 - Every frame is in exactly one stretch.

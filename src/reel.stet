@@ -82,7 +82,9 @@ fn Method.judge(self, window: [u8]) -> Evidence {
 pub table Flaw | message: Str {
   empty        | "there are no samples"
   cut_short    | "the last frame is incomplete: check --bits, and that the file is whole"
-  has_header   | "this is a WAV file, and only raw samples can be read"
+  wav          | "this is a WAV file, and only raw samples can be read"
+  aiff         | "this is an AIFF file, and only raw samples can be read"
+  flac         | "this is a FLAC file, and only raw samples can be read"
 }
 
 const header_bytes = 12
@@ -90,10 +92,21 @@ const header_bytes = 12
 // Wave64 starts with a GUID, where the other forms of WAV have a tag and a size.
 const wave64_start: [u8] = ['r', 'i', 'f', 'f', 0x2e, 0x91, 0xcf, 0x11, 0xa5, 0xd6, 0x28, 0xdb]
 
-// A header would be read as sound, and could put every frame after it out of step.
 fn is_wav(start: [u8]) -> Bool {
   has_tag = ["RIFF", "RIFX", "RF64", "BW64"].any(tag => start.starts_with(tag))
   (has_tag and start.slice(8, 12) == "WAVE".bytes) or start.starts_with(wave64_start)
+}
+
+fn is_aiff(start: [u8]) -> Bool {
+  start.starts_with("FORM") and ["AIFF", "AIFC"].any(form => start.slice(8, 12) == form.bytes)
+}
+
+// A header would be read as sound, and could put every frame after it out of step.
+fn header_flaw(start: [u8]) -> Flaw? {
+  if is_wav(start) { return :wav }
+  if is_aiff(start) { return :aiff }
+  if start.starts_with("fLaC") { return :flac }
+  none
 }
 
 // Reads any reel, from start to end.
@@ -101,11 +114,13 @@ pub fn survey(take input: io.Reader, method: Method) -> Survey {
   proved require input.position() == 0 and input.end == system.no_limit
   claim never uses files except [files.read]
   claim every reel: List<u8> {
-    if succeeds and io.holds((old input).name, reel) { method.is_survey_of(result, reel) }
+    if succeeds and io.holds((old input).name, reel) {
+      method.is_survey_of(result, reel) and header_flaw(reel) is none
+    }
   }
 
   if input.fill(header_bytes) == 0 { fail Flaw.empty }
-  if is_wav(input.buffered()) { fail Flaw.has_header }
+  if header_flaw(input.buffered()) is some(flaw) { fail flaw }
 
   window_bytes = method.window_bytes()
   var divider = Divider(method.max_delay), frames = 0
@@ -157,7 +172,9 @@ pub fn open(path: Path, method: Method) -> ReelFile? {
   claim never uses files except [files.read]
   claim if result is some(file) { file.name() == path.display() and file.windows >= 2 }
   claim every reel: List<u8> {
-    if result is some(file) and io.holds(path.display(), reel) { file.fits(reel, method) }
+    if result is some(file) and io.holds(path.display(), reel) {
+      file.fits(reel, method) and header_flaw(reel) is none
+    }
   }
 
   {
@@ -168,7 +185,7 @@ pub fn open(path: Path, method: Method) -> ReelFile? {
     size = file.size()
     windows = size / method.window_bytes()
     if windows < 2 or size % method.depth.frame_bytes != 0 { return none }
-    if is_wav(try file.read_exact(0, header_bytes)) { return none }
+    if header_flaw(try file.read_exact(0, header_bytes)) is not none { return none }
     some(ReelFile { file, size, windows })
   } catch _ {
     none
