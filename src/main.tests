@@ -1,7 +1,7 @@
 // These tests run the real main on a simulated machine, at a low rate to keep the reels small.
 import server/scenarios { CommandResult, run_command, start_command, write_file }
 import ./report
-import ./signals { delayed, encode, level, mixed, noise, scaled }
+import ./signals { delayed, encode, level, mixed, noise, pitch, scaled, speech }
 
 const second = 2000
 const options = "--rate 2000 --max-delay 3"
@@ -104,6 +104,46 @@ test "stereo has its own polarity, whichever track is late" (seed: u32, delay: S
       expect run_command("{options} -", encode(left, scaled(right, -100)))
         == planned(["-,0,1000,0:00:00.0,0:00:00.5,reversed stereo,flip right; keep both"])
     }
+  })
+}
+
+// At this rate, 208 Hz stands for a line-up tone of 10 kHz, and 21 Hz for one of 1 kHz.
+const tone_options = "--rate 1000 --max-delay 8"
+
+test "a line-up tone joins the speech beside it, unless that would cancel it" with scenarios {
+  (high, low, talk) = (pitch(4000, 208), pitch(4000, 21), speech(4000, 1))
+  late_high = pitch(4000, 208, late: 0.3)
+  late_talk = mixed(scaled(talk, 70), scaled(delayed(talk, 1), 30))
+  (first_half, whole) = ("-,0,4000,0:00:00.0,0:00:04.0", "-,0,8000,0:00:00.0,0:00:08.0")
+  cases: List<(List<Int>, List<Int>, List<Text>)> = [
+    (high + talk, late_high + late_talk, ["{whole},mono,combine"]),
+    (
+      high + talk,
+      scaled(late_high + late_talk, -100),
+      ["{whole},reversed mono,flip right; combine"],
+    ),
+    (
+      talk + high,
+      delayed(late_talk + late_high, 1),
+      ["{whole},mono,realign right 1 earlier; combine"],
+    ),
+    (high, late_high, ["{first_half},unclear,keep both"]),
+    (
+      high + talk,
+      scaled(high, -100) + talk,
+      ["{first_half},unclear,keep both", "-,4000,8000,0:00:04.0,0:00:08.0,mono,combine"],
+    ),
+    (low, scaled(low, -100), ["{first_half},reversed mono,flip right; combine"]),
+    (
+      low + high + talk,
+      pitch(4000, 21, late: 0.3) + late_high + late_talk,
+      ["-,0,12000,0:00:00.0,0:00:12.0,mono,combine"],
+    ),
+  ]
+
+  (left, right, rows) = cases[each(0..7)]
+  with_tool(() => {
+    expect run_command("{tone_options} -", encode(left, right)) == planned(rows)
   })
 }
 

@@ -28,6 +28,20 @@ pub fn tone(frames: Size, peak: Int, period: Int) -> List<Int> {
   })
 }
 
+// A tone at 1,000 frames a second, which may be late by part of a frame.
+pub fn pitch(frames: Size, hertz: Int, late: F64 = 0.0) -> List<Int> {
+  List.filled_by(frames, i => {
+    sample = 10_000.0 * (tau * F64(hertz) * (F64(i) - late) / 1000.0).sin()
+    sample.round().to_int() else panic("a sine is finite")
+  })
+}
+
+// Noise without its highs. Like speech, it still matches itself well when it's a frame late.
+pub fn speech(frames: Size, seed: u64) -> List<Int> {
+  white = noise(frames + 8, 2000, seed)
+  List.filled_by(frames, i => white[i..i + 8].sum())
+}
+
 pub fn level(frames: Size, sample: Int) -> List<Int> { List.filled(frames, sample) }
 
 pub fn mixed(a: [Int], b: [Int]) -> List<Int> { List.filled_by(a.size, i => a[i] + b[i]) }
