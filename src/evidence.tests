@@ -1,4 +1,4 @@
-import ./signals { delayed, encode, level, mixed, noise, scaled, tone }
+import ./signals { delayed, encode, level, mixed, noise, plain_correlation, scaled, tone }
 import ./sums { MaxDelay, sum_window }
 
 const frames = 2000
@@ -82,24 +82,6 @@ test "one sound is found at each delay, polarity and balance" {
   expect found.likeness == :same
   expect found.agreement(alignment) == found.best_agreement
   expect found.agreement(Alignment { ..alignment, delay: 5 }) == 0
-}
-
-// The plain version, which takes the offsets off first and works in floats.
-fn plain_correlation(left: [Int], right: [Int], delay: Int) -> F64 {
-  (a, b) = (without_offset(left), without_offset(right))
-  var shared = 0.0, a_energy = 0.0, b_energy = 0.0
-  for i in 0..a.size {
-    shared += a[i] * (b.get(i + delay) else 0.0)
-    a_energy += a[i] * a[i]
-    b_energy += b[i] * b[i]
-  }
-
-  shared / (a_energy * b_energy).sqrt()
-}
-
-fn without_offset(track: [Int]) -> List<F64> {
-  mean = F64(track.sum()) / F64(track.size)
-  track.map(value => F64(value) - mean)
 }
 
 test "correlations match the plain version's" (seed: u32, offset: i8, is_reversed: Bool) {

@@ -1,7 +1,7 @@
 // These tests run the real main on a simulated machine, at a low rate to keep the reels small.
 import server/scenarios { CommandResult, run_command, start_command, write_file }
 import ./report
-import ./signals { delayed, encode, level, mixed, noise, pitch, scaled, speech }
+import ./signals { delayed, encode, level, mixed, noise, pitch, plain_correlation, scaled, speech }
 
 const second = 2000
 const options = "--rate 2000 --max-delay 3"
@@ -144,6 +144,84 @@ test "a line-up tone joins the speech beside it, unless that would cancel it" wi
   (left, right, rows) = cases[each(0..7)]
   with_tool(() => {
     expect run_command("{tone_options} -", encode(left, right)) == planned(rows)
+  })
+}
+
+type Passage =
+  | nothing
+  | mono
+  | late_mono
+  | reversed_mono
+  | stereo
+  | reversed_stereo
+  | programs
+  | dead
+
+type FewWindows = Int where 1 <= it <= 8
+
+fn Passage.frames(self, windows: FewWindows, seed: u64) -> List<u8> {
+  // A dead track is given long enough to be a stretch of its own.
+  frames = 500 * if self is :dead { windows + 6 } else { windows }
+  (a, b) = (speech(frames, seed), noise(frames, 3000, seed + 1))
+  match self {
+    :nothing => []
+    :mono => encode(a, a)
+    :late_mono => encode(a, delayed(a, 1))
+    :reversed_mono => encode(a, scaled(a, -100))
+    :stereo => encode(a, mixed(a, b))
+    :reversed_stereo => encode(a, scaled(mixed(a, b), -100))
+    :programs => encode(a, b)
+    :dead => encode(a, level(frames, 0))
+  }
+}
+
+// The arrangement and the plan that are printed for each window of a reel.
+fn verdicts(input: [u8]) -> List<Text> {
+  var found = List<Text>()
+  for row in run_command("{tone_options} -", input).stdout.lines()[1..] {
+    cells = row.split(',').list()
+    end = cells[2].to_int() else panic("a row's end is a number")
+    found.grow_to(end / 500, "{cells[5]},{cells[6]}")
+  }
+
+  found
+}
+
+// Whether a passage's plan would neither drop nor cancel these tracks.
+fn is_safe(verdict: Str, left: [Int], right: [Int]) -> Bool {
+  if not verdict.ends_with("combine") { return not verdict.starts_with("dead") }
+  correlation = plain_correlation(left, right, if verdict.contains("1 earlier") { 1 } else { 0 })
+  (if verdict.contains("flip") { -correlation } else { correlation }) >= 0.3
+}
+
+type Cycles = Int where 30 <= it <= 240  // in a window
+type Degrees = Int where 0 <= it < 360
+
+test "a steady pitch changes no plan around it, and joins a stretch that's safe for it" (
+  cycles: Cycles,
+  phase: Degrees,
+  lengths: (FewWindows, FewWindows, FewWindows),
+  before: Passage,
+  after: Passage,
+) with scenarios {
+  late = F64(phase) / 360.0 * 500.0 / F64(cycles)
+  (left, right) = (pitch(500, 2 * cycles), pitch(500, 2 * cycles, late))
+  correlations = List.filled_by(17, i => plain_correlation(left, right, i - 8))
+  if correlations.all(one => one < 0.901) or correlations.all(one => one > -0.901) { return }
+
+  (head, tail) = (before.frames(lengths.0, 1), after.frames(lengths.2, 3))
+  tone = List.filled(lengths.1, encode(left, right)).flat_map(window => window)
+  (first, end) = (head.size / 2000, (head.size + tone.size) / 2000)
+  with_tool(() => {
+    found = verdicts(head + tone + tail)
+    with_pause = verdicts(head + List.filled(tone.size, u8(0)) + tail)
+    expect found[..first] == with_pause[..first] and found[end..] == with_pause[end..]
+
+    neighbors = found[..first].last_items(1) + found[end..].first_items(1)
+    safe = neighbors.filter(verdict => is_safe(verdict, left, right))
+    for verdict in found[first..end] {
+      expect if safe.is_empty() { verdict == "unclear,keep both" } else { safe.has(verdict) }
+    }
   })
 }
 

@@ -12,6 +12,10 @@ pub type Output =
 // The right channel is flipped, and moved `advance` frames earlier, before the output is made.
 pub data Plan { flip: Bool = false, advance: Int = 0, output: Output }
 
+pub spec fn Plan.needs_related_tracks(self) -> Bool {
+  @flip or @advance != 0 or @output is :combine
+}
+
 // Stereo is never realigned, since its delay may be the spacing of the microphones.
 pub fn plan_for(arrangement: Arrangement) -> Plan {
   match arrangement {
@@ -106,6 +110,15 @@ pub fn plan_reel(survey: Survey) -> List<Stretch> {
         overlaps(stretch, survey, i)
           and survey.divider.windows[i] is :one_sided(live)
           and live != side
+      }
+    }
+  }
+
+  // A stretch is only flipped, realigned or combined where its tracks were heard to be related.
+  claim every stretch in result {
+    if stretch.plan.needs_related_tracks() {
+      any i in 0..survey.divider.count {
+        overlaps(stretch, survey, i) and survey.divider.windows[i] is :related(_)
       }
     }
   }

@@ -89,10 +89,30 @@ spec fn is_dead_beside_sound(stretch: Stretch, survey: Survey, reel: [u8], metho
   }
 }
 
+// 9. A stretch is only flipped, realigned or combined if its tracks are related in a window that
+// isn't a steady pitch.
+spec fn rests_on_more_than_pitch(
+  stretch: Stretch,
+  survey: Survey,
+  reel: [u8],
+  method: Method,
+) -> Bool {
+  not stretch.plan.needs_related_tracks() or any i in 0..method.window_count(reel) {
+    overlaps(stretch, survey, i) and shows_alignment(tracks_at(method, reel, i), method)
+  }
+}
+
+spec fn shows_alignment(both: Tracks, method: Method) -> Bool {
+  do_both_sound(both, method)
+    and both.are_related(method.max_delay)
+    and not (both.are_measurable() and both.agree_both_ways(method.max_delay, 901_000))
+}
+
 pub spec fn are_kept(stretches: [Stretch], survey: Survey, reel: [u8], method: Method) -> Bool {
   cover(stretches, reel, method) and every stretch in stretches {
     starts_at_sound(stretch, reel, method)
       and is_dead_beside_sound(stretch, survey, reel, method)
+      and rests_on_more_than_pitch(stretch, survey, reel, method)
       and every i in 0..method.window_count(reel) {
         not overlaps(stretch, survey, i)
           or harms_nothing(stretch.plan, tracks_at(method, reel, i), method)

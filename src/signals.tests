@@ -53,3 +53,21 @@ pub fn scaled(samples: [Int], percent: Int) -> List<Int> {
 pub fn delayed(samples: [Int], delay: Int) -> List<Int> {
   List.filled_by(samples.size, i => samples.get(i - delay) else 0)
 }
+
+// The plain version, which takes the offsets off first and works in floats.
+pub fn plain_correlation(left: [Int], right: [Int], delay: Int) -> F64 {
+  (a, b) = (without_offset(left), without_offset(right))
+  var shared = 0.0, a_energy = 0.0, b_energy = 0.0
+  for i in 0..a.size {
+    shared += a[i] * (b.get(i + delay) else 0.0)
+    a_energy += a[i] * a[i]
+    b_energy += b[i] * b[i]
+  }
+
+  shared / (a_energy * b_energy).sqrt()
+}
+
+fn without_offset(track: [Int]) -> List<F64> {
+  mean = F64(track.sum()) / F64(track.size)
+  track.map(value => F64(value) - mean)
+}

@@ -83,6 +83,14 @@ pub spec fn Tracks.are_related(self, max_delay: Int) -> Bool {
   any delay in -max_delay..=max_delay { @agree(delay, 300_000) }
 }
 
+// Whether the correlation is this strong and positive at one delay, and negative at another.
+pub spec fn Tracks.agree_both_ways(self, max_delay: Int, millionths: Int) -> Bool {
+  opaque
+
+  (any delay in -max_delay..=max_delay { @correlate(delay, millionths) })
+    and any delay in -max_delay..=max_delay { @correlate(delay, -millionths) }
+}
+
 // Whether a track is silent, or has only a copy of the other's sound.
 pub spec fn Tracks.lacks_own_sound(self, side: Side, max_delay: Int, silent_power: Int) -> Bool {
   not @sounds(side, silent_power) or any delay in -max_delay..=max_delay {

@@ -1,6 +1,6 @@
 part of rules
 
-// What rules 4 and 5 need from each window's evidence.
+// What rules 4, 5 and 9 need from each window's evidence.
 proof fn windows_show_their_sound(survey: Survey, reel: [u8], method: Method) {
   spec (windows, quiet) = (survey.divider.windows, method.silent_power)
 
@@ -16,6 +16,10 @@ proof fn windows_show_their_sound(survey: Survey, reel: [u8], method: Method) {
     if windows[i] is :one_sided(live) {
       both.sounds(live, quiet) and both.is_20_db_down(other(live))
     }
+  }
+
+  claim every i in 0..survey.divider.count {
+    if windows[i] is :related(_) { shows_alignment(tracks_at(method, reel, i), method) }
   }
 }
 
