@@ -1,9 +1,7 @@
 # Notes
 
 ## Open questions
-- **Should a steady pitch decide the polarity?** A tone that's half a cycle late looks reversed, and
-  we flip it. That happens to a 10 kHz line-up tone that's half a frame late, and to pure held notes
-  from spaced microphones. We could instead never flip where both polarities fit about as well.
+None.
 
 ## Rules that must always hold
 1. The fast sums are exactly the plain version's.
@@ -14,6 +12,8 @@
 6. A track is never dropped where it has sound of its own.
 7. Channels are never combined in a way that cancels their sound.
 8. A reel with a WAV, AIFF or FLAC header never gets a row.
+9. A steady pitch never by itself makes a stretch be flipped, realigned or combined.
+10. A steady pitch that joins a stretch is never cancelled or dropped by that stretch's plan.
 
 The half second is the unit. The rules about mixing, dropping and cancelling speak of sound that
 shows over a whole half second.
@@ -37,6 +37,15 @@ shows over a whole half second.
 - A track that has only a copy of the other, 20 dB or more down, is dead: that's leakage.
 - Sound that's less than 20 dB above a silent track is too faint to name, and joins a stretch beside
   it. But it's never combined where the tracks' correlation would be -0.3 or below.
+- A half second is a steady pitch if its tracks are related, and their correlation is 0.9 or more at
+  one delay that's tried, and -0.9 or less at another. It's no evidence of any arrangement, polarity
+  or delay, so the sound around it is divided as if it were a pause.
+- However long it lasts, a steady pitch joins the stretch before it, or else the one after, if that
+  one's plan allows. Mono takes it at a correlation of 0.3 after its flip and realignment, a dead
+  track never does, and a plan that keeps both tracks always does, even with a flip. Otherwise it's
+  unclear.
+- If a steady pitch cuts a stretch in two, a part with no evidence of its own for that arrangement,
+  such as faint sound, also joins the stretch after it or is unclear.
 - A brief change stays in the stretch around it. But a window that this stretch's plan would spoil
   is always split off, as unclear if it's too short to name.
 - It's always the right channel that's flipped or moved, since the samples can't say which is wrong.

@@ -50,9 +50,16 @@ places as times. Do a plan's steps in order.
 | reversed mono, reversed stereo | `flip right`, and then as above |
 | dead left, dead right | `keep right` or `keep left` |
 | unrelated | `separate`: make a copy of each channel |
-| unclear (too short or too faint to tell), silent (a whole reel) | `keep both` |
+| unclear (too short or too faint to tell, or a steady pitch), silent (a whole reel) | `keep both` |
+
+A high line-up tone fits about as well flipped and half a cycle later, so it's no evidence of any
+arrangement. Such a *steady pitch* correlates by 0.9 or more at one of the delays tried, and by -0.9
+or less at another. It joins a stretch beside it whose plan won't cancel or drop it, and otherwise
+it's unclear.
 
 ## Limits
+- A pitch that isn't steady by that rule, such as a low held note from spaced microphones, is judged
+  like any other sound, and can still be flipped.
 - WAV, AIFF and FLAC files are refused. Any other format, or a wrong `--bits`, can get a wrong plan
   with no warning, often "unrelated".
 - Each half second is judged as a whole. So 40 ms at -41 dBFS on a dead track is dropped, and 0.15
@@ -90,6 +97,7 @@ of its bytes. This takes each vector instruction to do what Stet's library says 
 - It's judged silent exactly when neither track sounds.
 - It's judged unrelated if both tracks sound, and their correlation is weaker than 0.3 at every
   delay that's tried.
+- It's only judged a steady pitch if its correlation reaches 0.9 at one delay and -0.9 at another.
 - No measured correlation has the wrong sign, or is stronger than the true one at its delay. If
   each track has 500 frames and a variance of at least 1, it's also less than 0.001 weaker, and a
   window is only judged unrelated if its correlations are all weaker than 0.301.
@@ -115,6 +123,11 @@ of its bytes. This takes each vector instruction to do what Stet's library says 
   at least +0.3 after the plan's flip and realignment.
 - Where only one track sounds and the other is less than 20 dB down, they're only combined if that
   correlation is above -0.301. This too takes 500 frames and a variance of at least 1 in each track.
+- A stretch is only flipped, realigned or combined if it has a window whose tracks both sound and
+  are related, and which isn't a steady pitch. That is, its correlation doesn't reach both +0.901
+  and -0.901, given 500 frames and a variance of at least 1 in each track.
+- Where a window was judged a steady pitch, neither track is dropped, and they're only combined if
+  their measured correlation is at least +0.3 after the plan's flip and realignment.
 
 ## What's checked as it runs
 A file's parts have to come back from the cores each once and in order, and a reel has to have as
@@ -127,6 +140,8 @@ many windows as its frames make. Otherwise the program stops before it prints th
   meet the rules above. All of the test sound is made up, and none is from a real tape.
 - The search finds the same division as a plain version that keeps every window. Adding silent
   windows never changes how the rest is divided.
+- A steady pitch sways the sound around it no more than a pause does, and joins a stretch beside it
+  whenever one will do.
 - A converter's offset never changes how a window is judged.
 - Reading options, converting decibels to the level of silence, and writing the stretches as CSV.
 - The machine code. The scripts in test/ only run the sums that suit the processor, so

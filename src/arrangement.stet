@@ -4,7 +4,7 @@ import ./sums { MaxDelay }
 
 pub type Arrangement =
   | silent   // only a whole reel is ever called this
-  | unclear  // too short or too faint to tell
+  | unclear  // too short or too faint to tell, or a steady pitch that no neighbor takes
   | stereo(Polarity)
   | unrelated
   | mono(Alignment)
@@ -32,12 +32,15 @@ pub fn Arrangement.permits(self, window: Evidence) -> Bool {
     (:unclear | :stereo(_) | :unrelated, _) => true
     (:mono(_), :unrelated) => false
     (:mono(alignment), :related(relation)) => relation.agreement(alignment) >= related_correlation
+    (:mono(alignment), :steady_pitch(measured)) => {
+      alignment.agreement(measured) is some(agreement) and agreement >= related_correlation
+    }
     (:mono(alignment), :faint(_, measured)) => {
       alignment.agreement(measured) is some(agreement) and agreement > -related_correlation
     }
     (:mono(_), :one_sided(_)) => true
     (:dead(side), :faint(live, _) | :one_sided(live)) => side != live
-    (:dead(_), :unrelated | :related(_)) => false
+    (:dead(_), :unrelated | :related(_) | :steady_pitch(_)) => false
   }
 }
 
@@ -66,7 +69,7 @@ pub fn Arrangement.edge_cost(self) -> Cost {
 // of 400 splits off a passage of 3 seconds, 100 one of 12, and 40 one of 30.
 pub fn Arrangement.cost(self, window: Evidence) -> Cost {
   match (self, window) {
-    (_, :silent | :faint(_, _)) | (:silent | :dead(_), _) => 0
+    (_, :silent | :faint(_, _) | :steady_pitch(_)) | (:silent | :dead(_), _) => 0
     (:unclear, _) => 400
     (:mono(alignment), :related(relation)) => mono_cost(alignment, relation)
     (:mono(_), :one_sided(_) | :unrelated) => 400

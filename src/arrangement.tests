@@ -17,16 +17,19 @@ test "each kind of window is best explained by its own arrangement" {
   expect best_for(:left_only) == :dead(:right)
   expect best_for(:right_only) == :dead(:left)
   expect best_for(:faint_left) == :unclear
+  expect best_for(each(Window.pitch, :reversed_pitch)) == :unclear
   expect best_for(:silence) is none
 }
 
 test "mono never takes a window that mixing would spoil" {
   mono = Arrangement.mono(Alignment { polarity: :normal, delay: 0 })
-  expect not mono.permits(each(Window.programs, :reversed_mono, :reversed_stereo).evidence())
+  expect not mono.permits(
+    each(Window.programs, :reversed_mono, :reversed_stereo, :reversed_pitch).evidence()
+  )
 }
 
 test "a track that sounds isn't dead" {
   expect Arrangement.dead(:left).permits(each(Window.silence, :faint_right, :right_only).evidence())
   expect not Arrangement.dead(:left)
-    .permits(each(Window.faint_left, :left_only, :programs, :mono).evidence())
+    .permits(each(Window.faint_left, :left_only, :programs, :mono, :pitch).evidence())
 }

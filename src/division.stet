@@ -3,6 +3,10 @@
 // Single windows are often misleading, so this looks for a division that's cheap as a whole, by
 // the Viterbi algorithm. For each arrangement it keeps the cheapest division so far whose last run
 // has that arrangement.
+//
+// A steady pitch is no evidence, so the search weighs it as it does a pause. But if a run doesn't
+// permit it, it cuts that run in two at no cost. What's cut out goes to the next run as far as that
+// permits it, and the rest is unclear.
 import ./arrangement { Arrangement, candidates }
 import ./evidence { Evidence }
 import ./sums { MaxDelay }
@@ -38,29 +42,67 @@ pub spec fn covers(runs: [Run], size: Int) -> Bool {
     and every i in 1..runs.size { runs[i - 1].end == runs[i].first }
 }
 
+// A run that's over, and the one before it. Any windows between the two are unclear.
+type ClosedRun { run: Run, before: Run? }
+
 // The last run of a division, which may still grow, and the one before it.
 // `cost` is that of the whole division.
 // `is_shown` says whether any window of this run has been evidence for its arrangement.
-type OpenRun { run: Run, before: Run?, cost: Int, is_shown: Bool }
+type OpenRun { run: Run, before: ClosedRun?, cost: Int, is_shown: Bool = false }
 
-spec fn is_closed_at(slot: Run?, windows: [Evidence], done: Int) -> Bool {
-  run = slot else return true
-  run.end == done and is_justified(run, windows)
+// One arrangement's part of the search. A run of it that lasts until now can start at `earliest`.
+type Slot { arrangement: Arrangement, earliest: Size, open: OpenRun? }
+
+spec fn sounds_at(at: Int, windows: [Evidence]) -> Bool {
+  0 <= at < windows.size and windows[at] is not :silent
+}
+
+// Whether a run may start at `first`. If it's the first one, any windows before it have some sound.
+spec fn may_follow(before: Run?, first: Int, windows: [Evidence]) -> Bool {
+  match before {
+    some(run) => run.end <= first
+    none => first == 0 or any i in 0..first { sounds_at(i, windows) }
+  }
+}
+
+spec fn is_closed(closed: ClosedRun, windows: [Evidence]) -> Bool {
+  is_justified(closed.run, windows)
+    and sounds_at(closed.run.end, windows)
+    and may_follow(closed.before, closed.run.first, windows)
+}
+
+spec fn are_closed(ended: Map<Run, ClosedRun>, windows: [Evidence]) -> Bool {
+  every run, closed in ended { closed.run == run and is_closed(closed, windows) }
 }
 
 // What holds of an open run, if there is one, when `done` windows have been taken.
-spec fn is_open_at(slot: OpenRun?, windows: [Evidence], done: Int) -> Bool {
-  one = slot else return true
+spec fn is_open_at(open: OpenRun?, windows: [Evidence], done: Int) -> Bool {
+  one = open else return true
   one.run.end == done
     and permits_all(one.run, windows)
-    and starts_at_sound(one.run, windows)
+    and (one.run.first == done or starts_at_sound(one.run, windows))
     and (not one.is_shown or has_evidence(one.run, windows))
-    and is_closed_at(one.before, windows, one.run.first)
+    and may_follow(one.before?.run, one.run.first, windows)
+    and (one.before is not some(closed) or is_closed(closed, windows))
 }
 
-fn OpenRun.new(arrangement: Arrangement, before: Run?, cost: Int) -> OpenRun {
-  first = before?.end else 0
-  OpenRun { run: Run { first, end: first, arrangement }, before, cost, is_shown: false }
+spec fn Slot.is_at(self, windows: [Evidence], done: Int) -> Bool {
+  @earliest <= done <= windows.size
+    and (every i in @earliest..done { @arrangement.permits(windows[i]) })
+    and (@earliest == 0 or @earliest == done or sounds_at(@earliest, windows))
+    and may_follow(none, @earliest, windows)
+    and is_open_at(@open, windows, done)
+    and (@open is not some(one)
+      or (one.run.arrangement == @arrangement
+        and one.run.first == max(@earliest, one.before?.run.end else 0)))
+}
+
+// A division may end once its last run is shown, or the part of it before a steady pitch was.
+fn OpenRun.may_end(self) -> Bool { @is_shown or @before?.run.arrangement == @run.arrangement }
+
+// The last run that was shown, if this division ends here.
+fn OpenRun.close(self) -> ClosedRun? {
+  if @is_shown { ClosedRun { run: @run, before: @before?.run } } else { @before }
 }
 
 fn OpenRun.closing_cost(self) -> Int { @cost + @run.arrangement.edge_cost() }
@@ -72,95 +114,109 @@ fn OpenRun.extend(edit self, window: Evidence) {
 }
 
 // Finds the cheapest division that may end here. The reel's own end has no edge to pay for.
-fn cheapest(open: [OpenRun?], is_reel_end: Bool) -> OpenRun? {
-  claim if result is some(one) { one.is_shown and open.has(result) }
+fn cheapest(slots: [Slot], is_reel_end: Bool) -> OpenRun? {
+  claim if result is some(one) {
+    one.may_end() and any slot in slots { slot.open == result }
+  }
 
   var best: Size? = none, best_cost = 0
-  for i, slot in open {
-    if slot is some(one) and one.is_shown {
+  for i, slot in slots {
+    if slot.open is some(one) and one.may_end() {
       cost = if is_reel_end { one.cost } else { one.closing_cost() }
       if best is none or cost < best_cost { (best, best_cost) = (i, cost) }
     }
   }
 
-  open[try best]
+  slots[try best].open
 }
 
-// Takes one more window into an arrangement's run. If that's no dearer, it starts a new run after
-// `closed` instead, so a stretch lasts until there's evidence for the next.
-inline fn advance(
-  edit slot: OpenRun?,
-  arrangement: Arrangement,
-  closed: OpenRun?,
+// Starts a run that has all the windows that it can, up to `end`.
+fn Slot.start(edit self, before: ClosedRun?, cost: Int, end: Size) {
+  first = max(@earliest, before?.run.end else 0)
+  @open = OpenRun { run: Run { first, end, arrangement: @arrangement }, before, cost }
+}
+
+// Takes the window at `at` into this arrangement's run. If that's no dearer, it starts a new run
+// after `rival` instead, so a stretch lasts until there's evidence for the next.
+inline fn Slot.advance(
+  edit self,
+  rival: OpenRun?,
   window: Evidence,
+  at: Size,
+  edit ended: Map<Run, ClosedRun>,
   windows: ProofOnly<List<Evidence>>,
 ) {
-  proved require windows.size > 0 and identical(windows[windows.size - 1], window)
-  proved require is_open_at(slot, windows, windows.size - 1)
-  proved require is_closed_at(closed?.run, windows, windows.size - 1)
-  proved require if slot is some(one) { one.run.arrangement == arrangement }
-  claim is_open_at(slot, windows, windows.size)
-  claim if slot is some(one) { one.run.arrangement == arrangement }
+  proved require windows.size == at + 1 and identical(windows[at], window)
+  proved require @is_at(windows, at), is_open_at(rival, windows, at), are_closed(ended, windows)
+  claim @is_at(windows, at + 1), are_closed(ended, windows)
 
-  if not arrangement.permits(window) {
-    slot = none
+  // A steady pitch neither rules out a division nor adds to its cost.
+  claim if window is :steady_pitch(_) { @open?.cost == (old @open)?.cost }
+
+  // A pause right after a window that's left out is left out too, so that a run starts at sound.
+  is_ignored = window is :silent | :steady_pitch(_)
+  if not @arrangement.permits(window) or (window is :silent and 0 < @earliest == at) {
+    @earliest = at + 1
+    if is_ignored and @open is some(one) {
+      if one.is_shown and one.before is some(closed) { ended[closed.run] = closed }
+      @start(one.close(), one.cost, at + 1)
+    } else {
+      @open = none
+    }
+
     return
   }
 
-  if window is not :silent and closed is some(before) and before.run.arrangement != arrangement {
-    cost = before.closing_cost() + arrangement.edge_cost()
-    if slot is not some(kept) or cost <= kept.cost { slot = OpenRun(arrangement, before.run, cost) }
+  if not is_ignored and rival is some(before) and before.run.arrangement != @arrangement {
+    cost = before.closing_cost() + @arrangement.edge_cost()
+    if @open is not some(kept) or cost <= kept.cost { @start(before.close(), cost, at) }
   }
 
-  if edit slot is some(one) { one.extend(window) }
+  if edit @open is some(one) { one.extend(window) }
 }
 
-// Divides a reel as its windows are added, and keeps none of them. `ending_at` has the runs that a
-// division may have before its last two, by their ends.
+// Divides a reel as its windows are added, and keeps none of them. `ended` has the runs that a
+// division may have before its last two.
 pub type Divider {
-  arrangements: List<Arrangement>,
-  open: List<OpenRun?>,
-  ending_at: Map<Size, Run> = Map(),
+  slots: List<Slot>,
+  ended: Map<Run, ClosedRun> = Map(),
   has_sound: Bool = false,
   pub readonly count: Size = 0,
   pub readonly windows: ProofOnly<List<Evidence>> = proof_only([]),
 }
-  claim @windows.size == @count and @open.size == @arrangements.size
+  claim @windows.size == @count
   claim @has_sound or every window in @windows { window is :silent }
-  claim every i in 0..@open.size { is_open_at(@open[i], @windows, @count) }
-  claim every i in 0..@open.size {
-    if @open[i] is some(one) { one.run.arrangement == @arrangements[i] }
-  }
-
-  claim every end, run in @ending_at { is_closed_at(run, @windows, end) }
+  claim every i in 0..@slots.size { @slots[i].is_at(@windows, @count) }
+  claim are_closed(@ended, @windows)
 
 pub fn Divider.new(max_delay: MaxDelay) -> Divider {
   claim result.count == 0
 
-  arrangements = candidates(max_delay)
-  open = List.filled_by(arrangements.size, i => some(OpenRun(arrangements[i], none, 0)))
-  Divider { arrangements, open }
+  slots = candidates(max_delay).map(arrangement => {
+    open = OpenRun { run: Run { first: 0, end: 0, arrangement }, before: none, cost: 0 }
+    Slot { arrangement, earliest: 0, open }
+  })
+
+  Divider { slots }
 }
 
 pub fn Divider.add(edit self, window: Evidence) {
   claim @windows == old @windows + [window]
 
   // One more window changes nothing that holds of the earlier ones.
-  prove every i in 0..@open.size { is_open_at(@open[i], @windows + [window], @count) }
+  prove every i in 0..@slots.size { @slots[i].is_at(@windows + [window], @count) }
+  prove are_closed(@ended, @windows + [window])
 
   @windows = proof_only(@windows + [window])
-  closed = cheapest(@open, is_reel_end: false)
-  if closed?.before is some(run) { @ending_at[run.end] = run }
-  for i in 0..@open.size {
-    // The runs before `i` have taken the new window, and the rest haven't yet.
-    invariant @open.size == @arrangements.size
-    invariant every j in 0..i { is_open_at(@open[j], @windows, @count + 1) }
-    invariant every j in i..@open.size { is_open_at(@open[j], @windows, @count) }
-    invariant every j in 0..@open.size {
-      if @open[j] is some(one) { one.run.arrangement == @arrangements[j] }
-    }
+  best = cheapest(@slots, is_reel_end: false)
+  if best?.before is some(closed) { @ended[closed.run] = closed }
+  for i in 0..@slots.size {
+    // The slots before `i` have taken the new window, and the rest haven't yet.
+    invariant every j in 0..i { @slots[j].is_at(@windows, @count + 1) }
+    invariant every j in i..@slots.size { @slots[j].is_at(@windows, @count) }
+    invariant are_closed(@ended, @windows)
 
-    advance(edit @open[i], @arrangements[i], closed, window, @windows)
+    @slots[i].advance(best, window, @count, edit @ended, @windows)
   }
 
   @has_sound = @has_sound or window is not :silent
@@ -173,22 +229,39 @@ pub fn Divider.runs(self) -> List<Run> {
   claim every run in result { is_justified(run, @windows) }
 
   if not @has_sound { return [Run { first: 0, end: @count, arrangement: :silent }] }
-  last = cheapest(@open, is_reel_end: true) else panic("any sound may be called unclear")
-  var runs: List<Run> = [last.run], first = last.run.first
-  if last.before is some(run) {
-    runs.push(run)
-    first = run.first
+  last = cheapest(@slots, is_reel_end: true) else panic("any sound may be called unclear")
+
+  // These go backward from the reel's end to `first`.
+  var runs = List<Run>(), first = @count, next = last.before
+  if last.is_shown {
+    runs.push(last.run)
+    first = last.run.first
   }
 
-  while first > 0 {
-    invariant runs.size > 0 and runs[0] == last.run and runs[runs.size - 1].first == first
+  while next is some(closed) {
+    invariant first <= @count and may_follow(next?.run, first, @windows)
+    invariant next is not some(one) or is_closed(one, @windows)
+    invariant if runs.size == 0 {
+      first == @count
+    } else {
+      runs[0].end == @count and runs[runs.size - 1].first == first
+    }
+
     invariant every i in 1..runs.size { runs[i].end == runs[i - 1].first }
     invariant every run in runs { is_justified(run, @windows) }
     decreases first
 
-    run = @ending_at.get(first) else panic("a run only starts where another has closed")
-    runs.push(run)
-    first = run.first
+    if closed.run.end < first {
+      runs.push(Run { first: closed.run.end, end: first, arrangement: :unclear })
+    }
+
+    runs.push(closed.run)
+    first = closed.run.first
+    next = closed.before.map(run => @ended.get(run) else panic("a run only follows one that ended"))
+  }
+
+  if first > 0 {
+    runs.push(Run { first: 0, end: first, arrangement: :unclear })
   }
 
   runs.reversed()

@@ -82,6 +82,34 @@ test "silence on both tracks adds nothing to the case for a dead track" {
     == [(:unrelated, 5045)]
 }
 
+test "a steady pitch of any length joins a run beside it that permits it" {
+  count = each(1, 5000)
+  expect divided([(:pitch, count), (:late_mono, 1), (:pitch, count)]) == [(late, 2 * count + 1)]
+  expect divided([(:mono, 20), (:reversed_pitch, count), (:silence, 3), (:reversed_mono, 20)])
+    == [(in_line, 20), (flipped, count + 23)]
+  expect divided([(:left_only, 40), (:pitch, count), (:faint_left, 3), (:programs, 20)])
+    == [(:dead(:right), 40), (:unrelated, count + 23)]
+  expect divided([(:mono, 20), (:pitch, count), (:reversed_pitch, count), (:reversed_mono, 20)])
+    == [(in_line, 20 + count), (flipped, count + 20)]
+}
+
+test "a steady pitch that no neighbor permits is unclear, with the pause after it" {
+  expect divided([(:silence, 2), (:pitch, 5000), (:silence, 3)]) == [(:unclear, 5005)]
+  expect divided([(:mono, 20), (:silence, 2), (:reversed_pitch, 9), (:silence, 3), (:mono, 20)])
+    == [(in_line, 22), (:unclear, 12), (in_line, 20)]
+  expect divided([(:left_only, 20), (:pitch, 9), (:faint_left, 3), (:pitch, 9), (:left_only, 1)])
+    == [(:dead(:right), 20), (:unclear, 21), (:dead(:right), 1)]
+}
+
+// In each of these, another arrangement would permit the pitch, and explain the rest nearly as
+// well.
+test "a steady pitch doesn't sway the sound beside it" {
+  expect divided([(:reversed_pitch, 20), (:mono, 1)]) == [(:unclear, 20), (in_line, 1)]
+  expect divided([(:left_only, 1), (:pitch, 20)]) == [(:dead(:right), 1), (:unclear, 20)]
+  expect divided([(:mono, 20), (:reversed_pitch, 20), (:hissy_mono, 20)])
+    == [(in_line, 20), (:unclear, 20), (in_line, 20)]
+}
+
 type Count = Int where 1 <= it <= 40
 
 test "silence never changes how the sound is divided" (passages: List<(Window, Count, Bool)>) {
@@ -106,5 +134,24 @@ test "the runs match the plain version's" (passages: List<(Window, Count)>, last
   for longest in [2, 8, 40] {
     windows = repeated(passages.map(((window, count)) => (window, count % longest + 1))) + [last]
     expect runs_of(windows) == plain_divide(windows.map(window => window.evidence()), 1)
+  }
+}
+
+type Pitch = Window where it is :pitch | :reversed_pitch
+
+test "around steady pitches, the runs match the plain version's, and no two in a row are alike" (
+  passages: List<(Pitch?, Window, Count)>,
+  last: Window,
+) {
+  for longest in [1, 3, 12] {
+    var windows = List<Window>()
+    for (pitch, window, count) in passages {
+      if pitch is some(one) { windows.push(one) }
+      windows.grow_by(count % longest + 1, window)
+    }
+
+    runs = runs_of(windows + [last])
+    expect runs == plain_divide((windows + [last]).map(window => window.evidence()), 1)
+    for i in 1..runs.size { expect runs[i - 1].arrangement != runs[i].arrangement }
   }
 }

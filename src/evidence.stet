@@ -19,6 +19,7 @@ pub type Correlation = Int where -perfect <= it <= perfect
 
 pub const related_correlation = 300_000
 const mono_correlation = 970_000
+const pitch_correlation = 900_000
 
 // A track has to have this many times the other's power, 20 dB, to suggest that the other is dead.
 const dead_ratio = 100
@@ -43,6 +44,7 @@ pub type Evidence =
   | one_sided(Side)  // this track sounds, and the other has at most a weak copy of it
   | unrelated
   | related(Relation)
+  | steady_pitch(List<Correlation>)  // related, but about as well in either polarity
 
 // Whether each correlation has the true one's sign and delay. It's never stronger than the true
 // one, and is hardly any weaker.
@@ -83,6 +85,13 @@ pub spec fn is_evidence_of(
       and both.are_related(max_delay)
       and relation.correlations.size == 2 * max_delay + 1
       and are_correlations_of(relation.correlations, both)
+      and not (both.are_measurable() and both.agree_both_ways(max_delay, 901_000))
+    :steady_pitch(measured) => left_sounds
+      and right_sounds
+      and both.are_related(max_delay)
+      and measured.size == 2 * max_delay + 1
+      and are_correlations_of(measured, both)
+      and both.agree_both_ways(max_delay, 900_000)
   }
 }
 
@@ -193,6 +202,13 @@ fn polarity(correlations: [Correlation]) -> Polarity {
   if best < 0 and (is_opposed or is_unrivaled) { :reversed } else { :normal }
 }
 
+// A high tone fits about as well upside down and half a cycle later, so it can't say which is
+// right.
+fn is_steady_pitch(correlations: [Correlation]) -> Bool {
+  correlations.any(correlation => correlation >= pitch_correlation)
+    and correlations.any(correlation => correlation <= -pitch_correlation)
+}
+
 // Whether a track is silent once the best copy of the other track is taken from it.
 fn is_only_a_copy(track_spread: i128, agreement: Correlation, silent_spread: i128) -> Bool {
   track_spread * (perfect * perfect - agreement * agreement) <= silent_spread * (perfect * perfect)
@@ -277,6 +293,9 @@ pub fn judge(window: [u8], depth: Depth, sums: Sums, silent_power: Size) -> Evid
     proof copy_lacks_own_sound(measured, agreement, both, other(louder_side), softer, silent_power)
     return :one_sided(louder_side)
   }
+
+  proof extremes_decide(measured, both)
+  if is_steady_pitch(measured) { return :steady_pitch(measured) }
 
   likeness: Likeness = if agreement >= mono_correlation {
     :same

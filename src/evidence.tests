@@ -107,10 +107,17 @@ test "soft mono under hiss isn't taken for stereo" {
     == :close
 }
 
+// The polarity that two tones' correlations suggest, even if they're a steady pitch and it's
+// unused.
+fn polarity_of(left: [Int], right: [Int]) -> Polarity {
+  if judged(left, right) is :steady_pitch(measured) { return polarity(measured) }
+  relation(left, right).polarity
+}
+
 test "a high tone that's a little late isn't reversed" {
   high = tone(frames, 10_000, 7)
   late = mixed(delayed(high, 1), scaled(delayed(high, 0), 100))
-  expect relation(high, late).polarity == :normal
+  expect polarity_of(high, late) == :normal
 }
 
 test "a tone that's less than a quarter of a cycle late isn't reversed, at any pitch" {
@@ -120,7 +127,21 @@ test "a tone that's less than a quarter of a cycle late isn't reversed, at any p
   shift = (period * late / 100).floor_mod(period)
   left = List.filled_by(frames, i => fine[10 * i])
   right = List.filled_by(frames, i => fine[10 * i + shift])
-  expect relation(left, right).polarity == :normal
+  expect polarity_of(left, right) == :normal
+}
+
+test "a steady pitch takes 0.9 at one delay, and -0.9 at another" {
+  expect is_steady_pitch([-900_000, 0, 900_000])
+  expect not is_steady_pitch([-899_999, 0, perfect])
+  expect not is_steady_pitch([-perfect, 0, 899_999])
+}
+
+test "a tone is a steady pitch if the delays reach half its cycle, and both tracks have it" {
+  (high, low) = (tone(frames, 10_000, 8), tone(frames, 10_000, 48))
+  expect judged(high, scaled(high, each(100, -100, 20))) is :steady_pitch(_)
+  expect judged(low, low) is :related(_)
+  expect judged(high, scaled(high, 5)) == :one_sided(:left)
+  expect judged(scaled(high, 2), scaled(high, 1)) is :faint(:left, _)
 }
 
 test "any samples can be judged" (pairs: List<(i16, i16)>, quiet: u8) {

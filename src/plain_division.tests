@@ -51,9 +51,48 @@ fn advance(
   (try current).extended(window)
 }
 
+// Divides the reel as if each steady pitch were a pause, and only then finds the pitches a place.
 pub fn plain_divide(windows: [Evidence], max_delay: MaxDelay) -> List<Run> {
   require not windows.is_empty()
 
+  paused = windows.map(window => if window is :steady_pitch(_) { Evidence.silent } else { window })
+  var kept = search(paused, max_delay)
+    .flat_map(run => keep_shown(run.arrangement, windows[run.first..run.end]))
+
+  // What's left joins the run after it, as far as that permits it.
+  for i in reverse 0..windows.size - 1 {
+    if kept[i] is none and kept[i + 1] is some(next) and next.permits(windows[i]) { kept[i] = next }
+  }
+
+  var runs = List<Run>()
+  for i, window in windows {
+    arrangement = kept[i] else :unclear
+    if edit runs.last() is some(run) and (window is :silent or run.arrangement == arrangement) {
+      run.end += 1
+    } else {
+      runs.push(Run { first: i, end: i + 1, arrangement })
+    }
+  }
+
+  runs
+}
+
+// A run keeps each passage of windows that it permits, if one of them is evidence for it.
+fn keep_shown(arrangement: Arrangement, windows: [Evidence]) -> List<Arrangement?> {
+  if arrangement is :silent and windows.any(window => window is not :silent) {
+    return List.filled(windows.size, none)
+  }
+
+  var kept = List<Arrangement?>()
+  for passage in windows.chunks_by(window => arrangement.permits(window)) {
+    is_kept = passage.any(window => arrangement.is_shown_by(window))
+    kept.grow_by(passage.size, if is_kept { arrangement } else { none })
+  }
+
+  kept
+}
+
+fn search(windows: [Evidence], max_delay: MaxDelay) -> List<Run> {
   if windows.all(window => window is :silent) {
     return [Run { first: 0, end: windows.size, arrangement: :silent }]
   }

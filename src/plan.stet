@@ -1,7 +1,7 @@
 // What to do with each stretch of a reel to make its listening copy.
 import ./arrangement { Arrangement }
 import ./division { Divider }
-import ./evidence { Evidence, Side }
+import ./evidence { Evidence, Relation, Side }
 
 pub type Output =
   | keep  // both channels, side by side
@@ -57,16 +57,15 @@ pub spec fn spoils(plan: Plan, window: Evidence) -> Bool {
   match (plan.output, window) {
     (:keep | :separate, _) | (_, :silent) => false
     (:keep_only(kept), :faint(live, _) | :one_sided(live)) => kept != live
-    (:keep_only(_), :unrelated | :related(_)) => true
+    (:keep_only(_), :unrelated | :related(_) | :steady_pitch(_)) => true
     (:combine, :unrelated) => true
     (:combine, :one_sided(_)) => false
     (:combine, :faint(_, measured)) => {
       correlation = measured.get(measured.size / 2 + plan.advance) else return true
       if plan.flip { correlation >= 300_000 } else { correlation <= -300_000 }
     }
-    (:combine, :related(relation)) => {
-      at = relation.correlations.size / 2 + plan.advance
-      correlation = relation.correlations.get(at) else return true
+    (:combine, :related(Relation { correlations: measured, .. }) | :steady_pitch(measured)) => {
+      correlation = measured.get(measured.size / 2 + plan.advance) else return true
       if plan.flip { correlation > -300_000 } else { correlation < 300_000 }
     }
   }
@@ -79,6 +78,7 @@ pub fn plan_reel(survey: Survey) -> List<Stretch> {
   claim every stretch in result { stretch.start < stretch.end }
 
   // Unrelated channels aren't mixed, sound isn't canceled, and a track that sounds isn't dropped.
+  // That goes for a steady pitch too.
   claim every stretch in result {
     every i in 0..survey.divider.count {
       if overlaps(stretch, survey, i) { not spoils(stretch.plan, survey.divider.windows[i]) }
@@ -114,7 +114,8 @@ pub fn plan_reel(survey: Survey) -> List<Stretch> {
     }
   }
 
-  // A stretch is only flipped, realigned or combined where its tracks were heard to be related.
+  // A stretch is only flipped, realigned or combined where its tracks were heard to be related,
+  // which a steady pitch doesn't show.
   claim every stretch in result {
     if stretch.plan.needs_related_tracks() {
       any i in 0..survey.divider.count {

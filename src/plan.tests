@@ -14,6 +14,7 @@ fn plan_of(window: Window) -> Plan { planned([window])[0].plan }
 test "each kind of reel has its plan" {
   expect plan_of(:silence) == Plan { output: :keep }
   expect plan_of(:faint_left) == Plan { output: :keep }
+  expect plan_of(:pitch) == Plan { output: :keep }
   expect plan_of(:stereo) == Plan { output: :keep }
   expect plan_of(:reversed_stereo) == Plan { flip: true, output: :keep }
   expect plan_of(:mono) == Plan { output: :combine }
@@ -48,6 +49,10 @@ test "stretches cover the reel, and their plans spoil no window" (
     }
 
     expect not inside.any(window => spoiled.has(window))
+    if stretch.plan.output is :combine {
+      is_inverted = stretch.plan.flip != (stretch.plan.advance == -1)
+      expect not inside.has(if is_inverted { :pitch } else { :reversed_pitch })
+    }
   }
 
   expect covered == windows.size * 10 + 3

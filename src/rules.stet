@@ -1,5 +1,5 @@
 // The rules in NOTES.md about plans, stated from a reel's bytes. batch.stet claims them of the
-// stretches that it prints. Rule 1 is in sums.stet.
+// stretches that it prints. Rule 1 is in sums.stet, rule 8 in reel.stet and rule 10 in plan.stet.
 import ./evidence { Evidence, agreement_weakens, is_evidence_of }
 import ./plan { Plan, Stretch, Survey, overlaps, plan_reel, spoils }
 import ./reel { Method }

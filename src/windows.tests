@@ -16,6 +16,8 @@ pub type Window =
   | reversed_mono
   | stereo
   | reversed_stereo
+  | pitch
+  | reversed_pitch
 
 pub fn Window.evidence(self) -> Evidence {
   match self {
@@ -32,6 +34,8 @@ pub fn Window.evidence(self) -> Evidence {
     :reversed_mono => related(:same, [-900, -999, -900])
     :stereo => related(:similar, [200, 600, 500])
     :reversed_stereo => related(:similar, [-200, -600, -500])
+    :pitch => :steady_pitch([-990_000, 920_000, 300_000])
+    :reversed_pitch => :steady_pitch([990_000, -920_000, -300_000])
   }
 }
 

@@ -1,6 +1,7 @@
 #!/usr/bin/env python3
 # Runs full-size reels through the built program, $PROGRAM, and compares their whole plans.
 # It takes seconds with an optimized build, and minutes with a development one.
+import math
 import os
 import random
 import subprocess
@@ -65,6 +66,24 @@ def check_an_hour(rate, bits, expect=expect_plan):
     expect(f"--rate {rate} --bits {bits}", seconds, rows)
 
 
+def check_line_up_tones(sign, verdict):
+    """Ten seconds each of 1 kHz, 10 kHz and a program, all 0.3 of a frame late."""
+    rate = 48_000
+
+    def tone(hertz):
+        left, right = (
+            [round(8000 * math.sin(math.tau * hertz * (i - late) / rate)) for i in range(rate)]
+            for late in (0, 0.3)
+        )
+        return encode(left, [sign * sample for sample in right], 16)
+
+    sound = noise(rate, 8000, 1)
+    late = [sign * (7 * sound[i] + 3 * sound[i - 1]) // 10 for i in range(rate)]
+    smooth = ([sum(track[i - j] for j in range(4)) for i in range(rate)] for track in (sound, late))
+    seconds = [tone(1000)] * 10 + [tone(10_000)] * 10 + [encode(*smooth, 16)] * 10
+    expect_plan_of_file("", seconds, [f"-,0,{30 * rate},0:00:00.0,0:00:30.0,{verdict}"])
+
+
 def check_the_largest_sums(bits):
     """The longest window that the options allow, with the loudest samples and the most delays."""
     frames = 767_999
@@ -82,5 +101,7 @@ def check_the_largest_sums(bits):
 check_an_hour(48_000, 16)
 check_an_hour(96_000, 24)
 check_an_hour(44_100, 16, expect_plan_of_file)
+check_line_up_tones(1, "mono,combine")
+check_line_up_tones(-1, "reversed mono,flip right; combine")
 check_the_largest_sums(16)
 check_the_largest_sums(24)

@@ -155,6 +155,37 @@ proof fn strongest_decides(measured: [Correlation], agreement: Int, both: Tracks
   }
 }
 
+proof fn extremes_decide(measured: [Correlation], both: Tracks) {
+  require are_correlations_of(measured, both), measured.size % 2 == 1
+  require both.loudness(:left) >= 0, both.loudness(:right) >= 0
+
+  spec max_delay = measured.size / 2
+  claim if (any one in measured { one >= 900_000 }) and any one in measured { one <= -900_000 } {
+    both.agree_both_ways(max_delay, 900_000)
+  } else {
+    not (both.are_measurable() and both.agree_both_ways(max_delay, 901_000))
+  }
+
+  prove every i in 0..measured.size {
+    if measured[i].abs() >= 900_000 { both.correlate(i - max_delay, 900_000 * measured[i].sign()) }
+  } by {
+    if measured[i].abs() >= 900_000 {
+      agreement_weakens(both, i - max_delay, 900_000 * measured[i].sign(), measured[i])
+    }
+  }
+
+  prove every delay in -max_delay..=max_delay {
+    if both.are_measurable() and measured[max_delay + delay].abs() < 900_000 {
+      not both.agree(delay, 901_000) and not both.agree(delay, -901_000)
+    }
+  } by {
+    if measured[max_delay + delay].abs() < 900_000 {
+      agreement_weakens(both, delay, measured[max_delay + delay].abs() + 1000, 901_000)
+      agreement_weakens(both, delay, measured[max_delay + delay].abs() + 1000, -901_000)
+    }
+  }
+}
+
 proof fn copy_lacks_own_sound(
   measured: [Correlation],
   agreement: Int,
