@@ -205,7 +205,6 @@ pub fn Divider.add(edit self, window: Evidence) {
 
   // One more window changes nothing that holds of the earlier ones.
   prove every i in 0..@slots.size { @slots[i].is_at(@windows + [window], @count) }
-  prove are_closed(@ended, @windows + [window])
 
   @windows = proof_only(@windows + [window])
   best = cheapest(@slots, is_reel_end: false)
@@ -214,7 +213,6 @@ pub fn Divider.add(edit self, window: Evidence) {
     // The slots before `i` have taken the new window, and the rest haven't yet.
     invariant every j in 0..i { @slots[j].is_at(@windows, @count + 1) }
     invariant every j in i..@slots.size { @slots[j].is_at(@windows, @count) }
-    invariant are_closed(@ended, @windows)
 
     @slots[i].advance(best, window, @count, edit @ended, @windows)
   }

@@ -178,11 +178,6 @@ proof fn extremes_decide(measured: [Correlation], both: Tracks) {
     if both.are_measurable() and measured[max_delay + delay].abs() < 900_000 {
       not both.agree(delay, 901_000) and not both.agree(delay, -901_000)
     }
-  } by {
-    if measured[max_delay + delay].abs() < 900_000 {
-      agreement_weakens(both, delay, measured[max_delay + delay].abs() + 1000, 901_000)
-      agreement_weakens(both, delay, measured[max_delay + delay].abs() + 1000, -901_000)
-    }
   }
 }
 

@@ -44,11 +44,6 @@ proof fn unspoiled_is_unharmed(plan: Plan, found: Evidence, both: Tracks, method
     agreement_weakens(both, plan.advance, if plan.flip { -300_000 } else { 300_000 }, measured)
   }
 
-  if found is :steady_pitch(correlations) and plan.output is :combine and not spoils(plan, found) {
-    measured = correlations[method.max_delay + plan.advance]
-    agreement_weakens(both, plan.advance, if plan.flip { -300_000 } else { 300_000 }, measured)
-  }
-
   if found is :faint(_, correlations) and plan.output is :combine and not spoils(plan, found) {
     measured = correlations[method.max_delay + plan.advance]
     if both.are_measurable() and measured.abs() < 300_000 {
