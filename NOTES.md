@@ -14,6 +14,10 @@ None.
 8. A reel with a WAV, AIFF or FLAC header never gets a row.
 9. A steady pitch never by itself makes a stretch be flipped, realigned or combined.
 10. A steady pitch that joins a stretch is never cancelled or dropped by that stretch's plan.
+11. No file that's already there is ever changed or replaced, and a file with a copy's name is
+    always whole, even if the run is killed.
+12. Each copy has exactly its reel's number of frames, and each frame is what the printed plan says.
+13. No sample from a separated stretch is ever mixed with the other track, in any copy.
 
 The half second is the unit. The rules about mixing, dropping and cancelling speak of sound that
 shows over a whole half second.
@@ -55,5 +59,24 @@ shows over a whole half second.
 - A reel that's empty or ends inside a frame is refused, and gets no rows.
 - AIFF starts with `FORM`, any four bytes, then `AIFF` or `AIFC`, and FLAC starts with `fLaC`. A reel
   that only resembles a header is raw samples.
-- A file that shrinks while it's read is refused. One that grows is planned as far as it was read.
+- A file that shrinks while it's read is refused. Without `--copies`, one that grows is planned as
+  far as it was read.
 - Reels are printed in the order that they were named, and their names byte for byte.
+
+## Other rules, with `--copies`
+- A copy is a two-channel PCM WAV file with its reel's rate and depth. It's RF64 only if its size
+  doesn't fit in a WAV header.
+- NAME is the reel's name without its folders or one final `.raw` (but not `.RAW`). A reel with a
+  `separate` stretch gets `NAME.left.wav` and `NAME.right.wav`, and any other `NAME.wav`.
+- A flip turns the most negative sample into the most positive, and an average is rounded down.
+- A realignment takes no sample from outside its stretch. Where there's none, the left sample stands
+  in for the flipped and moved right one.
+- A reel's rows are printed only once all of its copies are in place. If they then can't be printed,
+  the run stops and the copies stay.
+- A reel is refused if anything has one of its three possible names, even a folder, a broken link,
+  or a file that arrives during the copying. That's the reason given, whatever else is wrong with it.
+- A reel is refused if it isn't an ordinary file or a link to one. `-` never is.
+- A reel is refused if its size or its modification time alters between the start of its check and
+  the end of its copying, or if it's removed or replaced meanwhile.
+- A reel that can't be read is refused, even halfway through its copying. A copy that can't be
+  written, even because its name is too long, stops the run, and leaves nothing of that reel.
