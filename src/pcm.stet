@@ -35,6 +35,29 @@ pub fn Depth.frame_at(self, bytes: [u8], frame: Size) -> (Int, Int) {
 expect Depth.bits16.frame_at([0, 0, 0, 0, 1, 2, 0xfe, 0xff], 1) == (0x201, -2)
 expect Depth.bits24.frame_at([0xfe, 0xff, 0xff, 1, 2, 3], 0) == (-2, 0x3_0201)
 
+pub fn Depth.most_positive(self) -> Int {
+  if self is :bits16 { 0x7fff } else { 0x7f_ffff }
+}
+
+// Stores the left and the right sample of one frame. Both have to be in this depth's range.
+pub fn Depth.set_frame(self, edit bytes: [u8], frame: Size, left: Int, right: Int) {
+  require (frame + 1) * @frame_bytes <= bytes.size
+
+  at = frame * @frame_bytes
+  match self {
+    :bits16 => {
+      bytes.store_le16(at, u16.wrap(left))
+      bytes.store_le16(at + 2, u16.wrap(right))
+    }
+    :bits24 => {
+      bytes.store_le16(at, u16.wrap(left))
+      bytes[at + 2] = u8.wrap(left >> 16)
+      bytes.store_le16(at + 3, u16.wrap(right))
+      bytes[at + 5] = u8.wrap(right >> 16)
+    }
+  }
+}
+
 // Copies the bytes from position `from` on, as if they had zeros before and after them.
 pub fn copy_padded(bytes: [u8], from: Int, edit into: [u8]) {
   claim every i in 0..into.size { into[i] == (bytes.get(from + i) else 0) }
