@@ -4,8 +4,13 @@ import ./pcm { Depth }
 import ./signals { encode }
 
 // Returns the frames of one stretch's copy.
-pub fn follow(steps: Str, left: [Int], right: [Int], side: Side, depth: Depth = :bits16)
-    -> List<u8> {
+pub fn follow(
+  steps: Str,
+  left: [Int],
+  right: [Int],
+  side: Side,
+  depth: Depth = :bits16,
+) -> List<u8> {
   lowest = -(1 << (depth.bits - 1))
   var a = copy left, b = copy right
   for step in steps.split(';') {

@@ -1,6 +1,7 @@
 import cli
 import io
 import ./batch
+import ./copies
 import ./pcm { Depth }
 import ./reel { Method, Rate }
 import ./sums { MaxDelay }
@@ -17,9 +18,12 @@ data Options {
   bits: Bits = 16,          // bits in a sample, 16 or 24
   max_delay: MaxDelay?,     // the longest delay to try, in frames (default: 1/6000 of a second)
   silence: Decibels = -50,  // a track at or below this level, in dBFS, is silent
+  copies: cli.File?,        // also make the listening copies, as WAV files in this folder
 } where reels.count(file => file.file() is none) <= 1, "standard input can only be read once"
 
-Options is cli.Cli { reels as "REEL", silence as "--silence DB" }
+Options is cli.Cli {
+  reels as "REEL", silence as "--silence DB", copies as "--copies FOLDER"
+}
 
 fn Options.method(self) -> Method {
   depth: Depth = if @bits == 16 { :bits16 } else { :bits24 }
@@ -35,7 +39,10 @@ fn Options.method(self) -> Method {
 
 fn main() -> u8 {
   options = cli.read<Options>("tapecheck") catch e { return cli.report(e) }
-  batch.check(options.reels, options.method()) catch e {
+  match options.copies {
+    none => batch.check(options.reels, options.method())
+    some(folder) => copies.make_all(options.reels, options.method(), folder.path())
+  } catch e {
     return io.report(3, "tapecheck: the plan is incomplete: {e}")
   }
 }
