@@ -37,3 +37,17 @@ reel,start,end,from,to,arrangement,plan
 $long,0,480000,0:00:00.0,0:00:10.0,silent,keep both
 $short,0,1,0:00:00.0,0:00:00.0,silent,keep both
 END
+
+# So does a copy's name. A reel may be behind a link in the folder for copies, and a named pipe is
+# refused without being opened, which would wait for a writer.
+mkdir copies
+ln -s .. copies/tapes
+status=0
+timeout 100 "$PROGRAM" --copies copies first "copies/tapes/$long" > plan.csv 2> errors || status=$?
+test $status = 1
+echo 'tapecheck: first: only an ordinary file can be copied' | diff - errors
+tail -c +45 "copies/${long%.raw}.wav" | cmp - "$long"
+diff - plan.csv <<END
+reel,start,end,from,to,arrangement,plan
+copies/tapes/$long,0,480000,0:00:00.0,0:00:10.0,silent,keep both
+END
