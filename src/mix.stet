@@ -1,13 +1,22 @@
 // Carries out a plan on the frames of a stretch.
+import ./copy_rules { follows_plan, planned }
 import ./evidence { Side }
 import ./pcm { Depth }
+import ./plain { decoded }
 import ./plan { Plan }
 
 // Fills `into` with the copy of a stretch's frames from `first` on. `side` is the track that this
 // copy gets if the stretch is separated.
 pub fn render(stretch: [u8], first: Size, plan: Plan, side: Side, depth: Depth, edit into: [u8]) {
+  claim follows_plan(into, first, stretch, plan, side, depth)
+
   frames = stretch.size / depth.frame_bytes
   for i in 0..into.size / depth.frame_bytes {
+    invariant every done in 0..i {
+      decoded(into, depth, 0, done) == planned(stretch, plan, side, depth, 0, first + done)
+        and decoded(into, depth, 1, done) == planned(stretch, plan, side, depth, 1, first + done)
+    }
+
     left = depth.frame_at(stretch, first + i).0
     moved = first + i + plan.advance
     var right = left

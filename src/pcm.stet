@@ -39,9 +39,18 @@ pub fn Depth.most_positive(self) -> Int {
   if self is :bits16 { 0x7fff } else { 0x7f_ffff }
 }
 
-// Stores the left and the right sample of one frame. Both have to be in this depth's range.
+// Stores the left and the right sample of one frame.
 pub fn Depth.set_frame(self, edit bytes: [u8], frame: Size, left: Int, right: Int) {
   require (frame + 1) * @frame_bytes <= bytes.size
+  proved require every sample in [left, right] {
+    -@most_positive() - 1 <= sample <= @most_positive()
+  }
+
+  claim decoded(bytes, self, 0, frame) == left, decoded(bytes, self, 1, frame) == right
+  claim every i in 0..frame {
+    decoded(bytes, self, 0, i) == decoded(old bytes, self, 0, i)
+      and decoded(bytes, self, 1, i) == decoded(old bytes, self, 1, i)
+  }
 
   at = frame * @frame_bytes
   match self {
