@@ -2,12 +2,14 @@
 import cli { FileOrDash }
 import io { Folder }
 import system
+import ./copy_rules { bytes_of, follows_plan, is_copy_of_stretch, is_wav_copy }
 import ./drafts { Draft, Kind, Taken }
 import ./mix
 import ./pcm { Depth }
 import ./plan { Stretch, Survey, plan_reel }
 import ./reel { Method }
 import ./report
+import ./rules
 import ./wav
 
 // A reel gets no copy, and the run goes on. Trouble with the folder is an io.Error, which stops it.
@@ -30,6 +32,11 @@ fn Source.open(named: FileOrDash) -> Source {
 }
 
 fn Source.survey(self, method: Method) -> Survey {
+  claim never uses files except [files.read]
+  claim every bytes: List<u8> {
+    if succeeds and io.holds(@file.name, bytes) { method.is_survey_of(result, bytes) }
+  }
+
   reel.survey(@file.reader(), method) catch e {
     match e {
       reel.Flaw(flaw) => fail Refused { message: "{@file.name}: {flaw.message}" }
@@ -43,6 +50,13 @@ fn Source.changed(self) -> Refused {
 }
 
 fn Source.read(self, at: Size, edit into: [u8]) {
+  claim never uses files except [files.read]
+  claim every bytes: List<u8> {
+    if succeeds and io.holds(@file.name, bytes) and at + into.size <= bytes.size {
+      into == bytes[at..at + into.size]
+    }
+  }
+
   count = @file.read_at(at, edit into) catch e { fail Refused { message: e.unquoted() } }
   if count < into.size { fail @changed() }
 }
@@ -60,9 +74,43 @@ fn Source.confirm_unchanged(self) {
 const piece_frames = 32_768
 
 fn add_stretch(source: Source, stretch: Stretch, depth: Depth, edit draft: Draft) {
+  spec before = (old draft).contents
+  spec side = (old draft).kind.side
+
+  require stretch.start < stretch.end
+  claim draft.kind == old draft.kind
+  claim if succeeds {
+    before.is_prefix_of(draft.contents)
+      and draft.contents.size == before.size + (stretch.end - stretch.start) * depth.frame_bytes
+  }
+
+  claim every bytes: List<u8> {
+    if succeeds
+        and io.holds(source.file.name, bytes)
+        and stretch.end * depth.frame_bytes <= bytes.size {
+      is_copy_of_stretch(draft.contents[before.size..], stretch, bytes, side, depth)
+    }
+  }
+
   reach = stretch.plan.advance.abs()
   var input = List<u8>(), output = List<u8>()
   for from in stretch.start..stretch.end by piece_frames {
+    invariant draft.kind == old draft.kind and before.is_prefix_of(draft.contents)
+    invariant draft.contents.size
+      == before.size + (min(from, stretch.end) - stretch.start) * depth.frame_bytes
+    invariant every bytes: List<u8> {
+      if io.holds(source.file.name, bytes) and stretch.end * depth.frame_bytes <= bytes.size {
+        follows_plan(
+          draft.contents[before.size..],
+          0,
+          bytes_of(stretch, bytes, depth),
+          stretch.plan,
+          side,
+          depth,
+        )
+      }
+    }
+
     to = min(from + piece_frames, stretch.end)
 
     // A realignment takes samples from beside the piece, but never from outside the stretch.
@@ -81,14 +129,101 @@ fn add_stretch(source: Source, stretch: Stretch, depth: Depth, edit draft: Draft
       depth,
       edit output[..output_size],
     )
+    prove every bytes: List<u8> {
+      if io.holds(source.file.name, bytes) and stretch.end * depth.frame_bytes <= bytes.size {
+        follows_plan(
+          draft.contents[before.size..] + output[..output_size],
+          0,
+          bytes_of(stretch, bytes, depth),
+          stretch.plan,
+          side,
+          depth,
+        )
+      }
+    } by {
+      copy_rules.piece_needs_only_its_reach(
+        output[..output_size],
+        from - stretch.start,
+        first - stretch.start,
+        end - stretch.start,
+        bytes_of(stretch, bytes, depth),
+        stretch.plan,
+        side,
+        depth,
+      )
+      copy_rules.pieces_join(
+        draft.contents[before.size..],
+        output[..output_size],
+        bytes_of(stretch, bytes, depth),
+        stretch.plan,
+        side,
+        depth,
+      )
+    }
+
     draft.add(output[..output_size])
   }
 }
 
+// Whether a draft is all of the copy that these stretches make of a reel.
+spec fn is_ready(draft: Draft, source: Source, stretches: [Stretch], method: Method) -> Bool {
+  draft.is_finished and every bytes: List<u8> {
+    if io.holds(source.file.name, bytes) and rules.cover(stretches, bytes, method) {
+      is_wav_copy(draft.contents, stretches, bytes, draft.kind.side, method)
+    }
+  }
+}
+
 fn fill(source: Source, stretches: [Stretch], method: Method, edit draft: Draft) {
-  frames = stretches[stretches.size - 1].end
-  draft.add(wav.header(frames, method.rate, method.depth))
-  for stretch in stretches { add_stretch(source, stretch, method.depth, edit draft) }
+  proved require draft.contents.is_empty()
+  claim draft.kind == old draft.kind
+  claim if succeeds { is_ready(draft, source, stretches, method) }
+
+  header = wav.header(stretches[stretches.size - 1].end, method.rate, method.depth)
+  draft.add(header)
+  for i, stretch in stretches {
+    invariant draft.kind == old draft.kind and header.is_prefix_of(draft.contents)
+    invariant every bytes: List<u8> {
+      if io.holds(source.file.name, bytes) and rules.cover(stretches, bytes, method) {
+        copy_rules.has_copied(
+          draft.contents[header.size..],
+          i,
+          stretches,
+          bytes,
+          draft.kind.side,
+          method.depth,
+        )
+      }
+    }
+
+    spec done = draft.contents
+    add_stretch(source, stretch, method.depth, edit draft)
+    prove every bytes: List<u8> {
+      if io.holds(source.file.name, bytes) and rules.cover(stretches, bytes, method) {
+        copy_rules.has_copied(
+          draft.contents[header.size..],
+          i + 1,
+          stretches,
+          bytes,
+          draft.kind.side,
+          method.depth,
+        )
+      }
+    } by {
+      copy_rules.stretches_are_in_order(stretches, i, stretches.size - 1)
+      copy_rules.stretches_join(
+        done[header.size..],
+        draft.contents[done.size..],
+        i,
+        stretches,
+        bytes,
+        draft.kind.side,
+        method.depth,
+      )
+      prove done[header.size..] + draft.contents[done.size..] == draft.contents[header.size..]
+    }
+  }
+
   draft.finish()
 }
 
@@ -98,9 +233,20 @@ fn kinds(stretches: [Stretch]) -> List<Kind> {
 
 // Puts all of a reel's copies in place, or leaves nothing of it in the folder.
 fn make(source: Source, stretches: [Stretch], method: Method, folder: Folder, name: Str) {
+  claim before drafts.place(_, _, placed) {
+    placed.map(draft => draft.kind) == kinds(stretches)
+      and every draft in placed { is_ready(draft, source, stretches, method) }
+  }
+
+  claim before drafts.place(_, _, _) { Source.confirm_unchanged returned _ }
+  claim if succeeds { drafts.place returned _ }
+
   var made = List<Draft>()
   {
     for i, kind in kinds(stretches) {
+      invariant made.map(draft => draft.kind) == kinds(stretches)[..i]
+      invariant every draft in made { is_ready(draft, source, stretches, method) }
+
       made.push(Draft(folder, kind))
       fill(source, stretches, method, edit made[i])
     }
@@ -120,10 +266,31 @@ fn make(source: Source, stretches: [Stretch], method: Method, folder: Folder, na
 
 // Returns a reel's rows, once its copies are in place.
 fn carry_out(named: FileOrDash, method: Method, folder: Folder) -> List<u8> {
+  // The stretches that are copied keep the rules, for the reel that's copied.
+  claim before make(source, copied, made_by, _, _) {
+    made_by == method and any plan_reel(survey) returned _ {
+      every bytes: List<u8> {
+        if io.holds(source.file.name, bytes) { rules.are_kept(copied, survey, bytes, method) }
+      }
+    }
+  }
+
+  // They're the ones that are printed, and only once the copies are in place.
+  claim before report.rows(_, printed, _) {
+    any make(_, copied, _, _, _) returned _ { copied == printed }
+  }
+
   // Looking first saves reading a reel that an earlier run has done.
   drafts.confirm_names_are_free(folder, named.text())
   source = Source.open(named)
-  stretches = plan_reel(source.survey(method))
+  survey = source.survey(method)
+  stretches = plan_reel(survey)
+  prove every bytes: List<u8> {
+    if io.holds(source.file.name, bytes) { rules.are_kept(stretches, survey, bytes, method) }
+  } by {
+    rules.plans_keep_them(survey, bytes, method)
+  }
+
   make(source, stretches, method, folder, named.text())
   system.raw_name_bytes(report.rows(named.text(), stretches, method.rate))
 }
@@ -134,6 +301,20 @@ fn complain(exit_code: u8, message: Str) -> u8 {
 
 // Prints the plans of the reels that were copied, and returns the exit code.
 pub fn make_all(reels: [FileOrDash], method: Method, path: Path) -> u8 {
+  claim never uses report.rows except [carry_out]
+  claim never uses drafts.place except [make]
+
+  // The only files that it changes are new ones, and a draft never takes a name that's in use.
+  claim never uses files except [
+    files.read,
+    Folder.open_or_create,
+    Draft.new,
+    Draft.add,
+    Draft.finish,
+    drafts.place,
+    Draft.discard,
+  ]
+
   folder = Folder.open_or_create(path) catch e {
     return complain(3, "there's no folder for the copies: {e.unquoted()}")
   }

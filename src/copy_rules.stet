@@ -4,6 +4,10 @@ import ./evidence { Side }
 import ./pcm { Depth }
 import ./plain { decoded, frame_count }
 import ./plan { Plan, Stretch }
+import ./reel { Method }
+import ./wav
+
+part proofs/copy_rules
 
 spec fn flipped(sample: Int, depth: Depth) -> Int {
   match (depth, sample) {
@@ -49,4 +53,53 @@ pub spec fn follows_plan(
     decoded(copied, depth, 0, i) == planned(stretch, plan, side, depth, 0, first + i)
       and decoded(copied, depth, 1, i) == planned(stretch, plan, side, depth, 1, first + i)
   }
+}
+
+pub spec fn bytes_of(stretch: Stretch, frames: [u8], depth: Depth) -> [u8] {
+  (start, end) = (stretch.start * depth.frame_bytes, stretch.end * depth.frame_bytes)
+  if start <= end <= frames.size { frames[start..end] } else { [] }
+}
+
+// Whether `copied` is all of a stretch's copy. No frame outside the stretch has any part in it.
+pub spec fn is_copy_of_stretch(
+  copied: [u8],
+  stretch: Stretch,
+  reel: [u8],
+  side: Side,
+  depth: Depth,
+) -> Bool {
+  opaque
+
+  copied.size == (stretch.end - stretch.start) * depth.frame_bytes
+    and follows_plan(copied, 0, bytes_of(stretch, reel, depth), stretch.plan, side, depth)
+}
+
+// 12. A copy has as many frames as its reel, and each is what its stretch's plan says.
+pub spec fn is_copy(
+  copied: [u8],
+  stretches: [Stretch],
+  reel: [u8],
+  side: Side,
+  depth: Depth,
+) -> Bool {
+  copied.size == reel.size and every stretch in stretches {
+    is_copy_of_stretch(bytes_of(stretch, copied, depth), stretch, reel, side, depth)
+  }
+}
+
+// Whether a file is the header for a reel, and then its copy.
+pub spec fn is_wav_copy(
+  file: [u8],
+  stretches: [Stretch],
+  reel: [u8],
+  side: Side,
+  method: Method,
+) -> Bool {
+  start = file.size - reel.size
+  frames = Size.of(frame_count(reel, method.depth)) else return false
+  start >= 0
+    and (if wav.header(frames, method.rate, method.depth) returns header {
+      file[..start] == header
+    })
+    and is_copy(file[start..], stretches, reel, side, method.depth)
 }

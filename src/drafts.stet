@@ -31,20 +31,56 @@ pub fn confirm_names_are_free(folder: Folder, reel_name: Str) {
   }
 }
 
-pub type Draft { file: io.File, hidden_name: Text, pub readonly kind: Kind }
+pub type Draft {
+  file: io.File,
+  hidden_name: Text,
+  pub readonly kind: Kind,
+  pub readonly contents: ProofOnly<List<u8>> = proof_only([]),
+  pub readonly is_finished: ProofOnly<Bool> = proof_only(false),
+}
 
 pub fn Draft.new(folder: Folder, kind: Kind) -> Draft {
+  claim never uses files except [Folder.create_new]
+  claim if succeeds { result.kind == kind and result.contents.is_empty() }
+
   hidden_name = ".tapecheck-{codec.hex(Random.bytes(8))}.part"
   Draft { file: folder.create_new(hidden_name, replacing: none), hidden_name, kind }
 }
 
-pub fn Draft.add(edit self, bytes: [u8]) { @file.add(bytes) }
+pub fn Draft.add(edit self, bytes: [u8]) {
+  claim @kind == old @kind
+  claim if succeeds { @contents == old @contents + bytes }
+
+  // The contents are just what was written to the file.
+  claim io.File.add.calls.size == 1
+  claim if succeeds {
+    any io.File.add(file, added) returned _ { file.name == @file.name and added == bytes }
+  }
+
+  @is_finished = proof_only(false)
+  @file.add(bytes)
+  @contents = proof_only(@contents + bytes)
+}
 
 // Without this, a power cut could leave part of the draft under its copy's name.
-pub fn Draft.finish(edit self) { @file.sync() }
+pub fn Draft.finish(edit self) {
+  claim @kind == old @kind and @contents == old @contents
+  claim if succeeds {
+    @is_finished and any io.File.sync(file) returned _ { file.name == @file.name }
+  }
+
+  @file.sync()
+  @is_finished = proof_only(true)
+}
 
 // Gives a reel's finished drafts their names. After a failure some may have them, so discard all.
 pub fn place(folder: Folder, reel_name: Str, drafts: [Draft]) {
+  proved require every draft in drafts { draft.is_finished }
+  claim never uses files except [files.read, Folder.lock, Folder.rename_new, Folder.sync]
+  claim if succeeds {
+    Folder.rename_new.calls.size == drafts.size and Folder.rename_new never failed _
+  }
+
   // A rename only guards its own name, so runs take turns for the sake of the reel's other names.
   lock = some(folder.lock()) catch io.Error { reason: :unsupported, .. } { none }
   confirm_names_are_free(folder, reel_name)

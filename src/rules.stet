@@ -61,7 +61,7 @@ spec fn harms_nothing(plan: Plan, both: Tracks, method: Method) -> Bool {
 }
 
 // 2. The stretches run from the reel's first byte to its last, with no gap or overlap.
-spec fn cover(stretches: [Stretch], reel: [u8], method: Method) -> Bool {
+pub spec fn cover(stretches: [Stretch], reel: [u8], method: Method) -> Bool {
   stretches.size > 0
     and stretches[0].start == 0
     and stretches[stretches.size - 1].end * method.depth.frame_bytes == reel.size
