@@ -228,6 +228,11 @@ fn fill(source: Source, stretches: [Stretch], method: Method, edit draft: Draft)
 }
 
 fn kinds(stretches: [Stretch]) -> List<Kind> {
+  // Each track of a separated stretch is in one of the copies.
+  claim every stretch in stretches {
+    if stretch.plan.output is :separate { result.map(kind => kind.side) == [:left, :right] }
+  }
+
   if stretches.any(stretch => stretch.plan.output is :separate) { [:left, :right] } else { [:only] }
 }
 

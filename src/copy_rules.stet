@@ -3,7 +3,7 @@
 import ./evidence { Side }
 import ./pcm { Depth }
 import ./plain { decoded, frame_count }
-import ./plan { Plan, Stretch }
+import ./plan { Plan, Stretch, Survey, plan_reel }
 import ./reel { Method }
 import ./wav
 
@@ -68,8 +68,6 @@ pub spec fn is_copy_of_stretch(
   side: Side,
   depth: Depth,
 ) -> Bool {
-  opaque
-
   copied.size == (stretch.end - stretch.start) * depth.frame_bytes
     and follows_plan(copied, 0, bytes_of(stretch, reel, depth), stretch.plan, side, depth)
 }
@@ -102,4 +100,30 @@ pub spec fn is_wav_copy(
       file[..start] == header
     })
     and is_copy(file[start..], stretches, reel, side, method.depth)
+}
+
+// 13. Where a reel's plan separates its tracks, both channels of a copy are one track as it was.
+pub proof fn separated_tracks_are_unmixed(
+  survey: Survey,
+  copied: [u8],
+  reel: [u8],
+  side: Side,
+  depth: Depth,
+) {
+  spec track = if side is :left { 0 } else { 1 }
+
+  claim if plan_reel(survey) returns stretches {
+    every stretch in stretches {
+      if stretch.plan.output is :separate and is_copy(copied, stretches, reel, side, depth) {
+        is_one_track(bytes_of(stretch, copied, depth), bytes_of(stretch, reel, depth), track, depth)
+      }
+    }
+  }
+}
+
+spec fn is_one_track(copied: [u8], stretch: [u8], track: Int, depth: Depth) -> Bool {
+  copied.size == stretch.size and every i in 0..frame_count(stretch, depth) {
+    decoded(copied, depth, 0, i) == decoded(stretch, depth, track, i)
+      and decoded(copied, depth, 1, i) == decoded(stretch, depth, track, i)
+  }
 }

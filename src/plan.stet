@@ -96,6 +96,11 @@ pub fn plan_reel(survey: Survey) -> List<Stretch> {
     }
   }
 
+  // Tracks that are separated are neither flipped nor moved.
+  claim every stretch in result {
+    if stretch.plan.output is :separate { not stretch.plan.flip and stretch.plan.advance == 0 }
+  }
+
   // Each stretch after the first starts at a window with sound.
   claim every stretch in result {
     stretch.start == 0 or any i in 0..survey.divider.count {
