@@ -250,6 +250,8 @@ fn make(source: Source, stretches: [Stretch], method: Method, folder: Folder, na
   {
     for i, kind in kinds(stretches) {
       invariant made.map(draft => draft.kind) == kinds(stretches)[..i]
+
+      // Filling one draft leaves the one before it ready.
       invariant every draft in made { is_ready(draft, source, stretches, method) }
 
       made.push(Draft(folder, kind))

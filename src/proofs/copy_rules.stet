@@ -1,17 +1,5 @@
 part of copy_rules
 
-// Some of a stretch's frames have the same samples there as they do alone.
-proof fn slice_has_frames(bytes: [u8], first: Int, end: Int, depth: Depth) {
-  require 0 <= first <= end, end * depth.frame_bytes <= bytes.size
-
-  spec slice = bytes[first * depth.frame_bytes..end * depth.frame_bytes]
-  claim frame_count(slice, depth) == end - first
-  claim every i in 0..end - first {
-    decoded(slice, depth, 0, i) == decoded(bytes, depth, 0, first + i)
-      and decoded(slice, depth, 1, i) == decoded(bytes, depth, 1, first + i)
-  }
-}
-
 // A piece of a stretch can be copied from its own frames, and those that a realignment reaches.
 pub proof fn piece_needs_only_its_reach(
   piece: [u8],
@@ -36,8 +24,6 @@ pub proof fn piece_needs_only_its_reach(
     depth,
   )
   claim follows_plan(piece, from, stretch, plan, side, depth)
-
-  slice_has_frames(stretch, first, end, depth)
 }
 
 pub proof fn pieces_join(
@@ -105,7 +91,6 @@ pub proof fn stretches_join(
   require next.size == (stretches[count].end - stretches[count].start) * depth.frame_bytes
   claim has_copied(done + next, count + 1, stretches, reel, side, depth)
 
-  prove bytes_of(stretches[count], done + next, depth) == next
   prove every i in 0..count {
     bytes_of(stretches[i], done + next, depth) == bytes_of(stretches[i], done, depth)
   }
