@@ -74,7 +74,8 @@ shows over a whole half second.
 - A reel's rows are printed only once all of its copies are in place. If they then can't be printed,
   the run stops and the copies stay.
 - A reel is refused if anything has one of its three possible names, even a folder, a broken link,
-  or a file that arrives during the copying. That's the reason given, whatever else is wrong with it.
+  or a file that arrives during the copying. That's the reason given, whatever else is wrong with
+  it.
 - A reel is refused if it isn't an ordinary file or a link to one. `-` never is.
 - A reel is refused if its size or its modification time alters between the start of its check and
   the end of its copying, or if it's removed or replaced meanwhile.

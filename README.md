@@ -1,7 +1,8 @@
 # tapecheck
 
 Compares the two channels of digitized tapes. It divides each reel into stretches with one channel
-arrangement, and prints a plan for listening copies as CSV. It never changes or writes any sound.
+arrangement, and prints a plan for listening copies as CSV. With `--copies` it makes them too, and
+otherwise it writes no file. It never changes a reel.
 
 ## Running it
 Build it with `stet release -o out/tapecheck`. A reel is raw samples with no header: signed,
@@ -26,17 +27,18 @@ several times as long.
 | `--bits N` | 16 | bits in a sample, 16 or 24 |
 | `--max-delay N` | 1/6000 of a second | the longest delay between the tracks to try, up to 128 frames |
 | `--silence DB` | -50 | a track at or below this level, in dBFS, is silent |
+| `--copies FOLDER` | none | also make the listening copies, in this folder |
 
 Set `--silence` about 5 dB above the tapes' hiss and hum. Hiss within 3 dB of it makes soft mono
 look like stereo. Louder hiss counts as sound, and makes pauses and dead tracks look like unrelated
 programs.
 
-Check only finished transfers: a file that's still growing is planned as far as it was read, with no
-warning. Never name one pipe twice, as in `- /dev/stdin`: it's shared out between the two, and both
-plans are wrong.
+Check only finished transfers: without `--copies`, a file that's still growing is planned as far as
+it was read, with no warning. Never name one pipe twice, as in `- /dev/stdin`: it's shared out
+between the two, and both plans are wrong.
 
-It exits with 1 if a reel couldn't be read, after planning the others, with 2 for a wrong command
-line, and with 3 if the plan couldn't be written.
+It exits with 1 if a reel was refused, after doing the others, with 2 for a wrong command line, and
+with 3 if the plan or a copy couldn't be written.
 
 ## Reading the plan
 A stretch runs from frame `start` up to but not including frame `end`. `from` and `to` give the same
@@ -56,6 +58,38 @@ A high line-up tone fits about as well flipped and half a cycle later, so it's n
 arrangement. Such a *steady pitch* correlates by 0.9 or more at one of the delays tried, and by -0.9
 or less at another. It joins a stretch beside it whose plan won't cancel or drop it, and otherwise
 it's unclear.
+
+## Making the copies
+    $ out/tapecheck --copies listening blank.raw noise.raw > plan.csv
+    $ ls listening
+    blank.wav  noise.left.wav  noise.right.wav
+
+This prints the same plan and carries it out, in a folder that's made if it's missing. A copy is a
+two-channel WAV file, or RF64 above 4 GiB, with its reel's rate, depth and number of frames. A reel
+with a `separate` stretch gets a left and a right copy, which differ only in those stretches. There
+are no fades, gain or dither. NOTES.md says how samples are rounded, and what fills the gap that a
+realignment leaves.
+
+A reel's rows are printed once its copies are safely on the disk, so the plan is a record of what
+was made. A reel is refused, with no rows and no copy, if:
+- anything in the folder has one of its three possible names. Nothing is ever replaced, so a second
+  run only copies what's new.
+- it isn't an ordinary file, like `-` or a pipe.
+- it changes while it's being checked or copied.
+
+If a copy can't be written, the run stops, and leaves only the copies of the reels before.
+
+Reels are copied one at a time, on one core. An hour at 48 kHz and 16 bits takes about 1.5 seconds
+for each copy on a fast disk. Memory grows with a reel's rows, but not with its length.
+
+A run that's killed, even by Ctrl-C, never leaves part of a copy under a copy's name. It may leave
+hidden drafts, `.tapecheck-*.part`, which you can delete when no run is going. It may also leave
+copies whose rows weren't printed, or a left copy without its right. Delete those to have that reel
+done again.
+
+Several runs can share a folder. Each locks it for a moment to name its copies, so don't hold that
+folder with flock(1) meanwhile. On a disk with neither hard links nor a rename that refuses to
+replace, a file that another program creates in that same moment could be replaced.
 
 ## Limits
 - A pitch that isn't steady by that rule, such as a low held note from spaced microphones, is judged
@@ -80,9 +114,12 @@ With AVX-512, src/wide16.stet and src/wide24.stet do the sums, and otherwise src
 A window that's silent, or has a silent track at least 20 dB down, is judged without its delayed
 products, which couldn't change anything.
 
+src/copies.stet reads a reel again for each copy, and src/mix.stet applies the plan to it a piece at
+a time. src/drafts.stet writes the copy under a hidden name, and renames it once it's whole.
+
 Some files are only for the claims, and add nothing to the program. src/plain.stet defines the sums,
-src/tracks.stet loudness and correlation, and src/rules.stet the rules about plans. The lemmas are
-in src/lemmas.stet and src/proofs/.
+src/tracks.stet loudness and correlation, src/rules.stet the rules about plans, and
+src/copy_rules.stet those about copies. The lemmas are in src/lemmas.stet and src/proofs/.
 
 ## What's proved
 The proofs are about runs that give an answer. Below, a track *sounds* in a window if it's above the
@@ -129,6 +166,15 @@ of its bytes. This takes each vector instruction to do what Stet's library says 
 - Where a window was judged a steady pitch, neither track is dropped, and they're only combined if
   their measured correlation is at least +0.3 after the plan's flip and realignment.
 
+**The copies,** for a reel that doesn't change meanwhile:
+- A draft is only given a copy's name once all of it has been written and synced: a header, and then
+  exactly as many frames as the reel has.
+- Each of those frames is what its stretch's plan says, and comes from that stretch's samples alone.
+- In a separated stretch, both channels of a copy are one of the reel's tracks, sample for sample,
+  and each track has its copy.
+- The stretches that are copied are the ones that are printed, and their rows are only made once
+  the copies have been given their names.
+
 ## What's checked as it runs
 A file's parts have to come back from the cores each once and in order, and a reel has to have as
 many windows as its frames make. Otherwise the program stops before it prints that reel's plan.
@@ -144,5 +190,12 @@ many windows as its frames make. Otherwise the program stops before it prints th
   whenever one will do.
 - A converter's offset never changes how a window is judged.
 - Reading options, converting decibels to the level of silence, and writing the stretches as CSV.
+- What's in a copy's header, and which name it gets. slow/rf64.py makes a real RF64 copy, and isn't
+  run with the other scripts.
+- That no file is replaced, that a copy is whole after a kill or a power cut, and that a refused
+  reel or a failed write leaves nothing behind. These are tried on a simulated disk, also with a
+  second run or another program acting before each file operation.
+- Noticing that a reel has changed. That goes by its size and its modification time, so it misses a
+  change that keeps both.
 - The machine code. The scripts in test/ only run the sums that suit the processor, so
   `stet test --optimized src/sums.tests` is the way to try all three.

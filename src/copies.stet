@@ -311,7 +311,7 @@ pub fn make_all(reels: [FileOrDash], method: Method, path: Path) -> u8 {
   claim never uses report.rows except [carry_out]
   claim never uses drafts.place except [make]
 
-  // The only files that it changes are new ones, and a draft never takes a name that's in use.
+  // Apart from making the folder, it only changes the disk through drafts.
   claim never uses files except [
     files.read,
     Folder.open_or_create,
