@@ -1,7 +1,11 @@
 # Notes
 
 ## Open questions
-None.
+- `--shortest` was asked to fold every short stretch, but some folds would break rules 3, 6, 7, 10
+  or 13: two programs into mono, reversed mono into mono, or stereo into a dead track. The rules
+  win, so such a stretch keeps its row however short it is. Is that what's wanted?
+- By rule 6, a track is only dropped where it's silent or 20 dB down. So short mono isn't folded
+  into a dead track either, though the track that's kept has much the same sound. Should it be?
 
 ## Rules that must always hold
 1. The fast sums are exactly the plain version's.
@@ -18,6 +22,9 @@ None.
     always whole, even if the run is killed.
 12. Each copy has exactly its reel's number of frames, and each frame is what the printed plan says.
 13. No sample from a separated stretch is ever mixed with the other track, in any copy.
+14. Folding never adds or moves a boundary, and a stretch that isn't short keeps its arrangement and
+    plan. Without `--shortest`, nothing is folded.
+15. No file is read but the reels that are named, and what's in the folder for copies.
 
 The half second is the unit. The rules about mixing, dropping and cancelling speak of sound that
 shows over a whole half second.
@@ -61,7 +68,18 @@ shows over a whole half second.
   that only resembles a header is raw samples.
 - A file that shrinks while it's read is refused. Without `--copies`, one that grows is planned as
   far as it was read.
+- A reel may be reached through a link, even one in the folder for copies that leads out of it.
 - Reels are printed in the order that they were named, and their names byte for byte.
+
+## Other rules, with `--shortest`
+- Folding starts from the plan that the rules above give. A stretch is short if it has fewer frames
+  there than SECONDS times the rate.
+- A short stretch is folded into the row before it, unless that row's plan would spoil any half
+  second of it. Then it keeps its own row, and the short ones after it are folded into that.
+- Short stretches at the reel's start are folded into the first that isn't short, from the nearest
+  back. If its plan would spoil one, that one and those before it stay as they are.
+- A plan that keeps or separates both tracks spoils nothing, even with a flip. One that combines or
+  drops a track takes just the half seconds that it would without folding.
 
 ## Other rules, with `--copies`
 - A copy is a two-channel PCM WAV file with its reel's rate and depth. It's RF64 only if its size
