@@ -7,6 +7,7 @@
 // A steady pitch is no evidence, so the search weighs it as it does a pause. But if a run doesn't
 // permit it, it cuts that run in two at no cost. What's cut out goes to the next run as far as that
 // permits it, and the rest is unclear.
+import bitset { BitSet }
 import ./arrangement { Arrangement, candidates }
 import ./evidence { Evidence }
 import ./sums { MaxDelay }
@@ -175,10 +176,14 @@ inline fn Slot.advance(
   if edit @open is some(one) { one.extend(window) }
 }
 
+// The windows that an arrangement doesn't permit.
+type Vetoes { arrangement: Arrangement, windows: BitSet }
+
 // Divides a reel as its windows are added, and keeps none of them. `ended` has the runs that a
-// division may have before its last two.
+// division may have before its last two. `vetoes` is empty unless the runs are to be folded.
 pub type Divider {
   slots: List<Slot>,
+  vetoes: List<Vetoes> = [],
   ended: Map<Run, ClosedRun> = Map(),
   has_sound: Bool = false,
   pub readonly count: Size = 0,
@@ -189,7 +194,7 @@ pub type Divider {
   claim every i in 0..@slots.size { @slots[i].is_at(@windows, @count) }
   claim are_closed(@ended, @windows)
 
-pub fn Divider.new(max_delay: MaxDelay) -> Divider {
+pub fn Divider.new(max_delay: MaxDelay, is_for_folding: Bool = false) -> Divider {
   claim result.count == 0
 
   slots = candidates(max_delay).map(arrangement => {
@@ -197,7 +202,9 @@ pub fn Divider.new(max_delay: MaxDelay) -> Divider {
     Slot { arrangement, earliest: 0, open }
   })
 
-  Divider { slots }
+  if not is_for_folding { return Divider { slots } }
+  vetoes = slots.map(slot => Vetoes { arrangement: slot.arrangement, windows: BitSet() })
+  Divider { slots, vetoes }
 }
 
 pub fn Divider.add(edit self, window: Evidence) {
@@ -217,8 +224,25 @@ pub fn Divider.add(edit self, window: Evidence) {
     @slots[i].advance(best, window, @count, edit @ended, @windows)
   }
 
+  for edit vetoes in @vetoes {
+    if not vetoes.arrangement.permits(window) { vetoes.windows.add(@count) }
+  }
+
   @has_sound = @has_sound or window is not :silent
   @count += 1
+}
+
+// Whether every window of a run may lie in a stretch with this arrangement.
+pub fn Divider.permits(self, arrangement: Arrangement, run: Run) -> Bool {
+  require run.first <= run.end <= @count
+
+  vetoes = @vetoes.first_where(one => one.arrangement == arrangement)
+    else panic("a divider for folding has the vetoes of each arrangement with sound")
+  for i in run.first..run.end {
+    if vetoes.windows.has(i) { return false }
+  }
+
+  true
 }
 
 pub fn Divider.runs(self) -> List<Run> {

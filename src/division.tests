@@ -155,3 +155,23 @@ test "around steady pitches, the runs match the plain version's, and no two in a
     for i in 1..runs.size { expect runs[i - 1].arrangement != runs[i].arrangement }
   }
 }
+
+test "a divider for folding finds the same runs, and knows who permits any run" (
+  passages: List<(Window, Count)>,
+  last: Window,
+  from: u16,
+  length: u8,
+) {
+  windows = passages.flat_map(((window, count)) => List.filled(count, window)) + [last]
+  divider = divider_of(windows, is_for_folding: true)
+  expect divider.runs() == runs_of(windows)
+
+  first = Int(from) % windows.size
+  other = Run { first, end: min(first + length, windows.size), arrangement: :unclear }
+  for run in divider.runs() + [other] {
+    for arrangement in candidates(1) {
+      expect divider.permits(arrangement, run)
+        == windows[run.first..run.end].all(window => arrangement.permits(window.evidence()))
+    }
+  }
+}

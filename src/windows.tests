@@ -39,8 +39,8 @@ pub fn Window.evidence(self) -> Evidence {
   }
 }
 
-pub fn divider_of(windows: [Window]) -> Divider {
-  var divider = Divider(1)
+pub fn divider_of(windows: [Window], is_for_folding: Bool = false) -> Divider {
+  var divider = Divider(1, is_for_folding)
   for window in windows { divider.add(window.evidence()) }
   divider
 }
