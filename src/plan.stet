@@ -1,7 +1,8 @@
 // What to do with each stretch of a reel to make its listening copy.
 import ./arrangement { Arrangement }
-import ./division { Divider }
+import ./division { Divider, Run }
 import ./evidence { Evidence, Relation, Side }
+import ./fold { fold }
 
 pub type Output =
   | keep  // both channels, side by side
@@ -42,6 +43,8 @@ fn Survey.boundary(self, window: Size) -> Size {
   if window < @divider.count { window * @window_frames } else { @frames }
 }
 
+pub fn Survey.frames_in(self, run: Run) -> Int { @boundary(run.end) - @boundary(run.first) }
+
 // The frames from `start` up to but not including `end`.
 pub data Stretch { start: Size, end: Size, arrangement: Arrangement, plan: Plan }
 
@@ -71,7 +74,8 @@ pub spec fn spoils(plan: Plan, window: Evidence) -> Bool {
   }
 }
 
-pub fn plan_reel(survey: Survey) -> List<Stretch> {
+// Stretches with fewer than `shortest` frames are folded, which takes a divider that's for folding.
+pub fn plan_reel(survey: Survey, shortest: Size = 0) -> List<Stretch> {
   // Every frame is in exactly one stretch.
   claim result.size > 0 and result[0].start == 0 and result[result.size - 1].end == survey.frames
   claim every i in 1..result.size { result[i - 1].end == result[i].start }
@@ -129,7 +133,9 @@ pub fn plan_reel(survey: Survey) -> List<Stretch> {
     }
   }
 
-  survey.divider.runs().map(run => Stretch {
+  var runs = survey.divider.runs()
+  if shortest > 0 { runs = fold(runs, survey, shortest) }
+  runs.map(run => Stretch {
     start: survey.boundary(run.first),
     end: survey.boundary(run.end),
     arrangement: run.arrangement,

@@ -1,12 +1,9 @@
 import ./windows { Window, divider_of }
 
 // Each window has 10 frames, and the last has 3 more.
-fn planned(windows: [Window]) -> List<Stretch> {
-  plan_reel(Survey {
-    frames: windows.size * 10 + 3,
-    window_frames: 10,
-    divider: divider_of(windows),
-  })
+fn planned(windows: [Window], shortest: Size = 0) -> List<Stretch> {
+  divider = divider_of(windows, is_for_folding: shortest > 0)
+  plan_reel(Survey { frames: windows.size * 10 + 3, window_frames: 10, divider }, shortest)
 }
 
 fn plan_of(window: Window) -> Plan { planned([window])[0].plan }
@@ -27,13 +24,14 @@ test "each kind of reel has its plan" {
 
 type Count = Int where 1 <= it <= 40
 
-test "stretches cover the reel, and their plans spoil no window" (
+test "stretches cover the reel, and their plans spoil no window, folded or not" (
   passages: List<(Window, Count)>,
   last: Window,
 ) {
+  shortest = each(0, 50, 300)
   windows = passages.flat_map(((window, count)) => List.filled(count, window)) + [last]
   var covered = 0
-  for stretch in planned(windows) {
+  for stretch in planned(windows, shortest) {
     expect stretch.start == covered and stretch.end > covered
     covered = stretch.end
     inside = windows[stretch.start / 10..stretch.end / 10]
