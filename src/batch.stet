@@ -75,7 +75,7 @@ fn rows(name: Str, survey: Survey, method: Method) -> List<u8> {
     }
   }
 
-  stretches = plan_reel(survey)
+  stretches = plan_reel(survey, method.shortest_frames())
   prove every bytes: List<u8> {
     if method.is_survey_of(survey, bytes) { rules.are_kept(stretches, survey, bytes, method) }
   } by {
@@ -130,7 +130,7 @@ fn Job.run(self, reels: [FileOrDash], files: [ReelFile], method: Method) -> Done
 type Printer { divider: Divider, is_refused: Bool = false, exit_code: u8 }
 
 fn Printer.new(method: Method, exit_code: u8 = 0) -> Printer {
-  Printer { divider: Divider(method.max_delay), exit_code }
+  Printer { divider: method.new_divider(), exit_code }
 }
 
 // Whether the windows so far, and those that this job found, are all of one reel.

@@ -275,7 +275,7 @@ fn make(source: Source, stretches: [Stretch], method: Method, folder: Folder, na
 fn carry_out(named: FileOrDash, method: Method, folder: Folder) -> List<u8> {
   // The stretches that are copied keep the rules, for the reel that's copied.
   claim before make(source, copied, made_by, _, _) {
-    made_by == method and any plan_reel(survey) returned _ {
+    made_by == method and any plan_reel(survey, _) returned _ {
       every bytes: List<u8> {
         if io.holds(source.file.name, bytes) { rules.are_kept(copied, survey, bytes, method) }
       }
@@ -291,7 +291,7 @@ fn carry_out(named: FileOrDash, method: Method, folder: Folder) -> List<u8> {
   drafts.confirm_names_are_free(folder, named.text())
   source = Source.open(named)
   survey = source.survey(method)
-  stretches = plan_reel(survey)
+  stretches = plan_reel(survey, method.shortest_frames())
   prove every bytes: List<u8> {
     if io.holds(source.file.name, bytes) { rules.are_kept(stretches, survey, bytes, method) }
   } by {

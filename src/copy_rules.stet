@@ -105,6 +105,7 @@ pub spec fn is_wav_copy(
 // 13. Where a reel's plan separates its tracks, both channels of a copy are one track as it was.
 pub proof fn separated_tracks_are_unmixed(
   survey: Survey,
+  shortest: Size,
   copied: [u8],
   reel: [u8],
   side: Side,
@@ -112,7 +113,7 @@ pub proof fn separated_tracks_are_unmixed(
 ) {
   spec track = if side is :left { 0 } else { 1 }
 
-  claim if plan_reel(survey) returns stretches {
+  claim if plan_reel(survey, shortest) returns stretches {
     every stretch in stretches {
       if stretch.plan.output is :separate and is_copy(copied, stretches, reel, side, depth) {
         is_one_track(bytes_of(stretch, copied, depth), bytes_of(stretch, reel, depth), track, depth)

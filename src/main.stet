@@ -3,7 +3,7 @@ import io
 import ./batch
 import ./copies
 import ./pcm { Depth }
-import ./reel { Method, Rate }
+import ./reel { Method, Rate, Shortest }
 import ./sums { MaxDelay }
 
 type Reels = List<cli.FileOrDash> where it.size > 0
@@ -18,11 +18,15 @@ data Options {
   bits: Bits = 16,          // bits in a sample, 16 or 24
   max_delay: MaxDelay?,     // the longest delay to try, in frames (default: 1/6000 of a second)
   silence: Decibels = -50,  // a track at or below this level, in dBFS, is silent
+  shortest: Shortest = 0,   // fold shorter stretches into a neighbor, unless that spoils sound
   copies: cli.File?,        // also make the listening copies, as WAV files in this folder
 } where reels.count(file => file.file() is none) <= 1, "standard input can only be read once"
 
 Options is cli.Cli {
-  reels as "REEL", silence as "--silence DB", copies as "--copies FOLDER"
+  reels as "REEL",
+  silence as "--silence DB",
+  shortest as "--shortest SECONDS",
+  copies as "--copies FOLDER"
 }
 
 fn Options.method(self) -> Method {
@@ -34,6 +38,7 @@ fn Options.method(self) -> Method {
     max_delay,
     silent_power: depth.power_at(@silence),
     width: if Chip.vector_width() is :bytes64 { :wide } else { :narrow },
+    shortest: @shortest,
   }
 }
 

@@ -670,10 +670,11 @@ test "if there can be no folder for the copies, nothing is printed" with scenari
 }
 
 // Follows the printed rows by hand, and compares that with each copy of a reel called x.
-fn expect_copies_as_printed(left: [Int], right: [Int], depth: Depth) {
+fn expect_copies_as_printed(left: [Int], right: [Int], depth: Depth, shortest: Int? = none) {
+  more = "--bits {depth.bits}" + (shortest.map(seconds => " --shortest {seconds}") else "")
   write_file("x", encode(left, right, depth))
-  result = run_command("{copy_options} out --bits {depth.bits} x")
-  expect result == run_command("{tone_options} --bits {depth.bits} x") and result.exit_code == 0
+  result = run_command("{copy_options} out {more} x")
+  expect result == run_command("{tone_options} {more} x") and result.exit_code == 0
 
   names: List<Text> = if result.stdout.contains("separate") {
     ["x.left.wav", "x.right.wav"]
@@ -917,5 +918,110 @@ test "copies stay if their rows can't be printed, and no more are made" with sce
     process.close_output()
     scenarios.set_disk_fault(:ok)
     expect process.wait_for_exit(1m) == 3 and files_in("out") == ["a.wav"]
+  })
+}
+
+// A reel at 1,000 frames a second, from each passage and its number of frames.
+fn reel_of(passages: [(Passage, Int)]) -> List<u8> {
+  var bytes = List<u8>()
+  for i, (passage, frames) in passages {
+    eight_windows = passage.frames(8, u64(2 * i))
+    bytes += List.filled_by(4 * frames, at => eight_windows[at % 16_000])
+  }
+
+  bytes
+}
+
+test "--shortest folds a dropout that's shorter, in a file, a stream or a copy" with scenarios {
+  input = reel_of([(:mono, 6000), (:dead, 4000), (:mono, 6000)])
+  (more, name) = each(("", "x"), ("", "-"), (" --copies out", "x"))
+  kept = each("", " --shortest 0", " --shortest 4", " --shortest 7", " --shortest 3600")
+  with_tool(() => {
+    write_file("x", input)
+    expect run_command("{tone_options}{more} --shortest 5 {name}", input)
+      == planned(["{name},0,16000,0:00:00.0,0:00:16.0,mono,combine"])
+    scenarios.remove_file("out/x.wav")
+    expect run_command("{tone_options}{more}{kept} {name}", input) == planned([
+      "{name},0,6000,0:00:00.0,0:00:06.0,mono,combine",
+      "{name},6000,10000,0:00:06.0,0:00:10.0,dead right,keep left",
+      "{name},10000,16000,0:00:10.0,0:00:16.0,mono,combine",
+    ])
+  })
+}
+
+test "--shortest folds each reel by itself, by the lengths before any folding" with scenarios {
+  with_tool(() => {
+    write_file("intro", reel_of([(:mono, 7500), (:stereo, 12_250)]))
+    write_file("links", reel_of([
+      (:programs, 9000),
+      (:mono, 5000),
+      (:reversed_mono, 5000),
+      (:mono, 9000),
+    ]))
+    write_file("brief", reel_of([(:mono, 5000), (:reversed_mono, 5000)]))
+    write_file("tail", reel_of([(:mono, 8000), (:dead, 4000)]))
+    expect run_command("{tone_options} intro links brief tail").stdout.lines().size == 11
+    expect run_command("{tone_options} --shortest 8 intro links brief tail") == planned([
+      "intro,0,19750,0:00:00.0,0:00:19.7,stereo,keep both",
+      "links,0,19000,0:00:00.0,0:00:19.0,unrelated,separate",
+      "links,19000,28000,0:00:19.0,0:00:28.0,mono,combine",
+      "brief,0,5000,0:00:00.0,0:00:05.0,mono,combine",
+      "brief,5000,10000,0:00:05.0,0:00:10.0,reversed mono,flip right; combine",
+      "tail,0,12000,0:00:00.0,0:00:12.0,mono,combine",
+    ])
+  })
+}
+
+test "at an odd rate, eight windows are shorter than four seconds" with scenarios {
+  input = reel_of([(:mono, 6000), (:dead, 4000), (:mono, 6000)])
+  with_tool(() => {
+    expect run_command("--rate 1001 --max-delay 8 --shortest 4 -", input)
+      == planned(["-,0,16000,0:00:00.0,0:00:15.9,mono,combine"])
+  })
+}
+
+test "--shortest never mixes two programs, cancels sound or drops it" with scenarios {
+  (around, inside) =
+    each((Passage.mono, Passage.programs), (:mono, :reversed_mono), (:dead, :stereo))
+  input = reel_of([(around, 20_000), (inside, each(500, 4000)), (around, 20_000)])
+  with_tool(() => {
+    unfolded = run_command("{tone_options} -", input)
+    expect unfolded.stdout.lines().size == 4
+    expect run_command("{tone_options} --shortest 5 -", input) == unfolded
+  })
+}
+
+test "a wrong --shortest exits with 2, and is named" with scenarios {
+  value = each(" 3601", " -1", "=-1", " 1.5", " 5s", " five", "=", "", " 99999999999999999999")
+  with_tool(() => {
+    result = run_command("x --shortest{value}")
+    expect result.exit_code == 2 and result.stdout == "" and result.stderr.contains("--shortest")
+  })
+}
+
+test "the copies' names follow the folded plan" with scenarios {
+  input = reel_of([(:stereo, 11_000), (:programs, 8000), (:stereo, 11_000)])
+  with_tool(() => {
+    write_file("concert.raw", input)
+    expect run_command("{copy_options} whole concert.raw").exit_code == 0
+    expect files_in("whole") == ["concert.left.wav", "concert.right.wav"]
+    expect run_command("{copy_options} out --shortest 10 concert.raw")
+      == planned(["concert.raw,0,30000,0:00:00.0,0:00:30.0,stereo,keep both"])
+    expect files_in("out") == ["concert.wav"]
+    expect read_file_bytes("out/concert.wav") == wav.header(30_000, 1000, :bits16) + input
+  })
+}
+
+type FewSeconds = Int where 1 <= it <= 6
+
+test "each copy is what its folded rows give by hand" (
+  passages: ((Passage, FewWindows), (Passage, FewWindows), (Passage, FewWindows)),
+  shortest: FewSeconds,
+) with scenarios {
+  bytes = Passage.mono.frames(8, 9)
+    + [passages.0, passages.1, passages.2].flat_map(((one, windows)) => one.frames(windows, 1))
+  frames = List.filled_by(bytes.size / 4, i => Depth.bits16.frame_at(bytes, i))
+  with_tool(() => {
+    expect_copies_as_printed(frames.map(one => one.0), frames.map(one => one.1), :bits16, shortest)
   })
 }

@@ -75,7 +75,7 @@ pub spec fn spoils(plan: Plan, window: Evidence) -> Bool {
 }
 
 // Stretches with fewer than `shortest` frames are folded, which takes a divider that's for folding.
-pub fn plan_reel(survey: Survey, shortest: Size = 0) -> List<Stretch> {
+pub fn plan_reel(survey: Survey, shortest: Size) -> List<Stretch> {
   // Every frame is in exactly one stretch.
   claim result.size > 0 and result[0].start == 0 and result[result.size - 1].end == survey.frames
   claim every i in 1..result.size { result[i - 1].end == result[i].start }

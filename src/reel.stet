@@ -13,7 +13,21 @@ part proofs/reel
 // Frames a second.
 pub type Rate = Int where 1000 <= it <= 768_000
 
-pub data Method { rate: Rate, depth: Depth, max_delay: MaxDelay, silent_power: Size, width: Width }
+// The seconds that a stretch has to last, or else it's folded into a neighbor.
+pub type Shortest = Int where 0 <= it <= 3600
+
+pub data Method {
+  rate: Rate,
+  depth: Depth,
+  max_delay: MaxDelay,
+  silent_power: Size,
+  width: Width,
+  shortest: Shortest = 0,
+}
+
+pub fn Method.shortest_frames(self) -> Size { @shortest * @rate }
+
+pub fn Method.new_divider(self) -> Divider { Divider(@max_delay, is_for_folding: @shortest > 0) }
 
 pub fn Method.window_frames(self) -> Size { @rate / 2 }
 
@@ -123,7 +137,7 @@ pub fn survey(take input: io.Reader, method: Method) -> Survey {
   if header_flaw(input.buffered()) is some(flaw) { fail flaw }
 
   window_bytes = method.window_bytes()
-  var divider = Divider(method.max_delay), frames = 0
+  var divider = method.new_divider(), frames = 0
   while input.fill(2 * window_bytes) > 0 {
     invariant input.name == (old input).name and input.end == system.no_limit
     invariant input.position() == frames * method.depth.frame_bytes

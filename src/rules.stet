@@ -122,7 +122,9 @@ pub spec fn are_kept(stretches: [Stretch], survey: Survey, reel: [u8], method: M
 
 pub proof fn plans_keep_them(survey: Survey, reel: [u8], method: Method) {
   require method.is_survey_of(survey, reel)
-  claim if plan_reel(survey) returns stretches { are_kept(stretches, survey, reel, method) }
+  claim if plan_reel(survey, method.shortest_frames()) returns stretches {
+    are_kept(stretches, survey, reel, method)
+  }
 
   unspoiled_windows_are_unharmed(survey, reel, method)
 
