@@ -66,6 +66,20 @@ def check_an_hour(rate, bits, expect=expect_plan):
     expect(f"--rate {rate} --bits {bits}", seconds, rows)
 
 
+def check_folding(expect):
+    """An hour of mono with a dropout each minute, and then two programs for a second, and mono."""
+    rate = 48_000
+    a, b = (noise(rate, 8000, seed) for seed in (1, 2))
+    mono, dead, programs = (encode(a, right, 16) for right in (a, [0] * rate, b))
+    seconds = ([mono] * 28 + [dead] * 4 + [mono] * 28) * 60 + [programs] + [mono] * 60
+    rows = [
+        f"-,0,{3600 * rate},0:00:00.0,1:00:00.0,mono,combine",
+        f"-,{3600 * rate},{3601 * rate},1:00:00.0,1:00:01.0,unclear,keep both",
+        f"-,{3601 * rate},{3661 * rate},1:00:01.0,1:01:01.0,mono,combine",
+    ]
+    expect("--shortest 5", seconds, rows)
+
+
 def check_line_up_tones(sign, verdict):
     """Ten seconds each of 1 kHz, 10 kHz and a program, all 0.3 of a frame late."""
     rate = 48_000
@@ -101,6 +115,8 @@ def check_the_largest_sums(bits):
 check_an_hour(48_000, 16)
 check_an_hour(96_000, 24)
 check_an_hour(44_100, 16, expect_plan_of_file)
+check_folding(expect_plan)
+check_folding(expect_plan_of_file)
 check_line_up_tones(1, "mono,combine")
 check_line_up_tones(-1, "reversed mono,flip right; combine")
 check_the_largest_sums(16)
