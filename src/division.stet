@@ -15,7 +15,7 @@ import ./sums { MaxDelay }
 // The windows from `first` up to but not including `end`.
 pub data Run { first: Size, end: Size, arrangement: Arrangement }
 
-spec fn permits_all(run: Run, windows: [Evidence]) -> Bool {
+pub spec fn permits_all(run: Run, windows: [Evidence]) -> Bool {
   run.first <= run.end <= windows.size
     and every i in run.first..run.end { run.arrangement.permits(windows[i]) }
 }
@@ -179,6 +179,12 @@ inline fn Slot.advance(
 // The windows that an arrangement doesn't permit.
 type Vetoes { arrangement: Arrangement, windows: BitSet }
 
+spec fn Vetoes.are_of(self, windows: [Evidence]) -> Bool {
+  every i: Size {
+    @windows.has(i) == (i < windows.size and not @arrangement.permits(windows[i]))
+  }
+}
+
 // Divides a reel as its windows are added, and keeps none of them. `ended` has the runs that a
 // division may have before its last two. `vetoes` is empty unless the runs are to be folded.
 pub type Divider {
@@ -193,6 +199,7 @@ pub type Divider {
   claim @has_sound or every window in @windows { window is :silent }
   claim every i in 0..@slots.size { @slots[i].is_at(@windows, @count) }
   claim are_closed(@ended, @windows)
+  claim every i in 0..@vetoes.size { @vetoes[i].are_of(@windows) }
 
 pub fn Divider.new(max_delay: MaxDelay, is_for_folding: Bool = false) -> Divider {
   claim result.count == 0
@@ -224,7 +231,10 @@ pub fn Divider.add(edit self, window: Evidence) {
     @slots[i].advance(best, window, @count, edit @ended, @windows)
   }
 
-  for edit vetoes in @vetoes {
+  for i, edit vetoes in @vetoes {
+    invariant every j in 0..i { @vetoes[j].are_of(@windows) }
+    invariant every j in i..@vetoes.size { @vetoes[j].are_of(old @windows) }
+
     if not vetoes.arrangement.permits(window) { vetoes.windows.add(@count) }
   }
 
@@ -235,6 +245,7 @@ pub fn Divider.add(edit self, window: Evidence) {
 // Whether every window of a run may lie in a stretch with this arrangement.
 pub fn Divider.permits(self, arrangement: Arrangement, run: Run) -> Bool {
   require run.first <= run.end <= @count
+  claim result == permits_all(Run { ..run, arrangement }, @windows)
 
   vetoes = @vetoes.first_where(one => one.arrangement == arrangement)
     else panic("a divider for folding has the vetoes of each arrangement with sound")

@@ -2,22 +2,107 @@
 //
 // Fewer rows are never worth losing sound for. So a run is only folded into one whose arrangement
 // permits all of its windows, and otherwise it stays, however short it is.
-import ./division { Run }
+import ./division { Run, covers, is_justified, permits_all }
 import ./plan { Survey }
+
+spec fn is_short(run: Run, survey: Survey, shortest: Int) -> Bool {
+  end = if run.end < survey.divider.count { run.end * survey.window_frames } else { survey.frames }
+  end - run.first * survey.window_frames < shortest
+}
+
+// Whether a row starts where one of the runs did.
+spec fn starts_at_one_of(row: Run, runs: [Run]) -> Bool {
+  any run in runs { run.first == row.first }
+}
+
+// Whether all of a run lies in a row, and has its own arrangement there.
+spec fn is_kept_in(run: Run, row: Run) -> Bool {
+  row.first <= run.first and run.end <= row.end and row.arrangement == run.arrangement
+}
+
+spec fn would_spoil(row: Run, run: Run, survey: Survey) -> Bool {
+  not permits_all(Run { ..run, arrangement: row.arrangement }, survey.divider.windows)
+}
+
+// Whether a row differs from the one before it, and starts with a run that couldn't be folded.
+spec fn is_needed(row: Run, before: Run, runs: [Run], survey: Survey, shortest: Int) -> Bool {
+  row.arrangement != before.arrangement and any run in runs {
+    run.first == row.first
+      and run.arrangement == row.arrangement
+      and (not is_short(run, survey, shortest) or would_spoil(before, run, survey))
+  }
+}
+
+// Whether the first `staying` runs are rows as they were, cut off from the next row by one that it
+// would spoil, and each row after that is needed.
+spec fn is_folded_after(
+  staying: Int,
+  rows: [Run],
+  runs: [Run],
+  survey: Survey,
+  shortest: Int,
+) -> Bool {
+  0 <= staying < min(rows.size, runs.size)
+    and (every i in 0..staying { rows[i] == runs[i] and is_short(runs[i], survey, shortest) })
+    and (staying == 0 or would_spoil(rows[staying], runs[staying - 1], survey))
+    and (any run in runs {
+      not is_short(run, survey, shortest) and is_kept_in(run, rows[staying])
+    })
+    and every i in staying + 1..rows.size {
+      is_needed(rows[i], rows[i - 1], runs, survey, shortest)
+    }
+}
 
 // A run is short if it has fewer than `shortest` frames.
 pub fn fold(runs: [Run], survey: Survey, shortest: Size) -> List<Run> {
+  spec windows = survey.divider.windows
+
+  proved require covers(runs, windows.size) and every run in runs { is_justified(run, windows) }
+
+  // The rows keep every rule that the runs do.
+  claim covers(result, windows.size) and every row in result { is_justified(row, windows) }
+
+  // No boundary is added or moved, and a run that isn't short keeps its arrangement.
+  claim every row in result { starts_at_one_of(row, runs) }
+  claim every run in runs {
+    is_short(run, survey, shortest) or any row in result { is_kept_in(run, row) }
+  }
+
+  // Whatever can be folded is, unless all of the runs are short.
+  claim if shortest == 0 or every run in runs { is_short(run, survey, shortest) } {
+    result == runs
+  } else {
+    any staying in 0..result.size { is_folded_after(staying, result, runs, survey, shortest) }
+  }
+
+  if shortest == 0 { return copy runs }
   first_long = runs.find_where(run => survey.frames_in(run) >= shortest) else return copy runs
 
   // The runs before that one are folded into it, as far back as it permits.
   var row = runs[first_long], staying = first_long
   while staying > 0 and survey.divider.permits(row.arrangement, runs[staying - 1]) {
+    invariant staying <= first_long and row.first == runs[staying].first
+    invariant row.end == runs[first_long].end and is_kept_in(runs[first_long], row)
+    invariant is_justified(row, windows)
+
     staying -= 1
     row.first = runs[staying].first
   }
 
   var rows = copy runs[..staying]
-  for run in runs[first_long + 1..] {
+  for i in first_long + 1..runs.size {
+    invariant covers(rows + [row], runs[i - 1].end)
+    invariant is_justified(row, windows) and every done in rows { is_justified(done, windows) }
+    invariant starts_at_one_of(row, runs) and every done in rows { starts_at_one_of(done, runs) }
+    invariant every j in 0..i {
+      is_short(runs[j], survey, shortest)
+        or is_kept_in(runs[j], row)
+        or any done in rows { is_kept_in(runs[j], done) }
+    }
+
+    invariant is_folded_after(staying, rows + [row], runs, survey, shortest)
+
+    run = runs[i]
     is_folded = survey.frames_in(run) < shortest and survey.divider.permits(row.arrangement, run)
     if is_folded or run.arrangement == row.arrangement {
       row.end = run.end

@@ -48,6 +48,15 @@ pub fn Survey.frames_in(self, run: Run) -> Int { @boundary(run.end) - @boundary(
 // The frames from `start` up to but not including `end`.
 pub data Stretch { start: Size, end: Size, arrangement: Arrangement, plan: Plan }
 
+fn Survey.stretch_of(self, run: Run) -> Stretch {
+  Stretch {
+    start: @boundary(run.first),
+    end: @boundary(run.end),
+    arrangement: run.arrangement,
+    plan: plan_for(run.arrangement),
+  }
+}
+
 // Whether any frame of a window lies in a stretch.
 pub spec fn overlaps(stretch: Stretch, survey: Survey, window: Int) -> Bool {
   start = window * survey.window_frames
@@ -133,12 +142,12 @@ pub fn plan_reel(survey: Survey, shortest: Size) -> List<Stretch> {
     }
   }
 
-  var runs = survey.divider.runs()
-  if shortest > 0 { runs = fold(runs, survey, shortest) }
-  runs.map(run => Stretch {
-    start: survey.boundary(run.first),
-    end: survey.boundary(run.end),
-    arrangement: run.arrangement,
-    plan: plan_for(run.arrangement),
-  })
+  runs = fold(survey.divider.runs(), survey, shortest)
+  prove every run in runs {
+    every i in 0..survey.divider.count {
+      overlaps(survey.stretch_of(run), survey, i) == (run.first <= i < run.end)
+    }
+  }
+
+  runs.map(run => survey.stretch_of(run))
 }
