@@ -16,7 +16,7 @@ spec fn starts_at_one_of(row: Run, runs: [Run]) -> Bool {
 }
 
 // Whether all of a run lies in a row, and has its own arrangement there.
-spec fn is_kept_in(run: Run, row: Run) -> Bool {
+pub spec fn is_kept_in(run: Run, row: Run) -> Bool {
   row.first <= run.first and run.end <= row.end and row.arrangement == run.arrangement
 }
 

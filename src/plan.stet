@@ -2,7 +2,7 @@
 import ./arrangement { Arrangement }
 import ./division { Divider, Run }
 import ./evidence { Evidence, Relation, Side }
-import ./fold { fold }
+import ./fold { fold, is_kept_in }
 
 pub type Output =
   | keep  // both channels, side by side
@@ -83,6 +83,24 @@ pub spec fn spoils(plan: Plan, window: Evidence) -> Bool {
   }
 }
 
+// Whether folding has added no boundary, and kept each stretch of at least `shortest` frames.
+pub spec fn is_folded_from(stretches: [Stretch], unfolded: [Stretch], shortest: Int) -> Bool {
+  (shortest > 0 or stretches == unfolded)
+    and (every stretch in stretches {
+      any was in unfolded { was.start == stretch.start }
+    })
+    and every was in unfolded {
+      was.end - was.start < shortest or any stretch in stretches { contains(stretch, was) }
+    }
+}
+
+spec fn contains(stretch: Stretch, was: Stretch) -> Bool {
+  stretch.start <= was.start
+    and was.end <= stretch.end
+    and stretch.arrangement == was.arrangement
+    and stretch.plan == was.plan
+}
+
 // Stretches with fewer than `shortest` frames are folded, which takes a divider that's for folding.
 pub fn plan_reel(survey: Survey, shortest: Size) -> List<Stretch> {
   // Every frame is in exactly one stretch.
@@ -142,12 +160,27 @@ pub fn plan_reel(survey: Survey, shortest: Size) -> List<Stretch> {
     }
   }
 
-  runs = fold(survey.divider.runs(), survey, shortest)
+  // Folding adds no boundary, and only changes short stretches.
+  claim if survey.divider.runs() returns found {
+    is_folded_from(result, found.map(run => survey.stretch_of(run)), shortest)
+  }
+
+  found = survey.divider.runs()
+  runs = fold(found, survey, shortest)
   prove every run in runs {
     every i in 0..survey.divider.count {
       overlaps(survey.stretch_of(run), survey, i) == (run.first <= i < run.end)
     }
   }
 
-  runs.map(run => survey.stretch_of(run))
+  stretches = runs.map(run => survey.stretch_of(run))
+  spec unfolded = found.map(run => survey.stretch_of(run))
+  prove every i in 0..runs.size {
+    every j in 0..found.size {
+      (runs[i].first != found[j].first or stretches[i].start == unfolded[j].start)
+        and (not is_kept_in(found[j], runs[i]) or contains(stretches[i], unfolded[j]))
+    }
+  }
+
+  stretches
 }

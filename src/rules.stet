@@ -1,7 +1,7 @@
 // The rules in NOTES.md about plans, stated from a reel's bytes. batch.stet claims them of the
 // stretches that it prints. Rule 1 is in sums.stet, rule 8 in reel.stet and rule 10 in plan.stet.
 import ./evidence { Evidence, agreement_weakens, is_evidence_of }
-import ./plan { Plan, Stretch, Survey, overlaps, plan_reel, spoils }
+import ./plan { Plan, Stretch, Survey, is_folded_from, overlaps, plan_reel, spoils }
 import ./reel { Method }
 import ./tracks { Tracks, other }
 
@@ -108,16 +108,28 @@ spec fn shows_alignment(both: Tracks, method: Method) -> Bool {
     and not (both.are_measurable() and both.agree_both_ways(method.max_delay, 901_000))
 }
 
-pub spec fn are_kept(stretches: [Stretch], survey: Survey, reel: [u8], method: Method) -> Bool {
-  cover(stretches, reel, method) and every stretch in stretches {
-    starts_at_sound(stretch, reel, method)
-      and is_dead_beside_sound(stretch, survey, reel, method)
-      and rests_on_more_than_pitch(stretch, survey, reel, method)
-      and every i in 0..method.window_count(reel) {
-        not overlaps(stretch, survey, i)
-          or harms_nothing(stretch.plan, tracks_at(method, reel, i), method)
-      }
+// 14. Folding never adds or moves a boundary, and a stretch that isn't short keeps its arrangement
+// and plan. Without `--shortest`, nothing is folded.
+spec fn only_folds_short(stretches: [Stretch], survey: Survey, method: Method) -> Bool {
+  opaque
+
+  if plan_reel(survey, 0) returns unfolded {
+    is_folded_from(stretches, unfolded, method.shortest * method.rate)
   }
+}
+
+pub spec fn are_kept(stretches: [Stretch], survey: Survey, reel: [u8], method: Method) -> Bool {
+  cover(stretches, reel, method)
+    and only_folds_short(stretches, survey, method)
+    and every stretch in stretches {
+      starts_at_sound(stretch, reel, method)
+        and is_dead_beside_sound(stretch, survey, reel, method)
+        and rests_on_more_than_pitch(stretch, survey, reel, method)
+        and every i in 0..method.window_count(reel) {
+          not overlaps(stretch, survey, i)
+            or harms_nothing(stretch.plan, tracks_at(method, reel, i), method)
+        }
+    }
 }
 
 pub proof fn plans_keep_them(survey: Survey, reel: [u8], method: Method) {
@@ -127,6 +139,7 @@ pub proof fn plans_keep_them(survey: Survey, reel: [u8], method: Method) {
   }
 
   unspoiled_windows_are_unharmed(survey, reel, method)
+  long_stretches_are_kept(survey, method)
 
   // Without this, the proof needs a long search.
   windows_show_their_sound(survey, reel, method)

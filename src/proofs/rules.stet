@@ -56,3 +56,9 @@ proof fn unspoiled_is_unharmed(plan: Plan, found: Evidence, both: Tracks, method
     }
   }
 }
+
+proof fn long_stretches_are_kept(survey: Survey, method: Method) {
+  claim if plan_reel(survey, method.shortest_frames()) returns stretches {
+    only_folds_short(stretches, survey, method)
+  }
+}
