@@ -42,6 +42,44 @@ fn Options.method(self) -> Method {
   }
 }
 
+// No file is read but the reels that are named, and what's in the folder for copies. The limits in
+// package.stet can't say that without denying some links, so these claims do.
+spec fn is_named_reel(path: Path?) -> Bool {
+  any cli.read<Options>(_, _, _, _, _) returned options {
+    any named in options.reels { named.path() == path }
+  }
+}
+
+claim before io.stat(path) { is_named_reel(path) }
+claim before io.open(path) { is_named_reel(path) }
+claim before io.reader_or_stdin(path) { is_named_reel(path) }
+
+claim before io.Folder.open_or_create(path) {
+  any cli.read<Options>(_, _, _, _, _) returned options { options.copies?.path() == path }
+}
+
+// Only those four take a path. The rest use a file that's open, or can't leave their folder.
+claim never uses files except [
+  io.stat,
+  io.open,
+  io.reader_or_stdin,
+  io.Folder.open_or_create,
+  io.File.add,
+  io.File.read_at,
+  io.File.read_exact,
+  io.File.reader,
+  io.File.size,
+  io.File.stat,
+  io.File.sync,
+  io.Reader.fill,
+  io.Folder.create_new,
+  io.Folder.lock,
+  io.Folder.remove,
+  io.Folder.rename_new,
+  io.Folder.stat,
+  io.Folder.sync,
+]
+
 fn main() -> u8 {
   options = cli.read<Options>("tapecheck") catch e { return cli.report(e) }
   match options.copies {

@@ -51,3 +51,15 @@ diff - plan.csv <<END
 reel,start,end,from,to,arrangement,plan
 copies/tapes/$long,0,480000,0:00:00.0,0:00:10.0,silent,keep both
 END
+
+# A reel may itself be a link that leads out of the working folder, even if the copies go there.
+mkdir work
+cd work
+ln -s ../blank.raw linked.raw
+"$PROGRAM" linked.raw > ../plan.csv
+"$PROGRAM" --copies . linked.raw | diff ../plan.csv -
+tail -c +45 linked.wav | cmp - ../blank.raw
+diff - ../plan.csv <<'END'
+reel,start,end,from,to,arrangement,plan
+linked.raw,0,480000,0:00:00.0,0:00:10.0,silent,keep both
+END
