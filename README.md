@@ -27,6 +27,7 @@ several times as long.
 | `--bits N` | 16 | bits in a sample, 16 or 24 |
 | `--max-delay N` | 1/6000 of a second | the longest delay between the tracks to try, up to 128 frames |
 | `--silence DB` | -50 | a track at or below this level, in dBFS, is silent |
+| `--shortest SECONDS` | 0 | fold stretches shorter than this into their neighbors, up to 3600 |
 | `--copies FOLDER` | none | also make the listening copies, in this folder |
 
 Set `--silence` about 5 dB above the tapes' hiss and hum. Hiss within 3 dB of it makes soft mono
@@ -59,16 +60,33 @@ arrangement. Such a *steady pitch* correlates by 0.9 or more at one of the delay
 or less at another. It joins a stretch beside it whose plan won't cancel or drop it, and otherwise
 it's unclear.
 
+## Folding short stretches
+With `--shortest 5`, six seconds of mono, four of dead right and six more of mono are one row of
+mono. Each short stretch takes the arrangement and plan of the one before it, or at the reel's
+start, of the first that isn't short, and neighbors that are then alike become one row. A stretch
+goes by its length before any folding, and if all of a reel's are short, its plan stays as it is.
+
+**Some short rows remain.** A stretch isn't folded if that would mix two programs, cancel sound, or
+drop a track that sounds, even for half a second. So reversed mono or two programs are never folded
+into mono, nor stereo or mono into a dead track. Anything can be folded into a plan that keeps or
+separates both tracks. NOTES.md says what becomes of the short stretches beside one that stays.
+
+A folded row's arrangement may not describe all of it: "stereo" can hide a few seconds of two
+programs, which then get no separate copies.
+
+Folding takes about 40 KB more memory for each hour of a reel at 48 kHz, or 500 KB with
+`--max-delay 128`.
+
 ## Making the copies
     $ out/tapecheck --copies listening blank.raw noise.raw > plan.csv
     $ ls listening
     blank.wav  noise.left.wav  noise.right.wav
 
-This prints the same plan and carries it out, in a folder that's made if it's missing. A copy is a
-two-channel WAV file, or RF64 above 4 GiB, with its reel's rate, depth and number of frames. A reel
-with a `separate` stretch gets a left and a right copy, which differ only in those stretches. There
-are no fades, gain or dither. NOTES.md says how samples are rounded, and what fills the gap that a
-realignment leaves.
+This prints the same plan and carries it out, in a folder that's made if it's missing. With
+`--shortest`, the copies and their names follow the folded plan. A copy is a two-channel WAV file,
+or RF64 above 4 GiB, with its reel's rate, depth and number of frames. A reel with a `separate`
+stretch gets a left and a right copy, which differ only in those stretches. There are no fades, gain
+or dither. NOTES.md says how samples are rounded, and what fills the gap that a realignment leaves.
 
 A reel's rows are printed once its copies are safely on the disk, so the plan is a record of what
 was made. A reel is refused, with no rows and no copy, if:
@@ -80,7 +98,8 @@ was made. A reel is refused, with no rows and no copy, if:
 If a copy can't be written, the run stops, and leaves only the copies of the reels before.
 
 Reels are copied one at a time, on one core. An hour at 48 kHz and 16 bits takes about 1.5 seconds
-for each copy on a fast disk. Memory grows with a reel's rows, but not with its length.
+for each copy on a fast disk. Memory grows with a reel's rows, but without `--shortest`, not with
+its length.
 
 A run that's killed, even by Ctrl-C, never leaves part of a copy under a copy's name. It may leave
 hidden drafts, `.tapecheck-*.part`, which you can delete when no run is going. It may also leave
@@ -113,6 +132,9 @@ come, and keeps none of them. src/batch.stet shares out the files' windows among
 With AVX-512, src/wide16.stet and src/wide24.stet do the sums, and otherwise src/narrow.stet does.
 A window that's silent, or has a silent track at least 20 dB down, is judged without its delayed
 products, which couldn't change anything.
+
+With `--shortest`, the search also notes which windows each arrangement would spoil, as a bit for
+each, and src/fold.stet goes by those.
 
 src/copies.stet reads a reel again for each copy, and src/mix.stet applies the plan to it a piece at
 a time. src/drafts.stet writes the copy under a hidden name, and renames it once it's whole.
@@ -147,7 +169,7 @@ of its bytes. This takes each vector instruction to do what Stet's library says 
 - Neither way accepts a reel that starts with a header that the program knows. That it knows those
   of WAV, AIFF and FLAC is only tested.
 
-**The stretches,** for a reel that was read in either way:
+**The stretches,** for a reel that was read in either way, with or without `--shortest`:
 - Every frame is in exactly one stretch.
 - A window that was judged unrelated is never combined, and both its tracks are kept. A stretch
   that's called unrelated is always separated.
@@ -165,6 +187,19 @@ of its bytes. This takes each vector instruction to do what Stet's library says 
   and -0.901, given 500 frames and a variance of at least 1 in each track.
 - Where a window was judged a steady pitch, neither track is dropped, and they're only combined if
   their measured correlation is at least +0.3 after the plan's flip and realignment.
+
+**Folding:**
+- It never adds or moves a boundary, and a stretch that isn't short keeps its arrangement and plan.
+  Without `--shortest`, nothing is folded.
+- If all of a reel's stretches are short, the step that folds leaves them alone. Otherwise it folds
+  each short one, unless the neighbor's plan doesn't allow one of its windows, or it's at the reel's
+  start before such a stretch. That this step is given the length from `--shortest`, and not a
+  shorter one, is only tested.
+
+**What's read.** The program only opens or looks up the reels that its command line names, the
+folder for copies, and names inside that folder. A link to a reel, or on the way to one, is followed
+wherever it leads. This takes Stet's file functions to use just the path or folder that they're
+given. It's proved in src/main.stet, and isn't enforced as the program runs.
 
 **The copies,** for a reel that doesn't change meanwhile:
 - A draft is only given a copy's name once all of it has been written and synced: a header, and then
@@ -186,6 +221,7 @@ many windows as its frames make. Otherwise the program stops before it prints th
   meet the rules above. All of the test sound is made up, and none is from a real tape.
 - The search finds the same division as a plain version that keeps every window. Adding silent
   windows never changes how the rest is divided.
+- Folding gives the same rows as a plain version that keeps every window.
 - A steady pitch sways the sound around it no more than a pause does, and joins a stretch beside it
   whenever one will do.
 - A converter's offset never changes how a window is judged.
