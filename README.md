@@ -147,7 +147,8 @@ src/copy_rules.stet those about copies. The lemmas are in src/lemmas.stet and sr
 The proofs are about runs that give an answer. Below, a track *sounds* in a window if it's above the
 level of silence there, and loudness and correlation are those of the samples, less their mean.
 Both are taken over the whole window. So the rules don't protect a sound that's too brief or too
-soft to show in that, and a window that's silent on both tracks may get any plan.
+soft to show in that, and a window that's silent on both tracks may get any plan. A rule marked †
+is only proved for a window with at least 500 frames, and a variance of at least 1 in each track.
 
 **The sums.** For any window and any `--max-delay`, all three versions give exactly the plain sums
 of its bytes. This takes each vector instruction to do what Stet's library says that it does.
@@ -157,9 +158,9 @@ of its bytes. This takes each vector instruction to do what Stet's library says 
 - It's judged unrelated if both tracks sound, and their correlation is weaker than 0.3 at every
   delay that's tried.
 - It's only judged a steady pitch if its correlation reaches 0.9 at one delay and -0.9 at another.
-- No measured correlation has the wrong sign, or is stronger than the true one at its delay. If
-  each track has 500 frames and a variance of at least 1, it's also less than 0.001 weaker, and a
-  window is only judged unrelated if its correlations are all weaker than 0.301.
+- No measured correlation has the wrong sign, or is stronger than the true one at its delay.
+- Each is less than 0.001 weaker than the true one, and a window is only judged unrelated if its
+  correlations are all weaker than 0.301. †
 - Skipping the delayed products never changes how it's judged.
 
 **Reading a reel** that doesn't change meanwhile:
@@ -171,8 +172,8 @@ of its bytes. This takes each vector instruction to do what Stet's library says 
 
 **The stretches,** for a reel that was read in either way, with or without `--shortest`:
 - Every frame is in exactly one stretch.
-- A window that was judged unrelated is never combined, and both its tracks are kept. A stretch
-  that's called unrelated is always separated.
+- A window that was judged unrelated is never combined, and both its tracks are kept. They're
+  separated if its row is called unrelated, but in any other row they stay side by side.
 - No stretch but the first starts at a window where neither track sounds.
 - A track is only dropped where it's called dead. That takes a window in which the other track
   sounds, at least 20 dB above it.
@@ -181,25 +182,33 @@ of its bytes. This takes each vector instruction to do what Stet's library says 
 - Where both tracks sound and neither is 20 dB down, they're only combined if their correlation is
   at least +0.3 after the plan's flip and realignment.
 - Where only one track sounds and the other is less than 20 dB down, they're only combined if that
-  correlation is above -0.301. This too takes 500 frames and a variance of at least 1 in each track.
+  correlation is above -0.301. †
 - A stretch is only flipped, realigned or combined if it has a window whose tracks both sound and
-  are related, and which isn't a steady pitch. That is, its correlation doesn't reach both +0.901
-  and -0.901, given 500 frames and a variance of at least 1 in each track.
+  are related. That window isn't a steady pitch: its correlation doesn't reach both +0.901 and
+  -0.901. † A line-up tone that falls short of that can still be flipped, even a high one.
 - Where a window was judged a steady pitch, neither track is dropped, and they're only combined if
   their measured correlation is at least +0.3 after the plan's flip and realignment.
+
+These rules limit mixing and dropping. They don't say that a flip is right where both tracks are
+kept. So `flip right; keep both` can put good sound out of phase, and with `--shortest`, a short
+stretch of reversed stereo can do that to all the short stretches after it.
 
 **Folding:**
 - It never adds or moves a boundary, and a stretch that isn't short keeps its arrangement and plan.
   Without `--shortest`, nothing is folded.
-- If all of a reel's stretches are short, the step that folds leaves them alone. Otherwise it folds
-  each short one, unless the neighbor's plan doesn't allow one of its windows, or it's at the reel's
-  start before such a stretch. That this step is given the length from `--shortest`, and not a
-  shorter one, is only tested.
+- If all of a reel's stretches are short, none is folded.
+- Otherwise a short stretch only keeps a row if the program finds that its neighbor's plan would
+  spoil it, or if it's at the reel's start, before such a stretch.
 
-**What's read.** The program only opens or looks up the reels that its command line names, the
-folder for copies, and names inside that folder. A link to a reel, or on the way to one, is followed
-wherever it leads. This takes Stet's file functions to use just the path or folder that they're
-given. It's proved in src/main.stet, and isn't enforced as the program runs.
+The last two are proved of the step that folds. Three things are only tested: that this step starts
+from the plan that you'd get without `--shortest`, that it's given the full length that you asked
+for, and that it isn't too quick to find that a plan would spoil a stretch.
+
+**What's read.** The program's own code only opens or looks up the reels that its command line
+names, the folder for copies, and names inside that folder. A link to a reel, or on the way to one,
+is followed wherever it leads. This is proved in src/main.stet, and isn't enforced as the program
+runs. It doesn't cover Stet's runtime, which also reads a few system files, such as /proc/meminfo,
+and opens the folders above the one for copies.
 
 **The copies,** for a reel that doesn't change meanwhile:
 - A draft is only given a copy's name once all of it has been written and synced: a header, and then
