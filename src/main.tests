@@ -1025,3 +1025,33 @@ test "each copy is what its folded rows give by hand" (
     expect_copies_as_printed(frames.map(one => one.0), frames.map(one => one.1), :bits16, shortest)
   })
 }
+
+// Each row's end, arrangement and plan.
+fn brief_rows(arguments: Str, input: [u8]) -> List<Text> {
+  run_command("{arguments} -", input).stdout.lines()[1..].map(row => {
+    cells = row.split(',').list()
+    Text("{cells[2]},{cells[5]},{cells[6]}")
+  })
+}
+
+const fold_options = "{tone_options} --shortest 10"
+
+test "a short row that stays doesn't take the short ones after it" with scenarios {
+  talk: List<(Passage, Int)> = [(:mono, 6000), (:dead, 4000)]
+  jingle =
+    reel_of([(:mono, 10_000), (:reversed_stereo, 4000)]) + reel_of(talk + talk + [(:mono, 10_000)])
+  clicks = reel_of([(:dead, 40_000), (:programs, 500), (:dead, 9000)])
+  insert = reel_of([(:mono, 10_000), (:reversed_mono, 4000), (:dead, 4000)]) + reel_of(talk)
+  with_tool(() => {
+    expect brief_rows(fold_options, jingle)
+      == ["10000,mono,combine", "14000,reversed stereo,flip right; keep both", "44000,mono,combine"]
+    expect brief_rows(fold_options, clicks)
+      == ["40000,dead right,keep left", "40500,unclear,keep both", "49500,dead right,keep left"]
+    expect brief_rows(fold_options, insert) == [
+      "10000,mono,combine",
+      "14000,reversed mono,flip right; combine",
+      "18000,dead right,keep left",
+      "28000,mono,combine",
+    ]
+  })
+}
