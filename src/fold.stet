@@ -20,6 +20,28 @@ pub spec fn is_kept_in(run: Run, row: Run) -> Bool {
   row.first <= run.first and run.end <= row.end and row.arrangement == run.arrangement
 }
 
+// Whether `host` is the latest run before `at` that isn't short, or else the first one after it.
+spec fn is_host(host: Int, at: Int, runs: [Run], survey: Survey, shortest: Int) -> Bool {
+  0 <= host < runs.size
+    and at <= runs.size
+    and not is_short(runs[host], survey, shortest)
+    and if host < at {
+      every i in host + 1..at { is_short(runs[i], survey, shortest) }
+    } else {
+      every i in 0..host { is_short(runs[i], survey, shortest) }
+    }
+}
+
+// Whether a row that has this run gives it its own arrangement or its host's.
+spec fn is_hosted(at: Int, row: Run, runs: [Run], survey: Survey, shortest: Int) -> Bool {
+  0 <= at < runs.size
+    and if row.first <= runs[at].first < row.end {
+      row.arrangement == runs[at].arrangement or any host in 0..runs.size {
+        is_host(host, at, runs, survey, shortest) and row.arrangement == runs[host].arrangement
+      }
+    }
+}
+
 spec fn would_spoil(row: Run, run: Run, survey: Survey) -> Bool {
   not permits_all(Run { ..run, arrangement: row.arrangement }, survey.divider.windows)
 }
@@ -66,6 +88,11 @@ pub fn fold(runs: [Run], survey: Survey, shortest: Size) -> List<Run> {
   claim every row in result { starts_at_one_of(row, runs) }
   claim every run in runs {
     is_short(run, survey, shortest) or any row in result { is_kept_in(run, row) }
+  }
+
+  // A short run never passes its arrangement on to another.
+  claim every row in result {
+    every at in 0..runs.size { is_hosted(at, row, runs, survey, shortest) }
   }
 
   // Whatever can be folded is, unless all of the runs are short.
