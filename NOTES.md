@@ -1,11 +1,7 @@
 # Notes
 
 ## Open questions
-- `--shortest` was asked to fold every short stretch, but some folds would break rules 3, 6, 7, 10
-  or 13: two programs into mono, reversed mono into mono, or stereo into a dead track. The rules
-  win, so such a stretch keeps its row however short it is. Is that what's wanted?
-- By rule 6, a track is only dropped where it's silent or 20 dB down. So short mono isn't folded
-  into a dead track either, though the track that's kept has much the same sound. Should it be?
+None.
 
 ## Rules that must always hold
 1. The fast sums are exactly the plain version's.
@@ -74,8 +70,9 @@ shows over a whole half second.
 ## Other rules, with `--shortest`
 - Folding starts from the plan that the rules above give. A stretch is short if it has fewer frames
   there than SECONDS times the rate.
-- A short stretch is folded into the row before it, unless that row's plan would spoil any half
-  second of it. Then it keeps its own row, and the short ones after it are folded into that.
+- A short stretch is folded into the row before it, if that row has the arrangement and plan of the
+  latest earlier stretch that isn't short, and wouldn't spoil any half second of it. Otherwise it
+  keeps its own, so it only joins a row that's already like it.
 - Short stretches at the reel's start are folded into the first that isn't short, from the nearest
   back. If its plan would spoil one, that one and those before it stay as they are.
 - A plan that keeps or separates both tracks spoils nothing, even with a flip. One that combines or

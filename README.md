@@ -62,14 +62,15 @@ it's unclear.
 
 ## Folding short stretches
 With `--shortest 5`, six seconds of mono, four of dead right and six more of mono are one row of
-mono. Each short stretch takes the arrangement and plan of the one before it, or at the reel's
-start, of the first that isn't short, and neighbors that are then alike become one row. A stretch
-goes by its length before any folding, and if all of a reel's are short, its plan stays as it is.
+mono. Each short stretch takes the arrangement and plan of the latest one that isn't short, or at
+the reel's start, of the first, and neighbors that are then alike become one row. A stretch goes by
+its length before any folding, and if all of a reel's are short, its plan stays as it is.
 
 **Some short rows remain.** A stretch isn't folded if that would mix two programs, cancel sound, or
 drop a track that sounds, even for half a second. So reversed mono or two programs are never folded
 into mono, nor stereo or mono into a dead track. Anything can be folded into a plan that keeps or
-separates both tracks. NOTES.md says what becomes of the short stretches beside one that stays.
+separates both tracks. After a short row that stays, nothing is folded until the long stretch's
+arrangement resumes, or another long one comes.
 
 A folded row's arrangement may not describe all of it: "stereo" can hide a few seconds of two
 programs, which then get no separate copies.
@@ -190,17 +191,19 @@ of its bytes. This takes each vector instruction to do what Stet's library says 
   their measured correlation is at least +0.3 after the plan's flip and realignment.
 
 These rules limit mixing and dropping. They don't say that a flip is right where both tracks are
-kept. So `flip right; keep both` can put good sound out of phase, and with `--shortest`, a short
-stretch of reversed stereo can do that to all the short stretches after it.
+kept. So `flip right; keep both` can put good sound out of phase.
 
 **Folding:**
 - It never adds or moves a boundary, and a stretch that isn't short keeps its arrangement and plan.
   Without `--shortest`, nothing is folded.
+- A short stretch ends up with its own arrangement, or with that of the latest earlier stretch that
+  isn't short, or if there's none, of the first.
 - If all of a reel's stretches are short, none is folded.
-- Otherwise a short stretch only keeps a row if the program finds that its neighbor's plan would
-  spoil it, or if it's at the reel's start, before such a stretch.
+- Otherwise a short stretch only keeps a row if the row before it doesn't have that arrangement, if
+  the program finds that its neighbor's plan would spoil it, or if it's at the reel's start, before
+  such a stretch.
 
-The last two are proved of the step that folds. Three things are only tested: that this step starts
+The last three are proved of the step that folds. Three things are only tested: that this step starts
 from the plan that you'd get without `--shortest`, that it's given the full length that you asked
 for, and that it isn't too quick to find that a plan would spoil a stretch.
 

@@ -1,7 +1,8 @@
 // Folds a reel's short runs into their neighbors, for a plan with fewer rows.
 //
 // Fewer rows are never worth losing sound for. So a run is only folded into one whose arrangement
-// permits all of its windows, and otherwise it stays, however short it is.
+// permits all of its windows, and otherwise it stays, however short it is. That arrangement has to
+// be its *host's*, which is the latest run that isn't short, so that a short one never spreads.
 import ./division { Run, covers, is_justified, permits_all }
 import ./plan { Survey }
 
@@ -48,10 +49,14 @@ spec fn would_spoil(row: Run, run: Run, survey: Survey) -> Bool {
 
 // Whether a row differs from the one before it, and starts with a run that couldn't be folded.
 spec fn is_needed(row: Run, before: Run, runs: [Run], survey: Survey, shortest: Int) -> Bool {
-  row.arrangement != before.arrangement and any run in runs {
-    run.first == row.first
-      and run.arrangement == row.arrangement
-      and (not is_short(run, survey, shortest) or would_spoil(before, run, survey))
+  row.arrangement != before.arrangement and any at in 0..runs.size {
+    runs[at].first == row.first
+      and runs[at].arrangement == row.arrangement
+      and (not is_short(runs[at], survey, shortest)
+        or would_spoil(before, runs[at], survey)
+        or any host in 0..at {
+          is_host(host, at, runs, survey, shortest) and runs[host].arrangement != before.arrangement
+        })
   }
 }
 
@@ -73,6 +78,15 @@ spec fn is_folded_after(
     and every i in staying + 1..rows.size {
       is_needed(rows[i], rows[i - 1], runs, survey, shortest)
     }
+}
+
+proof fn runs_are_in_order(runs: [Run], at: Int) {
+  require 0 <= at < runs.size, every run in runs { run.first < run.end }
+  require every i in 1..runs.size { runs[i - 1].end == runs[i].first }
+  decreases at
+  claim every i in 0..at { runs[i].end <= runs[at].first }
+
+  if at > 0 { runs_are_in_order(runs, at - 1) }
 }
 
 // A run is short if it has fewer than `shortest` frames.
@@ -102,6 +116,12 @@ pub fn fold(runs: [Run], survey: Survey, shortest: Size) -> List<Run> {
     any staying in 0..result.size { is_folded_after(staying, result, runs, survey, shortest) }
   }
 
+  prove every i in 0..runs.size {
+    every j in 0..i { runs[j].end <= runs[i].first }
+  } by {
+    runs_are_in_order(runs, i)
+  }
+
   if shortest == 0 { return copy runs }
   first_long = runs.find_where(run => survey.frames_in(run) >= shortest) else return copy runs
 
@@ -116,7 +136,7 @@ pub fn fold(runs: [Run], survey: Survey, shortest: Size) -> List<Run> {
     row.first = runs[staying].first
   }
 
-  var rows = copy runs[..staying]
+  var rows = copy runs[..staying], host = first_long
   for i in first_long + 1..runs.size {
     invariant covers(rows + [row], runs[i - 1].end)
     invariant is_justified(row, windows) and every done in rows { is_justified(done, windows) }
@@ -127,10 +147,18 @@ pub fn fold(runs: [Run], survey: Survey, shortest: Size) -> List<Run> {
         or any done in rows { is_kept_in(runs[j], done) }
     }
 
+    invariant host < i and is_host(host, i, runs, survey, shortest)
+    invariant every done in rows + [row] {
+      done.end <= runs[i - 1].end
+        and every at in 0..runs.size { is_hosted(at, done, runs, survey, shortest) }
+    }
+
     invariant is_folded_after(staying, rows + [row], runs, survey, shortest)
 
     run = runs[i]
-    is_folded = survey.frames_in(run) < shortest and survey.divider.permits(row.arrangement, run)
+    if survey.frames_in(run) >= shortest { host = i }
+    is_folded =
+      row.arrangement == runs[host].arrangement and survey.divider.permits(row.arrangement, run)
     if is_folded or run.arrangement == row.arrangement {
       row.end = run.end
     } else {

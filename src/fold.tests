@@ -75,9 +75,9 @@ test "what decides is a stretch's sound, and not what it's called" {
     == [(in_line, 40), (stereo, 20), (in_line, 40)]
 }
 
-test "a stretch that stays takes the short ones after it, and shuts off those at the start" {
+test "a stretch that stays takes no others, and shuts off those at the start" {
   expect folded([(:mono, 40), (:programs, 20), (:mono, 20), (:reversed_mono, 40)], 300)
-    == [(in_line, 40), (:unrelated, 40), (flipped, 40)]
+    == [(in_line, 40), (:unrelated, 20), (in_line, 20), (flipped, 40)]
   expect folded([(:stereo, 20), (:reversed_mono, 20), (:left_only, 20), (:mono, 40)], 300)
     == [(stereo, 20), (flipped, 20), (in_line, 60)]
 }
@@ -88,6 +88,11 @@ fn plain_fold(stretches: [Stretch], windows: [Window], shortest: Size) -> List<S
   first_long = are_short.find(false) else return copy stretches
   var arrangements = stretches.map(stretch => stretch.arrangement)
   for i, stretch in stretches {
+    if i > first_long {
+      latest_long = are_short[..i].find_last_where(is_short => not is_short) else first_long
+      if arrangements[i - 1] != stretches[latest_long].arrangement { continue }
+    }
+
     (host, taken) = if i <= first_long {
       (arrangements[first_long], windows[stretch.start / 10..stretches[first_long].end / 10])
     } else {
