@@ -1055,3 +1055,14 @@ test "a short row that stays doesn't take the short ones after it" with scenario
     ]
   })
 }
+
+test "short mono keeps its row where folding would add or remove its flip" with scenarios {
+  with_tool(() => {
+    expect brief_rows(fold_options, reel_of([(:reversed_stereo, 10_000), (:mono, 6000)]))
+      == ["10000,reversed stereo,flip right; keep both", "16000,mono,combine"]
+    expect brief_rows(fold_options, reel_of([(:reversed_mono, 6000), (:stereo, 10_000)]))
+      == ["6000,reversed mono,flip right; combine", "16000,stereo,keep both"]
+    expect brief_rows(fold_options, reel_of([(:reversed_stereo, 10_000), (:reversed_mono, 8000)]))
+      == ["18000,reversed stereo,flip right; keep both"]
+  })
+}
