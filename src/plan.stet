@@ -83,7 +83,8 @@ pub spec fn spoils(plan: Plan, window: Evidence) -> Bool {
   }
 }
 
-// Whether folding has added no boundary, and kept each stretch of at least `shortest` frames.
+// Whether folding has added no boundary, kept each stretch of at least `shortest` frames, and put
+// no sound out of phase.
 pub spec fn is_folded_from(stretches: [Stretch], unfolded: [Stretch], shortest: Int) -> Bool {
   (shortest > 0 or stretches == unfolded)
     and (every stretch in stretches {
@@ -92,6 +93,19 @@ pub spec fn is_folded_from(stretches: [Stretch], unfolded: [Stretch], shortest: 
     and every was in unfolded {
       was.end - was.start < shortest or any stretch in stretches { contains(stretch, was) }
     }
+    and every was in unfolded {
+      every stretch in stretches { keeps_flip(stretch, was) }
+    }
+}
+
+// Mono or stereo whose tracks end up side by side is flipped just if it was before any folding.
+spec fn keeps_flip(stretch: Stretch, was: Stretch) -> Bool {
+  if stretch.start < was.end
+      and was.start < stretch.end
+      and was.arrangement is :mono(_) | :stereo(_)
+      and stretch.plan.output is :keep {
+    stretch.plan.flip == was.plan.flip
+  }
 }
 
 spec fn contains(stretch: Stretch, was: Stretch) -> Bool {
@@ -160,7 +174,7 @@ pub fn plan_reel(survey: Survey, shortest: Size) -> List<Stretch> {
     }
   }
 
-  // Folding adds no boundary, and only changes short stretches.
+  // Folding adds no boundary, only changes short stretches, and puts no sound out of phase.
   claim if survey.divider.runs() returns found {
     is_folded_from(result, found.map(run => survey.stretch_of(run)), shortest)
   }

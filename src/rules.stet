@@ -110,6 +110,7 @@ spec fn shows_alignment(both: Tracks, method: Method) -> Bool {
 
 // 14. Folding never adds or moves a boundary, and a stretch that isn't short keeps its arrangement
 // and plan. Without `--shortest`, nothing is folded.
+// 16. Nor does it add or remove the flip of mono or stereo whose tracks are kept side by side.
 spec fn only_folds_short(stretches: [Stretch], survey: Survey, method: Method) -> Bool {
   opaque
 
