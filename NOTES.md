@@ -21,6 +21,7 @@ None.
 14. Folding never adds or moves a boundary, and a stretch that isn't short keeps its arrangement and
     plan. Without `--shortest`, nothing is folded.
 15. No file is read but the reels that are named, and what's in the folder for copies.
+16. Folding never adds or removes the flip of mono or stereo whose tracks are kept side by side.
 
 The half second is the unit. The rules about mixing, dropping and cancelling speak of sound that
 shows over a whole half second.
@@ -75,8 +76,9 @@ shows over a whole half second.
   keeps its own, so it only joins a row that's already like it.
 - Short stretches at the reel's start are folded into the first that isn't short, from the nearest
   back. If its plan would spoil one, that one and those before it stay as they are.
-- A plan that keeps or separates both tracks spoils nothing, even with a flip. One that combines or
-  drops a track takes just the half seconds that it would without folding.
+- A plan that separates the tracks spoils nothing, and one that keeps both only spoils what rule 16
+  says. One that combines or drops a track takes just the half seconds that it would without
+  folding.
 
 ## Other rules, with `--copies`
 - A copy is a two-channel PCM WAV file with its reel's rate and depth. It's RF64 only if its size

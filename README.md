@@ -68,9 +68,9 @@ its length before any folding, and if all of a reel's are short, its plan stays 
 
 **Some short rows remain.** A stretch isn't folded if that would mix two programs, cancel sound, or
 drop a track that sounds, even for half a second. So reversed mono or two programs are never folded
-into mono, nor stereo or mono into a dead track. Anything can be folded into a plan that keeps or
-separates both tracks. After a short row that stays, nothing is folded until the long stretch's
-arrangement resumes, or another long one comes.
+into mono, nor stereo or mono into a dead track. Mono or stereo isn't folded into `keep both` if
+that would add or remove its flip. Anything can be folded into `separate`. After a short row that
+stays, nothing is folded until the long stretch's arrangement resumes, or another long one comes.
 
 A folded row's arrangement may not describe all of it: "stereo" can hide a few seconds of two
 programs, which then get no separate copies.
@@ -196,6 +196,7 @@ kept. So `flip right; keep both` can put good sound out of phase.
 **Folding:**
 - It never adds or moves a boundary, and a stretch that isn't short keeps its arrangement and plan.
   Without `--shortest`, nothing is folded.
+- It never adds or removes the flip of mono or stereo whose tracks are kept side by side.
 - A short stretch ends up with its own arrangement, or with that of the latest earlier stretch that
   isn't short, or if there's none, of the first.
 - If all of a reel's stretches are short, none is folded.

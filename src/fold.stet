@@ -1,10 +1,11 @@
 // Folds a reel's short runs into their neighbors, for a plan with fewer rows.
 //
 // Fewer rows are never worth losing sound for. So a run is only folded into one whose arrangement
-// permits all of its windows, and otherwise it stays, however short it is. That arrangement has to
-// be its *host's*, which is the latest run that isn't short, so that a short one never spreads.
+// permits all of its windows and leaves it in phase, and otherwise it stays, however short it is.
+// That arrangement has to be its *host's*, which is the latest run that isn't short, so that a
+// short one never spreads.
 import ./division { Run, covers, is_justified, permits_all }
-import ./plan { Survey }
+import ./plan { Survey, plan_for }
 
 spec fn is_short(run: Run, survey: Survey, shortest: Int) -> Bool {
   end = if run.end < survey.divider.count { run.end * survey.window_frames } else { survey.frames }
@@ -43,8 +44,27 @@ spec fn is_hosted(at: Int, row: Run, runs: [Run], survey: Survey, shortest: Int)
     }
 }
 
+spec fn is_in_phase(row: Run, runs: [Run]) -> Bool {
+  every run in runs {
+    row.end <= run.first or run.end <= row.first or not changes_flip(row, run)
+  }
+}
+
 spec fn would_spoil(row: Run, run: Run, survey: Survey) -> Bool {
   not permits_all(Run { ..run, arrangement: row.arrangement }, survey.divider.windows)
+    or changes_flip(row, run)
+}
+
+// Whether a row would leave mono or stereo side by side, but not flipped as its own plan says.
+pub fn changes_flip(row: Run, run: Run) -> Bool {
+  plan = plan_for(row.arrangement)
+  run.arrangement is :mono(_) | :stereo(_)
+    and plan.output is :keep
+    and plan.flip != plan_for(run.arrangement).flip
+}
+
+fn may_take(row: Run, run: Run, survey: Survey) -> Bool {
+  not changes_flip(row, run) and survey.divider.permits(row.arrangement, run)
 }
 
 // Whether a row differs from the one before it, and starts with a run that couldn't be folded.
@@ -109,6 +129,9 @@ pub fn fold(runs: [Run], survey: Survey, shortest: Size) -> List<Run> {
     every at in 0..runs.size { is_hosted(at, row, runs, survey, shortest) }
   }
 
+  // No run is put out of phase.
+  claim every row in result { is_in_phase(row, runs) }
+
   // Whatever can be folded is, unless all of the runs are short.
   claim if shortest == 0 or every run in runs { is_short(run, survey, shortest) } {
     result == runs
@@ -127,10 +150,10 @@ pub fn fold(runs: [Run], survey: Survey, shortest: Size) -> List<Run> {
 
   // The runs before that one are folded into it, as far back as it permits.
   var row = runs[first_long], staying = first_long
-  while staying > 0 and survey.divider.permits(row.arrangement, runs[staying - 1]) {
+  while staying > 0 and may_take(row, runs[staying - 1], survey) {
     invariant staying <= first_long and row.first == runs[staying].first
     invariant row.end == runs[first_long].end and is_kept_in(runs[first_long], row)
-    invariant is_justified(row, windows)
+    invariant is_justified(row, windows) and is_in_phase(row, runs)
 
     staying -= 1
     row.first = runs[staying].first
@@ -153,12 +176,12 @@ pub fn fold(runs: [Run], survey: Survey, shortest: Size) -> List<Run> {
         and every at in 0..runs.size { is_hosted(at, done, runs, survey, shortest) }
     }
 
+    invariant is_in_phase(row, runs) and every done in rows { is_in_phase(done, runs) }
     invariant is_folded_after(staying, rows + [row], runs, survey, shortest)
 
     run = runs[i]
     if survey.frames_in(run) >= shortest { host = i }
-    is_folded =
-      row.arrangement == runs[host].arrangement and survey.divider.permits(row.arrangement, run)
+    is_folded = row.arrangement == runs[host].arrangement and may_take(row, run, survey)
     if is_folded or run.arrangement == row.arrangement {
       row.end = run.end
     } else {

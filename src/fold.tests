@@ -65,6 +65,16 @@ test "a stretch stays if the plan before it would mix, cancel or drop its sound"
   expect folded(passages, 300) == folded(passages, 0) and folded(passages, 0).size == 3
 }
 
+test "only mono and stereo keep a row for their flip, and only where both tracks are kept" {
+  reversed = Arrangement.stereo(:reversed)
+  expect folded([(:stereo, 40), (:reversed_stereo, 20)], 300) == [(stereo, 40), (reversed, 20)]
+  expect folded([(:reversed_pitch, 40), (:mono, 20)], 300) == [(:unclear, 60)]
+  expect folded([(:pitch, 40), (:reversed_mono, 20)], 300) == [(:unclear, 40), (flipped, 20)]
+  expect folded([(:reversed_stereo, 40), (each(Window.programs, :left_only), 20)], 300)
+    == [(reversed, 60)]
+  expect folded([(:programs, 40), (:reversed_stereo, 20)], 300) == [(:unrelated, 60)]
+}
+
 test "what decides is a stretch's sound, and not what it's called" {
   expect folded([(:mono, 40), (:stereo, 20), (:mono, 40)], 300) == [(in_line, 100)]
   expect folded([(:mono, 40), (:late_mono, 30)], 400) == [(in_line, 70)]
@@ -100,7 +110,14 @@ fn plain_fold(stretches: [Stretch], windows: [Window], shortest: Size) -> List<S
     }
 
     is_safe = taken.all(window => host.permits(window.evidence()))
-    if are_short[i] and is_safe { arrangements[i] = host }
+    folded_too = if i <= first_long { stretches[i..first_long] } else { stretches[i..i + 1] }
+    stays_in_phase = folded_too.all(one => match (one.arrangement, host) {
+      (:mono(_) | :stereo(_), :stereo(:normal) | :unclear) => not one.plan.flip
+      (:mono(_) | :stereo(_), :stereo(:reversed)) => one.plan.flip
+      else => true
+    })
+
+    if are_short[i] and is_safe and stays_in_phase { arrangements[i] = host }
   }
 
   var rows = List<Stretch>()

@@ -2,7 +2,7 @@
 import ./arrangement { Arrangement }
 import ./division { Divider, Run }
 import ./evidence { Evidence, Relation, Side }
-import ./fold { fold, is_kept_in }
+import ./fold { changes_flip, fold, is_kept_in }
 
 pub type Output =
   | keep  // both channels, side by side
@@ -115,6 +115,12 @@ spec fn contains(stretch: Stretch, was: Stretch) -> Bool {
     and stretch.plan == was.plan
 }
 
+proof fn flip_is_kept(survey: Survey, row: Run, run: Run) {
+  require row.first < row.end <= survey.divider.count, run.first < run.end <= survey.divider.count
+  require row.end <= run.first or run.end <= row.first or not changes_flip(row, run)
+  claim keeps_flip(survey.stretch_of(row), survey.stretch_of(run))
+}
+
 // Stretches with fewer than `shortest` frames are folded, which takes a divider that's for folding.
 pub fn plan_reel(survey: Survey, shortest: Size) -> List<Stretch> {
   // Every frame is in exactly one stretch.
@@ -194,6 +200,12 @@ pub fn plan_reel(survey: Survey, shortest: Size) -> List<Stretch> {
       (runs[i].first != found[j].first or stretches[i].start == unfolded[j].start)
         and (not is_kept_in(found[j], runs[i]) or contains(stretches[i], unfolded[j]))
     }
+  }
+
+  prove every i in 0..runs.size {
+    every j in 0..found.size { keeps_flip(stretches[i], unfolded[j]) }
+  } by {
+    flip_is_kept(survey, runs[i], found[j])
   }
 
   stretches
