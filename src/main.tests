@@ -1,5 +1,6 @@
 // These tests run the real main on a simulated machine, at a low rate to keep the reels small.
 import sim
+import system { FakeDisk, FakeEnv, FakeLog, FakeStdin, FakeStdout }
 import server/scenarios {
   CommandResult, check_concurrent, main_host, read_file_bytes, run_command, start_command,
   write_file,
@@ -1065,4 +1066,44 @@ test "short mono keeps its row where folding would add or remove its flip" with 
     expect brief_rows(fold_options, reel_of([(:reversed_stereo, 10_000), (:reversed_mono, 8000)]))
       == ["18000,reversed stereo,flip right; keep both"]
   })
+}
+
+// `reads` has the number of bytes that each read gave.
+data FakeRun { result: CommandResult, copy_sizes: List<Int>, reads: List<Int> }
+
+// Runs main on two blank reels, x with this many frames and y with one. The first reads are given
+// these answers, which takes plain fakes and not a scenario.
+fn run_with_reads(arguments: Str, frames: Size, answers: [Int]) -> FakeRun {
+  env = FakeEnv { arguments: arguments.words().map(word => Text(word)), trusts_arguments: true }
+  with Fs, Disk, FileInfo, FileControl = FakeDisk.new(),
+      Env = take env,
+      Log = FakeLog.new(),
+      Stdin = FakeStdin.new([0, 0, 0, 0]),
+      Stdout = FakeStdout.new() {
+    Fs.files["x"] = List.filled(4 * frames, u8(0))
+    Fs.files["y"] = [0, 0, 0, 0]
+    for count in answers { Disk.read_at_yielding.answer_next(:ok(count)) }
+    exit_code = main()
+    stderr = Log.lines.map(line => Text("{line}\n")).join("")
+    FakeRun {
+      result: CommandResult { exit_code, stdout: Stdout.out.utf8_lossy(), stderr },
+      copy_sizes: Fs.files.filter_map((path, bytes) => {
+        if path.starts_with("out/") { some(Int(bytes.size)) } else { none }
+      }),
+      reads: Disk.read_at_yielding.calls.filter_map(call => {
+        if call.result is some(:ok(count)) { some(count) } else { none }
+      }),
+    }
+  }
+}
+
+test "a reel is refused if a read wrongly reports its end" {
+  run = run_with_reads("--copies out x y", 240_000, [4096, 0])
+  expect run.result == CommandResult {
+    ..planned(["y,0,1,0:00:00.0,0:00:00.0,silent,keep both"]),
+    exit_code: 1,
+    stderr: "tapecheck: x: reading it gave fewer bytes than its size\n",
+  }
+
+  expect run.copy_sizes == [48]
 }
