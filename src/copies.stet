@@ -165,6 +165,14 @@ fn add_stretch(source: Source, stretch: Stretch, depth: Depth, edit draft: Draft
   }
 }
 
+// Whether these stretches reach from a reel's start to the size that it had when it was opened.
+spec fn span(stretches: [Stretch], source: Source, depth: Depth) -> Bool {
+  stretches.size > 0
+    and stretches[0].start == 0
+    and (every i in 1..stretches.size { stretches[i - 1].end == stretches[i].start })
+    and stretches[stretches.size - 1].end * depth.frame_bytes >= source.first_seen.size
+}
+
 // Whether a draft is all of the copy that these stretches make of a reel.
 spec fn is_ready(draft: Draft, source: Source, stretches: [Stretch], method: Method) -> Bool {
   draft.is_finished and every bytes: List<u8> {
@@ -174,15 +182,23 @@ spec fn is_ready(draft: Draft, source: Source, stretches: [Stretch], method: Met
   }
 }
 
+// Unlike `is_ready`, this doesn't take the reel's reads to be right. A header has 44 bytes or more.
+spec fn is_long_enough(draft: Draft, source: Source) -> Bool {
+  draft.contents.size >= 44 + source.first_seen.size
+}
+
 fn fill(source: Source, stretches: [Stretch], method: Method, edit draft: Draft) {
-  proved require draft.contents.is_empty()
+  proved require draft.contents.is_empty(), span(stretches, source, method.depth)
   claim draft.kind == old draft.kind
   claim if succeeds { is_ready(draft, source, stretches, method) }
+  claim if succeeds { is_long_enough(draft, source) }
 
   header = wav.header(stretches[stretches.size - 1].end, method.rate, method.depth)
   draft.add(header)
   for i, stretch in stretches {
     invariant draft.kind == old draft.kind and header.is_prefix_of(draft.contents)
+    invariant draft.contents.size
+      == header.size + (if i == 0 { 0 } else { stretches[i - 1].end }) * method.depth.frame_bytes
     invariant every bytes: List<u8> {
       if io.holds(source.file.name, bytes) and rules.cover(stretches, bytes, method) {
         copy_rules.has_copied(
@@ -238,6 +254,13 @@ fn kinds(stretches: [Stretch]) -> List<Kind> {
 
 // Puts all of a reel's copies in place, or leaves nothing of it in the folder.
 fn make(source: Source, stretches: [Stretch], method: Method, folder: Folder, name: Str) {
+  proved require span(stretches, source, method.depth)
+
+  // No copy is shorter than its reel.
+  claim before drafts.place(_, _, placed) {
+    every draft in placed { is_long_enough(draft, source) }
+  }
+
   claim before drafts.place(_, _, placed) {
     placed.map(draft => draft.kind) == kinds(stretches)
       and every draft in placed { is_ready(draft, source, stretches, method) }
@@ -253,6 +276,7 @@ fn make(source: Source, stretches: [Stretch], method: Method, folder: Folder, na
 
       // Filling one draft leaves the one before it ready.
       invariant every draft in made { is_ready(draft, source, stretches, method) }
+      invariant every draft in made { is_long_enough(draft, source) }
 
       made.push(Draft(folder, kind))
       fill(source, stretches, method, edit made[i])

@@ -1107,3 +1107,29 @@ test "a reel is refused if a read wrongly reports its end" {
 
   expect run.copy_sizes == [48]
 }
+
+type SomeFrames = Int where 1 <= it <= 9000
+
+// A file is read in parts, or whole if it's short, is copied, or is named beside a stream.
+test "whichever read ends early, a reel gets its whole plan and copy, or is refused" (
+  frames: SomeFrames,
+  share: u8,
+) {
+  arguments = "--rate 1000 --max-delay 0 " + each("x", "x -", "--copies out x")
+  clean = run_with_reads(arguments, frames, [])
+  expect clean.result.stdout.contains("\nx,0,{frames},") and not clean.reads.is_empty()
+
+  other_rows = clean.result.stdout.lines().filter(row => not row.starts_with("x,"))
+  for i, count in clean.reads {
+    // The second answer is for a reader that asks again.
+    for ending in [[0, 0], [count * share / 256, 0]] {
+      run = run_with_reads(arguments, frames, clean.reads[..i] + ending)
+      if run.result.exit_code == 0 {
+        expect run.result == clean.result and run.copy_sizes == clean.copy_sizes
+      } else {
+        expect run.result.exit_code == 1 and run.result.stderr.starts_with("tapecheck: x: ")
+        expect run.result.stdout.lines() == other_rows and run.copy_sizes.is_empty()
+      }
+    }
+  }
+}
