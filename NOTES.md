@@ -22,6 +22,7 @@ None.
     plan. Without `--shortest`, nothing is folded.
 15. No file is read but the reels that are named, and what's in the folder for copies.
 16. Folding never adds or removes the flip of mono or stereo whose tracks are kept side by side.
+17. No copy is shorter than its reel, even if a read wrongly reports the reel's end.
 
 The half second is the unit. The rules about mixing, dropping and cancelling speak of sound that
 shows over a whole half second.
@@ -63,8 +64,8 @@ shows over a whole half second.
 - A reel that's empty or ends inside a frame is refused, and gets no rows.
 - AIFF starts with `FORM`, any four bytes, then `AIFF` or `AIFC`, and FLAC starts with `fLaC`. A reel
   that only resembles a header is raw samples.
-- A file that shrinks while it's read is refused. Without `--copies`, one that grows is planned as
-  far as it was read.
+- A named ordinary file that yields less than its size is refused, as is one that shrinks while it's
+  read. Without `--copies`, one that grows is planned as far as it was read.
 - A reel may be reached through a link, even one in the folder for copies that leads out of it.
 - Reels are printed in the order that they were named, and their names byte for byte.
 

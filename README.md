@@ -38,6 +38,9 @@ Check only finished transfers: without `--copies`, a file that's still growing i
 it was read, with no warning. Never name one pipe twice, as in `- /dev/stdin`: it's shared out
 between the two, and both plans are wrong.
 
+A named file that yields less than its size, as it might on a faulty share, is refused. A pipe or
+`-` is planned as far as it goes.
+
 It exits with 1 if a reel was refused, after doing the others, with 2 for a wrong command line, and
 with 3 if the plan or a copy couldn't be written.
 
@@ -214,7 +217,8 @@ is followed wherever it leads. This is proved in src/main.stet, and isn't enforc
 runs. It doesn't cover Stet's runtime, which also reads a few system files, such as /proc/meminfo,
 and opens the folders above the one for copies.
 
-**The copies,** for a reel that doesn't change meanwhile:
+**The copies.** None is shorter than its reel was at the start of its check, whatever the reads
+return. For a reel that doesn't change meanwhile:
 - A draft is only given a copy's name once all of it has been written and synced: a header, and then
   exactly as many frames as the reel has.
 - Each of those frames is what its stretch's plan says, and comes from that stretch's samples alone.
@@ -229,6 +233,7 @@ many windows as its frames make. Otherwise the program stops before it prints th
 
 ## What's only tested
 - That the program doesn't panic, and that it accepts a good reel and refuses a flawed one.
+- That without `--copies`, a file that yields less than its size is refused.
 - Passing each open file to its parts, and their results to the right reel, also when reads fail.
 - Choosing the best arrangement among the safe ones. A plan to keep both tracks of every reel would
   meet the rules above. All of the test sound is made up, and none is from a real tape.

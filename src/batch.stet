@@ -89,7 +89,9 @@ fn rows(name: Str, survey: Survey, method: Method) -> List<u8> {
 fn Job.run(self, reels: [FileOrDash], files: [ReelFile], method: Method) -> Done {
   // A whole reel is planned from what was read of it.
   claim before rows(_, survey, planned_by) {
-    any reel.survey(_, read_by) returned read { identical(read, survey) and read_by == planned_by }
+    any reel.survey(_, _, read_by) returned read {
+      identical(read, survey) and read_by == planned_by
+    }
   }
 
   // A part's findings are those of its windows, and only a file's last part ends its reel.
@@ -112,8 +114,10 @@ fn Job.run(self, reels: [FileOrDash], files: [ReelFile], method: Method) -> Done
   outcome: Outcome = match @part {
     some(part) => :found(files[part.file].read(part.first, part.end, method))
     none => {
-      input = io.reader_or_stdin(reels[@reel].path())
-      :planned(rows(name, reel.survey(input, method), method))
+      path = reels[@reel].path()
+      input = io.reader_or_stdin(path)
+      least_bytes = if path is none { 0 } else { input.size() else 0 }
+      :planned(rows(name, reel.survey(input, least_bytes, method), method))
     }
   } catch e {
     match e {

@@ -33,11 +33,12 @@ fn Source.open(named: FileOrDash) -> Source {
 
 fn Source.survey(self, method: Method) -> Survey {
   claim never uses files except [files.read]
+  claim if succeeds { result.frames * method.depth.frame_bytes >= @first_seen.size }
   claim every bytes: List<u8> {
     if succeeds and io.holds(@file.name, bytes) { method.is_survey_of(result, bytes) }
   }
 
-  reel.survey(@file.reader(), method) catch e {
+  reel.survey(@file.reader(), @first_seen.size, method) catch e {
     match e {
       reel.Flaw(flaw) => fail Refused { message: "{@file.name}: {flaw.message}" }
       io.Error(error) => fail Refused { message: error.unquoted() }

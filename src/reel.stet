@@ -96,6 +96,7 @@ fn Method.judge(self, window: [u8]) -> Evidence {
 pub table Flaw | message: Str {
   empty        | "there are no samples"
   cut_short    | "the last frame is incomplete: check --bits, and that the file is whole"
+  ends_early   | "reading it gave fewer bytes than its size"
   wav          | "this is a WAV file, and only raw samples can be read"
   aiff         | "this is an AIFF file, and only raw samples can be read"
   flac         | "this is a FLAC file, and only raw samples can be read"
@@ -123,22 +124,30 @@ fn header_flaw(start: [u8]) -> Flaw? {
   none
 }
 
-// Reads any reel, from start to end.
-pub fn survey(take input: io.Reader, method: Method) -> Survey {
+// A faulty disk or share can report the end of a file too soon.
+inline fn fill(edit input: io.Reader, wanted: Size, least_bytes: Int) -> Int {
+  available = input.fill(wanted)
+  if available < wanted and input.position() + available < least_bytes { fail Flaw.ends_early }
+  available
+}
+
+// Reads any reel, from start to end. `least_bytes` is its size if that's known, and otherwise 0.
+pub fn survey(take input: io.Reader, least_bytes: Int, method: Method) -> Survey {
   proved require input.position() == 0 and input.end == system.no_limit
   claim never uses files except [files.read]
+  claim if succeeds { result.frames * method.depth.frame_bytes >= least_bytes }
   claim every reel: List<u8> {
     if succeeds and io.holds((old input).name, reel) {
       method.is_survey_of(result, reel) and header_flaw(reel) is none
     }
   }
 
-  if input.fill(header_bytes) == 0 { fail Flaw.empty }
+  if fill(edit input, header_bytes, least_bytes) == 0 { fail Flaw.empty }
   if header_flaw(input.buffered()) is some(flaw) { fail flaw }
 
   window_bytes = method.window_bytes()
   var divider = method.new_divider(), frames = 0
-  while input.fill(2 * window_bytes) > 0 {
+  while fill(edit input, 2 * window_bytes, least_bytes) > 0 {
     invariant input.name == (old input).name and input.end == system.no_limit
     invariant input.position() == frames * method.depth.frame_bytes
     invariant every reel: List<u8> {
