@@ -8,7 +8,9 @@ import server/scenarios {
 import ./by_hand
 import ./evidence { Side }
 import ./report
-import ./signals { delayed, encode, level, mixed, noise, pitch, plain_correlation, scaled, speech }
+import ./signals {
+  chord, delayed, encode, level, mixed, noise, pitch, plain_correlation, rolled_off, scaled, speech,
+}
 import ./wav
 
 const second = 2000
@@ -1132,4 +1134,16 @@ test "whichever read ends early, a reel gets its whole plan and copy, or is refu
       }
     }
   }
+}
+
+test "bass-heavy mono is realigned by its treble" with scenarios {
+  (delay, plan) = each((0, "combine"), (3, "realign right 3 earlier; combine"))
+  notes = chord(96_000, [(60, 8000), (440, 1000), (3000, 150)])
+  voice = scaled(speech(96_000, 1), each(43, 22))  // 12 or 18 dB under the bass
+  with_tool(() => {
+    for sound in [notes, mixed(chord(96_000, [(60, 8000)]), voice)] {
+      input = encode(rolled_off(sound, 20), delayed(rolled_off(sound, 30), delay))
+      expect brief_rows("--rate 48000", input) == ["96000,mono,{plan}"]
+    }
+  })
 }

@@ -42,6 +42,27 @@ pub fn speech(frames: Size, seed: u64) -> List<Int> {
   List.filled_by(frames, i => white[i..i + 8].sum())
 }
 
+// Notes at 48 kHz, each given by its pitch in hertz and its amplitude.
+pub fn chord(frames: Size, notes: [(Int, Int)]) -> List<Int> {
+  List.filled_by(frames, i => {
+    turns = tau * F64(i) / 48_000.0
+    rounded(notes.sum(((hertz, peak)) => F64(peak) * (F64(hertz) * turns).sin()))
+  })
+}
+
+// What's left at 48 kHz, after a channel whose bass rolls off at this many hertz.
+pub fn rolled_off(samples: [Int], corner: Int) -> List<Int> {
+  var low = 0.0, left = List<Int>()
+  for sample in samples {
+    low += (F64(sample) - low) * tau * F64(corner) / 48_000.0
+    left.push(rounded(F64(sample) - low))
+  }
+
+  left
+}
+
+fn rounded(sample: F64) -> Int { sample.round().to_int() else panic("a sample is finite") }
+
 pub fn level(frames: Size, sample: Int) -> List<Int> { List.filled(frames, sample) }
 
 pub fn mixed(a: [Int], b: [Int]) -> List<Int> { List.filled_by(a.size, i => a[i] + b[i]) }
