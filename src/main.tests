@@ -10,6 +10,7 @@ import ./evidence { Side }
 import ./report
 import ./signals {
   chord, delayed, encode, level, mixed, noise, pitch, plain_correlation, rolled_off, scaled, speech,
+  voice,
 }
 import ./wav
 
@@ -72,9 +73,6 @@ test "one sound on both tracks is mono at any level, with or without hiss" (
   delay: SmallDelay,
   is_reversed: Bool,
 ) with scenarios {
-  label = if is_reversed { "reversed mono,flip right; " } else { "mono," }
-  direction = if delay > 0 { "earlier" } else { "later" }
-  realign = if delay == 0 { "" } else { "realign right {delay.abs()} {direction}; " }
   with_tool(() => {
     // Each sound is above the level of silence, and the difference between two hisses is below it.
     for peak in [250, 400, 700, 8000] {
@@ -84,7 +82,7 @@ test "one sound on both tracks is mono at any level, with or without hiss" (
         left = mixed(sound, noise(second, hiss_peak, u64(seed) + 1))
         right = mixed(late, noise(second, hiss_peak, u64(seed) + 2))
         expect run_command("{options} -", encode(left, right))
-          == planned(["-,0,2000,0:00:00.0,0:00:01.0,{label}{realign}combine"])
+          == planned(["-,0,2000,0:00:00.0,0:00:01.0,{mono_verdict(delay, is_reversed)}"])
       }
     }
   })
@@ -1139,11 +1137,57 @@ test "whichever read ends early, a reel gets its whole plan and copy, or is refu
 test "bass-heavy mono is realigned by its treble" with scenarios {
   (delay, plan) = each((0, "combine"), (3, "realign right 3 earlier; combine"))
   notes = chord(96_000, [(60, 8000), (440, 1000), (3000, 150)])
-  voice = scaled(speech(96_000, 1), each(43, 22))  // 12 or 18 dB under the bass
+  words = scaled(voice(96_000, 1), each(53, 27))  // 12 or 18 dB under the bass
   with_tool(() => {
-    for sound in [notes, mixed(chord(96_000, [(60, 8000)]), voice)] {
+    for sound in [notes, mixed(chord(96_000, [(60, 8000)]), words)] {
       input = encode(rolled_off(sound, 20), delayed(rolled_off(sound, 30), delay))
       expect brief_rows("--rate 48000", input) == ["96000,mono,{plan}"]
     }
+  })
+}
+
+type Bass = Int where 60 <= it <= 150
+type Corner = Int where 20 <= it <= 30
+type AnyDelay = Int where -8 <= it <= 8
+type HissPeak = Int where 0 <= it <= 100
+
+fn mono_verdict(delay: Int, is_reversed: Bool = false) -> Text {
+  label = if is_reversed { "reversed mono,flip right; " } else { "mono," }
+  direction = if delay > 0 { "earlier" } else { "later" }
+  realign = if delay == 0 { "" } else { "realign right {delay.abs()} {direction}; " }
+  "{label}{realign}combine"
+}
+
+test "mono is lined up by the treble that it shares, whatever the channels do to its bass" (
+  bass: Bass,
+  corners: (Corner, Corner),
+  delay: AnyDelay,
+  is_reversed: Bool,
+  hiss_peak: HissPeak,
+  depth: Depth,
+  seed: u32,
+) with scenarios {
+  sound = mixed(chord(24_000, [(bass, 8000)]), scaled(voice(24_000, seed), 27))
+  left = mixed(rolled_off(sound, corners.0), noise(24_000, hiss_peak, u64(seed) + 1))
+  right =
+    mixed(delayed(rolled_off(sound, corners.1), delay), noise(24_000, hiss_peak, u64(seed) + 2))
+  percent = 100 << (depth.bits - 16)
+  input = encode(
+    scaled(left, percent),
+    scaled(right, if is_reversed { -percent } else { percent }),
+    depth,
+  )
+  with_tool(() => {
+    expect brief_rows("--bits {depth.bits}", input) == ["24000,{mono_verdict(delay, is_reversed)}"]
+  })
+}
+
+test "hiss doesn't move sound that has no treble" (delay: AnyDelay, hiss_peak: HissPeak, seed: u32)
+    with scenarios {
+  low = chord(24_000, [(each(300, 500), 8000)])
+  left = mixed(low, noise(24_000, hiss_peak, seed))
+  right = mixed(delayed(low, delay), noise(24_000, hiss_peak, u64(seed) + 1))
+  with_tool(() => {
+    expect brief_rows("", encode(left, right)) == ["24000,{mono_verdict(delay)}"]
   })
 }

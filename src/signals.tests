@@ -42,6 +42,12 @@ pub fn speech(frames: Size, seed: u64) -> List<Int> {
   List.filled_by(frames, i => white[i..i + 8].sum())
 }
 
+// Duller speech, which at 48 kHz is mostly below 3 kHz. Its level is about that of a sine of 3,800.
+pub fn voice(frames: Size, seed: u64) -> List<Int> {
+  bright = speech(frames + 8, seed)
+  List.filled_by(frames, i => bright[i..i + 8].sum() / 8)
+}
+
 // Notes at 48 kHz, each given by its pitch in hertz and its amplitude.
 pub fn chord(frames: Size, notes: [(Int, Int)]) -> List<Int> {
   List.filled_by(frames, i => {
