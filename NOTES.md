@@ -58,6 +58,9 @@ shows over a whole half second.
 - A brief change stays in the stretch around it. But a window that this stretch's plan would spoil
   is always split off, as unclear if it's too short to name.
 - It's always the right channel that's flipped or moved, since the samples can't say which is wrong.
+- The treble only decides a half second's delay if the half second is mono. One has only bass if
+  neither it nor its treble loses 3% within 8 frames of its best delay. Its delay counts for little,
+  so a change of delay in bass alone has to last 20 seconds, or 10 at a reel's start or end.
 - Stereo is never realigned, since its delay may be the spacing of the microphones.
 - Mono whose delay is beyond `--max-delay` is misread as stereo, reversed stereo or unrelated.
   Such stereo can be misread too.

@@ -63,6 +63,11 @@ arrangement. Such a *steady pitch* correlates by 0.9 or more at one of the delay
 or less at another. It joins a stretch beside it whose plan won't cancel or drop it, and otherwise
 it's unclear.
 
+Channels that roll off their bass differently also shift it. So where the treble that both tracks
+share clearly fits another delay than the whole half second does, mono goes by the treble's. The
+*treble* is the steps from each sample to the next, and *clearly* means by more than hiss could
+account for.
+
 ## Folding short stretches
 With `--shortest 5`, six seconds of mono, four of dead right and six more of mono are one row of
 mono. Each short stretch takes the arrangement and plan of the latest one that isn't short, or at
@@ -117,8 +122,12 @@ replace, a file that another program creates in that same moment could be replac
 ## Limits
 - A pitch that isn't steady by that rule, such as a low held note from spaced microphones, is judged
   like any other sound, and can still be flipped.
-- WAV, AIFF and FLAC files are refused. Any other format, or a wrong `--bits`, can get a wrong plan
-  with no warning, often "unrelated".
+- The bass still decides the delay if the treble is lost in hiss, or sounds for less than about a
+  fifth of the time. It can leave dull or hissy sound a frame or two out, and a lone high note a
+  whole cycle. More than 20 seconds of bass alone, or 10 at a reel's start or end, may get a row at
+  its own delay. Bass that's shifted so far that the tracks correlate by less than 0.97 is stereo.
+- WAV, AIFF and FLAC files are refused, but FLAC behind an ID3 tag isn't recognized. That, any other
+  format, or a wrong `--bits` can get a wrong plan with no warning, often "unrelated".
 - Each half second is judged as a whole. So 40 ms at -41 dBFS on a dead track is dropped, and 0.15
   seconds of reversed sound within mono is combined. So are two seconds of two programs that happen
   to correlate by 0.35.
@@ -136,6 +145,9 @@ come, and keeps none of them. src/batch.stet shares out the files' windows among
 With AVX-512, src/wide16.stet and src/wide24.stet do the sums, and otherwise src/narrow.stet does.
 A window that's silent, or has a silent track at least 20 dB down, is judged without its delayed
 products, which couldn't change anything.
+
+src/treble.stet runs the same sums on a few of a mono window's steps, and on all of them if those
+suggest another delay. So a reel whose bass is shifted takes about twice as long.
 
 With `--shortest`, the search also notes which windows each arrangement would spoil, as a bit for
 each, and src/fold.stet goes by those.
@@ -237,6 +249,8 @@ many windows as its frames make. Otherwise the program stops before it prints th
 - Passing each open file to its parts, and their results to the right reel, also when reads fail.
 - Choosing the best arrangement among the safe ones. A plan to keep both tracks of every reel would
   meet the rules above. All of the test sound is made up, and none is from a real tape.
+- That mono goes by its treble's delay, and that hiss doesn't move it. The rules above go by the
+  whole half second, so they'd allow a delay that cancels soft treble.
 - The search finds the same division as a plain version that keeps every window. Adding silent
   windows never changes how the rest is divided.
 - Folding gives the same rows as a plain version that keeps every window.

@@ -93,7 +93,12 @@ pub proof fn likeness_decides(relation: Relation, best: Alignment, rival: Arrang
   spec window = Evidence.related(relation)
   spec mono = Arrangement.mono(best)
 
-  require relation.agreement(best) == relation.best_agreement
+  require if relation.treble is :differs(fit) {
+    best.agreement(fit.correlations) == fit.best
+  } else {
+    relation.agreement(best) == relation.best_agreement
+  }
+
   require rival.permits(window), rival is not :mono(_)
 
   claim if relation.likeness is :similar {
@@ -103,10 +108,22 @@ pub proof fn likeness_decides(relation: Relation, best: Alignment, rival: Arrang
   }
 }
 
+// Bass alone costs this at most, so that a row can last while the voice over a bass line pauses.
+const most_for_bass = 60
+
 // Low or noisy sound agrees almost as well at any small delay, and then says little about which is
 // right. So a worse alignment is measured against the disagreement that's left at the best one.
-fn mono_cost(alignment: Alignment, relation: Relation) -> Cost {
+fn misalignment(alignment: Alignment, relation: Relation) -> Size {
+  if relation.treble is :differs(fit) {
+    agreement = alignment.agreement(fit.correlations) else 0
+    return 100 * max(fit.best - agreement, 0) / fit.margin
+  }
+
   best = relation.best_agreement
-  misalignment = 200 * (best - relation.agreement(alignment)) / (perfect - best + 1000)
-  min(misalignment, 300) + if relation.likeness is :similar { 500 } else { 0 }
+  worse = 200 * (best - relation.agreement(alignment)) / (perfect - best + 1000)
+  if relation.treble is :missing { min(worse, most_for_bass) } else { worse }
+}
+
+fn mono_cost(alignment: Alignment, relation: Relation) -> Cost {
+  min(misalignment(alignment, relation), 300) + if relation.likeness is :similar { 500 } else { 0 }
 }

@@ -1,8 +1,9 @@
 // What one window's sums say about the two channels.
 import ./pcm { Depth }
 import ./plain { are_sums, are_sums_of, total }
-import ./sums { Delay, Sums, TrackSums }
+import ./sums { Delay, Sums, TrackSums, Width }
 import ./tracks { Tracks, covariance, covariance_from_sums, no_pairs_no_covariance, other }
+import ./treble { Treble, compare }
 
 part proofs/evidence
 
@@ -30,12 +31,13 @@ pub type Likeness =
   | similar  // they share some sound, and differ audibly
 
 // `correlations` has one item for each delay, in the order of `Sums.products`.
-// `best_agreement` is the largest of them, of either sign.
+// `best_agreement` is the largest of them, of either sign. Only mono has its treble compared.
 pub data Relation {
   likeness: Likeness,
   polarity: Polarity,
   correlations: List<Correlation>,
   best_agreement: Correlation,
+  treble: Treble = :agrees,
 }
 
 pub type Evidence =
@@ -229,7 +231,7 @@ spec fn loudness(track: TrackSums, frames: Int) -> Int {
 }
 
 // Judges a window from its sums. A track is silent if its variance is at most `silent_power`.
-pub fn judge(window: [u8], depth: Depth, sums: Sums, silent_power: Size) -> Evidence {
+pub fn judge(window: [u8], depth: Depth, sums: Sums, silent_power: Size, width: Width) -> Evidence {
   proved require are_sums_of(sums, window, depth, sums.products.size / 2)
   spec both = Tracks.of(window, depth)
   spec left_loudness = loudness(sums.left, sums.frames)
@@ -310,5 +312,6 @@ pub fn judge(window: [u8], depth: Depth, sums: Sums, silent_power: Size) -> Evid
     polarity: polarity(measured),
     correlations: measured,
     best_agreement: agreement,
+    treble: if likeness is :similar { :agrees } else { compare(window, depth, measured, width) },
   })
 }

@@ -13,7 +13,7 @@ fn judged_within(
   quiet: Size = silent_power,
 ) -> Evidence {
   window = encode(left, right)
-  judge(window, :bits16, sum_window(window, :bits16, max_delay, :narrow), quiet)
+  judge(window, :bits16, sum_window(window, :bits16, max_delay, :narrow), quiet, :narrow)
 }
 
 fn relation(left: [Int], right: [Int]) -> Relation {

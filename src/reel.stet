@@ -80,17 +80,17 @@ fn Method.judge(self, window: [u8]) -> Evidence {
 
   // Skipping the delayed products never changes the evidence.
   claim if sum_window(window, @depth, @max_delay, @width) returns all {
-    if judge(window, @depth, all, @silent_power) returns unskipped { result == unskipped }
+    if judge(window, @depth, all, @silent_power, @width) returns unskipped { result == unskipped }
   }
 
   if not needs_products(glance(window, @depth), @silent_power) {
     undelayed = sum_window(window, @depth, 0, @width)
     if not needs_products(undelayed, @silent_power) {
-      return judge(window, @depth, undelayed, @silent_power)
+      return judge(window, @depth, undelayed, @silent_power, @width)
     }
   }
 
-  judge(window, @depth, sum_window(window, @depth, @max_delay, @width), @silent_power)
+  judge(window, @depth, sum_window(window, @depth, @max_delay, @width), @silent_power, @width)
 }
 
 pub table Flaw | message: Str {

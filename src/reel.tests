@@ -24,7 +24,7 @@ test "skipping the products never changes the evidence" (
     for right in tracks(Int(right_peak).pow(2) / 4, if is_shared { 1 } else { 2 }) {
       window = encode(scaled(left, percent), scaled(right, percent), depth)
       expect method.judge(window)
-        == judge(window, depth, sum_window(window, depth, 3, width), method.silent_power)
+        == judge(window, depth, sum_window(window, depth, 3, width), method.silent_power, width)
     }
   }
 }

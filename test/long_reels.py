@@ -98,6 +98,24 @@ def check_line_up_tones(sign, verdict):
     expect_plan_of_file("", seconds, [f"-,0,{30 * rate},0:00:00.0,0:00:30.0,{verdict}"])
 
 
+def check_bass_line(late, verdict):
+    """Ten minutes of bass through unlike channels, with a soft note over it a third of the time."""
+    rate = 48_000
+
+    def track(corner, late, peak):
+        low, samples = 0, []
+        for i in range(-rate, rate):
+            turns = math.tau * (i - late) / rate
+            sample = 8000 * math.sin(60 * turns) + peak * math.sin(2000 * turns)
+            low += (sample - low) * math.tau * corner / rate
+            samples.append(round(sample - low))
+        return samples[rate:]
+
+    bass, both = (encode(track(20, 0, peak), track(30, late, peak), 16) for peak in (0, 150))
+    seconds = ([bass] * 4 + [both] * 2) * 100
+    expect_plan_of_file("", seconds, [f"-,0,{600 * rate},0:00:00.0,0:10:00.0,{verdict}"])
+
+
 def check_the_largest_sums(bits):
     """The longest window that the options allow, with the loudest samples and the most delays."""
     frames = 767_999
@@ -119,5 +137,7 @@ check_folding(expect_plan)
 check_folding(expect_plan_of_file)
 check_line_up_tones(1, "mono,combine")
 check_line_up_tones(-1, "reversed mono,flip right; combine")
+check_bass_line(0, "mono,combine")
+check_bass_line(8, "mono,realign right 8 earlier; combine")
 check_the_largest_sums(16)
 check_the_largest_sums(24)

@@ -1,0 +1,119 @@
+// Checks a mono window's delay against its treble.
+//
+// Two channels seldom roll off their bass alike, and that can shift the bass by many frames. Loud
+// bass then decides the whole window's correlation, though a wrong delay only cancels treble. The
+// *treble* here is the steps from each sample to the next, which favor a sound by 6 dB an octave.
+import ./evidence { Correlation, perfect }
+import ./pcm { Depth }
+import ./sums { MaxDelay, Width, sum_window }
+
+// The treble's correlation at each delay, and the best of them in the window's polarity. Sound that
+// the tracks don't share, such as hiss, hardly ever parts two of them by as much as `margin`.
+pub data Fit { correlations: List<Correlation>, best: Correlation, margin: Margin }
+
+type Margin = Int where it > 0
+
+pub type Treble =
+  | agrees        // it has nothing against the delay that fits the whole window
+  | differs(Fit)  // it clearly fits another
+  | missing       // the window has only bass, which says little about the delay
+
+// The whole window's best delay is at index `at` of its `correlations`. `sign` is its polarity.
+type Whole { correlations: [Correlation], at: Size, sign: Int }
+
+// Most windows are settled by a sample of their steps, in this many blocks of this many frames.
+const sample_blocks = 12
+const block_frames = 64
+
+pub fn compare(window: [u8], depth: Depth, correlations: [Correlation], width: Width) -> Treble {
+  at = correlations.find_max_by(one => one.abs()) else panic("delay 0 is always measured")
+  whole = Whole { correlations, at, sign: correlations[at].sign() }
+  max_delay = correlations.size / 2
+  paired = window.size / depth.frame_bytes - 1 - 2 * max_delay
+  if max_delay == 0 or paired <= 0 { return :agrees }
+
+  if paired > 2 * sample_blocks * (block_frames + 2 * max_delay) {
+    sample = steps(window, depth, max_delay, sample_blocks, block_frames)
+    fit = whole.fit(sample, depth, sample_blocks * block_frames, width)
+    if 2 * whole.lead(fit) <= fit.margin { return whole.verdict(fit) }
+  }
+
+  whole.verdict(whole.fit(steps(window, depth, max_delay, 1, paired), depth, paired, width))
+}
+
+// The steps in blocks from all over the window. Each has `paired` frames of the left track, and
+// `max_delay` more of the right on either side of them. So every delay pairs as many steps, and
+// none pairs two blocks.
+fn steps(window: [u8], depth: Depth, max_delay: MaxDelay, blocks: Size, paired: Size) -> List<u8> {
+  size = paired + 2 * max_delay
+  spare = window.size / depth.frame_bytes - 1 - size
+  var bytes = List.filled(blocks * size * depth.frame_bytes, u8(0))
+  for block in 0..blocks {
+    first = spare * (2 * block + 1) / (2 * blocks)
+    edit into = bytes[block * size * depth.frame_bytes..(block + 1) * size * depth.frame_bytes]
+    halve_steps(window[first * depth.frame_bytes..], depth, edit into)
+    for i in 0..max_delay {
+      for frame in [i, size - 1 - i] {
+        depth.set_frame(edit into, frame, 0, depth.frame_at(into, frame).1)
+      }
+    }
+  }
+
+  bytes
+}
+
+// A whole step might not fit in a sample.
+simd fn halve_steps(frames: [u8], depth: Depth, edit into: [u8]) {
+  require into.size + depth.frame_bytes <= frames.size
+
+  match depth {
+    :bits16 => for i in 0..into.size / 2 {
+      step = i32(i16.wrap(frames.load_le16(2 * i + 4))) - i32(i16.wrap(frames.load_le16(2 * i)))
+      into.store_le16(2 * i, u16.wrap(step >> 1))
+    }
+    :bits24 => for i in 0..into.size / 6 {
+      (before, after) = (Depth.bits24.frame_at(frames, i), Depth.bits24.frame_at(frames, i + 1))
+      Depth.bits24.set_frame(edit into, i, (after.0 - before.0) >> 1, (after.1 - before.1) >> 1)
+    }
+  }
+}
+
+fn Whole.fit(self, stepped: [u8], depth: Depth, paired: Size, width: Width) -> Fit {
+  sums = sum_window(stepped, depth, @correlations.size / 2, width)
+  right_energy = F64(sums.right.energy) * F64(paired) / F64(sums.frames)
+  scale = F64(perfect) / (F64(sums.left.energy) * right_energy + 1.0).sqrt()
+  correlations: List<Correlation> =
+    sums.products.map(product => (F64(product) * scale).to_int_clamped(-perfect, perfect))
+  best = correlations.map(one => @sign * one).max() else panic("delay 0 is always measured")
+
+  // This is about five standard deviations of white hiss, and a little for where the blocks end.
+  margin = 10 * (perfect - best) / paired.isqrt() + (6 * perfect).ceil_div(paired)
+  Fit { correlations, best, margin }
+}
+
+// How much better the treble fits its own best delay than the whole window's.
+fn Whole.lead(self, fit: Fit) -> Int {
+  here = @sign * fit.correlations[@at]
+  if 0 < @at < fit.correlations.size - 1 {
+    // A high note peaks between two frames, and a cycle later it may happen to peak nearer to one.
+    (before, after) = (@sign * fit.correlations[@at - 1], @sign * fit.correlations[@at + 1])
+    if here >= max(before, after) { return fit.best - here - (before - after).abs() / 2 }
+  }
+
+  fit.best - here
+}
+
+// A window has only bass if neither it nor its treble loses 3% within 8 frames of its delay.
+const bass_frames = 8
+const bass_loss = 30_000
+
+fn Whole.verdict(self, fit: Fit) -> Treble {
+  var is_bass = true
+  for i in max(@at - bass_frames, 0)..min(@at + bass_frames + 1, @correlations.size) {
+    is_bass = is_bass
+      and @sign * (@correlations[@at] - @correlations[i]) <= bass_loss
+      and fit.best - @sign * fit.correlations[i] <= bass_loss + fit.margin
+  }
+
+  if is_bass { :missing } else if @lead(fit) > fit.margin { :differs(fit) } else { :agrees }
+}
