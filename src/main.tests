@@ -10,7 +10,7 @@ import ./evidence { Side }
 import ./report
 import ./signals {
   chord, delayed, encode, level, mixed, noise, pitch, plain_correlation, rolled_off, scaled, speech,
-  voice,
+  voice, wandering,
 }
 import ./wav
 
@@ -1189,5 +1189,22 @@ test "hiss doesn't move sound that has no treble" (delay: AnyDelay, hiss_peak: H
   right = mixed(delayed(low, delay), noise(24_000, hiss_peak, u64(seed) + 1))
   with_tool(() => {
     expect brief_rows("", encode(left, right)) == ["24000,{mono_verdict(delay)}"]
+  })
+}
+
+test "mono whose delay wanders is one row of mono" with scenarios {
+  talk = voice(16_000, 1)
+  (middle, swing, delays) = each((0.5, 0.3, [0, 1]), (4.5, 0.3, [4, 5]), (2.0, 0.9, [2, 2]))
+  with_tool(() => {
+    rows = brief_rows(tone_options, encode(talk, wandering(talk, middle, swing, 4000)))
+    expect delays.any(delay => rows == ["16000,{mono_verdict(delay)}"])
+  })
+}
+
+test "a lasting change of delay starts a row" with scenarios {
+  (talk, delay) = (voice(30_000, 1), each(-1, 1, 2, 3))
+  with_tool(() => {
+    expect brief_rows(tone_options, encode(talk, talk[..15_000] + delayed(talk, delay)[15_000..]))
+      == ["15000,mono,combine", "30000,{mono_verdict(delay)}"]
   })
 }

@@ -81,6 +81,17 @@ pub fn delayed(samples: [Int], delay: Int) -> List<Int> {
   List.filled_by(samples.size, i => samples.get(i - delay) else 0)
 }
 
+// Delays a sound by `middle` frames, give or take `swing`, in a cycle of `period` frames.
+pub fn wandering(samples: [Int], middle: F64, swing: F64, period: Int) -> List<Int> {
+  List.filled_by(samples.size, i => {
+    at = F64(i) - middle - swing * (tau * F64(i) / F64(period)).sin()
+    (before, part) = (rounded(at.floor()), at - at.floor())
+    rounded(
+      F64(samples.get(before) else 0) * (1.0 - part) + F64(samples.get(before + 1) else 0) * part
+    )
+  })
+}
+
 // The plain version, which takes the offsets off first and works in floats.
 pub fn plain_correlation(left: [Int], right: [Int], delay: Int) -> F64 {
   (a, b) = (without_offset(left), without_offset(right))
