@@ -1208,3 +1208,45 @@ test "a lasting change of delay starts a row" with scenarios {
       == ["15000,mono,combine", "30000,{mono_verdict(delay)}"]
   })
 }
+
+type Tenths = Int where -3 <= it <= 3
+type Swing = Int where 0 <= it <= 7             // in tenths of a frame
+type QuickCycle = Int where 1500 <= it <= 4000  // in frames
+type SlowCycle = Int where 4000 <= it <= 40_000
+
+fn weaving(frames: Size, delay: Int, off: Int, swing: Int, period: Int) -> (List<Int>, List<Int>) {
+  talk = voice(frames, u64(period))
+  (talk, wandering(talk, F64(delay) + F64(off) / 10.0, F64(swing) / 10.0, period))
+}
+
+test "quick wander is one row at its nearest delay, in either polarity, and even under hiss" (
+  delay: SmallDelay,
+  off: Tenths,
+  swing: Swing,
+  period: QuickCycle,
+  is_reversed: Bool,
+  is_soft: Bool,
+) with scenarios {
+  (left, right) = weaving(24_000, delay, off, swing, period)
+  (percent, hiss_peak) = if is_soft { (10, 90) } else { (100, 0) }
+  input = encode(
+    mixed(scaled(left, percent), noise(24_000, hiss_peak, 1)),
+    mixed(scaled(right, if is_reversed { -percent } else { percent }), noise(24_000, hiss_peak, 2)),
+  )
+
+  with_tool(() => {
+    expect brief_rows(tone_options, input) == ["24000,{mono_verdict(delay, is_reversed)}"]
+  })
+}
+
+test "slow wander is mono throughout" (
+  delay: SmallDelay,
+  off: Tenths,
+  swing: Swing,
+  period: SlowCycle,
+) with scenarios {
+  (left, right) = weaving(40_000, delay, off, swing + 3, period)
+  with_tool(() => {
+    expect brief_rows(tone_options, encode(left, right)).all(row => row.contains(",mono,"))
+  })
+}
