@@ -1,7 +1,9 @@
 # Notes
 
 ## Open questions
-None.
+- Wandering mono is to be one row "unless that would cancel sound". Where a single frame cancels it,
+  as in white noise, rule 7 wins, and quick wander stays `stereo,keep both`. Should it be a row of
+  mono for each swing instead?
 
 ## Rules that must always hold
 1. The fast sums are exactly the plain version's.
@@ -61,6 +63,9 @@ shows over a whole half second.
 - The treble only decides a half second's delay if the half second is mono. One has only bass if
   neither it nor its treble loses 3% within 8 frames of its best delay. Its delay counts for little,
   so a change of delay in bass alone has to last 20 seconds, or 10 at a reel's start or end.
+- A row of mono takes half seconds that are a frame off its delay as wander, until they've been on
+  one side of it for four seconds of sound. A half second on the delay takes two seconds off that
+  count, and one on the other side starts it again.
 - Stereo is never realigned, since its delay may be the spacing of the microphones.
 - Mono whose delay is beyond `--max-delay` is misread as stereo, reversed stereo or unrelated.
   Such stereo can be misread too.

@@ -68,6 +68,11 @@ share clearly fits another delay than the whole half second does, mono goes by t
 *treble* is the steps from each sample to the next, and *clearly* means by more than hiss could
 account for.
 
+On a weaving tape, the delay wanders. Mono that stays within a frame of one delay, and moves back
+within four seconds, is one row at the delay that fits it best overall. A change of one frame starts
+a row once it lasts about eight seconds, or six at a reel's start or end, and a larger one takes
+four, or two. Dull or hissy sound takes longer.
+
 ## Folding short stretches
 With `--shortest 5`, six seconds of mono, four of dead right and six more of mono are one row of
 mono. Each short stretch takes the arrangement and plan of the latest one that isn't short, or at
@@ -126,6 +131,10 @@ replace, a file that another program creates in that same moment could be replac
   fifth of the time. It can leave dull or hissy sound a frame or two out, and a lone high note a
   whole cycle. More than 20 seconds of bass alone, or 10 at a reel's start or end, may get a row at
   its own delay. Bass that's shifted so far that the tracks correlate by less than 0.97 is stereo.
+- Wander with a cycle of more than eight seconds may get a row for each swing, or be called stereo
+  if the sound is so soft that hiss keeps its correlation below 0.97. Wander of more than a frame
+  each way may get several rows, or be called stereo. So may sound that's so bright that one frame
+  would cancel it.
 - WAV, AIFF and FLAC files are refused, but FLAC behind an ID3 tag isn't recognized. That, any other
   format, or a wrong `--bits` can get a wrong plan with no warning, often "unrelated".
 - Each half second is judged as a whole. So 40 ms at -41 dBFS on a dead track is dropped, and 0.15
@@ -139,8 +148,9 @@ replace, a file that another program creates in that same moment could be replac
 ## How it works
 Vector code sums each half-second *window* (src/sums.stet), and the sums are judged
 (src/evidence.stet). A search then finds the division that best explains the whole reel
-(src/division.stet), so that one odd window seldom splits a stretch. It takes the windows as they
-come, and keeps none of them. src/batch.stet shares out the files' windows among the cores.
+(src/division.stet), so that one odd window seldom splits a stretch, and nor does a wandering delay
+(src/wander.stet). It takes the windows as they come, and keeps none of them. src/batch.stet shares
+out the files' windows among the cores.
 
 With AVX-512, src/wide16.stet and src/wide24.stet do the sums, and otherwise src/narrow.stet does.
 A window that's silent, or has a silent track at least 20 dB down, is judged without its delayed
@@ -251,6 +261,7 @@ many windows as its frames make. Otherwise the program stops before it prints th
   meet the rules above. All of the test sound is made up, and none is from a real tape.
 - That mono goes by its treble's delay, and that hiss doesn't move it. The rules above go by the
   whole half second, so they'd allow a delay that cancels soft treble.
+- That wandering mono is mono, and that a lasting change of delay starts a row.
 - The search finds the same division as a plain version that keeps every window. Adding silent
   windows never changes how the rest is divided.
 - Folding gives the same rows as a plain version that keeps every window.

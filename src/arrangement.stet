@@ -113,7 +113,7 @@ const most_for_bass = 60
 
 // Low or noisy sound agrees almost as well at any small delay, and then says little about which is
 // right. So a worse alignment is measured against the disagreement that's left at the best one.
-fn misalignment(alignment: Alignment, relation: Relation) -> Size {
+pub fn misalignment(alignment: Alignment, relation: Relation) -> Size {
   if relation.treble is :differs(fit) {
     agreement = alignment.agreement(fit.correlations) else 0
     return 100 * max(fit.best - agreement, 0) / fit.margin

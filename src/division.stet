@@ -7,10 +7,13 @@
 // A steady pitch is no evidence, so the search weighs it as it does a pause. But if a run doesn't
 // permit it, it cuts that run in two at no cost. What's cut out goes to the next run as far as that
 // permits it, and the rest is unclear.
+//
+// What a window costs mono also depends on the windows before it, as wander.stet says.
 import bitset { BitSet }
-import ./arrangement { Arrangement, candidates }
+import ./arrangement { Arrangement, Cost, candidates }
 import ./evidence { Evidence }
 import ./sums { MaxDelay }
+import ./wander { Wander }
 
 // The windows from `first` up to but not including `end`.
 pub data Run { first: Size, end: Size, arrangement: Arrangement }
@@ -52,7 +55,7 @@ type ClosedRun { run: Run, before: Run? }
 type OpenRun { run: Run, before: ClosedRun?, cost: Int, is_shown: Bool = false }
 
 // One arrangement's part of the search. A run of it that lasts until now can start at `earliest`.
-type Slot { arrangement: Arrangement, earliest: Size, open: OpenRun? }
+type Slot { arrangement: Arrangement, earliest: Size, open: OpenRun?, wander: Wander }
 
 spec fn sounds_at(at: Int, windows: [Evidence]) -> Bool {
   0 <= at < windows.size and windows[at] is not :silent
@@ -108,9 +111,9 @@ fn OpenRun.close(self) -> ClosedRun? {
 
 fn OpenRun.closing_cost(self) -> Int { @cost + @run.arrangement.edge_cost() }
 
-fn OpenRun.extend(edit self, window: Evidence) {
+fn OpenRun.extend(edit self, window: Evidence, cost: Cost) {
   @run.end += 1
-  @cost += @run.arrangement.cost(window)
+  @cost += cost
   @is_shown = @is_shown or @run.arrangement.is_shown_by(window)
 }
 
@@ -173,7 +176,8 @@ inline fn Slot.advance(
     if @open is not some(kept) or cost <= kept.cost { @start(before.close(), cost, at) }
   }
 
-  if edit @open is some(one) { one.extend(window) }
+  charge = @wander.charge(@arrangement, window)
+  if edit @open is some(one) { one.extend(window, charge) }
 }
 
 // The windows that an arrangement doesn't permit.
@@ -206,7 +210,7 @@ pub fn Divider.new(max_delay: MaxDelay, is_for_folding: Bool = false) -> Divider
 
   slots = candidates(max_delay).map(arrangement => {
     open = OpenRun { run: Run { first: 0, end: 0, arrangement }, before: none, cost: 0 }
-    Slot { arrangement, earliest: 0, open }
+    Slot { arrangement, earliest: 0, open, wander: Wander() }
   })
 
   if not is_for_folding { return Divider { slots } }

@@ -1,4 +1,4 @@
-import ./evidence { Alignment }
+import ./evidence { Alignment, Relation }
 import ./plain_division { plain_divide }
 import ./windows { Window, divider_of }
 
@@ -108,6 +108,45 @@ test "a steady pitch doesn't sway the sound beside it" {
   expect divided([(:left_only, 1), (:pitch, 20)]) == [(:dead(:right), 1), (:unclear, 20)]
   expect divided([(:mono, 20), (:reversed_pitch, 20), (:hissy_mono, 20)])
     == [(in_line, 20), (:unclear, 20), (in_line, 20)]
+}
+
+test "a change of one frame starts a row once it lasts, even if hiss hides some of it" {
+  expect divided([(:mono, 40), (:late_mono, 15), (:mono, 40)]) == [(in_line, 95)]
+  expect divided([(:mono, 40), (:late_mono, 16), (:mono, 40)])
+    == [(in_line, 40), (late, 16), (in_line, 40)]
+  expect divided([(:late_mono, 12), (:mono, 40)]) == [(late, 12), (in_line, 40)]
+
+  unsteady: List<(Window, Int)> = [(:late_mono, 7), (:mono, 1)]
+  expect divided([(:mono, 40)] + unsteady + unsteady + unsteady + unsteady)
+    == [(in_line, 40), (late, 32)]
+}
+
+test "wander that one row would cancel isn't combined" {
+  var divider = Divider(1)
+  for i in 0..80 {
+    at = i / 2 % 2
+    divider.add(:related(Relation {
+      likeness: :same,
+      polarity: :normal,
+      correlations: List.filled_by(3, delay => if delay == at { 999_000 } else { 0 }),
+      best_agreement: 999_000,
+      best: Alignment { polarity: :normal, delay: at - 1 },
+    }))
+  }
+
+  expect divider.runs().map(run => run.arrangement) == [:stereo(:normal)]
+}
+
+type Weave = Window where it is :early_mono | :mono | :late_mono
+
+test "any wander that repeats within four seconds is one row of mono" (
+  first: Weave,
+  more: List<Weave>,
+) {
+  var cycle: List<Window> = [first]
+  for window in more.first_items(7) { cycle.push(window) }
+  runs = runs_of(List.filled(50, cycle).flat_map(windows => windows))
+  expect runs.size == 1 and runs[0].arrangement is :mono(_)
 }
 
 type Count = Int where 1 <= it <= 40

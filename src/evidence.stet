@@ -38,6 +38,7 @@ pub data Relation {
   correlations: List<Correlation>,
   best_agreement: Correlation,
   treble: Treble = :agrees,
+  best: Alignment,  // the treble's if that differs
 }
 
 pub type Evidence =
@@ -204,6 +205,13 @@ fn polarity(correlations: [Correlation]) -> Polarity {
   if best < 0 and (is_opposed or is_unrivaled) { :reversed } else { :normal }
 }
 
+fn best_alignment(correlations: [Correlation], treble: Treble) -> Alignment {
+  sign = strongest(correlations).sign()
+  guide = if treble is :differs(fit) { fit.correlations[..] } else { correlations }
+  at = guide.find_max_by(one => sign * one) else panic("delay 0 is always measured")
+  Alignment { polarity: if sign < 0 { :reversed } else { :normal }, delay: at - guide.size / 2 }
+}
+
 // A high tone fits about as well upside down and half a cycle later, so it can't say which is
 // right.
 fn is_steady_pitch(correlations: [Correlation]) -> Bool {
@@ -307,11 +315,18 @@ pub fn judge(window: [u8], depth: Depth, sums: Sums, silent_power: Size, width: 
     :similar
   }
 
+  treble: Treble = if likeness is :similar {
+    :agrees
+  } else {
+    compare(window, depth, measured, width)
+  }
+
   :related(Relation {
     likeness,
     polarity: polarity(measured),
     correlations: measured,
     best_agreement: agreement,
-    treble: if likeness is :similar { :agrees } else { compare(window, depth, measured, width) },
+    treble,
+    best: best_alignment(measured, treble),
   })
 }

@@ -80,6 +80,7 @@ test "one sound is found at each delay, polarity and balance" {
   found = relation(mixed(program(1), level(frames, -9000)), right)
   alignment = Alignment { polarity: if percent > 0 { :normal } else { :reversed }, delay }
   expect found.likeness == :same
+  expect found.best == alignment
   expect found.agreement(alignment) == found.best_agreement
   expect found.agreement(Alignment { ..alignment, delay: 5 }) == 0
 }

@@ -1,6 +1,6 @@
 // Made-up evidence, for the tests. Its delays run from -1 to 1.
 import ./division { Divider }
-import ./evidence { Evidence, Likeness, Relation }
+import ./evidence { Alignment, Evidence, Likeness, Polarity, Relation }
 
 pub type Window =
   | silence
@@ -12,6 +12,7 @@ pub type Window =
   | programs
   | mono
   | hissy_mono
+  | early_mono
   | late_mono
   | reversed_mono
   | stereo
@@ -30,6 +31,7 @@ pub fn Window.evidence(self) -> Evidence {
     :programs => :unrelated
     :mono => related(:same, [900, 999, 900])
     :hissy_mono => related(:close, [700, 800, 700])
+    :early_mono => related(:same, [999, 900, 700])
     :late_mono => related(:same, [700, 900, 999])
     :reversed_mono => related(:same, [-900, -999, -900])
     :stereo => related(:similar, [200, 600, 500])
@@ -46,9 +48,11 @@ pub fn divider_of(windows: [Window], is_for_folding: Bool = false) -> Divider {
 }
 
 fn related(likeness: Likeness, thousandths: [Int]) -> Evidence {
+  polarity: Polarity = if thousandths[1] < 0 { :reversed } else { :normal }
   :related(Relation {
     likeness,
-    polarity: if thousandths[1] < 0 { :reversed } else { :normal },
+    polarity,
+    best: Alignment { polarity, delay: (thousandths.find_max_by(n => n.abs()) else 1) - 1 },
     correlations: List.filled_by(3, i => thousandths[i] * 1000),
     best_agreement: 1000 * (thousandths.map(n => n.abs()).max() else 0),
   })

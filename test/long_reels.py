@@ -116,6 +116,20 @@ def check_bass_line(late, verdict):
     expect_plan_of_file("", seconds, [f"-,0,{600 * rate},0:00:00.0,0:10:00.0,{verdict}"])
 
 
+def check_weaving(middle, verdict):
+    """An hour of mono with pauses, whose delay goes a frame each way and back in four seconds."""
+    rate = 48_000
+    white = noise(rate // 2 + 8, 2000, 1)
+    talk = [sum(white[i:i + 8]) for i in range(rate // 2)]
+    cycle = [
+        encode(talk, talk[-late:] + talk[:-late], 16)
+        for late in (middle + off for off in (0, 1, 1, 1, 0, -1, -1, -1))
+    ]
+    rng, pause = random.Random(2), bytes(2 * rate)
+    windows = [pause if rng.random() < 0.3 else cycle[i % 8] for i in range(7200)]
+    expect_plan_of_file("", windows, [f"-,0,{3600 * rate},0:00:00.0,1:00:00.0,{verdict}"])
+
+
 def check_the_largest_sums(bits):
     """The longest window that the options allow, with the loudest samples and the most delays."""
     frames = 767_999
@@ -139,5 +153,6 @@ check_line_up_tones(1, "mono,combine")
 check_line_up_tones(-1, "reversed mono,flip right; combine")
 check_bass_line(0, "mono,combine")
 check_bass_line(8, "mono,realign right 8 earlier; combine")
+check_weaving(4, "mono,realign right 4 earlier; combine")
 check_the_largest_sums(16)
 check_the_largest_sums(24)
