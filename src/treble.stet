@@ -33,18 +33,19 @@ pub fn compare(window: [u8], depth: Depth, correlations: [Correlation], width: W
   if max_delay == 0 or paired <= 0 { return :agrees }
 
   if paired > 2 * sample_blocks * (block_frames + 2 * max_delay) {
-    sample = steps(window, depth, max_delay, sample_blocks, block_frames)
-    fit = whole.fit(sample, depth, sample_blocks * block_frames, width)
+    fit = Steps(window, depth, max_delay, sample_blocks, block_frames).fit(whole.sign, width)
     if 2 * whole.lead(fit) <= fit.margin { return whole.verdict(fit) }
   }
 
-  whole.verdict(whole.fit(steps(window, depth, max_delay, 1, paired), depth, paired, width))
+  whole.verdict(Steps(window, depth, max_delay, 1, paired).fit(whole.sign, width))
 }
 
-// The steps in blocks from all over the window. Each has `paired` frames of the left track, and
+// A window's steps, in blocks from all over it. Each has `paired` frames of the left track, and
 // `max_delay` more of the right on either side of them. So every delay pairs as many steps, and
 // none pairs two blocks.
-fn steps(window: [u8], depth: Depth, max_delay: MaxDelay, blocks: Size, paired: Size) -> List<u8> {
+type Steps { bytes: List<u8>, depth: Depth, max_delay: MaxDelay, blocks: Size, paired: Size }
+
+fn Steps.new(window: [u8], depth: Depth, max_delay: MaxDelay, blocks: Size, paired: Size) -> Steps {
   size = paired + 2 * max_delay
   spare = window.size / depth.frame_bytes - 1 - size
   var bytes = List.filled(blocks * size * depth.frame_bytes, u8(0))
@@ -59,7 +60,7 @@ fn steps(window: [u8], depth: Depth, max_delay: MaxDelay, blocks: Size, paired: 
     }
   }
 
-  bytes
+  Steps { bytes, depth, max_delay, blocks, paired }
 }
 
 // A whole step might not fit in a sample.
@@ -78,16 +79,32 @@ simd fn halve_steps(frames: [u8], depth: Depth, edit into: [u8]) {
   }
 }
 
-fn Whole.fit(self, stepped: [u8], depth: Depth, paired: Size, width: Width) -> Fit {
-  sums = sum_window(stepped, depth, @correlations.size / 2, width)
-  right_energy = F64(sums.right.energy) * F64(paired) / F64(sums.frames)
-  scale = F64(perfect) / (F64(sums.left.energy) * right_energy + 1.0).sqrt()
-  correlations: List<Correlation> =
-    sums.products.map(product => (F64(product) * scale).to_int_clamped(-perfect, perfect))
-  best = correlations.map(one => @sign * one).max() else panic("delay 0 is always measured")
+// The right track's energy at this frame of each block.
+fn Steps.right_energy_at(self, frame: Size) -> Int {
+  var energy = 0
+  for block in 0..@blocks {
+    right = @depth.frame_at(@bytes, block * (@paired + 2 * @max_delay) + frame).1
+    energy += right * right
+  }
 
-  // This is about five standard deviations of white hiss, and a little for where the blocks end.
-  margin = 10 * (perfect - best) / paired.isqrt() + (6 * perfect).ceil_div(paired)
+  energy
+}
+
+// Each delay is measured against just the steps that it pairs, or else swelling sound would seem
+// late.
+fn Steps.fit(self, sign: Int, width: Width) -> Fit {
+  sums = sum_window(@bytes, @depth, @max_delay, width)
+  tails = List.filled_by(2 * @max_delay, i => @right_energy_at(@paired + i))
+  var right_energy = sums.right.energy - tails.sum(), correlations = List<Correlation>()
+  for i, product in sums.products {
+    if i > 0 { right_energy += tails[i - 1] - @right_energy_at(i - 1) }
+    scale = (F64(sums.left.energy) * F64(right_energy) + 1.0).sqrt()
+    correlations.push((F64(perfect) * F64(product) / scale).to_int_clamped(-perfect, perfect))
+  }
+
+  // The margin is about five standard deviations of white hiss, and at least 0.001.
+  best = correlations.map(one => sign * one).max() else panic("delay 0 is always measured")
+  margin = 10 * (perfect - best) / (@blocks * @paired).isqrt() + 1000
   Fit { correlations, best, margin }
 }
 

@@ -22,6 +22,21 @@ test "the treble only differs where the bass has shifted" {
   expect compared(song, delayed(song, each(-8, 0, 3, 8))) == :agrees
 }
 
+type Swell = Int where 1 <= it <= 8
+
+// The right track's last steps are its largest, and only a later delay pairs them.
+test "identical tracks never differ, even if they swell at a window's end" (power: Swell) {
+  swell = List.filled_by(
+    500,
+    i => (30_000.0 * (F64(i) / 500.0).powi(8 * power)).to_int_clamped(0, 30_000),
+  )
+  expect compared(swell, swell) is not :differs(_)
+  bass = chord(1000, [(20 * power, 8000), (40 * power, 3200), (60 * power, 1200)])
+  for start in 0..500 by 20 {
+    expect compared(bass[start..start + 500], bass[start..start + 500]) is not :differs(_)
+  }
+}
+
 test "a bass note has no treble, even with overtones" {
   expect through_unlike_channels(chord(frames, [(60, 8000), (120, each(0, 3000))])) == :missing
 }
