@@ -62,10 +62,11 @@ shows over a whole half second.
 - It's always the right channel that's flipped or moved, since the samples can't say which is wrong.
 - The treble only decides a half second's delay if the half second is mono. One has only bass if
   neither it nor its treble loses 3% within 8 frames of its best delay. Its delay counts for little,
-  so a change of delay in bass alone has to last 20 seconds, or 10 at a reel's start or end.
+  so a change of delay in bass alone has to last at least 20 seconds, or 10 at a reel's start or
+  end.
 - A row of mono takes half seconds that are a frame off its delay as wander, until they've been on
   one side of it for four seconds of sound. A half second on the delay takes two seconds off that
-  count, and one on the other side starts it again.
+  count, and one on the other side starts it again, unless it has only bass.
 - Stereo is never realigned, since its delay may be the spacing of the microphones.
 - Mono whose delay is beyond `--max-delay` is misread as stereo, reversed stereo or unrelated.
   Such stereo can be misread too.

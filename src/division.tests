@@ -121,6 +121,11 @@ test "a change of one frame starts a row once it lasts, even if hiss hides some 
     == [(in_line, 40), (late, 32)]
 }
 
+test "shifted bass between a voice's words isn't wander, and doesn't move the voice" {
+  phrase: List<(Window, Int)> = [(:mono, 2), (:late_bass, 7)]
+  expect divided(List.filled(50, phrase).flat_map(passages => passages)) == [(in_line, 450)]
+}
+
 test "wander that one row would cancel isn't combined" {
   var divider = Divider(1)
   for i in 0..80 {

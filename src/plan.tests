@@ -38,7 +38,15 @@ test "stretches cover the reel, and their plans spoil no window, folded or not" 
     if stretch.start > 0 { expect inside[0] != :silence }
     spoiled: List<Window> = match (stretch.plan.output, stretch.plan.flip) {
       (:combine, false) => [:programs, :reversed_mono, :reversed_stereo, :faint_reversed]
-      (:combine, true) => [:programs, :mono, :hissy_mono, :early_mono, :late_mono, :stereo]
+      (:combine, true) => [
+        :programs,
+        :mono,
+        :hissy_mono,
+        :early_mono,
+        :late_mono,
+        :late_bass,
+        :stereo,
+      ]
       (:keep_only(:left), _) =>
         Window.all.filter(w => w is not (:silence | :faint_left | :faint_reversed | :left_only))
       (:keep_only(:right), _) =>

@@ -29,7 +29,7 @@ pub fn Wander.charge(edit self, arrangement: Arrangement, window: Evidence) -> C
   is_near = relation.best.polarity == alignment.polarity and offset.abs() <= 1
   if relation.likeness is :similar or not is_near { return cost }
 
-  @drift = if offset == 0 {
+  drift = if offset == 0 {
     @drift.sign() * max(@drift.abs() - return_weight, 0)
   } else if offset == @drift.sign() {
     offset * min(@drift.abs() + 1, patience + 1)
@@ -37,6 +37,8 @@ pub fn Wander.charge(edit self, arrangement: Arrangement, window: Evidence) -> C
     offset
   }
 
+  // The channels may have shifted the bass, so it can't show that the delay has moved back.
+  if relation.treble is not :missing or drift.abs() > @drift.abs() { @drift = drift }
   if @drift.abs() > patience { return cost }
 
   // This still grows with the misalignment, so the delay that fits best overall is the cheapest.

@@ -1,6 +1,7 @@
 // Made-up evidence, for the tests. Its delays run from -1 to 1.
 import ./division { Divider }
 import ./evidence { Alignment, Evidence, Likeness, Polarity, Relation }
+import ./treble { Treble }
 
 pub type Window =
   | silence
@@ -14,6 +15,7 @@ pub type Window =
   | hissy_mono
   | early_mono
   | late_mono
+  | late_bass
   | reversed_mono
   | stereo
   | reversed_stereo
@@ -33,6 +35,7 @@ pub fn Window.evidence(self) -> Evidence {
     :hissy_mono => related(:close, [700, 800, 700])
     :early_mono => related(:same, [999, 900, 700])
     :late_mono => related(:same, [700, 900, 999])
+    :late_bass => related(:same, [990, 993, 995], treble: :missing)
     :reversed_mono => related(:same, [-900, -999, -900])
     :stereo => related(:similar, [200, 600, 500])
     :reversed_stereo => related(:similar, [-200, -600, -500])
@@ -47,11 +50,12 @@ pub fn divider_of(windows: [Window], is_for_folding: Bool = false) -> Divider {
   divider
 }
 
-fn related(likeness: Likeness, thousandths: [Int]) -> Evidence {
+fn related(likeness: Likeness, thousandths: [Int], take treble: Treble = :agrees) -> Evidence {
   polarity: Polarity = if thousandths[1] < 0 { :reversed } else { :normal }
   :related(Relation {
     likeness,
     polarity,
+    treble,
     best: Alignment { polarity, delay: (thousandths.find_max_by(n => n.abs()) else 1) - 1 },
     correlations: List.filled_by(3, i => thousandths[i] * 1000),
     best_agreement: 1000 * (thousandths.map(n => n.abs()).max() else 0),
