@@ -21,9 +21,8 @@ pub type Treble =
 // The whole window's best delay is at index `at` of its `correlations`. `sign` is its polarity.
 type Whole { correlations: [Correlation], at: Size, sign: Int }
 
-// Most windows are settled by a sample of their steps, in this many blocks of this many frames.
-const sample_blocks = 12
-const block_frames = 64
+// Most windows are settled by a sample of about this many of their steps.
+const sample_frames = 768
 
 pub fn compare(window: [u8], depth: Depth, correlations: [Correlation], width: Width) -> Treble {
   at = correlations.find_max_by(one => one.abs()) else panic("delay 0 is always measured")
@@ -32,9 +31,12 @@ pub fn compare(window: [u8], depth: Depth, correlations: [Correlation], width: W
   paired = window.size / depth.frame_bytes - 1 - 2 * max_delay
   if max_delay == 0 or paired <= 0 { return :agrees }
 
-  if paired > 2 * sample_blocks * (block_frames + 2 * max_delay) {
-    fit = Steps(window, depth, max_delay, sample_blocks, block_frames).fit(whole.sign, width)
-    if 2 * whole.lead(fit) <= fit.margin { return whole.verdict(fit) }
+  if paired > 4 * sample_frames {
+    block = max(64, 2 * max_delay)
+    fit = Steps(window, depth, max_delay, sample_frames / block, block).fit(whole.sign, width)
+
+    // A sample's margin is wide, so a lead of much less is worth a look at all of the steps.
+    if 5 * whole.lead(fit) <= 3 * fit.margin { return whole.verdict(fit) }
   }
 
   whole.verdict(Steps(window, depth, max_delay, 1, paired).fit(whole.sign, width))
