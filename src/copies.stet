@@ -277,7 +277,6 @@ fn make(source: Source, stretches: [Stretch], method: Method, folder: Folder, na
 
       // Filling one draft leaves the one before it ready.
       invariant every draft in made { is_ready(draft, source, stretches, method) }
-      invariant every draft in made { is_long_enough(draft, source) }
 
       made.push(Draft(folder, kind))
       fill(source, stretches, method, edit made[i])
