@@ -68,10 +68,10 @@ share clearly fits another delay than the whole half second does, mono goes by t
 *treble* is the steps from each sample to the next, and *clearly* means by more than hiss could
 account for.
 
-On a weaving tape, the delay wanders. Mono that stays within a frame of one delay, and moves back
-within four seconds, is one row at the delay that fits it best overall. A change of one frame starts
-a row once it lasts about eight seconds, or six at a reel's start or end, and a larger one takes
-four, or two. Dull or hissy sound takes longer.
+On a weaving tape, the delay wanders. Mono that stays within a frame of one delay, in a cycle of a
+few seconds, is one row at the delay that fits it best overall. A change of one frame starts a row
+once it lasts about eight seconds, or six at a reel's start or end, and a larger one takes about
+four. Dull or hissy sound takes longer.
 
 ## Folding short stretches
 With `--shortest 5`, six seconds of mono, four of dead right and six more of mono are one row of
@@ -133,8 +133,8 @@ replace, a file that another program creates in that same moment could be replac
   its own delay. Bass that's shifted so far that the tracks correlate by less than 0.97 is stereo.
 - Wander with a cycle of more than eight seconds may get a row for each swing, or be called stereo
   if the sound is so soft that hiss keeps its correlation below 0.97. Wander of more than a frame
-  each way may get several rows, or be called stereo. So may sound that's so bright that one frame
-  would cancel it.
+  each way may get several rows, or be called stereo. So may wander in sound that's so bright that
+  one frame would cancel it, or that half a frame takes its correlation below 0.97.
 - WAV, AIFF and FLAC files are refused, but FLAC behind an ID3 tag isn't recognized. That, any other
   format, or a wrong `--bits` can get a wrong plan with no warning, often "unrelated".
 - Each half second is judged as a whole. So 40 ms at -41 dBFS on a dead track is dropped, and 0.15
