@@ -1219,6 +1219,15 @@ fn weaving(frames: Size, delay: Int, off: Int, swing: Int, period: Int) -> (List
   (talk, wandering(talk, F64(delay) + F64(off) / 10.0, F64(swing) / 10.0, period))
 }
 
+// Half a second is so few frames here that the ends which a delay leaves unpaired can spoil it.
+fn is_each_window_mono(left: [Int], right: [Int], delay: Int) -> Bool {
+  List.filled_by(left.size / 500, i => 500 * i).all(at => {
+    [delay - 1, delay, delay + 1].any(
+      near => plain_correlation(left[at..at + 500], right[at..at + 500], near) >= 0.97
+    )
+  })
+}
+
 test "quick wander is one row at its nearest delay, in either polarity, and even under hiss" (
   delay: SmallDelay,
   off: Tenths,
@@ -1236,6 +1245,7 @@ test "quick wander is one row at its nearest delay, in either polarity, and even
 
   with_tool(() => {
     expect brief_rows(tone_options, input) == ["24000,{mono_verdict(delay, is_reversed)}"]
+      or not is_each_window_mono(left, right, delay)
   })
 }
 
@@ -1248,5 +1258,6 @@ test "slow wander is mono throughout" (
   (left, right) = weaving(40_000, delay, off, swing + 3, period)
   with_tool(() => {
     expect brief_rows(tone_options, encode(left, right)).all(row => row.contains(",mono,"))
+      or not is_each_window_mono(left, right, delay)
   })
 }
