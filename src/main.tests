@@ -1261,3 +1261,12 @@ test "slow wander is mono throughout" (
       or not is_each_window_mono(left, right, delay)
   })
 }
+
+// The bass shifts the whole half second to a hair past midway between delays 0 and 1.
+test "a near tie between two delays goes to the one that fits better" with scenarios {
+  sound = mixed(chord(24_000, [(127, 8000)]), scaled(voice(24_000, 0), 27))
+  input = encode(rolled_off(sound, 21), delayed(rolled_off(sound, 25), 1))
+  with_tool(() => {
+    expect brief_rows("", input) == ["24000,mono,realign right 1 earlier; combine"]
+  })
+}
