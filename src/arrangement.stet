@@ -120,12 +120,11 @@ pub fn misalignment(alignment: Alignment, relation: Relation) -> Size {
   }
 
   best = relation.best_agreement
-  shortfall = best - relation.agreement(alignment)
-  worse = 200 * shortfall / (perfect - best + 1000)
+  worse = 200 * (best - relation.agreement(alignment)) / (perfect - best + 1000)
   if relation.treble is :missing { return min(worse, most_for_bass) }
 
   // The treble was only compared with the best delay, so another that comes close mustn't tie.
-  if relation.likeness is :same { max(worse, shortfall.sign()) } else { worse }
+  if relation.likeness is :same and alignment != relation.best { max(worse, 1) } else { worse }
 }
 
 fn mono_cost(alignment: Alignment, relation: Relation) -> Cost {

@@ -1262,11 +1262,16 @@ test "slow wander is mono throughout" (
   })
 }
 
-// The bass shifts the whole half second to a hair past midway between delays 0 and 1.
-test "a near tie between two delays goes to the one that fits better" with scenarios {
-  sound = mixed(chord(24_000, [(127, 8000)]), scaled(voice(24_000, 0), 27))
-  input = encode(rolled_off(sound, 21), delayed(rolled_off(sound, 25), 1))
+// The bass shifts the first of these to almost midway between two delays, and the second exactly.
+test "a tie between two delays goes to the one that the treble fits" with scenarios {
+  (bass, corners, delay, hiss_peak, seed) =
+    each((127, (21, 25), 1, 0, 0), (87, (30, 26), -3, 48, 9))
+  sound = mixed(chord(24_000, [(bass, 8000)]), scaled(voice(24_000, u64(seed)), 27))
+  left = mixed(rolled_off(sound, corners.0), noise(24_000, hiss_peak, u64(seed + 1)))
+  right =
+    mixed(delayed(rolled_off(sound, corners.1), delay), noise(24_000, hiss_peak, u64(seed + 2)))
   with_tool(() => {
-    expect brief_rows("", input) == ["24000,mono,realign right 1 earlier; combine"]
+    expect brief_rows("--bits 24", encode(scaled(left, 25_600), scaled(right, 25_600), :bits24))
+      == ["24000,{mono_verdict(delay)}"]
   })
 }
