@@ -229,9 +229,9 @@ kept. So `flip right; keep both` can put good sound out of phase.
   the program finds that its neighbor's plan would spoil it, or if it's at the reel's start, before
   such a stretch.
 
-The last three are proved of the step that folds. Three things are only tested: that this step starts
-from the plan that you'd get without `--shortest`, that it's given the full length that you asked
-for, and that it isn't too quick to find that a plan would spoil a stretch.
+The last three are proved of the step that folds. Three things are only tested: that this step
+starts from the plan that you'd get without `--shortest`, that it's given the full length that you
+asked for, and that it isn't too quick to find that a plan would spoil a stretch.
 
 **What's read.** The program's own code only opens or looks up the reels that its command line
 names, the folder for copies, and names inside that folder. A link to a reel, or on the way to one,
