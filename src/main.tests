@@ -1275,3 +1275,68 @@ test "a tie between two delays goes to the one that the treble fits" with scenar
       == ["24000,{mono_verdict(delay)}"]
   })
 }
+
+// The voice's level in each half second of a phrase, in percent.
+const phrase: List<Int> = [100, 100, 50, 0]
+
+fn phrased(sound: [Int], levels: [Int], window_frames: Size) -> List<Int> {
+  List.filled_by(sound.size, i => sound[i] * levels[i / window_frames % levels.size] / 100)
+}
+
+fn sung(frames: Size, levels: [Int]) -> List<Int> {
+  notes = chord(24_000, [(440, 2000), (1000, 1000), (3000, 300)])
+  phrased(List.filled_by(frames, i => notes[i % 24_000]), levels, 24_000)
+}
+
+// Two channels at 48 kHz, which roll off their bass at `corners` and have their own hiss.
+type Machine { corners: (Int, Int), delay: Int, is_reversed: Bool = false, hiss_peak: Int = 57 }
+
+fn Machine.play(self, sound: [Int], seed: u64 = 1) -> List<u8> {
+  late =
+    scaled(delayed(rolled_off(sound, @corners.1), @delay), if @is_reversed { -100 } else { 100 })
+  encode(
+    mixed(rolled_off(sound, @corners.0), noise(sound.size, @hiss_peak, seed + 1)),
+    mixed(late, noise(sound.size, @hiss_peak, seed + 2)),
+  )
+}
+
+test "a voice that pauses over bass keeps its own delay" with scenarios {
+  (delay, is_reversed) = each((0, false), (3, false), (-2, true))
+  sound = mixed(chord(384_000, [(100, 4000)]), sung(384_000, phrase))
+  input = Machine { corners: (20, 24), delay, is_reversed }.play(sound)
+  with_tool(() => {
+    expect brief_rows("", input) == ["384000,{mono_verdict(delay, is_reversed)}"]
+  })
+}
+
+// At 1,000 frames a second, with the right track's bass `shift` frames later than its voice. The
+// samples are so coarse that the bass has treble of its own, which is shifted with it.
+fn coarse_song(
+  frames: Size,
+  levels: [Int],
+  delay: Int,
+  shift: Int,
+  is_reversed: Bool = false,
+) -> List<u8> {
+  sign = if is_reversed { -1 } else { 1 }
+  talk = scaled(phrased(voice(frames, 1), levels, 500), 35)
+  left = mixed(talk, scaled(pitch(frames, 4), 77))
+  right = mixed(delayed(talk, delay), scaled(pitch(frames, 4, F64(delay + shift)), 77))
+  encode(left.map(sample => sample.round_up(256)), right.map(sample => sign * sample.round_up(256)))
+}
+
+test "a voice keeps its own delay where the bass in its pauses is two frames off" with scenarios {
+  (delay, shift, is_reversed) = each((0, -2, false), (3, -2, false), (-2, 2, true))
+  with_tool(() => {
+    expect brief_rows(tone_options, coarse_song(8000, phrase, delay, shift, is_reversed))
+      == ["8000,{mono_verdict(delay, is_reversed)}"]
+  })
+}
+
+test "a splice under a voice that pauses over bass has each side's delay" with scenarios {
+  delay = each(-1, 3)
+  input = coarse_song(16_000, phrase, 0, -2) + coarse_song(16_000, phrase, delay, -2)
+  with_tool(() => {
+    expect brief_rows(tone_options, input) == ["16000,mono,combine", "32000,{mono_verdict(delay)}"]
+  })
+}
