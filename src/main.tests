@@ -1340,3 +1340,54 @@ test "a splice under a voice that pauses over bass has each side's delay" with s
     expect brief_rows(tone_options, input) == ["16000,mono,combine", "32000,{mono_verdict(delay)}"]
   })
 }
+
+type LowNote = Int where 70 <= it <= 150
+type AnyCorner = Int where 15 <= it <= 30
+type SoftLevel = Int where 0 <= it <= 50  // in percent
+type HalfSeconds = Int where 0 <= it <= 3
+
+// Two half seconds of the full voice, then some that are soft and some without it, from any start.
+fn levels_of(soft_level: Int, soft: Size, off: Size, start: Size) -> List<Int> {
+  levels = level(2, 100) + level(soft, soft_level) + level(off, 0)
+  levels[start % levels.size..] + levels[..start % levels.size]
+}
+
+test "steady mono has its voice's delay, whatever the bass fits where the voice is soft or off" (
+  bass: LowNote,
+  corners: (AnyCorner, AnyCorner),
+  delay: AnyDelay,
+  is_reversed: Bool,
+  hiss_peak: HissPeak,
+  soft_level: SoftLevel,
+  lengths: (HalfSeconds, HalfSeconds),
+  start: u8,
+  seed: u32,
+) with scenarios {
+  machine = Machine { corners, delay, is_reversed, hiss_peak }
+  (low, high) = (chord(24_000, [(bass, 4000)]), sung(24_000, [100]))
+  windows = Map.of([100, Int(soft_level), 0], percent => {
+    (percent, machine.play(mixed(low, scaled(high, percent)), u64(seed) + u64(percent)))
+  })
+
+  levels = levels_of(soft_level, lengths.0, lengths.1, start)
+  input = (levels + levels).flat_map(percent => windows.get(percent) else panic("it was played"))
+  with_tool(() => {
+    expect brief_rows("", input) == ["{input.size / 4},{mono_verdict(delay, is_reversed)}"]
+  })
+}
+
+type NearShift = Int where -2 <= it <= 2
+
+test "steady mono has its voice's delay, even if the bass in its pauses has some treble" (
+  delay: SmallDelay,
+  shift: NearShift,
+  is_reversed: Bool,
+  start: u8,
+  phrases: u8,
+) with scenarios {
+  frames = 2000 * (2 + Int(phrases) % 8)
+  input = coarse_song(frames, levels_of(50, 1, 1, start), delay, shift, is_reversed)
+  with_tool(() => {
+    expect brief_rows(tone_options, input) == ["{frames},{mono_verdict(delay, is_reversed)}"]
+  })
+}
