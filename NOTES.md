@@ -1,9 +1,7 @@
 # Notes
 
 ## Open questions
-- Wandering mono is to be one row "unless that would cancel sound". Where a single frame cancels it,
-  as in white noise, rule 7 wins, and quick wander stays `stereo,keep both`. Should it be a row of
-  mono for each swing instead?
+None.
 
 ## Rules that must always hold
 1. The fast sums are exactly the plain version's.
@@ -67,6 +65,10 @@ shows over a whole half second.
 - A row of mono takes half seconds that are a frame off its delay as wander, until they've been on
   one side of it for four seconds of sound. A half second on the delay takes two seconds off that
   count, and one on the other side starts it again, unless it has only bass.
+- Where a single frame would cancel the sound, as in white noise, quick wander is `stereo,keep both`.
+- Each half second of mono that has treble votes between its row's delay and the one on either side.
+  A vote weighs the square root of the treble that's at stake. A delay that's outvoted by more than
+  two to one, and by more than hiss could account for, gives way to the other.
 - Stereo is never realigned, since its delay may be the spacing of the microphones.
 - Mono whose delay is beyond `--max-delay` is misread as stereo, reversed stereo or unrelated.
   Such stereo can be misread too.

@@ -8,12 +8,12 @@
 // permit it, it cuts that run in two at no cost. What's cut out goes to the next run as far as that
 // permits it, and the rest is unclear.
 //
-// What a window costs mono also depends on the windows before it, as wander.stet says.
+// What a window costs mono also depends on the windows before it, as wander.stet and bill.stet say.
 import bitset { BitSet }
-import ./arrangement { Arrangement, Cost, candidates }
+import ./arrangement { Arrangement, candidates }
+import ./bill { Bill, Prices }
 import ./evidence { Evidence }
 import ./sums { MaxDelay }
-import ./wander { Wander }
 
 // The windows from `first` up to but not including `end`.
 pub data Run { first: Size, end: Size, arrangement: Arrangement }
@@ -55,7 +55,8 @@ type ClosedRun { run: Run, before: Run? }
 type OpenRun { run: Run, before: ClosedRun?, cost: Int, is_shown: Bool = false }
 
 // One arrangement's part of the search. A run of it that lasts until now can start at `earliest`.
-type Slot { arrangement: Arrangement, earliest: Size, open: OpenRun?, wander: Wander }
+// `bill` is the open run's, with any parts of it before a steady pitch.
+type Slot { arrangement: Arrangement, earliest: Size, open: OpenRun?, bill: Bill }
 
 spec fn sounds_at(at: Int, windows: [Evidence]) -> Bool {
   0 <= at < windows.size and windows[at] is not :silent
@@ -111,7 +112,7 @@ fn OpenRun.close(self) -> ClosedRun? {
 
 fn OpenRun.closing_cost(self) -> Int { @cost + @run.arrangement.edge_cost() }
 
-fn OpenRun.extend(edit self, window: Evidence, cost: Cost) {
+fn OpenRun.extend(edit self, window: Evidence, cost: Int) {
   @run.end += 1
   @cost += cost
   @is_shown = @is_shown or @run.arrangement.is_shown_by(window)
@@ -147,6 +148,7 @@ inline fn Slot.advance(
   rival: OpenRun?,
   window: Evidence,
   at: Size,
+  prices: Prices,
   edit ended: Map<Run, ClosedRun>,
   windows: ProofOnly<List<Evidence>>,
 ) {
@@ -173,10 +175,13 @@ inline fn Slot.advance(
 
   if not is_ignored and rival is some(before) and before.run.arrangement != @arrangement {
     cost = before.closing_cost() + @arrangement.edge_cost()
-    if @open is not some(kept) or cost <= kept.cost { @start(before.close(), cost, at) }
+    if @open is not some(kept) or cost <= kept.cost {
+      @start(before.close(), cost, at)
+      @bill = Bill()
+    }
   }
 
-  charge = @wander.charge(@arrangement, window)
+  charge = @bill.charge(@arrangement, window, prices)
   if edit @open is some(one) { one.extend(window, charge) }
 }
 
@@ -193,6 +198,7 @@ spec fn Vetoes.are_of(self, windows: [Evidence]) -> Bool {
 // division may have before its last two. `vetoes` is empty unless the runs are to be folded.
 pub type Divider {
   slots: List<Slot>,
+  prices: Prices,
   vetoes: List<Vetoes> = [],
   ended: Map<Run, ClosedRun> = Map(),
   has_sound: Bool = false,
@@ -210,12 +216,13 @@ pub fn Divider.new(max_delay: MaxDelay, is_for_folding: Bool = false) -> Divider
 
   slots = candidates(max_delay).map(arrangement => {
     open = OpenRun { run: Run { first: 0, end: 0, arrangement }, before: none, cost: 0 }
-    Slot { arrangement, earliest: 0, open, wander: Wander() }
+    Slot { arrangement, earliest: 0, open, bill: Bill() }
   })
 
-  if not is_for_folding { return Divider { slots } }
+  prices = Prices(max_delay)
+  if not is_for_folding { return Divider { slots, prices } }
   vetoes = slots.map(slot => Vetoes { arrangement: slot.arrangement, windows: BitSet() })
-  Divider { slots, vetoes }
+  Divider { slots, prices, vetoes }
 }
 
 pub fn Divider.add(edit self, window: Evidence) {
@@ -225,6 +232,7 @@ pub fn Divider.add(edit self, window: Evidence) {
   prove every i in 0..@slots.size { @slots[i].is_at(@windows + [window], @count) }
 
   @windows = proof_only(@windows + [window])
+  @prices.advance(window)
   best = cheapest(@slots, is_reel_end: false)
   if best?.before is some(closed) { @ended[closed.run] = closed }
   for i in 0..@slots.size {
@@ -232,7 +240,7 @@ pub fn Divider.add(edit self, window: Evidence) {
     invariant every j in 0..i { @slots[j].is_at(@windows, @count + 1) }
     invariant every j in i..@slots.size { @slots[j].is_at(@windows, @count) }
 
-    @slots[i].advance(best, window, @count, edit @ended, @windows)
+    @slots[i].advance(best, window, @count, @prices, edit @ended, @windows)
   }
 
   for i, edit vetoes in @vetoes {

@@ -126,6 +126,13 @@ test "shifted bass between a voice's words isn't wander, and doesn't move the vo
   expect divided(List.filled(50, phrase).flat_map(passages => passages)) == [(in_line, 450)]
 }
 
+test "soft treble that each window leaves in doubt settles a long run's delay" {
+  expect divided([(:soft_voice, 2)]) == [(late, 2)]
+  expect divided([(:soft_voice, each(20, 5000))]).map(run => run.0) == [in_line]
+  expect divided([(:soft_voice, 2), (:reversed_pitch, 9), (:voice, 2), (:soft_voice, 9)])
+    == [(in_line, 2), (:unclear, 9), (in_line, 11)]
+}
+
 test "wander that one row would cancel isn't combined" {
   var divider = Divider(1)
   for i in 0..80 {

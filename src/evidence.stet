@@ -37,7 +37,7 @@ pub data Relation {
   polarity: Polarity,
   correlations: List<Correlation>,
   best_agreement: Correlation,
-  treble: Treble = :agrees,
+  treble: Treble = :unmeasured,
   best: Alignment,  // the treble's if that differs
 }
 
@@ -316,7 +316,7 @@ pub fn judge(window: [u8], depth: Depth, sums: Sums, silent_power: Size, width: 
   }
 
   treble: Treble = if likeness is :similar {
-    :agrees
+    :unmeasured
   } else {
     compare(window, depth, measured, width)
   }

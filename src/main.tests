@@ -1341,6 +1341,14 @@ test "a splice under a voice that pauses over bass has each side's delay" with s
   })
 }
 
+test "a few seconds of loud, bright sound at another delay don't move a long voice" with scenarios {
+  (talk, burst, delay) = (scaled(voice(20_000, 1), 30), speech(2000, 2), each(-1, 1))
+  input = encode(talk + burst + talk, talk + delayed(burst, delay) + talk)
+  with_tool(() => {
+    expect brief_rows(tone_options, input) == ["42000,mono,combine"]
+  })
+}
+
 type LowNote = Int where 70 <= it <= 150
 type AnyCorner = Int where 15 <= it <= 30
 type SoftLevel = Int where 0 <= it <= 50  // in percent

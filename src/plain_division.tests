@@ -1,23 +1,26 @@
 // The plain version of the division, which keeps every window, and the run that closed at each.
-import ./arrangement { Arrangement, Cost, candidates }
+import ./arrangement { Arrangement, candidates }
+import ./bill { Bill, Prices }
 import ./division { Run }
 import ./evidence { Evidence }
 import ./sums { MaxDelay }
-import ./wander { Wander }
 
-type OpenRun { run: Run, cost: Int, is_shown: Bool }
+type OpenRun { run: Run, cost: Int, is_shown: Bool, bill: Bill }
 
 fn OpenRun.new(arrangement: Arrangement, first: Size, cost: Int) -> OpenRun {
-  OpenRun { run: Run { first, end: first, arrangement }, cost, is_shown: false }
+  OpenRun { run: Run { first, end: first, arrangement }, cost, is_shown: false, bill: Bill() }
 }
 
 fn OpenRun.closing_cost(self) -> Int { @cost + @run.arrangement.edge_cost() }
 
-fn OpenRun.extended(self, window: Evidence, cost: Cost) -> OpenRun {
+fn OpenRun.extended(self, window: Evidence, prices: Prices) -> OpenRun {
+  var bill = @bill
+  cost = bill.charge(@run.arrangement, window, prices)
   OpenRun {
     run: Run { ..@run, end: @run.end + 1 },
     cost: @cost + cost,
     is_shown: @is_shown or @run.arrangement.is_shown_by(window),
+    bill,
   }
 }
 
@@ -38,7 +41,7 @@ fn advance(
   current: OpenRun?,
   closed: OpenRun?,
   windows: [Evidence],
-  costs: [Cost],
+  prices: Prices,
   at: Size,
 ) -> OpenRun? {
   require at < windows.size
@@ -48,21 +51,11 @@ fn advance(
   if window is not :silent and closed is some(before) and before.run.arrangement != arrangement {
     fresh = OpenRun(arrangement, before.run.end, before.closing_cost() + arrangement.edge_cost())
     if current is not some(kept) or fresh.cost <= kept.cost {
-      return fresh.extended(window, costs[at])
+      return fresh.extended(window, prices)
     }
   }
 
-  (try current).extended(window, costs[at])
-}
-
-// What each window costs an arrangement, wherever its runs may start.
-fn costs_for(arrangement: Arrangement, windows: [Evidence]) -> List<Cost> {
-  var wander = Wander(), costs = List<Cost>()
-  for window in windows {
-    costs.push(if arrangement.permits(window) { wander.charge(arrangement, window) } else { 0 })
-  }
-
-  costs
+  (try current).extended(window, prices)
 }
 
 // Divides the reel as if each steady pitch were a pause, and only then finds the pitches a place.
@@ -112,7 +105,7 @@ fn search(windows: [Evidence], max_delay: MaxDelay) -> List<Run> {
   }
 
   arrangements = candidates(max_delay)
-  costs = arrangements.map(arrangement => costs_for(arrangement, windows))
+  var prices = Prices(max_delay)
   var open = List.filled_by(arrangements.size, i => some(OpenRun(arrangements[i], 0, 0)))
 
   // A run that starts at window `i` comes after `run_before[i]`.
@@ -120,10 +113,9 @@ fn search(windows: [Evidence], max_delay: MaxDelay) -> List<Run> {
   for at in 0..windows.size {
     closed = cheapest(open, is_reel_end: false)
     run_before.push(closed?.run)
-    open = List.filled_by(
-      open.size,
-      i => advance(arrangements[i], open[i], closed, windows, costs[i], at),
-    )
+    prices.advance(windows[at])
+    open =
+      List.filled_by(open.size, i => advance(arrangements[i], open[i], closed, windows, prices, at))
   }
 
   last = cheapest(open, is_reel_end: true) else panic("any sound may be called unclear")

@@ -45,6 +45,8 @@ test "stretches cover the reel, and their plans spoil no window, folded or not" 
         :early_mono,
         :late_mono,
         :late_bass,
+        :voice,
+        :soft_voice,
         :stereo,
       ]
       (:keep_only(:left), _) =>

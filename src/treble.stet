@@ -9,12 +9,14 @@ import ./sums { MaxDelay, Width, sum_window }
 
 // The treble's correlation at each delay, and the best of them in the window's polarity. Sound that
 // the tracks don't share, such as hiss, hardly ever parts two of them by as much as `margin`.
-pub data Fit { correlations: List<Correlation>, best: Correlation, margin: Margin }
+// `power` is the mean square of the louder track's steps, rounded up.
+pub data Fit { correlations: List<Correlation>, best: Correlation, margin: Margin, power: Size }
 
 type Margin = Int where it > 0
 
 pub type Treble =
-  | agrees        // it has nothing against the delay that fits the whole window
+  | unmeasured
+  | agrees(Fit)   // it has nothing against the delay that fits the whole window
   | differs(Fit)  // it clearly fits another
   | missing       // the window has only bass, which says little about the delay
 
@@ -29,7 +31,7 @@ pub fn compare(window: [u8], depth: Depth, correlations: [Correlation], width: W
   whole = Whole { correlations, at, sign: correlations[at].sign() }
   max_delay = correlations.size / 2
   paired = window.size / depth.frame_bytes - 1 - 2 * max_delay
-  if max_delay == 0 or paired <= 0 { return :agrees }
+  if max_delay == 0 or paired <= 0 { return :unmeasured }
 
   if paired > 4 * sample_frames {
     block = max(64, 2 * max_delay)
@@ -107,7 +109,8 @@ fn Steps.fit(self, sign: Int, width: Width) -> Fit {
   // The margin is about five standard deviations of white hiss, and at least 0.001.
   best = correlations.map(one => sign * one).max() else panic("delay 0 is always measured")
   margin = 10 * (perfect - best) / (@blocks * @paired).isqrt() + 1000
-  Fit { correlations, best, margin }
+  power = Size(max(sums.left.energy, right_energy) / (@blocks * @paired) + 1)
+  Fit { correlations, best, margin, power }
 }
 
 // How much better the treble fits its own best delay than the whole window's.
@@ -134,5 +137,5 @@ fn Whole.verdict(self, fit: Fit) -> Treble {
       and fit.best - @sign * fit.correlations[i] <= bass_loss + fit.margin
   }
 
-  if is_bass { :missing } else if @lead(fit) > fit.margin { :differs(fit) } else { :agrees }
+  if is_bass { :missing } else if @lead(fit) > fit.margin { :differs(fit) } else { :agrees(fit) }
 }

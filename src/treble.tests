@@ -19,7 +19,7 @@ fn through_unlike_channels(sound: [Int]) -> Treble {
 test "the treble only differs where the bass has shifted" {
   song = mixed(chord(frames, [(60, 8000)]), scaled(voice(frames, 1), 27))
   expect through_unlike_channels(song) is :differs(fit) and fit.correlations[8] == fit.best
-  expect compared(song, delayed(song, each(-8, 0, 3, 8))) == :agrees
+  expect compared(song, delayed(song, each(-8, 0, 3, 8))) is :agrees(_)
 }
 
 type Swell = Int where 1 <= it <= 8
@@ -53,7 +53,7 @@ test "a high whistle doesn't move a voice" {
   fine = chord(3 * frames + 1, [(3333, 500)])
   talk = voice(frames, 1)
   left = mixed(talk, List.filled_by(frames, i => fine[3 * i + 1]))
-  expect compared(left, mixed(talk, List.filled_by(frames, i => fine[3 * i]))) == :agrees
+  expect compared(left, mixed(talk, List.filled_by(frames, i => fine[3 * i]))) is :agrees(_)
 }
 
 test "neither an offset nor the vector code changes the treble" (offset: i8, width: Width) {

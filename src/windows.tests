@@ -1,7 +1,7 @@
 // Made-up evidence, for the tests. Its delays run from -1 to 1.
 import ./division { Divider }
-import ./evidence { Alignment, Evidence, Likeness, Polarity, Relation }
-import ./treble { Treble }
+import ./evidence { Alignment, Correlation, Evidence, Likeness, Polarity, Relation }
+import ./treble { Fit, Treble }
 
 pub type Window =
   | silence
@@ -16,6 +16,8 @@ pub type Window =
   | early_mono
   | late_mono
   | late_bass
+  | voice
+  | soft_voice  // It has no delay, but the bass under it is late.
   | reversed_mono
   | stereo
   | reversed_stereo
@@ -36,6 +38,8 @@ pub fn Window.evidence(self) -> Evidence {
     :early_mono => related(:same, [999, 900, 700])
     :late_mono => related(:same, [700, 900, 999])
     :late_bass => related(:same, [990, 993, 995], treble: :missing)
+    :voice => related(:same, [997, 999, 997], treble: :agrees(fit([700, 900, 700], 1000)))
+    :soft_voice => related(:same, [990, 993, 995], treble: :agrees(fit([480, 500, 490], 250)))
     :reversed_mono => related(:same, [-900, -999, -900])
     :stereo => related(:similar, [200, 600, 500])
     :reversed_stereo => related(:similar, [-200, -600, -500])
@@ -50,7 +54,12 @@ pub fn divider_of(windows: [Window], is_for_folding: Bool = false) -> Divider {
   divider
 }
 
-fn related(likeness: Likeness, thousandths: [Int], take treble: Treble = :agrees) -> Evidence {
+fn fit(thousandths: [Int], power: Size) -> Fit {
+  correlations: List<Correlation> = List.filled_by(3, i => thousandths[i] * 1000)
+  Fit { correlations, best: correlations[1], margin: 30_000, power }
+}
+
+fn related(likeness: Likeness, thousandths: [Int], take treble: Treble = :unmeasured) -> Evidence {
   polarity: Polarity = if thousandths[1] < 0 { :reversed } else { :normal }
   :related(Relation {
     likeness,

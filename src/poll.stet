@@ -1,0 +1,62 @@
+// Asks the treble of many windows which of two neighboring delays is right.
+//
+// Hiss can hide the answer in any one window, and then the bass decides that window's delay. But
+// hiss evens out over a run, while the bass keeps pulling the same way.
+import ./treble { Fit }
+
+// `lean` is positive if a window's treble favors the later delay, and negative for the earlier.
+// Hiss hardly ever makes its square as large as `doubt`.
+pub type Vote { lean: F64, doubt: F64 }
+
+// The vote between the fit's delay at index `at` and the next one. `sign` is the window's polarity.
+pub fn Vote.new(fit: Fit, at: Size, sign: Int) -> Vote {
+  require at + 1 < fit.correlations.size
+
+  // One more delay on each side lets dull treble show through hiss, and bright treble from afar.
+  var lead = fit.correlations[at + 1] - fit.correlations[at]
+  if 0 < at < fit.correlations.size - 2 {
+    lead += fit.correlations[at + 2] - fit.correlations[at - 1]
+  }
+
+  // Louder treble counts for more, but the root keeps a short burst from outvoting a long voice.
+  weight = (F64(lead.abs()) * F64(fit.power)).sqrt()
+  Vote { lean: F64(sign * lead.sign()) * weight, doubt: 1.2 * F64(fit.margin) * F64(fit.power) }
+}
+
+pub fn Vote.reversed(self) -> Vote { Vote { ..self, lean: -@lean } }
+
+// The votes between a run's own delay and a rival, which a positive `lean` favors.
+pub type Poll {
+  own_weight: F64 = 0.0,
+  rival_weight: F64 = 0.0,
+  doubt: F64 = 0.0,
+  pub readonly votes: Size = 0,
+  pub readonly rival_votes: Size = 0,
+}
+
+pub fn Poll.new() -> Poll { Poll {} }
+
+pub fn Poll.add(edit self, vote: Vote) {
+  @votes += 1
+  @doubt += vote.doubt
+  if vote.lean > 0.0 {
+    @rival_weight += vote.lean
+    @rival_votes += 1
+  } else {
+    @own_weight -= vote.lean
+  }
+}
+
+pub type Outcome =
+  | won
+  | drawn
+  | lost(F64)  // from 0 if it only just lost, to 1 if every vote was for the rival
+
+// A delay has to win by two to one, so that wander between the two is a draw. It also has to lead
+// by more than hiss would give it.
+pub fn Poll.outcome(self) -> Outcome {
+  lead = (@own_weight - @rival_weight).abs()
+  spare = lead - min(@own_weight, @rival_weight)
+  if spare <= 0.0 or lead * lead <= @doubt { return :drawn }
+  if @own_weight > @rival_weight { :won } else { :lost(spare / (@own_weight + @rival_weight)) }
+}
