@@ -1399,3 +1399,15 @@ test "steady mono has its voice's delay, even if the bass in its pauses has some
     expect brief_rows(tone_options, input) == ["{frames},{mono_verdict(delay, is_reversed)}"]
   })
 }
+
+test "a voice in hiss has its own delay, even if it's soft and dull" with scenarios {
+  dull = chord(192_000, [(100, 4000), (400, 600), (800, 450), (1200, 300)])
+  full = mixed(chord(24_000, [(70, 4000)]), sung(24_000, [100]))
+  with_tool(() => {
+    expect brief_rows("", Machine { corners: (20, 28), delay: 0, hiss_peak: 35 }.play(dull))
+      == ["192000,mono,combine"]
+
+    window = Machine { corners: (27, 15), delay: -8, hiss_peak: 92 }.play(full, 100)
+    expect brief_rows("", window + window + window + window) == ["96000,{mono_verdict(-8)}"]
+  })
+}

@@ -2,7 +2,7 @@
 //
 // Two channels seldom roll off their bass alike, and that can shift the bass by many frames. Loud
 // bass then decides the whole window's correlation, though a wrong delay only cancels treble. The
-// *treble* here is the steps from each sample to the next, which favor a sound by 6 dB an octave.
+// *treble* here is the steps between nearby samples, which favor a sound by 6 dB an octave.
 import ./evidence { Correlation, perfect }
 import ./pcm { Depth }
 import ./sums { MaxDelay, Width, sum_window }
@@ -23,6 +23,9 @@ pub type Treble =
 // The whole window's best delay is at index `at` of its `correlations`. `sign` is its polarity.
 type Whole { correlations: [Correlation], at: Size, sign: Int }
 
+// A step spans this many frames. Against white hiss, that shows a voice 6 dB better than one does.
+const step_frames = 2
+
 // Most windows are settled by a sample of about this many of their steps.
 const sample_frames = 768
 
@@ -30,7 +33,7 @@ pub fn compare(window: [u8], depth: Depth, correlations: [Correlation], width: W
   at = correlations.find_max_by(one => one.abs()) else panic("delay 0 is always measured")
   whole = Whole { correlations, at, sign: correlations[at].sign() }
   max_delay = correlations.size / 2
-  paired = window.size / depth.frame_bytes - 1 - 2 * max_delay
+  paired = window.size / depth.frame_bytes - step_frames - 2 * max_delay
   if max_delay == 0 or paired <= 0 { return :unmeasured }
 
   if paired > 4 * sample_frames {
@@ -51,7 +54,7 @@ type Steps { bytes: List<u8>, depth: Depth, max_delay: MaxDelay, blocks: Size, p
 
 fn Steps.new(window: [u8], depth: Depth, max_delay: MaxDelay, blocks: Size, paired: Size) -> Steps {
   size = paired + 2 * max_delay
-  spare = window.size / depth.frame_bytes - 1 - size
+  spare = window.size / depth.frame_bytes - step_frames - size
   var bytes = List.filled(blocks * size * depth.frame_bytes, u8(0))
   for block in 0..blocks {
     first = spare * (2 * block + 1) / (2 * blocks)
@@ -69,15 +72,16 @@ fn Steps.new(window: [u8], depth: Depth, max_delay: MaxDelay, blocks: Size, pair
 
 // A whole step might not fit in a sample.
 simd fn halve_steps(frames: [u8], depth: Depth, edit into: [u8]) {
-  require into.size + depth.frame_bytes <= frames.size
+  require into.size + step_frames * depth.frame_bytes <= frames.size
 
   match depth {
     :bits16 => for i in 0..into.size / 2 {
-      step = i32(i16.wrap(frames.load_le16(2 * i + 4))) - i32(i16.wrap(frames.load_le16(2 * i)))
-      into.store_le16(2 * i, u16.wrap(step >> 1))
+      (before, after) = (frames.load_le16(2 * i), frames.load_le16(2 * i + 4 * step_frames))
+      into.store_le16(2 * i, u16.wrap((i32(i16.wrap(after)) - i32(i16.wrap(before))) >> 1))
     }
     :bits24 => for i in 0..into.size / 6 {
-      (before, after) = (Depth.bits24.frame_at(frames, i), Depth.bits24.frame_at(frames, i + 1))
+      before = Depth.bits24.frame_at(frames, i)
+      after = Depth.bits24.frame_at(frames, i + step_frames)
       Depth.bits24.set_frame(edit into, i, (after.0 - before.0) >> 1, (after.1 - before.1) >> 1)
     }
   }
