@@ -1411,3 +1411,24 @@ test "a voice in hiss has its own delay, even if it's soft and dull" with scenar
     expect brief_rows("", window + window + window + window) == ["96000,{mono_verdict(-8)}"]
   })
 }
+
+type AnyShift = Int where -5 <= it <= 5
+
+test "a voice is still mono at its own delay if it's off for much of the time" (
+  delay: SmallDelay,
+  shift: AnyShift,
+  is_reversed: Bool,
+  off: HalfSeconds,
+) with scenarios {
+  input = coarse_song(12_000, levels_of(0, 0, off + 1, 0), delay, shift, is_reversed)
+  with_tool(() => {
+    expect brief_rows(tone_options, input) == ["12000,{mono_verdict(delay, is_reversed)}"]
+  })
+}
+
+test "bass that's far off in a voice's pauses doesn't make it stereo" with scenarios {
+  with_tool(() => {
+    expect brief_rows(tone_options, coarse_song(12_000, [100, 100, 0, 0], 0, each(-3, 5)))
+      == ["12000,mono,combine"]
+  })
+}
