@@ -62,6 +62,9 @@ shows over a whole half second.
   neither it nor its treble loses 3% within 8 frames of its best delay. Its delay counts for little,
   so a change of delay in bass alone has to last at least 20 seconds, or 10 at a reel's start or
   end.
+- A lull counts as only bass too. That's a half second that loses no more than 8% within 8 frames,
+  whose treble doesn't clearly fit another delay, and is less than half the share of the sound that
+  it has lately been. What it has lately been halves in about five seconds.
 - A row of mono takes half seconds that are a frame off its delay as wander, until they've been on
   one side of it for four seconds of sound. A half second on the delay takes two seconds off that
   count, and one on the other side starts it again, unless it has only bass.

@@ -6,6 +6,7 @@
 // more than the loser would have, so that what was cheap enough to be one row of mono still is.
 import ./arrangement { Arrangement, Cost }
 import ./evidence { Alignment, Evidence, Polarity, Relation }
+import ./lull { Lulls }
 import ./poll { Poll, Vote }
 import ./sums { MaxDelay }
 import ./wander { Wander }
@@ -14,7 +15,7 @@ import ./wander { Wander }
 type Price { alignment: Alignment, wander: Wander, cost: Cost = 0, vote: Vote? = none }
 
 // Every alignment's price, by polarity and then by delay. None depends on where a run starts.
-pub type Prices { max_delay: MaxDelay, all: List<Price> }
+pub type Prices { max_delay: MaxDelay, all: List<Price>, lulls: Lulls }
 
 pub fn Prices.new(max_delay: MaxDelay) -> Prices {
   var all = List<Price>()
@@ -24,7 +25,7 @@ pub fn Prices.new(max_delay: MaxDelay) -> Prices {
     }
   }
 
-  Prices { max_delay, all }
+  Prices { max_delay, all, lulls: Lulls() }
 }
 
 fn Prices.position(self, alignment: Alignment) -> Int {
@@ -36,6 +37,14 @@ const spoiling_cost = 1000
 
 pub fn Prices.advance(edit self, window: Evidence) {
   :related(relation) = window else return
+  if @lulls.hear(relation) {
+    @set(:related(Relation { ..relation, treble: :missing }))
+  } else {
+    @set(window)
+  }
+}
+
+fn Prices.set(edit self, window: Evidence) {
   for edit price in @all {
     mono = Arrangement.mono(price.alignment)
     price.cost = if mono.permits(window) {
@@ -44,11 +53,12 @@ pub fn Prices.advance(edit self, window: Evidence) {
       spoiling_cost
     }
 
-    price.vote = vote(relation, price.alignment, @max_delay)
+    price.vote = vote(window, price.alignment, @max_delay)
   }
 }
 
-fn vote(relation: Relation, alignment: Alignment, max_delay: MaxDelay) -> Vote? {
+fn vote(window: Evidence, alignment: Alignment, max_delay: MaxDelay) -> Vote? {
+  :related(relation) = window else return none
   if alignment.polarity != relation.best.polarity or alignment.delay == max_delay { return none }
   :agrees(fit) | :differs(fit) = relation.treble else return none
   Vote(fit, max_delay + alignment.delay, if alignment.polarity is :normal { 1 } else { -1 })

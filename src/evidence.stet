@@ -39,6 +39,7 @@ pub data Relation {
   best_agreement: Correlation,
   treble: Treble = :unmeasured,
   best: Alignment,  // the treble's if that differs
+  power: Size = 1,  // the louder track's variance, rounded up
 }
 
 pub type Evidence =
@@ -327,6 +328,7 @@ pub fn judge(window: [u8], depth: Depth, sums: Sums, silent_power: Size, width: 
     correlations: measured,
     best_agreement: agreement,
     treble,
+    power: Size(louder / sums.frames / sums.frames + 1),
     best: best_alignment(measured, treble),
   })
 }

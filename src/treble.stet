@@ -130,7 +130,7 @@ fn Whole.lead(self, fit: Fit) -> Int {
 }
 
 // A window has only bass if neither it nor its treble loses 3% within 8 frames of its delay.
-const bass_frames = 8
+pub const bass_frames = 8
 const bass_loss = 30_000
 
 fn Whole.verdict(self, fit: Fit) -> Treble {

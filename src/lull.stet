@@ -1,0 +1,34 @@
+// Finds where a voice pauses or goes soft over bass.
+//
+// Bass with overtones has some treble of its own, and the channels may have shifted that too. It's
+// only beside the voice that it shows up as too dull to say much about the delay.
+import ./evidence { Relation }
+import ./treble { bass_frames }
+
+// A window's *brightness* is the share of its power that's in the treble of both tracks.
+// `brightest` is the most that it has lately been.
+pub type Lulls { brightest: F64 }
+
+pub fn Lulls.new() -> Lulls { Lulls { brightest: 0.0 } }
+
+// What's left of a window's brightness a window later. It halves in about five seconds.
+const fading = 0.93
+
+// Takes the next related window, and says whether it's a lull, which counts as only bass. Treble
+// that differs from its window's bass is the voice's, however soft it is.
+pub fn Lulls.hear(edit self, relation: Relation) -> Bool {
+  :agrees(fit) | :differs(fit) = relation.treble else return false
+  brightness = F64(fit.power) * F64(fit.best) / F64(relation.power)
+  is_dull = 2.0 * brightness < @brightest
+  @brightest = max(brightness, fading * @brightest)
+  is_dull and relation.treble is :agrees(_) and is_mostly_bass(relation)
+}
+
+// A window is mostly bass if it loses no more than 8% within `bass_frames` of its delay.
+const bass_loss = 80_000
+
+fn is_mostly_bass(relation: Relation) -> Bool {
+  at = relation.correlations.size / 2 + relation.best.delay
+  (first, end) = (max(at - bass_frames, 0), min(at + bass_frames + 1, relation.correlations.size))
+  relation.correlations[first..end].all(one => relation.best_agreement - one.abs() <= bass_loss)
+}
