@@ -1432,3 +1432,28 @@ test "bass that's far off in a voice's pauses doesn't make it stereo" with scena
       == ["12000,mono,combine"]
   })
 }
+
+test "a second of a voice in every ten gives a bass line its delay" (
+  bass: LowNote,
+  corners: (AnyCorner, AnyCorner),
+  delay: AnyDelay,
+  is_reversed: Bool,
+) with scenarios {
+  machine = Machine { corners, delay, is_reversed }
+  low = chord(24_000, [(bass, 4000)])
+  (words, pause) = (machine.play(mixed(low, sung(24_000, [50]))), machine.play(low))
+  input = List.filled_by(40, i => i % 20).flat_map(i => if i < 2 { words } else { pause })
+  with_tool(() => {
+    expect brief_rows("", input) == ["960000,{mono_verdict(delay, is_reversed)}"]
+  })
+}
+
+test "a change of delay in bass alone starts a row where it happens, if it lasts" with scenarios {
+  low = chord(24_000, [(100, 4000)])
+  words = Machine { corners: (20, 20), delay: 0 }.play(mixed(low, sung(24_000, [100])))
+  late = Machine { corners: (20, 20), delay: 5 }.play(low)
+  with_tool(() => {
+    expect brief_rows("", List.filled(10, words).join([]) + List.filled(50, late).join([]))
+      == ["240000,mono,combine", "1440000,{mono_verdict(5)}"]
+  })
+}
