@@ -61,7 +61,8 @@ shows over a whole half second.
 - The treble only decides a half second's delay if the half second is mono. One has only bass if
   neither it nor its treble loses 3% within 8 frames of its best delay. Its delay counts for little,
   so a change of delay in bass alone has to last at least 20 seconds, or 10 at a reel's start or
-  end.
+  end. For ten seconds after a voice it counts for a tenth of that, so there it takes 9 seconds more.
+  A voice is treble that loses 10% at some delay, or clearly fits another than its half second does.
 - A lull counts as only bass too. That's a half second that loses no more than 8% within 8 frames,
   whose treble doesn't clearly fit another delay, and is less than half the share of the sound that
   it has lately been. What it has lately been halves in about five seconds.

@@ -35,22 +35,27 @@ fn Prices.position(self, alignment: Alignment) -> Int {
 // No run pays this itself, but it's what a rival would have paid for a window that it would spoil.
 const spoiling_cost = 1000
 
+// Bass costs this many times less in a voice's pause, so that even a few words outweigh it.
+const pause_discount = 10
+
 pub fn Prices.advance(edit self, window: Evidence) {
   :related(relation) = window else return
   if @lulls.hear(relation) {
-    @set(:related(Relation { ..relation, treble: :missing }))
+    @set(:related(Relation { ..relation, treble: :missing }), is_pause: false)
   } else {
-    @set(window)
+    @set(window, is_pause: relation.treble is :missing and @lulls.is_voice_recent())
   }
 }
 
-fn Prices.set(edit self, window: Evidence) {
+fn Prices.set(edit self, window: Evidence, is_pause: Bool) {
   for edit price in @all {
     mono = Arrangement.mono(price.alignment)
-    price.cost = if mono.permits(window) {
-      price.wander.charge(mono, window)
-    } else {
+    price.cost = if not mono.permits(window) {
       spoiling_cost
+    } else if is_pause {
+      mono.cost(window).ceil_div(pause_discount)
+    } else {
+      price.wander.charge(mono, window)
     }
 
     price.vote = vote(window, price.alignment, @max_delay)
@@ -61,7 +66,7 @@ fn vote(window: Evidence, alignment: Alignment, max_delay: MaxDelay) -> Vote? {
   :related(relation) = window else return none
   if alignment.polarity != relation.best.polarity or alignment.delay == max_delay { return none }
   :agrees(fit) | :differs(fit) = relation.treble else return none
-  Vote(fit, max_delay + alignment.delay, if alignment.polarity is :normal { 1 } else { -1 })
+  Vote(fit, max_delay + alignment.delay, alignment.polarity.sign())
 }
 
 // The delay a frame to one side of a run's, and what it would have paid for the same windows.

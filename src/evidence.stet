@@ -10,6 +10,10 @@ part proofs/evidence
 pub type Side = left | right
 pub type Polarity = normal | reversed
 
+pub fn Polarity.sign(self) -> Int {
+  if self is :normal { 1 } else { -1 }
+}
+
 // How the right channel lies against the left. It's `delay` frames late, or early if that's
 // negative.
 pub data Alignment { polarity: Polarity, delay: Delay }

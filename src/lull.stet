@@ -3,25 +3,42 @@
 // Bass with overtones has some treble of its own, and the channels may have shifted that too. It's
 // only beside the voice that it shows up as too dull to say much about the delay.
 import ./evidence { Relation }
-import ./treble { bass_frames }
+import ./treble { Fit, bass_frames }
 
 // A window's *brightness* is the share of its power that's in the treble of both tracks.
-// `brightest` is the most that it has lately been.
-pub type Lulls { brightest: F64 }
+// `brightest` is the most that it has lately been. `pause_left` counts down from a voice's last
+// window.
+pub type Lulls { brightest: F64, pause_left: Size }
 
-pub fn Lulls.new() -> Lulls { Lulls { brightest: 0.0 } }
+pub fn Lulls.new() -> Lulls { Lulls { brightest: 0.0, pause_left: 0 } }
 
 // What's left of a window's brightness a window later. It halves in about five seconds.
 const fading = 0.93
 
+// Bass alone is a pause in the voice for this many windows after it. That's ten seconds.
+const pause_windows = 20
+
 // Takes the next related window, and says whether it's a lull, which counts as only bass. Treble
 // that differs from its window's bass is the voice's, however soft it is.
 pub fn Lulls.hear(edit self, relation: Relation) -> Bool {
+  @pause_left = max(@pause_left - 1, 0)
   :agrees(fit) | :differs(fit) = relation.treble else return false
   brightness = F64(fit.power) * F64(fit.best) / F64(relation.power)
   is_dull = 2.0 * brightness < @brightest
   @brightest = max(brightness, fading * @brightest)
-  is_dull and relation.treble is :agrees(_) and is_mostly_bass(relation)
+  if is_dull and relation.treble is :agrees(_) and is_mostly_bass(relation) { return true }
+  if relation.treble is :differs(_) or is_voice(fit, relation.best.polarity.sign()) {
+    @pause_left = pause_windows + 1
+  }
+
+  false
+}
+
+pub fn Lulls.is_voice_recent(self) -> Bool { @pause_left > 0 }
+
+// Dull sound that's hardly more than bass is no voice. A voice's treble loses 10% at some delay.
+fn is_voice(fit: Fit, sign: Int) -> Bool {
+  fit.correlations.any(one => fit.best - sign * one > 100_000 + fit.margin)
 }
 
 // A window is mostly bass if it loses no more than 8% within `bass_frames` of its delay.
