@@ -64,8 +64,9 @@ shows over a whole half second.
   end. For ten seconds after a voice it counts for a tenth of that, so there it takes 9 seconds more.
   A voice is treble that loses 10% at some delay, or clearly fits another than its half second does.
 - A lull counts as only bass too. That's a half second that loses no more than 8% within 8 frames,
-  whose treble doesn't clearly fit another delay, and is less than half the share of the sound that
-  it has lately been. What it has lately been halves in about five seconds.
+  and whose treble doesn't clearly fit another delay. Its treble is less than half the share of the
+  sound that a recent half second's was, or just less than that share if the earlier treble did fit
+  another delay. That bar halves in about five seconds.
 - A row of mono takes half seconds that are a frame off its delay as wander, until they've been on
   one side of it for four seconds of sound. A half second on the delay takes two seconds off that
   count, and one on the other side starts it again, unless it has only bass.

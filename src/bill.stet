@@ -93,7 +93,8 @@ fn Bill.total(self) -> Int {
   var least = @paid, extra = 0
   for rival in [@earlier, @later] {
     match rival.poll.outcome() {
-      :won => least = min(least, rival.paid + dissent_cost * rival.poll.rival_votes)
+      // A tie would start this run again and again, while the loser's run lasts past a change.
+      :won => least = min(least, rival.paid - 1 + dissent_cost * rival.poll.rival_votes)
       :drawn => {}
       // This starts from nothing, so a poll that's only just lost for a while can't split a run.
       :lost(share) => extra += (share * F64(most_for_losing * rival.poll.votes)).to_int_clamped(0)

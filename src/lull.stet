@@ -6,13 +6,12 @@ import ./evidence { Relation }
 import ./treble { Fit, bass_frames }
 
 // A window's *brightness* is the share of its power that's in the treble of both tracks.
-// `brightest` is the most that it has lately been. `pause_left` counts down from a voice's last
-// window.
-pub type Lulls { brightest: F64, pause_left: Size }
+// A lull's is less than `bar`. `pause_left` counts down from a voice's last window.
+pub type Lulls { bar: F64, pause_left: Size }
 
-pub fn Lulls.new() -> Lulls { Lulls { brightest: 0.0, pause_left: 0 } }
+pub fn Lulls.new() -> Lulls { Lulls { bar: 0.0, pause_left: 0 } }
 
-// What's left of a window's brightness a window later. It halves in about five seconds.
+// What's left of the bar a window later. It halves in about five seconds.
 const fading = 0.93
 
 // Bass alone is a pause in the voice for this many windows after it. That's ten seconds.
@@ -24,12 +23,13 @@ pub fn Lulls.hear(edit self, relation: Relation) -> Bool {
   @pause_left = max(@pause_left - 1, 0)
   :agrees(fit) | :differs(fit) = relation.treble else return false
   brightness = F64(fit.power) * F64(fit.best) / F64(relation.power)
-  is_dull = 2.0 * brightness < @brightest
-  @brightest = max(brightness, fading * @brightest)
-  if is_dull and relation.treble is :agrees(_) and is_mostly_bass(relation) { return true }
-  if relation.treble is :differs(_) or is_voice(fit, relation.best.polarity.sign()) {
-    @pause_left = pause_windows + 1
-  }
+  is_dull = brightness < @bar
+  is_pulled = relation.treble is :differs(_)
+
+  // If the bass has pulled this window off its treble's delay, it will pull any that's duller.
+  @bar = max(if is_pulled { brightness } else { brightness / 2.0 }, fading * @bar)
+  if is_dull and not is_pulled and is_mostly_bass(relation) { return true }
+  if is_pulled or is_voice(fit, relation.best.polarity.sign()) { @pause_left = pause_windows + 1 }
 
   false
 }

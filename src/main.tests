@@ -1334,8 +1334,9 @@ test "a voice keeps its own delay where the bass in its pauses is two frames off
 }
 
 test "a splice under a voice that pauses over bass has each side's delay" with scenarios {
-  delay = each(-1, 3)
-  input = coarse_song(16_000, phrase, 0, -2) + coarse_song(16_000, phrase, delay, -2)
+  // A lull can't say which side it's on if its bass fits both, so the last splice is between words.
+  (delay, levels) = each((1, phrase), (3, phrase), (-1, levels_of(50, 1, 1, 1)))
+  input = coarse_song(16_000, levels, 0, -2) + coarse_song(16_000, levels, delay, -2)
   with_tool(() => {
     expect brief_rows(tone_options, input) == ["16000,mono,combine", "32000,{mono_verdict(delay)}"]
   })
