@@ -84,8 +84,13 @@ const most_for_losing = 90
 // it could run on past a lasting change for nothing.
 const dissent_cost = 5
 
-// One run's related windows so far.
-pub type Bill { paid: Int = 0, earlier: Rival = Rival {}, later: Rival = Rival {} }
+// One run's related windows so far. `charged` is what they've come to, with the polls.
+pub type Bill {
+  charged: Int = 0,
+  paid: Int = 0,
+  earlier: Rival = Rival {},
+  later: Rival = Rival {},
+}
 
 pub fn Bill.new() -> Bill { Bill {} }
 
@@ -110,7 +115,6 @@ pub fn Bill.charge(edit self, arrangement: Arrangement, window: Evidence, prices
   claim if window is :steady_pitch(_) { result == 0 }
 
   (:mono(alignment), :related(_)) = (arrangement, window) else return arrangement.cost(window)
-  before = @total()
   at = prices.position(alignment)
   own = prices.all[at]
   @paid += own.cost
@@ -120,5 +124,6 @@ pub fn Bill.charge(edit self, arrangement: Arrangement, window: Evidence, prices
     @earlier.add(earlier.cost, earlier.vote?.reversed())
   }
 
-  @total() - before
+  before = replace(edit @charged, @total())
+  @charged - before
 }
