@@ -61,12 +61,15 @@ shows over a whole half second.
 - The treble only decides a half second's delay if the half second is mono. One has only bass if
   neither it nor its treble loses 3% within 8 frames of its best delay. Its delay counts for little,
   so a change of delay in bass alone has to last at least 20 seconds, or 10 at a reel's start or
-  end. For ten seconds after a voice it counts for a tenth of that, so there it takes 9 seconds more.
-  A voice is treble that loses 10% at some delay, or clearly fits another than its half second does.
-- A lull counts as only bass too. That's a half second that loses no more than 8% within 8 frames,
-  and whose treble doesn't clearly fit another delay. Its treble is less than half the share of the
-  sound that a recent half second's was, or just less than that share if the earlier treble did fit
-  another delay. That bar halves in about five seconds.
+  end.
+- A half second is mostly bass if it loses no more than 8% within 1/6000 of a second of its delay,
+  or 8 frames if that's more. It's dull if its treble is less than half the share of the sound that
+  a recent half second's was. The bar is that whole share if the earlier treble clearly fitted
+  another delay than its bass, and it halves in about five seconds.
+- A dull half second that's mostly bass is a lull, and counts as only bass, unless its own treble
+  clearly fits another delay.
+- Bass alone counts for a tenth as much in the ten seconds after a voice, if it's dull or the
+  voice's treble fitted another delay than its bass. So there a change takes nine seconds more.
 - A row of mono takes half seconds that are a frame off its delay as wander, until they've been on
   one side of it for four seconds of sound. A half second on the delay takes two seconds off that
   count, and one on the other side starts it again, unless it has only bass.

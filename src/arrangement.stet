@@ -121,7 +121,7 @@ pub fn misalignment(alignment: Alignment, relation: Relation) -> Size {
 
   best = relation.best_agreement
   worse = 200 * (best - relation.agreement(alignment)) / (perfect - best + 1000)
-  if relation.treble is :missing { return min(worse, most_for_bass) }
+  if relation.treble is :missing(_) { return min(worse, most_for_bass) }
 
   // The treble was only compared with the best delay, so another that comes close mustn't tie.
   if relation.likeness is :same and alignment != relation.best { max(worse, 1) } else { worse }

@@ -40,10 +40,11 @@ const pause_discount = 10
 
 pub fn Prices.advance(edit self, window: Evidence) {
   :related(relation) = window else return
-  if @lulls.hear(relation) {
-    @set(:related(Relation { ..relation, treble: :missing }), is_pause: false)
+  heard = @lulls.hear(relation)
+  if heard is :lull and relation.treble is :agrees(fit) {
+    @set(:related(Relation { ..relation, treble: :missing(fit) }), is_pause: false)
   } else {
-    @set(window, is_pause: relation.treble is :missing and @lulls.is_voice_recent())
+    @set(window, is_pause: heard is :pause)
   }
 }
 

@@ -44,6 +44,7 @@ pub data Relation {
   treble: Treble = :unmeasured,
   best: Alignment,  // the treble's if that differs
   power: Size = 1,  // the louder track's variance, rounded up
+  frames: Size = 0,
 }
 
 pub type Evidence =
@@ -333,6 +334,7 @@ pub fn judge(window: [u8], depth: Depth, sums: Sums, silent_power: Size, width: 
     best_agreement: agreement,
     treble,
     power: Size(louder / sums.frames / sums.frames + 1),
+    frames: sums.frames,
     best: best_alignment(measured, treble),
   })
 }

@@ -3,49 +3,53 @@
 // Bass with overtones has some treble of its own, and the channels may have shifted that too. It's
 // only beside the voice that it shows up as too dull to say much about the delay.
 import ./evidence { Relation }
-import ./treble { Fit, bass_frames }
+import ./treble { bass_frames }
+
+pub type Heard =
+  | as_it_is
+  | lull   // mostly bass, and duller than the voice, so it counts as only bass
+  | pause  // only bass, soon after a voice, so it counts for even less
 
 // A window's *brightness* is the share of its power that's in the treble of both tracks.
-// A lull's is less than `bar`. `pause_left` counts down from a voice's last window.
-pub type Lulls { bar: F64, pause_left: Size }
+// It's *dull* if that's less than `bar`. The other two count down from the last voice, and from the
+// last one that the bass pulled off its delay.
+pub type Lulls { bar: F64 = 0.0, after_voice: Size = 0, after_pull: Size = 0 }
 
-pub fn Lulls.new() -> Lulls { Lulls { bar: 0.0, pause_left: 0 } }
+pub fn Lulls.new() -> Lulls { Lulls {} }
 
 // What's left of the bar a window later. It halves in about five seconds.
 const fading = 0.93
 
-// Bass alone is a pause in the voice for this many windows after it. That's ten seconds.
+// A pause lasts for up to ten seconds.
 const pause_windows = 20
 
-// Takes the next related window, and says whether it's a lull, which counts as only bass. Treble
-// that differs from its window's bass is the voice's, however soft it is.
-pub fn Lulls.hear(edit self, relation: Relation) -> Bool {
-  @pause_left = max(@pause_left - 1, 0)
-  :agrees(fit) | :differs(fit) = relation.treble else return false
+// Takes the next related window.
+pub fn Lulls.hear(edit self, relation: Relation) -> Heard {
+  :agrees(fit) | :differs(fit) | :missing(fit) = relation.treble else return :as_it_is
   brightness = F64(fit.power) * F64(fit.best) / F64(relation.power)
   is_dull = brightness < @bar
-  is_pulled = relation.treble is :differs(_)
+  is_pause = @after_pull > 0 or (is_dull and @after_voice > 0)
+  (@after_voice, @after_pull) = (max(@after_voice - 1, 0), max(@after_pull - 1, 0))
+  if relation.treble is :missing(_) {
+    return if is_pause and is_mostly_bass(relation) { :pause } else { :as_it_is }
+  }
 
   // If the bass has pulled this window off its treble's delay, it will pull any that's duller.
+  is_pulled = relation.treble is :differs(_)
   @bar = max(if is_pulled { brightness } else { brightness / 2.0 }, fading * @bar)
-  if is_dull and not is_pulled and is_mostly_bass(relation) { return true }
-  if is_pulled or is_voice(fit, relation.best.polarity.sign()) { @pause_left = pause_windows + 1 }
-
-  false
+  if is_dull and not is_pulled and is_mostly_bass(relation) { return :lull }
+  @after_voice = pause_windows
+  if is_pulled { @after_pull = pause_windows }
+  :as_it_is
 }
 
-pub fn Lulls.is_voice_recent(self) -> Bool { @pause_left > 0 }
-
-// Dull sound that's hardly more than bass is no voice. A voice's treble loses 10% at some delay.
-fn is_voice(fit: Fit, sign: Int) -> Bool {
-  fit.correlations.any(one => fit.best - sign * one > 100_000 + fit.margin)
-}
-
-// A window is mostly bass if it loses no more than 8% within `bass_frames` of its delay.
+// A window is mostly bass if it loses no more than 8% within 1/6000 of a second of its delay, or
+// `bass_frames` if that's more.
 const bass_loss = 80_000
 
 fn is_mostly_bass(relation: Relation) -> Bool {
   at = relation.correlations.size / 2 + relation.best.delay
-  (first, end) = (max(at - bass_frames, 0), min(at + bass_frames + 1, relation.correlations.size))
+  reach = max(relation.frames / 3000, bass_frames)
+  (first, end) = (max(at - reach, 0), min(at + reach + 1, relation.correlations.size))
   relation.correlations[first..end].all(one => relation.best_agreement - one.abs() <= bass_loss)
 }

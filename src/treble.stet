@@ -18,7 +18,7 @@ pub type Treble =
   | unmeasured
   | agrees(Fit)   // it has nothing against the delay that fits the whole window
   | differs(Fit)  // it clearly fits another
-  | missing       // the window has only bass, which says little about the delay
+  | missing(Fit)  // the window has only bass, which says little about the delay
 
 // The whole window's best delay is at index `at` of its `correlations`. `sign` is its polarity.
 type Whole { correlations: [Correlation], at: Size, sign: Int }
@@ -141,5 +141,11 @@ fn Whole.verdict(self, fit: Fit) -> Treble {
       and fit.best - @sign * fit.correlations[i] <= bass_loss + fit.margin
   }
 
-  if is_bass { :missing } else if @lead(fit) > fit.margin { :differs(fit) } else { :agrees(fit) }
+  if is_bass {
+    :missing(fit)
+  } else if @lead(fit) > fit.margin {
+    :differs(fit)
+  } else {
+    :agrees(fit)
+  }
 }

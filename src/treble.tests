@@ -38,14 +38,14 @@ test "identical tracks never differ, even if they swell at a window's end" (powe
 }
 
 test "a bass note has no treble, even with overtones" {
-  expect through_unlike_channels(chord(frames, [(60, 8000), (120, each(0, 3000))])) == :missing
+  expect through_unlike_channels(chord(frames, [(60, 8000), (120, each(0, 3000))])) is :missing(_)
 }
 
 test "hiss and clicks that the tracks don't share are no treble" (seed: u32) {
   bass = chord(frames, [(60, 8000)])
   clicks = noise(frames, 5000, seed).map(sample => if sample % 500 == 0 { sample } else { 0 })
   left = mixed(bass, mixed(clicks, noise(frames, 150, u64(seed) + 1)))
-  expect compared(left, mixed(bass, noise(frames, 150, u64(seed) + 2))) == :missing
+  expect compared(left, mixed(bass, noise(frames, 150, u64(seed) + 2))) is :missing(_)
 }
 
 // A third of a frame late, this note fits better at 5 frames, which is a cycle later.

@@ -38,7 +38,7 @@ pub fn Wander.charge(edit self, arrangement: Arrangement, window: Evidence) -> C
   }
 
   // The channels may have shifted the bass, so it can't show that the delay has moved back.
-  if relation.treble is not :missing or drift.abs() > @drift.abs() { @drift = drift }
+  if relation.treble is not :missing(_) or drift.abs() > @drift.abs() { @drift = drift }
   if @drift.abs() > patience { return cost }
 
   // This still grows with the misalignment, so the delay that fits best overall is the cheapest.

@@ -37,7 +37,7 @@ pub fn Window.evidence(self) -> Evidence {
     :hissy_mono => related(:close, [700, 800, 700])
     :early_mono => related(:same, [999, 900, 700])
     :late_mono => related(:same, [700, 900, 999])
-    :late_bass => related(:same, [990, 993, 995], treble: :missing)
+    :late_bass => related(:same, [990, 993, 995], treble: :missing(fit([500, 500, 500], 100)))
     :voice => related(:same, [997, 999, 997], treble: :agrees(fit([700, 900, 700], 1000)))
     :soft_voice => related(:same, [990, 993, 995], treble: :agrees(fit([480, 500, 490], 250)))
     :reversed_mono => related(:same, [-900, -999, -900])
