@@ -64,8 +64,8 @@ shows over a whole half second.
   end.
 - A half second is mostly bass if it loses no more than 8% within 1/6000 of a second of its delay,
   or 8 frames if that's more. It's dull if its treble is less than half the share of the sound that
-  a recent half second's was. The bar is that whole share if the earlier treble clearly fitted
-  another delay than its bass, and it halves in about five seconds.
+  a recent half second's was. The bar is that whole share if the earlier treble clearly fitted,
+  or voted for, another delay than its bass, and it halves in about five seconds.
 - A dull half second that's mostly bass is a lull, and counts as only bass, unless its own treble
   clearly fits another delay.
 - Bass alone counts for a tenth as much in the ten seconds after a voice, if it's dull or the

@@ -2,8 +2,9 @@
 //
 // Bass with overtones has some treble of its own, and the channels may have shifted that too. It's
 // only beside the voice that it shows up as too dull to say much about the delay.
-import ./evidence { Relation }
-import ./treble { bass_frames }
+import ./evidence { Alignment, Relation }
+import ./poll { Vote }
+import ./treble { Fit, bass_frames }
 
 pub type Heard =
   | as_it_is
@@ -35,12 +36,19 @@ pub fn Lulls.hear(edit self, relation: Relation) -> Heard {
   }
 
   // If the bass has pulled this window off its treble's delay, it will pull any that's duller.
-  is_pulled = relation.treble is :differs(_)
+  is_pulled = relation.treble is :differs(_) or is_outvoted(relation.best, fit)
   @bar = max(if is_pulled { brightness } else { brightness / 2.0 }, fading * @bar)
-  if is_dull and not is_pulled and is_mostly_bass(relation) { return :lull }
+  if is_dull and relation.treble is :agrees(_) and is_mostly_bass(relation) { return :lull }
   @after_voice = pause_windows
   if is_pulled { @after_pull = pause_windows }
   :as_it_is
+}
+
+// Whether a window's treble clearly votes for a delay beside its best.
+fn is_outvoted(best: Alignment, fit: Fit) -> Bool {
+  (at, sign) = (fit.correlations.size / 2 + best.delay, best.polarity.sign())
+  (at > 0 and Vote(fit, at - 1, sign).reversed().is_clearly_later())
+    or (at + 1 < fit.correlations.size and Vote(fit, at, sign).is_clearly_later())
 }
 
 // A window is mostly bass if it loses no more than 8% within 1/6000 of a second of its delay, or

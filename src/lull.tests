@@ -1,5 +1,5 @@
-import ./evidence { Alignment, Correlation }
-import ./treble { Fit, Treble }
+import ./evidence { Correlation }
+import ./treble { Treble }
 
 type Sound = voice | pulled_voice | soft_voice | duller_voice | bass
 

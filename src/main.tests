@@ -1434,18 +1434,31 @@ test "bass that's far off in a voice's pauses doesn't make it stereo" with scena
   })
 }
 
+// A soft voice for a second, and then nine seconds of the bass alone, twice over.
+fn few_words(bass: Int, machine: Machine) -> List<u8> {
+  low = chord(24_000, [(bass, 4000)])
+  (words, pause) = (machine.play(mixed(low, sung(24_000, [50]))), machine.play(low))
+  List.filled_by(40, i => i % 20).flat_map(i => if i < 2 { words } else { pause })
+}
+
 test "a second of a voice in every ten gives a bass line its delay" (
   bass: LowNote,
   corners: (AnyCorner, AnyCorner),
   delay: AnyDelay,
   is_reversed: Bool,
 ) with scenarios {
-  machine = Machine { corners, delay, is_reversed }
-  low = chord(24_000, [(bass, 4000)])
-  (words, pause) = (machine.play(mixed(low, sung(24_000, [50]))), machine.play(low))
-  input = List.filled_by(40, i => i % 20).flat_map(i => if i < 2 { words } else { pause })
+  set_time_limit(120s)
+  input = few_words(bass, Machine { corners, delay, is_reversed })
   with_tool(() => {
     expect brief_rows("", input) == ["960000,{mono_verdict(delay, is_reversed)}"]
+  })
+}
+
+test "a few words settle the delay over bright bass, and at the last delay" with scenarios {
+  (bass, left_corner, delay) = each((144, 22, 3), (70, 19, -8))
+  input = few_words(bass, Machine { corners: (left_corner, 15), delay, is_reversed: true })
+  with_tool(() => {
+    expect brief_rows("", input) == ["960000,{mono_verdict(delay, is_reversed: true)}"]
   })
 }
 

@@ -13,9 +13,12 @@ pub fn Vote.new(fit: Fit, at: Size, sign: Int) -> Vote {
   require at + 1 < fit.correlations.size
 
   // One more delay on each side lets dull treble show through hiss, and bright treble from afar.
+  // At the last delay there's no such pair, and hiss sways the lead about half as much without it.
   var lead = fit.correlations[at + 1] - fit.correlations[at]
   if 0 < at < fit.correlations.size - 2 {
     lead += fit.correlations[at + 2] - fit.correlations[at - 1]
+  } else {
+    lead *= 2
   }
 
   // Louder treble counts for more, but the root keeps a short burst from outvoting a long voice.
@@ -24,6 +27,9 @@ pub fn Vote.new(fit: Fit, at: Size, sign: Int) -> Vote {
 }
 
 pub fn Vote.reversed(self) -> Vote { Vote { ..self, lean: -@lean } }
+
+// Whether this vote alone settles it for the later delay.
+pub fn Vote.is_clearly_later(self) -> Bool { @lean > 0.0 and @lean * @lean > @doubt }
 
 // The votes between a run's own delay and a rival, which a positive `lean` favors.
 pub type Poll {

@@ -2,7 +2,7 @@
 fn outcome_of(passages: [(F64, Size, Size)]) -> Outcome {
   var poll = Poll()
   for (lead, power, count) in passages {
-    rival = 500_000 + (10_000.0 * lead).to_int_clamped(-500_000, 500_000)
+    rival = 500_000 + (5000.0 * lead).to_int_clamped(-500_000, 500_000)
     fit = Fit {
       correlations: [0, 500_000, rival],
       best: max(500_000, rival),

@@ -56,7 +56,7 @@ pub fn divider_of(windows: [Window], is_for_folding: Bool = false) -> Divider {
 
 fn fit(thousandths: [Int], power: Size) -> Fit {
   correlations: List<Correlation> = List.filled_by(3, i => thousandths[i] * 1000)
-  Fit { correlations, best: correlations[1], margin: 30_000, power }
+  Fit { correlations, best: correlations[1], margin: 60_000, power }
 }
 
 fn related(likeness: Likeness, thousandths: [Int], take treble: Treble = :unmeasured) -> Evidence {
