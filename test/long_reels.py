@@ -116,6 +116,27 @@ def check_bass_line(late, verdict):
     expect_plan_of_file("", seconds, [f"-,0,{600 * rate},0:00:00.0,0:10:00.0,{verdict}"])
 
 
+def check_voice_over_bass(late, bits, verdict):
+    """Ten minutes of a voice that's full, halved and off in turn, over bass, with hiss."""
+    rate = 48_000
+
+    def track(corner, late, seed):
+        low, samples, rng = 0, [], random.Random(seed)
+        for i in range(-rate - late, 2 * rate - late):
+            turns = math.tau * i / rate
+            voice = sum(peak * math.sin(hertz * turns) for hertz, peak in notes)
+            sample = 4000 * math.sin(100 * turns) + voice * (1, 1, 0.5, 0)[2 * i // rate % 4]
+            low += (sample - low) * math.tau * corner / rate
+            samples.append(round((sample - low + rng.gauss(0, 33)) * (1 << (bits - 16))))
+        return samples[rate:]
+
+    notes = [(440, 2000), (1000, 1000), (3000, 300)]
+    phrase = encode(track(20, 0, 1), track(24, late, 2), bits)
+    expect_plan_of_file(
+        f"--bits {bits}", [phrase] * 300, [f"-,0,{600 * rate},0:00:00.0,0:10:00.0,{verdict}"]
+    )
+
+
 def check_weaving(middle, verdict):
     """An hour of mono with pauses, whose delay goes a frame each way and back in four seconds."""
     rate = 48_000
@@ -153,6 +174,8 @@ check_line_up_tones(1, "mono,combine")
 check_line_up_tones(-1, "reversed mono,flip right; combine")
 check_bass_line(0, "mono,combine")
 check_bass_line(8, "mono,realign right 8 earlier; combine")
+check_voice_over_bass(0, 16, "mono,combine")
+check_voice_over_bass(3, 24, "mono,realign right 3 earlier; combine")
 check_weaving(4, "mono,realign right 4 earlier; combine")
 check_the_largest_sums(16)
 check_the_largest_sums(24)
