@@ -65,8 +65,10 @@ it's unclear.
 
 Channels that roll off their bass differently also shift it. So where the treble that both tracks
 share clearly fits another delay than the whole half second does, mono goes by the treble's. The
-*treble* is the steps from each sample to the next, and *clearly* means by more than hiss could
-account for.
+*treble* is the steps from each sample to the next but one, and *clearly* means by more than hiss
+could account for. The treble of a whole row counts too, so a voice that's too soft to settle any
+one half second can still settle its row. Where a voice pauses or goes soft over bass, the row keeps
+the voice's delay, whatever the bass fits.
 
 On a weaving tape, the delay wanders. Mono that stays within a frame of one delay, in a cycle of a
 few seconds, is one row at the delay that fits it best overall. A change of one frame starts a row
@@ -127,14 +129,21 @@ replace, a file that another program creates in that same moment could be replac
 ## Limits
 - A pitch that isn't steady by that rule, such as a low held note from spaced microphones, is judged
   like any other sound, and can still be flipped.
-- The bass still decides the delay if the treble is lost in hiss, or sounds for less than about a
-  fifth of the time. It can leave dull or hissy sound a frame or two out, and a lone high note a
-  whole cycle. More than 20 seconds of bass alone, or 10 at a reel's start or end, may get a row at
-  its own delay. Bass that's shifted so far that the tracks correlate by less than 0.97 is stereo.
+- The bass still decides the delay if the treble is lost in hiss, or hardly outweighs the bass's own
+  overtones. That can leave a dull voice a frame or more out, or in two rows, and it's likelier in a
+  short row, or at 96 kHz and above. So can a voice that's only heard for a moment every 15 seconds
+  or more. A lone high note can be a whole cycle out.
+- Bass alone may get a row at its own delay after 30 seconds, or 20 at a reel's end, or 10 at its
+  start. That can be ten seconds sooner after a dull voice, and two seconds are enough at the start
+  if the bass has some treble. Bass that's shifted so far that the tracks correlate by less than
+  0.97 is stereo.
+- Under loud bass or hiss, a lasting change of a frame or so can be missed, and the row then has one
+  side's delay. A change in or beside a voice's pause may be placed anywhere in that pause.
 - Wander with a cycle of more than eight seconds may get a row for each swing, or be called stereo
   if the sound is so soft that hiss keeps its correlation below 0.97. Wander of more than a frame
   each way may get several rows, or be called stereo. So may wander in sound that's so bright that
-  one frame would cancel it, or that half a frame takes its correlation below 0.97.
+  half a frame takes its correlation below 0.97. Where one frame would cancel the sound, quick
+  wander is `stereo,keep both`.
 - WAV, AIFF and FLAC files are refused, but FLAC behind an ID3 tag isn't recognized. That, any other
   format, or a wrong `--bits` can get a wrong plan with no warning, often "unrelated".
 - Each half second is judged as a whole. So 40 ms at -41 dBFS on a dead track is dropped, and 0.15
@@ -157,7 +166,11 @@ A window that's silent, or has a silent track at least 20 dB down, is judged wit
 products, which couldn't change anything.
 
 src/treble.stet runs the same sums on a few of a mono window's steps, and on all of them if those
-suggest another delay. So a reel whose bass is shifted takes about twice as long.
+suggest another delay. So a reel whose bass is shifted takes up to about twice as long.
+
+Each window's treble also votes between neighboring delays (src/poll.stet), and src/bill.stet makes
+a run of mono pay for losing that poll. src/lull.stet finds the windows where a voice has given way
+to bass, which have no vote and cost little at any delay.
 
 With `--shortest`, the search also notes which windows each arrangement would spoil, as a bit for
 each, and src/fold.stet goes by those.
@@ -259,8 +272,8 @@ many windows as its frames make. Otherwise the program stops before it prints th
 - Passing each open file to its parts, and their results to the right reel, also when reads fail.
 - Choosing the best arrangement among the safe ones. A plan to keep both tracks of every reel would
   meet the rules above. All of the test sound is made up, and none is from a real tape.
-- That mono goes by its treble's delay, and that hiss doesn't move it. The rules above go by the
-  whole half second, so they'd allow a delay that cancels soft treble.
+- That mono goes by its treble's delay, also where that pauses over bass, and that hiss doesn't move
+  it. The rules above go by the whole half second, so they'd allow a delay that cancels soft treble.
 - That wandering mono is mono, and that a lasting change of delay starts a row.
 - The search finds the same division as a plain version that keeps every window. Adding silent
   windows never changes how the rest is divided.
