@@ -73,7 +73,7 @@ shows over a whole half second.
 - A row of mono takes half seconds that are a frame off its delay as wander, until they've been on
   one side of it for four seconds of sound. A half second on the delay takes two seconds off that
   count, and one on the other side starts it again, unless it has only bass.
-- Where a single frame would cancel the sound, as in white noise, quick wander is `stereo,keep both`.
+- Where one frame would cancel the sound, as in white noise, quick wander is `stereo,keep both`.
 - Each half second of mono that has treble votes between its row's delay and the one on either side.
   A vote weighs the square root of the treble that's at stake. A delay that's outvoted by more than
   two to one, and by more than hiss could account for, gives way to the other.

@@ -333,8 +333,8 @@ pub fn judge(window: [u8], depth: Depth, sums: Sums, silent_power: Size, width: 
     correlations: measured,
     best_agreement: agreement,
     treble,
+    best: best_alignment(measured, treble),
     power: Size(louder / sums.frames / sums.frames + 1),
     frames: sums.frames,
-    best: best_alignment(measured, treble),
   })
 }

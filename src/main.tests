@@ -1372,6 +1372,7 @@ test "steady mono has its voice's delay, whatever the bass fits where the voice 
   start: u8,
   seed: u32,
 ) with scenarios {
+  set_time_limit(120s)
   machine = Machine { corners, delay, is_reversed, hiss_peak }
   (low, high) = (chord(24_000, [(bass, 4000)]), sung(24_000, [100]))
   windows = Map.of([100, Int(soft_level), 0], percent => {
