@@ -73,7 +73,7 @@ pub fn Arrangement.cost(self, window: Evidence) -> Cost {
     (:unclear, _) => 400
     (:mono(alignment), :related(relation)) => mono_cost(alignment, relation)
     (:mono(_), :one_sided(_) | :unrelated) => 400
-    (:stereo(polarity), :related(relation)) if polarity != relation.polarity => 600
+    (:stereo(polarity), :related(relation)) if polarity != relation.stereo_polarity => 600
     (:stereo(_), :related(relation)) => match relation.likeness {
       :same => 100
       :close => 10  // It takes two minutes to split this off, since it may be quiet stereo.
@@ -96,13 +96,13 @@ pub proof fn likeness_decides(relation: Relation, best: Alignment, rival: Arrang
   require if relation.treble is :differs(fit) {
     best.agreement(fit.correlations) == fit.best
   } else {
-    relation.agreement(best) == relation.best_agreement
+    relation.agreement(best) == relation.peak_agreement
   }
 
   require rival.permits(window), rival is not :mono(_)
 
   claim if relation.likeness is :similar {
-    Arrangement.stereo(relation.polarity).cost(window) < mono.cost(window)
+    Arrangement.stereo(relation.stereo_polarity).cost(window) < mono.cost(window)
   } else {
     mono.cost(window) < rival.cost(window)
   }
@@ -119,12 +119,16 @@ pub fn misalignment(alignment: Alignment, relation: Relation) -> Size {
     return 100 * max(fit.best - agreement, 0) / fit.margin
   }
 
-  best = relation.best_agreement
+  best = relation.peak_agreement
   worse = 200 * (best - relation.agreement(alignment)) / (perfect - best + 1000)
   if relation.treble is :missing(_) { return min(worse, most_for_bass) }
 
   // The treble was only compared with the best delay, so another that comes close mustn't tie.
-  if relation.likeness is :same and alignment != relation.best { max(worse, 1) } else { worse }
+  if relation.likeness is :same and alignment != relation.mono_alignment {
+    max(worse, 1)
+  } else {
+    worse
+  }
 }
 
 fn mono_cost(alignment: Alignment, relation: Relation) -> Cost {

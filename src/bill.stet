@@ -65,7 +65,10 @@ fn Prices.set(edit self, window: Evidence, is_pause: Bool) {
 
 fn vote(window: Evidence, alignment: Alignment, max_delay: MaxDelay) -> Vote? {
   :related(relation) = window else return none
-  if alignment.polarity != relation.best.polarity or alignment.delay == max_delay { return none }
+  if alignment.polarity != relation.mono_alignment.polarity or alignment.delay == max_delay {
+    return none
+  }
+
   :agrees(fit) | :differs(fit) = relation.treble else return none
   Vote(fit, max_delay + alignment.delay, alignment.polarity.sign())
 }

@@ -44,11 +44,11 @@ fn any_relation(edit rng: Rng, near: Alignment, frames: Size) -> Relation {
   fall = one_of(edit rng, [5, 1000, 7000, 9000, 200_000])
   Relation {
     likeness,
-    polarity: whole.polarity,
+    stereo_polarity: whole.polarity,
     correlations: peak(edit rng, whole, top, fall),
-    best_agreement: top,
+    peak_agreement: top,
     treble,
-    best: if treble is :differs(_) { voice } else { whole },
+    mono_alignment: if treble is :differs(_) { voice } else { whole },
     power: Size(rng.between(1000, 2000)),
     frames,
   }

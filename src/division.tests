@@ -139,10 +139,10 @@ test "wander that one row would cancel isn't combined" {
     at = i / 2 % 2
     divider.add(:related(Relation {
       likeness: :same,
-      polarity: :normal,
+      stereo_polarity: :normal,
       correlations: List.filled_by(3, delay => if delay == at { 999_000 } else { 0 }),
-      best_agreement: 999_000,
-      best: Alignment { polarity: :normal, delay: at - 1 },
+      peak_agreement: 999_000,
+      mono_alignment: Alignment { polarity: :normal, delay: at - 1 },
     }))
   }
 

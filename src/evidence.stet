@@ -34,16 +34,25 @@ pub type Likeness =
   | close    // they differ by no more than silence, which could be hiss or quiet stereo
   | similar  // they share some sound, and differ audibly
 
-// `correlations` has one item for each delay, in the order of `Sums.products`.
-// `best_agreement` is the largest of them, of either sign. Only mono has its treble compared.
+// How a window's related tracks lie against each other.
 pub data Relation {
   likeness: Likeness,
-  polarity: Polarity,
+
+  // There's one for each delay, in the order of `Sums.products`.
   correlations: List<Correlation>,
-  best_agreement: Correlation,
-  treble: Treble = :unmeasured,
-  best: Alignment,  // the treble's if that differs
-  power: Size = 1,  // the louder track's variance, rounded up
+
+  // The strength of the strongest of them, whatever its sign.
+  peak_agreement: Correlation,
+
+  // The polarity that stereo goes by. It's slow to say reversed, so it may differ from the peak's.
+  stereo_polarity: Polarity,
+
+  // The alignment that mono goes by, which has the peak's polarity and usually its delay. If the
+  // treble `:differs`, it has the treble's delay, and its agreement may be less than the peak's.
+  mono_alignment: Alignment,
+
+  treble: Treble = :unmeasured,  // only mono has its treble compared
+  power: Size = 1,               // the louder track's variance, rounded up
   frames: Size = 0,
 }
 
@@ -204,14 +213,14 @@ fn correlation(shared: i128, scale: i128) -> Correlation {
 // A sound with one strong pitch also matches itself upside down half a cycle later. So the polarity
 // is only reversed if the channels oppose each other as they stand, too, or if they agree less than
 // half as well at every delay.
-fn polarity(correlations: [Correlation]) -> Polarity {
+fn stereo_polarity(correlations: [Correlation]) -> Polarity {
   best = strongest(correlations)
   is_opposed = correlations[correlations.size / 2] < 0
   is_unrivaled = correlations.all(correlation => 2 * correlation < -best)
   if best < 0 and (is_opposed or is_unrivaled) { :reversed } else { :normal }
 }
 
-fn best_alignment(correlations: [Correlation], treble: Treble) -> Alignment {
+fn mono_alignment(correlations: [Correlation], treble: Treble) -> Alignment {
   sign = strongest(correlations).sign()
   guide = if treble is :differs(fit) { fit.correlations[..] } else { correlations }
   at = guide.find_max_by(one => sign * one) else panic("delay 0 is always measured")
@@ -266,20 +275,20 @@ pub fn judge(window: [u8], depth: Depth, sums: Sums, silent_power: Size, width: 
   // Mono takes a correlation of 0.97.
   claim if result is :related(relation) {
     measured = relation.correlations
-    is_strongest(relation.best_agreement, measured)
-      and (relation.likeness is :same) == (relation.best_agreement >= 970_000)
+    is_strongest(relation.peak_agreement, measured)
+      and (relation.likeness is :same) == (relation.peak_agreement >= 970_000)
   }
 
   // Reversed channels oppose each other as they stand, or agree less than half as well unflipped.
-  claim if result is :related(relation) and relation.polarity is :reversed {
+  claim if result is :related(relation) and relation.stereo_polarity is :reversed {
     covariance(both.left, both.right, 0) < 0
-      or every one in relation.correlations { 2 * one < relation.best_agreement }
+      or every one in relation.correlations { 2 * one < relation.peak_agreement }
   }
 
   // In the polarity that's found, the tracks agree at some delay at least half as well as they can.
   claim if result is :related(relation) {
     any one in relation.correlations {
-      2 * (if relation.polarity is :normal { one } else { -one }) >= relation.best_agreement
+      2 * (if relation.stereo_polarity is :normal { one } else { -one }) >= relation.peak_agreement
     }
   }
 
@@ -329,11 +338,11 @@ pub fn judge(window: [u8], depth: Depth, sums: Sums, silent_power: Size, width: 
 
   :related(Relation {
     likeness,
-    polarity: polarity(measured),
+    stereo_polarity: stereo_polarity(measured),
     correlations: measured,
-    best_agreement: agreement,
+    peak_agreement: agreement,
     treble,
-    best: best_alignment(measured, treble),
+    mono_alignment: mono_alignment(measured, treble),
     power: Size(louder / sums.frames / sums.frames + 1),
     frames: sums.frames,
   })

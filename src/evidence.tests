@@ -80,8 +80,8 @@ test "one sound is found at each delay, polarity and balance" {
   found = relation(mixed(program(1), level(frames, -9000)), right)
   alignment = Alignment { polarity: if percent > 0 { :normal } else { :reversed }, delay }
   expect found.likeness == :same
-  expect found.best == alignment
-  expect found.agreement(alignment) == found.best_agreement
+  expect found.mono_alignment == alignment
+  expect found.agreement(alignment) == found.peak_agreement
   expect found.agreement(Alignment { ..alignment, delay: 5 }) == 0
 }
 
@@ -97,9 +97,9 @@ test "correlations match the plain version's" (seed: u32, offset: i8, is_reverse
 test "stereo is similar, in either polarity" {
   left = mixed(program(1), program(2))
   right = mixed(program(1), program(3))
-  expect relation(left, right) is Relation { likeness: :similar, polarity: :normal, .. }
+  expect relation(left, right) is Relation { likeness: :similar, stereo_polarity: :normal, .. }
   expect relation(left, scaled(right, -100))
-    is Relation { likeness: :similar, polarity: :reversed, .. }
+    is Relation { likeness: :similar, stereo_polarity: :reversed, .. }
 }
 
 test "soft mono under hiss isn't taken for stereo" {
@@ -111,8 +111,8 @@ test "soft mono under hiss isn't taken for stereo" {
 // The polarity that two tones' correlations suggest, even if they're a steady pitch and it's
 // unused.
 fn polarity_of(left: [Int], right: [Int]) -> Polarity {
-  if judged(left, right) is :steady_pitch(measured) { return polarity(measured) }
-  relation(left, right).polarity
+  if judged(left, right) is :steady_pitch(measured) { return stereo_polarity(measured) }
+  relation(left, right).stereo_polarity
 }
 
 test "a high tone that's a little late isn't reversed" {

@@ -36,7 +36,7 @@ pub fn Lulls.hear(edit self, relation: Relation) -> Heard {
   }
 
   // If the bass has pulled this window off its treble's delay, it will pull any that's duller.
-  is_pulled = relation.treble is :differs(_) or is_outvoted(relation.best, fit)
+  is_pulled = relation.treble is :differs(_) or is_outvoted(relation.mono_alignment, fit)
   @bar = max(if is_pulled { brightness } else { brightness / 2.0 }, fading * @bar)
   if is_dull and relation.treble is :agrees(_) and is_mostly_bass(relation) { return :lull }
   @after_voice = pause_windows
@@ -53,11 +53,13 @@ fn is_outvoted(best: Alignment, fit: Fit) -> Bool {
 
 // A window is mostly bass if it loses no more than 8% within 1/6000 of a second of its delay, or
 // `bass_frames` if that's more.
-const bass_loss = 80_000
+const mostly_bass_loss = 80_000
 
 fn is_mostly_bass(relation: Relation) -> Bool {
-  at = relation.correlations.size / 2 + relation.best.delay
+  at = relation.correlations.size / 2 + relation.mono_alignment.delay
   reach = max(relation.frames / 3000, bass_frames)
   (first, end) = (max(at - reach, 0), min(at + reach + 1, relation.correlations.size))
-  relation.correlations[first..end].all(one => relation.best_agreement - one.abs() <= bass_loss)
+  relation.correlations[first..end].all(
+    one => relation.peak_agreement - one.abs() <= mostly_bass_loss
+  )
 }

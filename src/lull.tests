@@ -20,10 +20,10 @@ fn Sound.relation(self, edge: Correlation, frames: Size) -> Relation {
 
   Relation {
     likeness: :same,
-    polarity: :normal,
+    stereo_polarity: :normal,
     correlations: List.filled_by(65, i => if i == 0 { edge } else { 999_000 }),
-    best_agreement: 999_000,
-    best: Alignment { polarity: :normal, delay: 0 },
+    peak_agreement: 999_000,
+    mono_alignment: Alignment { polarity: :normal, delay: 0 },
     treble,
     frames,
   }

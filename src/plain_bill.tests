@@ -27,7 +27,7 @@ fn doubt(fit: Fit) -> F64 { 1.2 * F64(fit.margin) * F64(fit.power) }
 
 fn is_pulled(window: Relation, fit: Fit) -> Bool {
   window.treble is :differs(_) or [-1, 1].any(side => {
-    lead(fit, window.best, side) is some(ahead)
+    lead(fit, window.mono_alignment, side) is some(ahead)
       and ahead > 0
       and weight(fit, ahead) * weight(fit, ahead) > doubt(fit)
   })
@@ -36,8 +36,8 @@ fn is_pulled(window: Relation, fit: Fit) -> Bool {
 fn is_mostly_bass(window: Relation) -> Bool {
   reach = max(2 * window.frames / 6000, 8)
   every later in -reach..=reach {
-    at(window.correlations, window.best, later) is not some(one)
-      or one.abs() >= window.best_agreement - 80_000
+    at(window.correlations, window.mono_alignment, later) is not some(one)
+      or one.abs() >= window.peak_agreement - 80_000
   }
 }
 
@@ -53,8 +53,8 @@ fn marked(windows: [Relation]) -> List<Marked> {
       brightness = F64(fit.power) * F64(fit.best) / F64(window.power)
       is_dull = brightness < bar
       if one.is_bass {
-        one.is_after_voice = is_mostly_bass(window)
-          and (now - last_pull <= 20 or (is_dull and now - last_voice <= 20))
+        one.is_after_voice =
+          is_mostly_bass(window) and (now - last_pull <= 20 or (is_dull and now - last_voice <= 20))
       } else {
         bar = max(0.93 * bar, brightness * if is_pulled(window, fit) { 1.0 } else { 0.5 })
         one.is_bass = is_dull and window.treble is :agrees(_) and is_mostly_bass(window)
@@ -76,9 +76,13 @@ fn misfit(one: Marked, alignment: Alignment, here: Int) -> Int {
     return max(100 * (fit.best - treble) / fit.margin, 0)
   }
 
-  worse = 200 * (window.best_agreement - here) / (1_001_000 - window.best_agreement)
+  worse = 200 * (window.peak_agreement - here) / (1_001_000 - window.peak_agreement)
   if one.is_bass { return min(worse, 60) }
-  if worse == 0 and window.likeness is :same and alignment != window.best { 1 } else { worse }
+  if worse == 0 and window.likeness is :same and alignment != window.mono_alignment {
+    1
+  } else {
+    worse
+  }
 }
 
 // What each window costs an alignment, before any poll.
@@ -87,14 +91,14 @@ fn prices(all: [Marked], alignment: Alignment) -> List<Int> {
   for one in all {
     here = at(one.window.correlations, alignment) else panic("the window has each delay")
     worse = misfit(one, alignment, here)
-    off = one.window.best.delay - alignment.delay
+    off = one.window.mono_alignment.delay - alignment.delay
     if here < 300_000 {
       found.push(1000)
     } else if one.window.likeness is :similar {
       found.push(min(worse, 300) + 500)
     } else if one.is_after_voice {
       found.push(min(worse, 300).ceil_div(10))
-    } else if one.window.best.polarity != alignment.polarity or off.abs() > 1 {
+    } else if one.window.mono_alignment.polarity != alignment.polarity or off.abs() > 1 {
       found.push(min(worse, 300))
     } else {
       if off != 0 and (count == 0 or off == side) {
@@ -116,7 +120,7 @@ data Tally { own: F64 = 0.0, rival: F64 = 0.0, doubt: F64 = 0.0, votes: Int = 0,
 fn tally(run: [Marked], alignment: Alignment, side: Int) -> Tally {
   var sum = Tally {}
   for one in run {
-    if one.is_bass or one.window.best.polarity != alignment.polarity { continue }
+    if one.is_bass or one.window.mono_alignment.polarity != alignment.polarity { continue }
     fit = fit_of(one.window) else continue
     ahead = lead(fit, alignment, side) else continue
     (sum.votes, sum.doubt) = (sum.votes + 1, sum.doubt + doubt(fit))

@@ -131,14 +131,14 @@ fn Whole.lead(self, fit: Fit) -> Int {
 
 // A window has only bass if neither it nor its treble loses 3% within 8 frames of its delay.
 pub const bass_frames = 8
-const bass_loss = 30_000
+const only_bass_loss = 30_000
 
 fn Whole.verdict(self, fit: Fit) -> Treble {
   var is_bass = true
   for i in max(@at - bass_frames, 0)..min(@at + bass_frames + 1, @correlations.size) {
     is_bass = is_bass
-      and @sign * (@correlations[@at] - @correlations[i]) <= bass_loss
-      and fit.best - @sign * fit.correlations[i] <= bass_loss + fit.margin
+      and @sign * (@correlations[@at] - @correlations[i]) <= only_bass_loss
+      and fit.best - @sign * fit.correlations[i] <= only_bass_loss + fit.margin
   }
 
   if is_bass {

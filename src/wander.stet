@@ -25,8 +25,8 @@ pub fn Wander.charge(edit self, arrangement: Arrangement, window: Evidence) -> C
   cost = arrangement.cost(window)
   :mono(alignment) = arrangement else return cost
   :related(relation) = window else return cost
-  offset = relation.best.delay - alignment.delay
-  is_near = relation.best.polarity == alignment.polarity and offset.abs() <= 1
+  offset = relation.mono_alignment.delay - alignment.delay
+  is_near = relation.mono_alignment.polarity == alignment.polarity and offset.abs() <= 1
   if relation.likeness is :similar or not is_near { return cost }
 
   drift = if offset == 0 {

@@ -63,10 +63,13 @@ fn related(likeness: Likeness, thousandths: [Int], take treble: Treble = :unmeas
   polarity: Polarity = if thousandths[1] < 0 { :reversed } else { :normal }
   :related(Relation {
     likeness,
-    polarity,
+    stereo_polarity: polarity,
     treble,
-    best: Alignment { polarity, delay: (thousandths.find_max_by(n => n.abs()) else 1) - 1 },
+    mono_alignment: Alignment {
+      polarity,
+      delay: (thousandths.find_max_by(n => n.abs()) else 1) - 1,
+    },
     correlations: List.filled_by(3, i => thousandths[i] * 1000),
-    best_agreement: 1000 * (thousandths.map(n => n.abs()).max() else 0),
+    peak_agreement: 1000 * (thousandths.map(n => n.abs()).max() else 0),
   })
 }
