@@ -1,5 +1,5 @@
 // The ways that a stretch's channels can be arranged, and how well each explains a window.
-import ./evidence { Alignment, Evidence, Polarity, Relation, Side, perfect, related_correlation }
+import ./evidence { Alignment, Evidence, Polarity, Side, related_correlation }
 import ./sums { MaxDelay }
 
 pub type Arrangement =
@@ -67,11 +67,16 @@ pub fn Arrangement.edge_cost(self) -> Cost {
 
 // How badly this arrangement explains a window that it permits. With two windows a second, a cost
 // of 400 splits off a passage of 3 seconds, 100 one of 12, and 40 one of 30.
-pub fn Arrangement.cost(self, window: Evidence) -> Cost {
+//
+// These costs are the same wherever the window lies. What a related window costs mono isn't, so
+// that's in price.stet. The search gets both kinds from `Bill.charge`.
+pub fn Arrangement.fixed_cost(self, window: Evidence) -> Cost {
+  proved require not (self is :mono(_) and window is :related(_))
+
   match (self, window) {
     (_, :silent | :faint(_, _) | :steady_pitch(_)) | (:silent | :dead(_), _) => 0
     (:unclear, _) => 400
-    (:mono(alignment), :related(relation)) => mono_cost(alignment, relation)
+    (:mono(_), :related(_)) => never
     (:mono(_), :one_sided(_) | :unrelated) => 400
     (:stereo(polarity), :related(relation)) if polarity != relation.stereo_polarity => 600
     (:stereo(_), :related(relation)) => match relation.likeness {
@@ -85,52 +90,4 @@ pub fn Arrangement.cost(self, window: Evidence) -> Cost {
     (:unrelated, :one_sided(_)) => 40  // Either program may pause.
     (:unrelated, :unrelated) => 0
   }
-}
-
-// Mono at the best alignment explains related tracks better than any other kind of arrangement,
-// unless they differ audibly. Then stereo explains them better than mono does.
-pub proof fn likeness_decides(relation: Relation, best: Alignment, rival: Arrangement) {
-  spec window = Evidence.related(relation)
-  spec mono = Arrangement.mono(best)
-
-  require if relation.treble is :differs(fit) {
-    best.agreement(fit.correlations) == fit.best
-  } else {
-    relation.agreement(best) == relation.peak_agreement
-  }
-
-  require rival.permits(window), rival is not :mono(_)
-
-  claim if relation.likeness is :similar {
-    Arrangement.stereo(relation.stereo_polarity).cost(window) < mono.cost(window)
-  } else {
-    mono.cost(window) < rival.cost(window)
-  }
-}
-
-// Bass alone costs this at most, so that a row can last while the voice over a bass line pauses.
-const most_for_bass = 60
-
-// Low or noisy sound agrees almost as well at any small delay, and then says little about which is
-// right. So a worse alignment is measured against the disagreement that's left at the best one.
-pub fn misalignment(alignment: Alignment, relation: Relation) -> Size {
-  if relation.treble is :differs(fit) {
-    agreement = alignment.agreement(fit.correlations) else 0
-    return 100 * max(fit.best - agreement, 0) / fit.margin
-  }
-
-  best = relation.peak_agreement
-  worse = 200 * (best - relation.agreement(alignment)) / (perfect - best + 1000)
-  if relation.treble is :missing(_) { return min(worse, most_for_bass) }
-
-  // The treble was only compared with the best delay, so another that comes close mustn't tie.
-  if relation.likeness is :same and alignment != relation.mono_alignment {
-    max(worse, 1)
-  } else {
-    worse
-  }
-}
-
-fn mono_cost(alignment: Alignment, relation: Relation) -> Cost {
-  min(misalignment(alignment, relation), 300) + if relation.likeness is :similar { 500 } else { 0 }
 }

@@ -1,10 +1,20 @@
+import ./lull { Lulls }
+import ./price { base_cost, misalignment }
 import ./windows { Window }
+
+// What a window would cost if it stood alone.
+fn cost_alone(arrangement: Arrangement, window: Evidence) -> Cost {
+  (:mono(alignment), :related(relation)) =
+    (arrangement, window) else return arrangement.fixed_cost(window)
+  var lulls = Lulls()
+  base_cost(misalignment(alignment, relation, lulls.hear(relation)), relation.likeness)
+}
 
 fn best_for(window: Window) -> Arrangement? {
   found = window.evidence()
   candidates(1)
     .filter(one => one.permits(found) and one.is_shown_by(found))
-    .min_by(one => one.cost(found))
+    .min_by(one => cost_alone(one, found))
 }
 
 test "each kind of window is best explained by its own arrangement" {

@@ -1,5 +1,5 @@
 import random { Rng }
-import ./evidence { Correlation, Likeness }
+import ./evidence { Alignment, Correlation, Likeness, Polarity, Relation }
 import ./plain_bill { plain_totals }
 import ./treble { Fit, Treble }
 

@@ -8,11 +8,12 @@
 // permit it, it cuts that run in two at no cost. What's cut out goes to the next run as far as that
 // permits it, and the rest is unclear.
 //
-// What a window costs mono also depends on the windows before it, as wander.stet and bill.stet say.
+// What a window costs mono also depends on the windows before it, as price.stet says.
 import bitset { BitSet }
 import ./arrangement { Arrangement, candidates }
-import ./bill { Bill, Prices }
+import ./bill { Bill }
 import ./evidence { Evidence }
+import ./price { Prices }
 import ./sums { MaxDelay }
 
 // The windows from `first` up to but not including `end`.

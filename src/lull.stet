@@ -1,4 +1,4 @@
-// Finds where a voice pauses or goes soft over bass.
+// Finds where a voice stops or goes soft over bass. This is step 1 in price.stet.
 //
 // Bass with overtones has some treble of its own, and the channels may have shifted that too. It's
 // only beside the voice that it shows up as too dull to say much about the delay.
@@ -6,10 +6,13 @@ import ./evidence { Alignment, Relation }
 import ./poll { Vote }
 import ./treble { Fit, bass_frames }
 
-pub type Heard =
-  | as_it_is
-  | lull   // mostly bass, and duller than the voice, so it counts as only bass
-  | pause  // only bass, soon after a voice, so it counts for even less
+// How a window counts. One that's only bass has no vote, and costs little at any delay.
+pub table Heard | is_only_bass: Bool {
+  in_full       | false  // it's none of the others
+  bass          | true   // its treble is missing
+  lull          | true   // it has some treble, but it's mostly bass, and duller than the voice
+  interlude     | true   // its treble is missing soon after a voice, so it counts for even less
+}
 
 // A window's *brightness* is the share of its power that's in the treble of both tracks.
 // It's *dull* if that's less than `bar`. The other two count down from the last voice, and from the
@@ -21,27 +24,27 @@ pub fn Lulls.new() -> Lulls { Lulls {} }
 // What's left of the bar a window later. It halves in about five seconds.
 const fading = 0.93
 
-// A pause lasts for up to ten seconds.
-const pause_windows = 20
+// An interlude lasts for up to ten seconds.
+const interlude_windows = 20
 
 // Takes the next related window.
 pub fn Lulls.hear(edit self, relation: Relation) -> Heard {
-  :agrees(fit) | :differs(fit) | :missing(fit) = relation.treble else return :as_it_is
+  :agrees(fit) | :differs(fit) | :missing(fit) = relation.treble else return :in_full
   brightness = F64(fit.power) * F64(fit.best) / F64(relation.power)
   is_dull = brightness < @bar
-  is_pause = @after_pull > 0 or (is_dull and @after_voice > 0)
+  follows_voice = @after_pull > 0 or (is_dull and @after_voice > 0)
   (@after_voice, @after_pull) = (max(@after_voice - 1, 0), max(@after_pull - 1, 0))
   if relation.treble is :missing(_) {
-    return if is_pause and is_mostly_bass(relation) { :pause } else { :as_it_is }
+    return if follows_voice and is_mostly_bass(relation) { :interlude } else { :bass }
   }
 
   // If the bass has pulled this window off its treble's delay, it will pull any that's duller.
   is_pulled = relation.treble is :differs(_) or is_outvoted(relation.mono_alignment, fit)
   @bar = max(if is_pulled { brightness } else { brightness / 2.0 }, fading * @bar)
   if is_dull and relation.treble is :agrees(_) and is_mostly_bass(relation) { return :lull }
-  @after_voice = pause_windows
-  if is_pulled { @after_pull = pause_windows }
-  :as_it_is
+  @after_voice = interlude_windows
+  if is_pulled { @after_pull = interlude_windows }
+  :in_full
 }
 
 // Whether a window's treble clearly votes for a delay beside its best.

@@ -30,28 +30,29 @@ fn Sound.relation(self, edge: Correlation, frames: Size) -> Relation {
 }
 
 fn last_heard(sounds: [Sound], edge: Correlation = 999_000, frames: Size = 24_000) -> Heard {
-  var lulls = Lulls(), heard = Heard.as_it_is
+  var lulls = Lulls(), heard = Heard.in_full
   for sound in sounds { heard = lulls.hear(sound.relation(edge, frames)) }
   heard
 }
 
 test "a lull is half as bright as the voice, or just duller than one that the bass pulled" {
-  expect last_heard([:duller_voice]) == :as_it_is
+  expect last_heard([:duller_voice]) == :in_full
   expect last_heard([:voice, :duller_voice]) == :lull
-  expect last_heard([:voice, :soft_voice]) == :as_it_is
+  expect last_heard([:voice, :soft_voice]) == :in_full
   expect last_heard([:pulled_voice, :soft_voice]) == :lull
-  expect last_heard([Sound.voice] + List.filled(40, Sound.duller_voice)) == :as_it_is
+  expect last_heard([Sound.voice] + List.filled(40, Sound.duller_voice)) == :in_full
 }
 
-test "bass alone is a pause for ten seconds after a voice" {
+test "bass alone is an interlude for ten seconds after a voice" {
   first = each(Sound.voice, :pulled_voice)
-  expect last_heard([:bass]) == :as_it_is
-  expect last_heard([first] + List.filled(20, Sound.bass)) == :pause
-  expect last_heard([first] + List.filled(21, Sound.bass)) == :as_it_is
+  expect last_heard([:bass]) == :bass
+  expect last_heard([first] + List.filled(20, Sound.bass)) == :interlude
+  expect last_heard([first] + List.filled(21, Sound.bass)) == :bass
 }
 
 test "at a high rate, a dull voice isn't taken for bass" {
-  sounds: List<Sound> = [:voice, each(Sound.duller_voice, :bass)]
-  expect last_heard(sounds, edge: 800_000, frames: 24_000) != :as_it_is
-  expect last_heard(sounds, edge: 800_000, frames: 96_000) == :as_it_is
+  (sound, low_rate, high_rate) =
+    each((Sound.duller_voice, Heard.lull, Heard.in_full), (:bass, :interlude, :bass))
+  expect last_heard([:voice, sound], edge: 800_000, frames: 24_000) == low_rate
+  expect last_heard([:voice, sound], edge: 800_000, frames: 96_000) == high_rate
 }

@@ -1,8 +1,10 @@
 // The plain version of the division, which keeps every window, and the run that closed at each.
+// It takes the program's word for what each window costs, which plain_bill.tests checks.
 import ./arrangement { Arrangement, candidates }
-import ./bill { Bill, Prices }
+import ./bill { Bill }
 import ./division { Run }
 import ./evidence { Evidence }
+import ./price { Prices }
 import ./sums { MaxDelay }
 
 type OpenRun { run: Run, cost: Int, is_shown: Bool, bill: Bill }
