@@ -54,15 +54,18 @@ fn is_outvoted(best: Alignment, fit: Fit) -> Bool {
     or (at + 1 < fit.correlations.size and Vote(fit, at, sign).is_clearly_later())
 }
 
-// A window is mostly bass if it loses no more than 8% within 1/6000 of a second of its delay, or
-// `bass_frames` if that's more.
+// A window is mostly bass if it loses no more than 8% within reach of its delay. That lets in more
+// than treble.stet's test for only bass, since here the window is also compared with the voice.
 const mostly_bass_loss = 80_000
+
+// The reach is 1/6000 of a second, of which a window has this many, or `bass_frames` if that's
+// more. At a high rate, most of a voice would pass for bass within so few frames.
+const reaches_in_a_window = 3000
 
 fn is_mostly_bass(relation: Relation) -> Bool {
   at = relation.correlations.size / 2 + relation.mono_alignment.delay
-  reach = max(relation.frames / 3000, bass_frames)
+  reach = max(relation.frames / reaches_in_a_window, bass_frames)
   (first, end) = (max(at - reach, 0), min(at + reach + 1, relation.correlations.size))
-  relation.correlations[first..end].all(
-    one => relation.peak_agreement - one.abs() <= mostly_bass_loss
-  )
+  least = relation.peak_agreement - mostly_bass_loss
+  relation.correlations[first..end].all(one => one.abs() >= least)
 }

@@ -1,4 +1,5 @@
-// Asks the treble of many windows which of two neighboring delays is right.
+// Asks the treble of many windows which of two neighboring delays is right. The votes are step 5 in
+// price.stet, and their polls are part of step 6.
 //
 // Hiss can hide the answer in any one window, and then the bass decides that window's delay. But
 // hiss evens out over a run, while the bass keeps pulling the same way.
@@ -7,6 +8,10 @@ import ./treble { Fit }
 // `lean` is positive if a window's treble favors the later delay, and negative for the earlier.
 // Hiss hardly ever makes its square as large as `doubt`.
 pub type Vote { lean: F64, doubt: F64 }
+
+// One window settles a vote alone once its lead is this many of its fit's margins. A margin is what
+// hiss could do to one difference, and a lead adds up two, so it takes a little more than one.
+const clear_lead = 1.2
 
 // The vote between the fit's delay at index `at` and the next one. `sign` is the window's polarity.
 pub fn Vote.new(fit: Fit, at: Size, sign: Int) -> Vote {
@@ -23,7 +28,8 @@ pub fn Vote.new(fit: Fit, at: Size, sign: Int) -> Vote {
 
   // Louder treble counts for more, but the root keeps a short burst from outvoting a long voice.
   weight = (F64(lead.abs()) * F64(fit.power)).sqrt()
-  Vote { lean: F64(sign * lead.sign()) * weight, doubt: 1.2 * F64(fit.margin) * F64(fit.power) }
+  doubt = clear_lead * F64(fit.margin) * F64(fit.power)
+  Vote { lean: F64(sign * lead.sign()) * weight, doubt }
 }
 
 pub fn Vote.reversed(self) -> Vote { Vote { ..self, lean: -@lean } }

@@ -50,8 +50,8 @@ pub fn Wander.follow(
 // This is less than stereo pays for any window of mono, even a soft one.
 const most_for_wander = 9
 
-// The cost has to level off below that, and it's halfway there at this misalignment, where a delay
-// doubles the window's disagreement.
+// The cost levels off below that. It's halfway there at this misalignment, which is that of a delay
+// that doubles the window's disagreement.
 const halfway_misalignment = 200
 
 // What an excused window costs. It still grows with the misalignment, so the delay that fits best
