@@ -1,4 +1,4 @@
-import ./signals { delayed, encode, level, mixed, noise, plain_correlation, scaled, tone }
+import ./signals { delayed, encode, level, mixed, noise, plain_correlation, scaled, sine_by_period }
 import ./sums { MaxDelay, sum_window }
 
 const frames = 2000
@@ -56,8 +56,8 @@ test "a shared offset doesn't relate two programs" {
 // These tones peak at the window's ends, where a delay leaves samples with no partner.
 test "an offset doesn't relate two tones, or make the softer one a copy" {
   offset = level(frames, each(0, 1500, 3000, 20_000, -20_000))
-  left = delayed(tone(frames + 250, each(200, 8000), 1000), -250)[..frames]
-  right = delayed(tone(frames + 100, 200, 400), -100)[..frames]
+  left = delayed(sine_by_period(frames + 250, each(200, 8000), 1000), -250)[..frames]
+  right = delayed(sine_by_period(frames + 100, 200, 400), -100)[..frames]
   expect judged_within(mixed(left, offset), mixed(right, offset), 128) == :unrelated
 }
 
@@ -88,7 +88,7 @@ test "one sound is found at each delay, polarity and balance" {
 test "correlations match the plain version's" (seed: u32, offset: i8, is_reversed: Bool) {
   left = mixed(program(seed), level(frames, 100 * Int(offset)))
   late = delayed(scaled(left, if is_reversed { -60 } else { 60 }), 2)
-  right = mixed(late, mixed(program(u64(seed) + 1), tone(frames, 3000, 900)))
+  right = mixed(late, mixed(program(u64(seed) + 1), sine_by_period(frames, 3000, 900)))
   for i, found in relation(left, right).correlations {
     expect (F64(found) - 1e6 * plain_correlation(left, right, i - 4)).abs() <= 1.01
   }
@@ -116,7 +116,7 @@ fn polarity_of(left: [Int], right: [Int]) -> Polarity {
 }
 
 test "a high tone that's a little late isn't reversed" {
-  high = tone(frames, 10_000, 7)
+  high = sine_by_period(frames, 10_000, 7)
   late = mixed(delayed(high, 1), scaled(delayed(high, 0), 100))
   expect polarity_of(high, late) == :normal
 }
@@ -124,7 +124,7 @@ test "a high tone that's a little late isn't reversed" {
 test "a tone that's less than a quarter of a cycle late isn't reversed, at any pitch" {
   period = each(30, 32, 40, 48, 55, 64, 80, 160, 400)  // in tenths of a frame
   late = each(-24, -10, 0, 10, 24)                     // in hundredths of a cycle
-  fine = tone(10 * frames + period, 10_000, period)
+  fine = sine_by_period(10 * frames + period, 10_000, period)
   shift = (period * late / 100).floor_mod(period)
   left = List.filled_by(frames, i => fine[10 * i])
   right = List.filled_by(frames, i => fine[10 * i + shift])
@@ -138,7 +138,7 @@ test "a steady pitch takes 0.9 at one delay, and -0.9 at another" {
 }
 
 test "a tone is a steady pitch if the delays reach half its cycle, and both tracks have it" {
-  (high, low) = (tone(frames, 10_000, 8), tone(frames, 10_000, 48))
+  (high, low) = (sine_by_period(frames, 10_000, 8), sine_by_period(frames, 10_000, 48))
   expect judged(high, scaled(high, each(100, -100, 20))) is :steady_pitch(_)
   expect judged(low, low) is :related(_)
   expect judged(high, scaled(high, 5)) == :one_sided(:left)

@@ -9,8 +9,8 @@ import ./by_hand
 import ./evidence { Side }
 import ./report
 import ./signals {
-  chord, delayed, encode, level, mixed, noise, pitch, plain_correlation, rolled_off, scaled, speech,
-  voice, wandering,
+  chord, delayed, encode, level, mixed, noise, sine_by_hertz, plain_correlation, rolled_off, scaled,
+  bright_speech, dull_speech, wandering,
 }
 import ./wav
 
@@ -119,8 +119,8 @@ test "stereo has its own polarity, whichever track is late" (seed: u32, delay: S
 const tone_options = "--rate 1000 --max-delay 8"
 
 test "a line-up tone joins the speech beside it, unless that would cancel it" with scenarios {
-  (high, low, talk) = (pitch(4000, 208), pitch(4000, 21), speech(4000, 1))
-  late_high = pitch(4000, 208, late: 0.3)
+  (high, low, talk) = (sine_by_hertz(4000, 208), sine_by_hertz(4000, 21), bright_speech(4000, 1))
+  late_high = sine_by_hertz(4000, 208, late: 0.3)
   late_talk = mixed(scaled(talk, 70), scaled(delayed(talk, 1), 30))
   (first_half, whole) = ("-,0,4000,0:00:00.0,0:00:04.0", "-,0,8000,0:00:00.0,0:00:08.0")
   cases: List<(List<Int>, List<Int>, List<Text>)> = [
@@ -144,7 +144,7 @@ test "a line-up tone joins the speech beside it, unless that would cancel it" wi
     (low, scaled(low, -100), ["{first_half},reversed mono,flip right; combine"]),
     (
       low + high + talk,
-      pitch(4000, 21, late: 0.3) + late_high + late_talk,
+      sine_by_hertz(4000, 21, late: 0.3) + late_high + late_talk,
       ["-,0,12000,0:00:00.0,0:00:12.0,mono,combine"],
     ),
   ]
@@ -170,7 +170,7 @@ type FewWindows = Int where 1 <= it <= 8
 fn Passage.frames(self, windows: FewWindows, seed: u64) -> List<u8> {
   // A dead track is given long enough to be a stretch of its own.
   frames = 500 * if self is :dead { windows + 6 } else { windows }
-  (a, b) = (speech(frames, seed), noise(frames, 3000, seed + 1))
+  (a, b) = (bright_speech(frames, seed), noise(frames, 3000, seed + 1))
   match self {
     :nothing => []
     :mono => encode(a, a)
@@ -213,7 +213,7 @@ test "a steady pitch changes no plan around it, and joins a stretch that's safe 
   after: Passage,
 ) with scenarios {
   late = F64(phase) / 360.0 * 500.0 / F64(cycles)
-  (left, right) = (pitch(500, 2 * cycles), pitch(500, 2 * cycles, late))
+  (left, right) = (sine_by_hertz(500, 2 * cycles), sine_by_hertz(500, 2 * cycles, late))
   correlations = List.filled_by(17, i => plain_correlation(left, right, i - 8))
   if correlations.all(one => one < 0.901) or correlations.all(one => one > -0.901) { return }
 
@@ -560,7 +560,7 @@ fn wav_of(left: [Int], right: [Int]) -> List<u8> {
 }
 
 test "--copies prints the plan, and makes one copy of a reel or two" with scenarios {
-  (talk, a, b) = (speech(2000, 1), noise(4000, 8000, 2), noise(4000, 8000, 3))
+  (talk, a, b) = (bright_speech(2000, 1), noise(4000, 8000, 2), noise(4000, 8000, 3))
   first = noise(4000, 8000, 4)
   with_tool(() => {
     write_file("tapes/talk.raw", encode(talk, talk))
@@ -1137,7 +1137,7 @@ test "whichever read ends early, a reel gets its whole plan and copy, or is refu
 test "bass-heavy mono is realigned by its treble" with scenarios {
   (delay, plan) = each((0, "combine"), (3, "realign right 3 earlier; combine"))
   notes = chord(96_000, [(60, 8000), (440, 1000), (3000, 150)])
-  words = scaled(voice(96_000, 1), each(53, 27))  // 12 or 18 dB under the bass
+  words = scaled(dull_speech(96_000, 1), each(53, 27))  // 12 or 18 dB under the bass
   with_tool(() => {
     for sound in [notes, mixed(chord(96_000, [(60, 8000)]), words)] {
       input = encode(rolled_off(sound, 20), delayed(rolled_off(sound, 30), delay))
@@ -1167,7 +1167,7 @@ test "mono is lined up by the treble that it shares, whatever the channels do to
   depth: Depth,
   seed: u32,
 ) with scenarios {
-  sound = mixed(chord(24_000, [(bass, 8000)]), scaled(voice(24_000, seed), 27))
+  sound = mixed(chord(24_000, [(bass, 8000)]), scaled(dull_speech(24_000, seed), 27))
   left = mixed(rolled_off(sound, corners.0), noise(24_000, hiss_peak, u64(seed) + 1))
   right =
     mixed(delayed(rolled_off(sound, corners.1), delay), noise(24_000, hiss_peak, u64(seed) + 2))
@@ -1193,7 +1193,7 @@ test "hiss doesn't move sound that has no treble" (delay: AnyDelay, hiss_peak: H
 }
 
 test "mono whose delay wanders is one row of mono" with scenarios {
-  talk = voice(16_000, 1)
+  talk = dull_speech(16_000, 1)
   (middle, swing, delays) = each((0.5, 0.3, [0, 1]), (4.5, 0.3, [4, 5]), (2.0, 0.9, [2, 2]))
   with_tool(() => {
     rows = brief_rows(tone_options, encode(talk, wandering(talk, middle, swing, 4000)))
@@ -1202,7 +1202,7 @@ test "mono whose delay wanders is one row of mono" with scenarios {
 }
 
 test "a lasting change of delay starts a row" with scenarios {
-  (talk, delay) = (voice(30_000, 1), each(-1, 1, 2, 3))
+  (talk, delay) = (dull_speech(30_000, 1), each(-1, 1, 2, 3))
   with_tool(() => {
     expect brief_rows(tone_options, encode(talk, talk[..15_000] + delayed(talk, delay)[15_000..]))
       == ["15000,mono,combine", "30000,{mono_verdict(delay)}"]
@@ -1215,7 +1215,7 @@ type QuickCycle = Int where 1500 <= it <= 4000  // in frames
 type SlowCycle = Int where 4000 <= it <= 40_000
 
 fn weaving(frames: Size, delay: Int, off: Int, swing: Int, period: Int) -> (List<Int>, List<Int>) {
-  talk = voice(frames, u64(period))
+  talk = dull_speech(frames, u64(period))
   (talk, wandering(talk, F64(delay) + F64(off) / 10.0, F64(swing) / 10.0, period))
 }
 
@@ -1266,7 +1266,7 @@ test "slow wander is mono throughout" (
 test "a tie between two delays goes to the one that the treble fits" with scenarios {
   (bass, corners, delay, hiss_peak, seed) =
     each((127, (21, 25), 1, 0, 0), (87, (30, 26), -3, 48, 9))
-  sound = mixed(chord(24_000, [(bass, 8000)]), scaled(voice(24_000, u64(seed)), 27))
+  sound = mixed(chord(24_000, [(bass, 8000)]), scaled(dull_speech(24_000, u64(seed)), 27))
   left = mixed(rolled_off(sound, corners.0), noise(24_000, hiss_peak, u64(seed + 1)))
   right =
     mixed(delayed(rolled_off(sound, corners.1), delay), noise(24_000, hiss_peak, u64(seed + 2)))
@@ -1319,9 +1319,9 @@ fn coarse_song(
   is_reversed: Bool = false,
 ) -> List<u8> {
   sign = if is_reversed { -1 } else { 1 }
-  talk = scaled(phrased(voice(frames, 1), levels, 500), 35)
-  left = mixed(talk, scaled(pitch(frames, 4), 77))
-  right = mixed(delayed(talk, delay), scaled(pitch(frames, 4, F64(delay + shift)), 77))
+  talk = scaled(phrased(dull_speech(frames, 1), levels, 500), 35)
+  left = mixed(talk, scaled(sine_by_hertz(frames, 4), 77))
+  right = mixed(delayed(talk, delay), scaled(sine_by_hertz(frames, 4, F64(delay + shift)), 77))
   encode(left.map(sample => sample.round_up(256)), right.map(sample => sign * sample.round_up(256)))
 }
 
@@ -1343,7 +1343,7 @@ test "a splice under a voice that pauses over bass has each side's delay" with s
 }
 
 test "a few seconds of loud, bright sound at another delay don't move a long voice" with scenarios {
-  (talk, burst, delay) = (scaled(voice(20_000, 1), 30), speech(2000, 2), each(-1, 1))
+  (talk, burst, delay) = (scaled(dull_speech(20_000, 1), 30), bright_speech(2000, 2), each(-1, 1))
   input = encode(talk + burst + talk, talk + delayed(burst, delay) + talk)
   with_tool(() => {
     expect brief_rows(tone_options, input) == ["42000,mono,combine"]

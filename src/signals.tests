@@ -21,30 +21,30 @@ pub fn noise(frames: Size, peak: Int, seed: u64) -> List<Int> {
   List.filled_by(frames, _ => rng.between(-peak, peak))
 }
 
-pub fn tone(frames: Size, peak: Int, period: Int) -> List<Int> {
-  List.filled_by(frames, i => {
-    sample = F64(peak) * (tau * F64(i) / F64(period)).sin()
-    sample.round().to_int() else panic("a sine is finite")
-  })
+fn rounded(sample: F64) -> Int { sample.round().to_int() else panic("a sample is finite") }
+
+// A sine whose cycle is `period` frames long, at any rate.
+pub fn sine_by_period(frames: Size, peak: Int, period: Int) -> List<Int> {
+  List.filled_by(frames, i => rounded(F64(peak) * (tau * F64(i) / F64(period)).sin()))
 }
 
-// A tone at 1,000 frames a second, which may be late by part of a frame.
-pub fn pitch(frames: Size, hertz: Int, late: F64 = 0.0) -> List<Int> {
+// A sine that peaks at 10,000, for a reel of 1,000 frames a second. It may be late by part of a
+// frame.
+pub fn sine_by_hertz(frames: Size, hertz: Int, late: F64 = 0.0) -> List<Int> {
   List.filled_by(frames, i => {
-    sample = 10_000.0 * (tau * F64(hertz) * (F64(i) - late) / 1000.0).sin()
-    sample.round().to_int() else panic("a sine is finite")
+    rounded(10_000.0 * (tau * F64(hertz) * (F64(i) - late) / 1000.0).sin())
   })
 }
 
 // Noise without its highs. Like speech, it still matches itself well when it's a frame late.
-pub fn speech(frames: Size, seed: u64) -> List<Int> {
+pub fn bright_speech(frames: Size, seed: u64) -> List<Int> {
   white = noise(frames + 8, 2000, seed)
   List.filled_by(frames, i => white[i..i + 8].sum())
 }
 
-// Duller speech, which at 48 kHz is mostly below 3 kHz. Its level is about that of a sine of 3,800.
-pub fn voice(frames: Size, seed: u64) -> List<Int> {
-  bright = speech(frames + 8, seed)
+// At 48 kHz, this is mostly below 3 kHz. Its level is about that of a sine of 3,800.
+pub fn dull_speech(frames: Size, seed: u64) -> List<Int> {
+  bright = bright_speech(frames + 8, seed)
   List.filled_by(frames, i => bright[i..i + 8].sum() / 8)
 }
 
@@ -66,8 +66,6 @@ pub fn rolled_off(samples: [Int], corner: Int) -> List<Int> {
 
   left
 }
-
-fn rounded(sample: F64) -> Int { sample.round().to_int() else panic("a sample is finite") }
 
 pub fn level(frames: Size, sample: Int) -> List<Int> { List.filled(frames, sample) }
 

@@ -1,5 +1,5 @@
 import ./signals {
-  chord, delayed, encode, level, mixed, noise, plain_correlation, rolled_off, scaled, voice,
+  chord, delayed, encode, level, mixed, noise, plain_correlation, rolled_off, scaled, dull_speech,
 }
 
 const frames = 24_000
@@ -17,7 +17,7 @@ fn through_unlike_channels(sound: [Int]) -> Treble {
 }
 
 test "the treble only differs where the bass has shifted" {
-  song = mixed(chord(frames, [(60, 8000)]), scaled(voice(frames, 1), 27))
+  song = mixed(chord(frames, [(60, 8000)]), scaled(dull_speech(frames, 1), 27))
   expect through_unlike_channels(song) is :differs(fit) and fit.correlations[8] == fit.best
   expect compared(song, delayed(song, each(-8, 0, 3, 8))) is :agrees(_)
 }
@@ -51,13 +51,13 @@ test "hiss and clicks that the tracks don't share are no treble" (seed: u32) {
 // A third of a frame late, this note fits better at 5 frames, which is a cycle later.
 test "a high whistle doesn't move a voice" {
   fine = chord(3 * frames + 1, [(3333, 500)])
-  talk = voice(frames, 1)
+  talk = dull_speech(frames, 1)
   left = mixed(talk, List.filled_by(frames, i => fine[3 * i + 1]))
   expect compared(left, mixed(talk, List.filled_by(frames, i => fine[3 * i]))) is :agrees(_)
 }
 
 test "neither an offset nor the vector code changes the treble" (offset: i8, width: Width) {
-  song = mixed(chord(frames, [(60, 8000)]), scaled(voice(frames, 1), 27))
+  song = mixed(chord(frames, [(60, 8000)]), scaled(dull_speech(frames, 1), 27))
   left = mixed(rolled_off(song, 20), level(frames, 100 * Int(offset)))
   expect compared(left, rolled_off(song, 30), width) == through_unlike_channels(song)
 }
