@@ -1,6 +1,6 @@
 import ./lull { Lulls }
 import ./price { base_cost, misalignment }
-import ./windows { Window }
+import ./windows { Window, flipped, in_line, late }
 
 // What a window would cost if it stood alone.
 fn cost_alone(arrangement: Arrangement, window: Evidence) -> Cost {
@@ -18,9 +18,9 @@ fn best_for(window: Window) -> Arrangement? {
 }
 
 test "each kind of window is best explained by its own arrangement" {
-  expect best_for(:mono) == :mono(Alignment { polarity: :normal, delay: 0 })
-  expect best_for(:late_mono) == :mono(Alignment { polarity: :normal, delay: 1 })
-  expect best_for(:reversed_mono) == :mono(Alignment { polarity: :reversed, delay: 0 })
+  expect best_for(:mono) == in_line
+  expect best_for(:late_mono) == late
+  expect best_for(:reversed_mono) == flipped
   expect best_for(:stereo) == :stereo(:normal)
   expect best_for(:reversed_stereo) == :stereo(:reversed)
   expect best_for(:programs) == :unrelated
@@ -32,8 +32,7 @@ test "each kind of window is best explained by its own arrangement" {
 }
 
 test "mono never takes a window that mixing would spoil" {
-  mono = Arrangement.mono(Alignment { polarity: :normal, delay: 0 })
-  expect not mono.permits(
+  expect not in_line.permits(
     each(Window.programs, :reversed_mono, :reversed_stereo, :reversed_pitch).evidence()
   )
 }

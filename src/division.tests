@@ -1,14 +1,6 @@
 import ./evidence { Alignment, Relation }
 import ./plain_division { plain_divide }
-import ./windows { Window, divider_of }
-
-const in_line = Arrangement.mono(Alignment { polarity: :normal, delay: 0 })
-const late = Arrangement.mono(Alignment { polarity: :normal, delay: 1 })
-const flipped = Arrangement.mono(Alignment { polarity: :reversed, delay: 0 })
-
-fn repeated(passages: [(Window, Int)]) -> List<Window> {
-  passages.flat_map(((window, count)) => List.filled(count, window))
-}
+import ./windows { Count, Window, divider_of, flipped, generated_reel, in_line, late, repeated }
 
 fn runs_of(windows: [Window]) -> List<Run> { divider_of(windows).runs() }
 
@@ -161,8 +153,6 @@ test "any wander that repeats within four seconds is one row of mono" (
   expect runs.size == 1 and runs[0].arrangement is :mono(_)
 }
 
-type Count = Int where 1 <= it <= 40
-
 test "silence never changes how the sound is divided" (passages: List<(Window, Count, Bool)>) {
   var sound = List<Window>(), with_pauses = List<Window>(), positions = List<Int>()
   for (window, count, has_pauses) in passages {
@@ -213,7 +203,7 @@ test "a divider for folding finds the same runs, and knows who permits any run" 
   from: u16,
   length: u8,
 ) {
-  windows = passages.flat_map(((window, count)) => List.filled(count, window)) + [last]
+  windows = generated_reel(passages, last)
   divider = divider_of(windows, is_for_folding: true)
   expect divider.runs() == runs_of(windows)
 

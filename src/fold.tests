@@ -1,23 +1,12 @@
 import ./arrangement { Arrangement }
-import ./evidence { Alignment }
-import ./plan { Stretch, plan_for, plan_reel }
-import ./windows { Window, divider_of }
+import ./plan { Stretch }
+import ./windows { Count, Window, flipped, generated_reel, in_line, late, planned, repeated }
 
-const in_line = Arrangement.mono(Alignment { polarity: :normal, delay: 0 })
-const late = Arrangement.mono(Alignment { polarity: :normal, delay: 1 })
-const flipped = Arrangement.mono(Alignment { polarity: :reversed, delay: 0 })
 const stereo = Arrangement.stereo(:normal)
-
-// Each window has 10 frames, and the last has `left_over` more.
-fn planned(windows: [Window], shortest: Size, left_over: Size = 0) -> List<Stretch> {
-  divider = divider_of(windows, is_for_folding: shortest > 0)
-  plan_reel(Survey { frames: windows.size * 10 + left_over, window_frames: 10, divider }, shortest)
-}
 
 // Takes each kind of window with its count, and gives each row's arrangement with its windows.
 fn folded(passages: [(Window, Int)], shortest: Size) -> List<(Arrangement, Int)> {
-  windows = passages.flat_map(((window, count)) => List.filled(count, window))
-  planned(windows, shortest).map(row => (row.arrangement, (row.end - row.start) / 10))
+  planned(repeated(passages), shortest).map(row => (row.arrangement, (row.end - row.start) / 10))
 }
 
 test "a short stretch is folded into the one before it, but not one of exactly that length" {
@@ -40,7 +29,7 @@ test "if all stretches are short, the plan stays" {
 }
 
 test "the frames that are left over count toward the last stretch" {
-  windows = List.filled(20, Window.mono) + List.filled(8, Window.left_only)
+  windows = repeated([(:mono, 20), (:left_only, 8)])
   expect planned(windows, 83, left_over: 2).size == 1
   expect planned(windows, 83, left_over: 3).size == 2
 }
@@ -132,7 +121,6 @@ fn plain_fold(stretches: [Stretch], windows: [Window], shortest: Size) -> List<S
   rows
 }
 
-type Count = Int where 1 <= it <= 40
 type LeftOver = Int where 0 <= it < 10
 
 test "the rows match the plain version's, at each length that matters" (
@@ -140,7 +128,7 @@ test "the rows match the plain version's, at each length that matters" (
   last: Window,
   left_over: LeftOver,
 ) {
-  windows = passages.flat_map(((window, count)) => List.filled(count, window)) + [last]
+  windows = generated_reel(passages, last)
   stretches = planned(windows, 0, left_over)
   for stretch in stretches {
     for shortest in [stretch.end - stretch.start, stretch.end - stretch.start + 1] {

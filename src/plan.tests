@@ -1,12 +1,6 @@
-import ./windows { Window, divider_of }
+import ./windows { Count, Window, generated_reel, planned }
 
-// Each window has 10 frames, and the last has 3 more.
-fn planned(windows: [Window], shortest: Size = 0) -> List<Stretch> {
-  divider = divider_of(windows, is_for_folding: shortest > 0)
-  plan_reel(Survey { frames: windows.size * 10 + 3, window_frames: 10, divider }, shortest)
-}
-
-fn plan_of(window: Window) -> Plan { planned([window])[0].plan }
+fn plan_of(window: Window) -> Plan { planned([window], left_over: 3)[0].plan }
 
 test "each kind of reel has its plan" {
   expect plan_of(:silence) == Plan { output: :keep }
@@ -22,16 +16,14 @@ test "each kind of reel has its plan" {
   expect plan_of(:right_only) == Plan { output: :keep_only(:right) }
 }
 
-type Count = Int where 1 <= it <= 40
-
 test "stretches cover the reel, and their plans spoil no window, folded or not" (
   passages: List<(Window, Count)>,
   last: Window,
 ) {
   shortest = each(0, 50, 300)
-  windows = passages.flat_map(((window, count)) => List.filled(count, window)) + [last]
+  windows = generated_reel(passages, last)
   var covered = 0
-  for stretch in planned(windows, shortest) {
+  for stretch in planned(windows, shortest, left_over: 3) {
     expect stretch.start == covered and stretch.end > covered
     covered = stretch.end
     inside = windows[stretch.start / 10..stretch.end / 10]

@@ -1,7 +1,13 @@
-// Made-up evidence, for the tests. Its delays run from -1 to 1.
+// Made-up evidence, and reels of it, for the tests. Its delays run from -1 to 1.
+import ./arrangement { Arrangement }
 import ./division { Divider }
 import ./evidence { Alignment, Correlation, Evidence, Likeness, Polarity, Relation }
+import ./plan { Stretch, Survey, plan_reel }
 import ./treble { Fit, Treble }
+
+pub const in_line = Arrangement.mono(Alignment { polarity: :normal, delay: 0 })
+pub const late = Arrangement.mono(Alignment { polarity: :normal, delay: 1 })
+pub const flipped = Arrangement.mono(Alignment { polarity: :reversed, delay: 0 })
 
 pub type Window =
   | silence
@@ -48,12 +54,6 @@ pub fn Window.evidence(self) -> Evidence {
   }
 }
 
-pub fn divider_of(windows: [Window], is_for_folding: Bool = false) -> Divider {
-  var divider = Divider(1, is_for_folding)
-  for window in windows { divider.add(window.evidence()) }
-  divider
-}
-
 fn fit(thousandths: [Int], power: Size) -> Fit {
   correlations: List<Correlation> = List.filled_by(3, i => thousandths[i] * 1000)
   Fit { correlations, best: correlations[1], margin: 60_000, power }
@@ -72,4 +72,29 @@ fn related(likeness: Likeness, thousandths: [Int], take treble: Treble = :unmeas
     correlations: List.filled_by(3, i => thousandths[i] * 1000),
     peak_agreement: 1000 * (thousandths.map(n => n.abs()).max() else 0),
   })
+}
+
+// Spells out passages, each of which is a kind of window with its count.
+pub fn repeated(passages: [(Window, Int)]) -> List<Window> {
+  passages.flat_map(((window, count)) => List.filled(count, window))
+}
+
+// The windows in a generated passage.
+pub type Count = Int where 1 <= it <= 40
+
+// Spells out generated passages. There may be none, so the reel always has one more window.
+pub fn generated_reel(passages: [(Window, Count)], last: Window) -> List<Window> {
+  repeated(passages.map(((window, count)) => (window, Int(count)))) + [last]
+}
+
+pub fn divider_of(windows: [Window], is_for_folding: Bool = false) -> Divider {
+  var divider = Divider(1, is_for_folding)
+  for window in windows { divider.add(window.evidence()) }
+  divider
+}
+
+// Each window has 10 frames, and the last has `left_over` more.
+pub fn planned(windows: [Window], shortest: Size = 0, left_over: Size = 0) -> List<Stretch> {
+  divider = divider_of(windows, is_for_folding: shortest > 0)
+  plan_reel(Survey { frames: windows.size * 10 + left_over, window_frames: 10, divider }, shortest)
 }
