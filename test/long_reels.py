@@ -12,6 +12,15 @@ def noise(frames, peak, seed):
     return [rng.randint(-peak, peak) for _ in range(frames)]
 
 
+def rolled_off(samples, corner, rate):
+    """What's left after a channel whose bass rolls off at this many hertz."""
+    low, left = 0, []
+    for sample in samples:
+        low += (sample - low) * math.tau * corner / rate
+        left.append(sample - low)
+    return left
+
+
 def encode(left, right, bits):
     return b"".join(
         sample.to_bytes(bits // 8, "little", signed=True)
@@ -102,14 +111,13 @@ def check_bass_line(late, verdict):
     """Ten minutes of bass through unlike channels, with a soft note over it a third of the time."""
     rate = 48_000
 
+    def sound(i, peak):
+        turns = math.tau * i / rate
+        return 8000 * math.sin(60 * turns) + peak * math.sin(2000 * turns)
+
     def track(corner, late, peak):
-        low, samples = 0, []
-        for i in range(-rate, rate):
-            turns = math.tau * (i - late) / rate
-            sample = 8000 * math.sin(60 * turns) + peak * math.sin(2000 * turns)
-            low += (sample - low) * math.tau * corner / rate
-            samples.append(round(sample - low))
-        return samples[rate:]
+        played = rolled_off([sound(i - late, peak) for i in range(-rate, rate)], corner, rate)
+        return [round(sample) for sample in played[rate:]]
 
     bass, both = (encode(track(20, 0, peak), track(30, late, peak), 16) for peak in (0, 150))
     seconds = ([bass] * 4 + [both] * 2) * 100
@@ -119,18 +127,18 @@ def check_bass_line(late, verdict):
 def check_voice_over_bass(late, bits, verdict):
     """Ten minutes of a voice that's full, halved and off in turn, over bass, with hiss."""
     rate = 48_000
+    notes = [(440, 2000), (1000, 1000), (3000, 300)]
+
+    def sound(i):
+        turns = math.tau * i / rate
+        voice = sum(peak * math.sin(hertz * turns) for hertz, peak in notes)
+        return 4000 * math.sin(100 * turns) + voice * (1, 1, 0.5, 0)[2 * i // rate % 4]
 
     def track(corner, late, seed):
-        low, samples, rng = 0, [], random.Random(seed)
-        for i in range(-rate - late, 2 * rate - late):
-            turns = math.tau * i / rate
-            voice = sum(peak * math.sin(hertz * turns) for hertz, peak in notes)
-            sample = 4000 * math.sin(100 * turns) + voice * (1, 1, 0.5, 0)[2 * i // rate % 4]
-            low += (sample - low) * math.tau * corner / rate
-            samples.append(round((sample - low + rng.gauss(0, 33)) * (1 << (bits - 16))))
-        return samples[rate:]
+        played = rolled_off([sound(i - late) for i in range(-rate, 2 * rate)], corner, rate)
+        rng = random.Random(seed)
+        return [round((sample + rng.gauss(0, 33)) * (1 << (bits - 16))) for sample in played][rate:]
 
-    notes = [(440, 2000), (1000, 1000), (3000, 300)]
     phrase = encode(track(20, 0, 1), track(24, late, 2), bits)
     expect_plan_of_file(
         f"--bits {bits}", [phrase] * 300, [f"-,0,{600 * rate},0:00:00.0,0:10:00.0,{verdict}"]
