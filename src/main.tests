@@ -17,6 +17,14 @@ import ./wav
 const second = 2000
 const options = "--rate 2000 --max-delay 3"
 
+// At this rate a window has 500 frames, so a part has 64,000. The delays are the default ones of a
+// reel at 48 kHz, so a sound here stands for one that's 48 times as high.
+const low_rate_options = "--rate 1000 --max-delay 8"
+const copy_options = "{low_rate_options} --copies"
+
+// This is quicker, for reels whose delay doesn't matter.
+const few_delays_options = "--rate 1000 --max-delay 1"
+
 fn with_tool(scene: fn()) { scenarios.run(main, autostart: false, scene) }
 
 fn program(seed: u64) -> List<Int> { noise(4 * second, 8000, seed) }
@@ -28,6 +36,37 @@ fn planned(rows: [Str]) -> CommandResult {
 
 fn refused(message: Str) -> CommandResult {
   CommandResult { exit_code: 1, stdout: report.header, stderr: "tapecheck: {message}\n" }
+}
+
+// A printed row, whose `verdict` is its arrangement and its plan.
+data Row { start: Int, end: Int, plan: Text, verdict: Text }
+
+// No reel's name may have a comma.
+fn rows_of(result: CommandResult) -> List<Row> {
+  result.stdout.lines()[1..].map(line => {
+    [_, start, end, _, _, arrangement, plan] = line.split(',').list() else {
+      panic("a row has seven cells")
+    }
+
+    Row {
+      start: start.to_int() else panic("a row's start is a number"),
+      end: end.to_int() else panic("a row's end is a number"),
+      plan,
+      verdict: "{arrangement},{plan}",
+    }
+  })
+}
+
+// Checks a reel on standard input, and gives each row's end and verdict.
+fn brief_rows(arguments: Str, input: [u8]) -> List<Text> {
+  rows_of(run_command("{arguments} -", input)).map(row => Text("{row.end},{row.verdict}"))
+}
+
+fn mono_verdict(delay: Int, is_reversed: Bool = false) -> Text {
+  label = if is_reversed { "reversed mono,flip right; " } else { "mono," }
+  direction = if delay > 0 { "earlier" } else { "later" }
+  realign = if delay == 0 { "" } else { "realign right {delay.abs()} {direction}; " }
+  "{label}{realign}combine"
 }
 
 test "each arrangement is recognized, at each depth" with scenarios {
@@ -116,8 +155,6 @@ test "stereo has its own polarity, whichever track is late" (seed: u32, delay: S
 }
 
 // At this rate, 208 Hz stands for a line-up tone of 10 kHz, and 21 Hz for one of 1 kHz.
-const tone_options = "--rate 1000 --max-delay 8"
-
 test "a line-up tone joins the speech beside it, unless that would cancel it" with scenarios {
   (high, low, talk) = (sine_by_hertz(4000, 208), sine_by_hertz(4000, 21), bright_speech(4000, 1))
   late_high = sine_by_hertz(4000, 208, late: 0.3)
@@ -151,7 +188,7 @@ test "a line-up tone joins the speech beside it, unless that would cancel it" wi
 
   (left, right, rows) = cases[each(0..7)]
   with_tool(() => {
-    expect run_command("{tone_options} -", encode(left, right)) == planned(rows)
+    expect run_command("{low_rate_options} -", encode(left, right)) == planned(rows)
   })
 }
 
@@ -186,10 +223,8 @@ fn Passage.frames(self, windows: FewWindows, seed: u64) -> List<u8> {
 // The arrangement and the plan that are printed for each window of a reel.
 fn verdicts(input: [u8]) -> List<Text> {
   var found = List<Text>()
-  for row in run_command("{tone_options} -", input).stdout.lines()[1..] {
-    cells = row.split(',').list()
-    end = cells[2].to_int() else panic("a row's end is a number")
-    found.grow_to(end / 500, "{cells[5]},{cells[6]}")
+  for row in rows_of(run_command("{low_rate_options} -", input)) {
+    found.grow_to(row.end / 500, row.verdict)
   }
 
   found
@@ -302,9 +337,6 @@ test "lost output exits with 3" with scenarios {
   })
 }
 
-// At this rate a window has 500 frames, so a part has 64,000.
-const slow_options = "--rate 1000 --max-delay 1"
-
 test "a file that's read in parts gets the same plan as a stream" with scenarios {
   frames = each(999, 1000, 16_501, 63_999, 64_000, 64_499, 64_500, 129_001)
   (left, other) = (noise(frames, 8000, 1), noise(frames, 8000, 2))
@@ -314,9 +346,9 @@ test "a file that's read in parts gets the same plan as a stream" with scenarios
   input = encode(scaled(left, percent), scaled(right, percent), depth)
   with_tool(() => {
     write_file("x", input)
-    streamed = run_command("{slow_options} --bits {depth.bits} -", input).stdout
+    streamed = run_command("{few_delays_options} --bits {depth.bits} -", input).stdout
     expect streamed.contains(",{frames},")
-    expect run_command("{slow_options} --bits {depth.bits} x")
+    expect run_command("{few_delays_options} --bits {depth.bits} x")
       == CommandResult { stdout: streamed.replace("\n-,", "\nx,") }
   })
 }
@@ -333,9 +365,12 @@ test "a long file with a flaw gets no plan" with scenarios {
   })
 }
 
+fn wave64_guid() -> List<u8> {
+  concat(["riff", [0x2e, 0x91, 0xcf, 0x11, 0xa5, 0xd6, 0x28, 0xdb, 0x04, 0xc1, 0, 0]])
+}
+
 test "a big-endian WAV file and a Wave64 file are refused" with scenarios {
-  wave64 = concat(["riff", [0x2e, 0x91, 0xcf, 0x11, 0xa5, 0xd6, 0x28, 0xdb, 0x04, 0xc1, 0, 0]])
-  header = each(concat(["RIFX1234WAVE"]), wave64)
+  header = each(concat(["RIFX1234WAVE"]), wave64_guid())
   with_tool(() => {
     write_file("x", header + encode(program(1), program(1)))
     expect run_command("{options} x")
@@ -364,9 +399,8 @@ test "AIFF and FLAC files are refused, and the other reels are planned" with sce
 
 // The first bytes of each form of WAV file.
 fn wav_starts(size: u32) -> List<List<u8>> {
-  guid = concat(["riff", [0x2e, 0x91, 0xcf, 0x11, 0xa5, 0xd6, 0x28, 0xdb, 0x04, 0xc1, 0, 0]])
   ["RIFF", "RIFX", "RF64", "BW64"].map(tag => concat([tag, size.le_bytes(), "WAVE"]))
-    + [concat([guid, size.le_bytes(), [0, 0, 0, 0], "wave"])]
+    + [concat([wave64_guid(), size.le_bytes(), [0, 0, 0, 0], "wave"])]
 }
 
 test "every form of WAV is refused, but samples that only begin like one aren't" (
@@ -378,7 +412,7 @@ test "every form of WAV is refused, but samples that only begin like one aren't"
   with_tool(() => {
     for start in wav_starts(size) {
       for name in ["x", "-"] {
-        command = "{slow_options} --bits {depth.bits} {name}"
+        command = "{few_delays_options} --bits {depth.bits} {name}"
         (wav, raw) = (start + samples, concat([start[..4], samples[4..]]))
         write_file("x", wav)
         expect run_command(command, wav)
@@ -406,7 +440,7 @@ test "an AIFF or FLAC header is refused at any length, but samples one byte from
       // The last of these has whole frames, and as a file it's long enough to be cut into parts.
       long = header + List.filled(6000 - header.size, u8(0))
       for name in ["x", "-"] {
-        command = "{slow_options} --bits {depth.bits} {name}"
+        command = "{few_delays_options} --bits {depth.bits} {name}"
         for bytes in [header, header + tail, long] {
           write_file("x", bytes)
           expect run_command(command, bytes) == refused("{name}: {message}")
@@ -434,7 +468,7 @@ test "more files than are open at once are planned in order" with scenarios {
 
     names.add(" x r0")
     rows.push(rows[0])
-    expect run_command("{slow_options}{names}") == CommandResult {
+    expect run_command("{few_delays_options}{names}") == CommandResult {
       exit_code: 1,
       stdout: report.header + rows.join("\n") + "\n",
       stderr: "tapecheck: x: no such file or folder\n",
@@ -546,8 +580,6 @@ test "whatever fails, and in any order, a reel gets its own whole plan or none" 
     }
   })
 }
-
-const copy_options = "--rate 1000 --max-delay 8 --copies"
 
 // The files below a folder, hidden ones too, in order.
 fn files_in(folder: Str) -> List<Text> {
@@ -675,7 +707,7 @@ fn expect_copies_as_printed(left: [Int], right: [Int], depth: Depth, shortest: I
   more = "--bits {depth.bits}" + (shortest.map(seconds => " --shortest {seconds}") else "")
   write_file("x", encode(left, right, depth))
   result = run_command("{copy_options} out {more} x")
-  expect result == run_command("{tone_options} {more} x") and result.exit_code == 0
+  expect result == run_command("{low_rate_options} {more} x") and result.exit_code == 0
 
   names: List<Text> = if result.stdout.contains("separate") {
     ["x.left.wav", "x.right.wav"]
@@ -686,11 +718,8 @@ fn expect_copies_as_printed(left: [Int], right: [Int], depth: Depth, shortest: I
   expect files_in("out") == names
   for i, name in names {
     var expected = wav.header(left.size, 1000, depth)
-    for row in result.stdout.lines()[1..] {
-      cells = row.split(',').list()
-      start = cells[1].to_int() else panic("a row's start is a number")
-      end = cells[2].to_int() else panic("a row's end is a number")
-      expected += by_hand.follow(cells[6], left[start..end], right[start..end], Side.all[i], depth)
+    for Row { start, end, plan, .. } in rows_of(result) {
+      expected += by_hand.follow(plan, left[start..end], right[start..end], Side.all[i], depth)
     }
 
     expect read_file_bytes("out/{name}") == expected
@@ -724,7 +753,7 @@ test "a realignment reaches across the pieces of a stretch, but not into the nex
   late = mixed(delayed(a, delay), noise(frames, 1000, 4))
   with_tool(() => {
     expect_copies_as_printed(b + a + b, c + late + c, :bits16)
-    expect run_command("{tone_options} x").stdout.contains("realign right {delay.abs()}")
+    expect run_command("{low_rate_options} x").stdout.contains("realign right {delay.abs()}")
   })
 }
 
@@ -862,7 +891,7 @@ test "a reel that changes during its check or its copying is refused" with scena
         expect_done(reels[1..], result)
       } else {
         // It came before the start of its check.
-        expect copied == 0 and result == run_command("{tone_options} b c")
+        expect copied == 0 and result == run_command("{low_rate_options} b c")
       }
     }
 
@@ -939,10 +968,10 @@ test "--shortest folds a dropout that's shorter, in a file, a stream or a copy" 
   kept = each("", " --shortest 0", " --shortest 4", " --shortest 7", " --shortest 3600")
   with_tool(() => {
     write_file("x", input)
-    expect run_command("{tone_options}{more} --shortest 5 {name}", input)
+    expect run_command("{low_rate_options}{more} --shortest 5 {name}", input)
       == planned(["{name},0,16000,0:00:00.0,0:00:16.0,mono,combine"])
     scenarios.remove_file("out/x.wav")
-    expect run_command("{tone_options}{more}{kept} {name}", input) == planned([
+    expect run_command("{low_rate_options}{more}{kept} {name}", input) == planned([
       "{name},0,6000,0:00:00.0,0:00:06.0,mono,combine",
       "{name},6000,10000,0:00:06.0,0:00:10.0,dead right,keep left",
       "{name},10000,16000,0:00:10.0,0:00:16.0,mono,combine",
@@ -961,8 +990,8 @@ test "--shortest folds each reel by itself, by the lengths before any folding" w
     ]))
     write_file("brief", reel_of([(:mono, 5000), (:reversed_mono, 5000)]))
     write_file("tail", reel_of([(:mono, 8000), (:dead, 4000)]))
-    expect run_command("{tone_options} intro links brief tail").stdout.lines().size == 11
-    expect run_command("{tone_options} --shortest 8 intro links brief tail") == planned([
+    expect run_command("{low_rate_options} intro links brief tail").stdout.lines().size == 11
+    expect run_command("{low_rate_options} --shortest 8 intro links brief tail") == planned([
       "intro,0,19750,0:00:00.0,0:00:19.7,stereo,keep both",
       "links,0,19000,0:00:00.0,0:00:19.0,unrelated,separate",
       "links,19000,28000,0:00:19.0,0:00:28.0,mono,combine",
@@ -986,9 +1015,9 @@ test "--shortest never mixes two programs, cancels sound or drops it" with scena
     each((Passage.mono, Passage.programs), (:mono, :reversed_mono), (:dead, :stereo))
   input = reel_of([(around, 20_000), (inside, each(500, 4000)), (around, 20_000)])
   with_tool(() => {
-    unfolded = run_command("{tone_options} -", input)
+    unfolded = run_command("{low_rate_options} -", input)
     expect unfolded.stdout.lines().size == 4
-    expect run_command("{tone_options} --shortest 5 -", input) == unfolded
+    expect run_command("{low_rate_options} --shortest 5 -", input) == unfolded
   })
 }
 
@@ -1027,15 +1056,7 @@ test "each copy is what its folded rows give by hand" (
   })
 }
 
-// Each row's end, arrangement and plan.
-fn brief_rows(arguments: Str, input: [u8]) -> List<Text> {
-  run_command("{arguments} -", input).stdout.lines()[1..].map(row => {
-    cells = row.split(',').list()
-    Text("{cells[2]},{cells[5]},{cells[6]}")
-  })
-}
-
-const fold_options = "{tone_options} --shortest 10"
+const fold_options = "{low_rate_options} --shortest 10"
 
 test "a short row that stays doesn't take the short ones after it" with scenarios {
   talk: List<(Passage, Int)> = [(:mono, 6000), (:dead, 4000)]
@@ -1151,13 +1172,6 @@ type Corner = Int where 20 <= it <= 30
 type AnyDelay = Int where -8 <= it <= 8
 type HissPeak = Int where 0 <= it <= 100
 
-fn mono_verdict(delay: Int, is_reversed: Bool = false) -> Text {
-  label = if is_reversed { "reversed mono,flip right; " } else { "mono," }
-  direction = if delay > 0 { "earlier" } else { "later" }
-  realign = if delay == 0 { "" } else { "realign right {delay.abs()} {direction}; " }
-  "{label}{realign}combine"
-}
-
 test "mono is lined up by the treble that it shares, whatever the channels do to its bass" (
   bass: Bass,
   corners: (Corner, Corner),
@@ -1196,7 +1210,7 @@ test "mono whose delay wanders is one row of mono" with scenarios {
   talk = dull_speech(16_000, 1)
   (middle, swing, delays) = each((0.5, 0.3, [0, 1]), (4.5, 0.3, [4, 5]), (2.0, 0.9, [2, 2]))
   with_tool(() => {
-    rows = brief_rows(tone_options, encode(talk, wandering(talk, middle, swing, 4000)))
+    rows = brief_rows(low_rate_options, encode(talk, wandering(talk, middle, swing, 4000)))
     expect delays.any(delay => rows == ["16000,{mono_verdict(delay)}"])
   })
 }
@@ -1204,8 +1218,10 @@ test "mono whose delay wanders is one row of mono" with scenarios {
 test "a lasting change of delay starts a row" with scenarios {
   (talk, delay) = (dull_speech(30_000, 1), each(-1, 1, 2, 3))
   with_tool(() => {
-    expect brief_rows(tone_options, encode(talk, talk[..15_000] + delayed(talk, delay)[15_000..]))
-      == ["15000,mono,combine", "30000,{mono_verdict(delay)}"]
+    expect brief_rows(
+      low_rate_options,
+      encode(talk, talk[..15_000] + delayed(talk, delay)[15_000..]),
+    ) == ["15000,mono,combine", "30000,{mono_verdict(delay)}"]
   })
 }
 
@@ -1244,7 +1260,7 @@ test "quick wander is one row at its nearest delay, in either polarity, and even
   )
 
   with_tool(() => {
-    expect brief_rows(tone_options, input) == ["24000,{mono_verdict(delay, is_reversed)}"]
+    expect brief_rows(low_rate_options, input) == ["24000,{mono_verdict(delay, is_reversed)}"]
       or not is_each_window_mono(left, right, delay)
   })
 }
@@ -1257,7 +1273,7 @@ test "slow wander is mono throughout" (
 ) with scenarios {
   (left, right) = weaving(40_000, delay, off, swing + 3, period)
   with_tool(() => {
-    expect brief_rows(tone_options, encode(left, right)).all(row => row.contains(",mono,"))
+    expect brief_rows(low_rate_options, encode(left, right)).all(row => row.contains(",mono,"))
       or not is_each_window_mono(left, right, delay)
   })
 }
@@ -1328,7 +1344,7 @@ fn coarse_song(
 test "a voice keeps its own delay where the bass in its pauses is two frames off" with scenarios {
   (delay, shift, is_reversed) = each((0, -2, false), (3, -2, false), (-2, 2, true))
   with_tool(() => {
-    expect brief_rows(tone_options, coarse_song(8000, phrase, delay, shift, is_reversed))
+    expect brief_rows(low_rate_options, coarse_song(8000, phrase, delay, shift, is_reversed))
       == ["8000,{mono_verdict(delay, is_reversed)}"]
   })
 }
@@ -1338,7 +1354,8 @@ test "a splice under a voice that pauses over bass has each side's delay" with s
   (delay, levels) = each((1, phrase), (3, phrase), (-1, levels_of(50, 1, 1, 1)))
   input = coarse_song(16_000, levels, 0, -2) + coarse_song(16_000, levels, delay, -2)
   with_tool(() => {
-    expect brief_rows(tone_options, input) == ["16000,mono,combine", "32000,{mono_verdict(delay)}"]
+    expect brief_rows(low_rate_options, input)
+      == ["16000,mono,combine", "32000,{mono_verdict(delay)}"]
   })
 }
 
@@ -1346,7 +1363,7 @@ test "a few seconds of loud, bright sound at another delay don't move a long voi
   (talk, burst, delay) = (scaled(dull_speech(20_000, 1), 30), bright_speech(2000, 2), each(-1, 1))
   input = encode(talk + burst + talk, talk + delayed(burst, delay) + talk)
   with_tool(() => {
-    expect brief_rows(tone_options, input) == ["42000,mono,combine"]
+    expect brief_rows(low_rate_options, input) == ["42000,mono,combine"]
   })
 }
 
@@ -1398,7 +1415,7 @@ test "steady mono has its voice's delay, even if the bass in its pauses has some
   frames = 2000 * (2 + Int(phrases) % 8)
   input = coarse_song(frames, levels_of(50, 1, 1, start), delay, shift, is_reversed)
   with_tool(() => {
-    expect brief_rows(tone_options, input) == ["{frames},{mono_verdict(delay, is_reversed)}"]
+    expect brief_rows(low_rate_options, input) == ["{frames},{mono_verdict(delay, is_reversed)}"]
   })
 }
 
@@ -1424,13 +1441,13 @@ test "a voice is still mono at its own delay if it's off for much of the time" (
 ) with scenarios {
   input = coarse_song(12_000, levels_of(0, 0, off + 1, 0), delay, shift, is_reversed)
   with_tool(() => {
-    expect brief_rows(tone_options, input) == ["12000,{mono_verdict(delay, is_reversed)}"]
+    expect brief_rows(low_rate_options, input) == ["12000,{mono_verdict(delay, is_reversed)}"]
   })
 }
 
 test "bass that's far off in a voice's pauses doesn't make it stereo" with scenarios {
   with_tool(() => {
-    expect brief_rows(tone_options, coarse_song(12_000, [100, 100, 0, 0], 0, each(-3, 5)))
+    expect brief_rows(low_rate_options, coarse_song(12_000, [100, 100, 0, 0], 0, each(-3, 5)))
       == ["12000,mono,combine"]
   })
 }
