@@ -9,8 +9,8 @@ import ./by_hand
 import ./evidence { Side }
 import ./report
 import ./signals {
-  chord, delayed, encode, level, mixed, noise, sine_by_hertz, plain_correlation, rolled_off, scaled,
-  bright_speech, dull_speech, wandering,
+  chord, delayed, encode, encode_as_loud, level, mixed, noise, sine_by_hertz, plain_correlation,
+  rolled_off, scaled, bright_speech, dull_speech, wandering,
 }
 import ./wav
 
@@ -86,8 +86,7 @@ test "each arrangement is recognized, at each depth" with scenarios {
 
   (left, right, verdict) = cases[each(0..10)]
   depth = each(Depth.all)
-  percent = 100 << (depth.bits - 16)
-  input = encode(scaled(left, percent), scaled(right, percent), depth)
+  input = encode_as_loud(left, right, depth)
   with_tool(() => {
     expect run_command("{options} --bits {depth.bits} -", input)
       == planned(["-,0,8000,0:00:00.0,0:00:04.0,{verdict}"])
@@ -342,8 +341,7 @@ test "a file that's read in parts gets the same plan as a stream" with scenarios
   (left, other) = (noise(frames, 8000, 1), noise(frames, 8000, 2))
   right = List.filled_by(frames, i => if i < 9000 or i > 64_200 { left[i] } else { other[i] })
   depth = each(Depth.all)
-  percent = 100 << (depth.bits - 16)
-  input = encode(scaled(left, percent), scaled(right, percent), depth)
+  input = encode_as_loud(left, right, depth)
   with_tool(() => {
     write_file("x", input)
     streamed = run_command("{few_delays_options} --bits {depth.bits} -", input).stdout
@@ -1155,13 +1153,37 @@ test "whichever read ends early, a reel gets its whole plan and copy, or is refu
   }
 }
 
+// Two channels at 48 kHz, which roll off their bass at `corners` and have their own hiss.
+type Machine {
+  corners: (Int, Int),
+  delay: Int,
+  is_reversed: Bool = false,
+  hiss_peak: Int = 57,
+  depth: Depth = :bits16,
+}
+
+fn Machine.play(self, sound: [Int], seed: u64 = 1) -> List<u8> {
+  late =
+    scaled(delayed(rolled_off(sound, @corners.1), @delay), if @is_reversed { -100 } else { 100 })
+  encode_as_loud(
+    mixed(rolled_off(sound, @corners.0), noise(sound.size, @hiss_peak, seed + 1)),
+    mixed(late, noise(sound.size, @hiss_peak, seed + 2)),
+    @depth,
+  )
+}
+
+// Half a second of a voice that's 18 dB under a bass note.
+fn voice_under(bass: Int, seed: u64) -> List<Int> {
+  mixed(chord(24_000, [(bass, 8000)]), scaled(dull_speech(24_000, seed), 27))
+}
+
 test "bass-heavy mono is realigned by its treble" with scenarios {
   (delay, plan) = each((0, "combine"), (3, "realign right 3 earlier; combine"))
   notes = chord(96_000, [(60, 8000), (440, 1000), (3000, 150)])
   words = scaled(dull_speech(96_000, 1), each(53, 27))  // 12 or 18 dB under the bass
   with_tool(() => {
     for sound in [notes, mixed(chord(96_000, [(60, 8000)]), words)] {
-      input = encode(rolled_off(sound, 20), delayed(rolled_off(sound, 30), delay))
+      input = Machine { corners: (20, 30), delay, hiss_peak: 0 }.play(sound)
       expect brief_rows("--rate 48000", input) == ["96000,mono,{plan}"]
     }
   })
@@ -1181,16 +1203,8 @@ test "mono is lined up by the treble that it shares, whatever the channels do to
   depth: Depth,
   seed: u32,
 ) with scenarios {
-  sound = mixed(chord(24_000, [(bass, 8000)]), scaled(dull_speech(24_000, seed), 27))
-  left = mixed(rolled_off(sound, corners.0), noise(24_000, hiss_peak, u64(seed) + 1))
-  right =
-    mixed(delayed(rolled_off(sound, corners.1), delay), noise(24_000, hiss_peak, u64(seed) + 2))
-  percent = 100 << (depth.bits - 16)
-  input = encode(
-    scaled(left, percent),
-    scaled(right, if is_reversed { -percent } else { percent }),
-    depth,
-  )
+  machine = Machine { corners, delay, is_reversed, hiss_peak, depth }
+  input = machine.play(voice_under(bass, seed), seed)
   with_tool(() => {
     expect brief_rows("--bits {depth.bits}", input) == ["24000,{mono_verdict(delay, is_reversed)}"]
   })
@@ -1199,10 +1213,9 @@ test "mono is lined up by the treble that it shares, whatever the channels do to
 test "hiss doesn't move sound that has no treble" (delay: AnyDelay, hiss_peak: HissPeak, seed: u32)
     with scenarios {
   low = chord(24_000, [(each(300, 500), 8000)])
-  left = mixed(low, noise(24_000, hiss_peak, seed))
-  right = mixed(delayed(low, delay), noise(24_000, hiss_peak, u64(seed) + 1))
+  input = Machine { corners: (0, 0), delay, hiss_peak }.play(low, seed)
   with_tool(() => {
-    expect brief_rows("", encode(left, right)) == ["24000,{mono_verdict(delay)}"]
+    expect brief_rows("", input) == ["24000,{mono_verdict(delay)}"]
   })
 }
 
@@ -1282,13 +1295,10 @@ test "slow wander is mono throughout" (
 test "a tie between two delays goes to the one that the treble fits" with scenarios {
   (bass, corners, delay, hiss_peak, seed) =
     each((127, (21, 25), 1, 0, 0), (87, (30, 26), -3, 48, 9))
-  sound = mixed(chord(24_000, [(bass, 8000)]), scaled(dull_speech(24_000, u64(seed)), 27))
-  left = mixed(rolled_off(sound, corners.0), noise(24_000, hiss_peak, u64(seed + 1)))
-  right =
-    mixed(delayed(rolled_off(sound, corners.1), delay), noise(24_000, hiss_peak, u64(seed + 2)))
+  machine = Machine { corners, delay, hiss_peak, depth: :bits24 }
+  input = machine.play(voice_under(bass, u64(seed)), u64(seed))
   with_tool(() => {
-    expect brief_rows("--bits 24", encode(scaled(left, 25_600), scaled(right, 25_600), :bits24))
-      == ["24000,{mono_verdict(delay)}"]
+    expect brief_rows("--bits 24", input) == ["24000,{mono_verdict(delay)}"]
   })
 }
 
@@ -1302,18 +1312,6 @@ fn phrased(sound: [Int], levels: [Int], window_frames: Size) -> List<Int> {
 fn sung(frames: Size, levels: [Int]) -> List<Int> {
   notes = chord(24_000, [(440, 2000), (1000, 1000), (3000, 300)])
   phrased(List.filled_by(frames, i => notes[i % 24_000]), levels, 24_000)
-}
-
-// Two channels at 48 kHz, which roll off their bass at `corners` and have their own hiss.
-type Machine { corners: (Int, Int), delay: Int, is_reversed: Bool = false, hiss_peak: Int = 57 }
-
-fn Machine.play(self, sound: [Int], seed: u64 = 1) -> List<u8> {
-  late =
-    scaled(delayed(rolled_off(sound, @corners.1), @delay), if @is_reversed { -100 } else { 100 })
-  encode(
-    mixed(rolled_off(sound, @corners.0), noise(sound.size, @hiss_peak, seed + 1)),
-    mixed(late, noise(sound.size, @hiss_peak, seed + 2)),
-  )
 }
 
 test "a voice that pauses over bass keeps its own delay" with scenarios {

@@ -1,4 +1,4 @@
-import ./signals { delayed, encode, level, mixed, noise, scaled }
+import ./signals { delayed, encode_as_loud, level, mixed, noise }
 
 const frames = 640
 
@@ -19,10 +19,9 @@ test "skipping the products never changes the evidence" (
   width: Width,
 ) {
   method = Method { rate: 1000, depth, max_delay: 3, silent_power: depth.power_at(-50), width }
-  percent = 100 << (depth.bits - 16)
   for left in tracks(Int(left_peak).pow(2) / 4, 1) {
     for right in tracks(Int(right_peak).pow(2) / 4, if is_shared { 1 } else { 2 }) {
-      window = encode(scaled(left, percent), scaled(right, percent), depth)
+      window = encode_as_loud(left, right, depth)
       expect method.judge(window)
         == judge(window, depth, sum_window(window, depth, 3, width), method.silent_power, width)
     }

@@ -15,6 +15,12 @@ pub fn encode(left: [Int], right: [Int], depth: Depth = :bits16) -> List<u8> {
   bytes
 }
 
+// Lays out tracks of 16-bit samples so that they're as loud at any depth.
+pub fn encode_as_loud(left: [Int], right: [Int], depth: Depth) -> List<u8> {
+  percent = 100 << (depth.bits - 16)
+  encode(scaled(left, percent), scaled(right, percent), depth)
+}
+
 // White noise. Noises with different seeds are unrelated.
 pub fn noise(frames: Size, peak: Int, seed: u64) -> List<Int> {
   var rng = random.new(seed)
