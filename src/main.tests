@@ -5,69 +5,19 @@ import server/scenarios {
   CommandResult, check_concurrent, main_host, read_file_bytes, run_command, start_command,
   write_file,
 }
-import ./by_hand
-import ./evidence { Side }
 import ./report
 import ./signals {
-  chord, delayed, encode, encode_as_loud, level, mixed, noise, sine_by_hertz, plain_correlation,
-  rolled_off, scaled, bright_speech, dull_speech, wandering,
+  bright_speech, chord, delayed, dull_speech, encode, encode_as_loud, level, mixed, noise,
+  plain_correlation, rolled_off, scaled, sine_by_hertz, wandering,
 }
 import ./wav
-
-const second = 2000
-const options = "--rate 2000 --max-delay 3"
-
-// At this rate a window has 500 frames, so a part has 64,000. The delays are the default ones of a
-// reel at 48 kHz, so a sound here stands for one that's 48 times as high.
-const low_rate_options = "--rate 1000 --max-delay 8"
-const copy_options = "{low_rate_options} --copies"
-
-// This is quicker, for reels whose delay doesn't matter.
-const few_delays_options = "--rate 1000 --max-delay 1"
-
-fn with_tool(scene: fn()) { scenarios.run(main, autostart: false, scene) }
-
-fn program(seed: u64) -> List<Int> { noise(4 * second, 8000, seed) }
-fn hiss(seed: u64) -> List<Int> { noise(4 * second, 50, seed) }
-
-fn planned(rows: [Str]) -> CommandResult {
-  CommandResult { stdout: report.header + rows.join("\n") + "\n" }
+import ./end_to_end/reels { FewWindows, Passage, SmallDelay, hiss, program, reel_of, second }
+import ./end_to_end/runs {
+  aiff_message, brief_rows, copy_options, expect_copies_as_printed, few_delays_options, files_in,
+  flac_message, low_rate_options, mono_verdict, options, planned, refused, rows_of, wav_of,
 }
 
-fn refused(message: Str) -> CommandResult {
-  CommandResult { exit_code: 1, stdout: report.header, stderr: "tapecheck: {message}\n" }
-}
-
-// A printed row, whose `verdict` is its arrangement and its plan.
-data Row { start: Int, end: Int, plan: Text, verdict: Text }
-
-// No reel's name may have a comma.
-fn rows_of(result: CommandResult) -> List<Row> {
-  result.stdout.lines()[1..].map(line => {
-    [_, start, end, _, _, arrangement, plan] = line.split(',').list() else {
-      panic("a row has seven cells")
-    }
-
-    Row {
-      start: start.to_int() else panic("a row's start is a number"),
-      end: end.to_int() else panic("a row's end is a number"),
-      plan,
-      verdict: "{arrangement},{plan}",
-    }
-  })
-}
-
-// Checks a reel on standard input, and gives each row's end and verdict.
-fn brief_rows(arguments: Str, input: [u8]) -> List<Text> {
-  rows_of(run_command("{arguments} -", input)).map(row => Text("{row.end},{row.verdict}"))
-}
-
-fn mono_verdict(delay: Int, is_reversed: Bool = false) -> Text {
-  label = if is_reversed { "reversed mono,flip right; " } else { "mono," }
-  direction = if delay > 0 { "earlier" } else { "later" }
-  realign = if delay == 0 { "" } else { "realign right {delay.abs()} {direction}; " }
-  "{label}{realign}combine"
-}
+pub fn with_tool(scene: fn()) { scenarios.run(main, autostart: false, scene) }
 
 test "each arrangement is recognized, at each depth" with scenarios {
   (a, b, c) = (program(1), program(2), program(3))
@@ -103,8 +53,6 @@ test "soft mono under hiss is mono" with scenarios {
       == planned(["-,0,8000,0:00:00.0,0:00:04.0,mono,realign right 2 earlier; combine"])
   })
 }
-
-type SmallDelay = Int where -3 <= it <= 3
 
 test "one sound on both tracks is mono at any level, with or without hiss" (
   seed: u32,
@@ -189,34 +137,6 @@ test "a line-up tone joins the speech beside it, unless that would cancel it" wi
   with_tool(() => {
     expect run_command("{low_rate_options} -", encode(left, right)) == planned(rows)
   })
-}
-
-type Passage =
-  | nothing
-  | mono
-  | late_mono
-  | reversed_mono
-  | stereo
-  | reversed_stereo
-  | programs
-  | dead
-
-type FewWindows = Int where 1 <= it <= 8
-
-fn Passage.frames(self, windows: FewWindows, seed: u64) -> List<u8> {
-  // A dead track is given long enough to be a stretch of its own.
-  frames = 500 * if self is :dead { windows + 6 } else { windows }
-  (a, b) = (bright_speech(frames, seed), noise(frames, 3000, seed + 1))
-  match self {
-    :nothing => []
-    :mono => encode(a, a)
-    :late_mono => encode(a, delayed(a, 1))
-    :reversed_mono => encode(a, scaled(a, -100))
-    :stereo => encode(a, mixed(a, b))
-    :reversed_stereo => encode(a, scaled(mixed(a, b), -100))
-    :programs => encode(a, b)
-    :dead => encode(a, level(frames, 0))
-  }
 }
 
 // The arrangement and the plan that are printed for each window of a reel.
@@ -375,9 +295,6 @@ test "a big-endian WAV file and a Wave64 file are refused" with scenarios {
       == refused("x: this is a WAV file, and only raw samples can be read")
   })
 }
-
-const aiff_message = "this is an AIFF file, and only raw samples can be read"
-const flac_message = "this is a FLAC file, and only raw samples can be read"
 
 test "AIFF and FLAC files are refused, and the other reels are planned" with scenarios {
   sound = encode(program(1), program(1))
@@ -579,16 +496,6 @@ test "whatever fails, and in any order, a reel gets its own whole plan or none" 
   })
 }
 
-// The files below a folder, hidden ones too, in order.
-fn files_in(folder: Str) -> List<Text> {
-  paths = main_host().edit_disk(disk => disk.files.keys())
-  paths.filter_map(path => Text(try path.strip_prefix("{folder}/"))).sorted()
-}
-
-fn wav_of(left: [Int], right: [Int]) -> List<u8> {
-  wav.header(left.size, 1000, :bits16) + encode(left, right)
-}
-
 test "--copies prints the plan, and makes one copy of a reel or two" with scenarios {
   (talk, a, b) = (bright_speech(2000, 1), noise(4000, 8000, 2), noise(4000, 8000, 3))
   first = noise(4000, 8000, 4)
@@ -698,30 +605,6 @@ test "if there can be no folder for the copies, nothing is printed" with scenari
       and result.stdout == ""
       and result.stderr.contains("isn't a folder")
   })
-}
-
-// Follows the printed rows by hand, and compares that with each copy of a reel called x.
-fn expect_copies_as_printed(left: [Int], right: [Int], depth: Depth, shortest: Int? = none) {
-  more = "--bits {depth.bits}" + (shortest.map(seconds => " --shortest {seconds}") else "")
-  write_file("x", encode(left, right, depth))
-  result = run_command("{copy_options} out {more} x")
-  expect result == run_command("{low_rate_options} {more} x") and result.exit_code == 0
-
-  names: List<Text> = if result.stdout.contains("separate") {
-    ["x.left.wav", "x.right.wav"]
-  } else {
-    ["x.wav"]
-  }
-
-  expect files_in("out") == names
-  for i, name in names {
-    var expected = wav.header(left.size, 1000, depth)
-    for Row { start, end, plan, .. } in rows_of(result) {
-      expected += by_hand.follow(plan, left[start..end], right[start..end], Side.all[i], depth)
-    }
-
-    expect read_file_bytes("out/{name}") == expected
-  }
 }
 
 test "each copy is what its printed rows give by hand" (
@@ -947,17 +830,6 @@ test "copies stay if their rows can't be printed, and no more are made" with sce
     scenarios.set_disk_fault(:ok)
     expect process.wait_for_exit(1m) == 3 and files_in("out") == ["a.wav"]
   })
-}
-
-// A reel at 1,000 frames a second, from each passage and its number of frames.
-fn reel_of(passages: [(Passage, Int)]) -> List<u8> {
-  var bytes = List<u8>()
-  for i, (passage, frames) in passages {
-    eight_windows = passage.frames(8, u64(2 * i))
-    bytes += List.filled_by(4 * frames, at => eight_windows[at % 16_000])
-  }
-
-  bytes
 }
 
 test "--shortest folds a dropout that's shorter, in a file, a stream or a copy" with scenarios {
