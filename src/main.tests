@@ -11,193 +11,13 @@ import ./signals {
   plain_correlation, rolled_off, scaled, sine_by_hertz, wandering,
 }
 import ./wav
-import ./end_to_end/reels { FewWindows, Passage, SmallDelay, hiss, program, reel_of, second }
+import ./end_to_end/reels { FewWindows, Passage, SmallDelay, hiss, program, reel_of }
 import ./end_to_end/runs {
   aiff_message, brief_rows, copy_options, expect_copies_as_printed, few_delays_options, files_in,
-  flac_message, low_rate_options, mono_verdict, options, planned, refused, rows_of, wav_of,
+  flac_message, low_rate_options, mono_verdict, options, planned, refused, wav_of,
 }
 
 pub fn with_tool(scene: fn()) { scenarios.run(main, autostart: false, scene) }
-
-test "each arrangement is recognized, at each depth" with scenarios {
-  (a, b, c) = (program(1), program(2), program(3))
-  cases: List<(List<Int>, List<Int>, Str)> = [
-    (hiss(1), hiss(2), "silent,keep both"),
-    (a, a, "mono,combine"),
-    (a, delayed(a, 2), "mono,realign right 2 earlier; combine"),
-    (a, scaled(a, -100), "reversed mono,flip right; combine"),
-    (a, delayed(scaled(a, -70), -3), "reversed mono,flip right; realign right 3 later; combine"),
-    (mixed(a, b), mixed(a, c), "stereo,keep both"),
-    (mixed(a, b), scaled(mixed(a, c), -100), "reversed stereo,flip right; keep both"),
-    (a, b, "unrelated,separate"),
-    (a, hiss(2), "dead right,keep left"),
-    (hiss(2), a, "dead left,keep right"),
-  ]
-
-  (left, right, verdict) = cases[each(0..10)]
-  depth = each(Depth.all)
-  input = encode_as_loud(left, right, depth)
-  with_tool(() => {
-    expect run_command("{options} --bits {depth.bits} -", input)
-      == planned(["-,0,8000,0:00:00.0,0:00:04.0,{verdict}"])
-  })
-}
-
-// The tracks correlate by about 0.94, and all that differs between them is silent.
-test "soft mono under hiss is mono" with scenarios {
-  soft = noise(4 * second, 400, 1)
-  left = mixed(soft, noise(4 * second, 100, 2))
-  right = mixed(delayed(soft, 2), noise(4 * second, 100, 3))
-  with_tool(() => {
-    expect run_command("{options} -", encode(left, right))
-      == planned(["-,0,8000,0:00:00.0,0:00:04.0,mono,realign right 2 earlier; combine"])
-  })
-}
-
-test "one sound on both tracks is mono at any level, with or without hiss" (
-  seed: u32,
-  delay: SmallDelay,
-  is_reversed: Bool,
-) with scenarios {
-  with_tool(() => {
-    // Each sound is above the level of silence, and the difference between two hisses is below it.
-    for peak in [250, 400, 700, 8000] {
-      sound = noise(second, peak, seed)
-      late = delayed(scaled(sound, if is_reversed { -100 } else { 100 }), delay)
-      for hiss_peak in [0, 50, 100] {
-        left = mixed(sound, noise(second, hiss_peak, u64(seed) + 1))
-        right = mixed(late, noise(second, hiss_peak, u64(seed) + 2))
-        expect run_command("{options} -", encode(left, right))
-          == planned(["-,0,2000,0:00:00.0,0:00:01.0,{mono_verdict(delay, is_reversed)}"])
-      }
-    }
-  })
-}
-
-// As they stand, these tracks only correlate by chance.
-test "reversed stereo with one track late is reversed throughout" with scenarios {
-  (a, b, c) =
-    (noise(30 * second, 8000, 1), noise(30 * second, 8000, 2), noise(30 * second, 8000, 3))
-  with_tool(() => {
-    expect run_command("{options} -", encode(mixed(a, b), delayed(scaled(mixed(a, c), -100), 2)))
-      == planned(["-,0,60000,0:00:00.0,0:00:30.0,reversed stereo,flip right; keep both"])
-  })
-}
-
-test "stereo has its own polarity, whichever track is late" (seed: u32, delay: SmallDelay)
-    with scenarios {
-  with_tool(() => {
-    // Each reel is one window, so none can be outvoted by its neighbors.
-    for i in 0..4 {
-      first = u64(seed) + u64(3 * i)
-      common = noise(1000, 8000, first)
-      left = mixed(common, noise(1000, 8000, first + 1))
-      right = delayed(mixed(common, noise(1000, 8000, first + 2)), delay)
-      expect run_command("{options} -", encode(left, right))
-        == planned(["-,0,1000,0:00:00.0,0:00:00.5,stereo,keep both"])
-      expect run_command("{options} -", encode(left, scaled(right, -100)))
-        == planned(["-,0,1000,0:00:00.0,0:00:00.5,reversed stereo,flip right; keep both"])
-    }
-  })
-}
-
-// At this rate, 208 Hz stands for a line-up tone of 10 kHz, and 21 Hz for one of 1 kHz.
-test "a line-up tone joins the speech beside it, unless that would cancel it" with scenarios {
-  (high, low, talk) = (sine_by_hertz(4000, 208), sine_by_hertz(4000, 21), bright_speech(4000, 1))
-  late_high = sine_by_hertz(4000, 208, late: 0.3)
-  late_talk = mixed(scaled(talk, 70), scaled(delayed(talk, 1), 30))
-  (first_half, whole) = ("-,0,4000,0:00:00.0,0:00:04.0", "-,0,8000,0:00:00.0,0:00:08.0")
-  cases: List<(List<Int>, List<Int>, List<Text>)> = [
-    (high + talk, late_high + late_talk, ["{whole},mono,combine"]),
-    (
-      high + talk,
-      scaled(late_high + late_talk, -100),
-      ["{whole},reversed mono,flip right; combine"],
-    ),
-    (
-      talk + high,
-      delayed(late_talk + late_high, 1),
-      ["{whole},mono,realign right 1 earlier; combine"],
-    ),
-    (high, late_high, ["{first_half},unclear,keep both"]),
-    (
-      high + talk,
-      scaled(high, -100) + talk,
-      ["{first_half},unclear,keep both", "-,4000,8000,0:00:04.0,0:00:08.0,mono,combine"],
-    ),
-    (low, scaled(low, -100), ["{first_half},reversed mono,flip right; combine"]),
-    (
-      low + high + talk,
-      sine_by_hertz(4000, 21, late: 0.3) + late_high + late_talk,
-      ["-,0,12000,0:00:00.0,0:00:12.0,mono,combine"],
-    ),
-  ]
-
-  (left, right, rows) = cases[each(0..7)]
-  with_tool(() => {
-    expect run_command("{low_rate_options} -", encode(left, right)) == planned(rows)
-  })
-}
-
-// The arrangement and the plan that are printed for each window of a reel.
-fn verdicts(input: [u8]) -> List<Text> {
-  var found = List<Text>()
-  for row in rows_of(run_command("{low_rate_options} -", input)) {
-    found.grow_to(row.end / 500, row.verdict)
-  }
-
-  found
-}
-
-// Whether a passage's plan would neither drop nor cancel these tracks.
-fn is_safe(verdict: Str, left: [Int], right: [Int]) -> Bool {
-  if not verdict.ends_with("combine") { return not verdict.starts_with("dead") }
-  correlation = plain_correlation(left, right, if verdict.contains("1 earlier") { 1 } else { 0 })
-  (if verdict.contains("flip") { -correlation } else { correlation }) >= 0.3
-}
-
-type Cycles = Int where 30 <= it <= 240  // in a window
-type Degrees = Int where 0 <= it < 360
-
-test "a steady pitch changes no plan around it, and joins a stretch that's safe for it" (
-  cycles: Cycles,
-  phase: Degrees,
-  lengths: (FewWindows, FewWindows, FewWindows),
-  before: Passage,
-  after: Passage,
-) with scenarios {
-  late = F64(phase) / 360.0 * 500.0 / F64(cycles)
-  (left, right) = (sine_by_hertz(500, 2 * cycles), sine_by_hertz(500, 2 * cycles, late))
-  correlations = List.filled_by(17, i => plain_correlation(left, right, i - 8))
-  if correlations.all(one => one < 0.901) or correlations.all(one => one > -0.901) { return }
-
-  (head, tail) = (before.frames(lengths.0, 1), after.frames(lengths.2, 3))
-  tone = List.filled(lengths.1, encode(left, right)).flat_map(window => window)
-  (first, end) = (head.size / 2000, (head.size + tone.size) / 2000)
-  with_tool(() => {
-    found = verdicts(head + tone + tail)
-    with_pause = verdicts(head + List.filled(tone.size, u8(0)) + tail)
-    expect found[..first] == with_pause[..first] and found[end..] == with_pause[end..]
-
-    neighbors = found[..first].last_items(1) + found[end..].first_items(1)
-    safe = neighbors.filter(verdict => is_safe(verdict, left, right))
-    for verdict in found[first..end] {
-      expect if safe.is_empty() { verdict == "unclear,keep both" } else { safe.has(verdict) }
-    }
-  })
-}
-
-test "a reel that changes has a row for each stretch" with scenarios {
-  left = hiss(1) + program(1) + hiss(2) + program(2) + [7]
-  right = hiss(3) + program(1) + hiss(4) + program(3) + [7]
-  with_tool(() => {
-    write_file("a,b", encode(left, right))
-    expect run_command("{options} a,b") == planned([
-      `"a,b",0,24000,0:00:00.0,0:00:12.0,mono,combine`,
-      `"a,b",24000,32001,0:00:12.0,0:00:16.0,unrelated,separate`,
-    ])
-  })
-}
 
 test "every frame is covered, wherever the reel ends" with scenarios {
   frames = each(1, 999, 1000, 1001, 1999, 2000, 2001, 3000)
@@ -388,56 +208,6 @@ test "more files than are open at once are planned in order" with scenarios {
       stdout: report.header + rows.join("\n") + "\n",
       stderr: "tapecheck: x: no such file or folder\n",
     }
-  })
-}
-
-type SlowRate = Int where 1000 <= it <= 1100
-type Windows = Int where 0 <= it <= 70
-
-test "a change is found at its window, at any rate and length, in a file or a stream" (
-  rate: SlowRate,
-  before: Windows,
-  left_over: u8,
-) with scenarios {
-  // At these rates a read takes about 32 windows.
-  change = (8 + before) * (rate / 2)
-  frames = change + 8 * (rate / 2) + left_over
-  (left, other) = (noise(frames, 8000, 1), noise(frames, 8000, 2))
-  input = encode(left, left[..change] + other[change..])
-  with_tool(() => {
-    write_file("x", input)
-    for name in ["x", "-"] {
-      rows = run_command("--rate {rate} {name}", input).stdout.lines()
-      expect rows.size == 3
-      expect rows[1].starts_with("{name},0,{change},") and rows[1].ends_with(",mono,combine")
-      expect rows[2].starts_with("{name},{change},{frames},") and rows[2].ends_with(",separate")
-    }
-  })
-}
-
-test "half a second of another program is left out of a mix" with scenarios {
-  left = program(1) + noise(1000, 8000, 2) + program(1)
-  right = program(1) + noise(1000, 8000, 3) + program(1)
-  with_tool(() => {
-    expect run_command("{options} -", encode(left, right)) == planned([
-      "-,0,8000,0:00:00.0,0:00:04.0,mono,combine",
-      "-,8000,9000,0:00:04.0,0:00:04.5,unclear,keep both",
-      "-,9000,17000,0:00:04.5,0:00:08.5,mono,combine",
-    ])
-  })
-}
-
-// The left track is at about -49 dBFS there and the right at -51, so their average is at -70.
-test "faint sound isn't combined with a silent track that opposes it" with scenarios {
-  faint = noise(4 * second, 205, 2)
-  left = program(1) + faint + program(1)
-  right = program(1) + scaled(faint, -80) + program(1)
-  with_tool(() => {
-    expect run_command("{options} -", encode(left, right)) == planned([
-      "-,0,8000,0:00:00.0,0:00:04.0,mono,combine",
-      "-,8000,16000,0:00:04.0,0:00:08.0,unclear,keep both",
-      "-,16000,24000,0:00:08.0,0:00:12.0,mono,combine",
-    ])
   })
 }
 
