@@ -1,6 +1,5 @@
 // These tests run the real main on a simulated machine, at a low rate to keep the reels small.
 import sim
-import system { FakeDisk, FakeEnv, FakeLog, FakeStdin, FakeStdout }
 import server/scenarios {
   CommandResult, check_concurrent, main_host, read_file_bytes, run_command, start_command,
   write_file,
@@ -13,50 +12,19 @@ import ./signals {
 import ./wav
 import ./end_to_end/reels { FewWindows, Passage, SmallDelay, hiss, program, reel_of }
 import ./end_to_end/runs {
-  aiff_message, brief_rows, copy_options, expect_copies_as_printed, few_delays_options, files_in,
-  flac_message, low_rate_options, mono_verdict, options, planned, refused, wav_of,
+  brief_rows, copy_options, expect_copies_as_printed, files_in, flac_message, low_rate_options,
+  mono_verdict, options, planned, refused, wav_of,
 }
 
 pub fn with_tool(scene: fn()) { scenarios.run(main, autostart: false, scene) }
 
-test "every frame is covered, wherever the reel ends" with scenarios {
-  frames = each(1, 999, 1000, 1001, 1999, 2000, 2001, 3000)
-  with_tool(() => {
-    result = run_command("{options} -", encode(level(frames, 0), level(frames, 0)))
-    expect result.stdout.lines().size == 2 and result.stdout.contains("\n-,0,{frames},")
-  })
-}
+// This is for tests that provide their own fakes.
+pub fn run_main() -> u8 { main() }
 
 test "--silence sets what counts as sound" with scenarios {
   with_tool(() => {
     expect run_command("{options} --silence -70 -", encode(hiss(1), hiss(2)))
       == planned(["-,0,8000,0:00:00.0,0:00:04.0,unrelated,separate"])
-  })
-}
-
-test "a reel that can't be read whole gets no plan" with scenarios {
-  with_tool(() => {
-    expect run_command("x") == refused("x: no such file or folder")
-    expect run_command("-") == refused("-: there are no samples")
-    expect run_command("{options} -", encode(program(1), program(1)) + [0, 0])
-      == refused("-: the last frame is incomplete: check --bits, and that the file is whole")
-    expect run_command("-", "RIFF1234WAVEfmt ")
-      == refused("-: this is a WAV file, and only raw samples can be read")
-  })
-}
-
-test "reels are planned in order, and a bad one doesn't stop the rest" with scenarios {
-  with_tool(() => {
-    write_file("long", encode(program(1) + program(2), program(3) + program(4)))
-    write_file("short", encode([0], [0]))
-    plans = planned([
-      "long,0,16000,0:00:00.0,0:00:08.0,unrelated,separate",
-      "-,0,8000,0:00:00.0,0:00:04.0,mono,combine",
-      "short,0,1,0:00:00.0,0:00:00.0,silent,keep both",
-    ])
-
-    expect run_command("{options} long x - short", encode(program(1), program(1)))
-      == CommandResult { ..plans, exit_code: 1, stderr: "tapecheck: x: no such file or folder\n" }
   })
 }
 
@@ -73,141 +41,6 @@ test "lost output exits with 3" with scenarios {
     process = start_command("reel")
     process.close_output()
     expect process.wait_for_exit(1m) == 3
-  })
-}
-
-test "a file that's read in parts gets the same plan as a stream" with scenarios {
-  frames = each(999, 1000, 16_501, 63_999, 64_000, 64_499, 64_500, 129_001)
-  (left, other) = (noise(frames, 8000, 1), noise(frames, 8000, 2))
-  right = List.filled_by(frames, i => if i < 9000 or i > 64_200 { left[i] } else { other[i] })
-  depth = each(Depth.all)
-  input = encode_as_loud(left, right, depth)
-  with_tool(() => {
-    write_file("x", input)
-    streamed = run_command("{few_delays_options} --bits {depth.bits} -", input).stdout
-    expect streamed.contains(",{frames},")
-    expect run_command("{few_delays_options} --bits {depth.bits} x")
-      == CommandResult { stdout: streamed.replace("\n-,", "\nx,") }
-  })
-}
-
-test "a long file with a flaw gets no plan" with scenarios {
-  sound = encode(program(1), program(1))
-  with_tool(() => {
-    write_file("x", sound + [0, 0])
-    expect run_command("{options} x")
-      == refused("x: the last frame is incomplete: check --bits, and that the file is whole")
-    write_file("x", concat(["RIFF1234WAVE", sound]))
-    expect run_command("{options} x")
-      == refused("x: this is a WAV file, and only raw samples can be read")
-  })
-}
-
-fn wave64_guid() -> List<u8> {
-  concat(["riff", [0x2e, 0x91, 0xcf, 0x11, 0xa5, 0xd6, 0x28, 0xdb, 0x04, 0xc1, 0, 0]])
-}
-
-test "a big-endian WAV file and a Wave64 file are refused" with scenarios {
-  header = each(concat(["RIFX1234WAVE"]), wave64_guid())
-  with_tool(() => {
-    write_file("x", header + encode(program(1), program(1)))
-    expect run_command("{options} x")
-      == refused("x: this is a WAV file, and only raw samples can be read")
-  })
-}
-
-test "AIFF and FLAC files are refused, and the other reels are planned" with scenarios {
-  sound = encode(program(1), program(1))
-  with_tool(() => {
-    write_file("a.aiff", concat(["FORM0000AIFF", sound]))
-    write_file("b.aifc", concat(["FORM0000AIFC", sound]))
-    write_file("form.raw", concat(["FORM", sound[4..]]))
-    expect run_command("{options} a.aiff b.aifc form.raw") == CommandResult {
-      ..planned(["form.raw,0,8000,0:00:00.0,0:00:04.0,mono,combine"]),
-      exit_code: 1,
-      stderr: "tapecheck: a.aiff: {aiff_message}\ntapecheck: b.aifc: {aiff_message}\n",
-    }
-
-    expect run_command("{options} -", concat(["fLaC", sound])) == refused("-: {flac_message}")
-  })
-}
-
-// The first bytes of each form of WAV file.
-fn wav_starts(size: u32) -> List<List<u8>> {
-  ["RIFF", "RIFX", "RF64", "BW64"].map(tag => concat([tag, size.le_bytes(), "WAVE"]))
-    + [concat([wave64_guid(), size.le_bytes(), [0, 0, 0, 0], "wave"])]
-}
-
-test "every form of WAV is refused, but samples that only begin like one aren't" (
-  size: u32,
-  is_long: Bool,
-  depth: Depth,
-) with scenarios {
-  samples = List.filled(if is_long { 12_000 } else { 12 }, u8(0))
-  with_tool(() => {
-    for start in wav_starts(size) {
-      for name in ["x", "-"] {
-        command = "{few_delays_options} --bits {depth.bits} {name}"
-        (wav, raw) = (start + samples, concat([start[..4], samples[4..]]))
-        write_file("x", wav)
-        expect run_command(command, wav)
-          == refused("{name}: this is a WAV file, and only raw samples can be read")
-        write_file("x", raw)
-        expect run_command(command, raw) is CommandResult { exit_code: 0, stderr: "", .. }
-      }
-    }
-  })
-}
-
-test "an AIFF or FLAC header is refused at any length, but samples one byte from it aren't" (
-  size: u32,
-  tail: List<u8>,
-  depth: Depth,
-) with scenarios {
-  headers = [
-    (concat(["FORM", size.be_bytes(), "AIFF"]), aiff_message),
-    (concat(["FORM", size.be_bytes(), "AIFC"]), aiff_message),
-    (concat(["fLaC"]), flac_message),
-  ]
-
-  with_tool(() => {
-    for (header, message) in headers {
-      // The last of these has whole frames, and as a file it's long enough to be cut into parts.
-      long = header + List.filled(6000 - header.size, u8(0))
-      for name in ["x", "-"] {
-        command = "{few_delays_options} --bits {depth.bits} {name}"
-        for bytes in [header, header + tail, long] {
-          write_file("x", bytes)
-          expect run_command(command, bytes) == refused("{name}: {message}")
-        }
-
-        // Any four bytes may follow FORM.
-        for at in [0, 1, 2, 3, 8, 9, 10, 11].filter(at => at < header.size) {
-          raw = concat([long[..at], [long[at] ^ 0x20], long[at + 1..]])
-          write_file("x", raw)
-          expect run_command(command, raw) is CommandResult { exit_code: 0, stderr: "", .. }
-        }
-      }
-    }
-  })
-}
-
-test "more files than are open at once are planned in order" with scenarios {
-  with_tool(() => {
-    var names = "", rows = List<Text>()
-    for i in 0..70 {
-      write_file("r{i}", List.filled(4 * (1000 + i), u8(0)))
-      names.add(" r{i}")
-      rows.push("r{i},0,{1000 + i},0:00:00.0,0:00:01.0,silent,keep both")
-    }
-
-    names.add(" x r0")
-    rows.push(rows[0])
-    expect run_command("{few_delays_options}{names}") == CommandResult {
-      exit_code: 1,
-      stdout: report.header + rows.join("\n") + "\n",
-      stderr: "tapecheck: x: no such file or folder\n",
-    }
   })
 }
 
@@ -232,37 +65,6 @@ test "by default, silence ends at -50 dBFS, at each depth" with scenarios {
   with_tool(() => {
     expect run_command("{options} --bits {depth.bits} -", encode(square, square, depth))
       == planned(["-,0,1000,0:00:00.0,0:00:00.5,{verdict}"])
-  })
-}
-
-const killed = 137  // the exit code when the simulation kills the program
-
-// The first reel has two parts, and they and the other reels are read at the same time.
-test "whatever fails, and in any order, a reel gets its own whole plan or none" with scenarios {
-  set_time_limit(120s)
-  burst = noise(500, 8000, 1)
-  quiet = List.filled(4 * 64_000, u8(0))
-  plans = [
-    "a,0,64500,0:00:00.0,0:01:04.5,mono,combine\n",
-    "b,0,1000,0:00:00.0,0:00:01.0,unrelated,separate\n",
-    "c,0,500,0:00:00.0,0:00:00.5,dead right,keep left\n",
-  ]
-
-  with_tool(() => {
-    write_file("a", quiet + encode(burst, burst))
-    write_file("b", encode(noise(1000, 8000, 1), noise(1000, 8000, 2)))
-    write_file("c", encode(burst, level(500, 0)))
-    result = simulate(() => run_command("--rate 1000 --max-delay 0 a b c"))
-    read = plans.filter(plan => not result.stderr.contains("tapecheck: {plan[..1]}: "))
-    whole = report.header + read.join("")
-    if result.exit_code == killed {
-      expect whole.starts_with(result.stdout)
-    } else if result.stderr.contains(`the plan is incomplete: "standard output"`) {
-      expect result.exit_code == 3 and whole.starts_with(result.stdout)
-    } else {
-      expect result.stdout == whole
-      expect result.exit_code == if read.size == plans.size { 0 } else { 1 }
-    }
   })
 }
 
@@ -727,72 +529,6 @@ test "short mono keeps its row where folding would add or remove its flip" with 
     expect brief_rows(fold_options, reel_of([(:reversed_stereo, 10_000), (:reversed_mono, 8000)]))
       == ["18000,reversed stereo,flip right; keep both"]
   })
-}
-
-// `reads` has the number of bytes that each read gave.
-data FakeRun { result: CommandResult, copy_sizes: List<Int>, reads: List<Int> }
-
-// Runs main on two blank reels, x with this many frames and y with one. The first reads are given
-// these answers, which takes plain fakes and not a scenario.
-fn run_with_reads(arguments: Str, frames: Size, answers: [Int]) -> FakeRun {
-  env = FakeEnv { arguments: arguments.words().map(word => Text(word)), trusts_arguments: true }
-  with Fs, Disk, FileInfo, FileControl = FakeDisk.new(),
-      Env = take env,
-      Log = FakeLog.new(),
-      Stdin = FakeStdin.new([0, 0, 0, 0]),
-      Stdout = FakeStdout.new() {
-    Fs.files["x"] = List.filled(4 * frames, u8(0))
-    Fs.files["y"] = [0, 0, 0, 0]
-    for count in answers { Disk.read_at_yielding.answer_next(:ok(count)) }
-    exit_code = main()
-    stderr = Log.lines.map(line => Text("{line}\n")).join("")
-    FakeRun {
-      result: CommandResult { exit_code, stdout: Stdout.out.utf8_lossy(), stderr },
-      copy_sizes: Fs.files.filter_map((path, bytes) => {
-        if path.starts_with("out/") { some(Int(bytes.size)) } else { none }
-      }),
-      reads: Disk.read_at_yielding.calls.filter_map(call => {
-        if call.result is some(:ok(count)) { some(count) } else { none }
-      }),
-    }
-  }
-}
-
-test "a reel is refused if a read wrongly reports its end" {
-  run = run_with_reads("--copies out x y", 240_000, [4096, 0])
-  expect run.result == CommandResult {
-    ..planned(["y,0,1,0:00:00.0,0:00:00.0,silent,keep both"]),
-    exit_code: 1,
-    stderr: "tapecheck: x: reading it gave fewer bytes than its size\n",
-  }
-
-  expect run.copy_sizes == [48]
-}
-
-type SomeFrames = Int where 1 <= it <= 9000
-
-// A file is read in parts, or whole if it's short, is copied, or is named beside a stream.
-test "whichever read ends early, a reel gets its whole plan and copy, or is refused" (
-  frames: SomeFrames,
-  share: u8,
-) {
-  arguments = "--rate 1000 --max-delay 0 " + each("x", "x -", "--copies out x")
-  clean = run_with_reads(arguments, frames, [])
-  expect clean.result.stdout.contains("\nx,0,{frames},") and not clean.reads.is_empty()
-
-  other_rows = clean.result.stdout.lines().filter(row => not row.starts_with("x,"))
-  for i, count in clean.reads {
-    // The second answer is for a reader that asks again.
-    for ending in [[0, 0], [count * share / 256, 0]] {
-      run = run_with_reads(arguments, frames, clean.reads[..i] + ending)
-      if run.result.exit_code == 0 {
-        expect run.result == clean.result and run.copy_sizes == clean.copy_sizes
-      } else {
-        expect run.result.exit_code == 1 and run.result.stderr.starts_with("tapecheck: x: ")
-        expect run.result.stdout.lines() == other_rows and run.copy_sizes.is_empty()
-      }
-    }
-  }
 }
 
 // Two channels at 48 kHz, which roll off their bass at `corners` and have their own hiss.
