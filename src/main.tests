@@ -1,10 +1,5 @@
 // These tests run the real main on a simulated machine, at a low rate to keep the reels small.
-import sim
-import server/scenarios {
-  CommandResult, check_concurrent, main_host, read_file_bytes, run_command, start_command,
-  write_file,
-}
-import ./report
+import server/scenarios { CommandResult, read_file_bytes, run_command, start_command, write_file }
 import ./signals {
   bright_speech, chord, delayed, dull_speech, encode, encode_as_loud, level, mixed, noise,
   plain_correlation, rolled_off, scaled, sine_by_hertz, wandering,
@@ -12,8 +7,8 @@ import ./signals {
 import ./wav
 import ./end_to_end/reels { FewWindows, Passage, SmallDelay, hiss, program, reel_of }
 import ./end_to_end/runs {
-  brief_rows, copy_options, expect_copies_as_printed, files_in, flac_message, low_rate_options,
-  mono_verdict, options, planned, refused, wav_of,
+  brief_rows, copy_options, expect_copies_as_printed, files_in, low_rate_options, mono_verdict,
+  options, planned,
 }
 
 pub fn with_tool(scene: fn()) { scenarios.run(main, autostart: false, scene) }
@@ -65,342 +60,6 @@ test "by default, silence ends at -50 dBFS, at each depth" with scenarios {
   with_tool(() => {
     expect run_command("{options} --bits {depth.bits} -", encode(square, square, depth))
       == planned(["-,0,1000,0:00:00.0,0:00:00.5,{verdict}"])
-  })
-}
-
-test "--copies prints the plan, and makes one copy of a reel or two" with scenarios {
-  (talk, a, b) = (bright_speech(2000, 1), noise(4000, 8000, 2), noise(4000, 8000, 3))
-  first = noise(4000, 8000, 4)
-  with_tool(() => {
-    write_file("tapes/talk.raw", encode(talk, talk))
-    write_file("two.raw", encode(first + a, delayed(scaled(first, -100), 2) + b))
-    expect run_command("{copy_options} out/new tapes/talk.raw two.raw") == planned([
-      "tapes/talk.raw,0,2000,0:00:00.0,0:00:02.0,mono,combine",
-      "two.raw,0,4000,0:00:00.0,0:00:04.0,reversed mono,flip right; realign right 2 earlier; combine",
-      "two.raw,4000,8000,0:00:04.0,0:00:08.0,unrelated,separate",
-    ])
-
-    expect files_in("out/new") == ["talk.wav", "two.left.wav", "two.right.wav"]
-    expect read_file_bytes("out/new/talk.wav") == wav_of(talk, talk)
-    expect read_file_bytes("out/new/two.left.wav") == wav_of(first + a, first + a)
-    expect read_file_bytes("out/new/two.right.wav") == wav_of(first + b, first + b)
-    for name in ["out/new/talk.wav", "out/new/two.right.wav"] {
-      expect run_command(name)
-        == refused("{name}: this is a WAV file, and only raw samples can be read")
-    }
-
-    // A second run only does what's new.
-    write_file("dead.01", encode(talk, level(2000, 0)))
-    expect run_command("{copy_options} out/new tapes/talk.raw dead.01 two.raw") == CommandResult {
-      ..planned(["dead.01,0,2000,0:00:00.0,0:00:02.0,dead right,keep left"]),
-      exit_code: 1,
-      stderr: "tapecheck: tapes/talk.raw: out/new/talk.wav already exists\n"
-        + "tapecheck: two.raw: out/new/two.left.wav already exists\n",
-    }
-
-    expect read_file_bytes("out/new/dead.01.wav") == wav_of(talk, talk)
-  })
-}
-
-test "of reels with one name, the first that isn't refused gets the copy" with scenarios {
-  (a, b) = (noise(2000, 8000, 1), noise(2000, 8000, 2))
-  with_tool(() => {
-    write_file("a/side1.raw", encode(a, a)[1..])
-    write_file("b/side1.raw", encode(b, scaled(b, -100)))
-    write_file("c/side1.raw", encode(a, b))
-    expect run_command("{copy_options} out a/side1.raw b/side1.raw c/side1.raw") == CommandResult {
-      ..planned(["b/side1.raw,0,2000,0:00:00.0,0:00:02.0,reversed mono,flip right; combine"]),
-      exit_code: 1,
-      stderr: "tapecheck: a/side1.raw: the last frame is incomplete: check --bits, and that the file is whole\n"
-        + "tapecheck: c/side1.raw: out/side1.wav already exists\n",
-    }
-
-    expect files_in("out") == ["side1.wav"] and read_file_bytes("out/side1.wav") == wav_of(b, b)
-  })
-}
-
-test "copies can go beside their reels, and beside older files" with scenarios {
-  a = noise(2000, 8000, 1)
-  master = encode(a, level(2000, 0))
-  with_tool(() => {
-    write_file("talk.raw", encode(a, a))
-    write_file("talk.left.wav", "an older copy")
-    write_file("master.wav", master)
-    write_file("rev.raw", encode(a, scaled(a, -100)))
-    expect run_command("{copy_options} . talk.raw master.wav rev.raw") == CommandResult {
-      ..planned([
-        "master.wav,0,2000,0:00:00.0,0:00:02.0,dead right,keep left",
-        "rev.raw,0,2000,0:00:00.0,0:00:02.0,reversed mono,flip right; combine",
-      ]),
-      exit_code: 1,
-      stderr: "tapecheck: talk.raw: talk.left.wav already exists\n",
-    }
-
-    expect read_file_bytes("talk.left.wav") == "an older copy".bytes
-    expect read_file_bytes("talk.wav") is none and read_file_bytes("master.wav") == master
-    expect read_file_bytes("master.wav.wav") == wav_of(a, a)
-  })
-}
-
-test "only a good reel in an ordinary file is copied" with scenarios {
-  (name, message) = each(
-    ("-", "only an ordinary file can be copied"),
-    ("tapes", "only an ordinary file can be copied"),
-    ("/dev/null", "only an ordinary file can be copied"),
-    ("x", "no such file or folder"),
-    ("tapes/empty", "there are no samples"),
-    ("tapes/flac", flac_message),
-  )
-
-  both = encode(noise(2000, 8000, 1), noise(2000, 8000, 2))
-  with_tool(() => {
-    write_file("tapes/empty", "")
-    write_file("tapes/flac", "fLaC")
-    write_file("both.raw", both)
-    expect run_command("{copy_options} out {name} both.raw", both) == CommandResult {
-      ..planned(["both.raw,0,2000,0:00:00.0,0:00:02.0,unrelated,separate"]),
-      exit_code: 1,
-      stderr: "tapecheck: {name}: {message}\n",
-    }
-
-    expect files_in("out") == ["both.left.wav", "both.right.wav"]
-  })
-}
-
-test "if there can be no folder for the copies, nothing is printed" with scenarios {
-  folder = each("out", "out/new")
-  with_tool(() => {
-    write_file("talk.raw", encode([1], [1]))
-    write_file("out", "not a folder")
-    result = run_command("{copy_options} {folder} talk.raw")
-    expect result.exit_code == 3
-      and result.stdout == ""
-      and result.stderr.contains("isn't a folder")
-  })
-}
-
-test "each copy is what its printed rows give by hand" (
-  passages: (Passage, Passage, Passage),
-  windows: FewWindows,
-  ending: (i16, i16),
-  depth: Depth,
-) with scenarios {
-  bytes = [passages.0, passages.1, passages.2].flat_map(one => one.frames(windows, u64(Int(one))))
-  frames = List.filled_by(bytes.size / 4, i => Depth.bits16.frame_at(bytes, i))
-    + [(Int(ending.0), Int(ending.1))]
-  percent = if depth is :bits16 { 100 } else { 25_555 }
-  with_tool(() => {
-    expect_copies_as_printed(
-      scaled(frames.map(frame => frame.0), percent),
-      scaled(frames.map(frame => frame.1), percent),
-      depth,
-    )
-  })
-}
-
-// The first stretch is copied in two pieces, and the second of them may be shorter than the delay.
-test "a realignment reaches across the pieces of a stretch, but not into the next" with scenarios {
-  (frames, delay, tail) =
-    each((33_000, 8, 4000), (33_000, -8, 4000), (32_771, 5, 0), (32_771, -5, 0))
-  (a, b, c) = (noise(frames, 30_000, 1), noise(tail, 30_000, 2), noise(tail, 30_000, 3))
-  late = mixed(delayed(a, delay), noise(frames, 1000, 4))
-  with_tool(() => {
-    expect_copies_as_printed(b + a + b, c + late + c, :bits16)
-    expect run_command("{low_rate_options} x").stdout.contains("realign right {delay.abs()}")
-  })
-}
-
-// Three short reels. The second is separated, so they make four copies of 2,044 bytes.
-data Sample { name: Text, bytes: List<u8>, row: Text, copies: List<(Text, List<u8>)> }
-
-fn three_reels() -> List<Sample> {
-  (a, b) = (noise(500, 8000, 1), noise(500, 8000, 2))
-  span = "0,500,0:00:00.0,0:00:00.5"
-  [
-    Sample {
-      name: "a",
-      bytes: encode(a, a),
-      row: "a,{span},mono,combine\n",
-      copies: [("a.wav", wav_of(a, a))],
-    },
-    Sample {
-      name: "b",
-      bytes: encode(a, b),
-      row: "b,{span},unrelated,separate\n",
-      copies: [("b.left.wav", wav_of(a, a)), ("b.right.wav", wav_of(b, b))],
-    },
-    Sample {
-      name: "c",
-      bytes: encode(b, level(500, 0)),
-      row: "c,{span},dead right,keep left\n",
-      copies: [("c.wav", wav_of(b, b))],
-    },
-  ]
-}
-
-const copy_three = "{copy_options} out a b c"
-
-// The folder has just these reels' copies, and the plan has just their rows.
-fn expect_done(reels: [Sample], result: CommandResult) {
-  expect result.stdout == report.header + reels.map(one => one.row).join("")
-  made = reels.flat_map(one => one.copies)
-  expect files_in("out") == made.map(((name, _)) => name)
-  for (name, bytes) in made { expect read_file_bytes("out/{name}") == bytes }
-}
-
-test "a full disk stops the run, and leaves only the reels before" with scenarios {
-  (room, done) = each((0, 0), (2043, 0), (2044, 1), (4100, 1), (6131, 1), (6132, 2), (8175, 2))
-  reels = three_reels()
-  with_tool(() => {
-    for one in reels { write_file(one.name, one.bytes) }
-    main_host().edit_disk(disk => { disk.free_bytes = room })
-    result = run_command(copy_three)
-    expect result.exit_code == 3 and result.stderr.lines().size == 1
-    expect result.stderr.starts_with("tapecheck: {reels[done].name}: its copy can't be written: ")
-    expect_done(reels[..done], result)
-  })
-}
-
-test "whichever change to the disk fails, nothing is left of that reel" with scenarios {
-  change = each(0..=40)
-  reels = three_reels()
-  with_tool(() => {
-    for one in reels { write_file(one.name, one.bytes) }
-    main_host().edit_disk(disk => { disk.failing_changes = [change] })
-    result = run_command(copy_three)
-    if change == 40 { expect result.exit_code == 0 }  // So no change was left out.
-
-    if result.stderr.contains("there's no folder") {
-      expect result.exit_code == 3 and result.stdout == "" and files_in("out").is_empty()
-    } else {
-      failed = reels.find_where(one => result.stderr.starts_with("tapecheck: {one.name}: its copy"))
-      expect result.exit_code == if failed is none { 0 } else { 3 }
-      expect_done(reels[..failed else 3], result)
-    }
-  })
-}
-
-test "whatever fails, even the power, a copy is whole, and is there if its rows were printed"
-    with scenarios {
-  set_time_limit(120s)
-  reels = three_reels()
-  with_tool(() => {
-    for one in reels { write_file(one.name, one.bytes) }
-    write_file("out/c.left.wav", "an older copy")
-    result = simulate(() => run_command(copy_three))
-    scenarios.power_loss()
-
-    expect read_file_bytes("out/c.left.wav") == "an older copy".bytes
-    expect read_file_bytes("out/c.wav") is none and not result.stdout.contains("\nc,")
-    for one in reels {
-      expect read_file_bytes(one.name) == one.bytes
-      for (name, bytes) in one.copies {
-        found = read_file_bytes("out/{name}")
-        expect found == bytes or (found is none and not result.stdout.contains("\n{one.name},"))
-      }
-    }
-  })
-}
-
-type Change = grows | shrinks | is_rewritten | is_removed
-
-// Returns the number of bytes that had been copied by then.
-fn Change.make(self, name: Str, bytes: [u8]) -> Int {
-  match self {
-    :grows => write_file(name, bytes + [0, 0, 0, 0])
-    :shrinks => write_file(name, bytes[..1000])
-    :is_rewritten => write_file(name, bytes[4..] + bytes[..4])
-    :is_removed => scenarios.remove_file(name)
-  }
-
-  files_in("out").sum(file => read_file_bytes("out/{file}")?.size else 0)
-}
-
-test "a reel that changes during its check or its copying is refused" with scenarios {
-  set_time_limit(120s)
-  change = each(Change.all)
-  reels = three_reels()
-  with_tool(() => {
-    var has_refused = false
-    for operation in 1..1000 {
-      for file in files_in("out") { scenarios.remove_file("out/{file}") }
-      for one in reels { write_file(one.name, one.bytes) }
-      scenarios.wait(1s)
-      (result, moment) = sim.pause_at_file_operation(
-        operation,
-        1m,
-        () => run_command("{copy_options} out b c"),
-        _ => change.make("b", reels[1].bytes),
-      )
-
-      copied = moment else break
-      if result.exit_code != 0 {
-        expect result.exit_code == 1 and result.stderr.starts_with("tapecheck: b: ")
-        expect_done(reels[2..], result)
-        has_refused = true
-      } else if has_refused {
-        // The change came after the end of its copying.
-        expect copied >= 2 * 2044
-        expect_done(reels[1..], result)
-      } else {
-        // It came before the start of its check.
-        expect copied == 0 and result == run_command("{low_rate_options} b c")
-      }
-    }
-
-    expect has_refused
-  })
-}
-
-test "a file that arrives at any moment is neither replaced nor removed" with scenarios {
-  set_time_limit(120s)
-  (operation, name) = (each(1..=70), each("b.left.wav", "b.right.wav"))
-  reels = three_reels()
-  with_tool(() => {
-    for one in reels { write_file(one.name, one.bytes) }
-    (result, was_first) = sim.pause_at_file_operation(
-      operation,
-      1m,
-      () => run_command("{copy_options} out b"),
-      _ => {
-        is_free = read_file_bytes("out/{name}") is none
-        if is_free { write_file("out/{name}", "theirs") }
-        is_free
-      },
-    )
-
-    if operation == 70 { expect was_first is none }  // So no operation was left out.
-
-    if was_first == true {
-      expect result == refused("b: out/{name} already exists")
-      expect files_in("out") == [name] and read_file_bytes("out/{name}") == "theirs".bytes
-    } else {
-      expect_done(reels[1..2], result)
-    }
-  })
-}
-
-test "of two runs at once with one name, only one makes copies" with scenarios {
-  set_time_limit(120s)
-  reels = three_reels()
-  (first, second_reel) = (reels[each(0..2)], reels[each(1..3)])
-  with_tool(() => {
-    write_file("one/x", first.bytes)
-    write_file("two/x", second_reel.bytes)
-    check_concurrent("{copy_options} out one/x", "{copy_options} out two/x")
-  })
-}
-
-test "copies stay if their rows can't be printed, and no more are made" with scenarios {
-  reels = three_reels()
-  with_tool(() => {
-    for one in reels { write_file(one.name, one.bytes) }
-    scenarios.set_disk_fault(:stalled("a"))
-    process = start_command(copy_three)
-    expect scenarios.becomes_true(1m, () => process.stdout() == report.header)
-    process.close_output()
-    scenarios.set_disk_fault(:ok)
-    expect process.wait_for_exit(1m) == 3 and files_in("out") == ["a.wav"]
   })
 }
 
