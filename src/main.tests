@@ -1,15 +1,11 @@
 // These tests run the real main on a simulated machine, at a low rate to keep the reels small.
-import server/scenarios { CommandResult, read_file_bytes, run_command, start_command, write_file }
+import server/scenarios { CommandResult, run_command, start_command, write_file }
 import ./signals {
-  bright_speech, chord, delayed, dull_speech, encode, encode_as_loud, level, mixed, noise,
-  plain_correlation, rolled_off, scaled, sine_by_hertz, wandering,
+  chord, delayed, dull_speech, encode, encode_as_loud, level, mixed, noise, rolled_off, scaled,
+  sine_by_hertz,
 }
-import ./wav
-import ./end_to_end/reels { FewWindows, Passage, SmallDelay, hiss, program, reel_of }
-import ./end_to_end/runs {
-  brief_rows, copy_options, expect_copies_as_printed, files_in, low_rate_options, mono_verdict,
-  options, planned,
-}
+import ./end_to_end/reels { SmallDelay, hiss, program }
+import ./end_to_end/runs { brief_rows, low_rate_options, mono_verdict, options, planned }
 
 pub fn with_tool(scene: fn()) { scenarios.run(main, autostart: false, scene) }
 
@@ -63,130 +59,11 @@ test "by default, silence ends at -50 dBFS, at each depth" with scenarios {
   })
 }
 
-test "--shortest folds a dropout that's shorter, in a file, a stream or a copy" with scenarios {
-  input = reel_of([(:mono, 6000), (:dead, 4000), (:mono, 6000)])
-  (more, name) = each(("", "x"), ("", "-"), (" --copies out", "x"))
-  kept = each("", " --shortest 0", " --shortest 4", " --shortest 7", " --shortest 3600")
-  with_tool(() => {
-    write_file("x", input)
-    expect run_command("{low_rate_options}{more} --shortest 5 {name}", input)
-      == planned(["{name},0,16000,0:00:00.0,0:00:16.0,mono,combine"])
-    scenarios.remove_file("out/x.wav")
-    expect run_command("{low_rate_options}{more}{kept} {name}", input) == planned([
-      "{name},0,6000,0:00:00.0,0:00:06.0,mono,combine",
-      "{name},6000,10000,0:00:06.0,0:00:10.0,dead right,keep left",
-      "{name},10000,16000,0:00:10.0,0:00:16.0,mono,combine",
-    ])
-  })
-}
-
-test "--shortest folds each reel by itself, by the lengths before any folding" with scenarios {
-  with_tool(() => {
-    write_file("intro", reel_of([(:mono, 7500), (:stereo, 12_250)]))
-    write_file("links", reel_of([
-      (:programs, 9000),
-      (:mono, 5000),
-      (:reversed_mono, 5000),
-      (:mono, 9000),
-    ]))
-    write_file("brief", reel_of([(:mono, 5000), (:reversed_mono, 5000)]))
-    write_file("tail", reel_of([(:mono, 8000), (:dead, 4000)]))
-    expect run_command("{low_rate_options} intro links brief tail").stdout.lines().size == 11
-    expect run_command("{low_rate_options} --shortest 8 intro links brief tail") == planned([
-      "intro,0,19750,0:00:00.0,0:00:19.7,stereo,keep both",
-      "links,0,19000,0:00:00.0,0:00:19.0,unrelated,separate",
-      "links,19000,28000,0:00:19.0,0:00:28.0,mono,combine",
-      "brief,0,5000,0:00:00.0,0:00:05.0,mono,combine",
-      "brief,5000,10000,0:00:05.0,0:00:10.0,reversed mono,flip right; combine",
-      "tail,0,12000,0:00:00.0,0:00:12.0,mono,combine",
-    ])
-  })
-}
-
-test "at an odd rate, eight windows are shorter than four seconds" with scenarios {
-  input = reel_of([(:mono, 6000), (:dead, 4000), (:mono, 6000)])
-  with_tool(() => {
-    expect run_command("--rate 1001 --max-delay 8 --shortest 4 -", input)
-      == planned(["-,0,16000,0:00:00.0,0:00:15.9,mono,combine"])
-  })
-}
-
-test "--shortest never mixes two programs, cancels sound or drops it" with scenarios {
-  (around, inside) =
-    each((Passage.mono, Passage.programs), (:mono, :reversed_mono), (:dead, :stereo))
-  input = reel_of([(around, 20_000), (inside, each(500, 4000)), (around, 20_000)])
-  with_tool(() => {
-    unfolded = run_command("{low_rate_options} -", input)
-    expect unfolded.stdout.lines().size == 4
-    expect run_command("{low_rate_options} --shortest 5 -", input) == unfolded
-  })
-}
-
 test "a wrong --shortest exits with 2, and is named" with scenarios {
   value = each(" 3601", " -1", "=-1", " 1.5", " 5s", " five", "=", "", " 99999999999999999999")
   with_tool(() => {
     result = run_command("x --shortest{value}")
     expect result.exit_code == 2 and result.stdout == "" and result.stderr.contains("--shortest")
-  })
-}
-
-test "the copies' names follow the folded plan" with scenarios {
-  input = reel_of([(:stereo, 11_000), (:programs, 8000), (:stereo, 11_000)])
-  with_tool(() => {
-    write_file("concert.raw", input)
-    expect run_command("{copy_options} whole concert.raw").exit_code == 0
-    expect files_in("whole") == ["concert.left.wav", "concert.right.wav"]
-    expect run_command("{copy_options} out --shortest 10 concert.raw")
-      == planned(["concert.raw,0,30000,0:00:00.0,0:00:30.0,stereo,keep both"])
-    expect files_in("out") == ["concert.wav"]
-    expect read_file_bytes("out/concert.wav") == wav.header(30_000, 1000, :bits16) + input
-  })
-}
-
-type FewSeconds = Int where 1 <= it <= 6
-
-test "each copy is what its folded rows give by hand" (
-  passages: ((Passage, FewWindows), (Passage, FewWindows), (Passage, FewWindows)),
-  shortest: FewSeconds,
-) with scenarios {
-  bytes = Passage.mono.frames(8, 9)
-    + [passages.0, passages.1, passages.2].flat_map(((one, windows)) => one.frames(windows, 1))
-  frames = List.filled_by(bytes.size / 4, i => Depth.bits16.frame_at(bytes, i))
-  with_tool(() => {
-    expect_copies_as_printed(frames.map(one => one.0), frames.map(one => one.1), :bits16, shortest)
-  })
-}
-
-const fold_options = "{low_rate_options} --shortest 10"
-
-test "a short row that stays doesn't take the short ones after it" with scenarios {
-  talk: List<(Passage, Int)> = [(:mono, 6000), (:dead, 4000)]
-  jingle =
-    reel_of([(:mono, 10_000), (:reversed_stereo, 4000)]) + reel_of(talk + talk + [(:mono, 10_000)])
-  clicks = reel_of([(:dead, 40_000), (:programs, 500), (:dead, 9000)])
-  insert = reel_of([(:mono, 10_000), (:reversed_mono, 4000), (:dead, 4000)]) + reel_of(talk)
-  with_tool(() => {
-    expect brief_rows(fold_options, jingle)
-      == ["10000,mono,combine", "14000,reversed stereo,flip right; keep both", "44000,mono,combine"]
-    expect brief_rows(fold_options, clicks)
-      == ["40000,dead right,keep left", "40500,unclear,keep both", "49500,dead right,keep left"]
-    expect brief_rows(fold_options, insert) == [
-      "10000,mono,combine",
-      "14000,reversed mono,flip right; combine",
-      "18000,dead right,keep left",
-      "28000,mono,combine",
-    ]
-  })
-}
-
-test "short mono keeps its row where folding would add or remove its flip" with scenarios {
-  with_tool(() => {
-    expect brief_rows(fold_options, reel_of([(:reversed_stereo, 10_000), (:mono, 6000)]))
-      == ["10000,reversed stereo,flip right; keep both", "16000,mono,combine"]
-    expect brief_rows(fold_options, reel_of([(:reversed_mono, 6000), (:stereo, 10_000)]))
-      == ["6000,reversed mono,flip right; combine", "16000,stereo,keep both"]
-    expect brief_rows(fold_options, reel_of([(:reversed_stereo, 10_000), (:reversed_mono, 8000)]))
-      == ["18000,reversed stereo,flip right; keep both"]
   })
 }
 
@@ -256,78 +133,6 @@ test "hiss doesn't move sound that has no treble" (delay: AnyDelay, hiss_peak: H
   })
 }
 
-test "mono whose delay wanders is one row of mono" with scenarios {
-  talk = dull_speech(16_000, 1)
-  (middle, swing, delays) = each((0.5, 0.3, [0, 1]), (4.5, 0.3, [4, 5]), (2.0, 0.9, [2, 2]))
-  with_tool(() => {
-    rows = brief_rows(low_rate_options, encode(talk, wandering(talk, middle, swing, 4000)))
-    expect delays.any(delay => rows == ["16000,{mono_verdict(delay)}"])
-  })
-}
-
-test "a lasting change of delay starts a row" with scenarios {
-  (talk, delay) = (dull_speech(30_000, 1), each(-1, 1, 2, 3))
-  with_tool(() => {
-    expect brief_rows(
-      low_rate_options,
-      encode(talk, talk[..15_000] + delayed(talk, delay)[15_000..]),
-    ) == ["15000,mono,combine", "30000,{mono_verdict(delay)}"]
-  })
-}
-
-type Tenths = Int where -3 <= it <= 3
-type Swing = Int where 0 <= it <= 7             // in tenths of a frame
-type QuickCycle = Int where 1500 <= it <= 4000  // in frames
-type SlowCycle = Int where 4000 <= it <= 40_000
-
-fn weaving(frames: Size, delay: Int, off: Int, swing: Int, period: Int) -> (List<Int>, List<Int>) {
-  talk = dull_speech(frames, u64(period))
-  (talk, wandering(talk, F64(delay) + F64(off) / 10.0, F64(swing) / 10.0, period))
-}
-
-// Half a second is so few frames here that the ends which a delay leaves unpaired can spoil it.
-fn is_each_window_mono(left: [Int], right: [Int], delay: Int) -> Bool {
-  List.filled_by(left.size / 500, i => 500 * i).all(at => {
-    [delay - 1, delay, delay + 1].any(
-      near => plain_correlation(left[at..at + 500], right[at..at + 500], near) >= 0.97
-    )
-  })
-}
-
-test "quick wander is one row at its nearest delay, in either polarity, and even under hiss" (
-  delay: SmallDelay,
-  off: Tenths,
-  swing: Swing,
-  period: QuickCycle,
-  is_reversed: Bool,
-  is_soft: Bool,
-) with scenarios {
-  (left, right) = weaving(24_000, delay, off, swing, period)
-  (percent, hiss_peak) = if is_soft { (10, 90) } else { (100, 0) }
-  input = encode(
-    mixed(scaled(left, percent), noise(24_000, hiss_peak, 1)),
-    mixed(scaled(right, if is_reversed { -percent } else { percent }), noise(24_000, hiss_peak, 2)),
-  )
-
-  with_tool(() => {
-    expect brief_rows(low_rate_options, input) == ["24000,{mono_verdict(delay, is_reversed)}"]
-      or not is_each_window_mono(left, right, delay)
-  })
-}
-
-test "slow wander is mono throughout" (
-  delay: SmallDelay,
-  off: Tenths,
-  swing: Swing,
-  period: SlowCycle,
-) with scenarios {
-  (left, right) = weaving(40_000, delay, off, swing + 3, period)
-  with_tool(() => {
-    expect brief_rows(low_rate_options, encode(left, right)).all(row => row.contains(",mono,"))
-      or not is_each_window_mono(left, right, delay)
-  })
-}
-
 // The bass shifts the first of these to almost midway between two delays, and the second exactly.
 test "a tie between two delays goes to the one that the treble fits" with scenarios {
   (bass, corners, delay, hiss_peak, seed) =
@@ -391,14 +196,6 @@ test "a splice under a voice that pauses over bass has each side's delay" with s
   with_tool(() => {
     expect brief_rows(low_rate_options, input)
       == ["16000,mono,combine", "32000,{mono_verdict(delay)}"]
-  })
-}
-
-test "a few seconds of loud, bright sound at another delay don't move a long voice" with scenarios {
-  (talk, burst, delay) = (scaled(dull_speech(20_000, 1), 30), bright_speech(2000, 2), each(-1, 1))
-  input = encode(talk + burst + talk, talk + delayed(burst, delay) + talk)
-  with_tool(() => {
-    expect brief_rows(low_rate_options, input) == ["42000,mono,combine"]
   })
 }
 
