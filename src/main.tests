@@ -4,7 +4,7 @@
 import server/scenarios { CommandResult, run_command, start_command, write_file }
 import ./signals { delayed, encode }
 import ./end_to_end/reels { hiss, program }
-import ./end_to_end/runs { options, planned }
+import ./end_to_end/runs { low_rate_options, options, planned }
 
 pub fn with_tool(scene: fn()) { scenarios.run(main, autostart: false, scene) }
 
@@ -39,6 +39,7 @@ test "by default, delays are tried up to 1/6000 of a second, rounded up" with sc
     (6000, 1, "mono,realign right 1 earlier; combine"),
     (6000, 2, "unrelated,separate"),
     (6001, 2, "mono,realign right 2 earlier; combine"),
+    (6001, 3, "unrelated,separate"),
   )
 
   with_tool(() => {
@@ -63,5 +64,15 @@ test "a wrong --shortest exits with 2, and is named" with scenarios {
   with_tool(() => {
     result = run_command("x --shortest{value}")
     expect result.exit_code == 2 and result.stdout == "" and result.stderr.contains("--shortest")
+  })
+}
+
+// At 16 bits, -20 dBFS is a square wave of 3,276.8.
+test "a higher --silence makes louder sound silent" with scenarios {
+  (peak, verdict) = each((3072, "silent,keep both"), (3328, "mono,combine"))
+  square = List.filled_by(1000, i => if i % 100 < 50 { peak } else { -peak })
+  with_tool(() => {
+    expect run_command("{low_rate_options} --silence -20 -", encode(square, square))
+      == planned(["-,0,1000,0:00:00.0,0:00:01.0,{verdict}"])
   })
 }

@@ -2,9 +2,9 @@
 import server/scenarios { run_command, write_file }
 import ../main { with_tool }
 import ../pcm { Depth }
-import ../signals { delayed, encode, encode_as_loud, mixed, noise, scaled }
-import ./reels { SmallDelay, hiss, program, second }
-import ./runs { mono_verdict, options, planned }
+import ../signals { delayed, encode, encode_as_loud, level, mixed, noise, scaled }
+import ./reels { SmallDelay, hiss, program, reel_of, second }
+import ./runs { brief_rows, low_rate_options, mono_verdict, options, planned }
 
 type SlowRate = Int where 1000 <= it <= 1100
 type Windows = Int where 0 <= it <= 70
@@ -147,5 +147,28 @@ test "faint sound isn't combined with a silent track that opposes it" with scena
       "-,8000,16000,0:00:04.0,0:00:08.0,unclear,keep both",
       "-,16000,24000,0:00:08.0,0:00:12.0,mono,combine",
     ])
+  })
+}
+
+test "at an odd rate, a pause belongs to the stretch before it, or else to the first"
+    with scenarios {
+  talk = level(1000, 0) + noise(4000, 10_000, 1) + level(3000, 0)
+  input = encode(talk + noise(4321, 10_000, 2), talk + noise(4321, 10_000, 3))
+  with_tool(() => {
+    expect run_command("--rate 1001 --max-delay 8 -", input) == planned([
+      "-,0,8000,0:00:00.0,0:00:07.9,mono,combine",
+      "-,8000,12321,0:00:07.9,0:00:12.3,unrelated,separate",
+    ])
+  })
+}
+
+test "one of two programs may pause for ten seconds, but is dead after a last twenty"
+    with scenarios {
+  pause = reel_of([(:programs, 4000), (:dead, 10_000), (:programs, 4000)])
+  over = reel_of([(:programs, 4000), (:dead, 20_000)])
+  with_tool(() => {
+    expect brief_rows(low_rate_options, pause) == ["18000,unrelated,separate"]
+    expect brief_rows(low_rate_options, over)
+      == ["4000,unrelated,separate", "24000,dead right,keep left"]
   })
 }

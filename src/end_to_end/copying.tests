@@ -150,3 +150,12 @@ test "if there can be no folder for the copies, nothing is printed" with scenari
       and result.stderr.contains("isn't a folder")
   })
 }
+
+test "a 24-bit reel is copied at the longest delay that's tried" with scenarios {
+  sound = noise(2000, 2_700_000, 1)
+  with_tool(() => {
+    expect_copies_as_printed(sound, delayed(sound, -8), :bits24)
+    expect run_command("{copy_options} again --bits 24 x")
+      == planned(["x,0,2000,0:00:00.0,0:00:02.0,mono,realign right 8 later; combine"])
+  })
+}

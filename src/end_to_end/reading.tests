@@ -4,9 +4,9 @@ import server/scenarios { CommandResult, run_command, write_file }
 import ../main { run_main, with_tool }
 import ../pcm { Depth }
 import ../report
-import ../signals { encode, encode_as_loud, level, noise }
+import ../signals { encode, encode_as_loud, level, mixed, noise }
 import ./reels { program }
-import ./runs { few_delays_options, options, planned, refused }
+import ./runs { few_delays_options, low_rate_options, options, planned, refused }
 
 const killed = 137  // the exit code when the simulation kills the program
 
@@ -182,5 +182,34 @@ test "whatever fails, and in any order, a reel gets its own whole plan or none" 
       expect result.stdout == whole
       expect result.exit_code == if read.size == plans.size { 0 } else { 1 }
     }
+  })
+}
+
+test "a name with quotes and a comma is quoted in its row" with scenarios {
+  offset = level(2000, 20_321)
+  with_tool(() => {
+    write_file("blank.raw", encode(offset[..1250], offset[..1250]))
+    write_file(`side "b", 1968.raw`, encode(offset, mixed(offset, noise(2000, 10_000, 1))))
+    expect run_command(low_rate_options + ` blank.raw 'side "b", 1968.raw'`) == planned([
+      "blank.raw,0,1250,0:00:00.0,0:00:01.2,silent,keep both",
+      `"side ""b"", 1968.raw",0,2000,0:00:00.0,0:00:02.0,dead left,keep right`,
+    ])
+  })
+}
+
+test "each reel that's refused gets its own message, in order" with scenarios {
+  sound = encode(noise(1000, 10_000, 1), noise(1000, 10_000, 1))
+  with_tool(() => {
+    write_file("empty.raw", "")
+    write_file("cut.raw", sound[..3998])
+    write_file("good.raw", sound)
+    expect run_command("{low_rate_options} empty.raw cut.raw missing.raw good.raw")
+      == CommandResult {
+        ..planned(["good.raw,0,1000,0:00:00.0,0:00:01.0,mono,combine"]),
+        exit_code: 1,
+        stderr: "tapecheck: empty.raw: there are no samples\n"
+          + "tapecheck: cut.raw: the last frame is incomplete: check --bits, and that the file is whole\n"
+          + "tapecheck: missing.raw: no such file or folder\n",
+      }
   })
 }

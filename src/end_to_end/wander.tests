@@ -86,3 +86,16 @@ test "a few seconds of loud, bright sound at another delay don't move a long voi
     expect brief_rows(low_rate_options, input) == ["42000,mono,combine"]
   })
 }
+
+test "a slip of one frame for four seconds is wander, and for twelve is a row" with scenarios {
+  (frames, rows) = each<(Int, List<Text>)>(
+    (4000, ["24000,mono,combine"]),
+    (12_000, ["10000,mono,combine", "22000,{mono_verdict(1)}", "32000,mono,combine"]),
+  )
+
+  (talk, end) = (dull_speech(20_000 + frames, 1), 10_000 + frames)
+  slipped = talk[..10_000] + delayed(talk, 1)[10_000..end] + talk[end..]
+  with_tool(() => {
+    expect brief_rows(low_rate_options, encode(talk, slipped)) == rows
+  })
+}
