@@ -4,7 +4,8 @@ import cores
 import io
 import system
 import ./division { Divider }
-import ./plan { Survey, plan_reel }
+import ./plan { Survey }
+import ./planner
 import ./reel { Findings, Method, ReelFile }
 import ./report
 import ./rules
@@ -75,15 +76,7 @@ fn rows(name: Str, survey: Survey, method: Method) -> List<u8> {
     }
   }
 
-  stretches = plan_reel(survey, method.shortest_frames())
-  prove every bytes: List<u8> {
-    if method.is_survey_of(survey, bytes) { rules.are_kept(stretches, survey, bytes, method) }
-  } by {
-    rules.plans_keep_them(survey, bytes, method)
-  }
-
-  // A name that isn't UTF-8 gets its own bytes back, so that it still names the file.
-  system.raw_name_bytes(report.rows(name, stretches, method.rate))
+  report.rows(name, planner.stretches(survey, method), method.rate)
 }
 
 fn Job.run(self, reels: [FileOrDash], files: [ReelFile], method: Method) -> Done {

@@ -6,7 +6,8 @@ import ./copy_rules { bytes_of, follows_plan, is_copy_of_stretch, is_wav_copy }
 import ./drafts { Draft, Kind, Taken }
 import ./mix
 import ./pcm { Depth }
-import ./plan { Stretch, Survey, plan_reel }
+import ./plan { Stretch, Survey }
+import ./planner
 import ./reel { Method }
 import ./report
 import ./rules
@@ -299,7 +300,7 @@ fn make(source: Source, stretches: [Stretch], method: Method, folder: Folder, na
 fn carry_out(named: FileOrDash, method: Method, folder: Folder) -> List<u8> {
   // The stretches that are copied keep the rules, for the reel that's copied.
   claim before make(source, copied, made_by, _, _) {
-    made_by == method and any plan_reel(survey, _) returned _ {
+    made_by == method and any planner.stretches(survey, _) returned _ {
       every bytes: List<u8> {
         if io.holds(source.file.name, bytes) { rules.are_kept(copied, survey, bytes, method) }
       }
@@ -314,16 +315,9 @@ fn carry_out(named: FileOrDash, method: Method, folder: Folder) -> List<u8> {
   // Looking first saves reading a reel that an earlier run has done.
   drafts.confirm_names_are_free(folder, named.text())
   source = Source.open(named)
-  survey = source.survey(method)
-  stretches = plan_reel(survey, method.shortest_frames())
-  prove every bytes: List<u8> {
-    if io.holds(source.file.name, bytes) { rules.are_kept(stretches, survey, bytes, method) }
-  } by {
-    rules.plans_keep_them(survey, bytes, method)
-  }
-
+  stretches = planner.stretches(source.survey(method), method)
   make(source, stretches, method, folder, named.text())
-  system.raw_name_bytes(report.rows(named.text(), stretches, method.rate))
+  report.rows(named.text(), stretches, method.rate)
 }
 
 fn complain(exit_code: u8, message: Str) -> u8 {

@@ -33,7 +33,7 @@ test "the most negative sample is flipped to the most positive" {
 
 fn printed(plan: Plan) -> Text {
   row = report.rows("x", [Stretch { start: 0, end: 1, arrangement: :unclear, plan }], 1000)
-  row.trim().split(',').last() else panic("a row ends with its plan")
+  row.utf8_lossy().trim().split(',').last() else panic("a row ends with its plan")
 }
 
 type SmallDelay = Int where -9 <= it <= 9

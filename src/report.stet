@@ -1,12 +1,13 @@
 // Writes plans as CSV, with a row for each stretch.
 import csv
+import system
 import ./arrangement { Arrangement }
 import ./plan { Plan, Stretch }
 import ./reel { Rate }
 
 pub const header = "reel,start,end,from,to,arrangement,plan\n"
 
-pub fn rows(reel_name: Str, stretches: [Stretch], rate: Rate) -> Text {
+pub fn rows(reel_name: Str, stretches: [Stretch], rate: Rate) -> List<u8> {
   var text = ""
   for stretch in stretches {
     cells: List<Text> = [
@@ -22,7 +23,8 @@ pub fn rows(reel_name: Str, stretches: [Stretch], rate: Rate) -> Text {
     csv.add_exact_row(edit text, cells, ',', line_ending: :lf)
   }
 
-  text
+  // A name that isn't UTF-8 gets its own bytes back, so that it still names the file.
+  system.raw_name_bytes(text)
 }
 
 fn clock_time(frame: Size, rate: Rate) -> Text {
