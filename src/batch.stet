@@ -2,11 +2,11 @@
 import cli { FileOrDash }
 import cores
 import io
-import system
 import ./division { Divider }
 import ./plan { Survey }
 import ./planner
 import ./reel { Findings, Method, ReelFile }
+import ./refusal { complain, refuse_if_it_fails }
 import ./report
 import ./rules
 
@@ -104,7 +104,7 @@ fn Job.run(self, reels: [FileOrDash], files: [ReelFile], method: Method) -> Done
   }
 
   name = reels[@reel].text()
-  outcome: Outcome = match @part {
+  outcome = refuse_if_it_fails<Outcome>(name, () => match @part {
     some(part) => :found(files[part.file].read(part.first, part.end, method))
     none => {
       path = reels[@reel].path()
@@ -112,11 +112,8 @@ fn Job.run(self, reels: [FileOrDash], files: [ReelFile], method: Method) -> Done
       least_bytes = if path is none { 0 } else { input.size() else 0 }
       :planned(rows(name, reel.survey(input, least_bytes, method), method))
     }
-  } catch e {
-    match e {
-      reel.Flaw(flaw) => :refused("{name}: {flaw.message}")
-      io.Error(error) => :refused("{error.unquoted()}")
-    }
+  }) catch refused {
+    :refused(refused.message)
   }
 
   ends_reel = @part is not some(part) or part.end == files[part.file].windows
@@ -170,7 +167,7 @@ fn Printer.add(edit self, take done: Done, method: Method) {
     }
     :planned(lines) => io.write_stdout(lines)
     :refused(message) => {
-      @exit_code = io.report(1, "tapecheck: {system.unquoted_line(message)}")
+      @exit_code = complain(1, message)
       @is_refused = true
     }
   }

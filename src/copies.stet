@@ -1,7 +1,7 @@
-// Plans a list of reels and makes their listening copies, a reel at a time.
+// Plans a list of reels and makes their listening copies, a reel at a time. Trouble with a reel
+// only refuses that reel. Trouble with the folder is an io.Error, which stops the run.
 import cli { FileOrDash }
 import io { Folder }
-import system
 import ./copy_rules { bytes_of, follows_plan, is_copy_of_stretch, is_wav_copy }
 import ./drafts { Draft, Kind, Taken }
 import ./mix
@@ -9,12 +9,10 @@ import ./pcm { Depth }
 import ./plan { Stretch, Survey }
 import ./planner
 import ./reel { Method }
+import ./refusal { Refused, complain, refuse_if_it_fails }
 import ./report
 import ./rules
 import ./wav
-
-// A reel gets no copy, and the run goes on. Trouble with the folder is an io.Error, which stops it.
-type Refused { message: Text }
 
 // A reel, which stays open from the start of its check to the end of its copying.
 type Source { path: Path, file: io.File, first_seen: io.Stat }
@@ -39,12 +37,7 @@ fn Source.survey(self, method: Method) -> Survey {
     if succeeds and io.holds(@file.name, bytes) { method.is_survey_of(result, bytes) }
   }
 
-  reel.survey(@file.reader(), @first_seen.size, method) catch e {
-    match e {
-      reel.Flaw(flaw) => fail Refused { message: "{@file.name}: {flaw.message}" }
-      io.Error(error) => fail Refused { message: error.unquoted() }
-    }
-  }
+  refuse_if_it_fails(@file.name, () => reel.survey(@file.reader(), @first_seen.size, method))
 }
 
 fn Source.changed(self) -> Refused {
@@ -318,10 +311,6 @@ fn carry_out(named: FileOrDash, method: Method, folder: Folder) -> List<u8> {
   stretches = planner.stretches(source.survey(method), method)
   make(source, stretches, method, folder, named.text())
   report.rows(named.text(), stretches, method.rate)
-}
-
-fn complain(exit_code: u8, message: Str) -> u8 {
-  io.report(exit_code, "tapecheck: {system.unquoted_line(message)}")
 }
 
 // Prints the plans of the reels that were copied, and returns the exit code.
