@@ -2,8 +2,9 @@
 // only refuses that reel. Trouble with the folder is an io.Error, which stops the run.
 import cli { FileOrDash }
 import io { Folder }
-import ./copy_rules { bytes_of, follows_plan, is_copy_of_stretch, is_wav_copy }
+import ./copy_rules { bytes_of, follows_plan, has_copied, is_copy_of_stretch, is_wav_copy }
 import ./drafts { Draft, Kind, Taken }
+import ./evidence { Side }
 import ./mix
 import ./pcm { Depth }
 import ./plan { Stretch, Survey }
@@ -13,6 +14,8 @@ import ./refusal { Refused, complain, refuse_if_it_fails }
 import ./report
 import ./rules
 import ./wav
+
+part proofs/copies
 
 // A reel, which stays open from the start of its check to the end of its copying.
 type Source { path: Path, file: io.File, first_seen: io.Stat }
@@ -68,6 +71,7 @@ fn Source.confirm_unchanged(self) {
 // A stretch is copied in pieces that fit in the processor's cache.
 const piece_frames = 32_768
 
+// Adds a stretch's copy to a draft.
 fn add_stretch(source: Source, stretch: Stretch, depth: Depth, edit draft: Draft) {
   spec before = (old draft).contents
   spec side = (old draft).kind.side
@@ -88,80 +92,32 @@ fn add_stretch(source: Source, stretch: Stretch, depth: Depth, edit draft: Draft
   }
 
   reach = stretch.plan.advance.abs()
-  var input = List<u8>(), output = List<u8>()
+  var input_buffer = List<u8>(), piece_buffer = List<u8>()
   for from in stretch.start..stretch.end by piece_frames {
-    invariant draft.kind == old draft.kind and before.is_prefix_of(draft.contents)
-    invariant draft.contents.size
-      == before.size + (min(from, stretch.end) - stretch.start) * depth.frame_bytes
-    invariant every bytes: List<u8> {
-      if io.holds(source.file.name, bytes) and stretch.end * depth.frame_bytes <= bytes.size {
-        follows_plan(
-          draft.contents[before.size..],
-          0,
-          bytes_of(stretch, bytes, depth),
-          stretch.plan,
-          side,
-          depth,
-        )
-      }
-    }
+    invariant draft.kind == old draft.kind
+    invariant has_pieces(draft, before, min(from, stretch.end), source, stretch, depth)
 
     to = min(from + piece_frames, stretch.end)
 
     // A realignment takes samples from beside the piece, but never from outside the stretch.
     (first, end) = (max(from - reach, stretch.start), min(to + reach, stretch.end))
     input_size = (end - first) * depth.frame_bytes
-    output_size = (to - from) * depth.frame_bytes
-    input.grow_to(input_size, 0)
-    output.grow_to(output_size, 0)
+    piece_size = (to - from) * depth.frame_bytes
+    input_buffer.grow_to(input_size, 0)
+    piece_buffer.grow_to(piece_size, 0)
+    edit input = input_buffer[..input_size]
+    edit piece = piece_buffer[..piece_size]
 
-    source.read(first * depth.frame_bytes, edit input[..input_size])
-    mix.render(
-      input[..input_size],
-      from - first,
-      stretch.plan,
-      draft.kind.side,
-      depth,
-      edit output[..output_size],
-    )
-    prove every bytes: List<u8> {
-      if io.holds(source.file.name, bytes) and stretch.end * depth.frame_bytes <= bytes.size {
-        follows_plan(
-          draft.contents[before.size..] + output[..output_size],
-          0,
-          bytes_of(stretch, bytes, depth),
-          stretch.plan,
-          side,
-          depth,
-        )
-      }
-    } by {
-      copy_rules.piece_needs_only_its_reach(
-        output[..output_size],
-        from - stretch.start,
-        first - stretch.start,
-        end - stretch.start,
-        bytes_of(stretch, bytes, depth),
-        stretch.plan,
-        side,
-        depth,
-      )
-      copy_rules.pieces_join(
-        draft.contents[before.size..],
-        output[..output_size],
-        bytes_of(stretch, bytes, depth),
-        stretch.plan,
-        side,
-        depth,
-      )
-    }
-
-    draft.add(output[..output_size])
+    source.read(first * depth.frame_bytes, edit input)
+    mix.render(input, from - first, stretch.plan, draft.kind.side, depth, edit piece)
+    proof piece_is_next(draft.contents[before.size..], input, piece, stretch, side, depth)
+    draft.add(piece)
   }
 }
 
-// Whether these stretches reach from a reel's start to the size that it had when it was opened.
-spec fn span(stretches: [Stretch], source: Source, depth: Depth) -> Bool {
+// Whether these stretches reach, with no gap, from a reel's start to the size that it had when it
+// was opened.
+spec fn cover_whole_file(stretches: [Stretch], source: Source, depth: Depth) -> Bool {
   stretches.size > 0
     and stretches[0].start == 0
     and (every i in 1..stretches.size { stretches[i - 1].end == stretches[i].start })
@@ -182,8 +138,9 @@ spec fn is_long_enough(draft: Draft, source: Source) -> Bool {
   draft.contents.size >= 44 + source.first_seen.size
 }
 
-fn fill(source: Source, stretches: [Stretch], method: Method, edit draft: Draft) {
-  proved require draft.contents.is_empty(), span(stretches, source, method.depth)
+// Makes an empty draft into a whole copy of the reel, and syncs it.
+fn write_copy(source: Source, stretches: [Stretch], method: Method, edit draft: Draft) {
+  proved require draft.contents.is_empty(), cover_whole_file(stretches, source, method.depth)
   claim draft.kind == old draft.kind
   claim if succeeds { is_ready(draft, source, stretches, method) }
   claim if succeeds { is_long_enough(draft, source) }
@@ -191,48 +148,12 @@ fn fill(source: Source, stretches: [Stretch], method: Method, edit draft: Draft)
   header = wav.header(stretches[stretches.size - 1].end, method.rate, method.depth)
   draft.add(header)
   for i, stretch in stretches {
-    invariant draft.kind == old draft.kind and header.is_prefix_of(draft.contents)
-    invariant draft.contents.size
-      == header.size + (if i == 0 { 0 } else { stretches[i - 1].end }) * method.depth.frame_bytes
-    invariant every bytes: List<u8> {
-      if io.holds(source.file.name, bytes) and rules.cover(stretches, bytes, method) {
-        copy_rules.has_copied(
-          draft.contents[header.size..],
-          i,
-          stretches,
-          bytes,
-          draft.kind.side,
-          method.depth,
-        )
-      }
-    }
+    invariant draft.kind == old draft.kind
+    invariant has_stretches(draft, header, i, source, stretches, method)
 
-    spec done = draft.contents
+    spec before = draft.contents
     add_stretch(source, stretch, method.depth, edit draft)
-    prove every bytes: List<u8> {
-      if io.holds(source.file.name, bytes) and rules.cover(stretches, bytes, method) {
-        copy_rules.has_copied(
-          draft.contents[header.size..],
-          i + 1,
-          stretches,
-          bytes,
-          draft.kind.side,
-          method.depth,
-        )
-      }
-    } by {
-      copy_rules.stretches_are_in_order(stretches, i, stretches.size - 1)
-      copy_rules.stretches_join(
-        done[header.size..],
-        draft.contents[done.size..],
-        i,
-        stretches,
-        bytes,
-        draft.kind.side,
-        method.depth,
-      )
-      prove done[header.size..] + draft.contents[done.size..] == draft.contents[header.size..]
-    }
+    proof stretch_is_next(draft, before, header, i, stretches, method)
   }
 
   draft.finish()
@@ -249,7 +170,7 @@ fn kinds(stretches: [Stretch]) -> List<Kind> {
 
 // Puts all of a reel's copies in place, or leaves nothing of it in the folder.
 fn make(source: Source, stretches: [Stretch], method: Method, folder: Folder, name: Str) {
-  proved require span(stretches, source, method.depth)
+  proved require cover_whole_file(stretches, source, method.depth)
 
   // No copy is shorter than its reel.
   claim before drafts.place(_, _, placed) {
@@ -273,7 +194,7 @@ fn make(source: Source, stretches: [Stretch], method: Method, folder: Folder, na
       invariant every draft in made { is_ready(draft, source, stretches, method) }
 
       made.push(Draft(folder, kind))
-      fill(source, stretches, method, edit made[i])
+      write_copy(source, stretches, method, edit made[i])
     }
 
     source.confirm_unchanged()
