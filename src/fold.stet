@@ -2,8 +2,11 @@
 //
 // Fewer rows are never worth losing sound for. So a run is only folded into one whose arrangement
 // permits all of its windows and leaves it in phase, and otherwise it stays, however short it is.
-// That arrangement has to be its *host's*, which is the latest run that isn't short, so that a
-// short one never spreads.
+// That arrangement has to be its *host's*, so that a short run never spreads. Its host is the
+// latest run before it that isn't short. At a reel's start there's none, so it's the first such run
+// after it.
+//
+// Here a *run* is what there is before folding, and a *row* is what there is after.
 import ./division { Run, covers, is_justified, permits_all }
 import ./plan { Survey, plan_for }
 
@@ -67,21 +70,29 @@ fn may_take(row: Run, run: Run, survey: Survey) -> Bool {
   not changes_flip(row, run) and survey.divider.permits(row.arrangement, run)
 }
 
-// Whether a row differs from the one before it, and starts with a run that couldn't be folded.
+// Whether the run at `at` can't be folded into the row before it. There are three reasons: it isn't
+// short, that row would spoil it, or that row doesn't have its host's arrangement.
+spec fn cannot_join(at: Int, before: Run, runs: [Run], survey: Survey, shortest: Int) -> Bool {
+  0 <= at < runs.size
+    and (not is_short(runs[at], survey, shortest)
+      or would_spoil(before, runs[at], survey)
+      or any host in 0..at {
+        is_host(host, at, runs, survey, shortest) and runs[host].arrangement != before.arrangement
+      })
+}
+
+// Whether there's a reason for a new row after `before`. It has to differ from that one, and start
+// with a run that has kept its arrangement because it can't join that one.
 spec fn is_needed(row: Run, before: Run, runs: [Run], survey: Survey, shortest: Int) -> Bool {
   row.arrangement != before.arrangement and any at in 0..runs.size {
     runs[at].first == row.first
       and runs[at].arrangement == row.arrangement
-      and (not is_short(runs[at], survey, shortest)
-        or would_spoil(before, runs[at], survey)
-        or any host in 0..at {
-          is_host(host, at, runs, survey, shortest) and runs[host].arrangement != before.arrangement
-        })
+      and cannot_join(at, before, runs, survey, shortest)
   }
 }
 
-// Whether the first `staying` runs are rows as they were, cut off from the next row by one that it
-// would spoil, and each row after that is needed.
+// Whether all that can be folded has been. The rows are then in three groups, of which the first
+// and the last may be empty.
 spec fn is_folded_after(
   staying: Int,
   rows: [Run],
@@ -90,11 +101,15 @@ spec fn is_folded_after(
   shortest: Int,
 ) -> Bool {
   0 <= staying < min(rows.size, runs.size)
+    // First come `staying` short runs, as they were, since the next row would spoil the last of
+    // them.
     and (every i in 0..staying { rows[i] == runs[i] and is_short(runs[i], survey, shortest) })
     and (staying == 0 or would_spoil(rows[staying], runs[staying - 1], survey))
+    // That next row has a run that isn't short.
     and (any run in runs {
       not is_short(run, survey, shortest) and is_kept_in(run, rows[staying])
     })
+    // There's a reason for each row after it.
     and every i in staying + 1..rows.size {
       is_needed(rows[i], rows[i - 1], runs, survey, shortest)
     }
