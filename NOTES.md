@@ -6,23 +6,23 @@ None.
 ## Rules that must always hold
 1. The fast sums are exactly the plain version's.
 2. Every sample of a reel is in exactly one stretch.
-3. Channels that were judged unrelated are never mixed together, even for half a second.
+3. Channels that were judged unrelated are never mixed together, even for half a second, and no
+   sample from a separated stretch is ever mixed with the other track, in any copy.
 4. Silence alone never starts a new stretch.
 5. Silence alone is never evidence of a dead track.
 6. A track is never dropped where it has sound of its own.
 7. Channels are never combined in a way that cancels their sound.
 8. A reel with a WAV, AIFF or FLAC header never gets a row.
-9. A steady pitch never by itself makes a stretch be flipped, realigned or combined.
-10. A steady pitch that joins a stretch is never cancelled or dropped by that stretch's plan.
-11. No file that's already there is ever changed or replaced, and a file with a copy's name is
+9. A steady pitch never by itself makes a stretch be flipped, realigned or combined, and the plan of
+   a stretch that it joins never cancels or drops it.
+10. No file that's already there is ever changed or replaced, and a file with a copy's name is
     always whole, even if the run is killed.
-12. Each copy has exactly its reel's number of frames, and each frame is what the printed plan says.
-13. No sample from a separated stretch is ever mixed with the other track, in any copy.
-14. Folding never adds or moves a boundary, and a stretch that isn't short keeps its arrangement and
-    plan. Without `--shortest`, nothing is folded.
-15. No file is read but the reels that are named, and what's in the folder for copies.
-16. Folding never adds or removes the flip of mono or stereo whose tracks are kept side by side.
-17. No copy is shorter than its reel, even if a read wrongly reports the reel's end.
+11. Each copy has exactly its reel's number of frames, and each frame is what the printed plan says.
+    No copy is shorter than its reel even if a read wrongly reports the reel's end.
+12. Folding never adds or moves a boundary, and a stretch that isn't short keeps its arrangement and
+    plan, as every stretch does without `--shortest`. Nor does folding add or remove the flip of
+    mono or stereo whose tracks are kept side by side.
+13. No file is read but the reels that are named, and what's in the folder for copies.
 
 The half second is the unit. The rules about mixing, dropping and cancelling speak of sound that
 shows over a whole half second.
@@ -96,7 +96,7 @@ shows over a whole half second.
   keeps its own, so it only joins a row that's already like it.
 - Short stretches at the reel's start are folded into the first that isn't short, from the nearest
   back. If its plan would spoil one, that one and those before it stay as they are.
-- A plan that separates the tracks spoils nothing, and one that keeps both only spoils what rule 16
+- A plan that separates the tracks spoils nothing, and one that keeps both only spoils what rule 12
   says. One that combines or drops a track takes just the half seconds that it would without
   folding.
 

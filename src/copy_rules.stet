@@ -1,4 +1,4 @@
-// Rules 12 and 13 in NOTES.md: what a copy has to hold, stated from its reel's bytes. This is only
+// Rules 3 and 11 in NOTES.md: what a copy has to hold, stated from its reel's bytes. This is only
 // for claims, and shares no code with what makes the copies.
 import ./evidence { Side }
 import ./pcm { Depth }
@@ -72,7 +72,7 @@ pub spec fn is_copy_of_stretch(
     and follows_plan(copied, 0, bytes_of(stretch, reel, depth), stretch.plan, side, depth)
 }
 
-// 12. A copy has as many frames as its reel, and each is what its stretch's plan says.
+// 11. A copy has as many frames as its reel, and each is what its stretch's plan says.
 pub spec fn is_copy(
   copied: [u8],
   stretches: [Stretch],
@@ -102,7 +102,7 @@ pub spec fn is_wav_copy(
     and is_copy(file[start..], stretches, reel, side, method.depth)
 }
 
-// 13. Where a reel's plan separates its tracks, both channels of a copy are one track as it was.
+// 3. Where a reel's plan separates its tracks, both channels of a copy are one track as it was.
 pub proof fn separated_tracks_are_unmixed(
   survey: Survey,
   shortest: Size,

@@ -1,5 +1,14 @@
-// The rules in NOTES.md about plans, stated from a reel's bytes. batch.stet claims them of the
-// stretches that it prints. Rule 1 is in sums.stet, rule 8 in reel.stet and rule 10 in plan.stet.
+// The rules in NOTES.md about plans, stated from a reel's bytes. planner.stet proves them of its
+// stretches, batch.stet claims them of those that it prints, and copies.stet of those that it
+// copies.
+//
+// The other rules are claimed elsewhere:
+// - Rule 1, about the sums, is in sums.stet.
+// - Those about reading are rule 8 in reel.stet, and rule 13 in main.stet.
+// - That a steady pitch isn't cancelled or dropped, which is part of rule 9, is in plan.stet.
+// - copy_rules.stet states what rules 3 and 11 say about a copy's samples. copies.stet claims that
+//   of each copy, and that none is too short.
+// - Rule 10 is mostly only tested. drafts.stet claims that a copy is synced before it's named.
 import ./evidence { Evidence, agreement_weakens, is_evidence_of }
 import ./plan { Plan, Stretch, Survey, is_folded_from, overlaps, plan_reel, spoils }
 import ./reel { Method }
@@ -108,9 +117,9 @@ spec fn shows_alignment(both: Tracks, method: Method) -> Bool {
     and not (both.are_measurable() and both.agree_both_ways(method.max_delay, 901_000))
 }
 
-// 14. Folding never adds or moves a boundary, and a stretch that isn't short keeps its arrangement
-// and plan. Without `--shortest`, nothing is folded.
-// 16. Nor does it add or remove the flip of mono or stereo whose tracks are kept side by side.
+// 12. Folding never adds or moves a boundary, and a stretch that isn't short keeps its arrangement
+// and plan. Without `--shortest`, nothing is folded. Nor does it add or remove the flip of mono or
+// stereo whose tracks are kept side by side.
 spec fn only_folds_short(stretches: [Stretch], survey: Survey, method: Method) -> Bool {
   opaque
 
