@@ -12,6 +12,19 @@ reel,start,end,from,to,arrangement,plan
 -,0,320000,0:00:00.0,0:00:06.6,silent,keep both
 END
 
+# This is the example in README.md.
+head -c 1920000 /dev/urandom > noise.raw
+"$PROGRAM" --copies listening blank.raw noise.raw > plan.csv
+ls listening >> plan.csv
+diff - plan.csv <<'END'
+reel,start,end,from,to,arrangement,plan
+blank.raw,0,480000,0:00:00.0,0:00:10.0,silent,keep both
+noise.raw,0,480000,0:00:00.0,0:00:10.0,unrelated,separate
+blank.wav
+noise.left.wav
+noise.right.wav
+END
+
 # One writer feeds two named pipes, so both have to be read at once, whatever is named between them.
 head -c 8000000 /dev/zero > long.raw
 mkfifo first second
