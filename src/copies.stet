@@ -148,7 +148,6 @@ fn write_copy(source: Source, stretches: [Stretch], method: Method, edit draft: 
   header = wav.header(stretches[stretches.size - 1].end, method.rate, method.depth)
   draft.add(header)
   for i, stretch in stretches {
-    invariant draft.kind == old draft.kind
     invariant has_stretches(draft, header, i, source, stretches, method)
 
     spec before = draft.contents
@@ -188,9 +187,7 @@ fn make(source: Source, stretches: [Stretch], method: Method, folder: Folder, na
   var made = List<Draft>()
   {
     for i, kind in kinds(stretches) {
-      invariant made.map(draft => draft.kind) == kinds(stretches)[..i]
-
-      // Filling one draft leaves the one before it ready.
+      // Writing one draft leaves the one before it ready.
       invariant every draft in made { is_ready(draft, source, stretches, method) }
 
       made.push(Draft(folder, kind))

@@ -57,6 +57,8 @@ proof fn piece_is_next(
       side,
       depth,
     )
+
+    // So the piece is right for the whole stretch, and it follows on from what's done.
     copy_rules.pieces_join(done, piece, bytes_of(stretch, reel, depth), stretch.plan, side, depth)
   }
 }
@@ -103,6 +105,7 @@ proof fn stretch_is_next(
       stretches[count].end * depth.frame_bytes <= reel.size
     }
   } by {
+    // No stretch ends after the last, which ends with the reel.
     if rules.cover(stretches, reel, method) {
       copy_rules.stretches_are_in_order(stretches, count, stretches.size - 1)
     }
@@ -115,7 +118,7 @@ proof fn stretch_is_next(
       has_copied(draft.contents[header.size..], count + 1, stretches, reel, side, depth)
     }
   } by {
+    // Adding a stretch leaves the earlier ones as they were.
     copy_rules.stretches_join(done, next, count, stretches, reel, side, depth)
-    prove done + next == draft.contents[header.size..]
   }
 }
